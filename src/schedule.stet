@@ -1,0 +1,110 @@
+// Works out which dates a set of requirements allows. Events are known here by their positions.
+import time
+
+pub type Day = time.DayNumber
+
+const first_day: Day = -719_528  // 0000-01-01
+
+// No two dates in the calendar are further apart than this.
+pub type Days = Int where -3_652_424 <= it <= 3_652_424
+
+// A run of days, which includes both ends.
+pub data Span { first: Day, last: Day }
+
+pub fn Span.has(self, day: Int) -> Bool { @first <= day <= @last }
+
+pub type Requirement =
+  | not_before(event: Size, day: Day)
+  | not_after(event: Size, day: Day)
+  | booked_on(event: Size, day: Day)
+  | min_gap(from: Size, to: Size, days: Days)
+  | max_gap(from: Size, to: Size, days: Days)
+  | unavailable(event: Size, spans: List<Span>)
+
+// What each requirement means. Only claims use this, so it can't share a slip with `demand`.
+pub spec fn is_met(requirement: Requirement, dates: [Day]) -> Bool {
+  match requirement {
+    :not_before(event, day) => event < dates.size and dates[event] >= day
+    :not_after(event, day) => event < dates.size and dates[event] <= day
+    :booked_on(event, day) => event < dates.size and dates[event] == day
+    :min_gap(from, to, days) => max(from, to) < dates.size and dates[to] - dates[from] >= days
+    :max_gap(from, to, days) => max(from, to) < dates.size and dates[to] - dates[from] <= days
+    :unavailable(event, spans) => event < dates.size
+      and every span in spans { dates[event] < span.first or dates[event] > span.last }
+  }
+}
+
+pub spec fn are_met(requirements: [Requirement], dates: [Day]) -> Bool {
+  every requirement in requirements { is_met(requirement, dates) }
+}
+
+pub spec fn is_no_later(dates: [Day], others: [Day]) -> Bool {
+  dates.size == others.size and every event in 0..dates.size { dates[event] <= others[event] }
+}
+
+// What a requirement asks of dates that can only be moved later.
+type Demand = nothing | postpone(event: Size, day: Int) | impossible
+
+fn postpone_to(event: Size, day: Int, dates: [Day]) -> Demand {
+  if dates[event] < day { :postpone(event, day) } else { :nothing }
+}
+
+fn demand(requirement: Requirement, dates: [Day]) -> Demand {
+  claim (result is :nothing) == is_met(requirement, dates)
+  claim if result is :postpone(event, day) { event < dates.size and dates[event] < day }
+
+  match requirement {
+    :not_before(event, day) => postpone_to(event, day, dates)
+    :not_after(event, day) => if dates[event] > day { :impossible } else { :nothing }
+    :booked_on(event, day) => if dates[event] > day {
+      :impossible
+    } else {
+      postpone_to(event, day, dates)
+    }
+    :min_gap(from, to, days) => postpone_to(to, dates[from] + days, dates)
+    :max_gap(from, to, days) => postpone_to(from, dates[to] - days, dates)
+    :unavailable(event, spans) => {
+      date = dates[event]
+      span = spans.first_where(span => span.has(date)) else return :nothing
+      :postpone(event, span.last + 1)
+    }
+  }
+}
+
+// Where a search begins when nothing is known.
+pub fn start_of_calendar(event_count: Size) -> List<Day> { List.filled(event_count, first_day) }
+
+// Returns the earliest dates, from `start` on, that meet every requirement, or none if none do.
+//
+// An event is only postponed when a requirement forces it to be, so no choice is ever undone.
+pub fn earliest_dates(requirements: [Requirement], start: [Day]) -> List<Day>? {
+  claim if result is some(dates) { is_no_later(start, dates) and are_met(requirements, dates) }
+  claim if result is some(dates) {
+    every others: List<Day> {
+      if is_no_later(start, others) and are_met(requirements, others) { is_no_later(dates, others) }
+    }
+  }
+
+  var dates = copy start, passes = 0
+  loop {
+    var has_moved = false
+    for requirement in requirements {
+      match demand(requirement, dates) {
+        :nothing => {}
+        :impossible => return none
+        :postpone(event, day) => {
+          dates[event] = try Day.of(day)
+          has_moved = true
+          if requirement is :unavailable(_, _) { passes = 0 }
+        }
+      }
+    }
+
+    if not has_moved { return dates }
+
+    // A move passes along any chain of gaps within one pass for each event. Dates that still move
+    // after that are being pushed around a circle of gaps, and would never settle.
+    passes += 1
+    if passes > dates.size { return none }
+  }
+}
