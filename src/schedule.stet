@@ -4,6 +4,7 @@ import time
 pub type Day = time.DayNumber
 
 const first_day: Day = -719_528  // 0000-01-01
+const last_day: Day = 2_932_896  // 9999-12-31
 
 // No two dates in the calendar are further apart than this.
 pub type Days = Int where -3_652_424 <= it <= 3_652_424
@@ -107,4 +108,52 @@ pub fn earliest_dates(requirements: [Requirement], start: [Day]) -> List<Day>? {
     passes += 1
     if passes > dates.size { return none }
   }
+}
+
+// Turns the calendar back to front, so that the latest dates become the earliest.
+fn mirror(day: Day) -> Day { first_day + last_day - day }
+
+fn Requirement.mirrored(self) -> Requirement {
+  match self {
+    :not_before(event, day) => :not_after(event, mirror(day))
+    :not_after(event, day) => :not_before(event, mirror(day))
+    :booked_on(event, day) => :booked_on(event, mirror(day))
+    :min_gap(from, to, days) => :min_gap(to, from, days)
+    :max_gap(from, to, days) => :max_gap(to, from, days)
+    :unavailable(event, spans) => :unavailable(event, spans.map(span => Span {
+      first: mirror(span.last),
+      last: mirror(span.first),
+    }))
+  }
+}
+
+// Returns each event's earliest and latest date, or none if no dates meet the requirements.
+pub fn windows(requirements: [Requirement], event_count: Size) -> List<Span>? {
+  start = start_of_calendar(event_count)
+  earliest = try earliest_dates(requirements, start)
+  mirrored = try earliest_dates(requirements.map(requirement => requirement.mirrored()), start)
+  List.filled_by(event_count, event => Span {
+    first: earliest[event],
+    last: mirror(mirrored[event]),
+  })
+}
+
+// Given requirements that can't all be met, returns some that still can't, but could be if any one
+// of them were dropped.
+pub fn conflict_among(requirements: [Requirement], event_count: Size) -> List<Requirement> {
+  start = start_of_calendar(event_count)
+  var needed = copy requirements
+
+  // Most requirements have no part in a conflict, so they're dropped in large batches at first.
+  var batch = needed.size
+  while batch > 1 {
+    batch = batch.ceil_div(2)
+    var at = 0
+    while at < needed.size {
+      others = needed[..at] + needed[min(at + batch, needed.size)..]
+      if earliest_dates(others, start) is none { needed = others } else { at += batch }
+    }
+  }
+
+  needed
 }

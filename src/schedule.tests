@@ -20,7 +20,7 @@ test "both ends of a gap are allowed" {
 }
 
 test "nothing is planned past the end of the calendar" {
-  expect solve([:not_before(0, 2_932_896), :min_gap(0, 1, 1)]) is none
+  expect solve([:not_before(0, last_day), :min_gap(0, 1, 1)]) is none
 }
 
 test "a long chain settles even when it's listed backward" {
@@ -41,6 +41,12 @@ test "two calendars can push each other many times" {
     :unavailable(1, odd),
   ]
   expect solve(requirements, 2) == [100, 100]
+}
+
+test "a circle of gaps conflicts by itself, whatever the dates" {
+  circle: List<Requirement> = [:min_gap(0, 1, 21), :min_gap(1, 2, 1), :max_gap(0, 2, 21)]
+  bystanders: List<Requirement> = [:not_before(0, 0), :max_gap(1, 2, 10)]
+  expect conflict_among(bystanders + circle, 3) == circle
 }
 
 // ## Against a search of every schedule, for three events in one week
@@ -102,5 +108,25 @@ test "finds the earliest schedule whenever there is one" (smalls: List<Small>) {
   // Every prefix is tried, since a long list nearly always conflicts.
   for size in 0..=min(smalls.size, 10) {
     expect solve(in_one_week(smalls[..size])) == every_schedule(smalls[..size]).first()
+  }
+}
+
+test "a window runs from the earliest schedule to the latest" (smalls: List<Small>) {
+  for size in 0..=min(smalls.size, 10) {
+    schedules = every_schedule(smalls[..size])
+    found = windows(in_one_week(smalls[..size]), 3)
+    expect found?.map(span => span.first) == schedules.first()
+    expect found?.map(span => span.last) == schedules.last()
+  }
+}
+
+test "a conflict can't be met, and needs every one of its requirements" (smalls: List<Small>) {
+  if not every_schedule(smalls).is_empty() { return }
+  requirements = in_one_week(smalls)
+  conflict = conflict_among(requirements, 3)
+  expect conflict.all(requirement => requirements.has(requirement))
+  expect solve(conflict) is none
+  for at in 0..conflict.size {
+    expect solve(conflict[..at] + conflict[at + 1..]) is not none
   }
 }
