@@ -127,15 +127,17 @@ fn Requirement.mirrored(self) -> Requirement {
   }
 }
 
+// Returns the latest dates that meet every requirement, or none if none do.
+pub fn latest_dates(requirements: [Requirement], event_count: Size) -> List<Day>? {
+  mirrored = requirements.map(requirement => requirement.mirrored())
+  earliest_dates(mirrored, start_of_calendar(event_count))?.map(mirror)
+}
+
 // Returns each event's earliest and latest date, or none if no dates meet the requirements.
 pub fn windows(requirements: [Requirement], event_count: Size) -> List<Span>? {
-  start = start_of_calendar(event_count)
-  earliest = try earliest_dates(requirements, start)
-  mirrored = try earliest_dates(requirements.map(requirement => requirement.mirrored()), start)
-  List.filled_by(event_count, event => Span {
-    first: earliest[event],
-    last: mirror(mirrored[event]),
-  })
+  earliest = try earliest_dates(requirements, start_of_calendar(event_count))
+  latest = try latest_dates(requirements, event_count)
+  List.filled_by(event_count, event => Span { first: earliest[event], last: latest[event] })
 }
 
 // Given requirements that can't all be met, returns some that still can't, but could be if any one

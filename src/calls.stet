@@ -1,0 +1,20 @@
+// What can be asked of a provider, and what it can answer.
+import ./schedule { Day, Span }
+
+pub type Money = Decimal(2)
+pub type Fee = Money where 0 <= it <= 1_000_000_000_000
+
+pub data Offer { date: Day, is_refundable: Bool, cancellation_fee: Fee }
+
+// We choose the reference, so that we can release a hold even if we never hear of it.
+pub data Reservation { reference: Text, offer: Offer }
+
+pub type Call =
+  | hold(reference: Text, window: Span)  // asks for the earliest free date in the window
+  | release(reference: Text)
+
+pub type Reply =
+  | held(Offer, lasts: Duration)
+  | unavailable
+  | closed(charged: Fee)
+  | no_answer(reason: Text)
