@@ -6,15 +6,20 @@ pub type Fee = Money where 0 <= it <= 1_000_000_000_000
 
 pub data Offer { date: Day, is_refundable: Bool, cancellation_fee: Fee }
 
+pub fn Offer.is_free_to_cancel(self) -> Bool { @is_refundable and @cancellation_fee == 0 }
+
 // We choose the reference, so that we can release a hold even if we never hear of it.
 pub data Reservation { reference: Text, offer: Offer }
 
 pub type Call =
   | hold(reference: Text, window: Span)  // asks for the earliest free date in the window
-  | release(reference: Text)
+  | confirm(Reservation)
+  | release(reference: Text)  // ends a hold, and leaves a booking alone
+  | cancel(Reservation)       // ends a booking, which may cost its fee
 
 pub type Reply =
   | held(Offer, lasts: Duration)
+  | booked(Offer)
   | unavailable
   | closed(charged: Fee)
   | no_answer(reason: Text)

@@ -5,13 +5,18 @@
 // the plan moves past a hold, the planner backs up: it releases the hold and asks again.
 //
 // An event has at most one reservation at a time, and at most one call under way.
-import ./calls { Call, Reply, Reservation }
+import ./calls { Call, Fee, Offer, Reply, Reservation }
 import ./schedule { Day, Requirement, Span }
+
+// How often a provider may go back on a hold before the run gives up.
+const max_lost_holds = 3
 
 type Stage =
   | open
   | calling(Call)
   | held(Reservation)
+  | booked(Reservation)
+  | kept(Reservation)           // booked, and never to be canceled
   | already_booked(Day)         // by the user
   | in_doubt(reference: Text)   // a call failed, and a release will show what it did
   | unsettled(reference: Text)  // the release failed too
@@ -19,10 +24,17 @@ type Stage =
 // The date that the provider is keeping for us.
 fn Stage.date(self) -> Day? {
   match self {
-    :held(reservation) => reservation.offer.date
+    :held(reservation) | :calling(:confirm(reservation)) => reservation.offer.date
+    :booked(reservation) | :kept(reservation) => reservation.offer.date
     :already_booked(day) => day
     :open | :calling(_) | :in_doubt(_) | :unsettled(_) => none
   }
+}
+
+fn Stage.is_booked(self) -> Bool { self is :booked(_) | :kept(_) | :already_booked(_) }
+
+fn Stage.booked_as(take reservation: Reservation) -> Stage {
+  if reservation.offer.is_refundable { :booked(reservation) } else { :kept(reservation) }
 }
 
 // Why the plan was abandoned.
@@ -32,7 +44,9 @@ pub type Halt =
   | provider_failed(event: Size, reason: Text)
 
 // What has been learned of one event's provider.
-type History { unavailable: List<Span> = [], holds_asked: Int = 0 }
+type History { unavailable: List<Span> = [], holds_asked: Int = 0, refusals: Int = 0 }
+
+pub data Charge { event: Size, reference: Text, fee: Fee }
 
 pub type Planner {
   run_id: Text,
@@ -41,6 +55,7 @@ pub type Planner {
   histories: List<History>,
   plan: List<Day>,
   halt: Halt? = none,
+  charges: List<Charge> = [],
 }
 
 // `run_id` begins each reference, so no other run may have the same one.
@@ -78,12 +93,49 @@ pub fn Planner.next_call(edit self, event: Size) -> Call? {
 }
 
 fn Planner.choose_call(self, event: Size) -> Call? {
+  // Even a release has to wait for this, since the other events must stay held until it's done.
+  if @is_confirming_nonrefundable() { return none }
+
   match @stages[event] {
     :open if @halt is none => :hold(@next_reference(event), @window(event))
     :held(hold) if @halt is not none or not @is_on_plan(event) => :release(hold.reference)
+    :held(hold) if @may_confirm(event, hold.offer) => :confirm(hold)
+    :booked(booking) if @is_abandoned(event) => :cancel(booking)
     :in_doubt(reference) => :release(reference)
-    :open | :held(_) | :calling(_) | :already_booked(_) | :unsettled(_) => none
+    :open | :calling(_) | :held(_) | :booked(_) | :kept(_) => none
+    :already_booked(_) | :unsettled(_) => none
   }
+}
+
+fn Planner.is_confirming_nonrefundable(self) -> Bool {
+  @stages.any(stage => stage is :calling(:confirm(hold)) and not hold.offer.is_refundable)
+}
+
+// A booking outlives a run that's only stopped, since the journey can still be finished.
+fn Planner.is_abandoned(self, event: Size) -> Bool {
+  @halt is some(:conflict(_)) or not @is_on_plan(event)
+}
+
+// Nothing is confirmed until every event has its date. The holds that are free to cancel then go
+// together, and the rest go one at a time, so that a refusal finds as little at stake as it can.
+fn Planner.may_confirm(self, event: Size, offer: Offer) -> Bool {
+  for other, stage in @stages {
+    if other == event { continue }
+    is_ready = match stage {
+      :held(hold) => offer.is_free_to_cancel() or goes_before(offer, event, hold.offer, other)
+      :calling(:confirm(hold)) => offer.is_free_to_cancel() and hold.offer.is_free_to_cancel()
+      else => stage.is_booked()
+    }
+
+    if not is_ready or not @is_on_plan(other) { return false }
+  }
+
+  true
+}
+
+fn goes_before(offer: Offer, event: Size, other_offer: Offer, other: Size) -> Bool {
+  (not offer.is_refundable, offer.cancellation_fee, event)
+    < (not other_offer.is_refundable, other_offer.cancellation_fee, other)
 }
 
 fn Planner.is_on_plan(self, event: Size) -> Bool { @stages[event].date() == @plan[event] }
@@ -116,10 +168,31 @@ pub fn Planner.record(edit self, event: Size, reply: Reply) {
       @stages[event] = :open
       @rule_out(event, window)
     }
-    (:release(_), :closed(_)) => @stages[event] = :open
+    (:confirm(hold), :booked(offer)) if offer == hold.offer =>
+      @stages[event] = Stage.booked_as(hold)
+    (:confirm(hold), :closed(fee)) => {
+      @reopen(event, hold.reference, fee)
+      @histories[event].refusals += 1
+      if @histories[event].refusals >= max_lost_holds {
+        @stop(:provider_failed(event, "it keeps refusing to confirm its holds"))
+      }
+    }
+    (:release(reference), :closed(fee)) => @reopen(event, reference, fee)
+    (:cancel(booking), :closed(fee)) => @reopen(event, booking.reference, fee)
+
+    // This is how we learn that a confirmation went through although its reply was lost.
+    (:release(reference), :booked(offer)) =>
+      @give_up(event, Stage.booked_as(Reservation { reference, offer }), reply)
     (:hold(reference, _), _) => @give_up(event, :in_doubt(reference), reply)
+    (:confirm(hold), _) => @give_up(event, :in_doubt(hold.reference), reply)
     (:release(reference), _) => @give_up(event, :unsettled(reference), reply)
+    (:cancel(booking), _) => @give_up(event, :unsettled(booking.reference), reply)
   }
+}
+
+fn Planner.reopen(edit self, event: Size, reference: Str, fee: Fee) {
+  @stages[event] = :open
+  if fee > 0 { @charges.push(Charge { event, reference, fee }) }
 }
 
 fn Planner.give_up(edit self, event: Size, take stage: Stage, reply: Reply) {
@@ -152,8 +225,65 @@ fn Planner.replan(edit self) {
 fn Planner.known_requirements(self) -> List<Requirement> {
   var learned = List<Requirement>()
   for event, history in @histories {
+    if @stages[event] is :kept(booking) { learned.push(:booked_on(event, booking.offer.date)) }
     if not history.unavailable.is_empty() { learned.push(:unavailable(event, history.unavailable)) }
   }
 
   @requirements + learned
+}
+
+// ## The end of a run
+
+pub type Ending = confirmed(dates: List<Day>) | halted(Halt)
+
+pub data Outcome {
+  ending: Ending,
+  bookings: List<Reservation?>,  // for each event, the booking that stands at its provider
+  unsettled: List<Text?>,        // for each event, a reference that may still be held or booked
+  charges: List<Charge>,
+}
+
+// Returns true once there are no more calls to make or to wait for.
+pub fn Planner.is_finished(self) -> Bool {
+  for event, stage in @stages {
+    is_at_rest = match stage {
+      :calling(_) | :held(_) | :in_doubt(_) => false
+      :open => @halt is not none
+      :booked(_) => not @is_abandoned(event)
+      :kept(_) | :already_booked(_) | :unsettled(_) => true
+    }
+
+    if not is_at_rest { return false }
+  }
+
+  true
+}
+
+pub fn Planner.outcome(self) -> Outcome {
+  require @is_finished()
+
+  Outcome {
+    ending: @ending(),
+    bookings: @stages.map(stage => if stage is :booked(found) | :kept(found) {
+      some(found)
+    } else {
+      none
+    }),
+    unsettled: @stages.map(stage => if stage is :unsettled(found) { some(found) } else { none }),
+    charges: @charges,
+  }
+}
+
+// A run that was stopped too late to make a difference still has its itinerary.
+fn Planner.ending(self) -> Ending {
+  if @halt is not some(:conflict(_)) and @is_all_booked() { return :confirmed(@plan) }
+  :halted(@halt else panic("only a halt leaves an event unbooked"))
+}
+
+fn Planner.is_all_booked(self) -> Bool {
+  for event, stage in @stages {
+    if not stage.is_booked() or not @is_on_plan(event) { return false }
+  }
+
+  true
 }

@@ -1,5 +1,3 @@
-import ./calls { Offer }
-
 const certificate = 0
 const flight = 1
 
@@ -20,6 +18,12 @@ fn two_events() -> Planner {
 
 fn free(date: Day) -> Offer { Offer { date, is_refundable: true, cancellation_fee: 0 } }
 
+fn with_fee(date: Day, fee: Fee) -> Offer { Offer { ..free(date), cancellation_fee: fee } }
+
+fn nonrefundable(date: Day, fee: Fee) -> Offer {
+  Offer { date, is_refundable: false, cancellation_fee: fee }
+}
+
 // Starts the event's next call, which has to ask for a hold, and returns its window.
 fn Planner.ask(edit self, event: Size) -> (Int, Int) {
   some(:hold(_, window)) = @next_call(event) else panic("expected a request for a hold")
@@ -29,6 +33,24 @@ fn Planner.ask(edit self, event: Size) -> (Int, Int) {
 fn Planner.hold(edit self, event: Size, offer: Offer) {
   _ = @ask(event)
   @record(event, :held(offer, 10m))
+}
+
+// Starts the event's next call, which has to be a confirmation, and returns the offer.
+fn Planner.confirm(edit self, event: Size) -> Offer {
+  some(:confirm(hold)) = @next_call(event) else panic("expected a confirmation")
+  hold.offer
+}
+
+fn Planner.book(edit self, event: Size) {
+  offer = @confirm(event)
+  @record(event, :booked(offer))
+}
+
+fn holding(first: Offer, second: Offer) -> Planner {
+  var planner = two_events()
+  planner.hold(certificate, first)
+  planner.hold(flight, second)
+  planner
 }
 
 // ## Searching
@@ -91,4 +113,109 @@ test "an event that the user has booked only narrows the others" {
   var planner = Planner([:booked_on(0, 7), :min_gap(0, 1, 21), :max_gap(0, 1, 30)], 2, "r")
   expect planner.next_call(0) is none
   expect planner.ask(1) == (28, 37)
+}
+
+// ## Confirming
+
+test "nothing is confirmed until every event has a date" {
+  var planner = two_events()
+  planner.hold(certificate, each(free(5), nonrefundable(5, 10)))
+  expect planner.next_call(certificate) is none
+  _ = planner.ask(flight)
+  expect planner.next_call(certificate) is none
+}
+
+test "holds that are free to cancel are confirmed together" {
+  var planner = holding(free(5), free(8))
+  expect planner.confirm(flight) == free(8)
+  expect planner.confirm(certificate) == free(5)
+}
+
+test "the hold with less at stake is confirmed first, and alone" {
+  (first, second) = each(
+    (free(5), with_fee(8, 1)),
+    (with_fee(5, 1), with_fee(8, 2)),
+    (with_fee(5, 900), nonrefundable(8, 2)),
+    (nonrefundable(5, 2), nonrefundable(8, 2)),
+  )
+  var planner = holding(first, second)
+  expect planner.next_call(flight) is none
+  _ = planner.confirm(certificate)
+  expect planner.next_call(flight) is none
+
+  planner.record(certificate, :booked(first))
+  planner.book(flight)
+  expect planner.outcome().ending == :confirmed([5, 8])
+}
+
+test "no hold is released while something nonrefundable is being confirmed" {
+  var planner = holding(nonrefundable(5, 90), nonrefundable(8, 600))
+  offer = planner.confirm(certificate)
+  planner.stop(:interrupted)
+  expect planner.next_call(flight) is none
+
+  planner.record(certificate, :booked(offer))
+  expect planner.next_call(flight) == :release("r-2-1")
+}
+
+test "a refusal can move a booking, whose fee is then recorded" {
+  var planner = holding(with_fee(5, 25), nonrefundable(8, 600))
+  planner.book(certificate)
+  _ = planner.confirm(flight)
+  planner.record(flight, :closed(0))
+  expect planner.ask(flight) == (8, 15)
+  expect planner.next_call(certificate) is none
+
+  planner.record(flight, :unavailable)
+  expect planner.next_call(certificate) is some(:cancel(_))
+  planner.record(certificate, :closed(25))
+  expect planner.charges == [Charge { event: certificate, reference: "r-1-1", fee: 25 }]
+}
+
+test "a nonrefundable booking stays, and is named in the conflict" {
+  var planner = holding(nonrefundable(5, 90), nonrefundable(8, 600))
+  planner.book(certificate)
+  _ = planner.confirm(flight)
+  planner.record(flight, :closed(0))
+  _ = planner.ask(flight)
+  planner.record(flight, :unavailable)
+
+  outcome = planner.outcome()
+  expect outcome.ending is :halted(:conflict(conflict)) and conflict.has(:booked_on(certificate, 5))
+  expect outcome.bookings[certificate]?.reference == "r-1-1"
+}
+
+test "a confirmation whose reply was lost still counts" {
+  var planner = holding(free(5), nonrefundable(8, 600))
+  planner.book(certificate)
+  offer = planner.confirm(flight)
+  planner.record(flight, :no_answer("timed out"))
+  expect planner.next_call(certificate) is none
+  expect planner.next_call(flight) == :release("r-2-1")
+
+  planner.record(flight, :booked(offer))
+  expect planner.outcome().ending == :confirmed([5, 8])
+}
+
+test "a booking for another date than was held isn't an itinerary" {
+  var planner = holding(free(5), nonrefundable(8, 600))
+  planner.book(certificate)
+  _ = planner.confirm(flight)
+  planner.record(flight, :booked(nonrefundable(30, 600)))
+  _ = planner.next_call(flight)
+  planner.record(flight, :booked(nonrefundable(30, 600)))
+  expect planner.outcome().ending is :halted(:provider_failed(1, _))
+  expect planner.outcome().bookings[flight]?.offer.date == 30
+}
+
+test "a provider that always refuses is given up on" {
+  var planner = two_events()
+  planner.hold(certificate, nonrefundable(5, 90))
+  for _ in 0..3 {
+    planner.hold(flight, free(8))
+    _ = planner.confirm(flight)
+    planner.record(flight, :closed(0))
+  }
+
+  expect planner.halt is some(:provider_failed(1, _))
 }
