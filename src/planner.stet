@@ -6,15 +6,24 @@
 //
 // An event has at most one reservation at a time, and at most one call under way.
 import ./calls { Call, Fee, Offer, Reply, Reservation }
+import ./instants { Instant }
 import ./schedule { Day, Requirement, Span }
 
 // How often a provider may go back on a hold before the run gives up.
 const max_lost_holds = 3
 
+// A hold with less time left than this is replaced. It could otherwise run out while another
+// event's confirmation is on its way.
+const safety_margin = 60s
+
+type Hold { reservation: Reservation, expiry: Instant }
+
+fn Hold.is_fresh(self, now: Instant) -> Bool { now.plus(safety_margin).is_before(@expiry) }
+
 type Stage =
   | open
-  | calling(Call)
-  | held(Reservation)
+  | calling(Call, since: Instant)
+  | held(Hold)
   | booked(Reservation)
   | kept(Reservation)           // booked, and never to be canceled
   | already_booked(Day)         // by the user
@@ -24,10 +33,11 @@ type Stage =
 // The date that the provider is keeping for us.
 fn Stage.date(self) -> Day? {
   match self {
-    :held(reservation) | :calling(:confirm(reservation)) => reservation.offer.date
-    :booked(reservation) | :kept(reservation) => reservation.offer.date
+    :held(hold) => hold.reservation.offer.date
+    :calling(:confirm(hold), _) => hold.offer.date
+    :booked(booking) | :kept(booking) => booking.offer.date
     :already_booked(day) => day
-    :open | :calling(_) | :in_doubt(_) | :unsettled(_) => none
+    :open | :calling(_, _) | :in_doubt(_) | :unsettled(_) => none
   }
 }
 
@@ -44,7 +54,12 @@ pub type Halt =
   | provider_failed(event: Size, reason: Text)
 
 // What has been learned of one event's provider.
-type History { unavailable: List<Span> = [], holds_asked: Int = 0, refusals: Int = 0 }
+type History {
+  unavailable: List<Span> = [],
+  holds_asked: Int = 0,
+  refusals: Int = 0,
+  lapses: Int = 0,  // holds that ran short since the plan last moved
+}
 
 pub data Charge { event: Size, reference: Text, fee: Fee }
 
@@ -85,30 +100,39 @@ pub fn Planner.stop(edit self, take reason: Halt) {
 // ## Choosing calls
 
 // Returns the call to make now for this event, if there's one. Pass its reply to `record`.
-pub fn Planner.next_call(edit self, event: Size) -> Call? {
-  call = try @choose_call(event)
+pub fn Planner.next_call(edit self, event: Size, now: Instant) -> Call? {
+  call = try @choose_call(event, now)
   if call is :hold(_, _) { @histories[event].holds_asked += 1 }
-  @stages[event] = :calling(call)
+  if @stages[event] is :held(hold) and not hold.is_fresh(now) { @count_lapse(event) }
+  @stages[event] = :calling(call, now)
   call
 }
 
-fn Planner.choose_call(self, event: Size) -> Call? {
+fn Planner.count_lapse(edit self, event: Size) {
+  @histories[event].lapses += 1
+  if @histories[event].lapses >= max_lost_holds {
+    @stop(:provider_failed(event, "its holds run out before they can be confirmed"))
+  }
+}
+
+fn Planner.choose_call(self, event: Size, now: Instant) -> Call? {
   // Even a release has to wait for this, since the other events must stay held until it's done.
   if @is_confirming_nonrefundable() { return none }
 
   match @stages[event] {
     :open if @halt is none => :hold(@next_reference(event), @window(event))
-    :held(hold) if @halt is not none or not @is_on_plan(event) => :release(hold.reference)
-    :held(hold) if @may_confirm(event, hold.offer) => :confirm(hold)
+    :held(hold) if @halt is not none or not @is_on_plan(event) or not hold.is_fresh(now) =>
+      :release(hold.reservation.reference)
+    :held(hold) if @may_confirm(event, hold.reservation.offer, now) => :confirm(hold.reservation)
     :booked(booking) if @is_abandoned(event) => :cancel(booking)
     :in_doubt(reference) => :release(reference)
-    :open | :calling(_) | :held(_) | :booked(_) | :kept(_) => none
+    :open | :calling(_, _) | :held(_) | :booked(_) | :kept(_) => none
     :already_booked(_) | :unsettled(_) => none
   }
 }
 
 fn Planner.is_confirming_nonrefundable(self) -> Bool {
-  @stages.any(stage => stage is :calling(:confirm(hold)) and not hold.offer.is_refundable)
+  @stages.any(stage => stage is :calling(:confirm(hold), _) and not hold.offer.is_refundable)
 }
 
 // A booking outlives a run that's only stopped, since the journey can still be finished.
@@ -118,12 +142,13 @@ fn Planner.is_abandoned(self, event: Size) -> Bool {
 
 // Nothing is confirmed until every event has its date. The holds that are free to cancel then go
 // together, and the rest go one at a time, so that a refusal finds as little at stake as it can.
-fn Planner.may_confirm(self, event: Size, offer: Offer) -> Bool {
+fn Planner.may_confirm(self, event: Size, offer: Offer, now: Instant) -> Bool {
   for other, stage in @stages {
     if other == event { continue }
     is_ready = match stage {
-      :held(hold) => offer.is_free_to_cancel() or goes_before(offer, event, hold.offer, other)
-      :calling(:confirm(hold)) => offer.is_free_to_cancel() and hold.offer.is_free_to_cancel()
+      :held(hold) => hold.is_fresh(now)
+        and (offer.is_free_to_cancel() or goes_before(offer, event, hold.reservation.offer, other))
+      :calling(:confirm(hold), _) => offer.is_free_to_cancel() and hold.offer.is_free_to_cancel()
       else => stage.is_booked()
     }
 
@@ -158,10 +183,12 @@ fn Planner.window(self, event: Size) -> Span {
 // ## Learning from replies
 
 pub fn Planner.record(edit self, event: Size, reply: Reply) {
-  :calling(call) = @stages[event] else panic("a reply follows a call")
+  :calling(call, since) = @stages[event] else panic("a reply follows a call")
   match (call, reply) {
-    (:hold(reference, window), :held(offer, _)) if window.has(offer.date) => {
-      @stages[event] = :held(Reservation { reference, offer })
+    (:hold(reference, window), :held(offer, lasts)) if window.has(offer.date) => {
+      // The provider started counting at some time after we began the call.
+      expiry = since.plus(lasts)
+      @stages[event] = :held(Hold { reservation: Reservation { reference, offer }, expiry })
       if offer.date > window.first { @rule_out(event, Span { ..window, last: offer.date - 1 }) }
     }
     (:hold(_, window), :unavailable) => {
@@ -217,6 +244,7 @@ fn Planner.replan(edit self) {
   known = @known_requirements()
   if schedule.earliest_dates(known, @plan) is some(dates) {
     @plan = dates
+    for edit history in @histories { history.lapses = 0 }
   } else {
     @halt = :conflict(schedule.conflict_among(known, @plan.size))
   }
@@ -247,7 +275,7 @@ pub data Outcome {
 pub fn Planner.is_finished(self) -> Bool {
   for event, stage in @stages {
     is_at_rest = match stage {
-      :calling(_) | :held(_) | :in_doubt(_) => false
+      :calling(_, _) | :held(_) | :in_doubt(_) => false
       :open => @halt is not none
       :booked(_) => not @is_abandoned(event)
       :kept(_) | :already_booked(_) | :unsettled(_) => true
