@@ -60,7 +60,7 @@ fn run(options: Options) -> Exit {
   journey = load_journey() catch e {
     return match e {
       settings.Invalid(invalid) => complain("{invalid}", :bad_input)
-      cli.Error(_) => panic("main has already read the command line")
+      cli.Error(_) => complain("the command line can't be read", :bad_input)
       journeys.Mistake(mistake) => complain(system.unquoted_line(mistake.message), :bad_input)
     }
   }
