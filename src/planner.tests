@@ -250,3 +250,145 @@ test "a provider whose holds are always too short is given up on" {
 
   expect planner.outcome().ending is :halted(:provider_failed(1, _))
 }
+
+// ## Against model providers, for three events in two weeks
+
+type ModelEvent = Int where 0 <= it <= 2
+type SmallNumber = Int where 0 <= it <= 5
+
+data ModelGap { from: ModelEvent, to: ModelEvent, min_days: SmallNumber, slack: SmallNumber }
+
+data ModelProvider {
+  is_taken: [Bool; 14],
+  is_refundable: Bool,
+  fee: SmallNumber,
+  loses_first_hold: Bool,  // it refuses its first confirmation, and gives that date to someone else
+}
+
+data Desk { provider: ModelProvider, hold: Reservation? = none, booking: Reservation? = none }
+
+data World { desks: List<Desk>, fees_charged: Int = 0 }
+
+fn World.answer(edit self, event: Size, call: Call) -> Reply {
+  if call is :confirm(_) and not @desks[event].provider.is_refundable {
+    expect @desks.all(desk => desk.hold is not none or desk.booking is not none)
+  }
+
+  edit desk = @desks[event]
+  match call {
+    :hold(reference, window) => {
+      expect desk.hold is none and desk.booking is none
+      for date in window.first..=window.last {
+        if desk.provider.is_taken[date] { continue }
+        fee = Fee(calls.Money.units(desk.provider.fee))
+        offer = Offer { date, is_refundable: desk.provider.is_refundable, cancellation_fee: fee }
+        desk.hold = Reservation { reference, offer }
+        return :held(offer, 10m)
+      }
+
+      :unavailable
+    }
+    :confirm(hold) => {
+      expect desk.hold.take() == hold
+      if replace(edit desk.provider.loses_first_hold, false) {
+        desk.provider.is_taken[hold.offer.date] = true
+        return :closed(0)
+      }
+
+      desk.booking = hold
+      :booked(hold.offer)
+    }
+    :release(reference) => {
+      expect desk.hold.take()?.reference == reference
+      :closed(0)
+    }
+    :cancel(booking) => {
+      expect desk.booking.take() == booking and desk.provider.is_refundable
+      @fees_charged += desk.provider.fee
+      :closed(booking.offer.cancellation_fee)
+    }
+  }
+}
+
+// Tries every schedule that the calendars still allow, earliest first.
+fn World.first_schedule(self, gaps: [ModelGap]) -> List<Day>? {
+  for code in 0..14 * 14 * 14 {
+    dates: List<Day> = [code / 196, code / 14 % 14, code % 14]
+    var fits = gaps.all(gap => 0 <= dates[gap.to] - dates[gap.from] - gap.min_days <= gap.slack)
+    for event, desk in @desks {
+      if desk.provider.is_taken[dates[event]] { fits = false }
+      if desk.booking is some(booking) and booking.offer.date != dates[event] { fits = false }
+    }
+
+    if fits { return dates }
+  }
+
+  none
+}
+
+// Runs the planner to its end. `order` chooses which call is answered next, and the run is
+// interrupted after `stop_after` replies.
+fn play(edit world: World, gaps: [ModelGap], order: [u8], stop_after: Int) -> Outcome {
+  var requirements = List<Requirement>()
+  for event in 0..3 {
+    requirements.append([:not_before(event, 0), :not_after(event, 13)])
+  }
+
+  for gap in gaps {
+    requirements.push(:min_gap(gap.from, gap.to, gap.min_days))
+    requirements.push(:max_gap(gap.from, gap.to, gap.min_days + gap.slack))
+  }
+
+  var planner = Planner(requirements, 3, "r"), under_way = List<(Size, Call)>(), replies = 0
+  loop {
+    if replies == stop_after { planner.stop(:interrupted) }
+    for event in 0..3 {
+      if planner.next_call(event, start) is some(call) { under_way.push((event, call)) }
+    }
+
+    if under_way.is_empty() { break }
+    (event, call) = under_way.remove(Int(order.get(replies) else 0) % under_way.size)
+    planner.record(event, world.answer(event, call))
+    replies += 1
+    expect replies < 200
+  }
+
+  outcome = planner.outcome()
+  expect world.desks.all(desk => desk.hold is none)
+  expect outcome.bookings == world.desks.map(desk => desk.booking)
+  expect outcome.charges.sum(charge => charge.fee.units) == world.fees_charged
+  outcome
+}
+
+test "it books the earliest schedule, or there is none" (
+  providers: [ModelProvider; 3],
+  gaps: [ModelGap; 3],
+  order: List<u8>,
+) {
+  // Random gaps mostly conflict, so each journey is also tried as a chain and with fewer of them.
+  chain = [ModelGap { ..gaps[0], from: 0, to: 1 }, ModelGap { ..gaps[1], from: 1, to: 2 }]
+  for tried in [chain[..], gaps[..1], gaps[..2], gaps[..]] {
+    var world = World { desks: providers.map(provider => Desk { provider }) }
+    match play(edit world, tried, order, -1).ending {
+      :confirmed(dates) => {
+        expect world.desks.all(desk => desk.booking is not none)
+        expect world.first_schedule(tried) == dates
+      }
+      :halted(halt) => {
+        expect halt is :conflict(_) and world.first_schedule(tried) is none
+        expect world.desks.all(desk => desk.booking is none or not desk.provider.is_refundable)
+      }
+    }
+  }
+}
+
+test "an interruption at any point leaves no hold, and hides no booking or fee" (
+  providers: [ModelProvider; 3],
+  gap: ModelGap,
+  order: List<u8>,
+) {
+  for stop_after in 0..20 {
+    var world = World { desks: providers.map(provider => Desk { provider }) }
+    _ = play(edit world, [ModelGap { ..gap, from: 0, to: 1 }], order, stop_after)
+  }
+}
