@@ -1,0 +1,82 @@
+// Calls to a provider over HTTP. PROVIDERS.md describes the API.
+import json { Json }
+import time
+import web
+import ./calls { Call, Fee, Offer, Reply }
+import ./journeys { Journey }
+import ./schedule { Span }
+
+// A call and all its retries have to fit well within the planner's safety margin.
+const call_time_limit = 30s
+
+// The provider of one event.
+pub type Provider { api: web.Client, journey: Text, event: Text, currency: Text }
+
+pub fn Provider.new(site: web.Site, journey: Journey, event: Size) -> Provider {
+  retry = web.Retry { statuses: [429, 500, 502, 503, 504], time_limit: call_time_limit }
+  Provider {
+    api: web.Client { site, timeout: 10s, retry },
+    journey: journey.name,
+    event: journey.events[event].name,
+    currency: journey.currency,
+  }
+}
+
+data HoldRequest is Json {
+  journey: Text,
+  event: Text,
+  currency: Text,
+  earliest: time.Date,
+  latest: time.Date,
+}
+
+// Every call about a reservation is answered with its state.
+type State = held(Held) | booked(Booked) | unavailable | closed(Closed)
+State is Json { tag = :member("status") }
+
+data Held { date: time.Date, refundable: Bool, cancellation_fee: Fee, seconds_left: u32 }
+data Booked { date: time.Date, refundable: Bool, cancellation_fee: Fee }
+data Closed { fee_charged: Fee }
+
+pub fn Provider.ask(self, call: Call) -> Reply {
+  state = match call {
+    :hold(reference, window) => @put_hold(reference, window)
+    :confirm(hold) => @post(hold.reference, "confirm")
+    :release(reference) => @post(reference, "release")
+    :cancel(booking) => @post(booking.reference, "cancel")
+  } catch e {
+    return :no_answer(e.operator_message())
+  }
+
+  match state {
+    :held(held) => :held(
+      offer(held.date, held.refundable, held.cancellation_fee),
+      Duration.from_seconds(held.seconds_left),
+    )
+    :booked(booked) => :booked(offer(booked.date, booked.refundable, booked.cancellation_fee))
+    :unavailable => :unavailable
+    :closed(closed) => :closed(closed.fee_charged)
+  }
+}
+
+fn offer(date: time.Date, is_refundable: Bool, cancellation_fee: Fee) -> Offer {
+  Offer { date: date.day_number(), is_refundable, cancellation_fee }
+}
+
+fn Provider.put_hold(self, reference: Str, window: Span) -> State {
+  body = json.encode(HoldRequest {
+    journey: @journey,
+    event: @event,
+    currency: @currency,
+    earliest: time.Date.from_day_number(window.first),
+    latest: time.Date.from_day_number(window.last),
+  })
+
+  request = web.Request { method: "PUT", body: :json(body), effect: :repeatable }
+  @api.request("/reservations/{reference}", request).parse_json<State>()
+}
+
+fn Provider.post(self, reference: Str, action: Str) -> State {
+  request = web.Request { method: "POST", effect: :repeatable }
+  @api.request("/reservations/{reference}/{action}", request).parse_json<State>()
+}
