@@ -63,6 +63,9 @@ type History {
 
 pub data Charge { event: Size, reference: Text, fee: Fee }
 
+// A nonrefundable confirmation that has been sent, and whose result isn't known yet.
+type Commitment { event: Size, since: MonotonicTime }
+
 pub type Planner {
   run_id: Text,
   requirements: List<Requirement>,  // the user's own
@@ -70,6 +73,7 @@ pub type Planner {
   histories: List<History>,
   plan: List<Day>,
   halt: Halt? = none,
+  commitment: Commitment? = none,
   charges: List<Charge> = [],
 }
 
@@ -101,11 +105,26 @@ pub fn Planner.stop(edit self, take reason: Halt) {
 
 // Returns the call to make now for this event, if there's one. Pass its reply to `record`.
 pub fn Planner.next_call(edit self, event: Size, now: Instant) -> Call? {
+  if @has_stale_commitment(now) { @commitment = none }
+
+  // Even a release has to wait, since the other events must stay held until this one is decided.
+  if @commitment is some(commitment) and commitment.event != event { return none }
+
   call = try @choose_call(event, now)
+  if call is :confirm(hold) and not hold.offer.is_refundable {
+    @commitment = Commitment { event, since: now.monotonic }
+  }
+
   if call is :hold(_, _) { @histories[event].holds_asked += 1 }
   if @stages[event] is :held(hold) and not hold.is_fresh(now) { @count_lapse(event) }
   @stages[event] = :calling(call, now)
   call
+}
+
+// If the provider has gone silent, all we can do is wait until it may no longer act on the call.
+fn Planner.has_stale_commitment(self, now: Instant) -> Bool {
+  commitment = @commitment else return false
+  @stages[commitment.event] is :unsettled(_) and now.monotonic >= commitment.since + safety_margin
 }
 
 fn Planner.count_lapse(edit self, event: Size) {
@@ -116,9 +135,6 @@ fn Planner.count_lapse(edit self, event: Size) {
 }
 
 fn Planner.choose_call(self, event: Size, now: Instant) -> Call? {
-  // Even a release has to wait for this, since the other events must stay held until it's done.
-  if @is_confirming_nonrefundable() { return none }
-
   match @stages[event] {
     :open if @halt is none => :hold(@next_reference(event), @window(event))
     :held(hold) if @halt is not none or not @is_on_plan(event) or not hold.is_fresh(now) =>
@@ -129,10 +145,6 @@ fn Planner.choose_call(self, event: Size, now: Instant) -> Call? {
     :open | :calling(_, _) | :held(_) | :booked(_) | :kept(_) => none
     :already_booked(_) | :unsettled(_) => none
   }
-}
-
-fn Planner.is_confirming_nonrefundable(self) -> Bool {
-  @stages.any(stage => stage is :calling(:confirm(hold), _) and not hold.offer.is_refundable)
 }
 
 // A booking outlives a run that's only stopped, since the journey can still be finished.
@@ -215,6 +227,8 @@ pub fn Planner.record(edit self, event: Size, reply: Reply) {
     (:release(reference), _) => @give_up(event, :unsettled(reference), reply)
     (:cancel(booking), _) => @give_up(event, :unsettled(booking.reference), reply)
   }
+
+  if @stages[event] is not :in_doubt(_) | :unsettled(_) { @commitment = none }
 }
 
 fn Planner.reopen(edit self, event: Size, reference: Str, fee: Fee) {

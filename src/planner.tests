@@ -159,6 +159,18 @@ test "no hold is released while something nonrefundable is being confirmed" {
   expect planner.next_call(flight, start) == :release("r-2-1")
 }
 
+test "the other holds outlast a nonrefundable confirmation that could still arrive" {
+  var planner = holding(nonrefundable(5, 90), nonrefundable(8, 600))
+  _ = planner.confirm(certificate)
+  planner.record(certificate, :no_answer("500"))
+  expect planner.next_call(flight, start) is none
+  expect planner.next_call(certificate, start) == :release("r-1-1")
+
+  planner.record(certificate, :no_answer("500"))
+  expect planner.next_call(flight, start.plus(59s)) is none
+  expect planner.next_call(flight, start.plus(60s)) == :release("r-2-1")
+}
+
 test "a refusal can move a booking, whose fee is then recorded" {
   var planner = holding(with_fee(5, 25), nonrefundable(8, 600))
   planner.book(certificate)
