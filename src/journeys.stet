@@ -3,6 +3,7 @@ import json { Json }
 import settings
 import system
 import time
+import web
 import ./schedule { Days, Requirement }
 
 // Text that's safe to print on one line.
@@ -38,7 +39,7 @@ pub data Journey {
 
 pub data Event { name: Text, source: Source }
 
-pub type Source = provider(Url) | already_booked(schedule.Day)
+pub type Source = provider(web.Site) | already_booked(schedule.Day)
 
 pub data Mistake { message: Text }
 
@@ -76,11 +77,15 @@ fn position_of(name: Str, positions: Map<Text, Size>) -> Size {
 
 fn source_of(entry: EventEntry) -> Source {
   match (entry.provider, entry.booked_on) {
-    (some(address), none) => :provider(settings.parse_url(address)
+    (some(address), none) => :provider(site_at(address)
       else fail Mistake { message: "the provider of {entry.name} isn't an http or https URL" })
     (none, some(date)) => :already_booked(date.day_number())
     else => fail Mistake { message: "{entry.name} needs a provider or booked_on, and not both" }
   }
+}
+
+fn site_at(address: system.Setting) -> web.Site? {
+  web.site(try settings.parse_url(address)) catch _ { none }
 }
 
 // The journey's own dates only limit what's still to be booked, since a vaccination may be old.

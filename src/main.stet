@@ -1,16 +1,21 @@
+// petjourney book FILE
 // petjourney check FILE
 import cli
+import client
 import io
 import settings
 import system
 import ./journeys { Journey }
 import ./report
 import ./schedule
+import ./worker
 
 // Books the appointments, papers and flights for a pet's move.
 data Options { command: Command }
 
 type Command =
+  // hold and confirm every event, or show the requirements that conflict
+  | book(file: cli.File)
   // show the dates that the requirements allow, without asking any provider
   | check(file: cli.File)
 
@@ -18,7 +23,7 @@ Options is cli.Cli { command as "COMMAND" }
 
 fn Options.file(self) -> Path {
   match @command {
-    :check(file) => file.path()
+    :book(file) | :check(file) => file.path()
   }
 }
 
@@ -32,6 +37,17 @@ table Exit   | code: u8 {
 fn load_journey() -> Journey {
   file = settings.load(() => settings.read_json<journeys.JourneyFile>(cli.given<Options>().file()))
   journeys.from_file(file)
+}
+
+fn book(journey: Journey) -> Exit {
+  outcome = with Http = client.new_pool(quiet: true) { worker.book(journey) }
+  exit: Exit = match outcome.ending {
+    :confirmed(_) => :done
+    :halted(:conflict(_)) if outcome.unsettled.all(reference => reference is none) => :conflict
+    :halted(_) => :unfinished
+  }
+
+  print(report.outcome(journey, outcome), exit)
 }
 
 fn check(journey: Journey) -> Exit {
@@ -66,6 +82,7 @@ fn run(options: Options) -> Exit {
   }
 
   match options.command {
+    :book(_) => book(journey)
     :check(_) => check(journey)
   }
 }

@@ -1,11 +1,13 @@
 // These tests run the real main on a simulated machine.
-import server/scenarios { CommandResult, run_command, write_file }
+import json
+import server/scenarios { CommandResult, Peers, peer_address, run_command, write_file }
+import ./fake_providers { Providers, Service }
 
-with scenarios
+with scenarios, Peers = usual_providers()
 
 // ## Checking a journey
 
-fn check_file(events: Str, gaps: Str = "") -> CommandResult {
+fn write_journey(events: Str, gaps: Str) {
   write_file(
     "move.json",
     `{"journey": "biscuit", "currency": "EUR", "earliest": "2027-04-01", "latest": "2027-05-31",`
@@ -15,6 +17,10 @@ fn check_file(events: Str, gaps: Str = "") -> CommandResult {
       + gaps
       + `]}`,
   )
+}
+
+fn check_file(events: Str, gaps: Str = "") -> CommandResult {
+  write_journey(events, gaps)
   run_command("check move.json")
 }
 
@@ -96,5 +102,97 @@ test "a mistake in the file is refused" {
       gap = `{"from": "jab", "to": "flight", ` + days + `}`
       expect is_refused(check_file("{jab}, {flight}", gap), "max_day")
     }
+  })
+}
+
+// ## Booking a journey
+
+// The certificate's first date is too early for either flight, so the search has to back up.
+fn usual_providers() -> Providers {
+  Providers {
+    services: Map.of_pairs([
+      ("jab", Service { dates: ["2027-04-02", "2027-04-20"] }),
+      ("certificate", Service { dates: ["2027-04-15", "2027-04-28", "2027-05-18"], fee: 25 }),
+      ("flight", Service { dates: ["2027-05-03", "2027-05-20"], is_refundable: false, fee: 640 }),
+    ]),
+  }
+}
+
+const usual_bookings: List<Text> = ["certificate 2027-04-28", "flight 2027-05-03", "jab 2027-04-02"]
+
+fn with_journey(scene: fn()) {
+  with_tool(() => {
+    events = ["flight", "certificate", "jab"].map(name => {
+      json.object().put("name", name).put("provider", peer_address(name)).finish()
+    })
+
+    gaps = [
+      `{"from": "chip", "to": "jab"}`,
+      `{"from": "jab", "to": "flight", "min_days": 21}`,
+      `{"from": "certificate", "to": "flight", "min_days": 1, "max_days": 10}`,
+    ]
+    write_journey("{events.join(", ")}, {chip}", gaps.join(", "))
+    scene()
+  })
+}
+
+fn change_service(name: Str, change: fn(edit Service)) {
+  var service = Peers.services.get(name) else panic("no such service")
+  change(edit service)
+  Peers.services[name] = service
+}
+
+// Returns what a run printed, with each random reference replaced by REF.
+fn printed(result: CommandResult) -> Text {
+  var text = result.stdout
+  for reference in Peers.records.keys() { text = text.replace(reference, "REF") }
+  text
+}
+
+test "book confirms an itinerary, and releases the holds that it backed away from" {
+  with_journey(() => {
+    result = run_command("book move.json")
+    expect result.exit_code == 0
+    expect printed(result) == """
+      Confirmed itinerary:
+        2026-02-28  chip         booked by you
+        2027-04-02  jab          free to cancel             REF
+        2027-04-28  certificate  25.00 EUR to cancel        REF
+        2027-05-03  flight       640.00 EUR, nonrefundable  REF
+      Cancellation fees charged: none
+
+      """
+    expect Peers.list(:booked) == usual_bookings and Peers.list(:held) == []
+    expect Peers.list(:closed) == ["certificate 2027-04-15"]
+  })
+}
+
+test "an itinerary comes with the fee for a booking that had to move" {
+  with_journey(() => {
+    change_service("flight", service => service.refuses = ["2027-05-03"])
+    result = run_command("book move.json")
+    expect result.exit_code == 0
+    expect printed(result).ends_with("fees charged: 25.00 EUR\n  certificate  25.00 EUR  REF\n")
+    expect Peers.list(:booked) == ["certificate 2027-05-18", "flight 2027-05-20", "jab 2027-04-02"]
+  })
+}
+
+test "a conflict comes with the fees for the bookings that were canceled" {
+  with_journey(() => {
+    change_service("flight", service => service.refuses = service.dates)
+    result = run_command("book move.json")
+    expect result.exit_code == 1
+    expect printed(result) == """
+      These requirements can't all be met:
+        flight must be on or before 2027-05-31
+        jab must be on or after 2027-04-01
+        flight must be at least 21 days after jab
+        flight isn't available: 2027-04-22 to 2027-05-31
+      Cancellation fees charged: 50.00 EUR
+        certificate  25.00 EUR  REF
+        certificate  25.00 EUR  REF
+
+      """
+    expect Peers.list(:booked) == [] and Peers.list(:held) == []
   })
 }

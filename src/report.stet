@@ -1,17 +1,21 @@
 // Puts results into words.
+import printf
 import time
 import unicode
+import ./calls { Call, Offer, Reply }
 import ./journeys { Journey }
+import ./planner { Outcome }
 import ./schedule { Day, Requirement, Span }
 
-pub fn date_text(day: Day) -> Text { "{time.Date.from_day_number(day)}" }
+fn date_text(day: Day) -> Text { "{time.Date.from_day_number(day)}" }
 
-pub fn span_text(span: Span) -> Text {
+fn span_text(span: Span) -> Text {
   if span.first == span.last { return date_text(span.first) }
   "{date_text(span.first)} to {date_text(span.last)}"
 }
 
 fn section(title: Str, rows: [List<Text>]) -> Text {
+  if rows.is_empty() { return "" }
   var text = "{title}\n"
   for line in unicode.format_table(rows, []).lines() { text.add("  {line}\n") }
   text
@@ -47,3 +51,82 @@ fn requirement_text(requirement: Requirement, names: [Text]) -> Text {
 }
 
 fn days_text(days: Int) -> Text { days.with_noun("day", "days") }
+
+pub fn progress(call: Call, reply: Reply) -> Text {
+  match (call, reply) {
+    (_, :no_answer(reason)) => "no usable answer: {reason}"
+    (_, :held(offer, _)) => "holding {date_text(offer.date)}"
+    (_, :booked(offer)) => "booked {date_text(offer.date)}"
+    (:hold(_, window), :unavailable) => "not available {span_text(window)}"
+    (:confirm(hold), :closed(_)) => "lost the hold on {date_text(hold.offer.date)}"
+    (:release(_), :closed(_)) => "released a hold"
+    (:cancel(booking), :closed(_)) => "canceled {date_text(booking.offer.date)}"
+    else => "an answer that doesn't fit the request"
+  }
+}
+
+pub fn outcome(journey: Journey, result: Outcome) -> Text {
+  standing = section("These bookings still stand:", booking_rows(journey, result))
+  summary = match result.ending {
+    :confirmed(_) => section("Confirmed itinerary:", itinerary_rows(journey, result))
+    :halted(:conflict(requirements)) => conflict(journey, requirements) + standing
+    :halted(:interrupted) => "Not finished: interrupted.\n" + standing
+    :halted(:provider_failed(event, reason)) =>
+      "Not finished, because of the provider of {journey.events[event].name}: "
+        + "{printf.replace_control_chars(reason)}\n{standing}"
+  }
+
+  summary + unsettled(journey, result) + fees(journey, result)
+}
+
+// Dates come from the bookings themselves, and sort as text.
+fn itinerary_rows(journey: Journey, result: Outcome) -> List<List<Text>> {
+  var rows = List<List<Text>>()
+  for event in journey.events {
+    if event.source is :already_booked(day) {
+      rows.push([date_text(day), event.name, "booked by you"])
+    }
+  }
+
+  (rows + booking_rows(journey, result)).sorted_by(row => row[0])
+}
+
+fn booking_rows(journey: Journey, result: Outcome) -> List<List<Text>> {
+  var rows = List<List<Text>>()
+  for event, booking in result.bookings {
+    if booking is some(found) {
+      terms = terms_text(found.offer, journey.currency)
+      rows.push([date_text(found.offer.date), journey.events[event].name, terms, found.reference])
+    }
+  }
+
+  rows
+}
+
+fn terms_text(offer: Offer, currency: Str) -> Text {
+  if offer.is_free_to_cancel() { return "free to cancel" }
+  fee = "{offer.cancellation_fee} {currency}"
+  if offer.is_refundable { "{fee} to cancel" } else { "{fee}, nonrefundable" }
+}
+
+fn unsettled(journey: Journey, result: Outcome) -> Text {
+  var rows = List<List<Text>>()
+  for event, reference in result.unsettled {
+    if reference is some(found) { rows.push([journey.events[event].name, found]) }
+  }
+
+  section("These may still be held or booked, or have cost a fee, so ask their providers:", rows)
+}
+
+fn fees(journey: Journey, result: Outcome) -> Text {
+  if result.charges.is_empty() { return "Cancellation fees charged: none\n" }
+
+  var rows = List<List<Text>>()
+  for charge in result.charges {
+    name = journey.events[charge.event].name
+    rows.push([name, "{charge.fee} {journey.currency}", charge.reference])
+  }
+
+  total = result.charges.sum(charge => charge.fee)
+  section("Cancellation fees charged: {total} {journey.currency}", rows)
+}

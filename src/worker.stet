@@ -1,0 +1,44 @@
+// Runs a planner against the real providers, with one task for each event.
+import io
+import tasks
+import uuid
+import ./instants
+import ./journeys { Journey }
+import ./planner { Outcome, Planner }
+import ./providers { Provider }
+import ./report
+
+shared port Plan = Planner { next_call, record, is_finished, outcome }
+
+const changed = tasks.Notify.new()
+
+// Time can also make a call due, as when a hold runs short.
+const poll_interval = 1s
+
+pub fn book(journey: Journey) -> Outcome {
+  run_id = "{uuid.v4(Random.bytes(16))}"
+  with Plan = Planner(journey.requirements, journey.events.size, run_id) {
+    tasks.each_index(journey.events.size, event => {
+      if journey.events[event].source is :provider(site) {
+        work_on(event, journey.events[event].name, Provider(site, journey, event))
+      }
+    })
+
+    Plan.outcome()
+  }
+}
+
+// A call is never canceled, even after the plan is abandoned, since its reply may bring a hold that
+// has to be released.
+fn work_on(event: Size, name: Str, provider: Provider) {
+  while not Plan.is_finished() {
+    if Plan.next_call(event, instants.now()) is some(call) {
+      reply = provider.ask(call)
+      io.print_error("{name}: {report.progress(call, reply)}")
+      Plan.record(event, reply)
+      changed.wake_all()
+    } else {
+      _ = changed.wait(poll_interval)
+    }
+  }
+}
