@@ -1,6 +1,8 @@
 // These tests run the real main on a simulated machine.
 import json
-import server/scenarios { CommandResult, Peers, peer_address, run_command, write_file }
+import server/scenarios {
+  CommandResult, Peers, peer_address, run_command, set_peer, start_command, wait, write_file,
+}
 import ./fake_providers { Providers, Service }
 
 with scenarios, Peers = usual_providers()
@@ -196,3 +198,100 @@ test "a conflict comes with the fees for the bookings that were canceled" {
     expect Peers.list(:booked) == [] and Peers.list(:held) == []
   })
 }
+
+// ## Slow providers, failures and interruptions
+
+test "providers are asked at the same time" {
+  with_journey(() => {
+    for name in ["jab", "certificate", "flight"] {
+      change_service(name, service => service.hold_delay_ms = 5000)
+    }
+
+    // There are four requests for a hold, in two rounds.
+    expect start_command("book move.json").wait_for_exit(11s) == 0
+  })
+}
+
+test "a hold that arrives after a conflict is released" {
+  with_journey(() => {
+    change_service("flight", service => service.dates = [])
+    change_service("jab", service => service.hold_delay_ms = 8000)
+    expect run_command("book move.json").exit_code == 1
+    expect Peers.list(:closed).has("jab 2027-04-02") and Peers.list(:held) == []
+  })
+}
+
+test "a hold whose reply never comes in time is released" {
+  with_journey(() => {
+    change_service("jab", service => service.hold_delay_ms = 20_000)
+    result = run_command("book move.json")
+    expect result.exit_code == 3
+    expect result.stdout.starts_with("Not finished, because of the provider of jab: ")
+    expect Peers.list(:closed).has("jab 2027-04-02")
+    expect Peers.list(:held) == [] and Peers.list(:booked) == []
+  })
+}
+
+test "a hold that runs short while others are awaited is replaced" {
+  with_journey(() => {
+    change_service("jab", service => service.hold_time = 70s)
+    change_service("certificate", service => service.hold_delay_ms = 8000)
+    expect run_command("book move.json").exit_code == 0
+    expect Peers.list(:closed).has("jab 2027-04-02") and Peers.list(:booked) == usual_bookings
+  })
+}
+
+test "a hold that can't be released is reported" {
+  with_journey(() => {
+    change_service("flight", service => service.dates = [])
+    change_service("jab", service => service.hold_delay_ms = 5000)
+    process = start_command("book move.json")
+    wait(1s)
+    set_peer("jab", :status(500))
+    expect process.wait_for_exit(2m) == 3
+    expect Peers.list(:held) == ["jab 2027-04-02"]
+    for reference, record in Peers.records {
+      expect process.stdout().contains(reference) == (record.status is :held)
+    }
+  })
+}
+
+test "a signal releases every hold, even one that's still on its way" {
+  with_journey(() => {
+    change_service("jab", service => service.hold_delay_ms = 8000)
+    process = start_command("book move.json")
+    wait(1s)
+    process.signal(each(:int, :term, :hup))
+    expect process.wait_for_exit(10s) == 3
+    expect process.stdout() == "Not finished: interrupted.\nCancellation fees charged: none\n"
+    expect Peers.list(:closed).has("jab 2027-04-02")
+    expect Peers.list(:held) == [] and Peers.list(:booked) == []
+  })
+}
+
+// The fake providers check the rules about confirming.
+fn expect_nothing_hidden(result: CommandResult) {
+  for reference, record in Peers.records {
+    if record.status != :closed or record.charged > 0 { expect result.stdout.contains(reference) }
+  }
+
+  if result.exit_code == 0 {
+    expect Peers.list(:booked).size == 3 and Peers.list(:held) == []
+  } else {
+    expect result.exit_code == 3
+  }
+}
+
+test "however flaky the providers are, every hold, booking and fee that's left is reported" (
+  percent: Percent,
+) {
+  with_journey(() => {
+    change_service("flight", service => service.refuses = ["2027-05-03"])
+    for name in ["jab", "certificate", "flight"] { set_peer(name, :flaky(percent)) }
+    result = simulate(only: [], () => run_command("book move.json"))
+    wait(1m)
+    expect_nothing_hidden(result)
+  })
+}
+
+type Percent = Int where 1 <= it <= 80

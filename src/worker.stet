@@ -1,5 +1,6 @@
 // Runs a planner against the real providers, with one task for each event.
 import io
+import sockets
 import tasks
 import uuid
 import ./instants
@@ -8,7 +9,7 @@ import ./planner { Outcome, Planner }
 import ./providers { Provider }
 import ./report
 
-shared port Plan = Planner { next_call, record, is_finished, outcome }
+shared port Plan = Planner { next_call, record, stop, is_finished, outcome }
 
 const changed = tasks.Notify.new()
 
@@ -18,14 +19,30 @@ const poll_interval = 1s
 pub fn book(journey: Journey) -> Outcome {
   run_id = "{uuid.v4(Random.bytes(16))}"
   with Plan = Planner(journey.requirements, journey.events.size, run_id) {
-    tasks.each_index(journey.events.size, event => {
-      if journey.events[event].source is :provider(site) {
-        work_on(event, journey.events[event].name, Provider(site, journey, event))
-      }
-    })
+    sockets.receive_signals(
+      [:int, :term, :hup],
+      signals => tasks.cancel_when(
+        () => work_on_every_event(journey),
+        () => while signals.next() is not none { interrupt() },
+      ),
+    )
 
     Plan.outcome()
   }
+}
+
+fn interrupt() {
+  io.print_error("stopping, once the calls under way have ended and the holds are released")
+  Plan.stop(:interrupted)
+  changed.wake_all()
+}
+
+fn work_on_every_event(journey: Journey) {
+  tasks.each_index(journey.events.size, event => {
+    if journey.events[event].source is :provider(site) {
+      work_on(event, journey.events[event].name, Provider(site, journey, event))
+    }
+  })
 }
 
 // A call is never canceled, even after the plan is abandoned, since its reply may bring a hold that
