@@ -1,4 +1,5 @@
 // Fake providers that follow PROVIDERS.md, and check the rules of NOTES.md at every call.
+import json
 import server/scenarios { FakeResponse, PeerRequest, Peers }
 
 // One event's calendar and terms. Its peer has the event's name.
@@ -41,11 +42,29 @@ pub Providers is Peers {
     }
 
     match request.route {
+      ["GET", "reservations"] => @leftovers(request)
       ["PUT", "reservations", reference] => @hold(reference, request)
       ["POST", "reservations", reference, action] => @act(reference, action, request)
       else => FakeResponse { status: 404 }
     }
   }
+}
+
+fn Providers.leftovers(self, request: PeerRequest) -> FakeResponse {
+  if request.query.get("journey") != "biscuit" or request.query.get("event") != request.peer {
+    return FakeResponse { body: "[]" }
+  }
+
+  var items = List<Text>()
+  for reference, record in @records {
+    if is_live(record, request.peer) {
+      items.push(
+        json.object().put("reference", reference).put("status", record.status.name).finish()
+      )
+    }
+  }
+
+  FakeResponse { body: "[{items.join(", ")}]" }
 }
 
 fn Providers.hold(edit self, reference: Str, request: PeerRequest) -> FakeResponse {

@@ -2,8 +2,10 @@
 // petjourney check FILE
 import cli
 import client
+import codec
 import io
 import settings
+import sha256
 import system
 import ./journeys { Journey }
 import ./report
@@ -40,7 +42,22 @@ fn load_journey() -> Journey {
 }
 
 fn book(journey: Journey) -> Exit {
-  outcome = with Http = client.new_pool(quiet: true) { worker.book(journey) }
+  // Two runs at once would release each other's holds.
+  _lock = lock(journey) catch e {
+    if e is io.Error(error) and error.reason is :busy {
+      return complain("another run is booking this journey", :unfinished)
+    }
+
+    return complain("can't lock the journey: {e}", :bad_input)
+  }
+
+  outcome = with Http = client.new_pool(quiet: true) {
+    worker.book(journey) catch e {
+      text = report.provider_failure(journey, e.event, e.reason)
+      return print(text + "This run has held and booked nothing.\n", :unfinished)
+    }
+  }
+
   exit: Exit = match outcome.ending {
     :confirmed(_) => :done
     :halted(:conflict(_)) if outcome.unsettled.all(reference => reference is none) => :conflict
@@ -48,6 +65,15 @@ fn book(journey: Journey) -> Exit {
   }
 
   print(report.outcome(journey, outcome), exit)
+}
+
+// The lock goes by the journey's name, as providers do, so it also covers a copy of the file.
+fn lock(journey: Journey) -> io.Lock {
+  folder = settings.path("XDG_STATE_HOME/petjourney")
+    else settings.path("HOME/.local/state/petjourney")
+    else fail settings.invalid("HOME", "it isn't set")
+  io.make_private_folders(folder)
+  io.lock("{folder}/{codec.hex(sha256.sha256(journey.name))}.lock", wait: 0s)
 }
 
 fn check(journey: Journey) -> Exit {

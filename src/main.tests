@@ -1,7 +1,10 @@
 // These tests run the real main on a simulated machine.
 import json
+import sim
+import tasks
 import server/scenarios {
-  CommandResult, Peers, peer_address, run_command, set_peer, start_command, wait, write_file,
+  CommandResult, Peers, peer_address, read_file, run_command, set_peer, start_command, wait,
+  write_file,
 }
 import ./fake_providers { Providers, Service }
 
@@ -26,7 +29,9 @@ fn check_file(events: Str, gaps: Str = "") -> CommandResult {
   run_command("check move.json")
 }
 
-fn with_tool(scene: fn()) { scenarios.run(main, autostart: false, scene) }
+fn with_tool(scene: fn()) {
+  scenarios.run(main, autostart: false, settings: ["HOME=/home/ann"], scene)
+}
 
 const jab = `{"name": "jab", "provider": "https://vet.example"}`
 const flight = `{"name": "flight", "provider": "https://air.example", "latest": "2027-05-10"}`
@@ -295,3 +300,75 @@ test "however flaky the providers are, every hold, booking and fee that's left i
 }
 
 type Percent = Int where 1 <= it <= 80
+
+// ## Running again
+
+test "a second run prints the same itinerary, and books nothing more" {
+  with_journey(() => {
+    first = run_command("book move.json")
+    records = copy Peers.records
+    expect run_command("book move.json") == CommandResult { stdout: first.stdout }
+    expect Peers.records == records
+  })
+}
+
+test "a booking from an earlier run is never canceled, even if it no longer fits" {
+  with_journey(() => {
+    _ = run_command("book move.json")
+    write_file("move.json", (read_file("move.json") else "").replace(": 21}", ": 35}"))
+    result = run_command("book move.json")
+    expect result.exit_code == 1
+    expect result.stdout.contains("flight is already booked for 2027-05-03")
+    expect result.stdout.contains("These bookings still stand:")
+    expect Peers.list(:booked) == usual_bookings
+  })
+}
+
+test "nothing is held if a provider is down from the start" {
+  with_journey(() => {
+    set_peer("flight", :down)
+    result = run_command("book move.json")
+    expect result.exit_code == 3 and result.stdout.contains("the provider of flight")
+    expect Peers.records.is_empty()
+  })
+}
+
+test "two runs at once book each event once" {
+  with_journey(() => {
+    // The runs have to overlap, since one that began afterward would rightly succeed.
+    sim.set_max_delay(100ms)
+    change_service("jab", service => service.hold_delay_ms = 8000)
+    results = simulate(only: [], () => tasks.map_index(2, _ => run_command("book move.json")))
+    expect results.map(result => result.exit_code).sorted() == [0, 3]
+    expect results.any(result => result.stderr.contains("another run is booking this journey"))
+    expect Peers.list(:booked) == usual_bookings and Peers.list(:held) == []
+  })
+}
+
+test "a run that's killed while it confirms is finished by the next" {
+  with_journey(() => {
+    change_service("jab", service => service.hold_delay_ms = 1000)
+    process = start_command("book move.json")
+    wait(500ms)
+    set_peer("flight", :slow(8s))
+    wait(2s)
+    process.signal(:kill)
+    expect Peers.list(:held) == ["flight 2027-05-03"]
+
+    set_peer("flight", :ok)
+    expect run_command("book move.json").exit_code == 0
+    expect Peers.list(:booked) == usual_bookings and Peers.list(:held) == []
+  })
+}
+
+test "whatever fails, running again finishes the journey" {
+  with_journey(() => {
+    if each(false, true) {
+      change_service("certificate", service => service.is_refundable = false)
+    }
+
+    _ = simulate(() => run_command("book move.json"))
+    expect run_command("book move.json").exit_code == 0
+    expect Peers.list(:booked) == usual_bookings and Peers.list(:held) == []
+  })
+}

@@ -96,6 +96,12 @@ pub fn Planner.new(requirements: [Requirement], event_count: Size, run_id: Str) 
   planner
 }
 
+// Plans around a booking that an earlier run made. Call this before any `next_call`.
+pub fn Planner.inherit(edit self, event: Size, take booking: Reservation) {
+  @stages[event] = :kept(booking)
+  @replan()
+}
+
 // Abandons the plan. Calls that are under way still finish, and all holds are then released.
 pub fn Planner.stop(edit self, take reason: Halt) {
   if @halt is none { @halt = reason }

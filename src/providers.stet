@@ -6,13 +6,20 @@ import ./calls { Call, Fee, Offer, Reply }
 import ./journeys { Journey }
 import ./schedule { Span }
 
-// A call and all its retries have to fit well within the planner's safety margin.
-const call_time_limit = 30s
+// The planner's safety margin has to cover both of these.
+const call_time_limit = 30s     // for a call and all its retries
+pub const max_call_delay = 30s  // how long after it was sent a call may still take effect
 
 // The provider of one event.
 pub type Provider { api: web.Client, journey: Text, event: Text, currency: Text }
 
-pub fn Provider.new(site: web.Site, journey: Journey, event: Size) -> Provider {
+// Returns none for an event that the user has booked.
+pub fn of_event(journey: Journey, event: Size) -> Provider? {
+  :provider(site) = journey.events[event].source else return none
+  Provider(site, journey, event)
+}
+
+fn Provider.new(site: web.Site, journey: Journey, event: Size) -> Provider {
   retry = web.Retry { statuses: [429, 500, 502, 503, 504], time_limit: call_time_limit }
   Provider {
     api: web.Client { site, timeout: 10s, retry },
@@ -79,4 +86,12 @@ fn Provider.put_hold(self, reference: Str, window: Span) -> State {
 fn Provider.post(self, reference: Str, action: Str) -> State {
   request = web.Request { method: "POST", effect: :repeatable }
   @api.request("/reservations/{reference}/{action}", request).parse_json<State>()
+}
+
+pub data Leftover is Json { reference: Text, status: LeftoverStatus }
+pub type LeftoverStatus = held | booked
+
+// Returns this event's holds and bookings, whichever run made them.
+pub fn Provider.list(self) -> List<Leftover> {
+  @api.get_json<List<Leftover>>("/reservations?journey={@journey}&event={@event}")
 }

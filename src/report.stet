@@ -60,7 +60,8 @@ pub fn progress(call: Call, reply: Reply) -> Text {
     (:hold(_, window), :unavailable) => "not available {span_text(window)}"
     (:confirm(hold), :closed(_)) => "lost the hold on {date_text(hold.offer.date)}"
     (:release(_), :closed(_)) => "released a hold"
-    (:cancel(booking), :closed(_)) => "canceled {date_text(booking.offer.date)}"
+    (:cancel(booking), :closed(fee)) =>
+      "canceled {date_text(booking.offer.date)}, for a fee of {fee}"
     else => "an answer that doesn't fit the request"
   }
 }
@@ -71,12 +72,15 @@ pub fn outcome(journey: Journey, result: Outcome) -> Text {
     :confirmed(_) => section("Confirmed itinerary:", itinerary_rows(journey, result))
     :halted(:conflict(requirements)) => conflict(journey, requirements) + standing
     :halted(:interrupted) => "Not finished: interrupted.\n" + standing
-    :halted(:provider_failed(event, reason)) =>
-      "Not finished, because of the provider of {journey.events[event].name}: "
-        + "{printf.replace_control_chars(reason)}\n{standing}"
+    :halted(:provider_failed(event, reason)) => provider_failure(journey, event, reason) + standing
   }
 
   summary + unsettled(journey, result) + fees(journey, result)
+}
+
+pub fn provider_failure(journey: Journey, event: Size, reason: Str) -> Text {
+  name = journey.events[event].name
+  "Not finished, because of the provider of {name}: {printf.replace_control_chars(reason)}\n"
 }
 
 // Dates come from the bookings themselves, and sort as text.

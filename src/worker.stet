@@ -7,6 +7,7 @@ import ./instants
 import ./journeys { Journey }
 import ./planner { Outcome, Planner }
 import ./providers { Provider }
+import ./recovery
 import ./report
 
 shared port Plan = Planner { next_call, record, stop, is_finished, outcome }
@@ -18,7 +19,12 @@ const poll_interval = 1s
 
 pub fn book(journey: Journey) -> Outcome {
   run_id = "{uuid.v4(Random.bytes(16))}"
-  with Plan = Planner(journey.requirements, journey.events.size, run_id) {
+  var planner = Planner(journey.requirements, journey.events.size, run_id)
+  for event, found in recovery.find_bookings(journey) {
+    if found is some(booking) { planner.inherit(event, booking) }
+  }
+
+  with Plan = take planner {
     sockets.receive_signals(
       [:int, :term, :hup],
       signals => tasks.cancel_when(
@@ -39,8 +45,8 @@ fn interrupt() {
 
 fn work_on_every_event(journey: Journey) {
   tasks.each_index(journey.events.size, event => {
-    if journey.events[event].source is :provider(site) {
-      work_on(event, journey.events[event].name, Provider(site, journey, event))
+    if providers.of_event(journey, event) is some(provider) {
+      work_on(event, journey.events[event].name, provider)
     }
   })
 }
