@@ -76,24 +76,66 @@ pub type Planner {
   commitment: Commitment? = none,
   charges: List<Charge> = [],
 }
+  claim @stages.size == @plan.size
+  claim @halt is some(:conflict(_)) or schedule.are_met(@requirements, @plan)
+  claim every method { @requirements == old @requirements }
+
+  // From when something nonrefundable is confirmed until its result is known, every other event
+  // stays held or booked.
+  claim every event, stage in @stages {
+    if is_committing(stage) {
+      @commitment is some(commitment) and commitment.event == event
+    }
+  }
+  claim if @commitment is some(commitment) {
+    every other, stage in @stages { other == commitment.event or is_held_or_booked(stage) }
+  }
+
+  claim every stage in @stages {
+    if stage is :booked(booking) { booking.offer.is_refundable }
+  }
+
+spec fn is_committing(stage: Stage) -> Bool {
+  stage is :calling(:confirm(hold), _) and not hold.offer.is_refundable
+}
+
+spec fn is_held_or_booked(stage: Stage) -> Bool {
+  stage is :held(_) | :booked(_) | :kept(_) | :already_booked(_)
+}
+
+// The reservation that may be alive at the event's provider.
+spec fn live_reference(stage: Stage) -> Text? {
+  match stage {
+    :open | :already_booked(_) => none
+    :held(hold) => hold.reservation.reference
+    :booked(reservation) | :kept(reservation) => reservation.reference
+    :in_doubt(reference) | :unsettled(reference) => reference
+    :calling(call, _) => match call {
+      :hold(reference, _) | :release(reference) => reference
+      :confirm(reservation) | :cancel(reservation) => reservation.reference
+    }
+  }
+}
 
 // `run_id` begins each reference, so no other run may have the same one.
 pub fn Planner.new(requirements: [Requirement], event_count: Size, run_id: Str) -> Planner {
+  claim result.requirements == requirements
+
   var stages = List.filled(event_count, Stage.open)
   for requirement in requirements {
     if requirement is :booked_on(event, day) { stages[event] = :already_booked(day) }
   }
 
-  var planner = Planner {
-    run_id,
-    requirements,
-    stages,
-    histories: List.filled(event_count, History {}),
-    plan: schedule.start_of_calendar(event_count),
-  }
+  start = schedule.start_of_calendar(event_count)
+  (plan, halt) = plan_from(start, requirements)
+  histories = List.filled(event_count, History {})
+  Planner { run_id, requirements, stages, histories, plan, halt }
+}
 
-  planner.replan()
-  planner
+// If the requirements conflict, this leaves the dates as they were.
+fn plan_from(start: [Day], requirements: [Requirement]) -> (List<Day>, Halt?) {
+  if schedule.earliest_dates(requirements, start) is some(dates) { return (dates, none) }
+  (copy start, :conflict(schedule.conflict_among(requirements, start.size)))
 }
 
 // Plans around a booking that an earlier run made. Call this before any `next_call`.
@@ -111,6 +153,36 @@ pub fn Planner.stop(edit self, take reason: Halt) {
 
 // Returns the call to make now for this event, if there's one. Pass its reply to `record`.
 pub fn Planner.next_call(edit self, event: Size, now: Instant) -> Call? {
+  require event < @stages.size
+
+  // Nothing at all is confirmed until every other event has a date that fits, and no hold is
+  // within a minute of running out.
+  claim if result is some(:confirm(_)) {
+    schedule.are_met(@requirements, @plan) and every other, stage in old @stages {
+      stage.date() == @plan[other]
+        and if stage is :held(hold) {
+          now.wall + 60s < hold.expiry.wall and now.monotonic + 60s < hold.expiry.monotonic
+        }
+    }
+  }
+
+  claim if result is some(:confirm(hold)) { @stages[event] == :calling(:confirm(hold), now) }
+  claim if result is some(:cancel(booking)) { booking.offer.is_refundable }
+
+  // A hold that the plan has abandoned is released.
+  claim if (old @stages)[event] is :held(hold) and old @commitment is none {
+    if old @halt is not none or hold.reservation.offer.date != @plan[event] {
+      result == :release(hold.reservation.reference)
+    }
+  }
+
+  // No reservation is forgotten.
+  claim every other, stage in old @stages {
+    live_reference(stage) is none or live_reference(@stages[other]) == live_reference(stage)
+  }
+
+  claim if result is some(:hold(reference, _)) { live_reference(@stages[event]) == reference }
+
   if @has_stale_commitment(now) { @commitment = none }
 
   // Even a release has to wait, since the other events must stay held until this one is decided.
@@ -201,6 +273,20 @@ fn Planner.window(self, event: Size) -> Span {
 // ## Learning from replies
 
 pub fn Planner.record(edit self, event: Size, reply: Reply) {
+  // A reservation is only forgotten when its provider says that it's over, or that it never began.
+  claim every other, stage in old @stages {
+    live_reference(@stages[other]) == live_reference(stage)
+      or (other == event and reply is :closed(_) | :unavailable)
+  }
+
+  // A fee for a booking that was canceled is recorded, and no earlier one is lost.
+  claim @charges.size >= (old @charges).size and @charges[..(old @charges).size] == old @charges
+  claim if (old @stages)[event] is :calling(:cancel(booking), _)
+      and reply is :closed(fee)
+      and fee > 0 {
+    @charges == old @charges + [Charge { event, reference: booking.reference, fee }]
+  }
+
   :calling(call, since) = @stages[event] else panic("a reply follows a call")
   match (call, reply) {
     (:hold(reference, window), :held(offer, lasts)) if window.has(offer.date) => {
@@ -238,11 +324,17 @@ pub fn Planner.record(edit self, event: Size, reply: Reply) {
 }
 
 fn Planner.reopen(edit self, event: Size, reference: Str, fee: Fee) {
+  proved require event < @stages.size and @stages[event] is :calling(_, _)
+
   @stages[event] = :open
   if fee > 0 { @charges.push(Charge { event, reference, fee }) }
 }
 
 fn Planner.give_up(edit self, event: Size, take stage: Stage, reply: Reply) {
+  proved require event < @stages.size and @stages[event] is :calling(_, _)
+  proved require stage is not :calling(_, _)
+  proved require if stage is :booked(booking) { booking.offer.is_refundable }
+
   @stages[event] = stage
   reason = if reply is :no_answer(why) { why } else { "its answer doesn't fit the request" }
   @stop(:provider_failed(event, reason))
@@ -261,13 +353,10 @@ fn Planner.rule_out(edit self, event: Size, span: Span) {
 
 fn Planner.replan(edit self) {
   if @halt is not none { return }
-  known = @known_requirements()
-  if schedule.earliest_dates(known, @plan) is some(dates) {
-    @plan = dates
-    for edit history in @histories { history.lapses = 0 }
-  } else {
-    @halt = :conflict(schedule.conflict_among(known, @plan.size))
-  }
+  (plan, halt) = plan_from(@plan, @known_requirements())
+  @plan = plan
+  @halt = halt
+  for edit history in @histories { history.lapses = 0 }
 }
 
 fn Planner.known_requirements(self) -> List<Requirement> {
@@ -309,6 +398,21 @@ pub fn Planner.is_finished(self) -> Bool {
 
 pub fn Planner.outcome(self) -> Outcome {
   require @is_finished()
+
+  // A confirmed itinerary meets every requirement, and each event is booked for its date in it.
+  claim if result.ending is :confirmed(dates) {
+    schedule.are_met(@requirements, dates) and every event, date in dates {
+      result.bookings[event]?.offer.date == date or @stages[event] == :already_booked(date)
+    }
+  }
+
+  // Every fee is reported, and so is whatever may still be alive at a provider.
+  claim result.charges == @charges
+  claim every event, stage in @stages {
+    if live_reference(stage) is some(reference) {
+      result.bookings[event]?.reference == reference or result.unsettled[event] == reference
+    }
+  }
 
   Outcome {
     ending: @ending(),

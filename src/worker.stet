@@ -54,6 +54,10 @@ fn work_on_every_event(journey: Journey) {
 // A call is never canceled, even after the plan is abandoned, since its reply may bring a hold that
 // has to be released.
 fn work_on(event: Size, name: Str, provider: Provider) {
+  claim before Provider.ask(_, call) {
+    last Plan.next_call(event, _) returned some(chosen) and chosen == call
+  }
+
   while not Plan.is_finished() {
     if Plan.next_call(event, instants.now()) is some(call) {
       reply = provider.ask(call)
