@@ -1,0 +1,97 @@
+#!/usr/bin/env python3
+"""Runs the built program against the demo's providers, over real HTTP."""
+import datetime
+import json
+import os
+import pathlib
+import signal
+import subprocess
+import sys
+import time
+
+DEMO = pathlib.Path(__file__).resolve().parent.parent / "demo"
+sys.dont_write_bytecode = True
+sys.path.insert(0, str(DEMO))
+from providers import Providers
+
+
+def start(journey, calendars):
+    """Starts new providers, and a run that books this journey with them."""
+    providers = Providers(calendars, 0)
+    text = json.dumps(journey).replace(":8700/", f":{providers.server_port}/")
+    pathlib.Path("move.json").write_text(text)
+    with open("progress", "w") as progress:
+        run = subprocess.Popen(
+            [os.environ["PROGRAM"], "book", "move.json"], stdout=subprocess.PIPE, stderr=progress,
+            text=True, env={**os.environ, "XDG_STATE_HOME": os.getcwd()})
+    return providers, run
+
+
+def finish(providers, run, exit_code):
+    """Returns what the run printed, and each event's booked date. No hold may be left."""
+    try:
+        output, _ = run.communicate(timeout=120)
+    finally:
+        run.kill()
+    assert run.returncode == exit_code, (run.returncode, output)
+    live = [r for name in providers.calendars for r in providers.live(name).values()]
+    assert all(r["status"] == "booked" for r in live), live
+    assert len({r["event"] for r in live}) == len(live), live
+    return output, {r["event"]: r["date"] for r in live}
+
+
+def demo():
+    return [json.loads((DEMO / name).read_text()) for name in ["biscuit.json", "calendars.json"]]
+
+
+def day(number):
+    return str(datetime.date(2027, 1, 1) + datetime.timedelta(number))
+
+
+def chain(size, days, gap):
+    """A journey whose events follow each other by this gap."""
+    return {
+        "journey": "long & winding?", "currency": "EUR", "earliest": day(0), "latest": day(days),
+        "events": [{"name": f"e{i}", "provider": f"http://127.0.0.1:8700/e{i}"} for i in range(size)],
+        "gaps": [{"from": f"e{i}", "to": f"e{i + 1}", **gap} for i in range(size - 1)],
+    }
+
+
+def the_demo_is_booked():
+    output, booked = finish(*start(*demo()), 0)
+    assert booked == {"vaccination": "2027-04-06", "certificate": "2027-05-12",
+                      "flight": "2027-05-17", "boarding": "2027-05-18"}, booked
+    for event, date in booked.items():
+        assert f"  {date}  {event} " in output, output
+
+
+def ctrl_c_releases_a_hold_that_is_on_its_way():
+    journey, calendars = demo()
+    calendars["vet"]["delay"] = 3
+    providers, run = start(journey, calendars)
+    while not providers.reservations["vet"] and run.poll() is None:
+        time.sleep(0.01)
+    run.send_signal(signal.SIGINT)
+    output, booked = finish(providers, run, 3)
+    assert booked == {} and output.startswith("Not finished: interrupted."), output
+
+
+def a_hundred_events_are_booked():
+    # Each provider opens once a week, on its own day, so each hold unsettles the next.
+    calendars = {f"e{i}": {"dates": [day(n) for n in range(3 * i % 7, 1000, 7)], "fee": i,
+                           "refundable": i % 10 != 0} for i in range(100)}
+    _, booked = finish(*start(chain(100, 1000, {"min_days": 2, "max_days": 5}), calendars), 0)
+    assert booked == {f"e{i}": day(3 * i) for i in range(100)}, booked
+
+
+def two_years_of_near_misses_are_a_conflict():
+    calendars = {f"e{i}": {"dates": [day(n) for n in range(i, 730, 2)]} for i in range(2)}
+    output, booked = finish(*start(chain(2, 730, {"max_days": 0}), calendars), 1)
+    assert booked == {} and "e1 must be at most 0 days after e0" in output, output
+
+
+for check in [the_demo_is_booked, ctrl_c_releases_a_hold_that_is_on_its_way,
+              a_hundred_events_are_booked, two_years_of_near_misses_are_a_conflict]:
+    began = time.time()
+    check()
+    print(f"{check.__name__}: {time.time() - began:.1f} s")
