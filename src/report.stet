@@ -39,9 +39,11 @@ fn requirement_text(requirement: Requirement, names: [Text]) -> Text {
     :not_before(event, day) => "{names[event]} must be on or after {date_text(day)}"
     :not_after(event, day) => "{names[event]} must be on or before {date_text(day)}"
     :booked_on(event, day) => "{names[event]} is already booked for {date_text(day)}"
+    :min_gap(from, to, 0) => "{names[to]} can't be before {names[from]}"
     :min_gap(from, to, days) if days < 0 =>
       "{names[to]} must be at most {days_text(-days)} before {names[from]}"
     :min_gap(from, to, days) => "{names[to]} must be at least {days_text(days)} after {names[from]}"
+    :max_gap(from, to, 0) => "{names[to]} can't be after {names[from]}"
     :max_gap(from, to, days) if days < 0 =>
       "{names[to]} must be at least {days_text(-days)} before {names[from]}"
     :max_gap(from, to, days) => "{names[to]} must be at most {days_text(days)} after {names[from]}"

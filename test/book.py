@@ -87,7 +87,7 @@ def a_hundred_events_are_booked():
 def two_years_of_near_misses_are_a_conflict():
     calendars = {f"e{i}": {"dates": [day(n) for n in range(i, 730, 2)]} for i in range(2)}
     output, booked = finish(*start(chain(2, 730, {"max_days": 0}), calendars), 1)
-    assert booked == {} and "e1 must be at most 0 days after e0" in output, output
+    assert booked == {} and "e1 can't be after e0" in output, output
 
 
 for check in [the_demo_is_booked, ctrl_c_releases_a_hold_that_is_on_its_way,
