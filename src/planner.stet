@@ -103,6 +103,17 @@ spec fn is_held_or_booked(stage: Stage) -> Bool {
   stage is :held(_) | :booked(_) | :kept(_) | :already_booked(_)
 }
 
+// Whether the event is held or booked for this date.
+spec fn is_secured_for(stage: Stage, date: Day) -> Bool {
+  match stage {
+    :held(hold) => hold.reservation.offer.date == date
+    :calling(call, _) => call is :confirm(hold) and hold.offer.date == date
+    :booked(booking) | :kept(booking) => booking.offer.date == date
+    :already_booked(day) => day == date
+    :open | :in_doubt(_) | :unsettled(_) => false
+  }
+}
+
 // The reservation that may be alive at the event's provider.
 spec fn live_reference(stage: Stage) -> Text? {
   match stage {
@@ -159,7 +170,7 @@ pub fn Planner.next_call(edit self, event: Size, now: Instant) -> Call? {
   // within a minute of running out.
   claim if result is some(:confirm(_)) {
     schedule.are_met(@requirements, @plan) and every other, stage in old @stages {
-      stage.date() == @plan[other]
+      is_secured_for(stage, @plan[other])
         and if stage is :held(hold) {
           now.wall + 60s < hold.expiry.wall and now.monotonic + 60s < hold.expiry.monotonic
         }
@@ -168,6 +179,15 @@ pub fn Planner.next_call(edit self, event: Size, now: Instant) -> Call? {
 
   claim if result is some(:confirm(hold)) { @stages[event] == :calling(:confirm(hold), now) }
   claim if result is some(:cancel(booking)) { booking.offer.is_refundable }
+
+  // A nonrefundable confirmation that has no answer stays undecided for at least a minute.
+  claim if result is some(:confirm(hold)) and not hold.offer.is_refundable {
+    @commitment == Commitment { event, since: now.monotonic }
+  }
+
+  claim if old @commitment is some(commitment) and now.monotonic < commitment.since + 60s {
+    @commitment is some(still) and still.event == commitment.event
+  }
 
   // A hold that the plan has abandoned is released.
   claim if (old @stages)[event] is :held(hold) and old @commitment is none {
@@ -278,6 +298,8 @@ pub fn Planner.record(edit self, event: Size, reply: Reply) {
     live_reference(@stages[other]) == live_reference(stage)
       or (other == event and reply is :closed(_) | :unavailable)
   }
+
+  claim if reply is :no_answer(_) { @commitment == old @commitment }
 
   // A fee for a booking that was canceled is recorded, and no earlier one is lost.
   claim @charges.size >= (old @charges).size and @charges[..(old @charges).size] == old @charges
