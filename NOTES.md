@@ -13,3 +13,17 @@
 4. I'm told that my requirements conflict only if they do, and I'm shown which ones.
 5. I'm told of every cancellation fee that I was charged, and of every booking that still stands.
 6. No event is booked twice, even if I run the command again.
+
+## Other rules
+- Holds that are free to cancel are confirmed together. The others go one at a time, the lowest fee first, and the nonrefundable ones last.
+- If a confirmation is refused, that event is searched for again. A refundable booking is canceled, for its fee, only if no itinerary can keep it.
+- A hold with a minute or less left is released and asked for again.
+- A run gives up on a provider that refuses three confirmations, whose holds run short three times with no progress, or that gives no usable answer in four tries or 30 seconds.
+- If a nonrefundable confirmation gets no answer, and nor does its release, the other holds are kept until a minute after it was sent.
+- Ctrl-C, SIGTERM and SIGHUP wait for the calls under way, and then release the holds. If the last confirmation was already under way, the itinerary is still confirmed.
+- A booking from an earlier run is never canceled. If it no longer fits, it's named in the conflict, for the user to cancel.
+- A run that finds a journey partly done waits 30 seconds for the earlier run's calls to land, and then releases that run's holds. A hold that lands unseen after a kill runs out by itself, and until then its date looks taken.
+- The fees that are printed are those of this run.
+- A conflict exits with 3, and not 1, if a release or a cancellation got no answer.
+- Only one run of a journey goes at a time for each user of a machine. Its lock is an empty file in `$XDG_STATE_HOME/petjourney` or `~/.local/state/petjourney`.
+- Dates have no time zone, and aren't compared with today. It's for providers not to offer the past.
