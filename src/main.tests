@@ -362,6 +362,7 @@ test "a run that's killed while it confirms is finished by the next" {
 }
 
 test "whatever fails, running again finishes the journey" {
+  set_time_limit(120s)
   with_journey(() => {
     if each(false, true) {
       change_service("certificate", service => service.is_refundable = false)
