@@ -2,9 +2,10 @@
 import json
 import server/scenarios { FakeResponse, PeerRequest, Peers }
 
-// One event's calendar and terms. Its peer has the event's name.
+// One event's calendar and terms. Events at one peer compete for its appointments.
 pub data Service {
-  dates: List<Text>,
+  dates: List<Text>,   // a date is listed once for each appointment
+  peer: Text? = none,  // if it doesn't have the event's name
   is_refundable: Bool = true,
   fee: Int = 0,
   hold_time: Duration = 15m,
@@ -35,6 +36,8 @@ pub fn Providers.list(self, status: Status) -> List<Text> {
     .sorted()
 }
 
+pub fn Providers.peer_of(self, event: Str) -> Text { @services.get(event)?.peer else event }
+
 pub Providers is Peers {
   fn respond(edit self, request: PeerRequest) -> FakeResponse {
     for _, edit record in @records {
@@ -51,13 +54,14 @@ pub Providers is Peers {
 }
 
 fn Providers.leftovers(self, request: PeerRequest) -> FakeResponse {
-  if request.query.get("journey") != "biscuit" or request.query.get("event") != request.peer {
+  event = request.query.get("event") else ""
+  if request.query.get("journey") != "biscuit" or @peer_of(event) != request.peer {
     return FakeResponse { body: "[]" }
   }
 
   var items = List<Text>()
   for reference, record in @records {
-    if is_live(record, request.peer) {
+    if is_live(record, event) {
       items.push(
         json.object().put("reference", reference).put("status", record.status.name).finish()
       )
@@ -68,19 +72,26 @@ fn Providers.leftovers(self, request: PeerRequest) -> FakeResponse {
 }
 
 fn Providers.hold(edit self, reference: Str, request: PeerRequest) -> FakeResponse {
-  expect request.text_at("event") == request.peer
-  service = @services.get(request.peer) else panic("every peer has a service")
+  event = request.text_at("event")
+  expect @peer_of(event) == request.peer
+  service = @services.get(event) else panic("every event has a service")
   if not @records.has(reference) {
     date = service.dates.first_where(date => {
       request.text_at("earliest") <= date <= request.text_at("latest")
-        and not @records.any((_, record) => is_live(record, request.peer) and record.date == date)
+        and @count_taken(request.peer, date) < service.dates.count(listed => listed == date)
     }) else return FakeResponse { body: `{"status": "unavailable"}` }
 
     expiry = request.at + service.hold_time
-    @records[reference] = Record { event: request.peer, status: :held, date, expiry }
+    @records[reference] = Record { event, status: :held, date, expiry }
   }
 
   FakeResponse { body: @state(reference, request.at), delay_ms: service.hold_delay_ms }
+}
+
+fn Providers.count_taken(self, peer: Str, date: Str) -> Int {
+  @records.count((_, record) => {
+    record.status != :closed and record.date == date and @peer_of(record.event) == peer
+  })
 }
 
 fn is_live(record: Record, event: Str) -> Bool {
@@ -88,9 +99,11 @@ fn is_live(record: Record, event: Str) -> Bool {
 }
 
 fn Providers.act(edit self, reference: Str, action: Str, request: PeerRequest) -> FakeResponse {
-  event = request.peer
-  var record = @records.get(reference) else Record { event, status: :closed }
-  edit service = @services.get(event) else panic("every peer has a service")
+  var record = @records.get(reference)
+    else Record { event: @first_event(request.peer), status: :closed }
+  event = record.event
+  expect @peer_of(event) == request.peer
+  edit service = @services.get(event) else panic("every event has a service")
   match (action, record.status) {
     ("confirm", :held) if service.refuses.has(record.date) => {
       service.dates.retain(date => date != record.date)
@@ -112,6 +125,11 @@ fn Providers.act(edit self, reference: Str, action: Str, request: PeerRequest) -
   FakeResponse { body: @state(reference, request.at) }
 }
 
+// A reference that was never held is filed under this event.
+fn Providers.first_event(self, peer: Str) -> Text {
+  @services.keys().first_where(event => @peer_of(event) == peer) else panic("no such peer")
+}
+
 fn Providers.check_confirmation(self, event: Str) {
   // No event is booked twice.
   expect not @records.any((_, record) => record.event == event and record.status is :booked)
@@ -124,7 +142,7 @@ fn Providers.check_confirmation(self, event: Str) {
 
 fn Providers.state(self, reference: Str, now: Moment) -> Text {
   record = @records.get(reference) else panic("it has just been recorded")
-  service = @services.get(record.event) else panic("every peer has a service")
+  service = @services.get(record.event) else panic("every event has a service")
   terms = `"date": "`
     + record.date
     + `", `

@@ -204,6 +204,108 @@ test "a conflict comes with the fees for the bookings that were canceled" {
   })
 }
 
+// ## Visits that share a provider
+
+fn in_2027(days: Str) -> List<Text> { days.words().map(day => "2027-{day}") }
+
+fn at_vet(days: Str) -> Service { Service { dates: in_2027(days), peer: "vet" } }
+
+const chip_then_jab = `{"from": "microchip", "to": "vaccination"}`
+
+// Writes a journey of two visits to the vet, listed in this order, and a flight 21 days after the
+// vaccination.
+fn write_vet_journey(visits: [Str], vet_days: Str, flight_days: Str, gap: Str = chip_then_jab) {
+  Peers.services = Map.of(visits, visit => ("{visit}", at_vet(vet_days)))
+  Peers.services["flight"] = Service { dates: in_2027(flight_days), is_refundable: false, fee: 640 }
+  events = Peers.services.keys().map(name => {
+    json.object().put("name", name).put("provider", peer_address(Peers.peer_of(name))).finish()
+  })
+
+  write_journey(
+    events.join(", "),
+    gap + `, {"from": "vaccination", "to": "flight", "min_days": 21}`,
+  )
+}
+
+fn either_order() -> [Str; 2] {
+  if each(false, true) { ["microchip", "vaccination"] } else { ["vaccination", "microchip"] }
+}
+
+// Runs `book` with each event in turn as the slow one. No hold may be left, and no fee charged.
+fn book_with_a_slow_reply() -> CommandResult {
+  change_service(Peers.services.keys()[each(0..3)], service => service.hold_delay_ms = 700)
+  result = run_command("book move.json")
+  expect Peers.list(:held) == [] and result.stdout.ends_with("Cancellation fees charged: none\n")
+  result
+}
+
+fn expect_to_book(bookings: [Str]) {
+  expect book_with_a_slow_reply().exit_code == 0
+  expect Peers.list(:booked) == bookings.map(booking => booking.replace(" ", " 2027-")).sorted()
+}
+
+test "two visits to one vet are booked, whichever is listed first" {
+  with_tool(() => {
+    write_vet_journey(either_order(), "04-06 04-13", "05-04")
+    expect_to_book(["microchip 04-06", "vaccination 04-13", "flight 05-04"])
+  })
+}
+
+test "two visits to one vet don't make the flight later than it has to be" {
+  with_tool(() => {
+    write_vet_journey(either_order(), "04-06 04-13 04-20", "05-04 05-25")
+    expect_to_book(["microchip 04-06", "vaccination 04-13", "flight 05-04"])
+  })
+}
+
+test "two visits share a day that has two appointments" {
+  with_tool(() => {
+    write_vet_journey(either_order(), "04-06 04-06 04-13", "04-27 05-04")
+    expect_to_book(["microchip 04-06", "vaccination 04-06", "flight 04-27"])
+  })
+}
+
+test "a conflict over one appointment names both visits, and doesn't call its day unavailable" {
+  with_tool(() => {
+    visits = either_order()
+    write_vet_journey(visits, "04-06", "05-04")
+    result = book_with_a_slow_reply()
+    expect result.exit_code == 1 and Peers.list(:booked) == []
+    expect result.stdout.contains("\n  {visits[0]} and {visits[1]} can't both be on 2027-04-06\n")
+    for line in result.stdout.lines() {
+      (event, some(spans)) = line.cut_text(" isn't available: ") else continue
+      for span in spans.split_text(", ") {
+        covers_it = span.first_bytes(10) <= "2027-04-06" <= span.last_bytes(10)
+        expect event.trim() == "flight" or not covers_it
+      }
+    }
+  })
+}
+
+const checkup_then_flight = `{"from": "checkup", "to": "flight", "min_days": 1}`
+
+test "an earlier last event comes before the file's order" {
+  with_tool(() => {
+    write_vet_journey(["checkup", "vaccination"], "04-06 04-13", "04-27 05-04", checkup_then_flight)
+    expect_to_book(["vaccination 04-06", "checkup 04-13", "flight 04-27"])
+  })
+}
+
+test "the file's order breaks a tie" {
+  with_tool(() => {
+    write_vet_journey(["checkup", "vaccination"], "04-06 04-13", "05-04", checkup_then_flight)
+    expect_to_book(["checkup 04-06", "vaccination 04-13", "flight 05-04"])
+  })
+}
+
+test "a vet may offer different days for different visits" {
+  with_tool(() => {
+    write_vet_journey(either_order(), "04-06 04-13 04-20", "05-04 05-11")
+    Peers.services["vaccination"] = at_vet("04-20")
+    expect_to_book(["microchip 04-06", "vaccination 04-20", "flight 05-11"])
+  })
+}
+
 // ## Slow providers, failures and interruptions
 
 test "providers are asked at the same time" {
