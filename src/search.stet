@@ -1,0 +1,84 @@
+// Finds the best itinerary when some events can't share a day.
+//
+// Gaps alone leave one set of dates that's the earliest for every event. A clash doesn't, since any
+// of its events could be the one to wait, so the search has to try each.
+import ./schedule { Day, Requirement }
+
+// These events can't all be on this day. They're in the file's order.
+pub data Clash { day: Day, events: List<Size> }
+
+pub spec fn is_avoided(clash: Clash, dates: [Day]) -> Bool {
+  any event in clash.events { event >= dates.size or dates[event] != clash.day }
+}
+
+// The last event decides, and then the first event in the file, the second, and so on. The search
+// relies on this: postponing an event never makes an itinerary better.
+pub fn is_better(dates: [Day], others: [Day]) -> Bool {
+  (dates.max() else 0, dates) < (others.max() else 0, others)
+}
+
+// It keeps its place, so that it needn't start again whenever something is learned.
+pub type Search {
+  pub readonly event_count: Size,
+  clashes: Map<Day, List<Clash>> = Map(),
+
+  // Every itinerary that still fits has, for each event, a date no earlier than in one of these.
+  starts: Heap<List<Day>> = Heap(),
+}
+
+pub fn Search.new(event_count: Size) -> Search {
+  var search = Search { event_count }
+  search.add_start(schedule.start_of_calendar(event_count))
+  search
+}
+
+fn Search.add_start(edit self, take dates: List<Day>) {
+  @starts.push(dates, (a, b) => is_better(a, b))
+}
+
+// Different choices often lead to the same start, which is only tried once.
+fn Search.take_best_start(edit self) -> List<Day>? {
+  loop {
+    start = try @starts.pop((a, b) => is_better(a, b))
+    if @starts.peek() != start { return start }
+  }
+}
+
+pub fn Search.add_clash(edit self, take clash: Clash) {
+  @clashes.get_or_insert(clash.day, []).push_unique(clash)
+}
+
+// Returns the best dates that meet every requirement and avoid every clash, or none if none do.
+// The requirements must rule out at least as much as those of each earlier call.
+pub fn Search.best(edit self, requirements: [Requirement]) -> List<Day>? {
+  claim if result is some(dates) { schedule.are_met(requirements, dates) }
+
+  loop {
+    start = try @take_best_start()
+    dates = schedule.earliest_dates(requirements, start) else continue
+    if dates != start {
+      // Another start may now be better than these dates.
+      @add_start(dates)
+    } else if copy @first_clash(dates) is some(clash) {
+      for event in clash.events {
+        var postponed = copy dates
+        postponed[event] = Day.of(clash.day + 1) else break
+        @add_start(postponed)
+      }
+    } else {
+      @add_start(dates)
+      return dates
+    }
+  }
+}
+
+fn Search.first_clash(self, dates: [Day]) -> read Clash? {
+  for day in dates.sorted() {
+    clashes = @clashes.get(day) else continue
+    if clashes.first_where(clash => clash.events.all(event => dates[event] == day)) is some(clash) {
+      return clash
+    }
+  }
+
+  none
+}

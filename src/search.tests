@@ -1,0 +1,91 @@
+import random
+import ./schedule { Span }
+
+fn search_with(clashes: [Clash], event_count: Size) -> Search {
+  var search = Search(event_count)
+  for clash in clashes { search.add_clash(clash) }
+  search
+}
+
+fn best_of(requirements: [Requirement], clashes: [Clash], event_count: Size) -> List<Day>? {
+  var search = search_with(clashes, event_count)
+  search.best(requirements)
+}
+
+const from_day_zero: List<Requirement> = [:not_before(0, 0), :not_before(1, 0), :not_before(2, 0)]
+
+test "the event that's listed later waits, unless the journey would then end later" {
+  clash = Clash { day: 0, events: [0, 1] }
+  expect best_of(from_day_zero, [clash], 3) == [0, 1, 0]
+  expect best_of(from_day_zero + [:min_gap(1, 2, 5)], [clash], 3) == [1, 0, 5]
+}
+
+test "a clash of three leaves room for any two" {
+  expect best_of(from_day_zero, [Clash { day: 0, events: [0, 1, 2] }], 3) == [0, 0, 1]
+}
+
+test "nothing is postponed past the end of the calendar" {
+  day: Day = 2_932_896
+  clash = Clash { day, events: [0, 1] }
+  expect best_of([:not_before(0, day), :not_before(1, day)], [clash], 2) is none
+}
+
+// ## Against a search of every schedule, for four events in four days
+
+type Fact = requirement(Requirement) | clash(Clash)
+
+fn draw_fact(edit rng: random.Rng) -> Fact {
+  var events: List<Size> = [0, 1, 2, 3]
+  rng.shuffle(edit events)
+  day = Day(rng.below(4))
+  match rng.below(12) {
+    0 => :requirement(:min_gap(events[0], events[1], rng.below(3) - 1))
+    1 => :requirement(:max_gap(events[0], events[1], rng.below(3)))
+    2 | 3 => :requirement(:unavailable(events[0], [Span { first: day, last: day }]))
+    4 => :clash(Clash { day, events: events[..3].sorted() })
+    else => :clash(Clash { day, events: events[..2].sorted() })
+  }
+}
+
+fn allows(fact: Fact, dates: [Day]) -> Bool {
+  match fact {
+    :requirement(:min_gap(from, to, days)) => dates[to] - dates[from] >= days
+    :requirement(:max_gap(from, to, days)) => dates[to] - dates[from] <= days
+    :requirement(:unavailable(event, spans)) => dates[event] != spans[0].first
+    :requirement(_) => panic("no others are drawn")
+    :clash(clash) => clash.events.any(event => dates[event] != clash.day)
+  }
+}
+
+fn in_four_days() -> List<Requirement> {
+  var requirements = List<Requirement>()
+  for event in 0..4 {
+    requirements.append([:not_before(event, 0), :not_after(event, 3)])
+  }
+
+  requirements
+}
+
+// The best comes first.
+fn every_schedule() -> List<List<Day>> {
+  schedules: List<List<Day>> = List.filled_by(256, code => {
+    [Day(code / 64), Day(code / 16 % 4), Day(code / 4 % 4), Day(code % 4)]
+  })
+
+  schedules.sorted_by(dates => dates.max() else 0)
+}
+
+test "after each new fact, it finds the best schedule that's left" (seed: u64) {
+  var rng = random.new(seed), search = Search(4)
+  var requirements = in_four_days(), schedules = every_schedule()
+  while not schedules.is_empty() {
+    fact = draw_fact(edit rng)
+    match fact {
+      :requirement(requirement) => requirements.push(requirement)
+      :clash(clash) => search.add_clash(clash)
+    }
+
+    schedules.retain(dates => allows(fact, dates))
+    expect search.best(requirements) == schedules.first()
+  }
+}
