@@ -144,16 +144,21 @@ pub fn windows(requirements: [Requirement], event_count: Size) -> List<Span>? {
 // of them were dropped.
 pub fn conflict_among(requirements: [Requirement], event_count: Size) -> List<Requirement> {
   start = start_of_calendar(event_count)
-  var needed = copy requirements
+  needed_among(requirements, others => earliest_dates(others, start) is none)
+}
 
-  // Most requirements have no part in a conflict, so they're dropped in large batches at first.
+// Given items that conflict, returns some that still do, but wouldn't if any one were dropped.
+pub fn needed_among<T: Copy + Owned>(items: [T], conflicts: fn([T]) -> Bool) -> List<T> {
+  var needed = copy items
+
+  // Most items have no part in a conflict, so they're dropped in large batches at first.
   var batch = needed.size
   while batch > 1 {
     batch = batch.ceil_div(2)
     var at = 0
     while at < needed.size {
       others = needed[..at] + needed[min(at + batch, needed.size)..]
-      if earliest_dates(others, start) is none { needed = others } else { at += batch }
+      if conflicts(others) { needed = others } else { at += batch }
     }
   }
 

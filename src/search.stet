@@ -82,3 +82,37 @@ fn Search.first_clash(self, dates: [Day]) -> read Clash? {
 
   none
 }
+
+// These can't all hold, but could if any one of them were dropped.
+pub data Conflict { requirements: List<Requirement>, clashes: List<Clash> = [] }
+
+// Explains why `best` found no dates. Clashes are only blamed if the requirements alone can be met.
+pub fn Search.conflict(self, requirements: [Requirement]) -> Conflict {
+  if schedule.earliest_dates(requirements, schedule.start_of_calendar(@event_count)) is none {
+    return Conflict { requirements: schedule.conflict_among(requirements, @event_count) }
+  }
+
+  var trial = copy self, clashes = List<Clash>()
+  for clash in @clashes.values().flat_map(of_day => of_day) {
+    trial.clashes.get_or_insert(clash.day, []).retain(other => other != clash)
+
+    // Dates that fit only now must have all of this clash's events on its day, so few are tried.
+    on_its_day = clash.events.map(event => Requirement.booked_on(event, clash.day))
+    if trial.can_meet(requirements + on_its_day) {
+      trial.add_clash(clash)
+      clashes.push(clash)
+    }
+  }
+
+  Conflict {
+    requirements: schedule.needed_among(requirements, others => not trial.can_meet(others)),
+    clashes: clashes.sorted_by(clash => (clash.day, clash.events)),
+  }
+}
+
+// Starts again, so it can be given any requirements.
+fn Search.can_meet(edit self, requirements: [Requirement]) -> Bool {
+  @starts.clear()
+  @add_start(schedule.start_of_calendar(@event_count))
+  @best(requirements) is not none
+}

@@ -89,3 +89,30 @@ test "after each new fact, it finds the best schedule that's left" (seed: u64) {
     expect search.best(requirements) == schedules.first()
   }
 }
+
+test "a conflict can't be met, and needs every one of its parts" (seed: u64) {
+  var rng = random.new(seed), requirements = in_four_days(), clashes = List<Clash>()
+  var schedules = every_schedule()
+  while not schedules.is_empty() {
+    fact = draw_fact(edit rng)
+    match fact {
+      :requirement(requirement) => requirements.push(requirement)
+      :clash(clash) => clashes.push(clash)
+    }
+
+    schedules.retain(dates => allows(fact, dates))
+  }
+
+  Conflict { requirements: needed, clashes: blamed } =
+    search_with(clashes, 4).conflict(requirements)
+  expect needed.all(requirement => requirements.has(requirement))
+  expect blamed.all(clash => clashes.has(clash))
+  expect best_of(needed, blamed, 4) is none
+  for at in 0..needed.size {
+    expect best_of(needed[..at] + needed[at + 1..], blamed, 4) is not none
+  }
+
+  for at in 0..blamed.size {
+    expect best_of(needed, blamed[..at] + blamed[at + 1..], 4) is not none
+  }
+}
