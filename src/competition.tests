@@ -3,6 +3,7 @@
 import random
 import ./calls { Call, Offer, Reply, Reservation }
 import ./instants { Instant }
+import ./journeys { Address }
 import ./planner { Outcome, Planner }
 import ./schedule { Day, Requirement }
 
@@ -134,7 +135,8 @@ fn World.planner(self) -> Planner {
     requirements.push(:max_gap(gap.from, gap.to, gap.max_days))
   }
 
-  var planner = Planner(requirements, @events.size, "r")
+  providers = @events.map(event => some(Address("provider {event.room / 2}")))
+  var planner = Planner(requirements, providers, "r")
   for at, event in @events {
     if event.booking is some(booking) { planner.inherit(at, booking) }
   }
@@ -175,7 +177,12 @@ fn World.expect_ending(self, outcome: Outcome, best: List<Day>?) {
   }
 
   :halted(:conflict(conflict)) = outcome.ending else panic("expected a conflict")
-  for requirement in conflict {
+  for clash in conflict.clashes {
+    expect not @has_room(clash.events.map(event => Int(event)), clash.day)
+    expect clash.events.size >= 2 and clash.events.is_sorted()
+  }
+
+  for requirement in conflict.requirements {
     :unavailable(event, spans) = requirement else continue
     for span in spans {
       for day in span.first..=span.last { expect not @has_room([event], day) }

@@ -3,6 +3,7 @@ import json { Json }
 import settings
 import system
 import time
+import url
 import web
 import ./schedule { Days, Requirement }
 
@@ -39,7 +40,15 @@ pub data Journey {
 
 pub data Event { name: Text, source: Source }
 
-pub type Source = provider(web.Site) | already_booked(schedule.Day)
+pub type Source = provider(web.Site, Address) | already_booked(schedule.Day)
+
+// A provider's URL, in the one spelling that's used to see whether two events share it.
+pub type Address = distinct Text
+
+// Has none for an event that the user has booked.
+pub fn Journey.addresses(self) -> List<Address?> {
+  @events.map(event => if event.source is :provider(_, address) { some(address) } else { none })
+}
 
 pub data Mistake { message: Text }
 
@@ -77,15 +86,25 @@ fn position_of(name: Str, positions: Map<Text, Size>) -> Size {
 
 fn source_of(entry: EventEntry) -> Source {
   match (entry.provider, entry.booked_on) {
-    (some(address), none) => :provider(site_at(address)
-      else fail Mistake { message: "the provider of {entry.name} isn't an http or https URL" })
+    (some(setting), none) => provider_at(setting)
+      else fail Mistake { message: "the provider of {entry.name} isn't an http or https URL" }
     (none, some(date)) => :already_booked(date.day_number())
     else => fail Mistake { message: "{entry.name} needs a provider or booked_on, and not both" }
   }
 }
 
-fn site_at(address: system.Setting) -> web.Site? {
-  web.site(try settings.parse_url(address)) catch _ { none }
+fn provider_at(setting: system.Setting) -> Source? {
+  site = web.site(try settings.parse_url(setting)) catch _ { return none }
+  :provider(site, address_of(setting))
+}
+
+// A host's case, a default port and a final slash make no difference to who is called.
+fn address_of(text: Str) -> Address {
+  parts = url.parse(text) else return Address(text)
+  scheme = parts.normalized_scheme() else return Address(text)
+  host = parts.normalized_host() else return Address(text)
+  port = parts.port else if scheme == "https" { 443 } else { 80 }
+  Address("{scheme}://{host}:{port}{parts.path.trim_suffix("/")}?{parts.query else ""}")
 }
 
 // The journey's own dates only limit what's still to be booked, since a vaccination may be old.

@@ -10,6 +10,7 @@ import system
 import ./journeys { Journey }
 import ./report
 import ./schedule
+import ./search { Conflict }
 import ./worker
 
 // Books the appointments, papers and flights for a pet's move.
@@ -81,8 +82,8 @@ fn check(journey: Journey) -> Exit {
     return print(report.windows(journey, spans), :done)
   }
 
-  conflict = schedule.conflict_among(journey.requirements, journey.events.size)
-  print(report.conflict(journey, conflict), :conflict)
+  requirements = schedule.conflict_among(journey.requirements, journey.events.size)
+  print(report.conflict(journey, Conflict { requirements }), :conflict)
 }
 
 fn print(text: Str, exit: Exit) -> Exit {

@@ -282,6 +282,17 @@ test "a conflict over one appointment names both visits, and doesn't call its da
   })
 }
 
+test "a conflict can name three visits" {
+  with_tool(() => {
+    write_vet_journey(["vaccination", "checkup", "microchip"], "04-06 04-06", "05-04")
+    result = book_with_a_slow_reply()
+    expect result.exit_code == 1
+    expect result.stdout.contains(
+      "  vaccination, checkup and microchip can't all be on 2027-04-06\n"
+    )
+  })
+}
+
 const checkup_then_flight = `{"from": "checkup", "to": "flight", "min_days": 1}`
 
 test "an earlier last event comes before the file's order" {

@@ -1,13 +1,19 @@
 // Decides which call to make for each event, and learns from the replies. It uses no ports.
 //
-// The plan is always the earliest dates that fit all that's known. A provider offers its earliest
-// free date, so each reply rules out the days before it, and the plan only ever moves later. When
-// the plan moves past a hold, the planner backs up: it releases the hold and asks again.
+// The plan is always the best itinerary that fits all that's known. A provider offers its earliest
+// free date, so each reply rules out the days before it. When the plan moves away from a hold, the
+// planner backs up: it releases the hold and asks again. Only what's true is ever learned, so a
+// plan that's fully held is the best there is, whichever replies came first.
+//
+// Events with the same provider are *rivals*. A day that a rival had may only have been taken by
+// that rival, so a reply that skips it shows just that they can't share the day.
 //
 // An event has at most one reservation at a time, and at most one call under way.
 import ./calls { Call, Fee, Offer, Reply, Reservation }
 import ./instants { Instant }
+import ./journeys { Address }
 import ./schedule { Day, Requirement, Span }
+import ./search { Clash, Conflict, Search }
 
 // How often a provider may go back on a hold before the run gives up.
 const max_lost_holds = 3
@@ -48,14 +54,14 @@ fn Stage.booked_as(take reservation: Reservation) -> Stage {
 }
 
 // Why the plan was abandoned.
-pub type Halt =
-  | conflict(List<Requirement>)
-  | interrupted
-  | provider_failed(event: Size, reason: Text)
+pub type Halt = conflict(Conflict) | interrupted | provider_failed(event: Size, reason: Text)
+
+data Rival { event: Size, date: Day }
 
 // What has been learned of one event's provider.
 type History {
   unavailable: List<Span> = [],
+  rivals: List<Rival> = [],  // those that had a date when the latest hold was asked for
   holds_asked: Int = 0,
   refusals: Int = 0,
   lapses: Int = 0,  // holds that ran short since the plan last moved
@@ -69,8 +75,10 @@ type Commitment { event: Size, since: MonotonicTime }
 pub type Planner {
   run_id: Text,
   requirements: List<Requirement>,  // the user's own
+  providers: List<Address?>,
   stages: List<Stage>,
   histories: List<History>,
+  search: Search,
   plan: List<Day>,
   halt: Halt? = none,
   commitment: Commitment? = none,
@@ -129,24 +137,25 @@ spec fn live_reference(stage: Stage) -> Text? {
 }
 
 // `run_id` begins each reference, so no other run may have the same one.
-pub fn Planner.new(requirements: [Requirement], event_count: Size, run_id: Str) -> Planner {
+pub fn Planner.new(requirements: [Requirement], providers: [Address?], run_id: Str) -> Planner {
   claim result.requirements == requirements
 
+  event_count = providers.size
   var stages = List.filled(event_count, Stage.open)
   for requirement in requirements {
     if requirement is :booked_on(event, day) { stages[event] = :already_booked(day) }
   }
 
-  start = schedule.start_of_calendar(event_count)
-  (plan, halt) = plan_from(start, requirements)
+  var search = Search(event_count)
+  (plan, halt) = next_plan(edit search, requirements, schedule.start_of_calendar(event_count))
   histories = List.filled(event_count, History {})
-  Planner { run_id, requirements, stages, histories, plan, halt }
+  Planner { run_id, requirements, providers, stages, histories, search, plan, halt }
 }
 
-// If the requirements conflict, this leaves the dates as they were.
-fn plan_from(start: [Day], requirements: [Requirement]) -> (List<Day>, Halt?) {
-  if schedule.earliest_dates(requirements, start) is some(dates) { return (dates, none) }
-  (copy start, :conflict(schedule.conflict_among(requirements, start.size)))
+// If the requirements conflict, this leaves the plan as it was.
+fn next_plan(edit search: Search, requirements: [Requirement], plan: [Day]) -> (List<Day>, Halt?) {
+  if search.best(requirements) is some(dates) { return (dates, none) }
+  (copy plan, :conflict(search.conflict(requirements)))
 }
 
 // Plans around a booking that an earlier run made. Call this before any `next_call`.
@@ -213,7 +222,11 @@ pub fn Planner.next_call(edit self, event: Size, now: Instant) -> Call? {
     @commitment = Commitment { event, since: now.monotonic }
   }
 
-  if call is :hold(_, _) { @histories[event].holds_asked += 1 }
+  if call is :hold(_, _) {
+    @histories[event].holds_asked += 1
+    @histories[event].rivals = @rivals_with_dates(event)
+  }
+
   if @stages[event] is :held(hold) and not hold.is_fresh(now) { @count_lapse(event) }
   @stages[event] = :calling(call, now)
   call
@@ -234,7 +247,7 @@ fn Planner.count_lapse(edit self, event: Size) {
 
 fn Planner.choose_call(self, event: Size, now: Instant) -> Call? {
   match @stages[event] {
-    :open if @halt is none => :hold(@next_reference(event), @window(event))
+    :open if @halt is none and @may_ask(event) => :hold(@next_reference(event), @window(event))
     :held(hold) if @halt is not none or not @is_on_plan(event) or not hold.is_fresh(now) =>
       :release(hold.reservation.reference)
     :held(hold) if @may_confirm(event, hold.reservation.offer, now) => :confirm(hold.reservation)
@@ -243,6 +256,31 @@ fn Planner.choose_call(self, event: Size, now: Instant) -> Call? {
     :open | :calling(_, _) | :held(_) | :booked(_) | :kept(_) => none
     :already_booked(_) | :unsettled(_) => none
   }
+}
+
+fn Planner.are_rivals(self, event: Size, other: Size) -> Bool {
+  other != event and @providers[other] == @providers[event]
+}
+
+// A reply can only be understood if we know each day that a rival may have taken, so rivals ask one
+// at a time. It only tests the plan if those that are off the plan have let go first.
+fn Planner.may_ask(self, event: Size) -> Bool {
+  for other, stage in @stages {
+    if @are_rivals(event, other) and stage is not :open and not @is_on_plan(other) { return false }
+  }
+
+  true
+}
+
+fn Planner.rivals_with_dates(self, event: Size) -> List<Rival> {
+  var rivals = List<Rival>()
+  for other, stage in @stages {
+    if @are_rivals(event, other) and stage.date() is some(date) {
+      rivals.push(Rival { event: other, date })
+    }
+  }
+
+  rivals
 }
 
 // A booking outlives a run that's only stopped, since the journey can still be finished.
@@ -362,20 +400,23 @@ fn Planner.give_up(edit self, event: Size, take stage: Stage, reply: Reply) {
   @stop(:provider_failed(event, reason))
 }
 
+// Learns from the days that the event's provider has passed over.
 fn Planner.rule_out(edit self, event: Size, span: Span) {
-  edit spans = @histories[event].unavailable
-  if spans.last() is some(previous) and previous.last + 1 == span.first {
-    spans[spans.size - 1].last = span.last
-  } else {
-    spans.push(span)
+  edit history = @histories[event]
+  rivals = history.rivals.filter(rival => span.has(rival.date))
+  for rival in rivals {
+    others = rivals.filter(other => other.date == rival.date).map(other => other.event)
+    @search.add_clash(Clash { day: rival.date, events: (others + [event]).sorted() })
   }
 
+  unavailable = span.without(rivals.map(rival => rival.date))
+  history.unavailable = schedule.merged(history.unavailable + unavailable)
   @replan()
 }
 
 fn Planner.replan(edit self) {
   if @halt is not none { return }
-  (plan, halt) = plan_from(@plan, @known_requirements())
+  (plan, halt) = next_plan(edit @search, @known_requirements(), @plan)
   @plan = plan
   @halt = halt
   for edit history in @histories { history.lapses = 0 }

@@ -2,6 +2,10 @@ const certificate = 0
 const flight = 1
 const start = Instant { wall: Moment.epoch(), monotonic: MonotonicTime.distant_past() }
 
+fn apart(event_count: Size) -> List<Address?> {
+  List.filled_by(event_count, event => some(Address("provider {event}")))
+}
+
 // Both are in days 0 to 60, and the flight is 1 to 10 days after the certificate.
 fn two_events() -> Planner {
   Planner(
@@ -12,7 +16,7 @@ fn two_events() -> Planner {
       :min_gap(certificate, flight, 1),
       :max_gap(certificate, flight, 10),
     ],
-    2,
+    apart(2),
     "r",
   )
 }
@@ -111,9 +115,45 @@ test "a request with no answer, or with a date outside its window, is released" 
 }
 
 test "an event that the user has booked only narrows the others" {
-  var planner = Planner([:booked_on(0, 7), :min_gap(0, 1, 21), :max_gap(0, 1, 30)], 2, "r")
+  var planner = Planner([:booked_on(0, 7), :min_gap(0, 1, 21), :max_gap(0, 1, 30)], apart(2), "r")
   expect planner.next_call(0, start) is none
   expect planner.ask(1) == (28, 37)
+}
+
+// ## Sharing a provider
+
+// Both are at one vet in days 0 to 60, in either order.
+fn two_visits() -> Planner {
+  requirements: List<Requirement> = [
+    :not_before(0, 0),
+    :not_after(0, 60),
+    :not_before(1, 0),
+    :not_after(1, 60),
+  ]
+  Planner(requirements, List.filled(2, some(Address("vet"))), "r")
+}
+
+test "rivals ask one at a time" {
+  var planner = two_visits()
+  _ = planner.ask(1)
+  expect planner.next_call(0, start) is none
+  planner.record(1, :held(free(5), 10m))
+  expect planner.ask(0) == (0, 60)
+}
+
+test "a day that a rival had is asked for again, once the rival has let it go" {
+  var planner = two_visits()
+  planner.hold(1, free(5))
+  planner.hold(0, free(9))
+  expect planner.histories[0].unavailable
+    == [Span { first: 0, last: 4 }, Span { first: 6, last: 8 }]
+
+  expect planner.next_call(0, start) is some(:release(_))
+  planner.record(0, :closed(0))
+  expect planner.next_call(1, start) is some(:release(_))
+  expect planner.next_call(0, start) is none
+  planner.record(1, :closed(0))
+  expect planner.ask(0) == (5, 60)
 }
 
 // ## Confirming
@@ -194,7 +234,8 @@ test "a nonrefundable booking stays, and is named in the conflict" {
   planner.record(flight, :unavailable)
 
   outcome = planner.outcome()
-  expect outcome.ending is :halted(:conflict(conflict)) and conflict.has(:booked_on(certificate, 5))
+  expect outcome.ending is :halted(:conflict(conflict))
+    and conflict.requirements.has(:booked_on(certificate, 5))
   expect outcome.bookings[certificate]?.reference == "r-1-1"
 }
 
@@ -351,7 +392,7 @@ fn play(edit world: World, gaps: [ModelGap], order: [u8], stop_after: Int) -> Ou
     requirements.push(:max_gap(gap.from, gap.to, gap.min_days + gap.slack))
   }
 
-  var planner = Planner(requirements, 3, "r"), under_way = List<(Size, Call)>(), replies = 0
+  var planner = Planner(requirements, apart(3), "r"), under_way = List<(Size, Call)>(), replies = 0
   loop {
     if replies == stop_after { planner.stop(:interrupted) }
     for event in 0..3 {

@@ -35,7 +35,7 @@ fn is_partly_done(journey: Journey, leftovers: [List<providers.Leftover>]) -> Bo
   if leftovers.all(found => found.is_empty()) { return false }
   for event, found in leftovers {
     is_done = found.size == 1 and found[0].status is :booked
-    if journey.events[event].source is :provider(_) and not is_done { return true }
+    if journey.events[event].source is :provider(_, _) and not is_done { return true }
   }
 
   false

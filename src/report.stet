@@ -6,6 +6,7 @@ import ./calls { Call, Offer, Reply }
 import ./journeys { Journey }
 import ./planner { Outcome }
 import ./schedule { Day, Requirement, Span }
+import ./search { Clash, Conflict }
 
 fn date_text(day: Day) -> Text { "{time.Date.from_day_number(day)}" }
 
@@ -27,11 +28,18 @@ pub fn windows(journey: Journey, spans: [Span]) -> Text {
   section("The requirements allow these dates:", rows)
 }
 
-pub fn conflict(journey: Journey, requirements: [Requirement]) -> Text {
+pub fn conflict(journey: Journey, found: Conflict) -> Text {
   names = journey.events.map(event => event.name)
-  section("These requirements can't all be met:", requirements.map(requirement => [
-    requirement_text(requirement, names),
-  ]))
+  lines = found.requirements.map(requirement => requirement_text(requirement, names))
+    + found.clashes.map(clash => clash_text(clash, names))
+  section("These requirements can't all be met:", lines.map(line => [line]))
+}
+
+fn clash_text(clash: Clash, names: [Text]) -> Text {
+  named = clash.events.map(event => names[event])
+  last = named.size - 1
+  both = if named.size == 2 { "both" } else { "all" }
+  "{named[..last].join(", ")} and {named[last]} can't {both} be on {date_text(clash.day)}"
 }
 
 fn requirement_text(requirement: Requirement, names: [Text]) -> Text {
@@ -72,7 +80,7 @@ pub fn outcome(journey: Journey, result: Outcome) -> Text {
   standing = section("These bookings still stand:", booking_rows(journey, result))
   summary = match result.ending {
     :confirmed(_) => section("Confirmed itinerary:", itinerary_rows(journey, result))
-    :halted(:conflict(requirements)) => conflict(journey, requirements) + standing
+    :halted(:conflict(found)) => conflict(journey, found) + standing
     :halted(:interrupted) => "Not finished: interrupted.\n" + standing
     :halted(:provider_failed(event, reason)) => provider_failure(journey, event, reason) + standing
   }

@@ -14,6 +14,32 @@ pub data Span { first: Day, last: Day }
 
 pub fn Span.has(self, day: Int) -> Bool { @first <= day <= @last }
 
+// Returns the runs of days that are left when these days are taken out.
+pub fn Span.without(self, days: [Day]) -> List<Span> {
+  var spans = List<Span>(), first = Int(@first)
+  for day in days.filter(day => @has(day)).sorted() {
+    if first < day { spans.push(Span { first, last: day - 1 }) }
+    first = day + 1
+  }
+
+  if first <= @last { spans.push(Span { first, last: @last }) }
+  spans
+}
+
+// Returns the same days in order, with any spans that touch or overlap made one.
+pub fn merged(spans: [Span]) -> List<Span> {
+  var joined = List<Span>()
+  for span in spans.sorted_by(span => span.first) {
+    if joined.last() is some(previous) and span.first <= previous.last + 1 {
+      joined[joined.size - 1].last = max(previous.last, span.last)
+    } else {
+      joined.push(span)
+    }
+  }
+
+  joined
+}
+
 pub type Requirement =
   | not_before(event: Size, day: Day)
   | not_after(event: Size, day: Day)

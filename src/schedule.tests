@@ -49,6 +49,18 @@ test "a circle of gaps conflicts by itself, whatever the dates" {
   expect conflict_among(bystanders + circle, 3) == circle
 }
 
+test "taking days out of a span leaves the runs between them" {
+  span = Span { first: 1, last: 9 }
+  expect span.without([9, 4, 1, 4, 5, 20])
+    == [Span { first: 2, last: 3 }, Span { first: 6, last: 8 }]
+  expect Span { first: last_day, last: last_day }.without([last_day]) == []
+}
+
+test "spans are merged if they touch or overlap, in whatever order they come" {
+  spans = [(8, 9), (1, 4), (2, 3), (5, 6)].map(((first, last)) => Span { first, last })
+  expect merged(spans) == [Span { first: 1, last: 6 }, Span { first: 8, last: 9 }]
+}
+
 // ## Against a search of every schedule, for three events in one week
 
 type Event = Int where 0 <= it <= 2

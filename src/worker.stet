@@ -19,7 +19,7 @@ const poll_interval = 1s
 
 pub fn book(journey: Journey) -> Outcome {
   run_id = "{uuid.v4(Random.bytes(16))}"
-  var planner = Planner(journey.requirements, journey.events.size, run_id)
+  var planner = Planner(journey.requirements, journey.addresses(), run_id)
   for event, found in recovery.find_bookings(journey) {
     if found is some(booking) { planner.inherit(event, booking) }
   }
