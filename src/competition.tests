@@ -16,6 +16,7 @@ data Event {
   is_offered: List<Bool>,  // for each day
   is_refundable: Bool,
   fee: Int,
+  refuses: Bool = false,  // its next confirmation, and gives that appointment to someone else
   hold: Reservation? = none,
   booking: Reservation? = none,
 }
@@ -25,7 +26,8 @@ data Gap { from: Size, to: Size, min_days: Int, max_days: Int }
 data World {
   events: List<Event>,
   gaps: List<Gap>,
-  appointments: List<List<Int>>,  // for each room, and each day
+  appointments: List<List<Int>>,            // for each room, and each day
+  before_refusal: List<Reservation?> = [],  // what had been confirmed when the last was heard of
 }
 
 fn pick(edit rng: random.Rng, choices: [Int]) -> Int { choices[rng.below(choices.size)] }
@@ -91,6 +93,16 @@ fn World.itineraries(self) -> List<List<Day>> {
   found.sorted_by(dates => dates.max() else 0)
 }
 
+fn World.best_keeping(self, bookings: [Reservation?]) -> List<Day>? {
+  copy @itineraries().first_where(dates => {
+    for event, booking in bookings {
+      if booking is some(kept) and kept.offer.date != dates[event] { return false }
+    }
+
+    true
+  })
+}
+
 // ## Playing a run
 
 fn Event.date(self) -> Day? { (@hold else @booking)?.offer.date }
@@ -113,6 +125,11 @@ fn World.answer(edit self, event: Size, call: Call) -> Reply {
     :confirm(hold) => {
       expect @events[event].is_refundable or @events.all(other => other.date() is not none)
       expect @events[event].hold.take() == hold
+      if replace(edit @events[event].refuses, false) {
+        @appointments[@events[event].room][hold.offer.date] -= 1
+        return :closed(0)
+      }
+
       @events[event].booking = hold
       :booked(hold.offer)
     }
@@ -120,7 +137,10 @@ fn World.answer(edit self, event: Size, call: Call) -> Reply {
       expect @events[event].hold.take()?.reference == reference
       :closed(0)
     }
-    :cancel(_) => panic("nothing was refused, so nothing needs canceling")
+    :cancel(booking) => {
+      expect @events[event].booking.take() == booking and booking.offer.is_refundable
+      :closed(booking.offer.cancellation_fee)
+    }
   }
 }
 
@@ -149,18 +169,30 @@ type Message = sent(Call) | answered(Reply)
 
 fn World.play(edit self, edit rng: random.Rng) -> Outcome {
   var planner = @planner(), under_way = List<(Size, Message)>()
+  var confirmed: List<Reservation?> = List.filled(@events.size, none)
   for _ in 0..10_000 {
     first = rng.below(@events.size)
     for turn in 0..@events.size {
       event = (first + turn) % @events.size
-      if planner.next_call(event, start) is some(call) { under_way.push((event, :sent(call))) }
+      call = planner.next_call(event, start) else continue
+      under_way.push((event, :sent(call)))
+      if call is :confirm(hold) { confirmed[event] = hold }
+      if call is :cancel(_) {
+        expect @best_keeping(confirmed) is none
+        confirmed[event] = none
+      }
     }
 
     if under_way.is_empty() { break }
     (event, message) = under_way.remove(rng.below(under_way.size))
     match message {
       :sent(call) => under_way.push((event, :answered(@answer(event, call))))
-      :answered(reply) => planner.record(event, reply)
+      :answered(reply) => {
+        planner.record(event, reply)
+        if reply is :closed(_) and confirmed[event].take() is not none {
+          @before_refusal = confirmed
+        }
+      }
     }
   }
 
@@ -213,8 +245,25 @@ test "it books the best itinerary around the bookings of an earlier run" (seed: 
     offer = Offer { date, is_refundable: true, cancellation_fee: 0 }
     world.events[event].booking = Reservation { reference: "earlier", offer }
 
-    best = copy world.itineraries().first_where(dates => dates[event] == date)
+    best = world.best_keeping(world.events.map(each => each.booking))
     outcome = world.play(edit rng)
     world.expect_ending(outcome, best)
+  }
+}
+
+// `play` checks that nothing is canceled while an itinerary could keep every booking.
+test "after refusals, it books the best itinerary around the bookings that it kept" (seed: u64) {
+  var rng = random.new(seed)
+  for _ in 0..10 {
+    var world = draw_world(edit rng)
+    for edit event in world.events { event.refuses = rng.below(3) == 0 }
+    outcome = world.play(edit rng)
+
+    var kept = copy world.before_refusal
+    for event, edit booking in kept {
+      if booking != world.events[event].booking { booking = none }
+    }
+
+    world.expect_ending(outcome, world.best_keeping(kept))
   }
 }

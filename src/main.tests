@@ -317,6 +317,14 @@ test "a vet may offer different days for different visits" {
   })
 }
 
+test "a booking is kept after a refusal, even if moving it would give a better itinerary" {
+  with_tool(() => {
+    write_vet_journey(["checkup", "vaccination"], "04-06 04-13", "04-27 05-04", checkup_then_flight)
+    change_service("flight", service => service.refuses = ["2027-04-27"])
+    expect_to_book(["vaccination 04-06", "checkup 04-13", "flight 05-04"])
+  })
+}
+
 // ## Slow providers, failures and interruptions
 
 test "providers are asked at the same time" {

@@ -13,7 +13,7 @@ import ./calls { Call, Fee, Offer, Reply, Reservation }
 import ./instants { Instant }
 import ./journeys { Address }
 import ./schedule { Day, Requirement, Span }
-import ./search { Clash, Conflict, Search }
+import ./search { Booking, Clash, Conflict, Search }
 
 // How often a provider may go back on a hold before the run gives up.
 const max_lost_holds = 3
@@ -147,14 +147,19 @@ pub fn Planner.new(requirements: [Requirement], providers: [Address?], run_id: S
   }
 
   var search = Search(event_count)
-  (plan, halt) = next_plan(edit search, requirements, schedule.start_of_calendar(event_count))
+  (plan, halt) = next_plan(edit search, requirements, [], schedule.start_of_calendar(event_count))
   histories = List.filled(event_count, History {})
   Planner { run_id, requirements, providers, stages, histories, search, plan, halt }
 }
 
 // If the requirements conflict, this leaves the plan as it was.
-fn next_plan(edit search: Search, requirements: [Requirement], plan: [Day]) -> (List<Day>, Halt?) {
-  if search.best(requirements) is some(dates) { return (dates, none) }
+fn next_plan(
+  edit search: Search,
+  requirements: [Requirement],
+  bookings: [Booking],
+  plan: [Day],
+) -> (List<Day>, Halt?) {
+  if search.best_keeping(requirements, bookings) is some(dates) { return (dates, none) }
   (copy plan, :conflict(search.conflict(requirements)))
 }
 
@@ -363,6 +368,7 @@ pub fn Planner.record(edit self, event: Size, reply: Reply) {
       @stages[event] = Stage.booked_as(hold)
     (:confirm(hold), :closed(fee)) => {
       @reopen(event, hold.reference, fee)
+      @replan()  // The plan may have been bent to keep this date.
       @histories[event].refusals += 1
       if @histories[event].refusals >= max_lost_holds {
         @stop(:provider_failed(event, "it keeps refusing to confirm its holds"))
@@ -411,15 +417,27 @@ fn Planner.rule_out(edit self, event: Size, span: Span) {
 
   unavailable = span.without(rivals.map(rival => rival.date))
   history.unavailable = schedule.merged(history.unavailable + unavailable)
+  for edit each in @histories { each.lapses = 0 }
   @replan()
 }
 
 fn Planner.replan(edit self) {
   if @halt is not none { return }
-  (plan, halt) = next_plan(edit @search, @known_requirements(), @plan)
+  (plan, halt) = next_plan(edit @search, @known_requirements(), @bookings_to_keep(), @plan)
   @plan = plan
   @halt = halt
-  for edit history in @histories { history.lapses = 0 }
+}
+
+// A confirmation that's under way can't be called back, so it counts as a booking.
+fn Planner.bookings_to_keep(self) -> List<Booking> {
+  var bookings = List<Booking>()
+  for event, stage in @stages {
+    if stage is :booked(found) | :calling(:confirm(found), _) {
+      bookings.push(Booking { event, date: found.offer.date, fee: found.offer.cancellation_fee })
+    }
+  }
+
+  bookings
 }
 
 fn Planner.known_requirements(self) -> List<Requirement> {

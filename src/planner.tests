@@ -274,6 +274,22 @@ test "a provider that always refuses is given up on" {
   expect planner.halt is some(:provider_failed(1, _))
 }
 
+test "the plan keeps the date of a confirmation that's under way, until it's refused" {
+  // Event 2 is a flight, 21 days after the second of two visits to a vet.
+  requirements: List<Requirement> = [:not_before(0, 0), :not_before(1, 0), :min_gap(1, 2, 21)]
+  var planner = Planner(requirements, [Address("vet"), Address("vet"), Address("air")], "r")
+  planner.hold(1, free(0))
+  planner.hold(0, free(1))
+  planner.hold(2, free(21))
+  for event in 0..3 { _ = planner.confirm(event) }
+
+  planner.record(2, :closed(0))
+  planner.hold(2, free(40))
+  expect planner.plan == [1, 0, 40]
+  for event in 0..2 { planner.record(event, :closed(0)) }
+  expect planner.plan == [0, 1, 40]
+}
+
 // ## Holds that run out
 
 test "a hold that's about to run out on either clock is replaced before anything is confirmed" {

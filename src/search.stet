@@ -2,6 +2,7 @@
 //
 // Gaps alone leave one set of dates that's the earliest for every event. A clash doesn't, since any
 // of its events could be the one to wait, so the search has to try each.
+import ./calls { Fee }
 import ./schedule { Day, Requirement }
 
 // These events can't all be on this day. They're in the file's order.
@@ -82,6 +83,60 @@ fn Search.first_clash(self, dates: [Day]) -> read Clash? {
 
   none
 }
+
+// ## Keeping bookings
+
+// A booking that can be canceled, for its fee.
+pub data Booking { event: Size, date: Day, fee: Fee }
+
+// Like `best`, but first it cancels as little as it can: the least in fees, and then the fewest.
+pub fn Search.best_keeping(
+  edit self,
+  requirements: [Requirement],
+  bookings: [Booking],
+) -> List<Day>? {
+  dates = try @best(requirements)
+  if bookings.all(booking => dates[booking.event] == booking.date) { return dates }
+  @cancel_least(requirements, bookings)
+}
+
+fn Search.cancel_least(self, requirements: [Requirement], bookings: [Booking]) -> List<Day>? {
+  claim if result is some(dates) {
+    dates.size == @event_count and schedule.are_met(requirements, dates)
+  }
+
+  if @best_with(requirements, bookings) is some(dates) { return dates }
+
+  // At least one of these has to go.
+  at_odds = schedule.needed_among(bookings, kept => @best_with(requirements, kept) is none)
+  var least: List<Day>? = none
+  for canceled in at_odds {
+    dates = @cancel_least(requirements, bookings.filter(other => other != canceled)) else continue
+    if least is some(others) and not cancels_less(dates, others, bookings) { continue }
+    least = dates
+  }
+
+  least
+}
+
+fn Search.best_with(self, requirements: [Requirement], kept: [Booking]) -> List<Day>? {
+  var trial = copy self
+  trial.best(requirements + kept.map(booking => Requirement.booked_on(booking.event, booking.date)))
+}
+
+fn cancels_less(dates: [Day], others: [Day], bookings: [Booking]) -> Bool {
+  loss = loss_from(dates, bookings)
+  other_loss = loss_from(others, bookings)
+  if loss == other_loss { is_better(dates, others) } else { loss < other_loss }
+}
+
+// Returns the fees and the number of the bookings that these dates would cancel.
+fn loss_from(dates: [Day], bookings: [Booking]) -> (calls.Money, Int) {
+  canceled = bookings.filter(booking => dates[booking.event] != booking.date)
+  (canceled.sum(booking => booking.fee), canceled.size)
+}
+
+// ## Explaining a conflict
 
 // These can't all hold, but could if any one of them were dropped.
 pub data Conflict { requirements: List<Requirement>, clashes: List<Clash> = [] }

@@ -90,6 +90,31 @@ test "after each new fact, it finds the best schedule that's left" (seed: u64) {
   }
 }
 
+test "it cancels the least that it can, and then takes the best schedule" (seed: u64) {
+  var rng = random.new(seed), search = Search(4)
+  var requirements = in_four_days(), schedules = every_schedule()
+  fees = List.filled_by(4, _ => rng.below(3))
+  bookings = List.filled_by(1 + rng.below(4), event => {
+    Booking { event, date: rng.below(4), fee: Fee(calls.Money.units(fees[event])) }
+  })
+
+  while not schedules.is_empty() {
+    fact = draw_fact(edit rng)
+    match fact {
+      :requirement(requirement) => requirements.push(requirement)
+      :clash(clash) => search.add_clash(clash)
+    }
+
+    schedules.retain(dates => allows(fact, dates))
+    by_loss = schedules.sorted_by(dates => {
+      moved = bookings.filter(booking => dates[booking.event] != booking.date)
+      (moved.sum(booking => fees[booking.event]), moved.size)
+    })
+
+    expect search.best_keeping(requirements, bookings) == by_loss.first()
+  }
+}
+
 test "a conflict can't be met, and needs every one of its parts" (seed: u64) {
   var rng = random.new(seed), requirements = in_four_days(), clashes = List<Clash>()
   var schedules = every_schedule()
