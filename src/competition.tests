@@ -19,6 +19,7 @@ data Event {
   refuses: Bool = false,  // its next confirmation, and gives that appointment to someone else
   hold: Reservation? = none,
   booking: Reservation? = none,
+  turned_down: Text? = none,  // the latest request, if it found no date
 }
 
 data Gap { from: Size, to: Size, min_days: Int, max_days: Int }
@@ -120,6 +121,7 @@ fn World.answer(edit self, event: Size, call: Call) -> Reply {
         return :held(offer, 10m)
       }
 
+      @events[event].turned_down = reference
       :unavailable
     }
     :confirm(hold) => {
@@ -134,7 +136,7 @@ fn World.answer(edit self, event: Size, call: Call) -> Reply {
       :booked(hold.offer)
     }
     :release(reference) => {
-      expect @events[event].hold.take()?.reference == reference
+      expect (@events[event].hold.take()?.reference else @events[event].turned_down) == reference
       :closed(0)
     }
     :cancel(booking) => {

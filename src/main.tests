@@ -420,6 +420,19 @@ test "however flaky the providers are, every hold, booking and fee that's left i
   })
 }
 
+test "however flaky a shared provider is, nothing is hidden, and no conflict is made up" (
+  percent: Percent,
+) {
+  with_tool(() => {
+    write_vet_journey(["vaccination", "microchip"], "04-06", "05-04")
+    Peers.services["vaccination"] = at_vet("04-06 04-13")
+    set_peer("vet", :flaky(percent))
+    result = simulate(only: [], () => run_command("book move.json"))
+    wait(1m)
+    expect_nothing_hidden(result)
+  })
+}
+
 type Percent = Int where 1 <= it <= 80
 
 // ## Running again

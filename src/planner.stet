@@ -33,7 +33,7 @@ type Stage =
   | booked(Reservation)
   | kept(Reservation)           // booked, and never to be canceled
   | already_booked(Day)         // by the user
-  | in_doubt(reference: Text)   // a call failed, and a release will show what it did
+  | in_doubt(reference: Text)   // a call may yet take effect, and a release will settle it
   | unsettled(reference: Text)  // the release failed too
 
 // The date that the provider is keeping for us.
@@ -360,8 +360,10 @@ pub fn Planner.record(edit self, event: Size, reply: Reply) {
       @stages[event] = :held(Hold { reservation: Reservation { reference, offer }, expiry })
       if offer.date > window.first { @rule_out(event, Span { ..window, last: offer.date - 1 }) }
     }
-    (:hold(_, window), :unavailable) => {
-      @stages[event] = :open
+    (:hold(reference, window), :unavailable) => {
+      // A delayed copy of the request could take a day that a rival lets go, unless it's released.
+      may_still_land = @histories[event].rivals.any(rival => window.has(rival.date))
+      @stages[event] = if may_still_land { :in_doubt(reference) } else { :open }
       @rule_out(event, window)
     }
     (:confirm(hold), :booked(offer)) if offer == hold.offer =>

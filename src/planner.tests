@@ -156,6 +156,14 @@ test "a day that a rival had is asked for again, once the rival has let it go" {
   expect planner.ask(0) == (5, 60)
 }
 
+test "a request that found only a rival's day is released, in case a copy of it comes late" {
+  var planner = two_visits()
+  planner.hold(1, free(60))
+  _ = planner.ask(0)
+  planner.record(0, :unavailable)
+  expect planner.next_call(0, start) == :release("r-1-1")
+}
+
 // ## Confirming
 
 test "nothing is confirmed until every event has a date" {
