@@ -61,16 +61,37 @@ pub fn Search.best(edit self, requirements: [Requirement]) -> List<Day>? {
       // Another start may now be better than these dates.
       @add_start(dates)
     } else if copy @first_clash(dates) is some(clash) {
-      for event in clash.events {
-        var postponed = copy dates
-        postponed[event] = Day.of(clash.day + 1) else break
-        @add_start(postponed)
-      }
+      for way in take ways_around(clash, dates, requirements) { @add_start(way) }
     } else {
       @add_start(dates)
       return dates
     }
   }
+}
+
+// Postpones each of the clash's events in turn. A way that's nowhere earlier than another is left
+// out, or visits that have to come in a set order would still double the work with each one.
+fn ways_around(clash: Clash, dates: [Day], requirements: [Requirement]) -> List<List<Day>> {
+  next_day = Day.of(clash.day + 1) else return []
+  var ways = List<List<Day>>()
+  for event in clash.events {
+    var postponed = copy dates
+    postponed[event] = next_day
+    way = schedule.earliest_dates(requirements, postponed) else continue
+    if ways.any(other => is_nowhere_earlier(way, other)) { continue }
+    ways.retain(other => not is_nowhere_earlier(other, way))
+    ways.push(way)
+  }
+
+  ways
+}
+
+fn is_nowhere_earlier(dates: [Day], others: [Day]) -> Bool {
+  for event, date in dates {
+    if date < others[event] { return false }
+  }
+
+  true
 }
 
 fn Search.first_clash(self, dates: [Day]) -> read Clash? {
@@ -111,6 +132,7 @@ fn Search.cancel_least(self, requirements: [Requirement], bookings: [Booking]) -
   at_odds = schedule.needed_among(bookings, kept => @best_with(requirements, kept) is none)
   var least: List<Day>? = none
   for canceled in at_odds {
+    // allow(deep-input): it goes one level deeper for each of the journey's bookings, at most.
     dates = @cancel_least(requirements, bookings.filter(other => other != canceled)) else continue
     if least is some(others) and not cancels_less(dates, others, bookings) { continue }
     least = dates

@@ -30,6 +30,16 @@ test "nothing is postponed past the end of the calendar" {
   expect best_of([:not_before(0, day), :not_before(1, day)], [clash], 2) is none
 }
 
+test "forty events that come in a set order are spread out without trying every choice" {
+  var requirements: List<Requirement> = [:not_before(0, 0)], clashes = List<Clash>()
+  for event in 0..39 {
+    requirements.push(:min_gap(event, event + 1, 0))
+    for day in 0..80 { clashes.push(Clash { day, events: [event, event + 1] }) }
+  }
+
+  expect best_of(requirements, clashes, 40) == List.filled_by(40, event => Day(event))
+}
+
 // ## Against a search of every schedule, for four events in four days
 
 type Fact = requirement(Requirement) | clash(Clash)
