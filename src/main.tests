@@ -338,6 +338,17 @@ test "providers are asked at the same time" {
   })
 }
 
+test "another provider is asked while visits take turns at theirs" {
+  with_tool(() => {
+    write_vet_journey(["microchip", "vaccination"], "04-06 04-06", "05-04")
+    for name in ["microchip", "vaccination", "flight"] {
+      change_service(name, service => service.hold_delay_ms = 5000)
+    }
+
+    expect start_command("book move.json").wait_for_exit(11s) == 0
+  })
+}
+
 test "a hold that arrives after a conflict is released" {
   with_journey(() => {
     change_service("flight", service => service.dates = [])

@@ -90,8 +90,38 @@ def two_years_of_near_misses_are_a_conflict():
     assert booked == {} and "e1 can't be after e0" in output, output
 
 
+def six_visits(vet_days, flight_days, gap, exit_code):
+    """Books six visits to one vet, in any order, which each have this gap before a flight."""
+    visits = [f"v{i}" for i in range(6)]
+    journey = {
+        "journey": "rex", "currency": "EUR", "earliest": day(0), "latest": day(60),
+        "events": [{"name": visit, "provider": "http://127.0.0.1:8700/vet"} for visit in visits]
+        + [{"name": "flight", "provider": "http://127.0.0.1:8700/air"}],
+        "gaps": [{"from": visit, "to": "flight", **gap} for visit in visits],
+    }
+    calendars = {"vet": {"dates": [day(n) for n in vet_days]},
+                 "air": {"dates": [day(n) for n in flight_days], "refundable": False}}
+    began = time.time()
+    result = finish(*start(journey, calendars), exit_code)
+    assert time.time() - began < 30, "this takes a few seconds at most, even on a busy machine"
+    return result
+
+
+def six_visits_to_one_vet_are_booked():
+    _, booked = six_visits(range(0, 60, 7), range(61), {"min_days": 21}, 0)
+    assert booked == {**{f"v{i}": day(7 * i) for i in range(6)}, "flight": day(56)}, booked
+
+
+def six_visits_in_five_days_are_a_conflict_before_every_flight():
+    output, booked = six_visits(range(61), range(7, 61, 7), {"min_days": 1, "max_days": 5}, 1)
+    assert booked == {} and f"v0 and v5 can't both be on {day(55)}" in output, output
+    assert not any(f"v{i} isn't available" in output for i in range(6)), output
+
+
 for check in [the_demo_is_booked, ctrl_c_releases_a_hold_that_is_on_its_way,
-              a_hundred_events_are_booked, two_years_of_near_misses_are_a_conflict]:
+              a_hundred_events_are_booked, two_years_of_near_misses_are_a_conflict,
+              six_visits_to_one_vet_are_booked,
+              six_visits_in_five_days_are_a_conflict_before_every_flight]:
     began = time.time()
     check()
     print(f"{check.__name__}: {time.time() - began:.1f} s")
