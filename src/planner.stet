@@ -84,7 +84,7 @@ pub type Planner {
   commitment: Commitment? = none,
   charges: List<Charge> = [],
 }
-  claim @stages.size == @plan.size
+  claim @stages.size == @plan.size == @providers.size == @search.event_count
   claim @halt is some(:conflict(_)) or schedule.are_met(@requirements, @plan)
   claim every method { @requirements == old @requirements }
 
@@ -210,6 +210,17 @@ pub fn Planner.next_call(edit self, event: Size, now: Instant) -> Call? {
     }
   }
 
+  // When a hold is asked for, each rival either has nothing at the provider, or has a date that's
+  // noted. So no rival's own request is under way, and its day can't be mistaken for a stranger's.
+  claim if result is some(:hold(_, _)) {
+    every other, stage in old @stages {
+      if other != event and @providers[other] == @providers[event] and stage is not :open {
+        is_secured_for(stage, @plan[other])
+          and @histories[event].rivals.has(Rival { event: other, date: @plan[other] })
+      }
+    }
+  }
+
   // No reservation is forgotten.
   claim every other, stage in old @stages {
     live_reference(stage) is none or live_reference(@stages[other]) == live_reference(stage)
@@ -270,6 +281,12 @@ fn Planner.are_rivals(self, event: Size, other: Size) -> Bool {
 // A reply can only be understood if we know each day that a rival may have taken, so rivals ask one
 // at a time. It only tests the plan if those that are off the plan have let go first.
 fn Planner.may_ask(self, event: Size) -> Bool {
+  claim if result {
+    every other, stage in @stages {
+      if @are_rivals(event, other) and stage is not :open { is_secured_for(stage, @plan[other]) }
+    }
+  }
+
   for other, stage in @stages {
     if @are_rivals(event, other) and stage is not :open and not @is_on_plan(other) { return false }
   }
@@ -278,6 +295,12 @@ fn Planner.may_ask(self, event: Size) -> Bool {
 }
 
 fn Planner.rivals_with_dates(self, event: Size) -> List<Rival> {
+  claim every other, stage in @stages {
+    if @are_rivals(event, other) and stage.date() is some(date) {
+      result.has(Rival { event: other, date })
+    }
+  }
+
   var rivals = List<Rival>()
   for other, stage in @stages {
     if @are_rivals(event, other) and stage.date() is some(date) {
@@ -410,6 +433,15 @@ fn Planner.give_up(edit self, event: Size, take stage: Stage, reply: Reply) {
 
 // Learns from the days that the event's provider has passed over.
 fn Planner.rule_out(edit self, event: Size, span: Span) {
+  // A day only becomes unavailable if it was passed over, and no rival had it.
+  claim every day: Day {
+    if schedule.covers(@histories[event].unavailable, day) {
+      schedule.covers((old @histories)[event].unavailable, day)
+        or (span.first <= day <= span.last
+          and every rival in (old @histories)[event].rivals { rival.date != day })
+    }
+  }
+
   edit history = @histories[event]
   rivals = history.rivals.filter(rival => span.has(rival.date))
   for rival in rivals {

@@ -14,8 +14,18 @@ pub data Span { first: Day, last: Day }
 
 pub fn Span.has(self, day: Int) -> Bool { @first <= day <= @last }
 
+pub spec fn covers(spans: [Span], day: Int) -> Bool {
+  any span in spans { span.first <= day <= span.last }
+}
+
 // Returns the runs of days that are left when these days are taken out.
 pub fn Span.without(self, days: [Day]) -> List<Span> {
+  claim every span in result {
+    @first <= span.first
+      and span.last <= @last
+      and every day in days { day < span.first or day > span.last }
+  }
+
   var spans = List<Span>(), first = Int(@first)
   for day in days.filter(day => @has(day)).sorted() {
     if first < day { spans.push(Span { first, last: day - 1 }) }
@@ -28,6 +38,10 @@ pub fn Span.without(self, days: [Day]) -> List<Span> {
 
 // Returns the same days in order, with any spans that touch or overlap made one.
 pub fn merged(spans: [Span]) -> List<Span> {
+  claim every day: Day {
+    if covers(result, day) { covers(spans, day) }
+  }
+
   var joined = List<Span>()
   for span in spans.sorted_by(span => span.first) {
     if joined.last() is some(previous) and span.first <= previous.last + 1 {

@@ -8,10 +8,6 @@ import ./schedule { Day, Requirement }
 // These events can't all be on this day. They're in the file's order.
 pub data Clash { day: Day, events: List<Size> }
 
-pub spec fn is_avoided(clash: Clash, dates: [Day]) -> Bool {
-  any event in clash.events { event >= dates.size or dates[event] != clash.day }
-}
-
 // The last event decides, and then the first event in the file, the second, and so on. The search
 // relies on this: postponing an event never makes an itinerary better.
 pub fn is_better(dates: [Day], others: [Day]) -> Bool {
@@ -26,6 +22,8 @@ pub type Search {
   // Every itinerary that still fits has, for each event, a date no earlier than in one of these.
   starts: Heap<List<Day>> = Heap(),
 }
+  claim every start in @starts.items() { start.size == @event_count }
+  claim every method { @event_count == old @event_count }
 
 pub fn Search.new(event_count: Size) -> Search {
   var search = Search { event_count }
@@ -34,6 +32,8 @@ pub fn Search.new(event_count: Size) -> Search {
 }
 
 fn Search.add_start(edit self, take dates: List<Day>) {
+  proved require dates.size == @event_count
+
   @starts.push(dates, (a, b) => is_better(a, b))
 }
 
@@ -52,7 +52,9 @@ pub fn Search.add_clash(edit self, take clash: Clash) {
 // Returns the best dates that meet every requirement and avoid every clash, or none if none do.
 // The requirements must rule out at least as much as those of each earlier call.
 pub fn Search.best(edit self, requirements: [Requirement]) -> List<Day>? {
-  claim if result is some(dates) { schedule.are_met(requirements, dates) }
+  claim if result is some(dates) {
+    dates.size == @event_count and schedule.are_met(requirements, dates)
+  }
 
   loop {
     start = try @take_best_start()
@@ -72,6 +74,8 @@ pub fn Search.best(edit self, requirements: [Requirement]) -> List<Day>? {
 // Postpones each of the clash's events in turn. A way that's nowhere earlier than another is left
 // out, or visits that have to come in a set order would still double the work with each one.
 fn ways_around(clash: Clash, dates: [Day], requirements: [Requirement]) -> List<List<Day>> {
+  claim every way in result { way.size == dates.size }
+
   next_day = Day.of(clash.day + 1) else return []
   var ways = List<List<Day>>()
   for event in clash.events {
