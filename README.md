@@ -1,6 +1,8 @@
 # petjourney
 
-Books the appointments, papers and flights for a pet's move, when each has to fall within a window set by the others. It asks every provider for a date at once, narrows the other windows with each temporary hold, and backs up when an offer leaves no room. It prints the earliest itinerary that fits, confirmed, or else the requirements that conflict, along with any cancellation fees.
+Books the appointments, papers and flights for a pet's move, when each has to fall within a window set by the others. It asks every provider for a date at once, narrows the other windows with each temporary hold, and backs up when an offer leaves no room. It prints the best itinerary that fits, confirmed, or else the requirements that conflict, along with any cancellation fees.
+
+The best itinerary is the one whose last event is earliest. A tie goes to the earliest date for the first event in the file, then for the second, and so on. Keeping a booking that's already made comes before all of that.
 
 ## Try it
 
@@ -37,6 +39,13 @@ Progress goes to standard error. The result has a provider's reference for each 
 | `events` | Each has a `name`, and either the URL of a `provider` ([PROVIDERS.md](PROVIDERS.md)) or a `booked_on` date if you've arranged it yourself. |
 | `gaps` | The event `to` comes `min_days` to `max_days` after the event `from`, both included. The defaults are 0 and no limit, and a negative number means before. |
 
+## Several visits to one provider
+Events with the same provider URL may compete for its appointments, so they ask it one at a time, and swap days where that helps. The provider may have several appointments on a day, or different days for different events. If there aren't enough, the conflict has lines such as:
+
+    vaccination and microchip can't both be on 2027-04-06
+
+**Events with different URLs are taken not to compete,** so give every visit to one vet the same URL. The case of the host, a default port and a final slash make no difference.
+
 ## What's proved, and what's only tested
 These are proved of the planner, which chooses every call that holds, confirms or cancels:
 - A confirmed itinerary meets every gap and date, and each event is booked for its date in it.
@@ -44,8 +53,22 @@ These are proved of the planner, which chooses every call that holds, confirms o
 - A nonrefundable booking is never canceled.
 - A hold whose plan was abandoned is released at its next turn, unless a nonrefundable confirmation is undecided. No reservation is forgotten until its provider says that it's over, and the result lists any that's left.
 - The fee for each canceled booking is in the result.
-- When dates are found for a set of requirements, no earlier ones would meet them.
+- When an event asks for a hold, every other event at that provider has either nothing there or a date that the planner has noted. A reply never makes one of those dates count as unavailable.
+- Leaving competition aside, when dates are found for a set of requirements, no earlier ones would meet them.
 
-The rest is only tested: reading the file, speaking HTTP, printing the result, that a run ends, that a reported conflict is real and has no needless requirement, and that running again books nothing twice. The tests compare the search with one that tries every schedule, and run the whole program against fake providers with late and lost replies, signals and kills.
+The rest is only tested: reading the file, speaking HTTP, printing the result, that a run ends, that the itinerary is the best one in any order of replies when events compete, that it cancels as little as it can, that a reported conflict is real, is true and has no needless requirement, and that running again books nothing twice. The tests compare the search with one that tries every schedule, and run the whole program against fake providers with late and lost replies, signals and kills.
 
-A chain of 100 events books in about 2 seconds against local providers. The number of calls can grow with the square of a chain's length, and one of 300 takes minutes.
+## What's practical
+These times are against local providers. A chain of 100 events books in about 2 seconds. The number of calls can grow with the square of a chain's length, and one of 300 takes minutes.
+
+| Visits to one provider | Time | Calls to it |
+|-|-|-|
+| 6, in any order | under a second | up to about 500 |
+| 8, in any order | 1 to 3 seconds | up to about 1,500 |
+| 9, in any order | 10 to 20 seconds | about 1,500 |
+| 10, in any order | a minute | about 2,000 |
+| 20, in an order that the gaps set | under a second | about 700 |
+
+More than nine that can come in any order isn't practical, and Ctrl-C has to wait while the search is working out its next plan. Gaps that set their order help most. A slow provider adds its delay to each call.
+
+Visits that nearly fit on day after day cost more, since each day has to be tried. The worst case found for six has them all within five days, at a vet with one appointment every day. That conflict takes 3 to 5 seconds and 4,400 calls for a journey of two months, and 20 to 30 seconds for one of a year.
