@@ -53,10 +53,10 @@ These are proved of the planner, which chooses every call that holds, confirms o
 - A nonrefundable booking is never canceled.
 - A hold whose plan was abandoned is released at its next turn, unless a nonrefundable confirmation is undecided. No reservation is forgotten until its provider says that it's over, and the result lists any that's left.
 - The fee for each canceled booking is in the result.
-- When an event asks for a hold, every other event at that provider has either nothing there or a date that the planner has noted. A reply never makes one of those dates count as unavailable.
+- When an event asks for a hold, every other event at that provider has either nothing there or a date that the planner has noted. Learning from a reply never marks a noted date as unavailable.
 - Leaving competition aside, when dates are found for a set of requirements, no earlier ones would meet them.
 
-The rest is only tested: reading the file, speaking HTTP, printing the result, that a run ends, that the itinerary is the best one in any order of replies when events compete, that it cancels as little as it can, that a reported conflict is real, is true and has no needless requirement, and that running again books nothing twice. The tests compare the search with one that tries every schedule, and run the whole program against fake providers with late and lost replies, signals and kills.
+The rest is only tested: reading the file, telling which URLs are the same, speaking HTTP, printing the result, that a run ends, that the itinerary is the best one in any order of replies when events compete, that it cancels as little as it can, that a reported conflict is real, is true and has no needless requirement, and that running again books nothing twice. The tests compare the search with one that tries every schedule, and run the whole program against fake providers with late and lost replies, signals and kills.
 
 ## What's practical
 These times are against local providers. A chain of 100 events books in about 2 seconds. The number of calls can grow with the square of a chain's length, and one of 300 takes minutes.

@@ -10,7 +10,7 @@ pub data Clash { day: Day, events: List<Size> }
 
 // The last event decides, and then the first event in the file, the second, and so on. The search
 // relies on this: postponing an event never makes an itinerary better.
-pub fn is_better(dates: [Day], others: [Day]) -> Bool {
+fn is_better(dates: [Day], others: [Day]) -> Bool {
   (dates.max() else 0, dates) < (others.max() else 0, others)
 }
 
