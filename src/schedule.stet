@@ -1,4 +1,6 @@
 // Works out which dates a set of requirements allows. Events are known here by their positions.
+part proofs/schedule
+
 import time
 
 pub type Day = time.DayNumber
@@ -126,15 +128,50 @@ pub fn earliest_dates(requirements: [Requirement], start: [Day]) -> List<Day>? {
     }
   }
 
+  // It only gives none if no dates meet the requirements.
+  claim if result is none {
+    every others: List<Day> {
+      not (is_no_later(start, others) and are_met(requirements, others))
+    }
+  }
+
   var dates = copy start, passes = 0
+  spec var chains = start.map(_ => 0)
   loop {
+    invariant 0 <= passes <= dates.size and is_no_later(start, dates)
+    invariant is_on_course(requirements, start, dates, chains)
+    invariant every requirement in requirements { is_due_after(passes, requirement, dates, chains) }
+
     var has_moved = false
-    for requirement in requirements {
+    for at, requirement in requirements {
+      invariant 0 <= passes <= dates.size and is_no_later(start, dates)
+      invariant is_on_course(requirements, start, dates, chains)
+      invariant every index, each in requirements {
+        is_due_after(if index < at { passes + 1 } else { passes }, each, dates, chains)
+      }
+
+      invariant if has_moved {
+        any chain in chains { chain > passes }
+      } else {
+        are_met(requirements[..at], dates)
+      }
+
       match demand(requirement, dates) {
         :nothing => {}
         :impossible => return none
         :postpone(event, day) => {
+          spec before = dates
           dates[event] = try Day.of(day)
+          spec longer = chains.with_item_at(event, chain_through(requirement, chains))
+          prove every others: List<Day> {
+            if is_no_later(start, others) and are_met(requirements, others) {
+              slack_bounds_chains(longer, dates, others)
+            }
+          } by {
+            moving_keeps_the_bound(chains, before, dates, others, requirement, event)
+          }
+
+          spec chains = longer
           has_moved = true
           if requirement is :unavailable(_, _) { passes = 0 }
         }
