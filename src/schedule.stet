@@ -85,6 +85,13 @@ pub spec fn is_no_later(dates: [Day], others: [Day]) -> Bool {
   dates.size == others.size and every event in 0..dates.size { dates[event] <= others[event] }
 }
 
+// Whether no dates at all, for this many events, meet the requirements.
+pub spec fn are_impossible(requirements: [Requirement], event_count: Size) -> Bool {
+  every dates: List<Day> {
+    dates.size != event_count or not are_met(requirements, dates)
+  }
+}
+
 // What a requirement asks of dates that can only be moved later.
 type Demand = nothing | postpone(event: Size, day: Int) | impossible
 
@@ -191,6 +198,8 @@ pub fn earliest_dates(requirements: [Requirement], start: [Day]) -> List<Day>? {
 fn mirror(day: Day) -> Day { first_day + last_day - day }
 
 fn Requirement.mirrored(self) -> Requirement {
+  claim every dates: List<Day> { is_met(result, dates.map(mirror)) == is_met(self, dates) }
+
   match self {
     :not_before(event, day) => :not_after(event, mirror(day))
     :not_after(event, day) => :not_before(event, mirror(day))
@@ -206,12 +215,34 @@ fn Requirement.mirrored(self) -> Requirement {
 
 // Returns the latest dates that meet every requirement, or none if none do.
 pub fn latest_dates(requirements: [Requirement], event_count: Size) -> List<Day>? {
+  claim if result is some(dates) { dates.size == event_count and are_met(requirements, dates) }
+  claim every others: List<Day> {
+    if others.size == event_count and are_met(requirements, others) {
+      result is some(dates) and is_no_later(others, dates)
+    }
+  }
+
   mirrored = requirements.map(requirement => requirement.mirrored())
   earliest_dates(mirrored, start_of_calendar(event_count))?.map(mirror)
 }
 
 // Returns each event's earliest and latest date, or none if no dates meet the requirements.
 pub fn windows(requirements: [Requirement], event_count: Size) -> List<Span>? {
+  claim if result is none { are_impossible(requirements, event_count) }
+
+  // Both ends of each window can be had, and no date outside it.
+  claim if result is some(spans) {
+    spans.size == event_count
+      and are_met(requirements, spans.map(span => span.first))
+      and are_met(requirements, spans.map(span => span.last))
+  }
+
+  claim every dates: List<Day> {
+    if result is some(spans) and dates.size == event_count and are_met(requirements, dates) {
+      every event, date in dates { spans[event].first <= date <= spans[event].last }
+    }
+  }
+
   earliest = try earliest_dates(requirements, start_of_calendar(event_count))
   latest = try latest_dates(requirements, event_count)
   List.filled_by(event_count, event => Span { first: earliest[event], last: latest[event] })
@@ -220,6 +251,10 @@ pub fn windows(requirements: [Requirement], event_count: Size) -> List<Span>? {
 // Given requirements that can't all be met, returns some that still can't, but could be if any one
 // of them were dropped.
 pub fn conflict_among(requirements: [Requirement], event_count: Size) -> List<Requirement> {
+  proved require are_impossible(requirements, event_count)
+  claim are_impossible(result, event_count)
+  claim every requirement in result { requirements.has(requirement) }
+
   start = start_of_calendar(event_count)
   needed_among(requirements, others => earliest_dates(others, start) is none)
 }
