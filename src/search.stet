@@ -6,7 +6,11 @@ import ./calls { Fee }
 import ./schedule { Day, Requirement }
 
 // These events can't all be on this day. They're in the file's order.
-pub data Clash { day: Day, events: List<Size> }
+pub data Clash { day: Day, events: List<Size> } where events.size >= 2
+
+pub spec fn runs_into(dates: [Day], clash: Clash) -> Bool {
+  every event in clash.events { event < dates.size and dates[event] == clash.day }
+}
 
 // The last event decides, and then the first event in the file, the second, and so on. The search
 // relies on this: postponing an event never makes an itinerary better.
@@ -23,9 +27,35 @@ pub type Search {
   starts: Heap<List<Day>> = Heap(),
 }
   claim every start in @starts.items() { start.size == @event_count }
+  claim every day, of_day in @clashes {
+    every clash in of_day { clash.day == day }
+  }
   claim every method { @event_count == old @event_count }
 
+pub spec fn Search.has_clash(self, clash: Clash) -> Bool {
+  @clashes.get(clash.day) is some(of_day) and of_day.has(clash)
+}
+
+// Whether these are dates for every event, and avoid every clash.
+pub spec fn Search.is_clear(self, dates: [Day]) -> Bool {
+  dates.size == @event_count
+    and every clash: Clash { not (@has_clash(clash) and runs_into(dates, clash)) }
+}
+
+// Whether the search has yet to go past these dates.
+pub spec fn Search.can_reach(self, dates: [Day]) -> Bool {
+  any start in @starts.items() { schedule.is_no_later(start, dates) }
+}
+
+// Whether these dates are among those that the search has to choose from.
+pub spec fn Search.may_choose(self, dates: [Day], requirements: [Requirement]) -> Bool {
+  @is_clear(dates) and @can_reach(dates) and schedule.are_met(requirements, dates)
+}
+
 pub fn Search.new(event_count: Size) -> Search {
+  claim result.event_count == event_count and every clash: Clash { not result.has_clash(clash) }
+  claim every dates: List<Day> { dates.size != event_count or result.can_reach(dates) }
+
   var search = Search { event_count }
   search.add_start(schedule.start_of_calendar(event_count))
   search
@@ -33,12 +63,27 @@ pub fn Search.new(event_count: Size) -> Search {
 
 fn Search.add_start(edit self, take dates: List<Day>) {
   proved require dates.size == @event_count
+  claim every start: List<Day> {
+    @starts.items().has(start) == ((old @starts).items().has(start) or start == dates)
+  }
 
   @starts.push(dates, (a, b) => is_better(a, b))
 }
 
+fn Search.add_starts(edit self, take ways: List<List<Day>>) {
+  proved require every way in ways { way.size == @event_count }
+  claim every start in (old @starts).items() { @starts.items().has(start) }
+  claim every way in ways { @starts.items().has(way) }
+
+  for way in take ways { @add_start(way) }
+}
+
 // Different choices often lead to the same start, which is only tried once.
 fn Search.take_best_start(edit self) -> List<Day>? {
+  claim every start in (old @starts).items() { result == start or @starts.items().has(start) }
+  claim if result is some(start) { start.size == @event_count }
+  claim if result is none { (old @starts).items().is_empty() }
+
   loop {
     start = try @starts.pop((a, b) => is_better(a, b))
     if @starts.peek() != start { return start }
@@ -46,24 +91,39 @@ fn Search.take_best_start(edit self) -> List<Day>? {
 }
 
 pub fn Search.add_clash(edit self, take clash: Clash) {
+  claim every other: Clash {
+    @has_clash(other) == ((old self).has_clash(other) or other == clash)
+  }
+
+  claim @starts.items() == (old @starts).items()
+
   @clashes.get_or_insert(clash.day, []).push_unique(clash)
 }
 
 // Returns the best dates that meet every requirement and avoid every clash, or none if none do.
 // The requirements must rule out at least as much as those of each earlier call.
 pub fn Search.best(edit self, requirements: [Requirement]) -> List<Day>? {
-  claim if result is some(dates) {
-    dates.size == @event_count and schedule.are_met(requirements, dates)
+  claim if result is some(dates) { @may_choose(dates, requirements) }
+  claim identical(@clashes, old @clashes)
+
+  // It only gives none if no dates fit, and any that do are still there for the next call.
+  claim every dates: List<Day> {
+    if (old self).may_choose(dates, requirements) { result is not none and @can_reach(dates) }
   }
 
   loop {
+    invariant identical(@clashes, old @clashes) and @event_count == old @event_count
+    invariant every dates: List<Day> {
+      if (old self).may_choose(dates, requirements) { @can_reach(dates) }
+    }
+
     start = try @take_best_start()
     dates = schedule.earliest_dates(requirements, start) else continue
     if dates != start {
       // Another start may now be better than these dates.
       @add_start(dates)
     } else if copy @first_clash(dates) is some(clash) {
-      for way in take ways_around(clash, dates, requirements) { @add_start(way) }
+      @add_starts(ways_around(clash, dates, requirements))
     } else {
       @add_start(dates)
       return dates
@@ -74,7 +134,15 @@ pub fn Search.best(edit self, requirements: [Requirement]) -> List<Day>? {
 // Postpones each of the clash's events in turn. A way that's nowhere earlier than another is left
 // out, or visits that have to come in a set order would still double the work with each one.
 fn ways_around(clash: Clash, dates: [Day], requirements: [Requirement]) -> List<List<Day>> {
+  proved require runs_into(dates, clash)
   claim every way in result { way.size == dates.size }
+  claim every others: List<Day> {
+    if schedule.is_no_later(dates, others)
+        and schedule.are_met(requirements, others)
+        and any event in clash.events { others[event] != clash.day } {
+      any way in result { schedule.is_no_later(way, others) }
+    }
+  }
 
   next_day = Day.of(clash.day + 1) else return []
   var ways = List<List<Day>>()
@@ -99,6 +167,9 @@ fn is_nowhere_earlier(dates: [Day], others: [Day]) -> Bool {
 }
 
 fn Search.first_clash(self, dates: [Day]) -> read Clash? {
+  claim if result is some(clash) { @has_clash(clash) and runs_into(dates, clash) }
+  claim if result is none and dates.size == @event_count { @is_clear(dates) }
+
   for day in dates.sorted() {
     clashes = @clashes.get(day) else continue
     if clashes.first_where(clash => clash.events.all(event => dates[event] == day)) is some(clash) {
