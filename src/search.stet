@@ -2,6 +2,8 @@
 //
 // Gaps alone leave one set of dates that's the earliest for every event. A clash doesn't, since any
 // of its events could be the one to wait, so the search has to try each.
+part proofs/search
+
 import ./calls { Fee }
 import ./schedule { Day, Requirement }
 
@@ -12,9 +14,28 @@ pub spec fn runs_into(dates: [Day], clash: Clash) -> Bool {
   every event in clash.events { event < dates.size and dates[event] == clash.day }
 }
 
+spec fn ends_before(dates: [Day], others: [Day]) -> Bool {
+  any last in others {
+    every date in dates { date < last }
+  }
+}
+
+spec fn wins_tie(dates: [Day], others: [Day]) -> Bool {
+  any event in 0..min(dates.size, others.size) {
+    dates[event] < others[event] and every earlier in 0..event { dates[earlier] == others[earlier] }
+  }
+}
+
+// The order that README.md promises, kept apart from `is_better` so that they can't share a slip.
+pub spec fn beats(dates: [Day], others: [Day]) -> Bool {
+  ends_before(dates, others) or (not ends_before(others, dates) and wins_tie(dates, others))
+}
+
 // The last event decides, and then the first event in the file, the second, and so on. The search
 // relies on this: postponing an event never makes an itinerary better.
 fn is_better(dates: [Day], others: [Day]) -> Bool {
+  claim if dates.size == others.size { result == beats(dates, others) }
+
   (dates.max() else 0, dates) < (others.max() else 0, others)
 }
 
@@ -27,6 +48,7 @@ pub type Search {
   starts: Heap<List<Day>> = Heap(),
 }
   claim every start in @starts.items() { start.size == @event_count }
+  claim is_heap(@starts.items(), (a, b) => is_better(a, b))
   claim every day, of_day in @clashes {
     every clash in of_day { clash.day == day }
   }
@@ -67,6 +89,7 @@ fn Search.add_start(edit self, take dates: List<Day>) {
     @starts.items().has(start) == ((old @starts).items().has(start) or start == dates)
   }
 
+  proof starts_are_ordered(@starts.items() + [dates], @event_count)
   @starts.push(dates, (a, b) => is_better(a, b))
 }
 
@@ -82,9 +105,18 @@ fn Search.add_starts(edit self, take ways: List<List<Day>>) {
 fn Search.take_best_start(edit self) -> List<Day>? {
   claim every start in (old @starts).items() { result == start or @starts.items().has(start) }
   claim if result is some(start) { start.size == @event_count }
+  claim if result is some(start) {
+    every other in (old @starts).items() { not beats(other, start) }
+  }
+
   claim if result is none { (old @starts).items().is_empty() }
 
   loop {
+    invariant every start in @starts.items() { start.size == @event_count }
+    invariant is_heap(@starts.items(), (a, b) => is_better(a, b))
+    invariant every start in (old @starts).items() { @starts.items().has(start) }
+
+    proof starts_are_ordered(@starts.items(), @event_count)
     start = try @starts.pop((a, b) => is_better(a, b))
     if @starts.peek() != start { return start }
   }
@@ -111,12 +143,19 @@ pub fn Search.best(edit self, requirements: [Requirement]) -> List<Day>? {
     if (old self).may_choose(dates, requirements) { result is not none and @can_reach(dates) }
   }
 
+  claim every dates: List<Day> {
+    if (old self).may_choose(dates, requirements) and result is some(best) {
+      not beats(dates, best)
+    }
+  }
+
   loop {
     invariant identical(@clashes, old @clashes) and @event_count == old @event_count
     invariant every dates: List<Day> {
       if (old self).may_choose(dates, requirements) { @can_reach(dates) }
     }
 
+    spec starts = @starts.items()
     start = try @take_best_start()
     dates = schedule.earliest_dates(requirements, start) else continue
     if dates != start {
@@ -125,6 +164,14 @@ pub fn Search.best(edit self, requirements: [Requirement]) -> List<Day>? {
     } else if copy @first_clash(dates) is some(clash) {
       @add_starts(ways_around(clash, dates, requirements))
     } else {
+      prove every other in starts {
+        every later: List<Day> {
+          if schedule.is_no_later(other, later) { not beats(later, dates) }
+        }
+      } by {
+        postponing_never_helps(dates, other, later)
+      }
+
       @add_start(dates)
       return dates
     }

@@ -1,0 +1,50 @@
+// Why a heap of starts gives the best itinerary first.
+part of search
+
+proof fn tie_break_is_total(dates: [Day], others: [Day], count: Int) {
+  require 0 <= count <= dates.size, dates.size == others.size
+  claim wins_tie(dates, others)
+    or wins_tie(others, dates)
+    or every event in 0..count { dates[event] == others[event] }
+
+  if count > 0 { tie_break_is_total(dates, others, count - 1) }
+}
+
+proof fn beats_is_an_order(a: [Day], b: [Day], c: [Day]) {
+  require a.size == b.size, b.size == c.size
+  claim not (beats(a, b) and beats(b, a))
+  claim not beats(a, c) or beats(a, b) or beats(b, c)
+
+  tie_break_is_total(a, b, a.size)
+  prove not (wins_tie(a, b) and wins_tie(b, a))
+  prove if wins_tie(b, a) and wins_tie(a, c) { wins_tie(b, c) }
+  prove not wins_tie(a, c) or wins_tie(a, b) or wins_tie(b, c)
+  prove not (ends_before(a, b) and ends_before(b, a))
+  prove not ends_before(a, c) or ends_before(a, b) or ends_before(b, c)
+  prove not ends_before(b, a) or ends_before(b, c) or ends_before(c, a)
+  prove not ends_before(c, b) or ends_before(c, a) or ends_before(a, b)
+}
+
+proof fn starts_are_ordered(starts: [List<Day>], event_count: Size) {
+  require every start in starts { start.size == event_count }
+  claim is_strict_weak_order(starts, (a, b) => is_better(a, b))
+
+  prove every a in starts {
+    every b in starts {
+      every c in starts {
+        not (beats(a, b) and beats(b, a)) and (not beats(a, c) or beats(a, b) or beats(b, c))
+      }
+    }
+  } by {
+    beats_is_an_order(a, b, c)
+  }
+}
+
+proof fn postponing_never_helps(best: [Day], start: [Day], dates: [Day]) {
+  require best.size == start.size, schedule.is_no_later(start, dates), not beats(start, best)
+  claim not beats(dates, best)
+
+  prove not beats(dates, start)
+
+  beats_is_an_order(dates, start, best)
+}
