@@ -232,30 +232,88 @@ fn Search.first_clash(self, dates: [Day]) -> read Clash? {
 // A booking that can be canceled, for its fee.
 pub data Booking { event: Size, date: Day, fee: Fee }
 
+pub spec fn keeps(dates: [Day], booking: Booking) -> Bool {
+  booking.event < dates.size and dates[booking.event] == booking.date
+}
+
+spec fn fees_lost(dates: [Day], bookings: [Booking]) -> Int {
+  bookings.sum(booking => if keeps(dates, booking) { 0 } else { booking.fee.units })
+}
+
+spec fn bookings_lost(dates: [Day], bookings: [Booking]) -> Int {
+  bookings.sum(booking => if keeps(dates, booking) { 0 } else { 1 })
+}
+
+// The order that NOTES.md promises: the least in fees, the fewest canceled, and then the dates.
+pub spec fn is_preferred(dates: [Day], others: [Day], bookings: [Booking]) -> Bool {
+  extra_fees = fees_lost(dates, bookings) - fees_lost(others, bookings)
+  extra_lost = bookings_lost(dates, bookings) - bookings_lost(others, bookings)
+  if extra_fees != 0 {
+    extra_fees < 0
+  } else if extra_lost != 0 {
+    extra_lost < 0
+  } else {
+    beats(dates, others)
+  }
+}
+
 // Like `best`, but first it cancels as little as it can: the least in fees, and then the fewest.
 pub fn Search.best_keeping(
   edit self,
   requirements: [Requirement],
   bookings: [Booking],
 ) -> List<Day>? {
+  claim if result is some(dates) { @is_clear(dates) and schedule.are_met(requirements, dates) }
+  claim identical(@clashes, old @clashes)
+  claim every dates: List<Day> {
+    if (old self).may_choose(dates, requirements) {
+      @can_reach(dates) and result is some(best) and not is_preferred(dates, best, bookings)
+    }
+  }
+
   dates = try @best(requirements)
   if bookings.all(booking => dates[booking.event] == booking.date) { return dates }
   @cancel_least(requirements, bookings)
 }
 
 fn Search.cancel_least(self, requirements: [Requirement], bookings: [Booking]) -> List<Day>? {
-  claim if result is some(dates) {
-    dates.size == @event_count and schedule.are_met(requirements, dates)
+  claim if result is some(dates) { @is_clear(dates) and schedule.are_met(requirements, dates) }
+  claim every dates: List<Day> {
+    if @may_choose(dates, requirements) {
+      result is some(best) and not is_preferred(dates, best, bookings)
+    }
   }
 
   if @best_with(requirements, bookings) is some(dates) { return dates }
 
   // At least one of these has to go.
   at_odds = schedule.needed_among(bookings, kept => @best_with(requirements, kept) is none)
+  prove every dates: List<Day> {
+    if @may_choose(dates, requirements) {
+      any booking in at_odds { not keeps(dates, booking) }
+    }
+  }
+
   var least: List<Day>? = none
-  for canceled in at_odds {
+  for at, canceled in at_odds {
+    invariant if least is some(dates) { @is_clear(dates) and schedule.are_met(requirements, dates) }
+    invariant every others: List<Day> {
+      if @may_choose(others, requirements)
+          and any booking in at_odds[..at] { not keeps(others, booking) } {
+        least is some(best) and not is_preferred(others, best, bookings)
+      }
+    }
+
     // allow(deep-input): it goes one level deeper for each of the journey's bookings, at most.
     dates = @cancel_least(requirements, bookings.filter(other => other != canceled)) else continue
+    prove every others: List<Day> {
+      if @may_choose(others, requirements) and not keeps(others, canceled) {
+        not is_preferred(others, dates, bookings)
+      }
+    } by {
+      giving_one_up(others, dates, bookings, canceled)
+    }
+
     if least is some(others) and not cancels_less(dates, others, bookings) { continue }
     least = dates
   }
@@ -264,11 +322,25 @@ fn Search.cancel_least(self, requirements: [Requirement], bookings: [Booking]) -
 }
 
 fn Search.best_with(self, requirements: [Requirement], kept: [Booking]) -> List<Day>? {
+  claim if result is some(dates) {
+    @is_clear(dates)
+      and schedule.are_met(requirements, dates)
+      and every booking in kept { keeps(dates, booking) }
+  }
+
+  claim every dates: List<Day> {
+    if @may_choose(dates, requirements) and every booking in kept { keeps(dates, booking) } {
+      result is some(best) and not beats(dates, best)
+    }
+  }
+
   var trial = copy self
   trial.best(requirements + kept.map(booking => Requirement.booked_on(booking.event, booking.date)))
 }
 
 fn cancels_less(dates: [Day], others: [Day], bookings: [Booking]) -> Bool {
+  claim if dates.size == others.size { result == is_preferred(dates, others, bookings) }
+
   loss = loss_from(dates, bookings)
   other_loss = loss_from(others, bookings)
   if loss == other_loss { is_better(dates, others) } else { loss < other_loss }
@@ -276,6 +348,8 @@ fn cancels_less(dates: [Day], others: [Day], bookings: [Booking]) -> Bool {
 
 // Returns the fees and the number of the bookings that these dates would cancel.
 fn loss_from(dates: [Day], bookings: [Booking]) -> (calls.Money, Int) {
+  claim result.0.units == fees_lost(dates, bookings) and result.1 == bookings_lost(dates, bookings)
+
   canceled = bookings.filter(booking => dates[booking.event] != booking.date)
   (canceled.sum(booking => booking.fee), canceled.size)
 }

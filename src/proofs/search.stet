@@ -48,3 +48,34 @@ proof fn postponing_never_helps(best: [Day], start: [Day], dates: [Day]) {
 
   beats_is_an_order(dates, start, best)
 }
+
+// Dates that cancel this booking gain nothing when it's counted again.
+proof fn giving_one_up(dates: [Day], best: [Day], bookings: [Booking], canceled: Booking) {
+  require not keeps(dates, canceled)
+  require not is_preferred(dates, best, bookings.filter(other => other != canceled))
+  claim not is_preferred(dates, best, bookings)
+
+  rest = bookings.filter(other => other != canceled)
+  prove fees_lost(best, bookings) - fees_lost(best, rest)
+    <= fees_lost(dates, bookings) - fees_lost(dates, rest)
+  prove bookings_lost(best, bookings) - bookings_lost(best, rest)
+    <= bookings_lost(dates, bookings) - bookings_lost(dates, rest)
+}
+
+proof fn preference_is_an_order(a: [Day], b: [Day], c: [Day], bookings: [Booking]) {
+  about is_preferred(a, b, bookings), is_preferred(b, c, bookings)
+
+  require a.size == b.size, b.size == c.size
+
+  claim not (is_preferred(a, b, bookings) and is_preferred(b, a, bookings))
+  claim not is_preferred(a, c, bookings)
+    or is_preferred(a, b, bookings)
+    or is_preferred(b, c, bookings)
+  claim if is_preferred(a, b, bookings) and is_preferred(b, c, bookings) {
+    is_preferred(a, c, bookings)
+  }
+
+  beats_is_an_order(a, b, c)
+  beats_is_an_order(a, c, b)
+  beats_is_an_order(b, c, a)
+}
