@@ -359,15 +359,42 @@ fn loss_from(dates: [Day], bookings: [Booking]) -> (calls.Money, Int) {
 // These can't all hold, but could if any one of them were dropped.
 pub data Conflict { requirements: List<Requirement>, clashes: List<Clash> = [] }
 
+// Whether any dates at all, for this many events, would break one of its parts.
+pub spec fn Conflict.leaves_no_dates(self, event_count: Size) -> Bool {
+  every dates: List<Day> {
+    if dates.size == event_count and schedule.are_met(@requirements, dates) {
+      any clash in @clashes { runs_into(dates, clash) }
+    }
+  }
+}
+
+pub spec fn Search.is_stuck(self, requirements: [Requirement]) -> Bool {
+  every dates: List<Day> {
+    not (@is_clear(dates) and schedule.are_met(requirements, dates))
+  }
+}
+
 // Explains why `best` found no dates. Clashes are only blamed if the requirements alone can be met.
 pub fn Search.conflict(self, requirements: [Requirement]) -> Conflict {
+  claim if @is_stuck(requirements) { result.leaves_no_dates(@event_count) }
+  claim every requirement in result.requirements { requirements.has(requirement) }
+  claim every clash in result.clashes { @has_clash(clash) }
+
   if schedule.earliest_dates(requirements, schedule.start_of_calendar(@event_count)) is none {
     return Conflict { requirements: schedule.conflict_among(requirements, @event_count) }
   }
 
   var trial = copy self, clashes = List<Clash>()
-  for clash in @clashes.values().flat_map(of_day => of_day) {
-    trial.clashes.get_or_insert(clash.day, []).retain(other => other != clash)
+  for at, clash in @all_clashes() {
+    invariant trial.event_count == @event_count
+    invariant if @is_stuck(requirements) { trial.is_stuck(requirements) }
+    invariant every other in clashes { @has_clash(other) }
+    invariant every other: Clash {
+      if trial.has_clash(other) { clashes.has(other) or @all_clashes()[at..].has(other) }
+    }
+
+    spec before = trial
+    trial.remove_clash(clash)
 
     // Dates that fit only now must have all of this clash's events on its day, so few are tried.
     on_its_day = clash.events.map(event => Requirement.booked_on(event, clash.day))
@@ -378,13 +405,40 @@ pub fn Search.conflict(self, requirements: [Requirement]) -> Conflict {
   }
 
   Conflict {
-    requirements: schedule.needed_among(requirements, others => not trial.can_meet(others)),
+    requirements: trial.needed_requirements(requirements),
     clashes: clashes.sorted_by(clash => (clash.day, clash.events)),
   }
 }
 
+fn Search.needed_requirements(self, requirements: [Requirement]) -> List<Requirement> {
+  claim if @is_stuck(requirements) { @is_stuck(result) }
+  claim every requirement in result { requirements.has(requirement) }
+
+  schedule.needed_among(requirements, others => {
+    var trial = copy self
+    not trial.can_meet(others)
+  })
+}
+
+fn Search.all_clashes(self) -> List<Clash> {
+  claim every clash: Clash { result.has(clash) == @has_clash(clash) }
+
+  @clashes.values().flat_map(of_day => of_day)
+}
+
+fn Search.remove_clash(edit self, clash: Clash) {
+  claim every other: Clash {
+    @has_clash(other) == ((old self).has_clash(other) and other != clash)
+  }
+
+  @clashes.get_or_insert(clash.day, []).retain(other => other != clash)
+}
+
 // Starts again, so it can be given any requirements.
 fn Search.can_meet(edit self, requirements: [Requirement]) -> Bool {
+  claim result or @is_stuck(requirements)
+  claim identical(@clashes, old @clashes)
+
   @starts.clear()
   @add_start(schedule.start_of_calendar(@event_count))
   @best(requirements) is not none
