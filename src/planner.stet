@@ -103,6 +103,28 @@ pub type Planner {
     if stage is :booked(booking) { booking.offer.is_refundable }
   }
 
+  // Only a provider's reply, to this run or to its recovery, makes an event held or booked.
+  claim every pub method except [record, inherit] {
+    every event, stage in @stages {
+      stage == (old @stages)[event]
+        or (stage is :calling(call, _) and may_follow(call, (old @stages)[event]))
+    }
+  }
+
+  claim every event, stage in @stages {
+    if stage is :already_booked(day) { @requirements.has(:booked_on(event, day)) }
+  }
+
+// Each call is about the reservation that the event has, on the terms that its provider gave.
+spec fn may_follow(call: Call, stage: Stage) -> Bool {
+  match call {
+    :hold(_, _) => stage is :open
+    :confirm(reservation) => stage is :held(hold) and hold.reservation == reservation
+    :release(reference) => stage is :held(_) | :in_doubt(_) and live_reference(stage) == reference
+    :cancel(booking) => stage == :booked(booking)
+  }
+}
+
 spec fn is_committing(stage: Stage) -> Bool {
   stage is :calling(:confirm(hold), _) and not hold.offer.is_refundable
 }
@@ -138,7 +160,8 @@ spec fn live_reference(stage: Stage) -> Text? {
 
 // `run_id` begins each reference, so no other run may have the same one.
 pub fn Planner.new(requirements: [Requirement], providers: [Address?], run_id: Str) -> Planner {
-  claim result.requirements == requirements
+  claim result.requirements == requirements and result.providers == providers
+  claim every stage in result.stages { stage is :open | :already_booked(_) }
 
   event_count = providers.size
   var stages = List.filled(event_count, Stage.open)
@@ -165,6 +188,9 @@ fn next_plan(
 
 // Plans around a booking that an earlier run made. Call this before any `next_call`.
 pub fn Planner.inherit(edit self, event: Size, take booking: Reservation) {
+  require @stages[event] is :open
+  claim @stages == (old @stages).with_item_at(event, :kept(booking))
+
   @stages[event] = :kept(booking)
   @replan()
 }
@@ -191,7 +217,13 @@ pub fn Planner.next_call(edit self, event: Size, now: Instant) -> Call? {
     }
   }
 
-  claim if result is some(:confirm(hold)) { @stages[event] == :calling(:confirm(hold), now) }
+  claim @stages
+    == if result is some(call) {
+      (old @stages).with_item_at(event, :calling(call, now))
+    } else {
+      old @stages
+    }
+
   claim if result is some(:cancel(booking)) { booking.offer.is_refundable }
 
   // A nonrefundable confirmation that has no answer stays undecided for at least a minute.
@@ -359,6 +391,22 @@ fn Planner.window(self, event: Size) -> Span {
 // ## Learning from replies
 
 pub fn Planner.record(edit self, event: Size, reply: Reply) {
+  claim every other, stage in old @stages { other == event or @stages[other] == stage }
+
+  // The event is only held or booked if this reply says so, for that date and on those terms. A
+  // hold is taken to last no longer than the reply says, counted from when it was asked for.
+  claim match @stages[event] {
+    :held(hold) => (old @stages)[event] is :calling(:hold(reference, _), since)
+      and reply is :held(offer, lasts)
+      and hold.reservation == Reservation { reference, offer }
+      and hold.expiry.wall == since.wall + lasts
+      and hold.expiry.monotonic == since.monotonic + lasts
+    :booked(booking) | :kept(booking) =>
+      reply == :booked(booking.offer) and live_reference((old @stages)[event]) == booking.reference
+    :open | :in_doubt(_) | :unsettled(_) => true
+    :calling(_, _) | :already_booked(_) => false
+  }
+
   // A reservation is only forgotten when its provider says that it's over, or that it never began.
   claim every other, stage in old @stages {
     live_reference(@stages[other]) == live_reference(stage)
@@ -423,7 +471,7 @@ fn Planner.reopen(edit self, event: Size, reference: Str, fee: Fee) {
 
 fn Planner.give_up(edit self, event: Size, take stage: Stage, reply: Reply) {
   proved require event < @stages.size and @stages[event] is :calling(_, _)
-  proved require stage is not :calling(_, _)
+  proved require stage is not :calling(_, _) | :already_booked(_)
   proved require if stage is :booked(booking) { booking.offer.is_refundable }
 
   @stages[event] = stage
