@@ -87,6 +87,7 @@ pub type Planner {
   claim @stages.size == @plan.size == @providers.size == @search.event_count
   claim @halt is some(:conflict(_)) or schedule.are_met(@requirements, @plan)
   claim every method { @requirements == old @requirements }
+  claim every pub method except [record] { @charges == old @charges }
 
   // From when something nonrefundable is confirmed until its result is known, every other event
   // stays held or booked.
@@ -162,6 +163,7 @@ spec fn live_reference(stage: Stage) -> Text? {
 pub fn Planner.new(requirements: [Requirement], providers: [Address?], run_id: Str) -> Planner {
   claim result.requirements == requirements and result.providers == providers
   claim every stage in result.stages { stage is :open | :already_booked(_) }
+  claim result.charges.is_empty()
 
   event_count = providers.size
   var stages = List.filled(event_count, Stage.open)
@@ -410,17 +412,24 @@ pub fn Planner.record(edit self, event: Size, reply: Reply) {
   // A reservation is only forgotten when its provider says that it's over, or that it never began.
   claim every other, stage in old @stages {
     live_reference(@stages[other]) == live_reference(stage)
-      or (other == event and reply is :closed(_) | :unavailable)
+      or (other == event
+        and @stages[event] is :open
+        and (reply is :closed(_) or (reply is :unavailable and stage is :calling(:hold(_, _), _))))
   }
 
   claim if reply is :no_answer(_) { @commitment == old @commitment }
 
-  // A fee for a booking that was canceled is recorded, and no earlier one is lost.
-  claim @charges.size >= (old @charges).size and @charges[..(old @charges).size] == old @charges
-  claim if (old @stages)[event] is :calling(:cancel(booking), _)
-      and reply is :closed(fee)
-      and fee > 0 {
-    @charges == old @charges + [Charge { event, reference: booking.reference, fee }]
+  // Whenever a reservation ends with a fee, that fee is recorded once, and no other is added or
+  // lost. A request for a hold that's answered with a fee has yet to end, since it's then released.
+  claim if reply is :closed(fee) and fee > 0 and @stages[event] is :open {
+    live_reference((old @stages)[event]) is some(reference)
+      and @charges == old @charges + [Charge { event, reference, fee }]
+  } else {
+    @charges == old @charges
+  }
+
+  claim if reply is :closed(_) and (old @stages)[event] is :calling(call, _) {
+    @stages[event] == if call is :hold(reference, _) { :in_doubt(reference) } else { :open }
   }
 
   :calling(call, since) = @stages[event] else panic("a reply follows a call")

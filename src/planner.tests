@@ -233,6 +233,34 @@ test "a refusal can move a booking, whose fee is then recorded" {
   expect planner.charges == [Charge { event: certificate, reference: "r-1-1", fee: 25 }]
 }
 
+test "a fee that comes with a refusal or a release is reported" {
+  var planner = holding(with_fee(5, 25), nonrefundable(8, 600))
+  _ = planner.confirm(certificate)
+  planner.record(certificate, :closed(3))
+  planner.stop(:interrupted)
+  expect planner.next_call(flight, start) == :release("r-2-1")
+  planner.record(flight, :closed(7))
+  expect planner.outcome().charges == [
+    Charge { event: certificate, reference: "r-1-1", fee: 3 },
+    Charge { event: flight, reference: "r-2-1", fee: 7 },
+  ]
+}
+
+test "a cancellation that isn't answered with its fee is reported as unsettled" {
+  var planner = holding(with_fee(5, 25), nonrefundable(8, 600))
+  planner.book(certificate)
+  _ = planner.confirm(flight)
+  planner.record(flight, :closed(0))
+  _ = planner.ask(flight)
+  planner.record(flight, :unavailable)
+  expect planner.next_call(certificate, start) is some(:cancel(_))
+
+  planner.record(certificate, each(Reply.no_answer("500"), :unavailable, :booked(with_fee(5, 25))))
+  outcome = planner.outcome()
+  expect outcome.ending is :halted(:provider_failed(0, _))
+  expect outcome.unsettled[certificate] == "r-1-1" and outcome.charges.is_empty()
+}
+
 test "a nonrefundable booking stays, and is named in the conflict" {
   var planner = holding(nonrefundable(5, 90), nonrefundable(8, 600))
   planner.book(certificate)
