@@ -58,6 +58,9 @@ pub type Halt = conflict(Conflict) | interrupted | provider_failed(event: Size, 
 
 data Rival { event: Size, date: Day }
 
+// Days that a provider passed over, when asked for this event while these rivals had their dates.
+data Skip { event: Size, span: Span, rivals: List<Rival> }
+
 // What has been learned of one event's provider.
 type History {
   unavailable: List<Span> = [],
@@ -83,11 +86,12 @@ pub type Planner {
   halt: Halt? = none,
   commitment: Commitment? = none,
   charges: List<Charge> = [],
+  skips: ProofOnly<List<Skip>> = proof_only([]),
 }
   claim @stages.size == @plan.size == @providers.size == @search.event_count
   claim @halt is some(:conflict(_)) or schedule.are_met(@requirements, @plan)
   claim every method { @requirements == old @requirements }
-  claim every pub method except [record] { @charges == old @charges }
+  claim every pub method except [record] { @charges == old @charges and @skips == old @skips }
 
   // From when something nonrefundable is confirmed until its result is known, every other event
   // stays held or booked.
@@ -115,6 +119,43 @@ pub type Planner {
   claim every event, stage in @stages {
     if stage is :already_booked(day) { @requirements.has(:booked_on(event, day)) }
   }
+
+  // All that it has learned comes from days that providers passed over.
+  claim every clash: Clash {
+    if @search.has_clash(clash) {
+      any skip in @skips { skip.shows_clash(clash) }
+    }
+  }
+  claim every event, history in @histories {
+    every day: Day {
+      if schedule.covers(history.unavailable, day) {
+        any skip in @skips { skip.shows_unavailable(event, day) }
+      }
+    }
+  }
+
+  // The rivals that were noted for a request stay as they are until its reply is recorded.
+  claim @histories.size == @stages.size
+  claim every pub method {
+    every event, history in @histories {
+      history.rivals == (old @histories)[event].rivals
+        or ((old @stages)[event] is :open and @stages[event] is :calling(:hold(_, _), _))
+    }
+  }
+
+// Whether one of the clash's events was passed over on its day, while just the others had that day.
+spec fn Skip.shows_clash(self, clash: Clash) -> Bool {
+  @span.first <= clash.day <= @span.last and every event: Size {
+    clash.events.has(event) == (event == @event or @rivals.has(Rival { event, date: clash.day }))
+  }
+}
+
+// Whether the event was passed over on this day, while no rival had it.
+spec fn Skip.shows_unavailable(self, event: Size, day: Day) -> Bool {
+  @event == event
+    and @span.first <= day <= @span.last
+    and every rival in @rivals { rival.date != day }
+}
 
 // Each call is about the reservation that the event has, on the terms that its provider gave.
 spec fn may_follow(call: Call, stage: Stage) -> Bool {
@@ -163,7 +204,7 @@ spec fn live_reference(stage: Stage) -> Text? {
 pub fn Planner.new(requirements: [Requirement], providers: [Address?], run_id: Str) -> Planner {
   claim result.requirements == requirements and result.providers == providers
   claim every stage in result.stages { stage is :open | :already_booked(_) }
-  claim result.charges.is_empty()
+  claim result.charges.is_empty() and result.skips.is_empty()
 
   event_count = providers.size
   var stages = List.filled(event_count, Stage.open)
@@ -252,6 +293,16 @@ pub fn Planner.next_call(edit self, event: Size, now: Instant) -> Call? {
         is_secured_for(stage, @plan[other])
           and @histories[event].rivals.has(Rival { event: other, date: @plan[other] })
       }
+    }
+  }
+
+  // Only a rival that has that date is noted.
+  claim if result is some(:hold(_, _)) {
+    every rival in @histories[event].rivals {
+      rival.event != event
+        and rival.event < @stages.size
+        and @providers[rival.event] == @providers[event]
+        and is_secured_for(@stages[rival.event], rival.date)
     }
   }
 
@@ -417,6 +468,17 @@ pub fn Planner.record(edit self, event: Size, reply: Reply) {
         and (reply is :closed(_) or (reply is :unavailable and stage is :calling(:hold(_, _), _))))
   }
 
+  // Days only count as passed over if they were asked for, and the reply had a later one or none.
+  claim @skips == old @skips
+    or ((old @stages)[event] is :calling(:hold(_, window), _)
+      and @skips.last() is some(skip)
+      and @skips == old @skips + [skip]
+      and skip.event == event
+      and skip.rivals == (old @histories)[event].rivals
+      and window.first <= skip.span.first
+      and skip.span.last <= window.last
+      and (reply is :unavailable or (reply is :held(offer, _) and skip.span.last < offer.date)))
+
   claim if reply is :no_answer(_) { @commitment == old @commitment }
 
   // Whenever a reservation ends with a fee, that fee is recorded once, and no other is added or
@@ -490,6 +552,8 @@ fn Planner.give_up(edit self, event: Size, take stage: Stage, reply: Reply) {
 
 // Learns from the days that the event's provider has passed over.
 fn Planner.rule_out(edit self, event: Size, span: Span) {
+  proved require event < @stages.size
+
   // A day only becomes unavailable if it was passed over, and no rival had it.
   claim every day: Day {
     if schedule.covers(@histories[event].unavailable, day) {
@@ -499,17 +563,36 @@ fn Planner.rule_out(edit self, event: Size, span: Span) {
     }
   }
 
-  edit history = @histories[event]
-  rivals = history.rivals.filter(rival => span.has(rival.date))
-  for rival in rivals {
-    others = rivals.filter(other => other.date == rival.date).map(other => other.event)
-    @search.add_clash(Clash { day: rival.date, events: (others + [event]).sorted() })
-  }
+  claim @skips == old @skips + [Skip { event, span, rivals: (old @histories)[event].rivals }]
 
-  unavailable = span.without(rivals.map(rival => rival.date))
-  history.unavailable = schedule.merged(history.unavailable + unavailable)
+  skip = Skip { event, span, rivals: @histories[event].rivals }
+  @skips = proof_only(@skips + [skip])
+  @search.add_clashes(skip.clashes())
+  edit history = @histories[event]
+  history.unavailable = schedule.merged(history.unavailable + skip.unavailable())
   for edit each in @histories { each.lapses = 0 }
   @replan()
+}
+
+fn Skip.clashes(self) -> List<Clash> {
+  claim every clash in result { @shows_clash(clash) }
+
+  @rivals.filter(rival => @span.has(rival.date)).map(rival => @clash_on(rival.date))
+}
+
+fn Skip.clash_on(self, day: Day) -> Clash {
+  claim result.day == day and if @span.has(day) { @shows_clash(result) }
+
+  others = @rivals.filter(rival => rival.date == day).map(rival => rival.event)
+  Clash { day, events: (others + [@event]).sorted() }
+}
+
+fn Skip.unavailable(self) -> List<Span> {
+  claim every day: Day {
+    if schedule.covers(result, day) { @shows_unavailable(@event, day) }
+  }
+
+  @span.without(@rivals.map(rival => rival.date))
 }
 
 fn Planner.replan(edit self) {

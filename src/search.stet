@@ -122,7 +122,7 @@ fn Search.take_best_start(edit self) -> List<Day>? {
   }
 }
 
-pub fn Search.add_clash(edit self, take clash: Clash) {
+fn Search.add_clash(edit self, take clash: Clash) {
   claim every other: Clash {
     @has_clash(other) == ((old self).has_clash(other) or other == clash)
   }
@@ -130,6 +130,16 @@ pub fn Search.add_clash(edit self, take clash: Clash) {
   claim @starts.items() == (old @starts).items()
 
   @clashes.get_or_insert(clash.day, []).push_unique(clash)
+}
+
+pub fn Search.add_clashes(edit self, take clashes: List<Clash>) {
+  claim every other: Clash {
+    @has_clash(other) == ((old self).has_clash(other) or clashes.has(other))
+  }
+
+  claim @starts.items() == (old @starts).items()
+
+  for clash in take clashes { @add_clash(clash) }
 }
 
 // Returns the best dates that meet every requirement and avoid every clash, or none if none do.
