@@ -9,6 +9,8 @@
 // that rival, so a reply that skips it shows just that they can't share the day.
 //
 // An event has at most one reservation at a time, and at most one call under way.
+part proofs/planner
+
 import ./calls { Call, Fee, Offer, Reply, Reservation }
 import ./instants { Instant }
 import ./journeys { Address }
@@ -134,6 +136,32 @@ pub type Planner {
     }
   }
 
+  // It forgets nothing that a provider has turned down.
+  claim every skip in @skips {
+    skip.event < @histories.size and every dates: List<Day> {
+      if skip.rules_out(dates) and @search.is_clear(dates) {
+        schedule.covers(@histories[skip.event].unavailable, dates[skip.event])
+      }
+    }
+  }
+
+  // A conflict is real: no itinerary is possible, and none would meet even the parts that it names.
+  claim every dates: List<Day> {
+    if is_possible(dates, @requirements, @stages, @skips) {
+      @search.can_reach(dates) and @halt is not some(:conflict(_))
+    }
+  }
+
+  claim if @halt is some(:conflict(conflict)) { conflict.leaves_no_dates(@stages.size) }
+
+  // What a conflict says is true.
+  claim if @halt is some(:conflict(conflict)) {
+    (every clash in conflict.clashes { @search.has_clash(clash) })
+      and every requirement in conflict.requirements {
+        is_true(requirement, @requirements, @stages, @skips)
+      }
+  }
+
   // The rivals that were noted for a request stay as they are until its reply is recorded.
   claim @histories.size == @stages.size
   claim every pub method {
@@ -155,6 +183,49 @@ spec fn Skip.shows_unavailable(self, event: Size, day: Day) -> Bool {
   @event == event
     and @span.first <= day <= @span.last
     and every rival in @rivals { rival.date != day }
+}
+
+// Whether the provider has already turned this down: the event on one of these days, along with
+// every rival that then had that day.
+spec fn Skip.rules_out(self, dates: [Day]) -> Bool {
+  @event < dates.size and @span.first <= dates[@event] <= @span.last and every rival in @rivals {
+    rival.date != dates[@event] or (rival.event < dates.size and dates[rival.event] == rival.date)
+  }
+}
+
+// Whether these dates meet the user's requirements, keep every booking that can't be canceled, and
+// need nothing that a provider has turned down.
+spec fn is_possible(
+  dates: [Day],
+  requirements: [Requirement],
+  stages: [Stage],
+  skips: [Skip],
+) -> Bool {
+  dates.size == stages.size
+    and schedule.are_met(requirements, dates)
+    and (every event, stage in stages {
+      if stage is :kept(booking) { dates[event] == booking.offer.date }
+    })
+    and every skip in skips { not skip.rules_out(dates) }
+}
+
+// Whether it's the user's own, a booking that can't be canceled, or what a provider has said.
+spec fn is_true(
+  requirement: Requirement,
+  given: [Requirement],
+  stages: [Stage],
+  skips: [Skip],
+) -> Bool {
+  given.has(requirement) or match requirement {
+    :booked_on(event, day) =>
+      event < stages.size and stages[event] is :kept(booking) and booking.offer.date == day
+    :unavailable(event, spans) => event < stages.size and every day: Day {
+      if schedule.covers(spans, day) {
+        any skip in skips { skip.shows_unavailable(event, day) }
+      }
+    }
+    else => false
+  }
 }
 
 // Each call is about the reservation that the event has, on the terms that its provider gave.
@@ -239,7 +310,11 @@ pub fn Planner.inherit(edit self, event: Size, take booking: Reservation) {
 }
 
 // Abandons the plan. Calls that are under way still finish, and all holds are then released.
-pub fn Planner.stop(edit self, take reason: Halt) {
+pub fn Planner.interrupt(edit self) { @stop(:interrupted) }
+
+fn Planner.stop(edit self, take reason: Halt) {
+  proved require reason is not :conflict(_)
+
   if @halt is none { @halt = reason }
 }
 
@@ -567,15 +642,37 @@ fn Planner.rule_out(edit self, event: Size, span: Span) {
 
   skip = Skip { event, span, rivals: @histories[event].rivals }
   @skips = proof_only(@skips + [skip])
-  @search.add_clashes(skip.clashes())
+  clashes = skip.clashes()
+  @search.add_clashes(clashes)
+  prove every dates: List<Day> {
+    if skip.rules_out(dates) and @search.is_clear(dates) {
+      skip.shows_unavailable(event, dates[event])
+    }
+  } by {
+    rival_makes_a_clash(skip, clashes, @search, dates)
+  }
+
   edit history = @histories[event]
   history.unavailable = schedule.merged(history.unavailable + skip.unavailable())
+  prove every earlier in @skips {
+    every dates: List<Day> {
+      if earlier.rules_out(dates) and @search.is_clear(dates) {
+        schedule.covers(@histories[earlier.event].unavailable, dates[earlier.event])
+      }
+    }
+  }
+
   for edit each in @histories { each.lapses = 0 }
   @replan()
 }
 
 fn Skip.clashes(self) -> List<Clash> {
   claim every clash in result { @shows_clash(clash) }
+  claim every rival in @rivals {
+    if @span.first <= rival.date <= @span.last {
+      any clash in result { clash.day == rival.date }
+    }
+  }
 
   @rivals.filter(rival => @span.has(rival.date)).map(rival => @clash_on(rival.date))
 }
@@ -589,7 +686,7 @@ fn Skip.clash_on(self, day: Day) -> Clash {
 
 fn Skip.unavailable(self) -> List<Span> {
   claim every day: Day {
-    if schedule.covers(result, day) { @shows_unavailable(@event, day) }
+    schedule.covers(result, day) == @shows_unavailable(@event, day)
   }
 
   @span.without(@rivals.map(rival => rival.date))
@@ -597,7 +694,20 @@ fn Skip.unavailable(self) -> List<Span> {
 
 fn Planner.replan(edit self) {
   if @halt is not none { return }
-  (plan, halt) = next_plan(edit @search, @known_requirements(), @bookings_to_keep(), @plan)
+  known = @known_requirements()
+  prove every dates: List<Day> {
+    if is_possible(dates, @requirements, @stages, @skips) { @search.may_choose(dates, known) }
+  } by {
+    possible_dates_remain(self, known, dates)
+  }
+
+  prove every dates: List<Day> {
+    if @search.is_clear(dates) and schedule.are_met(known, dates) {
+      is_possible(dates, @requirements, @stages, @skips)
+    }
+  }
+
+  (plan, halt) = next_plan(edit @search, known, @bookings_to_keep(), @plan)
   @plan = plan
   @halt = halt
 }
@@ -615,6 +725,16 @@ fn Planner.bookings_to_keep(self) -> List<Booking> {
 }
 
 fn Planner.known_requirements(self) -> List<Requirement> {
+  claim every requirement in @requirements { result.has(requirement) }
+  claim every requirement in result { is_true(requirement, @requirements, @stages, @skips) }
+  claim every event, stage in @stages {
+    if stage is :kept(booking) { result.has(:booked_on(event, booking.offer.date)) }
+  }
+
+  claim every event, history in @histories {
+    history.unavailable.is_empty() or result.has(:unavailable(event, history.unavailable))
+  }
+
   var learned = List<Requirement>()
   for event, history in @histories {
     if @stages[event] is :kept(booking) { learned.push(:booked_on(event, booking.offer.date)) }

@@ -200,7 +200,7 @@ test "the hold with less at stake is confirmed first, and alone" {
 test "no hold is released while something nonrefundable is being confirmed" {
   var planner = holding(nonrefundable(5, 90), nonrefundable(8, 600))
   offer = planner.confirm(certificate)
-  planner.stop(:interrupted)
+  planner.interrupt()
   expect planner.next_call(flight, start) is none
 
   planner.record(certificate, :booked(offer))
@@ -237,7 +237,7 @@ test "a fee that comes with a refusal or a release is reported" {
   var planner = holding(with_fee(5, 25), nonrefundable(8, 600))
   _ = planner.confirm(certificate)
   planner.record(certificate, :closed(3))
-  planner.stop(:interrupted)
+  planner.interrupt()
   expect planner.next_call(flight, start) == :release("r-2-1")
   planner.record(flight, :closed(7))
   expect planner.outcome().charges == [
@@ -446,7 +446,7 @@ fn play(edit world: World, gaps: [ModelGap], order: [u8], stop_after: Int) -> Ou
 
   var planner = Planner(requirements, apart(3), "r"), under_way = List<(Size, Call)>(), replies = 0
   loop {
-    if replies == stop_after { planner.stop(:interrupted) }
+    if replies == stop_after { planner.interrupt() }
     for event in 0..3 {
       if planner.next_call(event, start) is some(call) { under_way.push((event, call)) }
     }

@@ -28,6 +28,8 @@ pub fn Span.without(self, days: [Day]) -> List<Span> {
       and every day in days { day < span.first or day > span.last }
   }
 
+  claim every day in @first..=@last { days.has(day) or covers(result, day) }
+
   var spans = List<Span>(), first = Int(@first)
   for day in days.filter(day => @has(day)).sorted() {
     if first < day { spans.push(Span { first, last: day - 1 }) }
@@ -40,12 +42,16 @@ pub fn Span.without(self, days: [Day]) -> List<Span> {
 
 // Returns the same days in order, with any spans that touch or overlap made one.
 pub fn merged(spans: [Span]) -> List<Span> {
-  claim every day: Day {
-    if covers(result, day) { covers(spans, day) }
-  }
+  claim every day: Day { covers(result, day) == covers(spans, day) }
 
   var joined = List<Span>()
-  for span in spans.sorted_by(span => span.first) {
+  sorted = spans.sorted_by(span => span.first)
+  for at, span in sorted {
+    invariant every day: Day { covers(joined, day) == covers(sorted[..at], day) }
+    invariant if joined.last() is some(previous) {
+      every later in sorted[at..] { previous.first <= later.first }
+    }
+
     if joined.last() is some(previous) and span.first <= previous.last + 1 {
       joined[joined.size - 1].last = max(previous.last, span.last)
     } else {

@@ -132,14 +132,14 @@ fn Search.add_clash(edit self, take clash: Clash) {
   @clashes.get_or_insert(clash.day, []).push_unique(clash)
 }
 
-pub fn Search.add_clashes(edit self, take clashes: List<Clash>) {
+pub fn Search.add_clashes(edit self, clashes: [Clash]) {
   claim every other: Clash {
     @has_clash(other) == ((old self).has_clash(other) or clashes.has(other))
   }
 
   claim @starts.items() == (old @starts).items()
 
-  for clash in take clashes { @add_clash(clash) }
+  for clash in clashes { @add_clash(clash) }
 }
 
 // Returns the best dates that meet every requirement and avoid every clash, or none if none do.

@@ -10,7 +10,7 @@ import ./providers { Provider }
 import ./recovery
 import ./report
 
-shared port Plan = Planner { next_call, record, stop, is_finished, outcome }
+shared port Plan = Planner { next_call, record, interrupt, is_finished, outcome }
 
 const changed = tasks.Notify.new()
 
@@ -39,7 +39,7 @@ pub fn book(journey: Journey) -> Outcome {
 
 fn interrupt() {
   io.print_error("stopping, once the calls under way have ended and the holds are released")
-  Plan.stop(:interrupted)
+  Plan.interrupt()
   changed.wake_all()
 }
 

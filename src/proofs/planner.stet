@@ -1,0 +1,49 @@
+// Why nothing that the planner learns rules out an itinerary that's still possible.
+part of planner
+
+proof fn possible_dates_remain(planner: Planner, known: [Requirement], dates: [Day]) {
+  require is_possible(dates, planner.requirements, planner.stages, planner.skips)
+  require every requirement in known {
+    is_true(requirement, planner.requirements, planner.stages, planner.skips)
+  }
+
+  claim planner.search.may_choose(dates, known)
+
+  prove every requirement in known { schedule.is_met(requirement, dates) } by {
+    if requirement is :unavailable(event, spans) and not planner.requirements.has(requirement) {
+      prove not schedule.covers(spans, dates[event])
+    }
+  }
+
+  prove every skip in planner.skips {
+    every clash: Clash {
+      if skip.shows_clash(clash) { not search.runs_into(dates, clash) }
+    }
+  } by {
+    clash_was_turned_down(skip, clash, dates)
+  }
+}
+
+proof fn clash_was_turned_down(skip: Skip, clash: Clash, dates: [Day]) {
+  claim if skip.shows_clash(clash) and search.runs_into(dates, clash) { skip.rules_out(dates) }
+}
+
+proof fn rival_makes_a_clash(skip: Skip, clashes: [Clash], learned: Search, dates: [Day]) {
+  require skip.rules_out(dates), learned.is_clear(dates)
+  require every clash in clashes { skip.shows_clash(clash) and learned.has_clash(clash) }
+  require every rival in skip.rivals {
+    if skip.span.first <= rival.date <= skip.span.last {
+      any clash in clashes { clash.day == rival.date }
+    }
+  }
+
+  claim skip.shows_unavailable(skip.event, dates[skip.event])
+
+  prove every clash in clashes { clash.day != dates[skip.event] } by {
+    prove every event in clash.events {
+      event == skip.event or skip.rivals.has(Rival { event, date: clash.day })
+    }
+
+    prove search.runs_into(dates, clash)
+  }
+}
