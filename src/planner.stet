@@ -162,6 +162,14 @@ pub type Planner {
       }
   }
 
+  // The plan is the best from the start, and stays so until the run is halted, which fixes it.
+  claim every pub method {
+    if (old self).has_best_plan() { @has_best_plan() }
+  }
+  claim every method {
+    if old @halt is not none { @halt == old @halt and @plan == old @plan }
+  }
+
   // The rivals that were noted for a request stay as they are until its reply is recorded.
   claim @histories.size == @stages.size
   claim every pub method {
@@ -207,6 +215,28 @@ spec fn is_possible(
       if stage is :kept(booking) { dates[event] == booking.offer.date }
     })
     and every skip in skips { not skip.rules_out(dates) }
+}
+
+// The date of a booking that could be canceled, or of one that's being made.
+spec fn confirmed_date(stage: Stage) -> Day? {
+  if stage is :booked(found) | :calling(:confirm(found), _) { found.offer.date } else { none }
+}
+
+// Whether these dates keep every booking that the others do.
+spec fn keeps_as_much(dates: [Day], others: [Day], stages: [Stage]) -> Bool {
+  dates.size == stages.size == others.size and every event, stage in stages {
+    if confirmed_date(stage) == others[event] { dates[event] == others[event] }
+  }
+}
+
+// Of the possible itineraries that keep the bookings that the plan does, none keeps another as
+// well, and none has better dates.
+spec fn Planner.has_best_plan(self) -> Bool {
+  @halt is not none or every dates: List<Day> {
+    if is_possible(dates, @requirements, @stages, @skips) and keeps_as_much(dates, @plan, @stages) {
+      keeps_as_much(@plan, dates, @stages) and not search.beats(dates, @plan)
+    }
+  }
 }
 
 // Whether it's the user's own, a booking that can't be canceled, or what a provider has said.
@@ -276,6 +306,7 @@ pub fn Planner.new(requirements: [Requirement], providers: [Address?], run_id: S
   claim result.requirements == requirements and result.providers == providers
   claim every stage in result.stages { stage is :open | :already_booked(_) }
   claim result.charges.is_empty() and result.skips.is_empty()
+  claim result.has_best_plan()
 
   event_count = providers.size
   var stages = List.filled(event_count, Stage.open)
@@ -342,7 +373,13 @@ pub fn Planner.next_call(edit self, event: Size, now: Instant) -> Call? {
       old @stages
     }
 
-  claim if result is some(:cancel(booking)) { booking.offer.is_refundable }
+  claim if result is some(:hold(_, _) | :confirm(_)) { old @halt is none }
+
+  // A booking is only canceled if it's refundable, and the plan can't keep it or there's no plan.
+  claim if result is some(:cancel(booking)) {
+    booking.offer.is_refundable
+      and (@plan[event] != booking.offer.date or @halt is some(:conflict(_)))
+  }
 
   // A nonrefundable confirmation that has no answer stays undecided for at least a minute.
   claim if result is some(:confirm(hold)) and not hold.offer.is_refundable {
@@ -693,6 +730,8 @@ fn Skip.unavailable(self) -> List<Span> {
 }
 
 fn Planner.replan(edit self) {
+  claim @has_best_plan()
+
   if @halt is not none { return }
   known = @known_requirements()
   prove every dates: List<Day> {
@@ -707,13 +746,34 @@ fn Planner.replan(edit self) {
     }
   }
 
-  (plan, halt) = next_plan(edit @search, known, @bookings_to_keep(), @plan)
+  bookings = @bookings_to_keep()
+  (plan, halt) = next_plan(edit @search, known, bookings, @plan)
+  prove every dates: List<Day> {
+    if halt is none
+        and is_possible(dates, @requirements, @stages, @skips)
+        and keeps_as_much(dates, plan, @stages) {
+      keeps_as_much(plan, dates, @stages) and not search.beats(dates, plan)
+    }
+  } by {
+    search.keeping_more_is_preferred(dates, plan, bookings)
+  }
+
   @plan = plan
   @halt = halt
 }
 
 // A confirmation that's under way can't be called back, so it counts as a booking.
 fn Planner.bookings_to_keep(self) -> List<Booking> {
+  claim every booking in result {
+    booking.event < @stages.size and confirmed_date(@stages[booking.event]) == booking.date
+  }
+
+  claim every event, stage in @stages {
+    if stage is :booked(found) | :calling(:confirm(found), _) {
+      result.has(Booking { event, date: found.offer.date, fee: found.offer.cancellation_fee })
+    }
+  }
+
   var bookings = List<Booking>()
   for event, stage in @stages {
     if stage is :booked(found) | :calling(:confirm(found), _) {

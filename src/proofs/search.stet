@@ -79,3 +79,19 @@ proof fn preference_is_an_order(a: [Day], b: [Day], c: [Day], bookings: [Booking
   beats_is_an_order(a, c, b)
   beats_is_an_order(b, c, a)
 }
+
+pub proof fn keeping_more_is_preferred(dates: [Day], best: [Day], bookings: [Booking]) {
+  require every booking in bookings {
+    if keeps(best, booking) { keeps(dates, booking) }
+  }
+
+  require not is_preferred(dates, best, bookings)
+  claim every booking in bookings {
+    if keeps(dates, booking) { keeps(best, booking) }
+  }
+
+  claim not beats(dates, best)
+
+  prove fees_lost(dates, bookings) <= fees_lost(best, bookings)
+  prove bookings_lost(dates, bookings) <= bookings_lost(best, bookings)
+}
