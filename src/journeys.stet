@@ -5,7 +5,7 @@ import system
 import time
 import url
 import web
-import ./schedule { Days, Requirement }
+import ./schedule { Day, Days, Requirement }
 
 // Text that's safe to print on one line.
 pub type Name = Text
@@ -31,6 +31,39 @@ pub data EventEntry {
 
 pub data GapEntry { from: Name, to: Name, min_days: Days = 0, max_days: Days? = none }
 
+// Whether these dates, in the order of the file's events, are all that the file asks for.
+spec fn JourneyFile.allows(self, dates: [Day]) -> Bool {
+  dates.size == @events.size
+    and (every event, entry in @events { entry.allows(dates[event], self) })
+    and every gap in @gaps { gap.allows(dates, @events) }
+}
+
+spec fn EventEntry.allows(self, day: Day, file: JourneyFile) -> Bool {
+  is_to_book = @booked_on is none
+  (if @booked_on is some(date) { day == date.day_number() })
+    and (if @earliest is some(date) {
+      day >= date.day_number()
+    } else {
+      not is_to_book or day >= file.earliest.day_number()
+    })
+    and (if @latest is some(date) {
+      day <= date.day_number()
+    } else {
+      not is_to_book or day <= file.latest.day_number()
+    })
+}
+
+spec fn GapEntry.allows(self, dates: [Day], events: [EventEntry]) -> Bool {
+  dates.size == events.size and any from, first in events {
+    any to, second in events {
+      first.name == @from
+        and second.name == @to
+        and dates[to] - dates[from] >= @min_days
+        and if @max_days is some(days) { dates[to] - dates[from] <= days }
+    }
+  }
+}
+
 pub data Journey {
   name: Text,
   currency: Text,
@@ -40,7 +73,7 @@ pub data Journey {
 
 pub data Event { name: Text, source: Source }
 
-pub type Source = provider(web.Site, Address) | already_booked(schedule.Day)
+pub type Source = provider(web.Site, Address) | already_booked(Day)
 
 // A provider's URL, in the one spelling that's used to see whether two events share it.
 pub type Address = distinct Text
@@ -53,10 +86,43 @@ pub fn Journey.addresses(self) -> List<Address?> {
 pub data Mistake { message: Text }
 
 pub fn from_file(file: JourneyFile) -> Journey {
+  // The requirements ask for all that the file does, and for nothing more.
+  claim if succeeds {
+    every dates: List<Day> {
+      file.allows(dates)
+        == (dates.size == result.events.size and schedule.are_met(result.requirements, dates))
+    }
+  }
+
+  // The events are the file's, and no two have the same name, by which providers know them.
+  claim if succeeds {
+    result.name == file.journey
+      and result.currency == file.currency
+      and result.events.size == file.events.size
+      and every event, entry in file.events {
+        result.events[event].name == entry.name
+          and is_source_of(result.events[event].source, entry)
+          and every earlier in file.events[..event] { earlier.name != entry.name }
+      }
+  }
+
   if file.events.is_empty() { fail Mistake { message: "there are no events" } }
 
   var events = List<Event>(), requirements = List<Requirement>(), positions = Map<Text, Size>()
   for position, entry in file.events {
+    invariant events.size == position and are_positions(positions, file.events[..position])
+    invariant every event in 0..position {
+      events[event].name == file.events[event].name
+        and is_source_of(events[event].source, file.events[event])
+    }
+
+    invariant every dates: List<Day> {
+      if dates.size == file.events.size {
+        schedule.are_met(requirements, dates)
+          == every event in 0..position { file.events[event].allows(dates[event], file) }
+      }
+    }
+
     if positions.has(entry.name) {
       fail Mistake { message: "two events are named {entry.name}" }
     }
@@ -66,18 +132,54 @@ pub fn from_file(file: JourneyFile) -> Journey {
     requirements.append(date_requirements(file, entry, position))
   }
 
-  for gap in file.gaps {
-    from = position_of(gap.from, positions)
-    to = position_of(gap.to, positions)
-    if from == to {
-      fail Mistake { message: "a gap runs from {gap.from} to itself" }
+  spec of_dates = requirements
+  for at, gap in file.gaps {
+    invariant every dates: List<Day> {
+      if dates.size == file.events.size {
+        schedule.are_met(requirements, dates)
+          == (schedule.are_met(of_dates, dates)
+            and every done in file.gaps[..at] { done.allows(dates, file.events) })
+      }
     }
 
-    requirements.push(:min_gap(from, to, gap.min_days))
-    if gap.max_days is some(days) { requirements.push(:max_gap(from, to, days)) }
+    requirements.append(gap_requirements(gap, positions))
   }
 
   Journey { name: file.journey, currency: file.currency, events, requirements }
+}
+
+spec fn are_positions(positions: Map<Text, Size>, entries: [EventEntry]) -> Bool {
+  (every position, entry in entries { positions.get(entry.name) == position })
+    and every name, position in positions {
+      position < entries.size and entries[position].name == name
+    }
+}
+
+fn gap_requirements(gap: GapEntry, positions: Map<Text, Size>) -> List<Requirement> {
+  claim every entries: List<EventEntry> {
+    every dates: List<Day> {
+      if succeeds and are_positions(positions, entries) and dates.size == entries.size {
+        schedule.are_met(result, dates) == gap.allows(dates, entries)
+      }
+    }
+  }
+
+  from = position_of(gap.from, positions)
+  to = position_of(gap.to, positions)
+  if from == to {
+    fail Mistake { message: "a gap runs from {gap.from} to itself" }
+  }
+
+  var requirements: List<Requirement> = [:min_gap(from, to, gap.min_days)]
+  if gap.max_days is some(days) { requirements.push(:max_gap(from, to, days)) }
+  requirements
+}
+
+spec fn is_source_of(source: Source, entry: EventEntry) -> Bool {
+  match source {
+    :provider(_, _) => entry.provider is not none and entry.booked_on is none
+    :already_booked(day) => entry.booked_on is some(date) and date.day_number() == day
+  }
 }
 
 fn position_of(name: Str, positions: Map<Text, Size>) -> Size {
@@ -85,6 +187,8 @@ fn position_of(name: Str, positions: Map<Text, Size>) -> Size {
 }
 
 fn source_of(entry: EventEntry) -> Source {
+  claim if succeeds { is_source_of(result, entry) }
+
   match (entry.provider, entry.booked_on) {
     (some(setting), none) => provider_at(setting)
       else fail Mistake { message: "the provider of {entry.name} isn't an http or https URL" }
@@ -109,6 +213,12 @@ fn address_of(text: Str) -> Address {
 
 // The journey's own dates only limit what's still to be booked, since a vaccination may be old.
 fn date_requirements(file: JourneyFile, entry: EventEntry, event: Size) -> List<Requirement> {
+  claim every dates: List<Day> {
+    if event < dates.size {
+      schedule.are_met(result, dates) == entry.allows(dates[event], file)
+    }
+  }
+
   var requirements = List<Requirement>(), earliest = entry.earliest, latest = entry.latest
   if entry.booked_on is some(date) {
     requirements.push(:booked_on(event, date.day_number()))

@@ -52,6 +52,28 @@ test "check shows each event's window" {
   })
 }
 
+test "an event's own dates replace the journey's, and also limit one that's booked" {
+  with_tool(() => {
+    early = `{"name": "early", "provider": "https://vet.example", "earliest": "2027-03-01"}`
+    late = `{"name": "late", "provider": "https://vet.example", "earliest": "2027-05-02",`
+      + ` "latest": "2027-07-01"}`
+    expect check_file("{early}, {late}").stdout == """
+      The requirements allow these dates:
+        early  2027-03-01 to 2027-05-31
+        late   2027-05-02 to 2027-07-01
+
+      """
+
+    too_old = `{"name": "chip", "booked_on": "2026-02-28", "earliest": "2026-03-01"}`
+    expect check_file(too_old).stdout == """
+      These requirements can't all be met:
+        chip is already booked for 2026-02-28
+        chip must be on or after 2026-03-01
+
+      """
+  })
+}
+
 test "check shows only the requirements that conflict" {
   with_tool(() => {
     gaps = `{"from": "chip", "to": "jab"}, {"from": "jab", "to": "flight", "min_days": 40}`
