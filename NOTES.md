@@ -26,7 +26,8 @@
 - Ctrl-C, SIGTERM and SIGHUP wait for the calls under way, and then release the holds. If the last confirmation was already under way, the itinerary is still confirmed.
 - A booking from an earlier run is never canceled. If it no longer fits, it's named in the conflict, for the user to cancel.
 - A run that finds a journey partly done waits 30 seconds for the earlier run's calls to land, and then releases that run's holds.
-- The fees that are printed are those of this run.
+- If one of those can't be released, or an event is found booked twice, the run releases the rest, reports all that it found, and books nothing. If a provider can't even list what it has, the run stops before it releases or reports any of it.
+- The fees that are printed are those of this run's calls, including any for releasing an earlier run's hold.
 - A conflict exits with 3, and not 1, if a release or a cancellation got no answer.
 - Only one run of a journey goes at a time for each user of a machine. Its lock is an empty file in `$XDG_STATE_HOME/petjourney` or `~/.local/state/petjourney`.
 - Dates have no time zone, and aren't compared with today. It's for providers not to offer the past.

@@ -10,7 +10,9 @@ pub data Service {
   fee: Int = 0,
   hold_time: Duration = 15m,
   hold_delay_ms: Int = 0,
-  refuses: List<Text> = [],  // dates that it holds, and then sells to someone else
+  refuses: List<Text> = [],              // dates that it holds, and then sells to someone else
+  release_fee: Int = 0,                  // which PROVIDERS.md doesn't allow
+  release_answer: FakeResponse? = none,  // if it has one, a release gets that and has no effect
 }
 
 pub type Status = held | booked | closed
@@ -104,6 +106,7 @@ fn Providers.act(edit self, reference: Str, action: Str, request: PeerRequest) -
   event = record.event
   expect @peer_of(event) == request.peer
   edit service = @services.get(event) else panic("every event has a service")
+  if action == "release" and service.release_answer is some(answer) { return answer }
   match (action, record.status) {
     ("confirm", :held) if service.refuses.has(record.date) => {
       service.dates.retain(date => date != record.date)
@@ -113,7 +116,11 @@ fn Providers.act(edit self, reference: Str, action: Str, request: PeerRequest) -
       @check_confirmation(event)
       record.status = :booked
     }
-    ("release", :held) => record.status = :closed
+    ("release", :held) => record = Record {
+      ..record,
+      status: :closed,
+      charged: service.release_fee,
+    }
     ("cancel", :booked) => {
       expect service.is_refundable
       record = Record { ..record, status: :closed, charged: service.fee }

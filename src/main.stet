@@ -61,7 +61,7 @@ fn book(journey: Journey) -> Exit {
 
   exit: Exit = match outcome.ending {
     :confirmed(_) => :done
-    :halted(:conflict(_)) if outcome.unsettled.all(reference => reference is none) => :conflict
+    :halted(:conflict(_)) if outcome.unsettled.all(left => left.is_empty()) => :conflict
     :halted(_) => :unfinished
   }
 

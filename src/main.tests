@@ -3,10 +3,10 @@ import json
 import sim
 import tasks
 import server/scenarios {
-  CommandResult, Peers, peer_address, read_file, run_command, set_peer, start_command, wait,
-  write_file,
+  CommandResult, FakeResponse, Peers, peer_address, read_file, run_command, set_peer, start_command,
+  wait, write_file,
 }
-import ./fake_providers { Providers, Service }
+import ./fake_providers { Providers, Record, Service, Status }
 
 with scenarios, Peers = usual_providers()
 
@@ -497,6 +497,65 @@ test "nothing is held if a provider is down from the start" {
     result = run_command("book move.json")
     expect result.exit_code == 3 and result.stdout.contains("the provider of flight")
     expect Peers.records.is_empty()
+  })
+}
+
+// Gives the provider a reservation, as if an earlier run had been killed.
+fn leave_behind(reference: Str, event: Str, status: Status, date: Str) {
+  Peers.records[reference] = Record { event, status, date, expiry: Clock.now() + 15m }
+}
+
+test "a fee for releasing an earlier run's hold is reported" {
+  with_journey(() => {
+    leave_behind("old-hold", "jab", :held, "2027-04-20")
+    change_service("jab", service => service.release_fee = 5)
+    result = run_command("book move.json")
+    expect result.exit_code == 0 and Peers.list(:booked) == usual_bookings
+    expect result.stdout.ends_with("fees charged: 5.00 EUR\n  jab  5.00 EUR  old-hold\n")
+  })
+}
+
+test "an old hold that can't be released is reported, and so is all else that was found" {
+  with_journey(() => {
+    leave_behind("old-jab", "jab", :booked, "2027-04-02")
+    leave_behind("old-flight", "flight", :held, "2027-05-03")
+    leave_behind("old-certificate", "certificate", :held, "2027-04-28")
+    answer = each(FakeResponse { status: 404 }, FakeResponse { body: `{"status": "unavailable"}` })
+    change_service("flight", service => service.release_answer = answer)
+    change_service("certificate", service => service.release_fee = 5)
+    set_peer("certificate", :slow(2s))
+
+    result = run_command("book move.json")
+    (reason, rest) = result.stdout.cut('\n')
+    expect result.exit_code == 3 and reason.contains("because of the provider of flight: ")
+    expect rest == """
+      These bookings still stand:
+        2027-04-02  jab  free to cancel  old-jab
+      These may still be held or booked, or have cost a fee, so ask their providers:
+        flight  old-flight
+      Cancellation fees charged: 5.00 EUR
+        certificate  5.00 EUR  old-certificate
+
+      """
+    expect Peers.list(:held) == ["flight 2027-05-03"] and Peers.records.size == 3
+  })
+}
+
+test "an event that's found booked twice stops the run, and both bookings are reported" {
+  with_journey(() => {
+    leave_behind("first-jab", "jab", :booked, "2027-04-02")
+    leave_behind("second-jab", "jab", :booked, "2027-04-20")
+    leave_behind("third-jab", "jab", :held, "2027-04-21")
+    expect run_command("book move.json").stdout == """
+      Not finished, because of the provider of jab: it has more than one booking for this event
+      These bookings still stand:
+        2027-04-02  jab  free to cancel  first-jab
+      These may still be held or booked, or have cost a fee, so ask their providers:
+        jab  second-jab
+      Cancellation fees charged: none
+
+      """
+    expect Peers.list(:booked) == ["jab 2027-04-02", "jab 2027-04-20"] and Peers.list(:held) == []
   })
 }
 

@@ -51,6 +51,10 @@ fn Stage.date(self) -> Day? {
 
 fn Stage.is_booked(self) -> Bool { self is :booked(_) | :kept(_) | :already_booked(_) }
 
+fn Stage.unsettled_references(self) -> List<Text> {
+  if self is :unsettled(reference) { [reference] } else { [] }
+}
+
 fn Stage.booked_as(take reservation: Reservation) -> Stage {
   if reservation.offer.is_refundable { :booked(reservation) } else { :kept(reservation) }
 }
@@ -811,7 +815,7 @@ pub type Ending = confirmed(dates: List<Day>) | halted(Halt)
 pub data Outcome {
   ending: Ending,
   bookings: List<Reservation?>,  // for each event, the booking that stands at its provider
-  unsettled: List<Text?>,        // for each event, a reference that may still be held or booked
+  unsettled: List<List<Text>>,   // for each event, the references that may still be held or booked
   charges: List<Charge>,
 }
 
@@ -845,7 +849,7 @@ pub fn Planner.outcome(self) -> Outcome {
   claim result.charges == @charges
   claim every event, stage in @stages {
     if live_reference(stage) is some(reference) {
-      result.bookings[event]?.reference == reference or result.unsettled[event] == reference
+      result.bookings[event]?.reference == reference or result.unsettled[event].has(reference)
     }
   }
 
@@ -856,7 +860,7 @@ pub fn Planner.outcome(self) -> Outcome {
     } else {
       none
     }),
-    unsettled: @stages.map(stage => if stage is :unsettled(found) { some(found) } else { none }),
+    unsettled: @stages.map(stage => stage.unsettled_references()),
     charges: @charges,
   }
 }

@@ -258,7 +258,7 @@ test "a cancellation that isn't answered with its fee is reported as unsettled" 
   planner.record(certificate, each(Reply.no_answer("500"), :unavailable, :booked(with_fee(5, 25))))
   outcome = planner.outcome()
   expect outcome.ending is :halted(:provider_failed(0, _))
-  expect outcome.unsettled[certificate] == "r-1-1" and outcome.charges.is_empty()
+  expect outcome.unsettled[certificate] == ["r-1-1"] and outcome.charges.is_empty()
 }
 
 test "a nonrefundable booking stays, and is named in the conflict" {

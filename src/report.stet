@@ -125,8 +125,8 @@ fn terms_text(offer: Offer, currency: Str) -> Text {
 
 fn unsettled(journey: Journey, result: Outcome) -> Text {
   var rows = List<List<Text>>()
-  for event, reference in result.unsettled {
-    if reference is some(found) { rows.push([journey.events[event].name, found]) }
+  for event, references in result.unsettled {
+    for reference in references { rows.push([journey.events[event].name, reference]) }
   }
 
   section("These may still be held or booked, or have cost a fee, so ask their providers:", rows)

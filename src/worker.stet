@@ -18,12 +18,24 @@ const changed = tasks.Notify.new()
 const poll_interval = 1s
 
 pub fn book(journey: Journey) -> Outcome {
+  settlements = recovery.settle_all(journey)
+  if recovery.early_outcome(settlements) is some(outcome) { return outcome }
+
+  outcome = carry_out(journey, plan_around(journey, settlements))
+  Outcome { ..outcome, charges: recovery.charges_in(settlements) + outcome.charges }
+}
+
+fn plan_around(journey: Journey, settlements: [recovery.Settlement]) -> Planner {
   run_id = "{uuid.v4(Random.bytes(16))}"
   var planner = Planner(journey.requirements, journey.addresses(), run_id)
-  for event, found in recovery.find_bookings(journey) {
-    if found is some(booking) { planner.inherit(event, booking) }
+  for event, settlement in settlements {
+    if settlement.booking is some(booking) { planner.inherit(event, booking) }
   }
 
+  planner
+}
+
+fn carry_out(journey: Journey, take planner: Planner) -> Outcome {
   with Plan = take planner {
     sockets.receive_signals(
       [:int, :term, :hup],
