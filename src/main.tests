@@ -505,6 +505,19 @@ fn leave_behind(reference: Str, event: Str, status: Status, date: Str) {
   Peers.records[reference] = Record { event, status, date, expiry: Clock.now() + 15m }
 }
 
+test "a confirmation that lands just under 30 seconds after a kill is kept" {
+  with_journey(() => {
+    leave_behind("old-flight", "flight", :held, "2027-05-20")
+    process = start_command("book move.json")
+    wait(29s)
+    expect Peers.list(:held) == ["flight 2027-05-20"] and Peers.records.size == 1
+
+    leave_behind("old-flight", "flight", :booked, "2027-05-20")
+    expect process.wait_for_exit(1m) == 0
+    expect Peers.list(:booked) == ["certificate 2027-05-18", "flight 2027-05-20", "jab 2027-04-02"]
+  })
+}
+
 test "a fee for releasing an earlier run's hold is reported" {
   with_journey(() => {
     leave_behind("old-hold", "jab", :held, "2027-04-20")

@@ -16,23 +16,63 @@ pub type Settlement {
   unsettled: List<Text> = [],  // references that may still be held or booked
   problem: Text? = none,       // why the first of those is
 }
+  claim (@problem is none) == @unsettled.is_empty()
+
+// Whether it takes in this answer to a release: a fee, a booking, or a reference that's unsettled.
+spec fn Settlement.accounts_for(self, event: Size, reference: Text, reply: Reply) -> Bool {
+  match reply {
+    :closed(fee) => fee == 0 or @charges.has(Charge { event, reference, fee })
+    :booked(offer) => @booking == Reservation { reference, offer } or @unsettled.has(reference)
+    :held(_, _) | :unavailable | :no_answer(_) => @unsettled.has(reference)
+  }
+}
 
 // Releases any holds that were left, and finds each event's booking, if it has one.
 pub fn settle_all(journey: Journey) -> List<Settlement> {
+  claim if succeeds { result.size == journey.events.size }
+
+  // It holds, confirms and cancels nothing.
+  claim before Provider.ask(_, call) { call is :release(_) }
+
+  // Each event is settled, by the latest list of what its provider has.
+  claim before settle(settled, event, found) {
+    identical(settled, journey)
+      and last list_leftovers returned listed
+      and event < listed.size
+      and found == listed[event]
+  }
+
+  claim if succeeds {
+    every event in 0..journey.events.size {
+      any settle(_, settled, _) returned settlement {
+        settled == event and settlement == result[event]
+      }
+    }
+  }
+
+  // An earlier run that didn't finish is given time for its calls to land, and is then listed
+  // again.
+  claim before settle(_, _, _) {
+    is_partly_done returned false
+      or (wait_for_earlier_calls returned _
+        and after wait_for_earlier_calls returned _ { list_leftovers returned _ })
+  }
+
   var leftovers = list_leftovers(journey)
   if is_partly_done(journey, leftovers) {
-    // If that run was killed, a confirmation or a cancellation may still be on its way.
-    io.print_error(
-      "an earlier run didn't finish, so waiting {providers.max_call_delay} for its calls"
-    )
-    _ = tasks.sleep(providers.max_call_delay)
+    wait_for_earlier_calls()
     leftovers = list_leftovers(journey)
   }
 
-  tasks.map_index(journey.events.size, event => {
-    provider = providers.of_event(journey, event) else return Settlement {}
-    settle(provider, event, leftovers[event])
-  })
+  tasks.map_index(journey.events.size, event => settle(journey, event, leftovers[event]))
+}
+
+// If that run was killed, a confirmation or a cancellation may still be on its way.
+fn wait_for_earlier_calls() {
+  io.print_error(
+    "an earlier run didn't finish, so waiting {providers.max_call_delay} for its calls"
+  )
+  _ = tasks.sleep(providers.max_call_delay)
 }
 
 fn list_leftovers(journey: Journey) -> List<List<providers.Leftover>> {
@@ -43,6 +83,13 @@ fn list_leftovers(journey: Journey) -> List<List<providers.Leftover>> {
 }
 
 fn is_partly_done(journey: Journey, leftovers: [List<providers.Leftover>]) -> Bool {
+  claim if not result {
+    (every found in leftovers { found.is_empty() }) or every event, found in leftovers {
+      journey.events[event].source is :already_booked(_)
+        or (found.size == 1 and found[0].status is :booked)
+    }
+  }
+
   if leftovers.all(found => found.is_empty()) { return false }
   for event, found in leftovers {
     is_done = found.size == 1 and found[0].status is :booked
@@ -53,7 +100,35 @@ fn is_partly_done(journey: Journey, leftovers: [List<providers.Leftover>]) -> Bo
 }
 
 // A release that fails doesn't stop the others, so that as few holds as possible are left.
-fn settle(provider: Provider, event: Size, leftovers: [providers.Leftover]) -> Settlement {
+fn settle(journey: Journey, event: Size, leftovers: [providers.Leftover]) -> Settlement {
+  claim before Provider.ask(asked, call) {
+    (any leftover in leftovers { call == :release(leftover.reference) })
+      and providers.of_event(journey, event) is some(its_own)
+      and identical(its_own, asked)
+  }
+
+  // Every leftover is released, and nothing in the answer is lost.
+  claim journey.events[event].source is :already_booked(_) or every leftover in leftovers {
+    any Provider.ask(_, call) returned reply {
+      call == :release(leftover.reference) and result.accounts_for(event, leftover.reference, reply)
+    }
+  }
+
+  // A booking or a fee only counts if the provider said so.
+  claim if result.booking is some(booking) {
+    any Provider.ask(_, call) returned reply {
+      call == :release(booking.reference) and reply == :booked(booking.offer)
+    }
+  }
+
+  claim every charge in result.charges {
+    charge.event == event
+      and any Provider.ask(_, call) returned reply {
+        call == :release(charge.reference) and reply == :closed(charge.fee)
+      }
+  }
+
+  provider = providers.of_event(journey, event) else return Settlement {}
   var settlement = Settlement {}
   for leftover in leftovers {
     settlement.record(event, leftover.reference, provider.ask(:release(leftover.reference)))
@@ -80,6 +155,17 @@ fn Settlement.give_up(edit self, reference: Str, reason: Str) {
 
 // Returns how the run ends, if what was found makes it unsafe to book anything.
 pub fn early_outcome(settlements: [Settlement]) -> Outcome? {
+  // The run only goes on if nothing is unsettled. Otherwise all that was found is reported.
+  claim (result is none) == every settlement in settlements { settlement.unsettled.is_empty() }
+  claim if result is some(outcome) {
+    outcome.ending is :halted(:provider_failed(_, _))
+      and outcome.charges == charges_in(settlements)
+      and every event, settlement in settlements {
+        outcome.bookings[event] == settlement.booking
+          and outcome.unsettled[event] == settlement.unsettled
+      }
+  }
+
   for event, settlement in settlements {
     reason = settlement.problem else continue
     return Outcome {
@@ -94,5 +180,9 @@ pub fn early_outcome(settlements: [Settlement]) -> Outcome? {
 }
 
 pub fn charges_in(settlements: [Settlement]) -> List<Charge> {
+  claim every settlement in settlements {
+    every charge in settlement.charges { result.has(charge) }
+  }
+
   settlements.flat_map(settlement => settlement.charges)
 }
