@@ -13,6 +13,9 @@ import ./schedule
 import ./search { Conflict }
 import ./worker
 
+claim never uses network except [worker.book]
+claim never uses worker.book except [book]
+
 // Books the appointments, papers and flights for a pet's move.
 data Options { command: Command }
 
@@ -43,6 +46,19 @@ fn load_journey() -> Journey {
 }
 
 fn book(journey: Journey) -> Exit {
+  claim before worker.book(booked) { identical(booked, journey) and lock returned _ }
+
+  // It only exits with 0 for a confirmed itinerary, and with 1 for a conflict that left nothing
+  // unsettled.
+  claim if result is :done | :conflict {
+    last worker.book returned outcome and match outcome.ending {
+      :confirmed(_) => result is :done
+      :halted(halt) => result is :conflict
+        and halt is :conflict(_)
+        and every left in outcome.unsettled { left.is_empty() }
+    }
+  }
+
   // Two runs at once would release each other's holds.
   _lock = lock(journey) catch e {
     if e is io.Error(error) and error.reason is :busy {
@@ -78,6 +94,11 @@ fn lock(journey: Journey) -> io.Lock {
 }
 
 fn check(journey: Journey) -> Exit {
+  claim never uses network
+  claim if result is :conflict {
+    schedule.are_impossible(journey.requirements, journey.events.size)
+  }
+
   if schedule.windows(journey.requirements, journey.events.size) is some(spans) {
     return print(report.windows(journey, spans), :done)
   }

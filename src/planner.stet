@@ -83,7 +83,7 @@ type Commitment { event: Size, since: MonotonicTime }
 
 pub type Planner {
   run_id: Text,
-  requirements: List<Requirement>,  // the user's own
+  pub readonly requirements: List<Requirement>,  // the user's own
   providers: List<Address?>,
   stages: List<Stage>,
   histories: List<History>,
@@ -119,6 +119,14 @@ pub type Planner {
     every event, stage in @stages {
       stage == (old @stages)[event]
         or (stage is :calling(call, _) and may_follow(call, (old @stages)[event]))
+    }
+  }
+
+  // An event is never booked again, or canceled, if its booking is nonrefundable or from an earlier
+  // run.
+  claim every pub method {
+    every event, stage in old @stages {
+      if stage is :kept(_) | :already_booked(_) { @stages[event] == stage }
     }
   }
 
@@ -333,6 +341,11 @@ fn next_plan(
 ) -> (List<Day>, Halt?) {
   if search.best_keeping(requirements, bookings) is some(dates) { return (dates, none) }
   (copy plan, :conflict(search.conflict(requirements)))
+}
+
+// The event's booking, if it's one that's never to be canceled.
+pub spec fn Planner.booking_to_keep(self, event: Size) -> Reservation? {
+  if event < @stages.size and @stages[event] is :kept(booking) { booking } else { none }
 }
 
 // Plans around a booking that an earlier run made. Call this before any `next_call`.
@@ -842,6 +855,16 @@ pub fn Planner.outcome(self) -> Outcome {
   claim if result.ending is :confirmed(dates) {
     schedule.are_met(@requirements, dates) and every event, date in dates {
       result.bookings[event]?.offer.date == date or @stages[event] == :already_booked(date)
+    }
+  }
+
+  // It ends in a conflict if, and only if, it found one.
+  claim if result.ending is :halted(halt) { @halt == halt } else { @halt is not some(:conflict(_)) }
+
+  // Each booking that it reports is one that a provider made.
+  claim result.bookings.size == @stages.size and every event, found in result.bookings {
+    if found is some(booking) {
+      @stages[event] == :booked(booking) or @stages[event] == :kept(booking)
     }
   }
 

@@ -18,6 +18,36 @@ const changed = tasks.Notify.new()
 const poll_interval = 1s
 
 pub fn book(journey: Journey) -> Outcome {
+  // Providers are only called in recovery, and where the planner has chosen the call.
+  claim never uses Provider.ask except [recovery.settle_all, work_on]
+  claim never uses network except [Provider.ask, Provider.list]
+
+  // The planner only runs once, after all that earlier runs left has been settled.
+  claim carry_out.calls.size <= 1
+  claim before plan_around(planned, settlements) {
+    identical(planned, journey)
+      and last recovery.settle_all returned found
+      and found == settlements
+      and recovery.early_outcome(settlements) is none
+  }
+
+  claim before carry_out(_, planner) {
+    last plan_around returned planned and identical(planned, planner)
+  }
+
+  // No fee is left out of the result.
+  claim if succeeds {
+    (every recovery.settle_all(_) returned found {
+      recovery.charges_in(found).is_prefix_of(result.charges)
+    })
+      and every carry_out(_, _) returned outcome {
+        result.ending == outcome.ending
+          and result.bookings == outcome.bookings
+          and result.unsettled == outcome.unsettled
+          and every charge in outcome.charges { result.charges.has(charge) }
+      }
+  }
+
   settlements = recovery.settle_all(journey)
   if recovery.early_outcome(settlements) is some(outcome) { return outcome }
 
@@ -26,6 +56,13 @@ pub fn book(journey: Journey) -> Outcome {
 }
 
 fn plan_around(journey: Journey, settlements: [recovery.Settlement]) -> Planner {
+  claim result.requirements == journey.requirements
+
+  // An event starts out with a booking if, and only if, recovery found one.
+  claim every event, settlement in settlements {
+    result.booking_to_keep(event) == settlement.booking
+  }
+
   run_id = "{uuid.v4(Random.bytes(16))}"
   var planner = Planner(journey.requirements, journey.addresses(), run_id)
   for event, settlement in settlements {
@@ -36,6 +73,8 @@ fn plan_around(journey: Journey, settlements: [recovery.Settlement]) -> Planner 
 }
 
 fn carry_out(journey: Journey, take planner: Planner) -> Outcome {
+  claim last Planner.outcome returned outcome and outcome == result
+
   with Plan = take planner {
     sockets.receive_signals(
       [:int, :term, :hup],
@@ -69,6 +108,17 @@ fn work_on(event: Size, name: Str, provider: Provider) {
   claim before Provider.ask(_, call) {
     last Plan.next_call(event, _) returned some(chosen) and chosen == call
   }
+
+  // Each call is made once, and its own reply is recorded before the next is chosen.
+  claim before Plan.record(recorded, reply) {
+    recorded == event
+      and Plan.record.calls.size + 1 == Provider.ask.calls.size
+      and last Provider.ask returned answer
+      and answer == reply
+  }
+
+  claim before Plan.next_call(_, _) { Plan.record.calls.size == Provider.ask.calls.size }
+  claim if succeeds { Plan.record.calls.size == Provider.ask.calls.size }
 
   while not Plan.is_finished() {
     if Plan.next_call(event, instants.now()) is some(call) {
