@@ -76,6 +76,9 @@ fn Providers.leftovers(self, request: PeerRequest) -> FakeResponse {
 fn Providers.hold(edit self, reference: Str, request: PeerRequest) -> FakeResponse {
   event = request.text_at("event")
   expect @peer_of(event) == request.peer
+
+  // Under any other name, a later run wouldn't find this reservation, and would book it again.
+  expect request.text_at("journey") == "biscuit" and request.text_at("currency") == "EUR"
   service = @services.get(event) else panic("every event has a service")
   if not @records.has(reference) {
     date = service.dates.first_where(date => {

@@ -3,8 +3,8 @@ import json
 import sim
 import tasks
 import server/scenarios {
-  CommandResult, FakeResponse, Peers, peer_address, read_file, run_command, set_peer, start_command,
-  wait, write_file,
+  CommandResult, FakeResponse, Peers, move_clock, peer_address, read_file, run_command, set_peer,
+  start_command, wait, write_file,
 }
 import ./fake_providers { Providers, Record, Service, Status }
 
@@ -400,6 +400,32 @@ test "a hold that runs short while others are awaited is replaced" {
   })
 }
 
+test "a hold that ran out while the machine was asleep is replaced before anything is confirmed" {
+  with_journey(() => {
+    change_service("flight", service => service.hold_delay_ms = 8000)
+    process = start_command("book move.json")
+    wait(1s)
+    move_clock(20m)
+    expect process.wait_for_exit(1m) == 0
+    expect Peers.list(:closed).has("jab 2027-04-02") and Peers.list(:booked) == usual_bookings
+  })
+}
+
+test "a provider has 10 seconds to answer" {
+  with_journey(() => {
+    change_service("jab", service => service.hold_delay_ms = 9900)
+    expect run_command("book move.json").exit_code == 0
+  })
+}
+
+test "a provider that never answers is given up on after 30 seconds" {
+  with_journey(() => {
+    change_service("jab", service => service.hold_delay_ms = 600_000)
+    expect start_command("book move.json").wait_for_exit(31s) == 3
+    expect Peers.list(:held) == []
+  })
+}
+
 test "a hold that can't be released is reported" {
   with_journey(() => {
     change_service("flight", service => service.dates = [])
@@ -581,6 +607,26 @@ test "two runs at once book each event once" {
     expect results.map(result => result.exit_code).sorted() == [0, 3]
     expect results.any(result => result.stderr.contains("another run is booking this journey"))
     expect Peers.list(:booked) == usual_bookings and Peers.list(:held) == []
+  })
+}
+
+test "the lock covers a copy of the file, but not another journey or state folder" {
+  with_journey(() => {
+    change_service("jab", service => service.hold_delay_ms = 8000)
+    text = read_file("move.json") else panic("it was just written")
+    write_file("copy.json", text)
+    only_chip =
+      `{"currency": "EUR", "earliest": "2027-04-01", "latest": "2027-05-31", "events": [` + chip
+    write_file("rex.json", only_chip + `], "journey": "rex"}`)
+    write_file("chip.json", only_chip + `], "journey": "biscuit"}`)
+
+    process = start_command("book move.json")
+    wait(1s)
+    expect run_command("book copy.json").stderr.contains("another run is booking this journey")
+    expect run_command("book rex.json").exit_code == 0
+    expect run_command("book chip.json").exit_code == 3
+    expect run_command("XDG_STATE_HOME=/state book chip.json").exit_code == 0
+    expect process.wait_for_exit(1m) == 0
   })
 }
 

@@ -356,6 +356,18 @@ test "a provider whose holds are always too short is given up on" {
   expect planner.outcome().ending is :halted(:provider_failed(1, _))
 }
 
+test "holds may run short any number of times while the search makes progress" {
+  var planner = two_events()
+  for date in 8..14 {
+    _ = planner.ask(flight)
+    planner.record(flight, :held(free(date), 30s))
+    expect planner.next_call(flight, start) is some(:release(_))
+    planner.record(flight, :closed(0))
+  }
+
+  expect planner.ask(flight) == (13, 60)
+}
+
 // ## Against model providers, for three events in two weeks
 
 type ModelEvent = Int where 0 <= it <= 2
