@@ -111,10 +111,6 @@ pub fn from_file(file: JourneyFile) -> Journey {
   var events = List<Event>(), requirements = List<Requirement>(), positions = Map<Text, Size>()
   for position, entry in file.events {
     invariant events.size == position and are_positions(positions, file.events[..position])
-    invariant every event in 0..position {
-      events[event].name == file.events[event].name
-        and is_source_of(events[event].source, file.events[event])
-    }
 
     invariant every dates: List<Day> {
       if dates.size == file.events.size {

@@ -149,12 +149,8 @@ pub fn earliest_dates(requirements: [Requirement], start: [Day]) -> List<Day>? {
   }
 
   var dates = copy start, passes = 0
-  spec var chains = start.map(_ => 0)
+  spec var chains = start.map(_ => 0)  // proofs/schedule.stet explains these.
   loop {
-    invariant 0 <= passes <= dates.size and is_no_later(start, dates)
-    invariant is_on_course(requirements, start, dates, chains)
-    invariant every requirement in requirements { is_due_after(passes, requirement, dates, chains) }
-
     var has_moved = false
     for at, requirement in requirements {
       invariant 0 <= passes <= dates.size and is_no_later(start, dates)

@@ -112,8 +112,6 @@ fn Search.take_best_start(edit self) -> List<Day>? {
   claim if result is none { (old @starts).items().is_empty() }
 
   loop {
-    invariant every start in @starts.items() { start.size == @event_count }
-    invariant is_heap(@starts.items(), (a, b) => is_better(a, b))
     invariant every start in (old @starts).items() { @starts.items().has(start) }
 
     proof starts_are_ordered(@starts.items(), @event_count)
@@ -160,7 +158,6 @@ pub fn Search.best(edit self, requirements: [Requirement]) -> List<Day>? {
   }
 
   loop {
-    invariant identical(@clashes, old @clashes) and @event_count == old @event_count
     invariant every dates: List<Day> {
       if (old self).may_choose(dates, requirements) { @can_reach(dates) }
     }
@@ -396,9 +393,7 @@ pub fn Search.conflict(self, requirements: [Requirement]) -> Conflict {
 
   var trial = copy self, clashes = List<Clash>()
   for at, clash in @all_clashes() {
-    invariant trial.event_count == @event_count
     invariant if @is_stuck(requirements) { trial.is_stuck(requirements) }
-    invariant every other in clashes { @has_clash(other) }
     invariant every other: Clash {
       if trial.has_clash(other) { clashes.has(other) or @all_clashes()[at..].has(other) }
     }

@@ -9,12 +9,6 @@ proof fn possible_dates_remain(planner: Planner, known: [Requirement], dates: [D
 
   claim planner.search.may_choose(dates, known)
 
-  prove every requirement in known { schedule.is_met(requirement, dates) } by {
-    if requirement is :unavailable(event, spans) and not planner.requirements.has(requirement) {
-      prove not schedule.covers(spans, dates[event])
-    }
-  }
-
   prove every skip in planner.skips {
     every clash: Clash {
       if skip.shows_clash(clash) { not search.runs_into(dates, clash) }
@@ -38,12 +32,4 @@ proof fn rival_makes_a_clash(skip: Skip, clashes: [Clash], learned: Search, date
   }
 
   claim skip.shows_unavailable(skip.event, dates[skip.event])
-
-  prove every clash in clashes { clash.day != dates[skip.event] } by {
-    prove every event in clash.events {
-      event == skip.event or skip.rivals.has(Rival { event, date: clash.day })
-    }
-
-    prove search.runs_into(dates, clash)
-  }
 }

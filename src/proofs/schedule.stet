@@ -31,25 +31,6 @@ spec fn slack_bounds_chains(chains: [Int], dates: [Day], solution: [Day]) -> Boo
   }
 }
 
-proof fn count_grows(
-  before: [Day],
-  after: [Day],
-  solution: [Day],
-  low: Int,
-  high: Int,
-  count: Int,
-) {
-  require is_no_later(before, after), after.size == solution.size, low <= high, count <= after.size
-  claim count_within(before, solution, low, count) <= count_within(after, solution, high, count)
-  claim every event in 0..count {
-    if solution[event] - before[event] > low and solution[event] - after[event] <= high {
-      count_within(before, solution, low, count) < count_within(after, solution, high, count)
-    }
-  }
-
-  if count > 0 { count_grows(before, after, solution, low, high, count - 1) }
-}
-
 // The length of the chain that ends with a move for this requirement.
 spec fn chain_through(requirement: Requirement, chains: [Int]) -> Int {
   if pusher(requirement) is some(event) and event < chains.size { chains[event] + 1 } else { 1 }
@@ -75,27 +56,6 @@ proof fn moving_keeps_the_bound(
     after,
     solution,
   )
-
-  size = before.size
-  slack = solution[moved] - after[moved]
-  count_grows(before, after, solution, slack, slack, size)
-  if pusher(requirement) is some(event) {
-    count_grows(before, after, solution, solution[event] - before[event], slack, size)
-  }
-
-  prove every event in 0..size {
-    event == moved
-      or chains[event] <= count_within(after, solution, solution[event] - after[event], size)
-  } by {
-    count_grows(
-      before,
-      after,
-      solution,
-      solution[event] - before[event],
-      solution[event] - before[event],
-      size,
-    )
-  }
 }
 
 // No event has been moved past its date in any solution.

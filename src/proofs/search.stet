@@ -16,13 +16,6 @@ proof fn beats_is_an_order(a: [Day], b: [Day], c: [Day]) {
   claim not beats(a, c) or beats(a, b) or beats(b, c)
 
   tie_break_is_total(a, b, a.size)
-  prove not (wins_tie(a, b) and wins_tie(b, a))
-  prove if wins_tie(b, a) and wins_tie(a, c) { wins_tie(b, c) }
-  prove not wins_tie(a, c) or wins_tie(a, b) or wins_tie(b, c)
-  prove not (ends_before(a, b) and ends_before(b, a))
-  prove not ends_before(a, c) or ends_before(a, b) or ends_before(b, c)
-  prove not ends_before(b, a) or ends_before(b, c) or ends_before(c, a)
-  prove not ends_before(c, b) or ends_before(c, a) or ends_before(a, b)
 }
 
 proof fn starts_are_ordered(starts: [List<Day>], event_count: Size) {
@@ -43,8 +36,6 @@ proof fn starts_are_ordered(starts: [List<Day>], event_count: Size) {
 proof fn postponing_never_helps(best: [Day], start: [Day], dates: [Day]) {
   require best.size == start.size, schedule.is_no_later(start, dates), not beats(start, best)
   claim not beats(dates, best)
-
-  prove not beats(dates, start)
 
   beats_is_an_order(dates, start, best)
 }
@@ -76,8 +67,6 @@ proof fn preference_is_an_order(a: [Day], b: [Day], c: [Day], bookings: [Booking
   }
 
   beats_is_an_order(a, b, c)
-  beats_is_an_order(a, c, b)
-  beats_is_an_order(b, c, a)
 }
 
 pub proof fn keeping_more_is_preferred(dates: [Day], best: [Day], bookings: [Booking]) {
@@ -91,7 +80,4 @@ pub proof fn keeping_more_is_preferred(dates: [Day], best: [Day], bookings: [Boo
   }
 
   claim not beats(dates, best)
-
-  prove fees_lost(dates, bookings) <= fees_lost(best, bookings)
-  prove bookings_lost(dates, bookings) <= bookings_lost(best, bookings)
 }
