@@ -406,7 +406,7 @@ test "a hold that ran out while the machine was asleep is replaced before anythi
     process = start_command("book move.json")
     wait(1s)
     move_clock(20m)
-    expect process.wait_for_exit(1m) == 0
+    expect process.wait_for_exit(1m) == 0 and not process.stderr().contains("lost the hold")
     expect Peers.list(:closed).has("jab 2027-04-02") and Peers.list(:booked) == usual_bookings
   })
 }
