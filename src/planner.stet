@@ -749,6 +749,13 @@ fn Skip.unavailable(self) -> List<Span> {
 fn Planner.replan(edit self) {
   claim @has_best_plan()
 
+  // No possible itinerary would cancel less in fees, or as little and fewer bookings.
+  claim every dates: List<Day> {
+    if @halt is none and is_possible(dates, @requirements, @stages, @skips) {
+      not search.is_preferred(dates, @plan, (old self).bookings_to_keep())
+    }
+  }
+
   if @halt is not none { return }
   known = @known_requirements()
   prove every dates: List<Day> {
