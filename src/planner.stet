@@ -92,7 +92,7 @@ pub type Planner {
   halt: Halt? = none,
   commitment: Commitment? = none,
   charges: List<Charge> = [],
-  skips: ProofOnly<List<Skip>> = proof_only([]),
+  skips: ProofOnly<List<Skip>> = proof_only([]),  // all that providers have passed over
 }
   claim @stages.size == @plan.size == @providers.size == @search.event_count
   claim @halt is some(:conflict(_)) or schedule.are_met(@requirements, @plan)
@@ -865,7 +865,7 @@ pub fn Planner.outcome(self) -> Outcome {
     }
   }
 
-  // It ends in a conflict if, and only if, it found one.
+  // A run that's halted gives its own reason, and a conflict is never hidden.
   claim if result.ending is :halted(halt) { @halt == halt } else { @halt is not some(:conflict(_)) }
 
   // Each booking that it reports is one that a provider made.

@@ -35,7 +35,11 @@ pub fn book(journey: Journey) -> Outcome {
     last plan_around returned planned and identical(planned, planner)
   }
 
-  // No fee is left out of the result.
+  // The result has all that recovery and the planner found, and leaves out no fee.
+  claim if succeeds {
+    every recovery.early_outcome(_) returned early { early is none or early == result }
+  }
+
   claim if succeeds {
     (every recovery.settle_all(_) returned found {
       recovery.charges_in(found).is_prefix_of(result.charges)
