@@ -47,16 +47,38 @@ Events with the same provider URL may compete for its appointments, so they ask 
 **Events with different URLs are taken not to compete,** so give every visit to one vet the same URL. The case of the host, a default port and a final slash make no difference.
 
 ## What's proved, and what's only tested
-These are proved of the planner, which chooses every call that holds, confirms or cancels:
-- A confirmed itinerary meets every gap and date, and each event is booked for its date in it.
-- Nothing is confirmed until every other event has a date that fits, with over a minute left on each hold. While a nonrefundable confirmation is undecided, the planner lets no other event go.
-- A nonrefundable booking is never canceled.
-- A hold whose plan was abandoned is released at its next turn, unless a nonrefundable confirmation is undecided. No reservation is forgotten until its provider says that it's over, and the result lists any that's left.
-- The fee for each canceled booking is in the result.
-- When an event asks for a hold, every other event at that provider has either nothing there or a date that the planner has noted. Learning from a reply never marks a noted date as unavailable.
-- Leaving competition aside, when dates are found for a set of requirements, no earlier ones would meet them.
+The proofs start from the journey file once it's parsed, and from each reply once it's read. They end at the result, before it's put into words. They don't say that a run ends, or that it doesn't give up on a provider too soon.
 
-The rest is only tested: reading the file, telling which URLs are the same, speaking HTTP, printing the result, that a run ends, that the itinerary is the best one in any order of replies when events compete, that it cancels as little as it can, that a reported conflict is real, is true and has no needless requirement, and that running again books nothing twice. The tests compare the search with one that tries every schedule, and run the whole program against fake providers with late and lost replies, signals and kills.
+Below, an itinerary is *possible* if it meets the file, keeps every booking that can't be canceled, and needs nothing that a provider has passed over in this run. That covers every real itinerary as long as providers follow [PROVIDERS.md](PROVIDERS.md), and no day comes free during the run.
+
+**The itinerary**
+- If a file is accepted, the requirements ask for exactly its dates and gaps.
+- A confirmed itinerary meets every gap and date, and each event is booked for its date in it. `book` only exits with 0 for one.
+- An event only counts as held or booked once its provider has said so, for that date and on those terms, or if the file says that you booked it.
+- Whenever something is confirmed, no possible itinerary that keeps the same bookings has better dates, whichever replies came first.
+- `check` shows each event's earliest and latest date exactly, leaving providers aside.
+
+**Conflicts**
+- A conflict is only reported if no itinerary is possible, and no dates would meet even the lines that it shows. So is one from `check`.
+- Each line is from the file, is a booking that can't be canceled, or comes from a provider's reply. A day is only unavailable if it was passed over while no other event had it at that provider. Events only "can't both be on" a day if one was passed over while the others had it.
+
+**Holds, bookings and fees**
+- Nothing is confirmed until every other event has a date that fits, with over a minute left on each hold. While a nonrefundable confirmation is undecided, the planner lets no other event go.
+- A booking that's nonrefundable, or from an earlier run, is never canceled. Any other is only canceled for a conflict, or if no possible itinerary could keep it along with those that the plan keeps. Each new plan cancels the least in fees, and then the fewest. A run that's stopping goes by its last plan.
+- A hold whose plan was abandoned is released at its next turn, unless a nonrefundable confirmation is undecided. No reservation is forgotten until its provider says that it's over, and the result lists any that's left. An event isn't asked for again until then.
+- A fee that comes with a cancellation, a release or a refused confirmation is in the result. The planner records each once, and no others.
+- Outside recovery, each call is one that the planner chose, and the planner is given its reply.
+
+**Running again**
+- Recovery holds, confirms and cancels nothing. It releases all that the providers list, and if they show the journey partly done, it first waits and lists again.
+- Each booking that it finds is kept, so that event isn't booked again. If a release isn't settled, or an event has two bookings, the run books nothing, and the result says what was found.
+
+The rest is only tested:
+- Parsing the file, accepting a good one, telling which URLs are the same, sending each call to the right one over HTTP, reading the clocks and printing the result.
+- That a run ends, and with an itinerary if there is one. That a conflict has no needless line, and the order in which holds are confirmed.
+- That the lock keeps a second run out, that recovery's wait is 30 seconds, and that providers list what an earlier run left. So it's only tested, as a whole, that running again books nothing twice.
+
+The tests compare the search with one that tries every schedule, and run the whole program against fake providers with late and lost replies, signals and kills.
 
 ## What's practical
 These times are against local providers. A chain of 100 events books in about 2 seconds. The number of calls can grow with the square of a chain's length, and one of 300 takes minutes.
