@@ -411,6 +411,24 @@ test "a hold that ran out while the machine was asleep is replaced before anythi
   })
 }
 
+test "a confirmation isn't sent again if the other holds ran out while the machine was asleep" {
+  with_journey(() => {
+    change_service("jab", service => service.hold_delay_ms = 1000)
+    change_service("certificate", service => service.is_refundable = false)
+    change_service("certificate", service => service.hold_time = 24h)
+    process = start_command("book move.json")
+    wait(500ms)
+    set_peer("certificate", :stall)
+    wait(2s)
+    expect Peers.list(:held) == ["certificate 2027-04-28", "flight 2027-05-03"]
+
+    move_clock(20m)
+    set_peer("certificate", :ok)
+    expect process.wait_for_exit(1m) == 3
+    expect Peers.list(:booked) == ["jab 2027-04-02"] and Peers.list(:held) == []
+  })
+}
+
 test "a provider has 10 seconds to answer" {
   with_journey(() => {
     change_service("jab", service => service.hold_delay_ms = 9900)
