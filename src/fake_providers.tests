@@ -28,6 +28,8 @@ pub data Record {
 pub shared type Providers {
   pub services: Map<Text, Service>,
   pub records: Map<Text, Record> = Map(),
+  pub is_busy: Bool = false,  // the first try of each call is told to come back in two seconds
+  pub tried: Set<List<Text>> = Set(),
 }
 
 // Returns "event date" for each reservation with this status, in order.
@@ -44,6 +46,11 @@ pub Providers is Peers {
   fn respond(edit self, request: PeerRequest) -> FakeResponse {
     for _, edit record in @records {
       if record.status is :held and record.expiry <= request.at { record.status = :closed }
+    }
+
+    if @is_busy and not @tried.has(request.route) {
+      @tried.add(request.route)
+      return FakeResponse { status: 503, headers: [("retry-after", "2")] }
     }
 
     match request.route {

@@ -429,6 +429,27 @@ test "a confirmation isn't sent again if the other holds ran out while the machi
   })
 }
 
+// The fake providers check each confirmation as it arrives.
+test "whenever the machine sleeps, nothing nonrefundable is confirmed without the other holds" {
+  with_journey(() => {
+    Peers.is_busy = true
+    for name in ["jab", "certificate"] {
+      change_service(name, service => service.is_refundable = false)
+    }
+
+    change_service(each("jab", "certificate", "flight"), service => service.hold_time = 24h)
+    process = start_command("book move.json")
+    wait(1s + 2s * each(0..7))
+    expect process.exit_code() is none
+    move_clock(20m)
+    _ = process.wait_for_exit(2m)
+    expect Peers.list(:held) == []
+
+    expect run_command("book move.json").exit_code == 0
+    expect Peers.list(:booked) == usual_bookings and Peers.list(:held) == []
+  })
+}
+
 test "a provider has 10 seconds to answer" {
   with_journey(() => {
     change_service("jab", service => service.hold_delay_ms = 9900)
