@@ -22,6 +22,7 @@
 - "Can't both be on" a day doesn't say that either event could have that day alone.
 - A hold with a minute or less left is released and asked for again.
 - A run gives up on a provider that refuses three confirmations, whose holds run short three times with no progress, or that gives no usable answer in four tries or 30 seconds.
+- Time asleep counts toward a confirmation's 30 seconds, so one isn't sent again after the other holds may have run out. The run then stops, with exit 3.
 - If a nonrefundable confirmation gets no answer, and nor does its release, the other holds are kept until a minute after it was sent.
 - Ctrl-C, SIGTERM and SIGHUP wait for the calls under way, and then release the holds. If the last confirmation was already under way, the itinerary is still confirmed.
 - A booking from an earlier run is never canceled. If it no longer fits, it's named in the conflict, for the user to cancel.

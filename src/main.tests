@@ -465,6 +465,19 @@ test "a provider that never answers is given up on after 30 seconds" {
   })
 }
 
+test "a confirmation that's never answered is given up on after 30 seconds" {
+  with_journey(() => {
+    change_service("jab", service => service.hold_delay_ms = 1000)
+    process = start_command("book move.json")
+    wait(500ms)
+    set_peer("flight", :stall)
+    wait(30s)
+    expect not process.stderr().contains("flight: no usable answer")
+    set_peer("flight", :ok)
+    expect process.wait_for_exit(1s) == 3 and Peers.list(:held) == []
+  })
+}
+
 test "a hold that can't be released is reported" {
   with_journey(() => {
     change_service("flight", service => service.dates = [])

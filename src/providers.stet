@@ -3,12 +3,19 @@ import json { Json }
 import time
 import web
 import ./calls { Call, Fee, Offer, Reply }
+import ./instants
 import ./journeys { Journey }
 import ./schedule { Span }
 
 // The planner's safety margin has to cover both of these.
 const call_time_limit = 30s     // for a call and all its retries
 pub const max_call_delay = 30s  // how long after it was sent a call may still take effect
+
+const retry = web.Retry {
+  statuses: [429, 500, 502, 503, 504],
+  time_limit: call_time_limit,
+  keep_last_response: true,
+}
 
 // The provider of one event.
 pub type Provider { api: web.Client, journey: Text, event: Text, currency: Text }
@@ -20,7 +27,6 @@ pub fn of_event(journey: Journey, event: Size) -> Provider? {
 }
 
 fn Provider.new(site: web.Site, journey: Journey, event: Size) -> Provider {
-  retry = web.Retry { statuses: [429, 500, 502, 503, 504], time_limit: call_time_limit }
   Provider {
     api: web.Client { site, timeout: 10s, retry },
     journey: journey.name,
@@ -48,7 +54,7 @@ data Closed { fee_charged: Fee }
 pub fn Provider.ask(self, call: Call) -> Reply {
   state = match call {
     :hold(reference, window) => @put_hold(reference, window)
-    :confirm(hold) => @post(hold.reference, "confirm")
+    :confirm(hold) => @confirm(hold.reference)
     :release(reference) => @post(reference, "release")
     :cancel(booking) => @post(booking.reference, "cancel")
   } catch e {
@@ -81,6 +87,20 @@ fn Provider.put_hold(self, reference: Str, window: Span) -> State {
 
   request = web.Request { method: "PUT", body: :json(body), effect: :repeatable }
   @api.request("/reservations/{reference}", request).parse_json<State>()
+}
+
+// The client's time limit stops while the machine is asleep, but the other events' holds go on
+// running out. So each try looks at the wall clock too.
+fn Provider.confirm(self, reference: Str) -> State {
+  deadline = instants.now().plus(call_time_limit)
+  request = web.Request { method: "POST", effect: :repeatable }
+  single_tries = web.Client { ..@api, retry: none }
+  sent = web.with_retries(request, retry, () => {
+    if not instants.now().is_before(deadline) { return :invalid("it's too late to confirm") }
+    single_tries.send("/reservations/{reference}/confirm", request)
+  })
+
+  sent.require_success(request).parse_json<State>()
 }
 
 fn Provider.post(self, reference: Str, action: Str) -> State {
