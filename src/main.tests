@@ -3,8 +3,8 @@ import json
 import sim
 import tasks
 import server/scenarios {
-  CommandResult, FakeResponse, Peers, move_clock, peer_address, read_file, run_command, set_peer,
-  start_command, wait, write_file,
+  Behavior, CommandResult, FakeResponse, Peers, move_clock, peer_address, read_file, run_command,
+  set_peer, set_peer_behavior, start_command, wait, write_file,
 }
 import ./fake_providers { Providers, Record, Service, Status }
 
@@ -388,6 +388,22 @@ test "a hold whose reply never comes in time is released" {
     expect result.stdout.starts_with("Not finished, because of the provider of jab: ")
     expect Peers.list(:closed).has("jab 2027-04-02")
     expect Peers.list(:held) == [] and Peers.list(:booked) == []
+  })
+}
+
+test "a delayed copy of a request that was turned down doesn't take a day that comes free" {
+  with_journey(() => {
+    change_service("flight", service => service.dates = [])
+    set_peer_behavior("flight", Behavior { response: :late(5s), path: "/reservations/" })
+    process = start_command("book move.json")
+    while Peers.records.is_empty() { wait(1ms) }
+    wait(10ms)
+    set_peer_behavior("flight", Behavior { path: "/reservations/" })
+    expect process.wait_for_exit(1s) == 1
+
+    change_service("flight", service => service.dates = ["2027-05-03"])
+    wait(1m)
+    expect Peers.list(:held) == []
   })
 }
 
