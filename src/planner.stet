@@ -589,12 +589,10 @@ pub fn Planner.record(edit self, event: Size, reply: Reply) {
     :calling(_, _) | :already_booked(_) => false
   }
 
-  // A reservation is only forgotten when its provider says that it's over, or that it never began.
+  // A reference is only forgotten once its provider has closed it, after which no call can use it.
   claim every other, stage in old @stages {
     live_reference(@stages[other]) == live_reference(stage)
-      or (other == event
-        and @stages[event] is :open
-        and (reply is :closed(_) or (reply is :unavailable and stage is :calling(:hold(_, _), _))))
+      or (other == event and @stages[event] is :open and reply is :closed(_))
   }
 
   // Days only count as passed over if they were asked for, and the reply had a later one or none.
