@@ -20,6 +20,7 @@
 - If the requirements conflict, the refundable bookings that this run made are canceled, and their fees are reported. If the run is only interrupted, or a provider is down, they're kept for the next run. A nonrefundable booking is never canceled.
 - An event that the user booked counts when working out which event is last.
 - "Can't both be on" a day doesn't say that either event could have that day alone.
+- A request that's answered `unavailable` is released too, in case a delayed copy of it finds a day that has come free.
 - A hold with a minute or less left is released and asked for again.
 - A run gives up on a provider that refuses three confirmations, whose holds run short three times with no progress, or that gives no usable answer in four tries or 30 seconds.
 - Time asleep counts toward a confirmation's 30 seconds, so one isn't sent again after the other holds may have run out. The run then stops, with exit 3.

@@ -18,7 +18,7 @@ Each is answered with status 200, and with the state that the reservation is the
 
 One more call lets a run pick up from an earlier one. `GET /reservations?journey=J&event=E` lists that event's holds and bookings, as in `[{"reference": "REF", "status": "booked"}]`.
 
-- `unavailable` answers a `PUT` whose window has no free date. Any other call about that reference is answered with `closed`, as is one about a hold that has run out.
+- `unavailable` answers a `PUT` whose window has no free date. Any other call about that reference, such as the release that follows, is answered with `closed`, as is one about a hold that has run out.
 - **A release closes a reference for good, even one that you haven't seen yet.** A `PUT` that was delayed and arrives afterward must hold nothing.
 - Fees are in the request's currency, with at most two decimal places. The fee of something nonrefundable is its whole price.
 - Several events of a journey may have the same URL. Whether some of them fit on one day mustn't depend on the order in which they ask, and a release or a cancellation has to free its appointment before it's answered.

@@ -630,9 +630,8 @@ pub fn Planner.record(edit self, event: Size, reply: Reply) {
       if offer.date > window.first { @rule_out(event, Span { ..window, last: offer.date - 1 }) }
     }
     (:hold(reference, window), :unavailable) => {
-      // A delayed copy of the request could take a day that a rival lets go, unless it's released.
-      may_still_land = @histories[event].rivals.any(rival => window.has(rival.date))
-      @stages[event] = if may_still_land { :in_doubt(reference) } else { :open }
+      // A delayed copy of the request could take a day that comes free, unless it's released.
+      @stages[event] = :in_doubt(reference)
       @rule_out(event, window)
     }
     (:confirm(hold), :booked(offer)) if offer == hold.offer =>

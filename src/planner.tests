@@ -40,6 +40,13 @@ fn Planner.hold(edit self, event: Size, offer: Offer) {
   @record(event, :held(offer, 10m))
 }
 
+// Answers the event's request with `unavailable`, and then the release that has to follow.
+fn Planner.turn_down(edit self, event: Size) {
+  @record(event, :unavailable)
+  expect @next_call(event, start) is some(:release(_))
+  @record(event, :closed(0))
+}
+
 // Starts the event's next call, which has to be a confirmation, and returns the offer.
 fn Planner.confirm(edit self, event: Size) -> Offer {
   some(:confirm(hold)) = @next_call(event, start) else panic("expected a confirmation")
@@ -77,7 +84,7 @@ test "a hold that leaves no room is released before its provider is asked again"
   var planner = two_events()
   planner.hold(certificate, free(5))
   _ = planner.ask(flight)
-  planner.record(flight, :unavailable)
+  planner.turn_down(flight)
   expect planner.ask(flight) == (16, 60)
   expect planner.next_call(certificate, start) == :release("r-1-1")
   expect planner.next_call(certificate, start) is none
@@ -98,7 +105,7 @@ test "a hold that arrives after a conflict is released" {
   var planner = two_events()
   _ = planner.ask(certificate)
   _ = planner.ask(flight)
-  planner.record(flight, :unavailable)
+  planner.turn_down(flight)
   expect planner.halt is some(:conflict(_))
 
   planner.record(certificate, :held(free(0), 10m))
@@ -227,7 +234,7 @@ test "a refusal can move a booking, whose fee is then recorded" {
   expect planner.ask(flight) == (8, 15)
   expect planner.next_call(certificate, start) is none
 
-  planner.record(flight, :unavailable)
+  planner.turn_down(flight)
   expect planner.next_call(certificate, start) is some(:cancel(_))
   planner.record(certificate, :closed(25))
   expect planner.charges == [Charge { event: certificate, reference: "r-1-1", fee: 25 }]
@@ -252,7 +259,7 @@ test "a cancellation that isn't answered with its fee is reported as unsettled" 
   _ = planner.confirm(flight)
   planner.record(flight, :closed(0))
   _ = planner.ask(flight)
-  planner.record(flight, :unavailable)
+  planner.turn_down(flight)
   expect planner.next_call(certificate, start) is some(:cancel(_))
 
   planner.record(certificate, each(Reply.no_answer("500"), :unavailable, :booked(with_fee(5, 25))))
@@ -267,7 +274,7 @@ test "a nonrefundable booking stays, and is named in the conflict" {
   _ = planner.confirm(flight)
   planner.record(flight, :closed(0))
   _ = planner.ask(flight)
-  planner.record(flight, :unavailable)
+  planner.turn_down(flight)
 
   outcome = planner.outcome()
   expect outcome.ending is :halted(:conflict(conflict))
@@ -382,7 +389,12 @@ data ModelProvider {
   loses_first_hold: Bool,  // it refuses its first confirmation, and gives that date to someone else
 }
 
-data Desk { provider: ModelProvider, hold: Reservation? = none, booking: Reservation? = none }
+data Desk {
+  provider: ModelProvider,
+  hold: Reservation? = none,
+  booking: Reservation? = none,
+  turned_down: Text? = none,  // a request that found no date, until it's released
+}
 
 data World { desks: List<Desk>, fees_charged: Int = 0 }
 
@@ -394,7 +406,7 @@ fn World.answer(edit self, event: Size, call: Call) -> Reply {
   edit desk = @desks[event]
   match call {
     :hold(reference, window) => {
-      expect desk.hold is none and desk.booking is none
+      expect desk.hold is none and desk.booking is none and desk.turned_down is none
       for date in window.first..=window.last {
         if desk.provider.is_taken[date] { continue }
         fee = Fee(calls.Money.units(desk.provider.fee))
@@ -403,6 +415,7 @@ fn World.answer(edit self, event: Size, call: Call) -> Reply {
         return :held(offer, 10m)
       }
 
+      desk.turned_down = reference
       :unavailable
     }
     :confirm(hold) => {
@@ -416,7 +429,7 @@ fn World.answer(edit self, event: Size, call: Call) -> Reply {
       :booked(hold.offer)
     }
     :release(reference) => {
-      expect desk.hold.take()?.reference == reference
+      expect (desk.hold.take()?.reference else desk.turned_down.take()) == reference
       :closed(0)
     }
     :cancel(booking) => {
@@ -471,7 +484,7 @@ fn play(edit world: World, gaps: [ModelGap], order: [u8], stop_after: Int) -> Ou
   }
 
   outcome = planner.outcome()
-  expect world.desks.all(desk => desk.hold is none)
+  expect world.desks.all(desk => desk.hold is none and desk.turned_down is none)
   expect outcome.bookings == world.desks.map(desk => desk.booking)
   expect outcome.charges.sum(charge => charge.fee.units) == world.fees_charged
   outcome

@@ -69,7 +69,7 @@ pub fn progress(call: Call, reply: Reply) -> Text {
     (_, :booked(offer)) => "booked {date_text(offer.date)}"
     (:hold(_, window), :unavailable) => "not available {span_text(window)}"
     (:confirm(hold), :closed(_)) => "lost the hold on {date_text(hold.offer.date)}"
-    (:release(_), :closed(_)) => "released a hold"
+    (:release(_), :closed(_)) => "released"
     (:cancel(booking), :closed(fee)) =>
       "canceled {date_text(booking.offer.date)}, for a fee of {fee}"
     else => "an answer that doesn't fit the request"
