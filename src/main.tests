@@ -714,6 +714,23 @@ test "a run that's killed while it confirms is finished by the next" {
   })
 }
 
+test "a request that lands after a kill doesn't make the next run report a conflict" {
+  with_journey(() => {
+    change_service("flight", service => service.dates = ["2027-05-03"])
+    for name in ["jab", "certificate", "flight"] {
+      set_peer_behavior(name, Behavior { response: :slow(5s), path: "/reservations/" })
+    }
+
+    process = start_command("book move.json")
+    wait(1s)
+    process.signal(:kill)
+    expect Peers.records.is_empty()
+
+    expect run_command("book move.json").exit_code == 0
+    expect Peers.list(:booked) == usual_bookings and Peers.list(:held) == []
+  })
+}
+
 test "whatever fails, running again finishes the journey" {
   set_time_limit(120s)
   with_journey(() => {
