@@ -3,8 +3,8 @@ import json
 import sim
 import tasks
 import server/scenarios {
-  Behavior, CommandResult, FakeResponse, Peers, move_clock, peer_address, read_file, run_command,
-  set_peer, set_peer_behavior, start_command, wait, write_file,
+  Behavior, CommandResult, FakeResponse, Peers, move_clock, peer_address, power_loss, read_file,
+  run_command, set_peer, set_peer_behavior, start_command, wait, write_file,
 }
 import ./fake_providers { Providers, Record, Service, Status }
 
@@ -727,6 +727,33 @@ test "a request that lands after a kill doesn't make the next run report a confl
     expect Peers.records.is_empty()
 
     expect run_command("book move.json").exit_code == 0
+    expect Peers.list(:booked) == usual_bookings and Peers.list(:held) == []
+  })
+}
+
+type EarlyEnd = kill | power_loss | providers_fail
+
+test "however and whenever a run ends with calls on their way, the next gets the same itinerary" {
+  set_time_limit(120s)
+  with_journey(() => {
+    names = ["jab", "certificate", "flight"]
+    ending = each(EarlyEnd.all)
+    process = start_command("book move.json")
+    for name in names { set_peer(name, :slow(4s)) }
+    wait(2s + 4s * each(0..8))
+    expect process.exit_code() is none
+    match ending {
+      :kill => process.signal(:kill)
+      :power_loss => power_loss()
+      :providers_fail => {
+        for name in names { set_peer(name, :late(20s), optional: true) }
+        _ = process.wait_for_exit(2m)
+      }
+    }
+
+    for name in names { set_peer(name, :ok) }
+    expect run_command("book move.json").exit_code == 0
+    wait(1m)
     expect Peers.list(:booked) == usual_bookings and Peers.list(:held) == []
   })
 }
