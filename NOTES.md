@@ -2,7 +2,6 @@
 
 ## Open questions about the spec
 - **Can the order of holds decide who fits on a day?** It's taken not to. A provider that gives one event the only appointment that another could use, while it has a second that would suit the first, can cause a needless conflict or a later date.
-- **Should every run wait in case an earlier one was killed?** It only waits if the providers list something of the journey. So a request that lands unseen after a kill takes a date until its hold runs out, and a conflict in that time can call the date unavailable. Closing that gap would add 30 seconds to every first run.
 
 ## Rules that must always hold
 1. My confirmed itinerary meets every gap and date that I gave, counted in whole days.
@@ -27,9 +26,9 @@
 - If a nonrefundable confirmation gets no answer, and nor does its release, the other holds are kept until a minute after it was sent.
 - Ctrl-C, SIGTERM and SIGHUP wait for the calls under way, and then release the holds. If the last confirmation was already under way, the itinerary is still confirmed.
 - A booking from an earlier run is never canceled. If it no longer fits, it's named in the conflict, for the user to cancel.
-- A run that finds a journey partly done waits 30 seconds for the earlier run's calls to land, and then releases that run's holds.
+- A run waits 30 seconds for an earlier run's calls to land, if that run was killed or left a call unsettled, or if the providers show the journey partly done. It then releases that run's holds.
 - If one of those can't be released, or an event is found booked twice, the run releases the rest, reports all that it found, and books nothing. If a provider can't even list what it has, the run stops before it releases or reports any of it.
 - The fees that are printed are those of this run's calls, including any for releasing an earlier run's hold.
 - A conflict exits with 3, and not 1, if a release or a cancellation got no answer.
-- Only one run of a journey goes at a time for each user of a machine. Its lock is an empty file in `$XDG_STATE_HOME/petjourney` or `~/.local/state/petjourney`.
+- Only one run of a journey goes at a time for each user of a machine. Its lock is an empty file in `$XDG_STATE_HOME/petjourney` or `~/.local/state/petjourney`. Another is kept beside it until the run's calls are settled, so only a run with the same folder can tell that it was killed.
 - Dates have no time zone, and aren't compared with today. It's for providers not to offer the past.

@@ -2,15 +2,14 @@
 // petjourney check FILE
 import cli
 import client
-import codec
 import io
 import settings
-import sha256
 import system
 import ./journeys { Journey }
 import ./report
 import ./schedule
 import ./search { Conflict }
+import ./turns { Turn }
 import ./worker
 
 claim never uses network except [worker.book]
@@ -46,7 +45,15 @@ fn load_journey() -> Journey {
 }
 
 fn book(journey: Journey) -> Exit {
-  claim before worker.book(booked) { identical(booked, journey) and lock returned _ }
+  claim before worker.book(booked, may_have_earlier_calls) {
+    identical(booked, journey) and any turns.begin(name) returned turn {
+      name == journey.name and turn.may_have_earlier_calls == may_have_earlier_calls
+    }
+  }
+
+  claim before Turn.mark_as_settled(_) {
+    last worker.book returned outcome and every left in outcome.unsettled { left.is_empty() }
+  }
 
   // It only exits with 0 for a confirmed itinerary, and with 1 for a conflict that left nothing
   // unsettled.
@@ -60,7 +67,7 @@ fn book(journey: Journey) -> Exit {
   }
 
   // Two runs at once would release each other's holds.
-  _lock = lock(journey) catch e {
+  turn = turns.begin(journey.name) catch e {
     if e is io.Error(error) and error.reason is :busy {
       return complain("another run is booking this journey", :unfinished)
     }
@@ -69,28 +76,22 @@ fn book(journey: Journey) -> Exit {
   }
 
   outcome = with Http = client.new_pool(quiet: true) {
-    worker.book(journey) catch e {
+    worker.book(journey, turn.may_have_earlier_calls) catch e {
       text = report.provider_failure(journey, e.event, e.reason)
       return print(text + "This run has held and booked nothing.\n", :unfinished)
     }
   }
 
+  is_settled = outcome.unsettled.all(left => left.is_empty())
+  if is_settled { turn.mark_as_settled() }
+
   exit: Exit = match outcome.ending {
     :confirmed(_) => :done
-    :halted(:conflict(_)) if outcome.unsettled.all(left => left.is_empty()) => :conflict
+    :halted(:conflict(_)) if is_settled => :conflict
     :halted(_) => :unfinished
   }
 
   print(report.outcome(journey, outcome), exit)
-}
-
-// The lock goes by the journey's name, as providers do, so it also covers a copy of the file.
-fn lock(journey: Journey) -> io.Lock {
-  folder = settings.path("XDG_STATE_HOME/petjourney")
-    else settings.path("HOME/.local/state/petjourney")
-    else fail settings.invalid("HOME", "it isn't set")
-  io.make_private_folders(folder)
-  io.lock("{folder}/{codec.hex(sha256.sha256(journey.name))}.lock", wait: 0s)
 }
 
 fn check(journey: Journey) -> Exit {

@@ -573,6 +573,15 @@ test "a second run prints the same itinerary, and books nothing more" {
   })
 }
 
+test "a run doesn't wait for an earlier one that left nothing" {
+  with_journey(() => {
+    change_service("flight", service => service.dates = [])
+    for _ in 0..2 {
+      expect start_command("book move.json").wait_for_exit(5s) == 1
+    }
+  })
+}
+
 test "a booking from an earlier run is never canceled, even if it no longer fits" {
   with_journey(() => {
     _ = run_command("book move.json")
@@ -740,7 +749,7 @@ test "however and whenever a run ends with calls on their way, the next gets the
     ending = each(EarlyEnd.all)
     process = start_command("book move.json")
     for name in names { set_peer(name, :slow(4s)) }
-    wait(2s + 4s * each(0..8))
+    wait(2s + 4s * each(0..7))
     expect process.exit_code() is none
     match ending {
       :kill => process.signal(:kill)

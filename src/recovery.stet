@@ -28,7 +28,7 @@ spec fn Settlement.accounts_for(self, event: Size, reference: Text, reply: Reply
 }
 
 // Releases any holds that were left, and finds each event's booking, if it has one.
-pub fn settle_all(journey: Journey) -> List<Settlement> {
+pub fn settle_all(journey: Journey, may_have_earlier_calls: Bool) -> List<Settlement> {
   claim if succeeds { result.size == journey.events.size }
 
   // It holds, confirms and cancels nothing.
@@ -53,13 +53,13 @@ pub fn settle_all(journey: Journey) -> List<Settlement> {
   // An earlier run that didn't finish is given time for its calls to land, and is then listed
   // again.
   claim before settle(_, _, _) {
-    is_partly_done returned false
+    (not may_have_earlier_calls and is_partly_done returned false)
       or (wait_for_earlier_calls returned _
         and after wait_for_earlier_calls returned _ { list_leftovers returned _ })
   }
 
   var leftovers = list_leftovers(journey)
-  if is_partly_done(journey, leftovers) {
+  if may_have_earlier_calls or is_partly_done(journey, leftovers) {
     wait_for_earlier_calls()
     leftovers = list_leftovers(journey)
   }
@@ -67,7 +67,7 @@ pub fn settle_all(journey: Journey) -> List<Settlement> {
   tasks.map_index(journey.events.size, event => settle(journey, event, leftovers[event]))
 }
 
-// If that run was killed, a confirmation or a cancellation may still be on its way.
+// If that run was killed, or gave up on a provider, any of its calls may still be on its way.
 fn wait_for_earlier_calls() {
   io.print_error(
     "an earlier run didn't finish, so waiting {providers.max_call_delay} for its calls"

@@ -17,10 +17,14 @@ const changed = tasks.Notify.new()
 // Time can also make a call due, as when a hold runs short.
 const poll_interval = 1s
 
-pub fn book(journey: Journey) -> Outcome {
+pub fn book(journey: Journey, may_have_earlier_calls: Bool) -> Outcome {
   // Providers are only called in recovery, and where the planner has chosen the call.
   claim never uses Provider.ask except [recovery.settle_all, work_on]
   claim never uses network except [Provider.ask, Provider.list]
+
+  claim before recovery.settle_all(settled, has_to_wait) {
+    identical(settled, journey) and has_to_wait == may_have_earlier_calls
+  }
 
   // The planner only runs once, after all that earlier runs left has been settled.
   claim carry_out.calls.size <= 1
@@ -41,7 +45,7 @@ pub fn book(journey: Journey) -> Outcome {
   }
 
   claim if succeeds {
-    (every recovery.settle_all(_) returned found {
+    (every recovery.settle_all(_, _) returned found {
       recovery.charges_in(found).is_prefix_of(result.charges)
     })
       and every carry_out(_, _) returned outcome {
@@ -52,7 +56,7 @@ pub fn book(journey: Journey) -> Outcome {
       }
   }
 
-  settlements = recovery.settle_all(journey)
+  settlements = recovery.settle_all(journey, may_have_earlier_calls)
   if recovery.early_outcome(settlements) is some(outcome) { return outcome }
 
   outcome = carry_out(journey, plan_around(journey, settlements))

@@ -1,0 +1,31 @@
+// Runs of a journey take turns, and each learns whether the last may have left calls on their way.
+import codec
+import io
+import settings
+import sha256
+
+pub type Turn {
+  lock: io.Lock,
+  mark: Path,  // a file that's there from the start of a run until all its calls are settled
+  pub readonly may_have_earlier_calls: Bool,
+}
+
+// It goes by the journey's name, as providers do, so it also covers a copy of the file.
+pub fn begin(journey: Str) -> Turn {
+  folder = settings.path("XDG_STATE_HOME/petjourney")
+    else settings.path("HOME/.local/state/petjourney")
+    else fail settings.invalid("HOME", "it isn't set")
+  io.make_private_folders(folder)
+  key = codec.hex(sha256.sha256(journey))
+  lock = io.lock("{folder}/{key}.lock", wait: 0s)
+
+  mark: Path = "{folder}/{key}.unsettled"
+  may_have_earlier_calls = io.exists(mark)
+  io.save(mark, "")
+  Turn { lock, mark, may_have_earlier_calls }
+}
+
+// Tells the next run that no call is on its way. If that fails, it only waits needlessly.
+pub fn Turn.mark_as_settled(self) {
+  io.remove(@mark) catch _ {}
+}
