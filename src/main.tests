@@ -657,6 +657,29 @@ test "an old hold that can't be released is reported, and so is all else that wa
   })
 }
 
+test "providers that can't list what they have are named, and the others are still settled" {
+  with_journey(() => {
+    leave_behind("old-jab", "jab", :booked, "2027-04-02")
+    leave_behind("spare-jab", "jab", :held, "2027-04-20")
+    leave_behind("old-flight", "flight", :held, "2027-05-03")
+    for name in ["flight", "certificate"] { set_peer(name, :down) }
+
+    result = run_command("book move.json")
+    (reason, rest) = result.stdout.cut('\n')
+    expect result.exit_code == 3 and reason.contains("because of the provider of flight: ")
+    expect rest == """
+      These bookings still stand:
+        2027-04-02  jab  free to cancel  old-jab
+      The providers of these couldn't say whether an earlier run left a hold or a booking:
+        flight
+        certificate
+      Cancellation fees charged: none
+
+      """
+    expect Peers.list(:held) == ["flight 2027-05-03"] and Peers.records.size == 3
+  })
+}
+
 test "an event that's found booked twice stops the run, and both bookings are reported" {
   with_journey(() => {
     leave_behind("first-jab", "jab", :booked, "2027-04-02")
