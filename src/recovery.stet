@@ -29,7 +29,7 @@ spec fn Settlement.accounts_for(self, event: Size, reference: Text, reply: Reply
 
 // Releases any holds that were left, and finds each event's booking, if it has one.
 pub fn settle_all(journey: Journey, may_have_earlier_calls: Bool) -> List<Settlement> {
-  claim if succeeds { result.size == journey.events.size }
+  claim succeeds and result.size == journey.events.size
 
   // It holds, confirms and cancels nothing.
   claim before Provider.ask(_, call) { call is :release(_) }
@@ -42,11 +42,10 @@ pub fn settle_all(journey: Journey, may_have_earlier_calls: Bool) -> List<Settle
       and found == listed[event]
   }
 
-  claim if succeeds {
-    every event in 0..journey.events.size {
-      any settle(_, settled, _) returned settlement {
-        settled == event and settlement == result[event]
-      }
+  // No provider's failure keeps another event from being settled.
+  claim succeeds and every event in 0..journey.events.size {
+    any settle(_, settled, _) returned settlement {
+      settled == event and settlement == result[event]
     }
   }
 
