@@ -27,7 +27,7 @@
 - Ctrl-C, SIGTERM and SIGHUP wait for the calls under way, and then release the holds. If the last confirmation was already under way, the itinerary is still confirmed.
 - A booking from an earlier run is never canceled. If it no longer fits, it's named in the conflict, for the user to cancel.
 - A run waits 30 seconds for an earlier run's calls to land, if that run was killed or left a call unsettled, or if the providers show the journey partly done. It then releases that run's holds.
-- If one of those can't be released, or an event is found booked twice, the run releases the rest, reports all that it found, and books nothing. If a provider can't even list what it has, the run stops before it releases or reports any of it.
+- If one of those can't be released, a provider can't list what it has, or an event is found booked twice, the run releases the rest, reports all that it found or couldn't find out, and books nothing.
 - The fees that are printed are those of this run's calls, including any for releasing an earlier run's hold.
 - A conflict exits with 3, and not 1, if a release or a cancellation got no answer.
 - Only one run of a journey goes at a time for each user of a machine. Its lock is an empty file in `$XDG_STATE_HOME/petjourney` or `~/.local/state/petjourney`. Another is kept beside it until the run's calls are settled, so only a run with the same folder can tell that it was killed.

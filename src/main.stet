@@ -76,10 +76,7 @@ fn book(journey: Journey) -> Exit {
   }
 
   outcome = with Http = client.new_pool(quiet: true) {
-    worker.book(journey, turn.may_have_earlier_calls) catch e {
-      text = report.provider_failure(journey, e.event, e.reason)
-      return print(text + "This run has held and booked nothing.\n", :unfinished)
-    }
+    worker.book(journey, turn.may_have_earlier_calls)
   }
 
   is_settled = outcome.unsettled.all(left => left.is_empty())

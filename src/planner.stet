@@ -833,6 +833,7 @@ pub data Outcome {
   ending: Ending,
   bookings: List<Reservation?>,  // for each event, the booking that stands at its provider
   unsettled: List<List<Text>>,   // for each event, the references that may still be held or booked
+  unlisted: List<Size> = [],     // events whose provider couldn't say what earlier runs had left
   charges: List<Charge>,
 }
 

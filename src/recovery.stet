@@ -6,17 +6,22 @@ import ./journeys { Journey }
 import ./planner { Charge, Outcome }
 import ./providers { Provider }
 
-// A provider couldn't list its reservations, so nothing has been released.
-pub data Failure { event: Size, reason: Text }
+// What an event's provider says that it has, or why it couldn't say.
+type Listing = listed(List<providers.Leftover>) | failed(reason: Text)
+
+fn Listing.leftovers(self) -> [providers.Leftover] {
+  if self is :listed(leftovers) { leftovers } else { [] }
+}
 
 // What came of releasing all that was left for one event.
 pub type Settlement {
   pub readonly booking: Reservation? = none,
   pub readonly charges: List<Charge> = [],
   unsettled: List<Text> = [],  // references that may still be held or booked
-  problem: Text? = none,       // why the first of those is
+  is_listed: Bool = true,      // if it isn't, the provider may have anything
+  problem: Text? = none,       // the first thing that went wrong
 }
-  claim (@problem is none) == @unsettled.is_empty()
+  claim (@problem is none) == (@is_listed and @unsettled.is_empty())
 
 // Whether it takes in this answer to a release: a fee, a booking, or a reference that's unsettled.
 spec fn Settlement.accounts_for(self, event: Size, reference: Text, reply: Reply) -> Bool {
@@ -57,13 +62,13 @@ pub fn settle_all(journey: Journey, may_have_earlier_calls: Bool) -> List<Settle
         and after wait_for_earlier_calls returned _ { list_leftovers returned _ })
   }
 
-  var leftovers = list_leftovers(journey)
-  if may_have_earlier_calls or is_partly_done(journey, leftovers) {
+  var listings = list_leftovers(journey)
+  if may_have_earlier_calls or is_partly_done(journey, listings) {
     wait_for_earlier_calls()
-    leftovers = list_leftovers(journey)
+    listings = list_leftovers(journey)
   }
 
-  tasks.map_index(journey.events.size, event => settle(journey, event, leftovers[event]))
+  tasks.map_index(journey.events.size, event => settle(journey, event, listings[event]))
 }
 
 // If that run was killed, or gave up on a provider, any of its calls may still be on its way.
@@ -74,23 +79,32 @@ fn wait_for_earlier_calls() {
   _ = tasks.sleep(providers.max_call_delay)
 }
 
-fn list_leftovers(journey: Journey) -> List<List<providers.Leftover>> {
-  tasks.map_index(journey.events.size, event => {
-    provider = providers.of_event(journey, event) else return []
-    provider.list() catch e { fail Failure { event, reason: e.operator_message() } }
-  })
+fn list_leftovers(journey: Journey) -> List<Listing> {
+  tasks.map_index(journey.events.size, event => list_event(journey, event))
 }
 
-fn is_partly_done(journey: Journey, leftovers: [List<providers.Leftover>]) -> Bool {
-  claim if not result {
-    (every found in leftovers { found.is_empty() }) or every event, found in leftovers {
-      journey.events[event].source is :already_booked(_)
-        or (found.size == 1 and found[0].status is :booked)
-    }
+fn list_event(journey: Journey, event: Size) -> Listing {
+  // A failure is never taken for an empty list.
+  claim if result is :listed(found) and journey.events[event].source is :provider(_, _) {
+    last Provider.list returned answer and answer == found
   }
 
-  if leftovers.all(found => found.is_empty()) { return false }
-  for event, found in leftovers {
+  provider = providers.of_event(journey, event) else return :listed([])
+  :listed(provider.list() catch e { return :failed(e.operator_message()) })
+}
+
+fn is_partly_done(journey: Journey, listings: [Listing]) -> Bool {
+  claim if not result {
+    (every listing in listings { listing.leftovers().is_empty() })
+      or every event, listing in listings {
+        journey.events[event].source is :already_booked(_)
+          or (listing is :listed(found) and found.size == 1 and found[0].status is :booked)
+      }
+  }
+
+  if listings.all(listing => listing.leftovers().is_empty()) { return false }
+  for event, listing in listings {
+    found = listing.leftovers()
     is_done = found.size == 1 and found[0].status is :booked
     if journey.events[event].source is :provider(_, _) and not is_done { return true }
   }
@@ -99,19 +113,23 @@ fn is_partly_done(journey: Journey, leftovers: [List<providers.Leftover>]) -> Bo
 }
 
 // A release that fails doesn't stop the others, so that as few holds as possible are left.
-fn settle(journey: Journey, event: Size, leftovers: [providers.Leftover]) -> Settlement {
+fn settle(journey: Journey, event: Size, listing: Listing) -> Settlement {
+  require event < journey.events.size
+  claim result.is_listed == (listing is :listed(_))
   claim before Provider.ask(asked, call) {
-    (any leftover in leftovers { call == :release(leftover.reference) })
+    (any leftover in listing.leftovers() { call == :release(leftover.reference) })
       and providers.of_event(journey, event) is some(its_own)
       and identical(its_own, asked)
   }
 
   // Every leftover is released, and nothing in the answer is lost.
-  claim journey.events[event].source is :already_booked(_) or every leftover in leftovers {
-    any Provider.ask(_, call) returned reply {
-      call == :release(leftover.reference) and result.accounts_for(event, leftover.reference, reply)
+  claim journey.events[event].source is :already_booked(_)
+    or every leftover in listing.leftovers() {
+      any Provider.ask(_, call) returned reply {
+        call == :release(leftover.reference)
+          and result.accounts_for(event, leftover.reference, reply)
+      }
     }
-  }
 
   // A booking or a fee only counts if the provider said so.
   claim if result.booking is some(booking) {
@@ -127,9 +145,10 @@ fn settle(journey: Journey, event: Size, leftovers: [providers.Leftover]) -> Set
       }
   }
 
+  if listing is :failed(reason) { return Settlement { is_listed: false, problem: reason } }
   provider = providers.of_event(journey, event) else return Settlement {}
   var settlement = Settlement {}
-  for leftover in leftovers {
+  for leftover in listing.leftovers() {
     settlement.record(event, leftover.reference, provider.ask(:release(leftover.reference)))
   }
 
@@ -154,14 +173,17 @@ fn Settlement.give_up(edit self, reference: Str, reason: Str) {
 
 // Returns how the run ends, if what was found makes it unsafe to book anything.
 pub fn early_outcome(settlements: [Settlement]) -> Outcome? {
-  // The run only goes on if nothing is unsettled. Otherwise all that was found is reported.
-  claim (result is none) == every settlement in settlements { settlement.unsettled.is_empty() }
+  // The run only goes on if nothing is unknown. Otherwise all that was found is reported.
+  claim (result is none)
+    == every settlement in settlements { settlement.is_listed and settlement.unsettled.is_empty() }
+
   claim if result is some(outcome) {
     outcome.ending is :halted(:provider_failed(_, _))
       and outcome.charges == charges_in(settlements)
       and every event, settlement in settlements {
         outcome.bookings[event] == settlement.booking
           and outcome.unsettled[event] == settlement.unsettled
+          and outcome.unlisted.has(event) == not settlement.is_listed
       }
   }
 
@@ -171,11 +193,21 @@ pub fn early_outcome(settlements: [Settlement]) -> Outcome? {
       ending: :halted(:provider_failed(event, reason)),
       bookings: settlements.map(each => each.booking),
       unsettled: settlements.map(each => each.unsettled),
+      unlisted: unlisted_events(settlements),
       charges: charges_in(settlements),
     }
   }
 
   none
+}
+
+fn unlisted_events(settlements: [Settlement]) -> List<Size> {
+  var events = List<Size>()
+  for event, settlement in settlements {
+    if not settlement.is_listed { events.push(event) }
+  }
+
+  events
 }
 
 pub fn charges_in(settlements: [Settlement]) -> List<Charge> {

@@ -85,10 +85,10 @@ pub fn outcome(journey: Journey, result: Outcome) -> Text {
     :halted(:provider_failed(event, reason)) => provider_failure(journey, event, reason) + standing
   }
 
-  summary + unsettled(journey, result) + fees(journey, result)
+  summary + unsettled(journey, result) + unlisted(journey, result) + fees(journey, result)
 }
 
-pub fn provider_failure(journey: Journey, event: Size, reason: Str) -> Text {
+fn provider_failure(journey: Journey, event: Size, reason: Str) -> Text {
   name = journey.events[event].name
   "Not finished, because of the provider of {name}: {printf.replace_control_chars(reason)}\n"
 }
@@ -130,6 +130,13 @@ fn unsettled(journey: Journey, result: Outcome) -> Text {
   }
 
   section("These may still be held or booked, or have cost a fee, so ask their providers:", rows)
+}
+
+fn unlisted(journey: Journey, result: Outcome) -> Text {
+  section(
+    "The providers of these couldn't say whether an earlier run left a hold or a booking:",
+    result.unlisted.map(event => [journey.events[event].name]),
+  )
 }
 
 fn fees(journey: Journey, result: Outcome) -> Text {

@@ -40,10 +40,8 @@ pub fn book(journey: Journey, may_have_earlier_calls: Bool) -> Outcome {
   }
 
   // The result has all that recovery and the planner found, and leaves out no fee.
-  claim if succeeds {
-    every recovery.early_outcome(_) returned early { early is none or early == result }
-  }
-
+  claim succeeds
+  claim every recovery.early_outcome(_) returned early { early is none or early == result }
   claim if succeeds {
     (every recovery.settle_all(_, _) returned found {
       recovery.charges_in(found).is_prefix_of(result.charges)
