@@ -680,6 +680,28 @@ test "providers that can't list what they have are named, and the others are sti
   })
 }
 
+test "a signal while waiting for an earlier run still releases its holds and shows its bookings" {
+  with_journey(() => {
+    leave_behind("old-jab", "jab", :booked, "2027-04-02")
+    leave_behind("old-flight", "flight", :held, "2027-05-03")
+    process = start_command("book move.json")
+    wait(1s)
+    process.signal(each(:int, :term, :hup))
+    wait(28s)
+    expect process.stderr().contains("stopping, ") and Peers.list(:held) == ["flight 2027-05-03"]
+
+    expect process.wait_for_exit(2s) == 3
+    expect process.stdout() == """
+      Not finished: interrupted.
+      These bookings still stand:
+        2027-04-02  jab  free to cancel  old-jab
+      Cancellation fees charged: none
+
+      """
+    expect Peers.list(:held) == [] and Peers.records.size == 2
+  })
+}
+
 test "an event that's found booked twice stops the run, and both bookings are reported" {
   with_journey(() => {
     leave_behind("first-jab", "jab", :booked, "2027-04-02")
