@@ -702,6 +702,26 @@ test "a signal while waiting for an earlier run still releases its holds and sho
   })
 }
 
+test "a signal at any step of a second run leaves no hold, and hides no booking" {
+  with_journey(() => {
+    leave_behind("old-jab", "jab", :booked, "2027-04-02")
+    leave_behind("old-flight", "flight", :held, "2027-05-03")
+    for name in ["jab", "certificate", "flight"] { set_peer(name, :slow(6s)) }
+    process = start_command("book move.json")
+    step = each(0..13)
+    wait(3s + 6s * step)
+    expect process.exit_code() is none
+    process.signal(:int)
+
+    // The last step is the last confirmation, which is too late to stop.
+    expect process.wait_for_exit(2m) == if step == 12 { 0 } else { 3 }
+    expect Peers.list(:held) == []
+    for reference, record in Peers.records {
+      expect process.stdout().contains(reference) == (record.status is :booked)
+    }
+  })
+}
+
 test "an event that's found booked twice stops the run, and both bookings are reported" {
   with_journey(() => {
     leave_behind("first-jab", "jab", :booked, "2027-04-02")
