@@ -24,7 +24,7 @@
 - A run gives up on a provider that refuses three confirmations, whose holds run short three times with no progress, or that gives no usable answer in four tries or 30 seconds.
 - Time asleep counts toward a confirmation's 30 seconds, so one isn't sent again after the other holds may have run out. The run then stops, with exit 3.
 - If a nonrefundable confirmation gets no answer, and nor does its release, the other holds are kept until a minute after it was sent.
-- Ctrl-C, SIGTERM and SIGHUP wait for the calls under way, and then release the holds. If the last confirmation was already under way, the itinerary is still confirmed.
+- Ctrl-C, SIGTERM and SIGHUP wait for the calls under way, including an earlier run's, and then release the holds. If the last confirmation was already under way, the itinerary is still confirmed.
 - A booking from an earlier run is never canceled. If it no longer fits, it's named in the conflict, for the user to cancel.
 - A run waits 30 seconds for an earlier run's calls to land, if that run was killed or left a call unsettled, or if the providers show the journey partly done. It then releases that run's holds.
 - If one of those can't be released, a provider can't list what it has, or an event is found booked twice, the run releases the rest, reports all that it found or couldn't find out, and books nothing.

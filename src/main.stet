@@ -4,6 +4,7 @@ import cli
 import client
 import io
 import settings
+import sockets { SignalQueue }
 import system
 import ./journeys { Journey }
 import ./report
@@ -44,8 +45,8 @@ fn load_journey() -> Journey {
   journeys.from_file(file)
 }
 
-fn book(journey: Journey) -> Exit {
-  claim before worker.book(booked, may_have_earlier_calls) {
+fn book(journey: Journey, signals: SignalQueue) -> Exit {
+  claim before worker.book(booked, may_have_earlier_calls, _) {
     identical(booked, journey) and any turns.begin(name) returned turn {
       name == journey.name and turn.may_have_earlier_calls == may_have_earlier_calls
     }
@@ -76,7 +77,7 @@ fn book(journey: Journey) -> Exit {
   }
 
   outcome = with Http = client.new_pool(quiet: true) {
-    worker.book(journey, turn.may_have_earlier_calls)
+    worker.book(journey, turn.may_have_earlier_calls, signals)
   }
 
   is_settled = outcome.unsettled.all(left => left.is_empty())
@@ -128,7 +129,7 @@ fn run(options: Options) -> Exit {
   }
 
   match options.command {
-    :book(_) => book(journey)
+    :book(_) => sockets.receive_signals([:int, :term, :hup], signals => book(journey, signals))
     :check(_) => check(journey)
   }
 }

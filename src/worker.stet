@@ -1,6 +1,6 @@
 // Runs a planner against the real providers, with one task for each event.
 import io
-import sockets
+import sockets { SignalQueue }
 import tasks
 import uuid
 import ./instants
@@ -17,7 +17,7 @@ const changed = tasks.Notify.new()
 // Time can also make a call due, as when a hold runs short.
 const poll_interval = 1s
 
-pub fn book(journey: Journey, may_have_earlier_calls: Bool) -> Outcome {
+pub fn book(journey: Journey, may_have_earlier_calls: Bool, signals: SignalQueue) -> Outcome {
   // Providers are only called in recovery, and where the planner has chosen the call.
   claim never uses Provider.ask except [recovery.settle_all, work_on]
   claim never uses network except [Provider.ask, Provider.list]
@@ -28,14 +28,14 @@ pub fn book(journey: Journey, may_have_earlier_calls: Bool) -> Outcome {
 
   // The planner only runs once, after all that earlier runs left has been settled.
   claim carry_out.calls.size <= 1
-  claim before plan_around(planned, settlements) {
+  claim before plan_around(planned, settlements, _) {
     identical(planned, journey)
       and last recovery.settle_all returned found
       and found == settlements
       and recovery.early_outcome(settlements) is none
   }
 
-  claim before carry_out(_, planner) {
+  claim before carry_out(_, planner, _) {
     last plan_around returned planned and identical(planned, planner)
   }
 
@@ -46,7 +46,7 @@ pub fn book(journey: Journey, may_have_earlier_calls: Bool) -> Outcome {
     (every recovery.settle_all(_, _) returned found {
       recovery.charges_in(found).is_prefix_of(result.charges)
     })
-      and every carry_out(_, _) returned outcome {
+      and every carry_out(_, _, _) returned outcome {
         result.ending == outcome.ending
           and result.bookings == outcome.bookings
           and result.unsettled == outcome.unsettled
@@ -54,14 +54,23 @@ pub fn book(journey: Journey, may_have_earlier_calls: Bool) -> Outcome {
       }
   }
 
-  settlements = recovery.settle_all(journey, may_have_earlier_calls)
+  // A signal doesn't cut recovery short, since that's what releases an earlier run's holds.
+  (settlements, is_interrupted) = tasks.race(
+    () => recovery.settle_all(journey, may_have_earlier_calls),
+    () => watch(signals, () => {}),
+  )
+
   if recovery.early_outcome(settlements) is some(outcome) { return outcome }
 
-  outcome = carry_out(journey, plan_around(journey, settlements))
+  outcome = carry_out(journey, plan_around(journey, settlements, is_interrupted), signals)
   Outcome { ..outcome, charges: recovery.charges_in(settlements) + outcome.charges }
 }
 
-fn plan_around(journey: Journey, settlements: [recovery.Settlement]) -> Planner {
+fn plan_around(
+  journey: Journey,
+  settlements: [recovery.Settlement],
+  is_interrupted: Bool,
+) -> Planner {
   claim result.requirements == journey.requirements
 
   // An event starts out with a booking if, and only if, recovery found one.
@@ -75,27 +84,32 @@ fn plan_around(journey: Journey, settlements: [recovery.Settlement]) -> Planner 
     if settlement.booking is some(booking) { planner.inherit(event, booking) }
   }
 
+  if is_interrupted { planner.interrupt() }
   planner
 }
 
-fn carry_out(journey: Journey, take planner: Planner) -> Outcome {
+fn carry_out(journey: Journey, take planner: Planner, signals: SignalQueue) -> Outcome {
   claim last Planner.outcome returned outcome and outcome == result
 
   with Plan = take planner {
-    sockets.receive_signals(
-      [:int, :term, :hup],
-      signals => tasks.cancel_when(
-        () => work_on_every_event(journey),
-        () => while signals.next() is not none { interrupt() },
-      ),
-    )
-
+    _ = tasks.race(() => work_on_every_event(journey), () => watch(signals, interrupt))
     Plan.outcome()
   }
 }
 
+// Answers each signal until its task is canceled, and returns whether there was one.
+fn watch(signals: SignalQueue, on_signal: fn()) -> Bool {
+  var was_signaled = false
+  while signals.next() is not none {
+    io.print_error("stopping, once the calls under way have ended and the holds are released")
+    was_signaled = true
+    on_signal()
+  }
+
+  was_signaled
+}
+
 fn interrupt() {
-  io.print_error("stopping, once the calls under way have ended and the holds are released")
   Plan.interrupt()
   changed.wake_all()
 }
