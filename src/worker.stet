@@ -42,16 +42,15 @@ pub fn book(journey: Journey, may_have_earlier_calls: Bool, signals: SignalQueue
   // The result has all that recovery and the planner found, and leaves out no fee.
   claim succeeds
   claim every recovery.early_outcome(_) returned early { early is none or early == result }
-  claim if succeeds {
-    (every recovery.settle_all(_, _) returned found {
-      recovery.charges_in(found).is_prefix_of(result.charges)
-    })
-      and every carry_out(_, _, _) returned outcome {
-        result.ending == outcome.ending
-          and result.bookings == outcome.bookings
-          and result.unsettled == outcome.unsettled
-          and every charge in outcome.charges { result.charges.has(charge) }
-      }
+  claim every recovery.settle_all(_, _) returned found {
+    recovery.charges_in(found).is_prefix_of(result.charges)
+  }
+
+  claim every carry_out(_, _, _) returned outcome {
+    result.ending == outcome.ending
+      and result.bookings == outcome.bookings
+      and result.unsettled == outcome.unsettled
+      and every charge in outcome.charges { result.charges.has(charge) }
   }
 
   // A signal doesn't cut recovery short, since that's what releases an earlier run's holds.
