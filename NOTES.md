@@ -1,7 +1,10 @@
 # Notes
 
 ## Open questions about the spec
-- **Can the order of holds decide who fits on a day?** It's taken not to. A provider that gives one event the only appointment that another could use, while it has a second that would suit the first, can cause a needless conflict or a later date.
+- **Can the order of holds decide who fits on a day?** It's taken not to. A provider that gives one event the only appointment that another could use, while it has a second that would suit the first, can cause a needless conflict or a later date. Trying the other orders would take more calls.
+- **Should a run keep its own record of what it booked and canceled?** It only asks the providers in the file. So if an event's provider or name is changed, it's booked again with no word of the first booking. And if a run is killed during a cancellation, no later run reports that fee. A record in the state folder would catch both, on one machine.
+- **Should a conflict be checked again before it's reported?** A day that a provider passed over isn't asked for again in that run. If it comes free meanwhile, the conflict still calls it unavailable, and this run's refundable bookings are still canceled. Checking would double the calls, and only narrow the gap.
+- **Should events be able to share a provider under different URLs?** They're taken not to compete, so two URLs for one vet can give a needless conflict. The file could name each event's provider instead.
 
 ## Rules that must always hold
 1. My confirmed itinerary meets every gap and date that I gave, counted in whole days.
@@ -22,7 +25,7 @@
 - A request that's answered `unavailable` is released too, in case a delayed copy of it finds a day that has come free.
 - A hold with a minute or less left is released and asked for again.
 - A run gives up on a provider that refuses three confirmations, whose holds run short three times with no progress, or that gives no usable answer in four tries or 30 seconds.
-- Time asleep counts toward a confirmation's 30 seconds, so one isn't sent again after the other holds may have run out. The run then stops, with exit 3.
+- Time asleep counts toward a confirmation's 30 seconds, so one isn't sent again after the other holds may have run out. The run then stops, with exit 3. A sleep that begins while a try is still connecting isn't noticed.
 - If a nonrefundable confirmation gets no answer, and nor does its release, the other holds are kept until a minute after it was sent.
 - Ctrl-C, SIGTERM and SIGHUP wait for the calls under way, including an earlier run's, and then release the holds. If the last confirmation was already under way, the itinerary is still confirmed.
 - A booking from an earlier run is never canceled. If it no longer fits, it's named in the conflict, for the user to cancel.

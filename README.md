@@ -33,11 +33,13 @@ Progress goes to standard error. The result has a provider's reference for each 
 
 | Field | Meaning |
 |-|-|
-| `journey` | A name that no other journey has. Providers know the bookings by this and the event's name, so don't change either once something is booked. |
+| `journey` | A name that no other journey has. Providers know the bookings by this and the event's name. |
 | `currency` | What providers quote their fees in. |
 | `earliest`, `latest` | The dates between which events may be booked. An event can give its own instead. |
 | `events` | Each has a `name`, and either the URL of a `provider` ([PROVIDERS.md](PROVIDERS.md)) or a `booked_on` date if you've arranged it yourself. |
 | `gaps` | The event `to` comes `min_days` to `max_days` after the event `from`, both included. The defaults are 0 and no limit, and a negative number means before. |
+
+**Once something is booked, don't change the journey's name or currency, or that event's name or provider.** A run only finds bookings by asking the providers in the file, so it would book the event again without mentioning the first booking, or show its fee in the wrong currency. To move an event, cancel its booking with the provider first.
 
 ## Several visits to one provider
 Events with the same provider URL may compete for its appointments, so they ask it one at a time, and swap days where that helps. The provider may have several appointments on a day, or different days for different events. If there aren't enough, the conflict has lines such as:
@@ -49,7 +51,7 @@ Events with the same provider URL may compete for its appointments, so they ask 
 ## What's proved, and what's only tested
 The proofs start from the journey file once it's parsed, and from each reply once it's read. They end at the result, before it's put into words. They don't say that a run ends, or that it doesn't give up on a provider too soon.
 
-Below, an itinerary is *possible* if it meets the file, keeps every booking that can't be canceled, and needs nothing that a provider has passed over in this run. That covers every real itinerary as long as providers follow [PROVIDERS.md](PROVIDERS.md), and no day comes free during the run.
+Below, an itinerary is *possible* if it meets the file, keeps every booking that can't be canceled, and needs nothing that a provider has passed over in this run. That covers every real itinerary as long as providers follow [PROVIDERS.md](PROVIDERS.md), events with different URLs don't compete, and no day comes free during the run.
 
 **The itinerary**
 - If a file is accepted, the requirements ask for exactly its dates and gaps.
@@ -63,22 +65,23 @@ Below, an itinerary is *possible* if it meets the file, keeps every booking that
 - Each line is from the file, is a booking that can't be canceled, or comes from a provider's reply. A day is only unavailable if it was passed over while no other event had it at that provider. Events only "can't both be on" a day if one was passed over while the others had it.
 
 **Holds, bookings and fees**
-- Nothing is confirmed until every other event has a date that fits, with over a minute left on each hold. While a nonrefundable confirmation is undecided, the planner lets no other event go.
+- No confirmation is begun until every other event has a date that fits, with over a minute left on each hold. While a nonrefundable confirmation is undecided, the planner lets no other event go.
 - A booking that's nonrefundable, or from an earlier run, is never canceled. Any other is only canceled for a conflict, or if no possible itinerary could keep it along with those that the plan keeps. Each new plan cancels the least in fees, and then the fewest. A run that's stopping goes by its last plan.
-- A hold whose plan was abandoned is released at its next turn, unless a nonrefundable confirmation is undecided. No reservation is forgotten until its provider says that it's over, and the result lists any that's left. An event isn't asked for again until then.
+- A hold whose plan was abandoned is released at its next turn, unless a nonrefundable confirmation is undecided. No request, hold or booking is forgotten until its provider has closed it, and the result lists any that's left. An event isn't asked for again until then.
 - A fee that comes with a cancellation, a release or a refused confirmation is in the result. The planner records each once, and no others.
 - Outside recovery, each call is one that the planner chose, and the planner is given its reply.
 
 **Running again**
-- Recovery holds, confirms and cancels nothing. It releases all that the providers list, and if they show the journey partly done, it first waits and lists again.
-- Each booking that it finds is kept, so that event isn't booked again. If a release isn't settled, or an event has two bookings, the run books nothing, and the result says what was found.
+- Recovery holds, confirms and cancels nothing. It releases all that the providers list, even if one of them fails. If they show the journey partly done, or the last run is marked as unsettled, it first waits and lists again.
+- Each booking that it finds is kept, so that event isn't booked again. If a list can't be had, a release isn't settled, or an event has two bookings, the run books nothing, and the result says what was found.
 
 The rest is only tested:
 - Parsing the file, accepting a good one, telling which URLs are the same, sending each call to the right one over HTTP, reading the clocks and printing the result.
+- That a confirmation isn't sent again after its 30 seconds, even if the machine slept, and that a signal stops the run cleanly.
 - That a run ends, and with an itinerary if there is one. That a conflict has no needless line, and the order in which holds are confirmed.
-- That the lock keeps a second run out, that recovery's wait is 30 seconds, and that providers list what an earlier run left. So it's only tested, as a whole, that running again books nothing twice.
+- That the lock keeps a second run out, that a killed run stays marked as unsettled, that recovery's wait is 30 seconds, and that providers list what an earlier run left. So it's only tested, as a whole, that running again books nothing twice.
 
-The tests compare the search with one that tries every schedule, and run the whole program against fake providers with late and lost replies, signals and kills.
+The tests compare the search with one that tries every schedule, and run the whole program against fake providers with late and lost replies, signals, sleep, kills and power cuts.
 
 ## What's practical
 These times are against local providers. A chain of 100 events books in about 2 seconds. The number of calls can grow with the square of a chain's length, and one of 300 takes minutes.
