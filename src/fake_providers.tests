@@ -4,8 +4,10 @@ import server/scenarios { FakeResponse, PeerRequest, Peers }
 
 // One event's calendar and terms. Events at one peer compete for its appointments.
 pub data Service {
-  dates: List<Text>,   // a date is listed once for each appointment
-  peer: Text? = none,  // if it doesn't have the event's name
+  dates: List<Text>,    // a date is listed once for each appointment
+  peer: Text? = none,   // if it doesn't have the service's name
+  event: Text? = none,  // likewise
+  is_in_file: Bool = true,
   is_refundable: Bool = true,
   fee: Int = 0,
   hold_time: Duration = 15m,
@@ -18,7 +20,7 @@ pub data Service {
 pub type Status = held | booked | closed
 
 pub data Record {
-  event: Text,
+  service: Text,
   status: Status,
   date: Text = "",
   expiry: Moment = Moment.epoch(),
@@ -30,17 +32,30 @@ pub shared type Providers {
   pub records: Map<Text, Record> = Map(),
   pub is_busy: Bool = false,  // the first try of each call is told to come back in two seconds
   pub tried: Set<List<Text>> = Set(),
+  pub aliases: Map<Text, Text> = Map(),  // more names that peers answer to
+  pub reply_delay_ms: Int = 0,           // between doing the work of any call and answering it
+  pub calls: List<Text> = [],            // such as "vet list", "vet hold" and "vet cancel"
 }
 
-// Returns "event date" for each reservation with this status, in order.
+// Returns "service date" for each reservation with this status, in order.
 pub fn Providers.list(self, status: Status) -> List<Text> {
   @records.values()
     .filter(record => record.status == status)
-    .map(record => "{record.event} {record.date}")
+    .map(record => "{record.service} {record.date}")
     .sorted()
 }
 
-pub fn Providers.peer_of(self, event: Str) -> Text { @services.get(event)?.peer else event }
+pub fn Providers.peer_of(self, name: Str) -> Text { @services.get(name)?.peer else name }
+
+pub fn Providers.event_of(self, name: Str) -> Text { @services.get(name)?.event else name }
+
+fn Providers.is_at(self, name: Str, peer: Str) -> Bool {
+  @peer_of(name) == (@aliases.get(peer) else peer)
+}
+
+fn Providers.service_for(self, peer: Str, event: Str) -> Text? {
+  @services.keys().first_where(name => @is_at(name, peer) and @event_of(name) == event)
+}
 
 pub Providers is Peers {
   fn respond(edit self, request: PeerRequest) -> FakeResponse {
@@ -53,24 +68,26 @@ pub Providers is Peers {
       return FakeResponse { status: 503, headers: [("retry-after", "2")] }
     }
 
-    match request.route {
+    response = match request.route {
       ["GET", "reservations"] => @leftovers(request)
       ["PUT", "reservations", reference] => @hold(reference, request)
       ["POST", "reservations", reference, action] => @act(reference, action, request)
       else => FakeResponse { status: 404 }
     }
+
+    FakeResponse { ..response, delay_ms: response.delay_ms + @reply_delay_ms }
   }
 }
 
-fn Providers.leftovers(self, request: PeerRequest) -> FakeResponse {
-  event = request.query.get("event") else ""
-  if request.query.get("journey") != "biscuit" or @peer_of(event) != request.peer {
-    return FakeResponse { body: "[]" }
-  }
+fn Providers.leftovers(edit self, request: PeerRequest) -> FakeResponse {
+  @calls.push("{request.peer} list")
+  name = @service_for(request.peer, request.query.get("event") else "")
+    else return FakeResponse { body: "[]" }
+  if request.query.get("journey") != "biscuit" { return FakeResponse { body: "[]" } }
 
   var items = List<Text>()
   for reference, record in @records {
-    if is_live(record, event) {
+    if is_live(record, name) {
       items.push(
         json.object().put("reference", reference).put("status", record.status.name).finish()
       )
@@ -81,12 +98,12 @@ fn Providers.leftovers(self, request: PeerRequest) -> FakeResponse {
 }
 
 fn Providers.hold(edit self, reference: Str, request: PeerRequest) -> FakeResponse {
-  event = request.text_at("event")
-  expect @peer_of(event) == request.peer
+  @calls.push("{request.peer} hold")
+  name = @service_for(request.peer, request.text_at("event")) else panic("the wrong peer was asked")
 
   // Under any other name, a later run wouldn't find this reservation, and would book it again.
   expect request.text_at("journey") == "biscuit" and request.text_at("currency") == "EUR"
-  service = @services.get(event) else panic("every event has a service")
+  service = @services.get(name) else panic("it was just found")
   if not @records.has(reference) {
     date = service.dates.first_where(date => {
       request.text_at("earliest") <= date <= request.text_at("latest")
@@ -94,7 +111,7 @@ fn Providers.hold(edit self, reference: Str, request: PeerRequest) -> FakeRespon
     }) else return FakeResponse { body: `{"status": "unavailable"}` }
 
     expiry = request.at + service.hold_time
-    @records[reference] = Record { event, status: :held, date, expiry }
+    @records[reference] = Record { service: name, status: :held, date, expiry }
   }
 
   FakeResponse { body: @state(reference, request.at), delay_ms: service.hold_delay_ms }
@@ -102,20 +119,21 @@ fn Providers.hold(edit self, reference: Str, request: PeerRequest) -> FakeRespon
 
 fn Providers.count_taken(self, peer: Str, date: Str) -> Int {
   @records.count((_, record) => {
-    record.status != :closed and record.date == date and @peer_of(record.event) == peer
+    record.status != :closed and record.date == date and @is_at(record.service, peer)
   })
 }
 
-fn is_live(record: Record, event: Str) -> Bool {
-  record.event == event and record.status != :closed
+fn is_live(record: Record, name: Str) -> Bool {
+  record.service == name and record.status != :closed
 }
 
 fn Providers.act(edit self, reference: Str, action: Str, request: PeerRequest) -> FakeResponse {
+  @calls.push("{request.peer} {action}")
   var record = @records.get(reference)
-    else Record { event: @first_event(request.peer), status: :closed }
-  event = record.event
-  expect @peer_of(event) == request.peer
-  edit service = @services.get(event) else panic("every event has a service")
+    else Record { service: @first_service(request.peer), status: :closed }
+  name = record.service
+  expect @is_at(name, request.peer)
+  edit service = @services.get(name) else panic("every event has a service")
   if action == "release" and service.release_answer is some(answer) { return answer }
   match (action, record.status) {
     ("confirm", :held) if service.refuses.has(record.date) => {
@@ -123,7 +141,7 @@ fn Providers.act(edit self, reference: Str, action: Str, request: PeerRequest) -
       record.status = :closed
     }
     ("confirm", :held) => {
-      @check_confirmation(event)
+      @check_confirmation(name)
       record.status = :booked
     }
     ("release", :held) => record = Record {
@@ -142,24 +160,28 @@ fn Providers.act(edit self, reference: Str, action: Str, request: PeerRequest) -
   FakeResponse { body: @state(reference, request.at) }
 }
 
-// A reference that was never held is filed under this event.
-fn Providers.first_event(self, peer: Str) -> Text {
-  @services.keys().first_where(event => @peer_of(event) == peer) else panic("no such peer")
+// A reference that was never held is filed under this service.
+fn Providers.first_service(self, peer: Str) -> Text {
+  @services.keys().first_where(name => @is_at(name, peer)) else panic("no such peer")
 }
 
-fn Providers.check_confirmation(self, event: Str) {
-  // No event is booked twice.
-  expect not @records.any((_, record) => record.event == event and record.status is :booked)
+fn Providers.check_confirmation(self, name: Str) {
+  // No event is booked twice, at any provider.
+  expect not @records.any(
+    (_, record) => @event_of(record.service) == @event_of(name) and record.status is :booked
+  )
 
   // Nothing nonrefundable is confirmed until every other event is held or booked.
-  if @services.get(event)?.is_refundable == false {
-    for other, _ in @services { expect @records.any((_, record) => is_live(record, other)) }
+  if @services.get(name)?.is_refundable == false {
+    for other, service in @services {
+      if service.is_in_file { expect @records.any((_, record) => is_live(record, other)) }
+    }
   }
 }
 
 fn Providers.state(self, reference: Str, now: Moment) -> Text {
   record = @records.get(reference) else panic("it has just been recorded")
-  service = @services.get(record.event) else panic("every event has a service")
+  service = @services.get(record.service) else panic("every event has a service")
   terms = `"date": "`
     + record.date
     + `", `

@@ -605,7 +605,7 @@ test "nothing is held if a provider is down from the start" {
 
 // Gives the provider a reservation, as if an earlier run had been killed.
 fn leave_behind(reference: Str, event: Str, status: Status, date: Str) {
-  Peers.records[reference] = Record { event, status, date, expiry: Clock.now() + 15m }
+  Peers.records[reference] = Record { service: event, status, date, expiry: Clock.now() + 15m }
 }
 
 test "a confirmation that lands just under 30 seconds after a kill is kept" {
