@@ -23,6 +23,7 @@ fn vet_and_two_airlines() -> Providers {
 
 type Visit = vaccination | rabies | dropped | booked_on_the_6th | booked_on_the_5th
 type Airline = a | b
+type PeerName = vet | a | b
 
 data File { visit: Visit = :vaccination, airline: Airline = :a }
 
@@ -61,6 +62,7 @@ fn change_service(name: Str, change: fn(edit Service)) {
 }
 
 fn with_tool(scene: fn()) {
+  for peer in PeerName.all { _ = peer_address(peer.name) }
   scenarios.run(main.main, autostart: false, settings: ["HOME=/home/ann"], scene)
 }
 
@@ -85,7 +87,10 @@ fn with_booked_journey(scene: fn(Str)) {
 fn printed(result: CommandResult) -> Text {
   var text = result.stdout
   for reference in Peers.records.keys() { text = text.replace(reference, "REF") }
-  for peer in ["vet", "a", "b"] { text = text.replace(peer_address(peer), "<{peer}>") }
+  for peer in PeerName.all {
+    text = text.replace(peer_address(peer.name), "<{peer.name}>")
+  }
+
   text
 }
 
@@ -168,5 +173,84 @@ test "a confirmation that a killed run never heard of is stray too" {
     result = book(File { airline: :b })
     expect result.exit_code == 2 and printed(result) == stray_flight
     expect not has_changed_anything()
+  })
+}
+
+// ## Any edits, kills and outages
+
+type Trouble = killed(at_call: CallNumber) | down(PeerName)
+type CallNumber = Int where 1 <= it <= 12
+type ServiceName = vaccination | rabies | a | b
+
+data Step { canceled_by_hand: ServiceName?, file: File, trouble: Trouble? }
+type Story = List<Step> where it.size <= 4
+
+fn File.accounts_for(self, service: Text) -> Bool {
+  @services().has(service) or (service == "vaccination" and @visit is :booked_on_the_6th)
+}
+
+fn bookings() -> Map<Text, Text> {
+  Map.of_pairs(Peers.records.filter_map((reference, record) => {
+    if record.status is :booked { some((reference, record.service)) } else { none }
+  }))
+}
+
+// Returns the result of the step's run, unless it was killed.
+fn Step.play(self) -> CommandResult? {
+  if @trouble is some(:down(peer)) { set_peer(peer.name, :down, optional: true) }
+  @file.write()
+  Peers.calls.clear()
+  Peers.reply_delay_ms = 1000
+  process = start_command("book move.json")
+  while process.exit_code() is none {
+    if @trouble is some(:killed(at_call)) and Peers.calls.size >= at_call {
+      process.signal(:kill)
+      return none
+    }
+
+    wait(900ms)
+  }
+
+  if @trouble is some(:down(peer)) { set_peer(peer.name, :ok) }
+  CommandResult { exit_code: try process.exit_code(), stdout: process.stdout() }
+}
+
+// The provider of every booking has to be named, unless the booking itself is.
+fn expect_every_booking_told(step: Step, result: CommandResult) {
+  for reference, service in bookings() {
+    is_mine =
+      result.exit_code == 0 and step.file.visit is :booked_on_the_6th and service == "vaccination"
+    is_down = step.trouble is some(:down(peer)) and peer.name == Peers.peer_of(service)
+    if is_down {
+      expect result.exit_code >= 2 and result.stdout.contains(Peers.event_of(service))
+    } else {
+      expect result.stdout.contains(if is_mine { "vaccination  booked by you" } else { reference })
+    }
+  }
+}
+
+test "however the file is edited and runs end, nothing is booked twice and no booking is hidden" (
+  story: Story,
+  last_file: File,
+) {
+  set_time_limit(120s)
+  with_tool(() => {
+    for step in story + [Step { canceled_by_hand: none, file: last_file, trouble: none }] {
+      if step.canceled_by_hand is some(service) { cancel_by_hand(service.name) }
+      is_blocked = bookings().any((_, service) => not step.file.accounts_for(service))
+      result = step.play()
+
+      services = bookings().values()
+      expect services.count(name => Peers.event_of(name) == "flight") <= 1
+      expect services.count(name => Peers.peer_of(name) == "vet") <= 1
+      if is_blocked { expect not has_changed_anything() }
+
+      ended = result else continue
+      expect_every_booking_told(step, ended)
+      if step.trouble is not some(:down(_)) {
+        expect ended.exit_code == if is_blocked { 2 } else { 0 }
+        expect Peers.list(:held) == []
+      }
+    }
   })
 }
