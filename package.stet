@@ -4,4 +4,6 @@ stet 55 sha384:26ddffcae810c9e652173bd82c143449b901fbec22662ef3d37be99e9c436ea6b
 limits src/main.stet
   may read args
   may edit $XDG_STATE_HOME/petjourney, $HOME/.local/state/petjourney
-  may connect to config
+  // `config` would leave out a provider that's remembered, and is no longer in the journey file.
+  may connect to anything
+  only src/memory may use system.any_setting

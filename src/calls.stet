@@ -17,6 +17,13 @@ pub type Call =
   | release(reference: Text)  // ends a hold, and leaves a booking alone
   | cancel(Reservation)       // ends a booking, which may cost its fee
 
+pub fn Call.reference(self) -> Str {
+  match self {
+    :hold(reference, _) | :release(reference) => reference
+    :confirm(reservation) | :cancel(reservation) => reservation.reference
+  }
+}
+
 pub type Reply =
   | held(Offer, lasts: Duration)
   | booked(Offer)

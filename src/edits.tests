@@ -1,7 +1,10 @@
 // These tests run the real main several times, and edit the journey file between the runs.
+import codec
 import json
+import sha256
 import server/scenarios {
-  CommandResult, Peers, peer_address, run_command, set_peer, start_command, wait, write_file,
+  CommandResult, Peers, main_host, peer_address, read_file, remove_file, set_disk_fault,
+  run_command, set_peer, start_command, wait, write_file,
 }
 import ./fake_providers { Providers, Service }
 import ./main
@@ -122,6 +125,81 @@ fn kill_run(file: File, is_time: fn() -> Bool) {
   process.signal(:kill)
   Peers.reply_delay_ms = 0
   Peers.calls.clear()
+}
+
+// ## The memory
+
+fn memory_path() -> Text {
+  "/home/ann/.local/state/petjourney/{codec.hex(sha256.sha256("biscuit"))}.json"
+}
+
+fn remembered() -> Text { read_file(memory_path()) else panic("nothing is remembered") }
+
+test "each reference is remembered by the time that its provider has it" {
+  with_tool(() => {
+    call = each("vet hold", "a hold", "a confirm")
+    kill_run(File {}, () => Peers.calls.has(call))
+    for reference in Peers.records.keys() { expect remembered().contains(reference) }
+  })
+}
+
+test "a journey that was booked with no memory carries on, and is remembered from then on" {
+  with_booked_journey(first => {
+    before = remembered()
+    remove_file(memory_path())
+    expect book() == CommandResult { stdout: first }
+    expect remembered() == before
+  })
+}
+
+test "a memory that can't be read stops the run, is left alone, and makes no later run wait" {
+  with_booked_journey(first => {
+    good = remembered()
+    bad = each("", "\{}", "{good.first_bytes(good.size / 2)}", good.replace("http:", "gopher:"))
+    write_file(memory_path(), bad)
+    result = book()
+    expect result.exit_code == 2 and result.stderr.contains(memory_path())
+    expect Peers.calls.is_empty() and remembered() == bad
+    expect run_command("check move.json").exit_code == 0
+
+    write_file(memory_path(), good)
+    expect book() == CommandResult { stdout: first }
+  })
+}
+
+test "a run that stops for its memory doesn't hide that the one before was killed" {
+  with_tool(() => {
+    kill_run(File {}, () => Peers.calls.has("a list"))
+    good = remembered()
+    write_file(memory_path(), "")
+    expect book().exit_code == 2
+
+    write_file(memory_path(), good)
+    expect book().stderr.contains("an earlier run didn't finish")
+  })
+}
+
+test "nothing is asked of any provider if the memory can't be saved at the start" {
+  with_tool(() => {
+    File {}.write()
+    main_host().edit_disk(disk => disk.max_file_size = 10)
+    result = run_command("book move.json")
+    expect result.exit_code == 2 and result.stderr.contains("can't remember the journey")
+    expect Peers.calls.is_empty()
+  })
+}
+
+test "nothing is held once the memory can't be saved" {
+  with_tool(() => {
+    File {}.write()
+    Peers.reply_delay_ms = 1000
+    process = start_command("book move.json")
+    wait(500ms)
+    set_disk_fault(:full)
+    expect process.wait_for_exit(1m) == 3
+    expect process.stdout().starts_with("Not finished, because the journey can't be remembered: ")
+    expect not has_changed_anything()
+  })
 }
 
 // ## Stray bookings

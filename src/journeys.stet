@@ -73,14 +73,30 @@ pub data Journey {
 
 pub data Event { name: Text, source: Source }
 
-pub type Source = provider(web.Site, Address) | already_booked(Day)
+pub type Source =
+  | provider(web.Site, url: Text)
+  | already_booked(Day)
+  // An earlier run had an event of this name at this provider, and the file no longer does.
+  | former(web.Site, url: Text)
+
+pub fn Source.url(self) -> Str? {
+  if self is :provider(_, text) | :former(_, text) { text } else { none }
+}
+
+pub fn Event.is_at(self, name: Str, provider_url: Str) -> Bool {
+  @name == name and @source.url() is some(own) and address_of(own) == address_of(provider_url)
+}
 
 // A provider's URL, in the one spelling that's used to see whether two events share it.
 pub type Address = distinct Text
 
 // Has none for an event that the user has booked.
 pub fn Journey.addresses(self) -> List<Address?> {
-  @events.map(event => if event.source is :provider(_, address) { some(address) } else { none })
+  @events.map(event => if event.source is :provider(_, text) {
+    some(address_of(text))
+  } else {
+    none
+  })
 }
 
 pub data Mistake { message: Text }
@@ -175,6 +191,7 @@ spec fn is_source_of(source: Source, entry: EventEntry) -> Bool {
   match source {
     :provider(_, _) => entry.provider is not none and entry.booked_on is none
     :already_booked(day) => entry.booked_on is some(date) and date.day_number() == day
+    :former(_, _) => false
   }
 }
 
@@ -186,16 +203,18 @@ fn source_of(entry: EventEntry) -> Source {
   claim if succeeds { is_source_of(result, entry) }
 
   match (entry.provider, entry.booked_on) {
-    (some(setting), none) => provider_at(setting)
-      else fail Mistake { message: "the provider of {entry.name} isn't an http or https URL" }
+    (some(setting), none) => {
+      site = site_at(setting)
+        else fail Mistake { message: "the provider of {entry.name} isn't an http or https URL" }
+      :provider(site, "{setting}")
+    }
     (none, some(date)) => :already_booked(date.day_number())
     else => fail Mistake { message: "{entry.name} needs a provider or booked_on, and not both" }
   }
 }
 
-fn provider_at(setting: system.Setting) -> Source? {
-  site = web.site(try settings.parse_url(setting)) catch _ { return none }
-  :provider(site, address_of(setting))
+pub fn site_at(setting: system.Setting) -> web.Site? {
+  web.site(try settings.parse_url(setting)) catch _ { return none }
 }
 
 // A host's case, a default port and a final slash make no difference to who is called.

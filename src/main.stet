@@ -3,10 +3,12 @@
 import cli
 import client
 import io
+import semaphore { Semaphore }
 import settings
 import sockets { SignalQueue }
 import system
 import ./journeys { Journey }
+import ./memory { Memory, Saves }
 import ./report
 import ./schedule
 import ./search { Conflict }
@@ -76,20 +78,33 @@ fn book(journey: Journey, signals: SignalQueue) -> Exit {
     return complain("can't lock the journey: {e}", :bad_input)
   }
 
-  outcome = with Http = client.new_pool(quiet: true) {
-    worker.book(journey, turn.may_have_earlier_calls, signals)
+  ledger = memory.recall(turn.memory_file, journey) catch e {
+    turn.give_back()
+    return complain_of_memory(e, :bad_input)
   }
 
-  is_settled = outcome.unsettled.all(left => left.is_empty())
-  if is_settled { turn.mark_as_settled() }
+  with Memory = take ledger, Saves = Semaphore.new(1) {
+    outcome = with Http = client.new_pool(quiet: true) {
+      worker.book(journey, turn.may_have_earlier_calls, signals)
+    }
 
-  exit: Exit = match outcome.ending {
-    :confirmed(_) => :done
-    :halted(:conflict(_)) if is_settled => :conflict
-    :halted(_) => :unfinished
+    is_settled = outcome.unsettled.all(left => left.is_empty())
+    if is_settled { turn.mark_as_settled() }
+
+    exit: Exit = match outcome.ending {
+      :confirmed(_) => :done
+      :halted(:conflict(_)) if is_settled => :conflict
+      :halted(_) => :unfinished
+    }
+
+    printed = print(report.outcome(journey, outcome), exit)
+    memory.save() catch e { return complain_of_memory(e, :unfinished) }
+    printed
   }
+}
 
-  print(report.outcome(journey, outcome), exit)
+fn complain_of_memory(problem: memory.Unusable, exit: Exit) -> Exit {
+  complain("can't remember the journey: {system.unquoted_line(problem.reason)}", exit)
 }
 
 fn check(journey: Journey) -> Exit {

@@ -60,7 +60,11 @@ fn Stage.booked_as(take reservation: Reservation) -> Stage {
 }
 
 // Why the plan was abandoned.
-pub type Halt = conflict(Conflict) | interrupted | provider_failed(event: Size, reason: Text)
+pub type Halt =
+  | conflict(Conflict)
+  | interrupted
+  | provider_failed(event: Size, reason: Text)
+  | save_failed(reason: Text)
 
 data Rival { event: Size, date: Day }
 
@@ -359,6 +363,9 @@ pub fn Planner.inherit(edit self, event: Size, take booking: Reservation) {
 
 // Abandons the plan. Calls that are under way still finish, and all holds are then released.
 pub fn Planner.interrupt(edit self) { @stop(:interrupted) }
+
+// Abandons the plan in the same way, because a later run couldn't be told what this one does.
+pub fn Planner.stop_for_failed_save(edit self, take reason: Text) { @stop(:save_failed(reason)) }
 
 fn Planner.stop(edit self, take reason: Halt) {
   proved require reason is not :conflict(_)

@@ -22,7 +22,7 @@ pub type Provider { api: web.Client, journey: Text, event: Text, currency: Text 
 
 // Returns none for an event that the user has booked.
 pub fn of_event(journey: Journey, event: Size) -> Provider? {
-  :provider(site, _) = journey.events[event].source else return none
+  :provider(site, _) | :former(site, _) = journey.events[event].source else return none
   Provider(site, journey, event)
 }
 

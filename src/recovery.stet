@@ -3,6 +3,7 @@ import io
 import tasks
 import ./calls { Reply, Reservation }
 import ./journeys { Journey }
+import ./memory { Memory }
 import ./planner { Charge, Outcome }
 import ./providers { Provider }
 
@@ -85,12 +86,16 @@ fn list_leftovers(journey: Journey) -> List<Listing> {
 
 fn list_event(journey: Journey, event: Size) -> Listing {
   // A failure is never taken for an empty list.
-  claim if result is :listed(found) and journey.events[event].source is :provider(_, _) {
+  claim if result is :listed(found) and journey.events[event].source is not :already_booked(_) {
     last Provider.list returned answer and answer == found
   }
 
   provider = providers.of_event(journey, event) else return :listed([])
-  :listed(provider.list() catch e { return :failed(e.operator_message()) })
+  leftovers = provider.list() catch e { return :failed(e.operator_message()) }
+
+  // The memory may be newer than these. If it can't be saved, the run's next save says so.
+  memory.remember(event, leftovers.map(leftover => leftover.reference)) catch _ {}
+  :listed(leftovers)
 }
 
 fn is_partly_done(journey: Journey, listings: [Listing]) -> Bool {
@@ -106,7 +111,7 @@ fn is_partly_done(journey: Journey, listings: [Listing]) -> Bool {
   for event, listing in listings {
     found = listing.leftovers()
     is_done = found.size == 1 and found[0].status is :booked
-    if journey.events[event].source is :provider(_, _) and not is_done { return true }
+    if journey.events[event].source is not :already_booked(_) and not is_done { return true }
   }
 
   false
@@ -147,9 +152,14 @@ fn settle(journey: Journey, event: Size, listing: Listing) -> Settlement {
 
   if listing is :failed(reason) { return Settlement { is_listed: false, problem: reason } }
   provider = providers.of_event(journey, event) else return Settlement {}
+  Memory.keep_only(event, listing.leftovers().map(leftover => leftover.reference))
   var settlement = Settlement {}
   for leftover in listing.leftovers() {
-    settlement.record(event, leftover.reference, provider.ask(:release(leftover.reference)))
+    settlement.record(
+      event,
+      leftover.reference,
+      memory.follow_up(event, provider, :release(leftover.reference)),
+    )
   }
 
   settlement

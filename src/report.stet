@@ -83,6 +83,8 @@ pub fn outcome(journey: Journey, result: Outcome) -> Text {
     :halted(:conflict(found)) => conflict(journey, found) + standing
     :halted(:interrupted) => "Not finished: interrupted.\n" + standing
     :halted(:provider_failed(event, reason)) => provider_failure(journey, event, reason) + standing
+    :halted(:save_failed(reason)) => "Not finished, because the journey can't be remembered: {printf.replace_control_chars(reason)}\n"
+      + standing
   }
 
   summary + unsettled(journey, result) + unlisted(journey, result) + fees(journey, result)

@@ -7,6 +7,7 @@ import sha256
 pub type Turn {
   lock: io.Lock,
   mark: Path,  // a file that's there from the start of a run until all its calls are settled
+  pub readonly memory_file: Path,
   pub readonly may_have_earlier_calls: Bool,
 }
 
@@ -22,10 +23,17 @@ pub fn begin(journey: Str) -> Turn {
   mark: Path = "{folder}/{key}.unsettled"
   may_have_earlier_calls = io.exists(mark)
   io.save(mark, "")
-  Turn { lock, mark, may_have_earlier_calls }
+  Turn { lock, mark, memory_file: "{folder}/{key}.json", may_have_earlier_calls }
 }
 
 // Tells the next run that no call is on its way. If that fails, it only waits needlessly.
 pub fn Turn.mark_as_settled(self) {
   io.remove(@mark) catch _ {}
+}
+
+// Leaves the mark as it was found, for a run that has made no call.
+pub fn Turn.give_back(self) {
+  if not @may_have_earlier_calls {
+    io.remove(@mark) catch _ {}
+  }
 }

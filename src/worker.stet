@@ -5,12 +5,20 @@ import tasks
 import uuid
 import ./instants
 import ./journeys { Journey }
+import ./memory
 import ./planner { Outcome, Planner }
 import ./providers { Provider }
 import ./recovery
 import ./report
 
-shared port Plan = Planner { next_call, record, interrupt, is_finished, outcome }
+shared port Plan = Planner {
+  next_call,
+  record,
+  interrupt,
+  stop_for_failed_save,
+  is_finished,
+  outcome,
+}
 
 const changed = tasks.Notify.new()
 
@@ -124,24 +132,29 @@ fn work_on_every_event(journey: Journey) {
 // A call is never canceled, even after the plan is abandoned, since its reply may bring a hold that
 // has to be released.
 fn work_on(event: Size, name: Str, provider: Provider) {
-  claim before Provider.ask(_, call) {
-    last Plan.next_call(event, _) returned some(chosen) and chosen == call
+  claim never uses Provider.ask except [memory.ask]
+  claim before memory.ask(asked, _, call) {
+    asked == event and last Plan.next_call(event, _) returned some(chosen) and chosen == call
   }
 
-  // Each call is made once, and its own reply is recorded before the next is chosen.
+  // Each call is made once, and its own reply is recorded before the next is chosen. One that
+  // couldn't be sent has no answer.
   claim before Plan.record(recorded, reply) {
     recorded == event
-      and Plan.record.calls.size + 1 == Provider.ask.calls.size
-      and last Provider.ask returned answer
-      and answer == reply
+      and Plan.record.calls.size + 1 == memory.ask.calls.size
+      and if last memory.ask returned answer { answer == reply } else { reply is :no_answer(_) }
   }
 
-  claim before Plan.next_call(_, _) { Plan.record.calls.size == Provider.ask.calls.size }
-  claim if succeeds { Plan.record.calls.size == Provider.ask.calls.size }
+  claim before Plan.next_call(_, _) { Plan.record.calls.size == memory.ask.calls.size }
+  claim if succeeds { Plan.record.calls.size == memory.ask.calls.size }
 
   while not Plan.is_finished() {
     if Plan.next_call(event, instants.now()) is some(call) {
-      reply = provider.ask(call)
+      reply = memory.ask(event, provider, call) catch e {
+        Plan.stop_for_failed_save(e.reason)
+        :no_answer("it wasn't sent")
+      }
+
       io.print_error("{name}: {report.progress(call, reply)}")
       Plan.record(event, reply)
       changed.wake_all()

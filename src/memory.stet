@@ -1,0 +1,158 @@
+// What's remembered of a journey between runs: each reference that a provider may still have, with
+// the event and the URL that it was asked under. The providers say what has become of it.
+import io
+import json { Json }
+import semaphore { Semaphore }
+import system
+import tasks
+import ./calls { Call, Reply }
+import ./journeys { Event, Journey, Name }
+import ./providers { Provider }
+
+// A user may edit this file, to forget a provider that's gone for good.
+data MemoryFile { journey: Text, providers: List<Entry> }
+MemoryFile is Json { is_saved = true }
+
+data Entry { event: Name, url: Text, references: List<Text> }
+
+pub type Ledger {
+  file: Path,
+  pub readonly journey: Journey,  // the file's events, and then the former ones
+  references: List<List<Text>>,   // for each of those
+  version: Int = 0,               // goes up with each change
+  saved_version: Int = 0,
+}
+
+pub shared port Memory = Ledger { add, forget, keep_only, versions, snapshot, mark_as_saved }
+pub shared port Saves = Semaphore
+
+pub data Unusable { reason: Text }
+
+// Reads what earlier runs saved, and saves it again, to be sure that this run can.
+pub fn recall(file: Path, journey: Journey) -> Ledger fails Unusable {
+  var ledger = Ledger { file, journey, references: List.filled(journey.events.size, []) }
+  for entry in read(file)?.providers else [] { ledger.take_in(entry) }
+  write(ledger.snapshot())
+  ledger
+}
+
+fn read(file: Path) -> MemoryFile? fails Unusable {
+  saved = io.read(file) catch e {
+    if e.reason is :missing { return none }
+    fail Unusable { reason: "{e}" }
+  }
+
+  json.decode_saved<MemoryFile>(saved) catch e { fail Unusable { reason: "{file}: {e}" } }
+}
+
+// An entry that the journey file has no event for becomes a former event.
+fn Ledger.take_in(edit self, entry: Entry) {
+  event = @journey.events.find_where(event => event.is_at(entry.event, entry.url)) else {
+    // The URL was in a journey file when a run saved it.
+    site = journeys.site_at(system.any_setting(entry.url)) else fail Unusable {
+      reason: "{@file}: the provider of {entry.event} isn't an http or https URL",
+    }
+
+    @journey.events.push(Event { name: entry.event, source: :former(site, entry.url) })
+    @references.push([])
+    @references.size - 1
+  }
+
+  @add(event, entry.references)
+}
+
+fn Ledger.add(edit self, event: Size, references: [Text]) {
+  for reference in references {
+    if not @references[event].has(reference) {
+      @references[event].push(reference)
+      @version += 1
+    }
+  }
+}
+
+fn Ledger.forget(edit self, event: Size, reference: Str) {
+  @references[event].retain(known => known != reference)
+  @version += 1
+}
+
+fn Ledger.keep_only(edit self, event: Size, references: [Text]) {
+  @references[event].retain(known => references.has(known))
+  @version += 1
+}
+
+// ## Saving
+
+data Snapshot { file: Path, contents: MemoryFile, version: Int }
+
+fn Ledger.snapshot(self) -> Snapshot {
+  var entries = List<Entry>()
+  for at, event in @journey.events {
+    if event.source.url() is some(url) and not @references[at].is_empty() {
+      entries.push(Entry { event: event.name, url, references: @references[at] })
+    }
+  }
+
+  contents = MemoryFile { journey: @journey.name, providers: entries }
+  Snapshot { file: @file, contents, version: @version }
+}
+
+fn Ledger.versions(self) -> (Int, Int) { (@version, @saved_version) }
+
+fn Ledger.mark_as_saved(edit self, version: Int) { @saved_version = version }
+
+fn write(snapshot: Snapshot) fails Unusable {
+  io.save_private(snapshot.file, json.pretty(json.encode(snapshot.contents)) + "\n") catch e {
+    fail Unusable { reason: "{e}" }
+  }
+}
+
+// Returns once every change so far is on the disk. Saves take turns, so that an older one can't
+// land last, and the tasks that waited for one then share the next.
+pub fn save() fails Unusable {
+  (wanted, _) = Memory.versions()
+  semaphore.with_permit(Saves, () => {
+    (_, saved) = Memory.versions()
+    if saved >= wanted { return }
+    snapshot = Memory.snapshot()
+    write(snapshot)
+    Memory.mark_as_saved(snapshot.version)
+  }) catch tasks.CancelReason(_) {
+    fail Unusable { reason: "the save was canceled" }
+  }
+}
+
+pub fn remember(event: Size, references: [Text]) fails Unusable {
+  Memory.add(event, references)
+  save()
+}
+
+// Makes any call, and keeps the memory in step with it. If it fails, nothing was sent.
+pub fn ask(event: Size, provider: Provider, call: Call) -> Reply fails Unusable {
+  // Whenever the run dies, the next one knows where each of its holds may be.
+  claim before Provider.ask(asked, sent) {
+    identical(asked, provider)
+      and sent == call
+      and if call is :hold(reference, _) {
+        any remember(at, saved) returned _ { at == event and saved.has(reference) }
+      }
+  }
+
+  claim Provider.ask.calls.size == if succeeds { 1 } else { 0 }
+  claim if succeeds { last Provider.ask returned reply and reply == result }
+
+  if call is :hold(reference, _) {
+    remember(event, [reference])
+    return provider.ask(call)
+  }
+
+  follow_up(event, provider, call)
+}
+
+// Makes a call about a reference that's already remembered.
+pub fn follow_up(event: Size, provider: Provider, call: Call) -> Reply {
+  proved require call is not :hold(_, _)
+
+  reply = provider.ask(call)
+  if reply is :closed(_) { Memory.forget(event, call.reference()) }
+  reply
+}
