@@ -6,7 +6,7 @@ import server/scenarios {
   CommandResult, Peers, main_host, peer_address, read_file, remove_file, set_disk_fault,
   run_command, set_peer, start_command, wait, write_file,
 }
-import ./fake_providers { Providers, Service }
+import ./fake_providers { Providers, Record, Service }
 import ./main
 
 with scenarios, Peers = vet_and_two_airlines()
@@ -101,7 +101,7 @@ fn cancel_by_hand(name: Str) {
   fee = Peers.services.get(name)?.fee else panic("no such service")
   for reference, record in copy Peers.records {
     if record.service == name and record.status is :booked {
-      Peers.records[reference] = fake_providers.Record { ..record, status: :closed, charged: fee }
+      Peers.records[reference] = Record { ..record, status: :closed, charged: fee }
     }
   }
 }
@@ -251,6 +251,107 @@ test "a confirmation that a killed run never heard of is stray too" {
     result = book(File { airline: :b })
     expect result.exit_code == 2 and printed(result) == stray_flight
     expect not has_changed_anything()
+  })
+}
+
+test "strays are shown by date and then by name" {
+  with_booked_journey(_ => {
+    reference = "{Peers.records.keys()[0].trim_suffix("1")}9"
+    Peers.records[reference] = Record { service: "rabies", status: :booked, date: "2027-04-06" }
+    _ = book(File { visit: :rabies })
+    _ = book()
+    expect printed(book(File { visit: :dropped, airline: :b })) == """
+      Nothing was booked, because the file no longer has these bookings:
+        2027-04-06  rabies       25.00 EUR to cancel        REF  <vet>
+        2027-04-06  vaccination  25.00 EUR to cancel        REF  <vet>
+        2027-05-03  flight       640.00 EUR, nonrefundable  REF  <a>
+      Cancellation fees charged: none
+
+      """
+  })
+}
+
+test "a booking that the file now has as booked on its date isn't stray, and is still remembered" {
+  with_booked_journey(_ => {
+    result = book(File { visit: :booked_on_the_6th })
+    expect result.exit_code == 0 and printed(result) == """
+      Confirmed itinerary:
+        2027-04-06  vaccination  booked by you
+        2027-05-03  flight       640.00 EUR, nonrefundable  REF
+      Cancellation fees charged: none
+
+      """
+    expect printed(book(File { visit: :booked_on_the_6th, airline: :b })) == stray_flight
+    expect printed(book(File { visit: :rabies })) == stray_vaccination
+    expect not has_changed_anything()
+  })
+}
+
+test "a hold that was left under an old name or at an old provider is released" {
+  with_tool(() => {
+    kill_run(File {}, () => Peers.calls.has("a hold"))
+    expect Peers.list(:held) == first_bookings
+    expect book(File { visit: :rabies, airline: :b }).exit_code == 0
+    expect Peers.list(:booked) == ["b 2027-05-04", "rabies 2027-04-06"] and Peers.list(:held) == []
+  })
+}
+
+test "nothing is booked while an old provider can't say what it has, until it's forgotten" {
+  with_booked_journey(_ => {
+    set_peer("a", :down)
+    result = book(File { airline: :b })
+    (reason, rest) = printed(result).cut('\n')
+    expect result.exit_code == 3
+    expect reason.starts_with("Not finished, because of the old provider of flight, <a>: ")
+    expect rest == """
+      These bookings still stand:
+        2027-04-06  vaccination  25.00 EUR to cancel  REF
+      The providers of these couldn't say whether an earlier run left a hold or a booking:
+        flight  <a>
+      Cancellation fees charged: none
+
+      """
+    expect book(File { airline: :b }).exit_code == 3 and not has_changed_anything()
+
+    cancel_by_hand("a")
+    remove_file(memory_path())
+    expect book(File { airline: :b }).exit_code == 0
+  })
+}
+
+test "an old provider that was full, never answered or was found empty isn't asked again" {
+  with_tool(() => {
+    match each("full", "silent", "emptied") {
+      "full" => {
+        change_service("a", service => service.dates = [])
+        expect book().exit_code == 1
+      }
+      "silent" => {
+        set_peer("a", :down)
+        expect book().exit_code == 3
+      }
+      else => {
+        expect book().exit_code == 0
+        cancel_by_hand("a")
+        expect book(File { visit: :dropped, airline: :b }).exit_code == 2
+      }
+    }
+
+    set_peer("a", :down, optional: true)
+    expect book(File { airline: :b }).exit_code == 0
+    expect Peers.list(:booked) == ["b 2027-05-04", "vaccination 2027-04-06"]
+  })
+}
+
+test "a booking that a killed run only listed is remembered" {
+  with_booked_journey(_ => {
+    remove_file(memory_path())
+    cancel_by_hand("vaccination")
+    File {}.write()
+    process = start_command("book move.json")
+    wait(10s)
+    process.signal(:kill)
+    expect book(File { airline: :b }).exit_code == 2 and not has_changed_anything()
   })
 }
 

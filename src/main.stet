@@ -48,10 +48,14 @@ fn load_journey() -> Journey {
 }
 
 fn book(journey: Journey, signals: SignalQueue) -> Exit {
-  claim before worker.book(booked, may_have_earlier_calls, _) {
-    identical(booked, journey) and any turns.begin(name) returned turn {
-      name == journey.name and turn.may_have_earlier_calls == may_have_earlier_calls
-    }
+  claim before worker.book(booked, recalled, may_have_earlier_calls, _) {
+    identical(booked, journey)
+      and (any memory.recall(_, of) returned ledger {
+        identical(of, journey) and identical(ledger.journey, recalled)
+      })
+      and any turns.begin(name) returned turn {
+        name == journey.name and turn.may_have_earlier_calls == may_have_earlier_calls
+      }
   }
 
   claim before Turn.mark_as_settled(_) {
@@ -83,9 +87,10 @@ fn book(journey: Journey, signals: SignalQueue) -> Exit {
     return complain_of_memory(e, :bad_input)
   }
 
+  recalled = ledger.journey
   with Memory = take ledger, Saves = Semaphore.new(1) {
     outcome = with Http = client.new_pool(quiet: true) {
-      worker.book(journey, turn.may_have_earlier_calls, signals)
+      worker.book(journey, recalled, turn.may_have_earlier_calls, signals)
     }
 
     is_settled = outcome.unsettled.all(left => left.is_empty())
@@ -94,10 +99,11 @@ fn book(journey: Journey, signals: SignalQueue) -> Exit {
     exit: Exit = match outcome.ending {
       :confirmed(_) => :done
       :halted(:conflict(_)) if is_settled => :conflict
+      :halted(:file_changed(_)) => :bad_input
       :halted(_) => :unfinished
     }
 
-    printed = print(report.outcome(journey, outcome), exit)
+    printed = print(report.outcome(recalled, outcome), exit)
     memory.save() catch e { return complain_of_memory(e, :unfinished) }
     printed
   }

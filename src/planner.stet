@@ -65,6 +65,7 @@ pub type Halt =
   | interrupted
   | provider_failed(event: Size, reason: Text)
   | save_failed(reason: Text)
+  | file_changed(strays: List<Size>)  // so that it no longer fits what earlier runs did
 
 data Rival { event: Size, date: Day }
 

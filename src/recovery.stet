@@ -1,10 +1,12 @@
 // Finds what earlier runs of a journey left at its providers, so that nothing is booked twice.
+//
+// `journey` is as the file has it, and `recalled` is the same with its former events at the end.
 import io
 import tasks
 import ./calls { Reply, Reservation }
 import ./journeys { Journey }
 import ./memory { Memory }
-import ./planner { Charge, Outcome }
+import ./planner { Charge, Halt, Outcome }
 import ./providers { Provider }
 
 // What an event's provider says that it has, or why it couldn't say.
@@ -34,22 +36,30 @@ spec fn Settlement.accounts_for(self, event: Size, reference: Text, reply: Reply
 }
 
 // Releases any holds that were left, and finds each event's booking, if it has one.
-pub fn settle_all(journey: Journey, may_have_earlier_calls: Bool) -> List<Settlement> {
-  claim succeeds and result.size == journey.events.size
+pub fn settle_all(
+  journey: Journey,
+  recalled: Journey,
+  may_have_earlier_calls: Bool,
+) -> List<Settlement> {
+  claim succeeds and result.size == recalled.events.size
 
   // It holds, confirms and cancels nothing.
   claim before Provider.ask(_, call) { call is :release(_) }
 
   // Each event is settled, by the latest list of what its provider has.
   claim before settle(settled, event, found) {
-    identical(settled, journey)
-      and last list_leftovers returned listed
+    identical(settled, recalled)
+      and last add_former_listings returned listed
       and event < listed.size
       and found == listed[event]
   }
 
+  claim before add_former_listings(of, current) {
+    identical(of, recalled) and last list_leftovers returned listed and current == listed
+  }
+
   // No provider's failure keeps another event from being settled.
-  claim succeeds and every event in 0..journey.events.size {
+  claim succeeds and every event in 0..recalled.events.size {
     any settle(_, settled, _) returned settlement {
       settled == event and settlement == result[event]
     }
@@ -57,7 +67,7 @@ pub fn settle_all(journey: Journey, may_have_earlier_calls: Bool) -> List<Settle
 
   // An earlier run that didn't finish is given time for its calls to land, and is then listed
   // again.
-  claim before settle(_, _, _) {
+  claim before add_former_listings(_, _) {
     (not may_have_earlier_calls and is_partly_done returned false)
       or (wait_for_earlier_calls returned _
         and after wait_for_earlier_calls returned _ { list_leftovers returned _ })
@@ -69,7 +79,8 @@ pub fn settle_all(journey: Journey, may_have_earlier_calls: Bool) -> List<Settle
     listings = list_leftovers(journey)
   }
 
-  tasks.map_index(journey.events.size, event => settle(journey, event, listings[event]))
+  all = add_former_listings(recalled, listings)
+  tasks.map_index(recalled.events.size, event => settle(recalled, event, all[event]))
 }
 
 // If that run was killed, or gave up on a provider, any of its calls may still be on its way.
@@ -82,6 +93,15 @@ fn wait_for_earlier_calls() {
 
 fn list_leftovers(journey: Journey) -> List<Listing> {
   tasks.map_index(journey.events.size, event => list_event(journey, event))
+}
+
+fn add_former_listings(recalled: Journey, current: [Listing]) -> List<Listing> {
+  claim result.size == recalled.events.size
+  claim every event, listing in result { event >= current.size or listing == current[event] }
+
+  tasks.map_index(recalled.events.size, event => {
+    if event < current.size { current[event] } else { list_event(recalled, event) }
+  })
 }
 
 fn list_event(journey: Journey, event: Size) -> Listing {
@@ -181,14 +201,55 @@ fn Settlement.give_up(edit self, reference: Str, reason: Str) {
   if @problem is none { @problem = reason }
 }
 
+// Whether the file has lost sight of this event's booking, so that the user would have two.
+fn is_stray(recalled: Journey, event: Size, booking: Reservation) -> Bool {
+  recalled.events[event].source is :former(_, _) and not recalled.events.any(other => {
+    other.name == recalled.events[event].name
+      and other.source is :already_booked(day)
+      and day == booking.offer.date
+  })
+}
+
+fn stray_events(recalled: Journey, settlements: [Settlement]) -> List<Size> {
+  claim every event: Size {
+    result.has(event)
+      == (event < settlements.size
+        and settlements[event].booking is some(booking)
+        and is_stray(recalled, event, booking))
+  }
+
+  var events = List<Size>()
+  for event, settlement in settlements {
+    if settlement.booking is some(booking) and is_stray(recalled, event, booking) {
+      events.push(event)
+    }
+  }
+
+  events
+}
+
+// Whether the file has this booking, as an event at its provider or as one that's booked that day.
+spec fn is_in_file(recalled: Journey, event: Size, booking: Reservation) -> Bool {
+  event < recalled.events.size
+    and (recalled.events[event].source is not :former(_, _) or any other in recalled.events {
+      other.name == recalled.events[event].name
+        and other.source is :already_booked(day)
+        and day == booking.offer.date
+    })
+}
+
 // Returns how the run ends, if what was found makes it unsafe to book anything.
-pub fn early_outcome(settlements: [Settlement]) -> Outcome? {
-  // The run only goes on if nothing is unknown. Otherwise all that was found is reported.
-  claim (result is none)
-    == every settlement in settlements { settlement.is_listed and settlement.unsettled.is_empty() }
+pub fn early_outcome(recalled: Journey, settlements: [Settlement]) -> Outcome? {
+  // The run only goes on if nothing is unknown, and the file has every booking. Otherwise all that
+  // was found is reported.
+  claim (result is none) == every event, settlement in settlements {
+    settlement.is_listed
+      and settlement.unsettled.is_empty()
+      and if settlement.booking is some(booking) { is_in_file(recalled, event, booking) }
+  }
 
   claim if result is some(outcome) {
-    outcome.ending is :halted(:provider_failed(_, _))
+    outcome.ending is :halted(:provider_failed(_, _) | :file_changed(_))
       and outcome.charges == charges_in(settlements)
       and every event, settlement in settlements {
         outcome.bookings[event] == settlement.booking
@@ -197,15 +258,29 @@ pub fn early_outcome(settlements: [Settlement]) -> Outcome? {
       }
   }
 
-  for event, settlement in settlements {
-    reason = settlement.problem else continue
-    return Outcome {
-      ending: :halted(:provider_failed(event, reason)),
-      bookings: settlements.map(each => each.booking),
-      unsettled: settlements.map(each => each.unsettled),
-      unlisted: unlisted_events(settlements),
-      charges: charges_in(settlements),
+  // A booking is called stray if, and only if, the file doesn't have it.
+  claim if result is some(outcome) {
+    every event, settlement in settlements {
+      (outcome.ending is :halted(:file_changed(strays)) and strays.has(event))
+        == (settlement.booking is some(booking) and not is_in_file(recalled, event, booking))
     }
+  }
+
+  Outcome {
+    ending: :halted(try reason_to_halt(recalled, settlements)),
+    bookings: settlements.map(each => each.booking),
+    unsettled: settlements.map(each => each.unsettled),
+    unlisted: unlisted_events(settlements),
+    charges: charges_in(settlements),
+  }
+}
+
+// What the user has to put right comes before what running again might.
+fn reason_to_halt(recalled: Journey, settlements: [Settlement]) -> Halt? {
+  strays = stray_events(recalled, settlements)
+  if not strays.is_empty() { return :file_changed(strays) }
+  for event, settlement in settlements {
+    if settlement.problem is some(reason) { return :provider_failed(event, reason) }
   }
 
   none

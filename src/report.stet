@@ -2,9 +2,9 @@
 import printf
 import time
 import unicode
-import ./calls { Call, Offer, Reply }
-import ./journeys { Journey }
-import ./planner { Outcome }
+import ./calls { Call, Offer, Reply, Reservation }
+import ./journeys { Event, Journey }
+import ./planner { Halt, Outcome }
 import ./schedule { Day, Requirement, Span }
 import ./search { Clash, Conflict }
 
@@ -77,25 +77,49 @@ pub fn progress(call: Call, reply: Reply) -> Text {
 }
 
 pub fn outcome(journey: Journey, result: Outcome) -> Text {
-  standing = section("These bookings still stand:", booking_rows(journey, result))
   summary = match result.ending {
     :confirmed(_) => section("Confirmed itinerary:", itinerary_rows(journey, result))
-    :halted(:conflict(found)) => conflict(journey, found) + standing
-    :halted(:interrupted) => "Not finished: interrupted.\n" + standing
-    :halted(:provider_failed(event, reason)) => provider_failure(journey, event, reason) + standing
-    :halted(:save_failed(reason)) => "Not finished, because the journey can't be remembered: {printf.replace_control_chars(reason)}\n"
-      + standing
+    :halted(halt) => halt_text(journey, result, halt) + standing(journey, result, halt)
   }
 
   summary + unsettled(journey, result) + unlisted(journey, result) + fees(journey, result)
 }
 
-fn provider_failure(journey: Journey, event: Size, reason: Str) -> Text {
-  name = journey.events[event].name
-  "Not finished, because of the provider of {name}: {printf.replace_control_chars(reason)}\n"
+fn halt_text(journey: Journey, result: Outcome, halt: Halt) -> Text {
+  match halt {
+    :conflict(found) => conflict(journey, found)
+    :interrupted => "Not finished: interrupted.\n"
+    :provider_failed(event, reason) => provider_failure(journey.events[event], reason)
+    :save_failed(reason) => "Not finished, because the journey can't be remembered: {printf.replace_control_chars(reason)}\n"
+    :file_changed(strays) => section(
+      "Nothing was booked, because the file no longer has these bookings:",
+      stray_rows(journey, result, strays),
+    )
+  }
 }
 
-// Dates come from the bookings themselves, and sort as text.
+fn provider_failure(event: Event, reason: Str) -> Text {
+  provider = if former_url(event) is some(url) {
+    "the old provider of {event.name}, {url}"
+  } else {
+    "the provider of {event.name}"
+  }
+
+  "Not finished, because of {provider}: {printf.replace_control_chars(reason)}\n"
+}
+
+fn former_url(event: Event) -> Text? {
+  if event.source is :former(_, url) { printf.replace_control_chars(url) } else { none }
+}
+
+// The file no longer says who a former event's provider is, so its row ends with that.
+fn with_former_url(take row: List<Text>, event: Event) -> List<Text> {
+  if former_url(event) is some(url) { row.push(url) }
+  row
+}
+
+// Dates come from the bookings themselves, and sort as text. A former event's booking is one that
+// the file now has as booked by the user.
 fn itinerary_rows(journey: Journey, result: Outcome) -> List<List<Text>> {
   var rows = List<List<Text>>()
   for event in journey.events {
@@ -104,19 +128,44 @@ fn itinerary_rows(journey: Journey, result: Outcome) -> List<List<Text>> {
     }
   }
 
-  (rows + booking_rows(journey, result)).sorted_by(row => row[0])
+  booked = booking_rows(journey, result, event => journey.events[event].source is not :former(_, _))
+  (rows + booked).sorted_by(row => row[0])
 }
 
-fn booking_rows(journey: Journey, result: Outcome) -> List<List<Text>> {
+fn stray_rows(journey: Journey, result: Outcome, strays: [Size]) -> List<List<Text>> {
+  rows = strays.map(event => {
+    booking = result.bookings[event] else panic("a stray event has a booking")
+    with_former_url(booking_row(journey, event, booking), journey.events[event])
+  })
+
+  rows.sorted_by(row => (row[0][..], row[1][..]))
+}
+
+fn standing(journey: Journey, result: Outcome, halt: Halt) -> Text {
+  rows = booking_rows(
+    journey,
+    result,
+    event => not (halt is :file_changed(strays) and strays.has(event)),
+  )
+  section("These bookings still stand:", rows)
+}
+
+fn booking_rows(
+  journey: Journey,
+  result: Outcome,
+  is_wanted: fn(Size) -> Bool,
+) -> List<List<Text>> {
   var rows = List<List<Text>>()
   for event, booking in result.bookings {
-    if booking is some(found) {
-      terms = terms_text(found.offer, journey.currency)
-      rows.push([date_text(found.offer.date), journey.events[event].name, terms, found.reference])
-    }
+    if booking is some(found) and is_wanted(event) { rows.push(booking_row(journey, event, found)) }
   }
 
   rows
+}
+
+fn booking_row(journey: Journey, event: Size, booking: Reservation) -> List<Text> {
+  terms = terms_text(booking.offer, journey.currency)
+  [date_text(booking.offer.date), journey.events[event].name, terms, booking.reference]
 }
 
 fn terms_text(offer: Offer, currency: Str) -> Text {
@@ -127,8 +176,9 @@ fn terms_text(offer: Offer, currency: Str) -> Text {
 
 fn unsettled(journey: Journey, result: Outcome) -> Text {
   var rows = List<List<Text>>()
-  for event, references in result.unsettled {
-    for reference in references { rows.push([journey.events[event].name, reference]) }
+  for at, references in result.unsettled {
+    event = journey.events[at]
+    for reference in references { rows.push(with_former_url([event.name, reference], event)) }
   }
 
   section("These may still be held or booked, or have cost a fee, so ask their providers:", rows)
@@ -137,7 +187,9 @@ fn unsettled(journey: Journey, result: Outcome) -> Text {
 fn unlisted(journey: Journey, result: Outcome) -> Text {
   section(
     "The providers of these couldn't say whether an earlier run left a hold or a booking:",
-    result.unlisted.map(event => [journey.events[event].name]),
+    result.unlisted.map(
+      event => with_former_url([journey.events[event].name], journey.events[event])
+    ),
   )
 }
 

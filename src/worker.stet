@@ -3,6 +3,7 @@ import io
 import sockets { SignalQueue }
 import tasks
 import uuid
+import ./calls { Reservation }
 import ./instants
 import ./journeys { Journey }
 import ./memory
@@ -25,13 +26,21 @@ const changed = tasks.Notify.new()
 // Time can also make a call due, as when a hold runs short.
 const poll_interval = 1s
 
-pub fn book(journey: Journey, may_have_earlier_calls: Bool, signals: SignalQueue) -> Outcome {
+// `recalled` is the journey with its former events at the end, and the result covers those too.
+pub fn book(
+  journey: Journey,
+  recalled: Journey,
+  may_have_earlier_calls: Bool,
+  signals: SignalQueue,
+) -> Outcome {
   // Providers are only called in recovery, and where the planner has chosen the call.
   claim never uses Provider.ask except [recovery.settle_all, work_on]
   claim never uses network except [Provider.ask, Provider.list]
 
-  claim before recovery.settle_all(settled, has_to_wait) {
-    identical(settled, journey) and has_to_wait == may_have_earlier_calls
+  claim before recovery.settle_all(current, settled, has_to_wait) {
+    identical(current, journey)
+      and identical(settled, recalled)
+      and has_to_wait == may_have_earlier_calls
   }
 
   // The planner only runs once, after all that earlier runs left has been settled.
@@ -40,7 +49,7 @@ pub fn book(journey: Journey, may_have_earlier_calls: Bool, signals: SignalQueue
     identical(planned, journey)
       and last recovery.settle_all returned found
       and found == settlements
-      and recovery.early_outcome(settlements) is none
+      and recovery.early_outcome(recalled, settlements) is none
   }
 
   claim before carry_out(_, planner, _) {
@@ -49,28 +58,38 @@ pub fn book(journey: Journey, may_have_earlier_calls: Bool, signals: SignalQueue
 
   // The result has all that recovery and the planner found, and leaves out no fee.
   claim succeeds
-  claim every recovery.early_outcome(_) returned early { early is none or early == result }
-  claim every recovery.settle_all(_, _) returned found {
+  claim every recovery.early_outcome(_, _) returned early { early is none or early == result }
+  claim every recovery.settle_all(_, _, _) returned found {
     recovery.charges_in(found).is_prefix_of(result.charges)
   }
 
   claim every carry_out(_, _, _) returned outcome {
     result.ending == outcome.ending
-      and result.bookings == outcome.bookings
+      and (every recovery.settle_all(_, _, _) returned found {
+        result.bookings == outcome.bookings + former_bookings(journey, found)
+      })
       and result.unsettled == outcome.unsettled
       and every charge in outcome.charges { result.charges.has(charge) }
   }
 
   // A signal doesn't cut recovery short, since that's what releases an earlier run's holds.
   (settlements, is_interrupted) = tasks.race(
-    () => recovery.settle_all(journey, may_have_earlier_calls),
+    () => recovery.settle_all(journey, recalled, may_have_earlier_calls),
     () => watch(signals, () => {}),
   )
 
-  if recovery.early_outcome(settlements) is some(outcome) { return outcome }
+  if recovery.early_outcome(recalled, settlements) is some(outcome) { return outcome }
 
   outcome = carry_out(journey, plan_around(journey, settlements, is_interrupted), signals)
-  Outcome { ..outcome, charges: recovery.charges_in(settlements) + outcome.charges }
+  Outcome {
+    ..outcome,
+    bookings: outcome.bookings + former_bookings(journey, settlements),
+    charges: recovery.charges_in(settlements) + outcome.charges,
+  }
+}
+
+fn former_bookings(journey: Journey, settlements: [recovery.Settlement]) -> List<Reservation?> {
+  settlements[journey.events.size..].map(settlement => settlement.booking)
 }
 
 fn plan_around(
@@ -81,13 +100,13 @@ fn plan_around(
   claim result.requirements == journey.requirements
 
   // An event starts out with a booking if, and only if, recovery found one.
-  claim every event, settlement in settlements {
+  claim every event, settlement in settlements[..journey.events.size] {
     result.booking_to_keep(event) == settlement.booking
   }
 
   run_id = "{uuid.v4(Random.bytes(16))}"
   var planner = Planner(journey.requirements, journey.addresses(), run_id)
-  for event, settlement in settlements {
+  for event, settlement in settlements[..journey.events.size] {
     if settlement.booking is some(booking) { planner.inherit(event, booking) }
   }
 
