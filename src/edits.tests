@@ -21,17 +21,19 @@ fn vet_and_two_airlines() -> Providers {
       ("a", Service { ..flight, dates: ["2027-05-03"], fee: 640 }),
       ("b", Service { ..flight, dates: ["2027-05-04"], fee: 700 }),
     ]),
+    aliases: Map.of_pairs([("new_a", "a")]),
   }
 }
 
 type Visit = vaccination | rabies | dropped | booked_on_the_6th | booked_on_the_5th
-type Airline = a | b
-type PeerName = vet | a | b
+type Airline = a | b | new_a  // The last is airline A, at another URL.
+type PeerName = vet | a | b | new_a
 
 data File { visit: Visit = :vaccination, airline: Airline = :a }
 
 fn File.services(self) -> List<Text> {
-  if @visit is :vaccination | :rabies { [@visit.name, @airline.name] } else { [@airline.name] }
+  flight = if @airline is :b { "b" } else { "a" }
+  if @visit is :vaccination | :rabies { [@visit.name, flight] } else { [flight] }
 }
 
 fn File.write(self) {
@@ -40,7 +42,7 @@ fn File.write(self) {
   }
 
   var events = @services().map(name => {
-    url = peer_address(Peers.peer_of(name))
+    url = peer_address(if Peers.event_of(name) == "flight" { @airline.name } else { "vet" })
     json.object().put("name", Peers.event_of(name)).put("provider", url).finish()
   })
 
@@ -355,6 +357,60 @@ test "a booking that a killed run only listed is remembered" {
   })
 }
 
+// ## A provider that moves
+
+test "a provider that has moved is known by its references, and its old URL isn't asked" {
+  with_booked_journey(first => {
+    set_peer("a", each(:ok, :down, :stall), optional: true)
+    for _ in 0..2 {
+      File { airline: :new_a }.write()
+      process = start_command("book move.json")
+      expect process.wait_for_exit(1s) == 0 and process.stdout() == first
+    }
+
+    expect not Peers.calls.has("a list")
+    expect printed(book(File { airline: :b })) == stray_flight.replace("<a>", "<new_a>")
+  })
+}
+
+test "a provider that moves after a run was killed is known by its hold or its booking" {
+  with_tool(() => {
+    call = each("a hold", "a confirm")
+    kill_run(File {}, () => Peers.calls.has(call))
+    set_peer("a", :down, optional: true)
+    expect book(File { airline: :new_a }).exit_code == 0
+    expect Peers.list(:booked) == first_bookings and Peers.list(:held) == []
+  })
+}
+
+test "a booking that both URLs list isn't stray, even if it was made from another machine" {
+  with_booked_journey(_ => {
+    cancel_by_hand("a")
+    Peers.records["elsewhere"] = Record { service: "a", status: :booked, date: "2027-05-03" }
+    expect book(File { airline: :new_a }).exit_code == 0 and not has_changed_anything()
+  })
+}
+
+test "a booking is stray while the new URL can't list it" {
+  with_booked_journey(first => {
+    set_peer("new_a", :down)
+    result = book(File { airline: :new_a })
+    expect result.exit_code == 2 and printed(result).contains("REF  <a>\n")
+    expect result.stdout.contains("left a hold or a booking:\n  flight\n")
+
+    set_peer("new_a", :ok)
+    expect book(File { airline: :new_a }).stdout == first
+  })
+}
+
+test "another spelling of a URL is the same provider" {
+  with_booked_journey(_ => {
+    write_file(memory_path(), remembered().replace(peer_address("a"), peer_address("a") + "/"))
+    cancel_by_hand("a")
+    expect book().exit_code == 0 and Peers.calls.count(call => call == "a list") == 2
+  })
+}
+
 // ## Any edits, kills and outages
 
 type Trouble = killed(at_call: CallNumber) | down(PeerName)
@@ -399,12 +455,12 @@ fn expect_every_booking_told(step: Step, result: CommandResult) {
   for reference, service in bookings() {
     is_mine =
       result.exit_code == 0 and step.file.visit is :booked_on_the_6th and service == "vaccination"
-    is_down = step.trouble is some(:down(peer)) and peer.name == Peers.peer_of(service)
-    if is_down {
-      expect result.exit_code >= 2 and result.stdout.contains(Peers.event_of(service))
-    } else {
-      expect result.stdout.contains(if is_mine { "vaccination  booked by you" } else { reference })
+    if result.stdout.contains(if is_mine { "vaccination  booked by you" } else { reference }) {
+      continue
     }
+
+    expect step.trouble is some(:down(peer)) and Peers.is_at(service, peer.name)
+    expect result.exit_code >= 2 and result.stdout.contains("\n  {Peers.event_of(service)}")
   }
 }
 

@@ -49,7 +49,7 @@ pub fn Providers.peer_of(self, name: Str) -> Text { @services.get(name)?.peer el
 
 pub fn Providers.event_of(self, name: Str) -> Text { @services.get(name)?.event else name }
 
-fn Providers.is_at(self, name: Str, peer: Str) -> Bool {
+pub fn Providers.is_at(self, name: Str, peer: Str) -> Bool {
   @peer_of(name) == (@aliases.get(peer) else peer)
 }
 

@@ -23,7 +23,17 @@ pub type Ledger {
   saved_version: Int = 0,
 }
 
-pub shared port Memory = Ledger { add, forget, keep_only, versions, snapshot, mark_as_saved }
+pub shared port Memory = Ledger {
+  references_of,
+  add,
+  merge,
+  forget,
+  keep_only,
+  versions,
+  snapshot,
+  mark_as_saved,
+}
+
 pub shared port Saves = Semaphore
 
 pub data Unusable { reason: Text }
@@ -61,6 +71,8 @@ fn Ledger.take_in(edit self, entry: Entry) {
   @add(event, entry.references)
 }
 
+fn Ledger.references_of(self, event: Size) -> List<Text> { @references[event] }
+
 fn Ledger.add(edit self, event: Size, references: [Text]) {
   for reference in references {
     if not @references[event].has(reference) {
@@ -68,6 +80,11 @@ fn Ledger.add(edit self, event: Size, references: [Text]) {
       @version += 1
     }
   }
+}
+
+fn Ledger.merge(edit self, from: Size, to: Size) {
+  @add(to, replace(edit @references[from], []))
+  @version += 1
 }
 
 fn Ledger.forget(edit self, event: Size, reference: Str) {

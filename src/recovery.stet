@@ -100,8 +100,40 @@ fn add_former_listings(recalled: Journey, current: [Listing]) -> List<Listing> {
   claim every event, listing in result { event >= current.size or listing == current[event] }
 
   tasks.map_index(recalled.events.size, event => {
-    if event < current.size { current[event] } else { list_event(recalled, event) }
+    if event < current.size { current[event] } else { list_former(recalled, event, current) }
   })
+}
+
+// If its provider has only moved, the event at the new URL takes over all that it had.
+fn list_former(recalled: Journey, former: Size, current: [Listing]) -> Listing {
+  // Its own URL is only passed over for one that has shown that it's the same provider.
+  claim (last list_event(_, listed) returned listing and listed == former and listing == result)
+    or (last follow_move(_, moved, _) returned true and moved == former)
+
+  if follow_move(recalled, former, current) { return :listed([]) }
+  listing = list_event(recalled, former)
+
+  // The old URL may have listed a reference that wasn't remembered.
+  if follow_move(recalled, former, current) { :listed([]) } else { listing }
+}
+
+// Returns whether the file's event of the same name lists any of this one's references.
+fn follow_move(recalled: Journey, former: Size, current: [Listing]) -> Bool {
+  claim result == Memory.merge called
+  claim before Memory.merge(from, to) {
+    from == former
+      and to < current.size
+      and recalled.events[to].name == recalled.events[former].name
+      and last Memory.references_of(former) returned known
+      and any leftover in current[to].leftovers() { known.has(leftover.reference) }
+  }
+
+  name = recalled.events[former].name
+  event = recalled.events[..current.size].find_where(event => event.name == name) else return false
+  known = Memory.references_of(former)
+  if not current[event].leftovers().any(leftover => known.has(leftover.reference)) { return false }
+  Memory.merge(former, event)
+  true
 }
 
 fn list_event(journey: Journey, event: Size) -> Listing {
