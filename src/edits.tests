@@ -29,14 +29,19 @@ type Visit = vaccination | rabies | dropped | booked_on_the_6th | booked_on_the_
 type Airline = a | b | new_a  // The last is airline A, at another URL.
 type PeerName = vet | a | b | new_a
 
-data File { visit: Visit = :vaccination, airline: Airline = :a }
+data File { visit: Visit = :vaccination, airline: Airline = :a, is_in_pounds: Bool = false }
 
 fn File.services(self) -> List<Text> {
   flight = if @airline is :b { "b" } else { "a" }
   if @visit is :vaccination | :rabies { [@visit.name, flight] } else { [flight] }
 }
 
+fn File.currency(self) -> Str {
+  if @is_in_pounds { "GBP" } else { "EUR" }
+}
+
 fn File.write(self) {
+  Peers.currency = @currency()
   for name in Peers.services.keys() {
     change_service(name, service => service.is_in_file = @services().has(name))
   }
@@ -55,7 +60,8 @@ fn File.write(self) {
   gap = json.object().put("from", visit).put("to", "flight").put("min_days", 21).finish()
   write_file(
     "move.json",
-    `{"journey": "biscuit", "currency": "EUR", "earliest": "2027-04-01", "latest": "2027-05-31",`
+    `{"journey": "biscuit", "earliest": "2027-04-01", "latest": "2027-05-31",`
+      + " \"currency\": \"{@currency()}\","
       + " \"events\": [{events.join(", ")}], \"gaps\": [{if @visit is :dropped { "" } else { gap }}]}",
   )
 }
@@ -408,6 +414,32 @@ test "another spelling of a URL is the same provider" {
     write_file(memory_path(), remembered().replace(peer_address("a"), peer_address("a") + "/"))
     cancel_by_hand("a")
     expect book().exit_code == 0 and Peers.calls.count(call => call == "a list") == 2
+  })
+}
+
+// ## Another currency
+
+test "a journey isn't shown or booked in another currency until its bookings are canceled" {
+  with_booked_journey(_ => {
+    for _ in 0..2 {
+      result = book(File { is_in_pounds: true })
+      expect result.exit_code == 2 and printed(result) == """
+        Nothing was booked, because this journey was booked in EUR.
+        These bookings still stand:
+          2027-04-06  vaccination  25.00 EUR to cancel        REF
+          2027-05-03  flight       640.00 EUR, nonrefundable  REF
+        Cancellation fees charged: none
+
+        """
+    }
+
+    expect not has_changed_anything()
+
+    for name in ["vaccination", "a"] { cancel_by_hand(name) }
+    afresh = book(File { is_in_pounds: true })
+    expect afresh.exit_code == 0 and afresh.stdout.contains("640.00 GBP, nonrefundable")
+    expect book().stdout
+      .starts_with("Nothing was booked, because this journey was booked in GBP.\n")
   })
 }
 

@@ -24,13 +24,15 @@ pub data Record {
   status: Status,
   date: Text = "",
   expiry: Moment = Moment.epoch(),
+  currency: Text = "EUR",
   charged: Int = 0,
 }
 
 pub shared type Providers {
   pub services: Map<Text, Service>,
   pub records: Map<Text, Record> = Map(),
-  pub is_busy: Bool = false,  // the first try of each call is told to come back in two seconds
+  pub currency: Text = "EUR",  // the journey file's
+  pub is_busy: Bool = false,   // the first try of each call is told to come back in two seconds
   pub tried: Set<List<Text>> = Set(),
   pub aliases: Map<Text, Text> = Map(),  // more names that peers answer to
   pub reply_delay_ms: Int = 0,           // between doing the work of any call and answering it
@@ -102,7 +104,7 @@ fn Providers.hold(edit self, reference: Str, request: PeerRequest) -> FakeRespon
   name = @service_for(request.peer, request.text_at("event")) else panic("the wrong peer was asked")
 
   // Under any other name, a later run wouldn't find this reservation, and would book it again.
-  expect request.text_at("journey") == "biscuit" and request.text_at("currency") == "EUR"
+  expect request.text_at("journey") == "biscuit" and request.text_at("currency") == @currency
   service = @services.get(name) else panic("it was just found")
   if not @records.has(reference) {
     date = service.dates.first_where(date => {
@@ -111,7 +113,7 @@ fn Providers.hold(edit self, reference: Str, request: PeerRequest) -> FakeRespon
     }) else return FakeResponse { body: `{"status": "unavailable"}` }
 
     expiry = request.at + service.hold_time
-    @records[reference] = Record { service: name, status: :held, date, expiry }
+    @records[reference] = Record { service: name, status: :held, date, expiry, currency: @currency }
   }
 
   FakeResponse { body: @state(reference, request.at), delay_ms: service.hold_delay_ms }
