@@ -452,14 +452,15 @@ type ServiceName = vaccination | rabies | a | b
 data Step { canceled_by_hand: ServiceName?, file: File, trouble: Trouble? }
 type Story = List<Step> where it.size <= 4
 
-fn File.accounts_for(self, service: Text) -> Bool {
-  @services().has(service) or (service == "vaccination" and @visit is :booked_on_the_6th)
+fn File.accounts_for(self, booking: Record) -> Bool {
+  is_mine = booking.service == "vaccination" and @visit is :booked_on_the_6th
+  (is_mine or @services().has(booking.service)) and booking.currency == @currency()
 }
 
-fn bookings() -> Map<Text, Text> {
-  Map.of_pairs(Peers.records.filter_map((reference, record) => {
-    if record.status is :booked { some((reference, record.service)) } else { none }
-  }))
+fn bookings() -> Map<Text, Record> {
+  var records = copy Peers.records
+  records.retain((_, record) => record.status is :booked)
+  records
 }
 
 // Returns the result of the step's run, unless it was killed.
@@ -484,7 +485,8 @@ fn Step.play(self) -> CommandResult? {
 
 // The provider of every booking has to be named, unless the booking itself is.
 fn expect_every_booking_told(step: Step, result: CommandResult) {
-  for reference, service in bookings() {
+  for reference, booking in bookings() {
+    service = booking.service
     is_mine =
       result.exit_code == 0 and step.file.visit is :booked_on_the_6th and service == "vaccination"
     if result.stdout.contains(if is_mine { "vaccination  booked by you" } else { reference }) {
@@ -496,6 +498,16 @@ fn expect_every_booking_told(step: Step, result: CommandResult) {
   }
 }
 
+fn expect_true_currencies(result: CommandResult) {
+  for line in result.stdout.lines() {
+    for reference, record in Peers.records {
+      if line.words().has(reference) and line.contains(".00 ") {
+        expect line.contains(".00 {record.currency}")
+      }
+    }
+  }
+}
+
 test "however the file is edited and runs end, nothing is booked twice and no booking is hidden" (
   story: Story,
   last_file: File,
@@ -504,16 +516,17 @@ test "however the file is edited and runs end, nothing is booked twice and no bo
   with_tool(() => {
     for step in story + [Step { canceled_by_hand: none, file: last_file, trouble: none }] {
       if step.canceled_by_hand is some(service) { cancel_by_hand(service.name) }
-      is_blocked = bookings().any((_, service) => not step.file.accounts_for(service))
+      is_blocked = bookings().any((_, booking) => not step.file.accounts_for(booking))
       result = step.play()
 
-      services = bookings().values()
+      services = bookings().map((_, booking) => booking.service)
       expect services.count(name => Peers.event_of(name) == "flight") <= 1
       expect services.count(name => Peers.peer_of(name) == "vet") <= 1
       if is_blocked { expect not has_changed_anything() }
 
       ended = result else continue
       expect_every_booking_told(step, ended)
+      expect_true_currencies(ended)
       if step.trouble is not some(:down(_)) {
         expect ended.exit_code == if is_blocked { 2 } else { 0 }
         expect Peers.list(:held) == []
