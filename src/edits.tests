@@ -443,6 +443,45 @@ test "a journey isn't shown or booked in another currency until its bookings are
   })
 }
 
+test "the currency comes first, and then any stray booking" {
+  with_booked_journey(_ => {
+    expect printed(book(File { airline: :b, is_in_pounds: true }))
+      == "Nothing was booked, because this journey was booked in EUR.\n" + stray_flight
+  })
+}
+
+test "holds in the old currency are released, and only a fee for that stops the run, once" {
+  with_tool(() => {
+    kill_run(File {}, () => Peers.calls.has("a hold"))
+    if each(false, true) {
+      change_service("a", service => service.release_fee = 5)
+      result = book(File { is_in_pounds: true })
+      expect result.exit_code == 2 and printed(result) == """
+        Nothing was booked, because this journey was booked in EUR.
+        Cancellation fees charged: 5.00 EUR
+          flight  5.00 EUR  REF
+
+        """
+    }
+
+    afresh = book(File { is_in_pounds: true })
+    expect afresh.exit_code == 0 and not afresh.stdout.contains("EUR")
+    expect Peers.list(:booked) == first_bookings and Peers.list(:held) == []
+  })
+}
+
+test "the old currency is kept while a provider can't say what it has" {
+  with_booked_journey(_ => {
+    cancel_by_hand("vaccination")
+    set_peer("a", :down)
+    expect book(File { is_in_pounds: true }).exit_code == 3
+
+    set_peer("a", :ok)
+    result = book(File { is_in_pounds: true })
+    expect result.exit_code == 2 and result.stdout.contains("640.00 EUR")
+  })
+}
+
 // ## Any edits, kills and outages
 
 type Trouble = killed(at_call: CallNumber) | down(PeerName)

@@ -99,11 +99,12 @@ fn book(journey: Journey, signals: SignalQueue) -> Exit {
     exit: Exit = match outcome.ending {
       :confirmed(_) => :done
       :halted(:conflict(_)) if is_settled => :conflict
-      :halted(:file_changed(_)) => :bad_input
+      :halted(:file_changed(_, _)) => :bad_input
       :halted(_) => :unfinished
     }
 
-    printed = print(report.outcome(recalled, outcome), exit)
+    text = report.outcome(Journey { ..recalled, currency: Memory.currency() }, outcome)
+    printed = print(text, exit)
     memory.save() catch e { return complain_of_memory(e, :unfinished) }
     printed
   }

@@ -10,20 +10,23 @@ import ./journeys { Event, Journey, Name }
 import ./providers { Provider }
 
 // A user may edit this file, to forget a provider that's gone for good.
-data MemoryFile { journey: Text, providers: List<Entry> }
+data MemoryFile { journey: Text, currency: Name, providers: List<Entry> }
 MemoryFile is Json { is_saved = true }
 
 data Entry { event: Name, url: Text, references: List<Text> }
 
 pub type Ledger {
   file: Path,
-  pub readonly journey: Journey,  // the file's events, and then the former ones
-  references: List<List<Text>>,   // for each of those
-  version: Int = 0,               // goes up with each change
+  // The file's events and then the former ones, in the currency that the references were quoted in.
+  pub readonly journey: Journey,
+  references: List<List<Text>>,  // for each event
+  version: Int = 0,              // goes up with each change
   saved_version: Int = 0,
 }
 
 pub shared port Memory = Ledger {
+  currency,
+  set_currency,
   references_of,
   add,
   merge,
@@ -41,7 +44,14 @@ pub data Unusable { reason: Text }
 // Reads what earlier runs saved, and saves it again, to be sure that this run can.
 pub fn recall(file: Path, journey: Journey) -> Ledger fails Unusable {
   var ledger = Ledger { file, journey, references: List.filled(journey.events.size, []) }
-  for entry in read(file)?.providers else [] { ledger.take_in(entry) }
+  if read(file) is some(saved) {
+    for entry in saved.providers {
+      if entry.references.is_empty() { continue }
+      ledger.take_in(entry)
+      ledger.set_currency(saved.currency)
+    }
+  }
+
   write(ledger.snapshot())
   ledger
 }
@@ -70,6 +80,10 @@ fn Ledger.take_in(edit self, entry: Entry) {
 
   @add(event, entry.references)
 }
+
+fn Ledger.currency(self) -> Text { @journey.currency }
+
+fn Ledger.set_currency(edit self, currency: Str) { @journey.currency = currency }
 
 fn Ledger.references_of(self, event: Size) -> List<Text> { @references[event] }
 
@@ -109,7 +123,7 @@ fn Ledger.snapshot(self) -> Snapshot {
     }
   }
 
-  contents = MemoryFile { journey: @journey.name, providers: entries }
+  contents = MemoryFile { journey: @journey.name, currency: @journey.currency, providers: entries }
   Snapshot { file: @file, contents, version: @version }
 }
 

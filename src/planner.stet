@@ -65,7 +65,8 @@ pub type Halt =
   | interrupted
   | provider_failed(event: Size, reason: Text)
   | save_failed(reason: Text)
-  | file_changed(strays: List<Size>)  // so that it no longer fits what earlier runs did
+  // The file no longer fits what earlier runs did.
+  | file_changed(strays: List<Size>, has_other_currency: Bool)
 
 data Rival { event: Size, date: Day }
 

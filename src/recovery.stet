@@ -1,6 +1,7 @@
 // Finds what earlier runs of a journey left at its providers, so that nothing is booked twice.
 //
-// `journey` is as the file has it, and `recalled` is the same with its former events at the end.
+// `journey` is as the file has it, and `recalled` is the same with its former events at the end,
+// and in the currency of the earlier runs.
 import io
 import tasks
 import ./calls { Reply, Reservation }
@@ -247,7 +248,7 @@ fn stray_events(recalled: Journey, settlements: [Settlement]) -> List<Size> {
     result.has(event)
       == (event < settlements.size
         and settlements[event].booking is some(booking)
-        and is_stray(recalled, event, booking))
+        and not is_in_file(recalled, event, booking))
   }
 
   var events = List<Size>()
@@ -271,17 +272,20 @@ spec fn is_in_file(recalled: Journey, event: Size, booking: Reservation) -> Bool
 }
 
 // Returns how the run ends, if what was found makes it unsafe to book anything.
-pub fn early_outcome(recalled: Journey, settlements: [Settlement]) -> Outcome? {
-  // The run only goes on if nothing is unknown, and the file has every booking. Otherwise all that
-  // was found is reported.
+pub fn early_outcome(journey: Journey, recalled: Journey, settlements: [Settlement]) -> Outcome? {
+  // The run only goes on if nothing is unknown, the file has every booking, and no amount is in
+  // another currency. Otherwise all that was found is reported.
   claim (result is none) == every event, settlement in settlements {
     settlement.is_listed
       and settlement.unsettled.is_empty()
-      and if settlement.booking is some(booking) { is_in_file(recalled, event, booking) }
+      and (if settlement.booking is some(booking) { is_in_file(recalled, event, booking) })
+      and if journey.currency != recalled.currency {
+        settlement.booking is none and settlement.charges.is_empty()
+      }
   }
 
   claim if result is some(outcome) {
-    outcome.ending is :halted(:provider_failed(_, _) | :file_changed(_))
+    outcome.ending is :halted(:provider_failed(_, _) | :file_changed(_, _))
       and outcome.charges == charges_in(settlements)
       and every event, settlement in settlements {
         outcome.bookings[event] == settlement.booking
@@ -293,13 +297,13 @@ pub fn early_outcome(recalled: Journey, settlements: [Settlement]) -> Outcome? {
   // A booking is called stray if, and only if, the file doesn't have it.
   claim if result is some(outcome) {
     every event, settlement in settlements {
-      (outcome.ending is :halted(:file_changed(strays)) and strays.has(event))
+      (outcome.ending is :halted(:file_changed(strays, _)) and strays.has(event))
         == (settlement.booking is some(booking) and not is_in_file(recalled, event, booking))
     }
   }
 
   Outcome {
-    ending: :halted(try reason_to_halt(recalled, settlements)),
+    ending: :halted(try reason_to_halt(journey, recalled, settlements)),
     bookings: settlements.map(each => each.booking),
     unsettled: settlements.map(each => each.unsettled),
     unlisted: unlisted_events(settlements),
@@ -308,9 +312,16 @@ pub fn early_outcome(recalled: Journey, settlements: [Settlement]) -> Outcome? {
 }
 
 // What the user has to put right comes before what running again might.
-fn reason_to_halt(recalled: Journey, settlements: [Settlement]) -> Halt? {
+fn reason_to_halt(journey: Journey, recalled: Journey, settlements: [Settlement]) -> Halt? {
   strays = stray_events(recalled, settlements)
-  if not strays.is_empty() { return :file_changed(strays) }
+  has_other_currency = journey.currency != recalled.currency
+    and settlements.any(
+      settlement => settlement.booking is not none or not settlement.charges.is_empty()
+    )
+  if has_other_currency or not strays.is_empty() {
+    return :file_changed(strays, has_other_currency)
+  }
+
   for event, settlement in settlements {
     if settlement.problem is some(reason) { return :provider_failed(event, reason) }
   }

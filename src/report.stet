@@ -91,10 +91,12 @@ fn halt_text(journey: Journey, result: Outcome, halt: Halt) -> Text {
     :interrupted => "Not finished: interrupted.\n"
     :provider_failed(event, reason) => provider_failure(journey.events[event], reason)
     :save_failed(reason) => "Not finished, because the journey can't be remembered: {printf.replace_control_chars(reason)}\n"
-    :file_changed(strays) => section(
-      "Nothing was booked, because the file no longer has these bookings:",
-      stray_rows(journey, result, strays),
-    )
+    :file_changed(strays, has_other_currency) => {
+      currency = "Nothing was booked, because this journey was booked in {journey.currency}.\n"
+      title = "Nothing was booked, because the file no longer has these bookings:"
+      (if has_other_currency { currency } else { "" })
+        + section(title, stray_rows(journey, result, strays))
+    }
   }
 }
 
@@ -145,7 +147,7 @@ fn standing(journey: Journey, result: Outcome, halt: Halt) -> Text {
   rows = booking_rows(
     journey,
     result,
-    event => not (halt is :file_changed(strays) and strays.has(event)),
+    event => not (halt is :file_changed(strays, _) and strays.has(event)),
   )
   section("These bookings still stand:", rows)
 }

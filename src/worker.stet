@@ -6,7 +6,7 @@ import uuid
 import ./calls { Reservation }
 import ./instants
 import ./journeys { Journey }
-import ./memory
+import ./memory { Memory }
 import ./planner { Outcome, Planner }
 import ./providers { Provider }
 import ./recovery
@@ -49,16 +49,23 @@ pub fn book(
     identical(planned, journey)
       and last recovery.settle_all returned found
       and found == settlements
-      and recovery.early_outcome(recalled, settlements) is none
+      and recovery.early_outcome(journey, recalled, settlements) is none
   }
 
   claim before carry_out(_, planner, _) {
     last plan_around returned planned and identical(planned, planner)
   }
 
+  // The currency is only changed once nothing is left in the old one, and before any hold.
+  claim before Memory.set_currency(currency) {
+    currency == journey.currency and last recovery.early_outcome returned none
+  }
+
+  claim before carry_out(_, _, _) { Memory.set_currency called }
+
   // The result has all that recovery and the planner found, and leaves out no fee.
   claim succeeds
-  claim every recovery.early_outcome(_, _) returned early { early is none or early == result }
+  claim every recovery.early_outcome(_, _, _) returned early { early is none or early == result }
   claim every recovery.settle_all(_, _, _) returned found {
     recovery.charges_in(found).is_prefix_of(result.charges)
   }
@@ -78,8 +85,9 @@ pub fn book(
     () => watch(signals, () => {}),
   )
 
-  if recovery.early_outcome(recalled, settlements) is some(outcome) { return outcome }
+  if recovery.early_outcome(journey, recalled, settlements) is some(outcome) { return outcome }
 
+  Memory.set_currency(journey.currency)
   outcome = carry_out(journey, plan_around(journey, settlements, is_interrupted), signals)
   Outcome {
     ..outcome,
