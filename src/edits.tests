@@ -482,6 +482,29 @@ test "the old currency is kept while a provider can't say what it has" {
   })
 }
 
+// ## Fees that weren't told
+
+const vaccination_fee = "Cancellation fees charged: 25.00 EUR\n  vaccination  25.00 EUR  REF\n"
+const no_fees = "Cancellation fees charged: none\n"
+
+// Airline A refuses to confirm its only flight, so a run cancels the vaccination.
+fn with_refusal(scene: fn()) {
+  with_tool(() => {
+    change_service("a", service => service.refuses = service.dates)
+    scene()
+  })
+}
+
+test "a fee that a killed run was charged is told by the next, and by no other" {
+  with_refusal(() => {
+    kill_run(File {}, () => Peers.calls.has("vet cancel"))
+    for fees in [vaccination_fee, no_fees] {
+      result = book()
+      expect result.exit_code == 1 and printed(result).ends_with(fees)
+    }
+  })
+}
+
 // ## Any edits, kills and outages
 
 type Trouble = killed(at_call: CallNumber) | down(PeerName)
