@@ -109,7 +109,12 @@ fn cancel_by_hand(name: Str) {
   fee = Peers.services.get(name)?.fee else panic("no such service")
   for reference, record in copy Peers.records {
     if record.service == name and record.status is :booked {
-      Peers.records[reference] = Record { ..record, status: :closed, charged: fee }
+      Peers.records[reference] = Record {
+        ..record,
+        status: :closed,
+        charged: fee,
+        was_canceled_by_hand: true,
+      }
     }
   }
 }
@@ -505,13 +510,65 @@ test "a fee that a killed run was charged is told by the next, and by no other" 
   })
 }
 
+// Returns how many of these reports have a fee for this reference.
+fn times_told(reference: Str, reports: [Text]) -> Int {
+  reports.count(
+    report => report.cut_text("Cancellation fees charged: ").1?.words().has(reference) == true
+  )
+}
+
+fn fees_that_runs_cost() -> List<Text> {
+  Peers.records.filter_map((reference, record) => {
+    if record.charged > 0 and not record.was_canceled_by_hand { some(reference) } else { none }
+  })
+}
+
+test "wherever two runs are killed and however the file changes, each fee is told once" (
+  first_kill: CallNumber,
+  second_kill: CallNumber,
+  files: [File; 3],
+  release_fee: u8,
+) {
+  set_time_limit(120s)
+  with_refusal(() => {
+    for name in ServiceName.all {
+      change_service(name.name, service => service.release_fee = release_fee)
+    }
+
+    steps = [
+      Step { file: File {}, trouble: :killed(first_kill) },
+      Step { file: files[0], trouble: :killed(second_kill) },
+      Step { file: files[1] },
+      Step { file: files[2] },
+    ]
+
+    var reports = List<Text>()
+    for step in steps {
+      result = step.play() else continue
+      expect_true_currencies(result)
+      reports.push(result.stdout)
+      for reference in fees_that_runs_cost() { expect times_told(reference, reports) == 1 }
+    }
+  })
+}
+
+test "whatever fails, a fee is told by that run or the next, and not after that" {
+  set_time_limit(120s)
+  with_refusal(() => {
+    File {}.write()
+    reports = [simulate(() => run_command("book move.json")).stdout, book().stdout]
+    for reference in fees_that_runs_cost() { expect times_told(reference, reports) >= 1 }
+    expect book().stdout.ends_with(no_fees)
+  })
+}
+
 // ## Any edits, kills and outages
 
 type Trouble = killed(at_call: CallNumber) | down(PeerName)
-type CallNumber = Int where 1 <= it <= 12
+type CallNumber = Int where 1 <= it <= 14
 type ServiceName = vaccination | rabies | a | b
 
-data Step { canceled_by_hand: ServiceName?, file: File, trouble: Trouble? }
+data Step { canceled_by_hand: ServiceName? = none, file: File, trouble: Trouble? = none }
 type Story = List<Step> where it.size <= 4
 
 fn File.accounts_for(self, booking: Record) -> Bool {
@@ -576,7 +633,7 @@ test "however the file is edited and runs end, nothing is booked twice and no bo
 ) {
   set_time_limit(120s)
   with_tool(() => {
-    for step in story + [Step { canceled_by_hand: none, file: last_file, trouble: none }] {
+    for step in story + [Step { file: last_file }] {
       if step.canceled_by_hand is some(service) { cancel_by_hand(service.name) }
       is_blocked = bookings().any((_, booking) => not step.file.accounts_for(booking))
       result = step.play()

@@ -26,6 +26,7 @@ pub data Record {
   expiry: Moment = Moment.epoch(),
   currency: Text = "EUR",
   charged: Int = 0,
+  was_canceled_by_hand: Bool = false,
 }
 
 pub shared type Providers {
