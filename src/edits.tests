@@ -3,8 +3,8 @@ import codec
 import json
 import sha256
 import server/scenarios {
-  CommandResult, Peers, main_host, peer_address, read_file, remove_file, set_disk_fault,
-  run_command, set_peer, start_command, wait, write_file,
+  Behavior, CommandResult, Peers, set_peer_behavior, main_host, peer_address, read_file,
+  remove_file, set_disk_fault, run_command, set_peer, start_command, wait, write_file,
 }
 import ./fake_providers { Providers, Record, Service }
 import ./main
@@ -510,6 +510,87 @@ test "a fee that a killed run was charged is told by the next, and by no other" 
   })
 }
 
+test "a fee whose cancellation got no answer is told by the first run that can learn it" {
+  with_refusal(() => {
+    File {}.write()
+    Peers.reply_delay_ms = 1000
+    process = start_command("book move.json")
+    while not Peers.calls.has("a confirm") { wait(500ms) }
+    Peers.reply_delay_ms = 0
+    set_peer_behavior("vet", Behavior { response: :late(1s), path: "/reservations/" })
+    expect process.wait_for_exit(2m) == 3 and process.stdout().ends_with(no_fees)
+    wait(2s)
+    expect Peers.list(:booked) == []
+
+    set_peer("vet", :down)
+    expect book().stdout.ends_with(no_fees)
+    set_peer("vet", :ok)
+    for fees in [vaccination_fee, no_fees] { expect printed(book()).ends_with(fees) }
+  })
+}
+
+test "a fee that couldn't be printed is told by the next run" {
+  with_refusal(() => {
+    File {}.write()
+    process = start_command("book move.json")
+    process.close_output()
+    expect process.wait_for_exit(1m) == 3
+    for fees in [vaccination_fee, no_fees] { expect printed(book()).ends_with(fees) }
+  })
+}
+
+test "an untold fee is told in its own currency, even if its event has left the file" {
+  with_refusal(() => {
+    kill_run(File {}, () => Peers.calls.has("vet cancel"))
+    file = File { visit: :dropped, airline: :b, is_in_pounds: true }
+    result = book(file)
+    expect result.exit_code == 2 and not has_changed_anything()
+    expect printed(result)
+      == "Nothing was booked, because this journey was booked in EUR.\n" + vaccination_fee
+
+    afresh = book(file)
+    expect afresh.exit_code == 0 and afresh.stdout.ends_with(no_fees)
+  })
+}
+
+test "a fee counts once if its provider answers at both its old URL and its new one" {
+  with_tool(() => {
+    change_service("a", service => service.release_fee = 5)
+    kill_run(File {}, () => Peers.calls.has("a hold"))
+    kill_run(File { airline: :new_a }, () => Peers.calls.has("new_a release"))
+    expect printed(book(File { airline: :new_a }))
+      .ends_with("charged: 5.00 EUR\n  flight  5.00 EUR  REF\n")
+  })
+}
+
+test "a booking is still known as one after a killed run has listed it at another URL" {
+  with_booked_journey(_ => {
+    cancel_by_hand("vaccination")
+    File { airline: :new_a }.write()
+    process = start_command("book move.json")
+    wait(10s)
+    process.signal(:kill)
+    cancel_by_hand("a")
+    expect book(File { airline: :new_a, is_in_pounds: true }).exit_code == 0
+  })
+}
+
+test "a cancellation that lands after the kill, while the next run waits, is told too" {
+  with_refusal(() => {
+    File {}.write()
+    Peers.reply_delay_ms = 1000
+    process = start_command("book move.json")
+    while not Peers.calls.has("a confirm") { wait(500ms) }
+    set_peer_behavior("vet", Behavior { response: :slow(25s), path: "/reservations/" })
+    wait(5s)
+    process.signal(:kill)
+    expect Peers.list(:booked) == ["vaccination 2027-04-06"]
+
+    set_peer("vet", :ok)
+    expect printed(book()).ends_with(vaccination_fee)
+  })
+}
+
 // Returns how many of these reports have a fee for this reference.
 fn times_told(reference: Str, reports: [Text]) -> Int {
   reports.count(
@@ -633,6 +714,7 @@ test "however the file is edited and runs end, nothing is booked twice and no bo
 ) {
   set_time_limit(120s)
   with_tool(() => {
+    var shown = Set<Text>()  // the bookings that a run has ended with
     for step in story + [Step { file: last_file }] {
       if step.canceled_by_hand is some(service) { cancel_by_hand(service.name) }
       is_blocked = bookings().any((_, booking) => not step.file.accounts_for(booking))
@@ -646,8 +728,15 @@ test "however the file is edited and runs end, nothing is booked twice and no bo
       ended = result else continue
       expect_every_booking_told(step, ended)
       expect_true_currencies(ended)
+
+      // If the user cancels a booking that no run has ended with, that looks like a run's own fee.
+      told = Peers.records.keys().filter(reference => times_told(reference, [ended.stdout]) > 0)
+      expect not told.any(reference => shown.has(reference))
+      shown.extend(bookings().keys().filter(reference => ended.stdout.contains(reference)))
+      has_old_fee =
+        told.any(reference => Peers.records.get(reference)?.currency != step.file.currency())
       if step.trouble is not some(:down(_)) {
-        expect ended.exit_code == if is_blocked { 2 } else { 0 }
+        expect ended.exit_code == if is_blocked or has_old_fee { 2 } else { 0 }
         expect Peers.list(:held) == []
       }
     }

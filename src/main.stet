@@ -9,6 +9,7 @@ import sockets { SignalQueue }
 import system
 import ./journeys { Journey }
 import ./memory { Memory, Saves }
+import ./planner { Outcome }
 import ./report
 import ./schedule
 import ./search { Conflict }
@@ -103,11 +104,33 @@ fn book(journey: Journey, signals: SignalQueue) -> Exit {
       :halted(_) => :unfinished
     }
 
-    text = report.outcome(Journey { ..recalled, currency: Memory.currency() }, outcome)
-    printed = print(text, exit)
-    memory.save() catch e { return complain_of_memory(e, :unfinished) }
-    printed
+    conclude(recalled, outcome, exit)
   }
+}
+
+// Tells the user how the run ended, and saves what the next one has to know.
+fn conclude(recalled: Journey, outcome: Outcome, exit: Exit) -> Exit {
+  claim result == exit or result is :unfinished
+
+  // A fee is only forgotten once a report that has it is out.
+  claim before Memory.forget(event, reference) {
+    (any charge in outcome.charges { charge.event == event and charge.reference == reference })
+      and any report.outcome(_, reported) returned text {
+        reported == outcome and last try_print(printed) returned true and printed == text
+      }
+  }
+
+  for event, booking in outcome.bookings {
+    if booking is some(found) { Memory.mark_as_booked(event, found.reference) }
+  }
+
+  is_told = try_print(report.outcome(Journey { ..recalled, currency: Memory.currency() }, outcome))
+  if is_told {
+    for charge in outcome.charges { Memory.forget(charge.event, charge.reference) }
+  }
+
+  memory.save() catch e { return complain_of_memory(e, :unfinished) }
+  if is_told { exit } else { :unfinished }
 }
 
 fn complain_of_memory(problem: memory.Unusable, exit: Exit) -> Exit {
@@ -129,11 +152,18 @@ fn check(journey: Journey) -> Exit {
 }
 
 fn print(text: Str, exit: Exit) -> Exit {
+  if try_print(text) { exit } else { :unfinished }
+}
+
+fn try_print(text: Str) -> Bool {
+  claim if result { io.write_stdout returned _ }
+
   io.write_stdout(text) catch e {
-    return complain("the output is incomplete: {e}", :unfinished)
+    _ = complain("the output is incomplete: {e}", :unfinished)
+    return false
   }
 
-  exit
+  true
 }
 
 fn complain(message: LogLine, exit: Exit) -> Exit {

@@ -1,5 +1,6 @@
-// What's remembered of a journey between runs: each reference that a provider may still have, with
-// the event and the URL that it was asked under. The providers say what has become of it.
+// What's remembered of a journey between runs: each reference that may be held or booked, or have
+// a fee that the user hasn't been told of, with the event and the URL that it was asked under. The
+// providers say what has become of it.
 import io
 import json { Json }
 import semaphore { Semaphore }
@@ -13,14 +14,18 @@ import ./providers { Provider }
 data MemoryFile { journey: Text, currency: Name, providers: List<Entry> }
 MemoryFile is Json { is_saved = true }
 
-data Entry { event: Name, url: Text, references: List<Text> }
+data Entry { event: Name, url: Text, references: Map<Text, Standing> }
+
+type Standing =
+  | in_doubt  // it may be anything, and if it has closed, that may have cost a run a fee
+  | booked    // a run ended with it booked, so only the user can have canceled it
 
 pub type Ledger {
   file: Path,
   // The file's events and then the former ones, in the currency that the references were quoted in.
   pub readonly journey: Journey,
-  references: List<List<Text>>,  // for each event
-  version: Int = 0,              // goes up with each change
+  references: List<Map<Text, Standing>>,  // for each event
+  version: Int = 0,                       // goes up with each change
   saved_version: Int = 0,
 }
 
@@ -29,9 +34,10 @@ pub shared port Memory = Ledger {
   set_currency,
   references_of,
   add,
-  merge,
+  add_listed,
   forget,
-  keep_only,
+  forget_canceled,
+  mark_as_booked,
   versions,
   snapshot,
   mark_as_saved,
@@ -43,7 +49,7 @@ pub data Unusable { reason: Text }
 
 // Reads what earlier runs saved, and saves it again, to be sure that this run can.
 pub fn recall(file: Path, journey: Journey) -> Ledger fails Unusable {
-  var ledger = Ledger { file, journey, references: List.filled(journey.events.size, []) }
+  var ledger = Ledger { file, journey, references: List.filled(journey.events.size, Map()) }
   if read(file) is some(saved) {
     for entry in saved.providers {
       if entry.references.is_empty() { continue }
@@ -74,40 +80,55 @@ fn Ledger.take_in(edit self, entry: Entry) {
     }
 
     @journey.events.push(Event { name: entry.event, source: :former(site, entry.url) })
-    @references.push([])
+    @references.push(Map())
     @references.size - 1
   }
 
-  @add(event, entry.references)
+  @take_over(event, entry.references)
 }
 
 fn Ledger.currency(self) -> Text { @journey.currency }
 
 fn Ledger.set_currency(edit self, currency: Str) { @journey.currency = currency }
 
-fn Ledger.references_of(self, event: Size) -> List<Text> { @references[event] }
+fn Ledger.references_of(self, event: Size) -> List<Text> { @references[event].keys() }
 
-fn Ledger.add(edit self, event: Size, references: [Text]) {
-  for reference in references {
-    if not @references[event].has(reference) {
-      @references[event].push(reference)
-      @version += 1
-    }
-  }
+fn Ledger.add(edit self, event: Size, reference: Str) {
+  if not @references[event].has(reference) { @set(event, reference, :in_doubt) }
 }
 
-fn Ledger.merge(edit self, from: Size, to: Size) {
-  @add(to, replace(edit @references[from], []))
+// A URL that lists a reference from another is the same provider, so it takes over all that the
+// other had. Otherwise both would be asked, and a fee would count twice.
+fn Ledger.add_listed(edit self, event: Size, listed: [Text]) {
+  for other in 0..@references.size {
+    is_namesake = other != event and @journey.events[other].name == @journey.events[event].name
+    if is_namesake and listed.any(reference => @references[other].has(reference)) {
+      @take_over(event, replace(edit @references[other], Map()))
+    }
+  }
+
+  for reference in listed { @add(event, reference) }
+}
+
+fn Ledger.mark_as_booked(edit self, event: Size, reference: Str) { @set(event, reference, :booked) }
+
+fn Ledger.set(edit self, event: Size, reference: Str, standing: Standing) {
+  @references[event][reference] = standing
   @version += 1
+}
+
+fn Ledger.take_over(edit self, event: Size, references: Map<Text, Standing>) {
+  for reference, standing in references { @set(event, reference, standing) }
 }
 
 fn Ledger.forget(edit self, event: Size, reference: Str) {
-  @references[event].retain(known => known != reference)
+  @references[event].retain((known, _) => known != reference)
   @version += 1
 }
 
-fn Ledger.keep_only(edit self, event: Size, references: [Text]) {
-  @references[event].retain(known => references.has(known))
+// Forgets the bookings that the provider no longer lists. Their fees are the user's own doing.
+fn Ledger.forget_canceled(edit self, event: Size, listed: [Text]) {
+  @references[event].retain((known, standing) => standing is :in_doubt or listed.has(known))
   @version += 1
 }
 
@@ -152,11 +173,6 @@ pub fn save() fails Unusable {
   }
 }
 
-pub fn remember(event: Size, references: [Text]) fails Unusable {
-  Memory.add(event, references)
-  save()
-}
-
 // Makes any call, and keeps the memory in step with it. If it fails, nothing was sent.
 pub fn ask(event: Size, provider: Provider, call: Call) -> Reply fails Unusable {
   // Whenever the run dies, the next one knows where each of its holds may be.
@@ -164,7 +180,7 @@ pub fn ask(event: Size, provider: Provider, call: Call) -> Reply fails Unusable 
     identical(asked, provider)
       and sent == call
       and if call is :hold(reference, _) {
-        any remember(at, saved) returned _ { at == event and saved.has(reference) }
+        Memory.add(event, reference) called and after Memory.add returned _ { save returned _ }
       }
   }
 
@@ -172,7 +188,8 @@ pub fn ask(event: Size, provider: Provider, call: Call) -> Reply fails Unusable 
   claim if succeeds { last Provider.ask returned reply and reply == result }
 
   if call is :hold(reference, _) {
-    remember(event, [reference])
+    Memory.add(event, reference)
+    save()
     return provider.ask(call)
   }
 
@@ -183,7 +200,15 @@ pub fn ask(event: Size, provider: Provider, call: Call) -> Reply fails Unusable 
 pub fn follow_up(event: Size, provider: Provider, call: Call) -> Reply {
   proved require call is not :hold(_, _)
 
+  // One that cost a fee is kept until the user has been told.
+  claim before Memory.forget(at, forgotten) {
+    at == event
+      and forgotten == call.reference()
+      and last Provider.ask returned :closed(fee)
+      and fee == 0
+  }
+
   reply = provider.ask(call)
-  if reply is :closed(_) { Memory.forget(event, call.reference()) }
+  if reply == :closed(0) { Memory.forget(event, call.reference()) }
   reply
 }

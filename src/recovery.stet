@@ -13,6 +13,12 @@ import ./providers { Provider }
 // What an event's provider says that it has, or why it couldn't say.
 type Listing = listed(List<providers.Leftover>) | failed(reason: Text)
 
+fn Listing.references(self) -> List<Text> { @leftovers().map(leftover => leftover.reference) }
+
+fn Listing.overlaps(self, other: Listing) -> Bool {
+  @references().any(reference => other.references().has(reference))
+}
+
 fn Listing.leftovers(self) -> [providers.Leftover] {
   if self is :listed(leftovers) { leftovers } else { [] }
 }
@@ -105,36 +111,27 @@ fn add_former_listings(recalled: Journey, current: [Listing]) -> List<Listing> {
   })
 }
 
-// If its provider has only moved, the event at the new URL takes over all that it had.
+// If its provider has only moved, the event that listed the new URL has taken over all that it had.
 fn list_former(recalled: Journey, former: Size, current: [Listing]) -> Listing {
-  // Its own URL is only passed over for one that has shown that it's the same provider.
-  claim (last list_event(_, listed) returned listing and listed == former and listing == result)
-    or (last follow_move(_, moved, _) returned true and moved == former)
+  // It's only passed over if nothing is left of it, or for a URL that lists the same reference.
+  claim (last Memory.references_of(former) returned left and left.is_empty())
+    or any list_event(_, listed) returned listing {
+      listed == former
+        and (listing == result or any event, new in current {
+          recalled.events[event].name == recalled.events[former].name and listing.overlaps(new)
+        })
+    }
 
-  if follow_move(recalled, former, current) { return :listed([]) }
+  if Memory.references_of(former).is_empty() { return :listed([]) }
   listing = list_event(recalled, former)
 
-  // The old URL may have listed a reference that wasn't remembered.
-  if follow_move(recalled, former, current) { :listed([]) } else { listing }
-}
-
-// Returns whether the file's event of the same name lists any of this one's references.
-fn follow_move(recalled: Journey, former: Size, current: [Listing]) -> Bool {
-  claim result == Memory.merge called
-  claim before Memory.merge(from, to) {
-    from == former
-      and to < current.size
-      and recalled.events[to].name == recalled.events[former].name
-      and last Memory.references_of(former) returned known
-      and any leftover in current[to].leftovers() { known.has(leftover.reference) }
-  }
-
+  // Both URLs may list a reference that wasn't remembered.
   name = recalled.events[former].name
-  event = recalled.events[..current.size].find_where(event => event.name == name) else return false
-  known = Memory.references_of(former)
-  if not current[event].leftovers().any(leftover => known.has(leftover.reference)) { return false }
-  Memory.merge(former, event)
-  true
+  event =
+    recalled.events[..current.size].find_where(event => event.name == name) else return listing
+  if not listing.overlaps(current[event]) { return listing }
+  Memory.add_listed(event, current[event].references())
+  :listed([])
 }
 
 fn list_event(journey: Journey, event: Size) -> Listing {
@@ -146,8 +143,9 @@ fn list_event(journey: Journey, event: Size) -> Listing {
   provider = providers.of_event(journey, event) else return :listed([])
   leftovers = provider.list() catch e { return :failed(e.operator_message()) }
 
-  // The memory may be newer than these. If it can't be saved, the run's next save says so.
-  memory.remember(event, leftovers.map(leftover => leftover.reference)) catch _ {}
+  // A run with no memory may have made these. If this save fails, the run's next one says so.
+  Memory.add_listed(event, leftovers.map(leftover => leftover.reference))
+  memory.save() catch _ {}
   :listed(leftovers)
 }
 
@@ -175,7 +173,9 @@ fn settle(journey: Journey, event: Size, listing: Listing) -> Settlement {
   require event < journey.events.size
   claim result.is_listed == (listing is :listed(_))
   claim before Provider.ask(asked, call) {
-    (any leftover in listing.leftovers() { call == :release(leftover.reference) })
+    ((any leftover in listing.leftovers() { call == :release(leftover.reference) })
+        or (last Memory.references_of(event) returned known
+          and any reference in known { call == :release(reference) }))
       and providers.of_event(journey, event) is some(its_own)
       and identical(its_own, asked)
   }
@@ -188,6 +188,15 @@ fn settle(journey: Journey, event: Size, listing: Listing) -> Settlement {
           and result.accounts_for(event, leftover.reference, reply)
       }
     }
+
+  // So is all that's remembered, since that's how the fee for one that has closed is learned.
+  claim journey.events[event].source is :already_booked(_)
+    or listing is :failed(_)
+    or (last Memory.references_of(event) returned known and every reference in known {
+      any Provider.ask(_, call) returned reply {
+        call == :release(reference) and result.accounts_for(event, reference, reply)
+      }
+    })
 
   // A booking or a fee only counts if the provider said so.
   claim if result.booking is some(booking) {
@@ -205,14 +214,19 @@ fn settle(journey: Journey, event: Size, listing: Listing) -> Settlement {
 
   if listing is :failed(reason) { return Settlement { is_listed: false, problem: reason } }
   provider = providers.of_event(journey, event) else return Settlement {}
-  Memory.keep_only(event, listing.leftovers().map(leftover => leftover.reference))
+  listed = listing.references()
+  Memory.forget_canceled(event, listed)
+  references = listed + Memory.references_of(event).filter(known => not listed.has(known))
+  prove every leftover in listing.leftovers() { references.has(leftover.reference) }
   var settlement = Settlement {}
-  for leftover in listing.leftovers() {
-    settlement.record(
-      event,
-      leftover.reference,
-      memory.follow_up(event, provider, :release(leftover.reference)),
-    )
+  for at, reference in references {
+    invariant every done in references[..at] {
+      any Provider.ask(_, call) returned reply {
+        call == :release(done) and settlement.accounts_for(event, done, reply)
+      }
+    }
+
+    settlement.record(event, reference, memory.follow_up(event, provider, :release(reference)))
   }
 
   settlement
