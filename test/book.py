@@ -7,6 +7,7 @@ import pathlib
 import signal
 import subprocess
 import sys
+import tempfile
 import time
 
 DEMO = pathlib.Path(__file__).resolve().parent.parent / "demo"
@@ -16,15 +17,18 @@ from providers import Providers
 
 
 def start(journey, calendars):
-    """Starts new providers, and a run that books this journey with them."""
+    """Starts new providers, and a run that books this journey with them and remembers no other."""
+    os.environ["XDG_STATE_HOME"] = tempfile.mkdtemp(dir=os.getcwd())
     providers = Providers(calendars, 0)
+    return providers, run_with(providers, journey)
+
+
+def run_with(providers, journey):
     text = json.dumps(journey).replace(":8700/", f":{providers.server_port}/")
     pathlib.Path("move.json").write_text(text)
     with open("progress", "w") as progress:
-        run = subprocess.Popen(
-            [os.environ["PROGRAM"], "book", "move.json"], stdout=subprocess.PIPE, stderr=progress,
-            text=True, env={**os.environ, "XDG_STATE_HOME": os.getcwd()})
-    return providers, run
+        return subprocess.Popen([os.environ["PROGRAM"], "book", "move.json"],
+                                stdout=subprocess.PIPE, stderr=progress, text=True)
 
 
 def finish(providers, run, exit_code):
@@ -84,6 +88,25 @@ def a_hundred_events_are_booked():
     assert booked == {f"e{i}": day(3 * i) for i in range(100)}, booked
 
 
+def a_hundred_bookings_move_and_then_stray():
+    calendars = {f"e{i}": {"dates": [day(i)]} for i in range(100)}
+    journey = chain(100, 100, {})
+    old, run = start(journey, calendars)
+    first, _ = finish(old, run, 0)
+
+    moved = Providers(calendars, 0)
+    moved.reservations = old.reservations
+    old.shutdown()
+    old.server_close()
+    assert finish(moved, run_with(moved, journey), 0)[0] == first
+
+    # The file now names no provider at all, so only the memory can say whom to ask.
+    alone = {**journey, "events": [{"name": "e0", "booked_on": day(0)}], "gaps": []}
+    output, _ = finish(moved, run_with(moved, alone), 2)
+    strays = [line.split()[-1] for line in output.splitlines()[1:100]]
+    assert strays == [f"http://127.0.0.1:{moved.server_port}/e{i}" for i in range(1, 100)], output
+
+
 def two_years_of_near_misses_are_a_conflict():
     calendars = {f"e{i}": {"dates": [day(n) for n in range(i, 730, 2)]} for i in range(2)}
     output, booked = finish(*start(chain(2, 730, {"max_days": 0}), calendars), 1)
@@ -119,8 +142,8 @@ def six_visits_in_five_days_are_a_conflict_before_every_flight():
 
 
 for check in [the_demo_is_booked, ctrl_c_releases_a_hold_that_is_on_its_way,
-              a_hundred_events_are_booked, two_years_of_near_misses_are_a_conflict,
-              six_visits_to_one_vet_are_booked,
+              a_hundred_events_are_booked, a_hundred_bookings_move_and_then_stray,
+              two_years_of_near_misses_are_a_conflict, six_visits_to_one_vet_are_booked,
               six_visits_in_five_days_are_a_conflict_before_every_flight]:
     began = time.time()
     check()
