@@ -645,6 +645,24 @@ test "whatever fails, a fee is told by that run or the next, and not after that"
 
 // ## Any edits, kills and outages
 
+// Both events save at the same time, and the disk or the power may fail at any write.
+test "whatever fails in a first run, the next one finds all that it left at the old providers" {
+  set_time_limit(120s)
+  with_tool(() => {
+    File {}.write()
+    _ = simulate(() => run_command("book move.json"))
+    result = book(File { visit: :rabies, airline: :b })
+    for reference in bookings().keys() { expect result.stdout.contains(reference) }
+    expect Peers.list(:held) == []
+    if result.exit_code == 0 {
+      expect Peers.list(:booked) == ["b 2027-05-04", "rabies 2027-04-06"]
+    } else {
+      expect result.exit_code == 2 and Peers.list(:booked).has("vaccination 2027-04-06")
+      expect not Peers.calls.has("b hold")
+    }
+  })
+}
+
 type Trouble = killed(at_call: CallNumber) | down(PeerName)
 type CallNumber = Int where 1 <= it <= 14
 type ServiceName = vaccination | rabies | a | b

@@ -26,6 +26,7 @@ pub data Record {
   expiry: Moment = Moment.epoch(),
   currency: Text = "EUR",
   charged: Int = 0,
+  journey: List<Text> = [],  // the services that were in the file when it was asked for
   was_canceled_by_hand: Bool = false,
 }
 
@@ -114,7 +115,15 @@ fn Providers.hold(edit self, reference: Str, request: PeerRequest) -> FakeRespon
     }) else return FakeResponse { body: `{"status": "unavailable"}` }
 
     expiry = request.at + service.hold_time
-    @records[reference] = Record { service: name, status: :held, date, expiry, currency: @currency }
+    journey = @services.keys().filter(other => @services.get(other)?.is_in_file == true)
+    @records[reference] = Record {
+      service: name,
+      status: :held,
+      date,
+      expiry,
+      currency: @currency,
+      journey,
+    }
   }
 
   FakeResponse { body: @state(reference, request.at), delay_ms: service.hold_delay_ms }
@@ -144,7 +153,7 @@ fn Providers.act(edit self, reference: Str, action: Str, request: PeerRequest) -
       record.status = :closed
     }
     ("confirm", :held) => {
-      @check_confirmation(name)
+      @check_confirmation(name, record.journey)
       record.status = :booked
     }
     ("release", :held) => record = Record {
@@ -168,7 +177,7 @@ fn Providers.first_service(self, peer: Str) -> Text {
   @services.keys().first_where(name => @is_at(name, peer)) else panic("no such peer")
 }
 
-fn Providers.check_confirmation(self, name: Str) {
+fn Providers.check_confirmation(self, name: Str, journey: [Text]) {
   // No event is booked twice, at any provider.
   expect not @records.any(
     (_, record) => @event_of(record.service) == @event_of(name) and record.status is :booked
@@ -176,9 +185,7 @@ fn Providers.check_confirmation(self, name: Str) {
 
   // Nothing nonrefundable is confirmed until every other event is held or booked.
   if @services.get(name)?.is_refundable == false {
-    for other, service in @services {
-      if service.is_in_file { expect @records.any((_, record) => is_live(record, other)) }
-    }
+    for other in journey { expect @records.any((_, record) => is_live(record, other)) }
   }
 }
 
