@@ -1,18 +1,16 @@
 # Notes
 
 ## Open questions about the spec
-- **Can the order of holds decide who fits on a day?** It's taken not to. A provider that gives one event the only appointment that another could use, while it has a second that would suit the first, can cause a needless conflict or a later date. Trying the other orders would take more calls.
-- **Should a run keep its own record of what it booked and canceled?** It only asks the providers in the file. So if an event's provider or name is changed, it's booked again with no word of the first booking. And if a run is killed during a cancellation, no later run reports that fee. A record in the state folder would catch both, on one machine.
-- **Should a conflict be checked again before it's reported?** A day that a provider passed over isn't asked for again in that run. If it comes free meanwhile, the conflict still calls it unavailable, and this run's refundable bookings are still canceled. Checking would double the calls, and only narrow the gap.
-- **Should events be able to share a provider under different URLs?** They're taken not to compete, so two URLs for one vet can give a needless conflict. The file could name each event's provider instead.
+- **Which exit code wins if a booking is stray, or the currency has changed, and a provider also can't answer?** It's 2, since running again wouldn't help, and the report names that provider too. So a provider that has moved is taken for a stray's while its old URL answers and its new one doesn't.
+- **Must the old provider of an event that's now `booked_on` still answer?** It's taken that it must, since it still has that booking. If it's down, the run exits with 3 until it's back or forgotten.
 
 ## Rules that must always hold
 1. My confirmed itinerary meets every gap and date that I gave, counted in whole days.
 2. Nothing nonrefundable is confirmed until every other event is held or booked.
 3. No hold is left behind, even one that arrives after its plan was abandoned. If a provider can't be reached to release it, I'm told.
 4. I'm told that my requirements conflict only if no itinerary fits, even when events share a provider. I'm shown which ones, and what the conflict says is true.
-5. I'm told of every cancellation fee that I was charged, and of every booking that still stands.
-6. No event is booked twice, even if I run the command again.
+5. I'm told of every booking that still stands and every fee that a run cost me, in the right currency.
+6. No event is booked twice, even if I run the command again, edit the file between runs, or a run is killed.
 7. Unless a confirmation is refused, the dates that I get don't depend on which answer arrives first.
 
 ## Other rules
@@ -20,6 +18,7 @@
 - If a confirmation is refused, that event is searched for again. A refundable booking is canceled, for its fee, only if no itinerary can keep it along with the others.
 - If there's a choice of bookings to cancel, the least in fees goes, and then the fewest. The choice goes by what providers have said so far, since a booking's appointment can't be tried for another event until it's canceled.
 - If the requirements conflict, the refundable bookings that this run made are canceled, and their fees are reported. If the run is only interrupted, or a provider is down, they're kept for the next run. A nonrefundable booking is never canceled.
+- The order of holds is taken not to decide who fits on a day. A day that a provider passed over isn't asked for again in that run, so a conflict isn't checked again.
 - An event that the user booked counts when working out which event is last.
 - "Can't both be on" a day doesn't say that either event could have that day alone.
 - A request that's answered `unavailable` is released too, in case a delayed copy of it finds a day that has come free.
@@ -29,9 +28,13 @@
 - If a nonrefundable confirmation gets no answer, and nor does its release, the other holds are kept until a minute after it was sent.
 - Ctrl-C, SIGTERM and SIGHUP wait for the calls under way, including an earlier run's, and then release the holds. If the last confirmation was already under way, the itinerary is still confirmed.
 - A booking from an earlier run is never canceled. If it no longer fits, it's named in the conflict, for the user to cancel.
-- A run waits 30 seconds for an earlier run's calls to land, if that run was killed or left a call unsettled, or if the providers show the journey partly done. It then releases that run's holds.
+- A run waits 30 seconds for an earlier run's calls to land, if that run was killed or left a call unsettled, or if the file's providers show the journey partly done. It then releases that run's holds.
 - If one of those can't be released, a provider can't list what it has, or an event is found booked twice, the run releases the rest, reports all that it found or couldn't find out, and books nothing.
-- The fees that are printed are those of this run's calls, including any for releasing an earlier run's hold.
+- The fees that are printed are those of this run's calls, including any for releasing an earlier run's hold, and those that earlier runs never printed. Such a fee is learned by releasing its reference again, and if that gets no answer, the run books nothing.
+- The fee for a booking that the user cancels by hand is only shown if no run had ended with that booking, as after a kill. It then counts as untold, so it stops one run in another currency.
+- If the currency has changed and a booking is stray too, the line about the currency comes first, and then the stray bookings.
+- A booking whose event is now `booked_on` its date is still remembered. It's shown as "booked by you" in an itinerary, and otherwise among the bookings that stand, and it keeps the currency from changing.
+- If the memory can't be saved during a run, no more holds are asked for, and the run stops with exit 3. A failed save at the end gives 3 as well, after the report. A run that can't read or save it at the start doesn't make the next one wait.
 - A conflict exits with 3, and not 1, if a release or a cancellation got no answer.
 - Only one run of a journey goes at a time for each user of a machine. Its lock is an empty file in `$XDG_STATE_HOME/petjourney` or `~/.local/state/petjourney`. Another is kept beside it until the run's calls are settled, so only a run with the same folder can tell that it was killed.
 - Dates have no time zone, and aren't compared with today. It's for providers not to offer the past.

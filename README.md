@@ -25,8 +25,8 @@ Progress goes to standard error. The result has a provider's reference for each 
 |-|-|
 | 0 | The itinerary is confirmed, or `check` found room for one. |
 | 1 | The requirements conflict. |
-| 2 | The command line or the journey file is wrong, or the journey can't be locked. |
-| 3 | It didn't finish, because of a provider, Ctrl-C or another run. Run it again, and it keeps what's booked and carries on. |
+| 2 | The command line or the journey file is wrong, the file no longer fits what's booked, or the journey can't be locked or remembered. |
+| 3 | It didn't finish, because of a provider, Ctrl-C, another run or a failed write. Run it again, and it keeps what's booked and carries on. |
 
 ## The journey file
 [demo/biscuit.json](demo/biscuit.json) is an example.
@@ -39,7 +39,22 @@ Progress goes to standard error. The result has a provider's reference for each 
 | `events` | Each has a `name`, and either the URL of a `provider` ([PROVIDERS.md](PROVIDERS.md)) or a `booked_on` date if you've arranged it yourself. |
 | `gaps` | The event `to` comes `min_days` to `max_days` after the event `from`, both included. The defaults are 0 and no limit, and a negative number means before. |
 
-**Once something is booked, don't change the journey's name or currency, or that event's name or provider.** A run only finds bookings by asking the providers in the file, so it would book the event again without mentioning the first booking, or show its fee in the wrong currency. To move an event, cancel its booking with the provider first.
+## Changing the file after booking
+`book` remembers a journey between runs, even runs that were killed. It holds, confirms and cancels nothing, and exits with 2, in two cases:
+
+- **A booking is stray:** the file no longer has an event of its name at its provider. Cancel it with its provider, or put the file back. It isn't stray if the event is now `booked_on` that date, or if the event's new URL lists the same reference, so that the provider has only moved.
+- **The currency has changed,** while a booking stands or a fee is still untold. Every amount is then shown in the old currency.
+
+Holds under an old name or at an old provider are released. A fee that a run was charged and never printed is among the fees of the next run that can learn it. It's only repeated if that run dies as it prints, or says that it couldn't print or save.
+
+**The memory goes by the journey's name, for one user of one machine.** So don't rename a journey once something is booked, or it's booked again. From another machine, user or state folder, a run only finds what the file's own providers list. A journey that was booked before petjourney had a memory is remembered from its next run, so run it once before you edit it.
+
+### Forgetting a provider that's gone for good
+If an old provider may still have something and can't say, `book` exits with 3, and names the event and the URL. Once you're sure that nothing stands there, find the journey's memory:
+
+    grep -lF '"journey": "biscuit-to-lisbon"' "${XDG_STATE_HOME:-$HOME/.local/state}"/petjourney/*.json
+
+While no run is going, delete the entry with that `url` from its `providers`, or set that entry's `references` to `{}`. Deleting the whole file also works, and is the way out if it's damaged, but that forgets the currency, every stray booking and every untold fee.
 
 ## Several visits to one provider
 Events with the same provider URL may compete for its appointments, so they ask it one at a time, and swap days where that helps. The provider may have several appointments on a day, or different days for different events. If there aren't enough, the conflict has lines such as:
@@ -72,19 +87,22 @@ Below, an itinerary is *possible* if it meets the file, keeps every booking that
 - Outside recovery, each call is one that the planner chose, and the planner is given its reply.
 
 **Running again**
-- Recovery holds, confirms and cancels nothing. It releases all that the providers list, even if one of them fails. If they show the journey partly done, or the last run is marked as unsettled, it first waits and lists again.
+- Recovery holds, confirms and cancels nothing. It releases all that the providers list or that's remembered, at old providers too, even if one of them fails. If the file's providers show the journey partly done, or the last run is marked as unsettled, it first waits and lists again.
 - Each booking that it finds is kept, so that event isn't booked again. If a list can't be had, a release isn't settled, or an event has two bookings, the run books nothing, and the result says what was found.
+- Nor does it book anything if a booking that it found is stray, or if it found a booking or a fee and the remembered currency isn't the file's. A booking at an old name or provider is called stray unless its event is `booked_on` that date. An old provider is only passed over if nothing is remembered of it, or if it lists a reference that the event's new URL does.
+- No hold is asked for until its reference has been added to the memory and a save has succeeded. An answer only removes a reference if it closed with no fee, and one with a fee is only removed at the end of a run whose report was written.
 
 The rest is only tested:
 - Parsing the file, accepting a good one, telling which URLs are the same, sending each call to the right one over HTTP, reading the clocks and printing the result.
 - That a confirmation isn't sent again after its 30 seconds, even if the machine slept, and that a signal stops the run cleanly.
 - That a run ends, and with an itinerary if there is one. That a conflict has no needless line, and the order in which holds are confirmed.
+- The memory itself: that it's saved and read back whole, which events it takes for old ones, that a new URL takes over from an old one, and that a booking is dropped once it's no longer listed. So it's only tested, as a whole, that an edited file books nothing twice, and that each fee is told once and in the right currency.
 - That the lock keeps a second run out, that a killed run stays marked as unsettled, that recovery's wait is 30 seconds, and that providers list what an earlier run left. So it's only tested, as a whole, that running again books nothing twice.
 
-The tests compare the search with one that tries every schedule, and run the whole program against fake providers with late and lost replies, signals, sleep, kills and power cuts.
+The tests compare the search with one that tries every schedule, and run the whole program against fake providers with late and lost replies, signals, sleep, kills, power cuts and edits between runs.
 
 ## What's practical
-These times are against local providers. A chain of 100 events books in about 2 seconds. The number of calls can grow with the square of a chain's length, and one of 300 takes minutes.
+These times are against local providers. A chain of 100 events books in about 3 seconds. The number of calls can grow with the square of a chain's length, and one of 300 takes minutes. Each request for a hold waits for the memory to be saved, which took a third of a millisecond here, so a disk that's slow to sync adds to these times.
 
 | Visits to one provider | Time | Calls to it |
 |-|-|-|
