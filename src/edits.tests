@@ -326,8 +326,16 @@ test "nothing is booked while an old provider can't say what it has, until it's 
       """
     expect book(File { airline: :b }).exit_code == 3 and not has_changed_anything()
 
+    // These are the two ways that README.md gives.
     cancel_by_hand("a")
-    remove_file(memory_path())
+    if each(false, true) {
+      remove_file(memory_path())
+    } else {
+      (before, some(after)) =
+        remembered().cut_last('{') else panic("the flight's references come last")
+      write_file(memory_path(), "{before}\{}{after.cut('}').1 else ""}")
+    }
+
     expect book(File { airline: :b }).exit_code == 0
   })
 }

@@ -18,6 +18,7 @@ import ./worker
 
 claim never uses network except [worker.book]
 claim never uses worker.book except [book]
+claim never uses Memory.forget except [memory.follow_up, conclude]
 
 // Books the appointments, papers and flights for a pet's move.
 data Options { command: Command }

@@ -159,6 +159,7 @@ pub fn earliest_dates(requirements: [Requirement], start: [Day]) -> List<Day>? {
         is_due_after(if index < at { passes + 1 } else { passes }, each, dates, chains)
       }
 
+      // A pass either lengthens a chain, or finds every requirement met.
       invariant if has_moved {
         any chain in chains { chain > passes }
       } else {
