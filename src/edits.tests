@@ -215,6 +215,25 @@ test "nothing is held once the memory can't be saved" {
   })
 }
 
+fn check(file: File) -> Text {
+  file.write()
+  result = run_command("check move.json")
+  expect result.exit_code == 0 and Peers.calls.is_empty()
+  result.stdout.trim_prefix("The requirements allow these dates:\n")
+}
+
+test "check goes by the file alone, whatever is remembered" {
+  with_booked_journey(_ => {
+    expect check(File {})
+      == "  vaccination  2027-04-01 to 2027-05-10\n  flight       2027-04-22 to 2027-05-31\n"
+    expect check(File { visit: :rabies, airline: :b, is_in_pounds: true })
+      == "  rabies  2027-04-01 to 2027-05-10\n  flight  2027-04-22 to 2027-05-31\n"
+    expect check(File { visit: :booked_on_the_5th })
+      == "  flight       2027-04-26 to 2027-05-31\n  vaccination  2027-04-05\n"
+    expect check(File { visit: :dropped }) == "  flight  2027-04-01 to 2027-05-31\n"
+  })
+}
+
 // ## Stray bookings
 
 const stray_flight = """
