@@ -11,6 +11,24 @@ pub fn Offer.is_free_to_cancel(self) -> Bool { @is_refundable and @cancellation_
 // We choose the reference, so that we can release a hold even if we never hear of it.
 pub data Reservation { reference: Text, offer: Offer }
 
+// A booking, and the event that it was made for.
+pub data Booked { event: Size, reservation: Reservation }
+
+// Given the booking that each event has, if any, lists them in that order.
+pub fn by_event(bookings: [Reservation?]) -> List<Booked> {
+  claim every booked: Booked {
+    result.has(booked)
+      == (booked.event < bookings.size and bookings[booked.event] == booked.reservation)
+  }
+
+  var listed = List<Booked>()
+  for event, booking in bookings {
+    if booking is some(reservation) { listed.push(Booked { event, reservation }) }
+  }
+
+  listed
+}
+
 pub type Call =
   | hold(reference: Text, window: Span)  // asks for the earliest free date in the window
   | confirm(Reservation)

@@ -200,7 +200,7 @@ fn World.play(edit self, edit rng: random.Rng) -> Outcome {
 
   outcome = planner.outcome()
   expect @events.all(event => event.hold is none)
-  expect outcome.bookings == @events.map(event => event.booking)
+  expect outcome.bookings == calls.by_event(@events.map(event => event.booking))
   outcome
 }
 

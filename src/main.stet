@@ -121,8 +121,8 @@ fn conclude(recalled: Journey, outcome: Outcome, exit: Exit) -> Exit {
       }
   }
 
-  for event, booking in outcome.bookings {
-    if booking is some(found) { Memory.mark_as_booked(event, found.reference) }
+  for booked in outcome.bookings {
+    Memory.mark_as_booked(booked.event, booked.reservation.reference)
   }
 
   is_told = try_print(report.outcome(Journey { ..recalled, currency: Memory.currency() }, outcome))

@@ -11,7 +11,7 @@
 // An event has at most one reservation at a time, and at most one call under way.
 part proofs/planner
 
-import ./calls { Call, Fee, Offer, Reply, Reservation }
+import ./calls { Booked, Call, Fee, Offer, Reply, Reservation }
 import ./instants { Instant }
 import ./journeys { Address }
 import ./schedule { Day, Requirement, Span }
@@ -50,6 +50,10 @@ fn Stage.date(self) -> Day? {
 }
 
 fn Stage.is_booked(self) -> Bool { self is :booked(_) | :kept(_) | :already_booked(_) }
+
+fn Stage.booking(self) -> Reservation? {
+  if self is :booked(found) | :kept(found) { found } else { none }
+}
 
 fn Stage.unsettled_references(self) -> List<Text> {
   if self is :unsettled(reference) { [reference] } else { [] }
@@ -840,9 +844,9 @@ pub type Ending = confirmed(dates: List<Day>) | halted(Halt)
 
 pub data Outcome {
   ending: Ending,
-  bookings: List<Reservation?>,  // for each event, the booking that stands at its provider
-  unsettled: List<List<Text>>,   // for each event, the references that may still be held or booked
-  unlisted: List<Size> = [],     // events whose provider couldn't say what earlier runs had left
+  bookings: List<Booked>,       // those that stand at their providers
+  unsettled: List<List<Text>>,  // for each event, the references that may still be held or booked
+  unlisted: List<Size> = [],    // events whose provider couldn't say what earlier runs had left
   charges: List<Charge>,
 }
 
@@ -868,7 +872,9 @@ pub fn Planner.outcome(self) -> Outcome {
   // A confirmed itinerary meets every requirement, and each event is booked for its date in it.
   claim if result.ending is :confirmed(dates) {
     schedule.are_met(@requirements, dates) and every event, date in dates {
-      result.bookings[event]?.offer.date == date or @stages[event] == :already_booked(date)
+      @stages[event] == :already_booked(date) or any booked in result.bookings {
+        booked.event == event and booked.reservation.offer.date == date
+      }
     }
   }
 
@@ -876,27 +882,25 @@ pub fn Planner.outcome(self) -> Outcome {
   claim if result.ending is :halted(halt) { @halt == halt } else { @halt is not some(:conflict(_)) }
 
   // Each booking that it reports is one that a provider made.
-  claim result.bookings.size == @stages.size and every event, found in result.bookings {
-    if found is some(booking) {
-      @stages[event] == :booked(booking) or @stages[event] == :kept(booking)
-    }
+  claim every booked in result.bookings {
+    booked.event < @stages.size
+      and @stages[booked.event] is :booked(found) | :kept(found)
+      and found == booked.reservation
   }
 
   // Every fee is reported, and so is whatever may still be alive at a provider.
   claim result.charges == @charges
   claim every event, stage in @stages {
     if live_reference(stage) is some(reference) {
-      result.bookings[event]?.reference == reference or result.unsettled[event].has(reference)
+      result.unsettled[event].has(reference) or any booked in result.bookings {
+        booked.event == event and booked.reservation.reference == reference
+      }
     }
   }
 
   Outcome {
     ending: @ending(),
-    bookings: @stages.map(stage => if stage is :booked(found) | :kept(found) {
-      some(found)
-    } else {
-      none
-    }),
+    bookings: calls.by_event(@stages.map(stage => stage.booking())),
     unsettled: @stages.map(stage => stage.unsettled_references()),
     charges: @charges,
   }

@@ -58,6 +58,10 @@ fn Planner.book(edit self, event: Size) {
   @record(event, :booked(offer))
 }
 
+fn Outcome.booking_of(self, event: Size) -> Reservation? {
+  @bookings.first_where(booked => booked.event == event)?.reservation
+}
+
 fn holding(first: Offer, second: Offer) -> Planner {
   var planner = two_events()
   planner.hold(certificate, first)
@@ -279,7 +283,7 @@ test "a nonrefundable booking stays, and is named in the conflict" {
   outcome = planner.outcome()
   expect outcome.ending is :halted(:conflict(conflict))
     and conflict.requirements.has(:booked_on(certificate, 5))
-  expect outcome.bookings[certificate]?.reference == "r-1-1"
+  expect outcome.booking_of(certificate)?.reference == "r-1-1"
 }
 
 test "a confirmation whose reply was lost still counts" {
@@ -302,7 +306,7 @@ test "a booking for another date than was held isn't an itinerary" {
   _ = planner.next_call(flight, start)
   planner.record(flight, :booked(nonrefundable(30, 600)))
   expect planner.outcome().ending is :halted(:provider_failed(1, _))
-  expect planner.outcome().bookings[flight]?.offer.date == 30
+  expect planner.outcome().booking_of(flight)?.offer.date == 30
 }
 
 test "a provider that always refuses is given up on" {
@@ -485,7 +489,7 @@ fn play(edit world: World, gaps: [ModelGap], order: [u8], stop_after: Int) -> Ou
 
   outcome = planner.outcome()
   expect world.desks.all(desk => desk.hold is none and desk.turned_down is none)
-  expect outcome.bookings == world.desks.map(desk => desk.booking)
+  expect outcome.bookings == calls.by_event(world.desks.map(desk => desk.booking))
   expect outcome.charges.sum(charge => charge.fee.units) == world.fees_charged
   outcome
 }

@@ -4,7 +4,7 @@
 // and in the currency of the earlier runs.
 import io
 import tasks
-import ./calls { Reply, Reservation }
+import ./calls { Booked, Reply, Reservation }
 import ./journeys { Journey }
 import ./memory { Memory }
 import ./planner { Charge, Halt, Outcome }
@@ -301,9 +301,9 @@ pub fn early_outcome(journey: Journey, recalled: Journey, settlements: [Settleme
   claim if result is some(outcome) {
     outcome.ending is :halted(:provider_failed(_, _) | :file_changed(_, _))
       and outcome.charges == charges_in(settlements)
+      and outcome.bookings == bookings_in(settlements)
       and every event, settlement in settlements {
-        outcome.bookings[event] == settlement.booking
-          and outcome.unsettled[event] == settlement.unsettled
+        outcome.unsettled[event] == settlement.unsettled
           and outcome.unlisted.has(event) == not settlement.is_listed
       }
   }
@@ -318,7 +318,7 @@ pub fn early_outcome(journey: Journey, recalled: Journey, settlements: [Settleme
 
   Outcome {
     ending: :halted(try reason_to_halt(journey, recalled, settlements)),
-    bookings: settlements.map(each => each.booking),
+    bookings: bookings_in(settlements),
     unsettled: settlements.map(each => each.unsettled),
     unlisted: unlisted_events(settlements),
     charges: charges_in(settlements),
@@ -350,6 +350,16 @@ fn unlisted_events(settlements: [Settlement]) -> List<Size> {
   }
 
   events
+}
+
+pub fn bookings_in(settlements: [Settlement]) -> List<Booked> {
+  claim every booked: Booked {
+    result.has(booked)
+      == (booked.event < settlements.size
+        and settlements[booked.event].booking == booked.reservation)
+  }
+
+  calls.by_event(settlements.map(settlement => settlement.booking))
 }
 
 pub fn charges_in(settlements: [Settlement]) -> List<Charge> {

@@ -2,7 +2,7 @@
 import printf
 import time
 import unicode
-import ./calls { Call, Offer, Reply, Reservation }
+import ./calls { Booked, Call, Offer, Reply }
 import ./journeys { Event, Journey }
 import ./planner { Halt, Outcome }
 import ./schedule { Day, Requirement, Span }
@@ -135,10 +135,9 @@ fn itinerary_rows(journey: Journey, result: Outcome) -> List<List<Text>> {
 }
 
 fn stray_rows(journey: Journey, result: Outcome, strays: [Size]) -> List<List<Text>> {
-  rows = strays.map(event => {
-    booking = result.bookings[event] else panic("a stray event has a booking")
-    with_former_url(booking_row(journey, event, booking), journey.events[event])
-  })
+  rows = result.bookings
+    .filter(booked => strays.has(booked.event))
+    .map(booked => with_former_url(booking_row(journey, booked), journey.events[booked.event]))
 
   rows.sorted_by(row => (row[0][..], row[1][..]))
 }
@@ -157,17 +156,15 @@ fn booking_rows(
   result: Outcome,
   is_wanted: fn(Size) -> Bool,
 ) -> List<List<Text>> {
-  var rows = List<List<Text>>()
-  for event, booking in result.bookings {
-    if booking is some(found) and is_wanted(event) { rows.push(booking_row(journey, event, found)) }
-  }
-
-  rows
+  result.bookings
+    .filter(booked => is_wanted(booked.event))
+    .map(booked => booking_row(journey, booked))
 }
 
-fn booking_row(journey: Journey, event: Size, booking: Reservation) -> List<Text> {
+fn booking_row(journey: Journey, booked: Booked) -> List<Text> {
+  booking = booked.reservation
   terms = terms_text(booking.offer, journey.currency)
-  [date_text(booking.offer.date), journey.events[event].name, terms, booking.reference]
+  [date_text(booking.offer.date), journey.events[booked.event].name, terms, booking.reference]
 }
 
 fn terms_text(offer: Offer, currency: Str) -> Text {

@@ -37,7 +37,7 @@ test "however a run ends, it shows every booking, unsettled reference and fee" {
 
   result = Outcome {
     ending: :halted(halt),
-    bookings: [none, Reservation { reference: "r-1", offer }],
+    bookings: [Booked { event: 1, reservation: Reservation { reference: "r-1", offer } }],
     unsettled: [["r-2", "r-3"], []],
     charges: [
       Charge { event: 0, reference: "r-4", fee: 25 },

@@ -3,7 +3,7 @@ import io
 import sockets { SignalQueue }
 import tasks
 import uuid
-import ./calls { Reservation }
+import ./calls { Booked }
 import ./instants
 import ./journeys { Journey }
 import ./memory { Memory }
@@ -96,8 +96,8 @@ pub fn book(
   }
 }
 
-fn former_bookings(journey: Journey, settlements: [recovery.Settlement]) -> List<Reservation?> {
-  settlements[journey.events.size..].map(settlement => settlement.booking)
+fn former_bookings(journey: Journey, settlements: [recovery.Settlement]) -> List<Booked> {
+  recovery.bookings_in(settlements).filter(booked => booked.event >= journey.events.size)
 }
 
 fn plan_around(
