@@ -21,6 +21,10 @@ pub Allowance is FromText {
   }
 }
 
+// Each command but `book` has an allowance, within which it may cancel any of the journey's
+// bookings.
+pub type Goal = book | cancel(allowance: Money)
+
 pub type Budget {
   pub readonly allowance: Money,
   pub readonly names: List<Text>,  // of the events, by which ties are broken

@@ -15,6 +15,9 @@ pub data Service {
   refuses: List<Text> = [],              // dates that it holds, and then sells to someone else
   release_fee: Int = 0,                  // which PROVIDERS.md doesn't allow
   release_answer: FakeResponse? = none,  // if it has one, a release gets that and has no effect
+  cancel_answer: FakeResponse? = none,   // likewise
+  declines_to_cancel: Bool = false,
+  surcharge: Int = 0,  // what a cancellation costs on top of the fee that was quoted
 }
 
 pub type Status = held | booked | closed
@@ -39,6 +42,7 @@ pub shared type Providers {
   pub aliases: Map<Text, Text> = Map(),  // more names that peers answer to
   pub reply_delay_ms: Int = 0,           // between doing the work of any call and answering it
   pub calls: List<Text> = [],            // such as "vet list", "vet hold" and "vet cancel"
+  pub allowance: Int? = none,            // what's left of the run's, if it has one
 }
 
 // Returns "service date" for each reservation with this status, in order.
@@ -147,6 +151,7 @@ fn Providers.act(edit self, reference: Str, action: Str, request: PeerRequest) -
   expect @is_at(name, request.peer)
   edit service = @services.get(name) else panic("every event has a service")
   if action == "release" and service.release_answer is some(answer) { return answer }
+  if action == "cancel" and service.cancel_answer is some(answer) { return answer }
   match (action, record.status) {
     ("confirm", :held) if service.refuses.has(record.date) => {
       service.dates.retain(date => date != record.date)
@@ -161,9 +166,14 @@ fn Providers.act(edit self, reference: Str, action: Str, request: PeerRequest) -
       status: :closed,
       charged: service.release_fee,
     }
-    ("cancel", :booked) => {
-      expect service.is_refundable
-      record = Record { ..record, status: :closed, charged: service.fee }
+    ("cancel", :booked) if not service.declines_to_cancel => {
+      record = Record { ..record, status: :closed, charged: service.fee + service.surcharge }
+      if @allowance is some(left) {
+        expect service.fee <= left
+        @allowance = left - record.charged
+      } else {
+        expect service.is_refundable
+      }
     }
     else => {}
   }

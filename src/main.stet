@@ -1,4 +1,5 @@
 // petjourney book FILE
+// petjourney cancel FILE [--max-fees AMOUNT]
 // petjourney check FILE
 import cli
 import client
@@ -7,6 +8,7 @@ import semaphore { Semaphore }
 import settings
 import sockets { SignalQueue }
 import system
+import ./budgets { Allowance, Goal }
 import ./journeys { Journey }
 import ./memory { Memory, Saves }
 import ./planner { Outcome }
@@ -18,7 +20,7 @@ import ./worker
 
 claim never uses network except [worker.book]
 claim never uses worker.book except [book]
-claim never uses Memory.forget except [memory.follow_up, conclude]
+claim never uses Memory.forget except [memory.follow_up, memory.cancel, conclude]
 
 // Books the appointments, papers and flights for a pet's move.
 data Options { command: Command }
@@ -26,22 +28,30 @@ data Options { command: Command }
 type Command =
   // hold and confirm every event, or show the requirements that conflict
   | book(file: cli.File)
+  // cancel every booking of the journey
+  | cancel(file: cli.File, Fees)
   // show the dates that the requirements allow, without asking any provider
   | check(file: cli.File)
 
+data Fees {
+  max_fees: Allowance = budgets.nothing,  // the most that this run's cancellations may cost
+}
+
 Options is cli.Cli { command as "COMMAND" }
+Fees is cli.Cli { max_fees as "--max-fees AMOUNT" }
 
 fn Options.file(self) -> Path {
   match @command {
-    :book(file) | :check(file) => file.path()
+    :book(file) | :cancel(file, _) | :check(file) => file.path()
   }
 }
 
-table Exit   | code: u8 {
-  done       | 0
-  conflict   | 1
-  bad_input  | 2
-  unfinished | 3
+table Exit       | code: u8 {
+  done           | 0
+  conflict       | 1
+  bad_input      | 2
+  unfinished     | 3
+  over_allowance | 4
 }
 
 fn load_journey() -> Journey {
@@ -49,9 +59,10 @@ fn load_journey() -> Journey {
   journeys.from_file(file)
 }
 
-fn book(journey: Journey, signals: SignalQueue) -> Exit {
-  claim before worker.book(booked, recalled, may_have_earlier_calls, _) {
-    identical(booked, journey)
+fn book(goal: Goal, journey: Journey, signals: SignalQueue) -> Exit {
+  claim before worker.book(aim, booked, recalled, may_have_earlier_calls, _) {
+    aim == goal
+      and identical(booked, journey)
       and (any memory.recall(_, of) returned ledger {
         identical(of, journey) and identical(ledger.journey, recalled)
       })
@@ -64,13 +75,13 @@ fn book(journey: Journey, signals: SignalQueue) -> Exit {
     last worker.book returned outcome and every left in outcome.unsettled { left.is_empty() }
   }
 
-  // It only exits with 0 for a confirmed itinerary, and with 1 for a conflict that left nothing
-  // unsettled.
-  claim if result is :done | :conflict {
+  // It only exits with 0 for a confirmed itinerary or a journey that's called off. It only exits
+  // with 1 for a conflict, and 4 for fees over the allowance, and only if nothing is unsettled.
+  claim if result is :done | :conflict | :over_allowance {
     last worker.book returned outcome and match outcome.ending {
-      :confirmed(_) => result is :done
-      :halted(halt) => result is :conflict
-        and halt is :conflict(_)
+      :confirmed(_) | :called_off => result is :done
+      :halted(halt) => (result, halt) is (:conflict, :conflict(_))
+          | (:over_allowance, :over_allowance(_))
         and every left in outcome.unsettled { left.is_empty() }
     }
   }
@@ -92,15 +103,16 @@ fn book(journey: Journey, signals: SignalQueue) -> Exit {
   recalled = ledger.journey
   with Memory = take ledger, Saves = Semaphore.new(1) {
     outcome = with Http = client.new_pool(quiet: true) {
-      worker.book(journey, recalled, turn.may_have_earlier_calls, signals)
+      worker.book(goal, journey, recalled, turn.may_have_earlier_calls, signals)
     }
 
     is_settled = outcome.unsettled.all(left => left.is_empty())
     if is_settled { turn.mark_as_settled() }
 
     exit: Exit = match outcome.ending {
-      :confirmed(_) => :done
+      :confirmed(_) | :called_off => :done
       :halted(:conflict(_)) if is_settled => :conflict
+      :halted(:over_allowance(_)) if is_settled => :over_allowance
       :halted(:file_changed(_, _)) => :bad_input
       :halted(_) => :unfinished
     }
@@ -181,10 +193,13 @@ fn run(options: Options) -> Exit {
     }
   }
 
-  match options.command {
-    :book(_) => sockets.receive_signals([:int, :term, :hup], signals => book(journey, signals))
-    :check(_) => check(journey)
+  goal: Goal = match options.command {
+    :book(_) => :book
+    :cancel(_, fees) => :cancel(fees.max_fees.amount)
+    :check(_) => return check(journey)
   }
+
+  sockets.receive_signals([:int, :term, :hup], signals => book(goal, journey, signals))
 }
 
 fn main() -> u8 {

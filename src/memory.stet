@@ -6,7 +6,8 @@ import json { Json }
 import semaphore { Semaphore }
 import system
 import tasks
-import ./calls { Call, Reply }
+import ./calls { Booked, Call, Reply }
+import ./instants { Instant }
 import ./journeys { Event, Journey, Name }
 import ./providers { Provider }
 
@@ -18,7 +19,8 @@ data Entry { event: Name, url: Text, references: Map<Text, Standing> }
 
 type Standing =
   | in_doubt  // it may be anything, and if it has closed, that may have cost a run a fee
-  | booked    // a run ended with it booked, so only the user can have canceled it
+  // a run ended with it booked, and none has begun to cancel it, so only the user can have
+  | booked
 
 pub type Ledger {
   file: Path,
@@ -38,6 +40,7 @@ pub shared port Memory = Ledger {
   forget,
   forget_canceled,
   mark_as_booked,
+  mark_as_in_doubt,
   versions,
   snapshot,
   mark_as_saved,
@@ -111,6 +114,10 @@ fn Ledger.add_listed(edit self, event: Size, listed: [Text]) {
 }
 
 fn Ledger.mark_as_booked(edit self, event: Size, reference: Str) { @set(event, reference, :booked) }
+
+fn Ledger.mark_as_in_doubt(edit self, event: Size, reference: Str) {
+  @set(event, reference, :in_doubt)
+}
 
 fn Ledger.set(edit self, event: Size, reference: Str, standing: Standing) {
   @references[event][reference] = standing
@@ -210,5 +217,44 @@ pub fn follow_up(event: Size, provider: Provider, call: Call) -> Reply {
 
   reply = provider.ask(call)
   if reply == :closed(0) { Memory.forget(event, call.reference()) }
+  reply
+}
+
+// Cancels a booking that an earlier run may have ended with. If it fails, nothing was sent. Nor is
+// anything if the run is stopped during the save, and it then returns none.
+pub fn cancel(
+  booked: Booked,
+  provider: Provider,
+  deadline: Instant,
+  is_stopped: fn() -> Bool,
+) -> Reply? fails Unusable {
+  // Whenever the run dies, the next one asks for the fee, and doesn't take it for the user's doing.
+  claim before Provider.cancel_by(asked, by, reference) {
+    identical(asked, provider)
+      and by == deadline
+      and reference == booked.reservation.reference
+      and Memory.mark_as_in_doubt(booked.event, reference) called
+      and after Memory.mark_as_in_doubt returned _ { save returned _ }
+  }
+
+  claim Provider.cancel_by.calls.size == if succeeds and result is not none { 1 } else { 0 }
+  claim if succeeds and result is some(answer) {
+    last Provider.cancel_by returned reply and reply == answer
+  }
+
+  claim before Memory.forget(at, forgotten) {
+    at == booked.event
+      and forgotten == booked.reservation.reference
+      and last Provider.cancel_by returned :closed(fee)
+      and fee == 0
+  }
+
+  reference = booked.reservation.reference
+  Memory.mark_as_in_doubt(booked.event, reference)
+  save()
+  if is_stopped() { return none }
+
+  reply = provider.cancel_by(deadline, reference)
+  if reply == :closed(0) { Memory.forget(booked.event, reference) }
   reply
 }

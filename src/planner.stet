@@ -9,9 +9,10 @@
 // that rival, so a reply that skips it shows just that they can't share the day.
 //
 // An event has at most one reservation at a time, and at most one call under way.
-part proofs/planner
+part cancellations, proofs/planner
 
-import ./calls { Booked, Call, Fee, Offer, Reply, Reservation }
+import ./budgets { Budget }
+import ./calls { Booked, Call, Fee, Money, Offer, Reply, Reservation }
 import ./instants { Instant }
 import ./journeys { Address }
 import ./schedule { Day, Requirement, Span }
@@ -69,8 +70,12 @@ pub type Halt =
   | interrupted
   | provider_failed(event: Size, reason: Text)
   | save_failed(reason: Text)
+  | over_allowance(Quote)
   // The file no longer fits what earlier runs did.
   | file_changed(strays: List<Size>, has_other_currency: Bool)
+
+// What a run would have gone on to do, and what all its cancellations would then have cost.
+pub data Quote { total: Money, allowance: Money, to_cancel: List<Booked> }
 
 data Rival { event: Size, date: Day }
 
@@ -103,11 +108,17 @@ pub type Planner {
   commitment: Commitment? = none,
   charges: List<Charge> = [],
   skips: ProofOnly<List<Skip>> = proof_only([]),  // all that providers have passed over
+
+  // These are only used by a run that may cancel what earlier runs booked.
+  budget: Budget? = none,
+  strays: List<Booked> = [],  // bookings that have no event in the plan, and so have to go
+  cancellation: Cancellation? = none,
 }
   claim @stages.size == @plan.size == @providers.size == @search.event_count
   claim @halt is some(:conflict(_)) or schedule.are_met(@requirements, @plan)
   claim every method { @requirements == old @requirements }
-  claim every pub method except [record] { @charges == old @charges and @skips == old @skips }
+  claim every pub method except [record, record_cancellation] { @charges == old @charges }
+  claim every pub method except [record] { @skips == old @skips }
 
   // From when something nonrefundable is confirmed until its result is known, every other event
   // stays held or booked.
@@ -372,6 +383,8 @@ pub fn Planner.interrupt(edit self) { @stop(:interrupted) }
 
 // Abandons the plan in the same way, because a later run couldn't be told what this one does.
 pub fn Planner.stop_for_failed_save(edit self, take reason: Text) { @stop(:save_failed(reason)) }
+
+pub fn Planner.is_halted(self) -> Bool { @halt is not none }
 
 fn Planner.stop(edit self, take reason: Halt) {
   proved require reason is not :conflict(_)
@@ -685,8 +698,11 @@ fn Planner.give_up(edit self, event: Size, take stage: Stage, reply: Reply) {
   proved require if stage is :booked(booking) { booking.offer.is_refundable }
 
   @stages[event] = stage
-  reason = if reply is :no_answer(why) { why } else { "its answer doesn't fit the request" }
-  @stop(:provider_failed(event, reason))
+  @stop(:provider_failed(event, reason_in(reply)))
+}
+
+fn reason_in(reply: Reply) -> Text {
+  if reply is :no_answer(why) { why } else { "its answer doesn't fit the request" }
 }
 
 // Learns from the days that the event's provider has passed over.
@@ -840,13 +856,17 @@ fn Planner.known_requirements(self) -> List<Requirement> {
 
 // ## The end of a run
 
-pub type Ending = confirmed(dates: List<Day>) | halted(Halt)
+pub type Ending =
+  | confirmed(dates: List<Day>)
+  | called_off  // the plan had no events, and every booking has gone
+  | halted(Halt)
 
 pub data Outcome {
   ending: Ending,
   bookings: List<Booked>,       // those that stand at their providers
   unsettled: List<List<Text>>,  // for each event, the references that may still be held or booked
   unlisted: List<Size> = [],    // events whose provider couldn't say what earlier runs had left
+  canceled: List<Booked> = [],  // by a run that has a budget
   charges: List<Charge>,
 }
 
@@ -863,7 +883,7 @@ pub fn Planner.is_finished(self) -> Bool {
     if not is_at_rest { return false }
   }
 
-  true
+  @has_finished_canceling()
 }
 
 pub fn Planner.outcome(self) -> Outcome {
@@ -900,15 +920,19 @@ pub fn Planner.outcome(self) -> Outcome {
 
   Outcome {
     ending: @ending(),
-    bookings: calls.by_event(@stages.map(stage => stage.booking())),
-    unsettled: @stages.map(stage => stage.unsettled_references()),
+    bookings: calls.by_event(@stages.map(stage => stage.booking())) + @standing_bookings(),
+    unsettled: @unsettled(),
+    canceled: @budget?.canceled else [],
     charges: @charges,
   }
 }
 
 // A run that was stopped too late to make a difference still has its itinerary.
 fn Planner.ending(self) -> Ending {
-  if @halt is not some(:conflict(_)) and @is_all_booked() { return :confirmed(@plan) }
+  if @halt is not some(:conflict(_)) and @is_all_booked() and @bookings_to_go().is_empty() {
+    return if @plan.is_empty() { :called_off } else { :confirmed(@plan) }
+  }
+
   :halted(@halt else panic("only a halt leaves an event unbooked"))
 }
 

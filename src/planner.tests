@@ -508,6 +508,7 @@ test "it books the earliest schedule, or there is none" (
         expect world.desks.all(desk => desk.booking is not none)
         expect world.first_schedule(tried) == dates
       }
+      :called_off => panic("the plan has events")
       :halted(halt) => {
         expect halt is :conflict(_) and world.first_schedule(tried) is none
         expect world.desks.all(desk => desk.booking is none or not desk.provider.is_refundable)

@@ -3,13 +3,13 @@ import json { Json }
 import time
 import web
 import ./calls { Call, Fee, Offer, Reply }
-import ./instants
+import ./instants { Instant }
 import ./journeys { Journey }
 import ./schedule { Span }
 
 // The planner's safety margin has to cover both of these.
-const call_time_limit = 30s     // for a call and all its retries
-pub const max_call_delay = 30s  // how long after it was sent a call may still take effect
+pub const call_time_limit = 30s  // for a call and all its retries
+pub const max_call_delay = 30s   // how long after it was sent a call may still take effect
 
 const retry = web.Retry {
   statuses: [429, 500, 502, 503, 504],
@@ -54,13 +54,27 @@ data Closed { fee_charged: Fee }
 pub fn Provider.ask(self, call: Call) -> Reply {
   state = match call {
     :hold(reference, window) => @put_hold(reference, window)
-    :confirm(hold) => @confirm(hold.reference)
+    :confirm(hold) => @post_by(instants.now().plus(call_time_limit), hold.reference, "confirm")
     :release(reference) => @post(reference, "release")
     :cancel(booking) => @post(booking.reference, "cancel")
   } catch e {
     return :no_answer(e.operator_message())
   }
 
+  reply_from(state)
+}
+
+// Cancels a booking that may only go while other events are held, so no try is sent after
+// `deadline`.
+pub fn Provider.cancel_by(self, deadline: Instant, reference: Str) -> Reply {
+  state = @post_by(deadline, reference, "cancel") catch e {
+    return :no_answer(e.operator_message())
+  }
+
+  reply_from(state)
+}
+
+fn reply_from(state: State) -> Reply {
   match state {
     :held(held) => :held(
       offer(held.date, held.refundable, held.cancellation_fee),
@@ -91,13 +105,12 @@ fn Provider.put_hold(self, reference: Str, window: Span) -> State {
 
 // The client's time limit stops while the machine is asleep, but the other events' holds go on
 // running out. So each try looks at the wall clock too.
-fn Provider.confirm(self, reference: Str) -> State {
-  deadline = instants.now().plus(call_time_limit)
+fn Provider.post_by(self, deadline: Instant, reference: Str, action: Str) -> State {
   request = web.Request { method: "POST", effect: :repeatable }
   single_tries = web.Client { ..@api, retry: none }
   sent = web.with_retries(request, retry, () => {
-    if not instants.now().is_before(deadline) { return :invalid("it's too late to confirm") }
-    single_tries.send("/reservations/{reference}/confirm", request)
+    if not instants.now().is_before(deadline) { return :invalid("it's too late to {action}") }
+    single_tries.send("/reservations/{reference}/{action}", request)
   })
 
   sent.require_success(request).parse_json<State>()

@@ -4,6 +4,7 @@
 // and in the currency of the earlier runs.
 import io
 import tasks
+import ./budgets { Goal }
 import ./calls { Booked, Reply, Reservation }
 import ./journeys { Journey }
 import ./memory { Memory }
@@ -249,7 +250,7 @@ fn Settlement.give_up(edit self, reference: Str, reason: Str) {
 }
 
 // Whether the file has lost sight of this event's booking, so that the user would have two.
-fn is_stray(recalled: Journey, event: Size, booking: Reservation) -> Bool {
+pub fn is_stray(recalled: Journey, event: Size, booking: Reservation) -> Bool {
   recalled.events[event].source is :former(_, _) and not recalled.events.any(other => {
     other.name == recalled.events[event].name
       and other.source is :already_booked(day)
@@ -285,14 +286,21 @@ spec fn is_in_file(recalled: Journey, event: Size, booking: Reservation) -> Bool
     })
 }
 
-// Returns how the run ends, if what was found makes it unsafe to book anything.
-pub fn early_outcome(journey: Journey, recalled: Journey, settlements: [Settlement]) -> Outcome? {
-  // The run only goes on if nothing is unknown, the file has every booking, and no amount is in
-  // another currency. Otherwise all that was found is reported.
+// Returns how the run ends, if what was found makes it unsafe to book or cancel anything.
+pub fn early_outcome(
+  goal: Goal,
+  journey: Journey,
+  recalled: Journey,
+  settlements: [Settlement],
+) -> Outcome? {
+  // The run only goes on if nothing is unknown, no amount is in another currency and, for `book`,
+  // the file has every booking. Otherwise all that was found is reported.
   claim (result is none) == every event, settlement in settlements {
     settlement.is_listed
       and settlement.unsettled.is_empty()
-      and (if settlement.booking is some(booking) { is_in_file(recalled, event, booking) })
+      and (if goal is :book and settlement.booking is some(booking) {
+        is_in_file(recalled, event, booking)
+      })
       and if journey.currency != recalled.currency {
         settlement.booking is none and settlement.charges.is_empty()
       }
@@ -308,8 +316,10 @@ pub fn early_outcome(journey: Journey, recalled: Journey, settlements: [Settleme
       }
   }
 
-  // A booking is called stray if, and only if, the file doesn't have it.
-  claim if result is some(outcome) {
+  // A booking is called stray if, and only if, the file doesn't have it. The other commands
+  // aren't stopped by one, so they only say so if the currency has changed.
+  claim if result is some(outcome)
+      and (goal is :book or outcome.ending is :halted(:file_changed(_, _))) {
     every event, settlement in settlements {
       (outcome.ending is :halted(:file_changed(strays, _)) and strays.has(event))
         == (settlement.booking is some(booking) and not is_in_file(recalled, event, booking))
@@ -317,7 +327,7 @@ pub fn early_outcome(journey: Journey, recalled: Journey, settlements: [Settleme
   }
 
   Outcome {
-    ending: :halted(try reason_to_halt(journey, recalled, settlements)),
+    ending: :halted(try reason_to_halt(goal, journey, recalled, settlements)),
     bookings: bookings_in(settlements),
     unsettled: settlements.map(each => each.unsettled),
     unlisted: unlisted_events(settlements),
@@ -326,13 +336,18 @@ pub fn early_outcome(journey: Journey, recalled: Journey, settlements: [Settleme
 }
 
 // What the user has to put right comes before what running again might.
-fn reason_to_halt(journey: Journey, recalled: Journey, settlements: [Settlement]) -> Halt? {
+fn reason_to_halt(
+  goal: Goal,
+  journey: Journey,
+  recalled: Journey,
+  settlements: [Settlement],
+) -> Halt? {
   strays = stray_events(recalled, settlements)
   has_other_currency = journey.currency != recalled.currency
     and settlements.any(
       settlement => settlement.booking is not none or not settlement.charges.is_empty()
     )
-  if has_other_currency or not strays.is_empty() {
+  if has_other_currency or (goal is :book and not strays.is_empty()) {
     return :file_changed(strays, has_other_currency)
   }
 

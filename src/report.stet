@@ -4,7 +4,7 @@ import time
 import unicode
 import ./calls { Booked, Call, Offer, Reply }
 import ./journeys { Event, Journey }
-import ./planner { Halt, Outcome }
+import ./planner { Halt, Outcome, Quote }
 import ./schedule { Day, Requirement, Span }
 import ./search { Clash, Conflict }
 
@@ -79,10 +79,16 @@ pub fn progress(call: Call, reply: Reply) -> Text {
 pub fn outcome(journey: Journey, result: Outcome) -> Text {
   summary = match result.ending {
     :confirmed(_) => section("Confirmed itinerary:", itinerary_rows(journey, result))
-    :halted(halt) => halt_text(journey, result, halt) + standing(journey, result, halt)
+    :called_off => standing(journey, result)
+    :halted(halt) => halt_text(journey, result, halt) + standing(journey, result)
   }
 
-  summary + unsettled(journey, result) + unlisted(journey, result) + fees(journey, result)
+  canceled = section("These bookings were canceled:", rows_by_date(journey, result.canceled))
+  summary
+    + unsettled(journey, result)
+    + unlisted(journey, result)
+    + canceled
+    + fees(journey, result)
 }
 
 fn halt_text(journey: Journey, result: Outcome, halt: Halt) -> Text {
@@ -91,6 +97,7 @@ fn halt_text(journey: Journey, result: Outcome, halt: Halt) -> Text {
     :interrupted => "Not finished: interrupted.\n"
     :provider_failed(event, reason) => provider_failure(journey.events[event], reason)
     :save_failed(reason) => "Not finished, because the journey can't be remembered: {printf.replace_control_chars(reason)}\n"
+    :over_allowance(quote) => quote_text(journey, quote)
     :file_changed(strays, has_other_currency) => {
       currency = "Nothing was booked, because this journey was booked in {journey.currency}.\n"
       title = "Nothing was booked, because the file no longer has these bookings:"
@@ -98,6 +105,12 @@ fn halt_text(journey: Journey, result: Outcome, halt: Halt) -> Text {
         + section(title, stray_rows(journey, result, strays))
     }
   }
+}
+
+fn quote_text(journey: Journey, quote: Quote) -> Text {
+  "Stopped, because the fees would come to {quote.total} {journey.currency},"
+    + " and you allowed {quote.allowance} {journey.currency}.\n"
+    + section("It would cancel:", rows_by_date(journey, quote.to_cancel))
 }
 
 fn provider_failure(event: Event, reason: Str) -> Text {
@@ -139,14 +152,22 @@ fn stray_rows(journey: Journey, result: Outcome, strays: [Size]) -> List<List<Te
     .filter(booked => strays.has(booked.event))
     .map(booked => with_former_url(booking_row(journey, booked), journey.events[booked.event]))
 
+  by_date_and_name(rows)
+}
+
+fn rows_by_date(journey: Journey, bookings: [Booked]) -> List<List<Text>> {
+  by_date_and_name(bookings.map(booked => booking_row(journey, booked)))
+}
+
+fn by_date_and_name(rows: [List<Text>]) -> List<List<Text>> {
   rows.sorted_by(row => (row[0][..], row[1][..]))
 }
 
-fn standing(journey: Journey, result: Outcome, halt: Halt) -> Text {
+fn standing(journey: Journey, result: Outcome) -> Text {
   rows = booking_rows(
     journey,
     result,
-    event => not (halt is :file_changed(strays, _) and strays.has(event)),
+    event => not (result.ending is :halted(:file_changed(strays, _)) and strays.has(event)),
   )
   section("These bookings still stand:", rows)
 }
@@ -158,6 +179,7 @@ fn booking_rows(
 ) -> List<List<Text>> {
   result.bookings
     .filter(booked => is_wanted(booked.event))
+    .sorted_by(booked => booked.event)
     .map(booked => booking_row(journey, booked))
 }
 

@@ -1,8 +1,10 @@
-// Runs a planner against the real providers, with one task for each event.
+// Runs a planner against the real providers, with one task for each event, and one more for the
+// cancellations that an allowance covers.
 import io
 import sockets { SignalQueue }
 import tasks
 import uuid
+import ./budgets { Budget, Goal }
 import ./calls { Booked }
 import ./instants
 import ./journeys { Journey }
@@ -15,8 +17,11 @@ import ./report
 shared port Plan = Planner {
   next_call,
   record,
+  next_cancellation,
+  record_cancellation,
   interrupt,
   stop_for_failed_save,
+  is_halted,
   is_finished,
   outcome,
 }
@@ -28,6 +33,7 @@ const poll_interval = 1s
 
 // `recalled` is the journey with its former events at the end, and the result covers those too.
 pub fn book(
+  goal: Goal,
   journey: Journey,
   recalled: Journey,
   may_have_earlier_calls: Bool,
@@ -35,7 +41,8 @@ pub fn book(
 ) -> Outcome {
   // Providers are only called in recovery, and where the planner has chosen the call.
   claim never uses Provider.ask except [recovery.settle_all, work_on]
-  claim never uses network except [Provider.ask, Provider.list]
+  claim never uses Provider.cancel_by except [work_on_cancellations]
+  claim never uses network except [Provider.ask, Provider.cancel_by, Provider.list]
 
   claim before recovery.settle_all(current, settled, has_to_wait) {
     identical(current, journey)
@@ -45,15 +52,21 @@ pub fn book(
 
   // The planner only runs once, after all that earlier runs left has been settled.
   claim carry_out.calls.size <= 1
-  claim before plan_around(planned, settlements, _) {
-    identical(planned, journey)
+  claim before plan_around(aim, planned, known, settlements, _) {
+    aim == goal
+      and identical(planned, journey)
+      and identical(known, recalled)
       and last recovery.settle_all returned found
       and found == settlements
-      and recovery.early_outcome(journey, recalled, settlements) is none
+      and recovery.early_outcome(goal, journey, recalled, settlements) is none
   }
 
-  claim before carry_out(_, planner, _) {
-    last plan_around returned planned and identical(planned, planner)
+  claim before carry_out(aim, current, known, planner, _) {
+    aim == goal
+      and identical(current, journey)
+      and identical(known, recalled)
+      and last plan_around returned planned
+      and identical(planned, planner)
   }
 
   // The currency is only changed once nothing is left in the old one, and before any hold.
@@ -61,21 +74,22 @@ pub fn book(
     currency == journey.currency and last recovery.early_outcome returned none
   }
 
-  claim before carry_out(_, _, _) { Memory.set_currency called }
+  claim before carry_out(_, _, _, _, _) { Memory.set_currency called }
 
   // The result has all that recovery and the planner found, and leaves out no fee.
   claim succeeds
-  claim every recovery.early_outcome(_, _, _) returned early { early is none or early == result }
+  claim every recovery.early_outcome(_, _, _, _) returned early { early is none or early == result }
   claim every recovery.settle_all(_, _, _) returned found {
     recovery.charges_in(found).is_prefix_of(result.charges)
   }
 
-  claim every carry_out(_, _, _) returned outcome {
+  claim every carry_out(_, _, _, _, _) returned outcome {
     result.ending == outcome.ending
       and (every recovery.settle_all(_, _, _) returned found {
-        result.bookings == outcome.bookings + former_bookings(journey, found)
+        result.bookings == outcome.bookings + arranged_bookings(journey, recalled, found)
       })
       and result.unsettled == outcome.unsettled
+      and result.canceled == outcome.canceled
       and every charge in outcome.charges { result.charges.has(charge) }
   }
 
@@ -85,48 +99,96 @@ pub fn book(
     () => watch(signals, () => {}),
   )
 
-  if recovery.early_outcome(journey, recalled, settlements) is some(outcome) { return outcome }
+  if recovery.early_outcome(goal, journey, recalled, settlements) is some(outcome) {
+    return outcome
+  }
 
   Memory.set_currency(journey.currency)
-  outcome = carry_out(journey, plan_around(journey, settlements, is_interrupted), signals)
+  planner = plan_around(goal, journey, recalled, settlements, is_interrupted)
+  outcome = carry_out(goal, journey, recalled, planner, signals)
   Outcome {
     ..outcome,
-    bookings: outcome.bookings + former_bookings(journey, settlements),
+    bookings: outcome.bookings + arranged_bookings(journey, recalled, settlements),
     charges: recovery.charges_in(settlements) + outcome.charges,
   }
 }
 
-fn former_bookings(journey: Journey, settlements: [recovery.Settlement]) -> List<Booked> {
-  recovery.bookings_in(settlements).filter(booked => booked.event >= journey.events.size)
+// Whether its event is now `booked_on` its date. The planner is never told of such a booking.
+fn is_arranged(journey: Journey, recalled: Journey, booked: Booked) -> Bool {
+  booked.event >= journey.events.size
+    and not recovery.is_stray(recalled, booked.event, booked.reservation)
+}
+
+fn arranged_bookings(
+  journey: Journey,
+  recalled: Journey,
+  settlements: [recovery.Settlement],
+) -> List<Booked> {
+  recovery.bookings_in(settlements).filter(booked => is_arranged(journey, recalled, booked))
 }
 
 fn plan_around(
+  goal: Goal,
   journey: Journey,
+  recalled: Journey,
   settlements: [recovery.Settlement],
   is_interrupted: Bool,
 ) -> Planner {
-  claim result.requirements == journey.requirements
+  claim goal is :cancel(_) or result.requirements == journey.requirements
 
   // An event starts out with a booking if, and only if, recovery found one.
-  claim every event, settlement in settlements[..journey.events.size] {
-    result.booking_to_keep(event) == settlement.booking
+  claim if goal is :book {
+    every event, settlement in settlements[..journey.events.size] {
+      result.booking_to_keep(event) == settlement.booking
+    }
   }
 
   run_id = "{uuid.v4(Random.bytes(16))}"
-  var planner = Planner(journey.requirements, journey.addresses(), run_id)
-  for event, settlement in settlements[..journey.events.size] {
-    if settlement.booking is some(booking) { planner.inherit(event, booking) }
+
+  // To call a journey off is to plan for no events at all, so that every booking has to go.
+  var planner = if goal is :cancel(_) {
+    Planner([], [], run_id)
+  } else {
+    Planner(journey.requirements, journey.addresses(), run_id)
+  }
+
+  match goal {
+    :book => for event, settlement in settlements[..journey.events.size] {
+      if settlement.booking is some(booking) { planner.inherit(event, booking) }
+    }
+    :cancel(allowance) => {
+      found = recovery.bookings_in(settlements)
+        .filter(booked => not is_arranged(journey, recalled, booked))
+      planner.allow_cancellations(
+        Budget(allowance, recalled.events.map(event => event.name)),
+        found,
+      )
+    }
   }
 
   if is_interrupted { planner.interrupt() }
   planner
 }
 
-fn carry_out(journey: Journey, take planner: Planner, signals: SignalQueue) -> Outcome {
+fn carry_out(
+  goal: Goal,
+  journey: Journey,
+  recalled: Journey,
+  take planner: Planner,
+  signals: SignalQueue,
+) -> Outcome {
   claim last Planner.outcome returned outcome and outcome == result
+  claim if goal is :book { Provider.cancel_by never called }
 
   with Plan = take planner {
-    _ = tasks.race(() => work_on_every_event(journey), () => watch(signals, interrupt))
+    _ = tasks.race(
+      () => tasks.all(
+        () => if goal is not :cancel(_) { work_on_every_event(journey) },
+        () => if goal is not :book { work_on_cancellations(recalled) },
+      ),
+      () => watch(signals, interrupt),
+    )
+
     Plan.outcome()
   }
 }
@@ -184,6 +246,56 @@ fn work_on(event: Size, name: Str, provider: Provider) {
 
       io.print_error("{name}: {report.progress(call, reply)}")
       Plan.record(event, reply)
+      changed.wake_all()
+    } else {
+      _ = changed.wait(poll_interval)
+    }
+  }
+}
+
+fn work_on_cancellations(recalled: Journey) {
+  // Each cancellation is the one that the planner chose, goes to the booking's own provider, and is
+  // only sent for 30 seconds from when it was chosen.
+  claim never uses Provider.cancel_by except [memory.cancel]
+  claim before memory.cancel(booked, asked, deadline, _) {
+    last Plan.next_cancellation(now) returned some(chosen)
+      and chosen == booked
+      and deadline.wall == now.wall + 30s
+      and deadline.monotonic == now.monotonic + 30s
+      and providers.of_event(recalled, booked.event) is some(its_own)
+      and identical(its_own, asked)
+  }
+
+  // It's made once, and its own reply is recorded before the next is chosen.
+  claim before Plan.record_cancellation(reply) {
+    Plan.record_cancellation.calls.size + 1 == memory.cancel.calls.size
+      and if last memory.cancel returned answer { answer == reply } else { reply is none }
+  }
+
+  claim before Plan.next_cancellation(_) {
+    Plan.record_cancellation.calls.size == memory.cancel.calls.size
+  }
+
+  claim if succeeds {
+    Plan.record_cancellation.calls.size == memory.cancel.calls.size
+  }
+
+  while not Plan.is_finished() {
+    now = instants.now()
+    if Plan.next_cancellation(now) is some(booked) {
+      provider = providers.of_event(recalled, booked.event) else panic("a booking has a provider")
+      deadline = now.plus(providers.call_time_limit)
+      reply = memory.cancel(booked, provider, deadline, () => Plan.is_halted()) catch e {
+        Plan.stop_for_failed_save(e.reason)
+        none
+      }
+
+      if reply is some(answer) {
+        name = recalled.events[booked.event].name
+        io.print_error("{name}: {report.progress(:cancel(booked.reservation), answer)}")
+      }
+
+      Plan.record_cancellation(reply)
       changed.wake_all()
     } else {
       _ = changed.wait(poll_interval)
