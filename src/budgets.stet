@@ -23,7 +23,7 @@ pub Allowance is FromText {
 
 // Each command but `book` has an allowance, within which it may cancel any of the journey's
 // bookings.
-pub type Goal = book | cancel(allowance: Money)
+pub type Goal = book | rebook(allowance: Money) | cancel(allowance: Money)
 
 pub type Budget {
   pub readonly allowance: Money,

@@ -43,6 +43,7 @@ pub shared type Providers {
   pub reply_delay_ms: Int = 0,           // between doing the work of any call and answering it
   pub calls: List<Text> = [],            // such as "vet list", "vet hold" and "vet cancel"
   pub allowance: Int? = none,            // what's left of the run's, if it has one
+  pub is_rebooking: Bool = false,
 }
 
 // Returns "service date" for each reservation with this status, in order.
@@ -174,6 +175,8 @@ fn Providers.act(edit self, reference: Str, action: Str, request: PeerRequest) -
       } else {
         expect service.is_refundable
       }
+
+      if @is_rebooking { @check_whole_itinerary(reference) }
     }
     else => {}
   }
@@ -196,6 +199,15 @@ fn Providers.check_confirmation(self, name: Str, journey: [Text]) {
   // Nothing nonrefundable is confirmed until every other event is held or booked.
   if @services.get(name)?.is_refundable == false {
     for other in journey { expect @records.any((_, record) => is_live(record, other)) }
+  }
+}
+
+// No booking is given up unless every event in the file is held or booked without it.
+fn Providers.check_whole_itinerary(self, canceled: Str) {
+  for name, service in @services {
+    if service.is_in_file {
+      expect @records.any((reference, record) => reference != canceled and is_live(record, name))
+    }
   }
 }
 

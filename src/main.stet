@@ -1,4 +1,5 @@
 // petjourney book FILE
+// petjourney rebook FILE [--max-fees AMOUNT]
 // petjourney cancel FILE [--max-fees AMOUNT]
 // petjourney check FILE
 import cli
@@ -28,6 +29,8 @@ data Options { command: Command }
 type Command =
   // hold and confirm every event, or show the requirements that conflict
   | book(file: cli.File)
+  // book as above, but cancel the bookings that no longer fit
+  | rebook(file: cli.File, Fees)
   // cancel every booking of the journey
   | cancel(file: cli.File, Fees)
   // show the dates that the requirements allow, without asking any provider
@@ -42,7 +45,7 @@ Fees is cli.Cli { max_fees as "--max-fees AMOUNT" }
 
 fn Options.file(self) -> Path {
   match @command {
-    :book(file) | :cancel(file, _) | :check(file) => file.path()
+    :book(file) | :rebook(file, _) | :cancel(file, _) | :check(file) => file.path()
   }
 }
 
@@ -195,6 +198,7 @@ fn run(options: Options) -> Exit {
 
   goal: Goal = match options.command {
     :book(_) => :book
+    :rebook(_, fees) => :rebook(fees.max_fees.amount)
     :cancel(_, fees) => :cancel(fees.max_fees.amount)
     :check(_) => return check(journey)
   }

@@ -8,7 +8,8 @@
 // Events with the same provider are *rivals*. A day that a rival had may only have been taken by
 // that rival, so a reply that skips it shows just that they can't share the day.
 //
-// An event has at most one reservation at a time, and at most one call under way.
+// An event has at most one reservation at a time, and at most one call under way. In a run that may
+// cancel earlier bookings, it can also have a booking beside that (cancellations.stet).
 part cancellations, proofs/planner
 
 import ./budgets { Budget }
@@ -52,6 +53,10 @@ fn Stage.date(self) -> Day? {
 
 fn Stage.is_booked(self) -> Bool { self is :booked(_) | :kept(_) | :already_booked(_) }
 
+fn Stage.hold(self) -> Reservation? {
+  if self is :held(hold) { hold.reservation } else { none }
+}
+
 fn Stage.booking(self) -> Reservation? {
   if self is :booked(found) | :kept(found) { found } else { none }
 }
@@ -75,7 +80,7 @@ pub type Halt =
   | file_changed(strays: List<Size>, has_other_currency: Bool)
 
 // What a run would have gone on to do, and what all its cancellations would then have cost.
-pub data Quote { total: Money, allowance: Money, to_cancel: List<Booked> }
+pub data Quote { total: Money, allowance: Money, to_cancel: List<Booked>, to_book: List<Booked> }
 
 data Rival { event: Size, date: Day }
 
@@ -111,7 +116,8 @@ pub type Planner {
 
   // These are only used by a run that may cancel what earlier runs booked.
   budget: Budget? = none,
-  strays: List<Booked> = [],  // bookings that have no event in the plan, and so have to go
+  movable: List<Reservation?>,  // for each event, its booking
+  strays: List<Booked> = [],    // bookings that have no event in the plan, and so have to go
   cancellation: Cancellation? = none,
 }
   claim @stages.size == @plan.size == @providers.size == @search.event_count
@@ -350,7 +356,8 @@ pub fn Planner.new(requirements: [Requirement], providers: [Address?], run_id: S
   var search = Search(event_count)
   (plan, halt) = next_plan(edit search, requirements, [], schedule.start_of_calendar(event_count))
   histories = List.filled(event_count, History {})
-  Planner { run_id, requirements, providers, stages, histories, search, plan, halt }
+  movable: List<Reservation?> = List.filled(event_count, none)
+  Planner { run_id, requirements, providers, stages, histories, search, plan, halt, movable }
 }
 
 // If the requirements conflict, this leaves the plan as it was.
@@ -472,6 +479,7 @@ pub fn Planner.next_call(edit self, event: Size, now: Instant) -> Call? {
 
   // Even a release has to wait, since the other events must stay held until this one is decided.
   if @commitment is some(commitment) and commitment.event != event { return none }
+  if @awaits_cancellation(now) { return none }
 
   call = try @choose_call(event, now)
   if call is :confirm(hold) and not hold.offer.is_refundable {
@@ -503,7 +511,8 @@ fn Planner.count_lapse(edit self, event: Size) {
 
 fn Planner.choose_call(self, event: Size, now: Instant) -> Call? {
   match @stages[event] {
-    :open if @halt is none and @may_ask(event) => :hold(@next_reference(event), @window(event))
+    :open if @halt is none and not @stays(event) and @may_ask(event) =>
+      :hold(@next_reference(event), @window(event))
     :held(hold) if @halt is not none or not @is_on_plan(event) or not hold.is_fresh(now) =>
       :release(hold.reservation.reference)
     :held(hold) if @may_confirm(event, hold.reservation.offer, now) => :confirm(hold.reservation)
@@ -556,11 +565,12 @@ fn Planner.is_abandoned(self, event: Size) -> Bool {
   @halt is some(:conflict(_)) or not @is_on_plan(event)
 }
 
-// Nothing is confirmed until every event has its date. The holds that are free to cancel then go
-// together, and the rest go one at a time, so that a refusal finds as little at stake as it can.
+// Nothing is confirmed until every event has its date, and every booking that has to go has gone.
+// The holds that are free to cancel then go together, and the rest go one at a time, so that a
+// refusal finds as little at stake as it can.
 fn Planner.may_confirm(self, event: Size, offer: Offer, now: Instant) -> Bool {
   for other, stage in @stages {
-    if other == event { continue }
+    if other == event or (stage is :open and @stays(other)) { continue }
     is_ready = match stage {
       :held(hold) => hold.is_fresh(now)
         and (offer.is_free_to_cancel() or goes_before(offer, event, hold.reservation.offer, other))
@@ -571,7 +581,7 @@ fn Planner.may_confirm(self, event: Size, offer: Offer, now: Instant) -> Bool {
     if not is_ready or not @is_on_plan(other) { return false }
   }
 
-  true
+  @bookings_to_go().is_empty()
 }
 
 fn goes_before(offer: Offer, event: Size, other_offer: Offer, other: Size) -> Bool {
@@ -589,11 +599,19 @@ fn Planner.next_reference(self, event: Size) -> Text {
 fn Planner.window(self, event: Size) -> Span {
   var narrowed = copy @requirements
   for other, day in @plan {
-    if @is_on_plan(other) { narrowed.push(:booked_on(other, day)) }
+    if @is_on_plan(other) or @stays(other) { narrowed.push(:booked_on(other, day)) }
   }
 
   latest = schedule.latest_dates(narrowed, @plan.size) else panic("the plan meets all of these")
-  Span { first: @plan[event], last: latest[event] }
+  window = Span { first: @plan[event], last: latest[event] }
+
+  // The provider would pass over the day that the event's own booking takes, though it can have
+  // that.
+  if @movable[event]?.offer.date is some(own) and window.first < own <= window.last {
+    return Span { ..window, last: own - 1 }
+  }
+
+  window
 }
 
 // ## Learning from replies
@@ -660,8 +678,12 @@ pub fn Planner.record(edit self, event: Size, reply: Reply) {
       @stages[event] = :in_doubt(reference)
       @rule_out(event, window)
     }
-    (:confirm(hold), :booked(offer)) if offer == hold.offer =>
+    (:confirm(hold), :booked(offer)) if offer == hold.offer => if @budget is none {
       @stages[event] = Stage.booked_as(hold)
+    } else {
+      @stages[event] = :open
+      @movable[event] = hold
+    }
     (:confirm(hold), :closed(fee)) => {
       @reopen(event, hold.reference, fee)
       @replan()  // The plan may have been bent to keep this date.
@@ -673,9 +695,16 @@ pub fn Planner.record(edit self, event: Size, reply: Reply) {
     (:release(reference), :closed(fee)) => @reopen(event, reference, fee)
     (:cancel(booking), :closed(fee)) => @reopen(event, booking.reference, fee)
 
-    // This is how we learn that a confirmation went through although its reply was lost.
-    (:release(reference), :booked(offer)) =>
-      @give_up(event, Stage.booked_as(Reservation { reference, offer }), reply)
+    // This is how we learn that a confirmation went through although its reply was lost. A run
+    // with a budget cancels nothing once it has given up.
+    (:release(reference), :booked(offer)) => {
+      booking = Reservation { reference, offer }
+      @give_up(
+        event,
+        if @budget is none { Stage.booked_as(booking) } else { :kept(booking) },
+        reply,
+      )
+    }
     (:hold(reference, _), _) => @give_up(event, :in_doubt(reference), reply)
     (:confirm(hold), _) => @give_up(event, :in_doubt(hold.reference), reply)
     (:release(reference), _) => @give_up(event, :unsettled(reference), reply)
@@ -813,6 +842,14 @@ fn Planner.replan(edit self) {
 }
 
 // A confirmation that's under way can't be called back, so it counts as a booking.
+fn Planner.cancelable_booking(self, event: Size) -> read Reservation? {
+  if @stages[event] is :booked(found) | :calling(:confirm(found), _) {
+    found
+  } else {
+    @movable[event]
+  }
+}
+
 fn Planner.bookings_to_keep(self) -> List<Booking> {
   claim every booking in result {
     booking.event < @stages.size and confirmed_date(@stages[booking.event]) == booking.date
@@ -825,8 +862,8 @@ fn Planner.bookings_to_keep(self) -> List<Booking> {
   }
 
   var bookings = List<Booking>()
-  for event, stage in @stages {
-    if stage is :booked(found) | :calling(:confirm(found), _) {
+  for event in 0..@stages.size {
+    if @cancelable_booking(event) is some(found) {
       bookings.push(Booking { event, date: found.offer.date, fee: found.offer.cancellation_fee })
     }
   }
@@ -875,7 +912,7 @@ pub fn Planner.is_finished(self) -> Bool {
   for event, stage in @stages {
     is_at_rest = match stage {
       :calling(_, _) | :held(_) | :in_doubt(_) => false
-      :open => @halt is not none
+      :open => @halt is not none or @stays(event)
       :booked(_) => not @is_abandoned(event)
       :kept(_) | :already_booked(_) | :unsettled(_) => true
     }
@@ -938,7 +975,13 @@ fn Planner.ending(self) -> Ending {
 
 fn Planner.is_all_booked(self) -> Bool {
   for event, stage in @stages {
-    if not stage.is_booked() or not @is_on_plan(event) { return false }
+    is_booked = if stage is :open {
+      @stays(event)
+    } else {
+      stage.is_booked() and @is_on_plan(event)
+    }
+
+    if not is_booked { return false }
   }
 
   true

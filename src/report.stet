@@ -111,7 +111,10 @@ fn quote_text(journey: Journey, quote: Quote) -> Text {
   "Stopped, because the fees would come to {quote.total} {journey.currency},"
     + " and you allowed {quote.allowance} {journey.currency}.\n"
     + section("It would cancel:", rows_by_date(journey, quote.to_cancel))
+    + section("It would book:", rows_by_date(journey, quote.to_book).map(without_reference))
 }
+
+fn without_reference(row: [Text]) -> List<Text> { row[..row.size - 1] }
 
 fn provider_failure(event: Event, reason: Str) -> Text {
   provider = if former_url(event) is some(url) {

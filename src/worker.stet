@@ -156,7 +156,7 @@ fn plan_around(
     :book => for event, settlement in settlements[..journey.events.size] {
       if settlement.booking is some(booking) { planner.inherit(event, booking) }
     }
-    :cancel(allowance) => {
+    :rebook(allowance) | :cancel(allowance) => {
       found = recovery.bookings_in(settlements)
         .filter(booked => not is_arranged(journey, recalled, booked))
       planner.allow_cancellations(
