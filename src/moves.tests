@@ -420,3 +420,11 @@ test "an appointment that a booking takes is unavailable to other events" {
       """
   })
 }
+
+test "after a refusal, an appointment that a cancellation has freed can be had" {
+  with_two_visits(() => {
+    change_service("microchip", service => service.refuses = ["2027-04-20"])
+    expect run_command("rebook move.json").exit_code == 0
+    expect booked() == "microchip 04-13, vaccination 04-27"
+  })
+}

@@ -112,13 +112,14 @@ pub type Planner {
   halt: Halt? = none,
   commitment: Commitment? = none,
   charges: List<Charge> = [],
-  skips: ProofOnly<List<Skip>> = proof_only([]),  // all that providers have passed over
+  skips: List<Skip> = [],  // all that providers have passed over
 
   // These are only used by a run that may cancel what earlier runs booked.
   budget: Budget? = none,
   movable: List<Reservation?>,  // for each event, its booking
   strays: List<Booked> = [],    // bookings that have no event in the plan, and so have to go
   cancellation: Cancellation? = none,
+  freed: List<Day> = [],  // the dates of the bookings that have gone since the plan was made
 }
   claim @stages.size == @plan.size == @providers.size == @search.event_count
   claim @halt is some(:conflict(_)) or schedule.are_met(@requirements, @plan)
@@ -686,6 +687,7 @@ pub fn Planner.record(edit self, event: Size, reply: Reply) {
     }
     (:confirm(hold), :closed(fee)) => {
       @reopen(event, hold.reference, fee)
+      @forget_freed_days()
       @replan()  // The plan may have been bent to keep this date.
       @histories[event].refusals += 1
       if @histories[event].refusals >= max_lost_holds {
@@ -738,30 +740,38 @@ fn reason_in(reply: Reply) -> Text {
 fn Planner.rule_out(edit self, event: Size, span: Span) {
   proved require event < @stages.size
 
+  @forget_freed_days()
+  @learn(Skip { event, span, rivals: @histories[event].rivals })
+  for edit each in @histories { each.lapses = 0 }
+  @replan()
+}
+
+fn Planner.learn(edit self, skip: Skip) {
+  proved require skip.event < @stages.size
+
   // A day only becomes unavailable if it was passed over, and no rival had it.
   claim every day: Day {
-    if schedule.covers(@histories[event].unavailable, day) {
-      schedule.covers((old @histories)[event].unavailable, day)
-        or (span.first <= day <= span.last
-          and every rival in (old @histories)[event].rivals { rival.date != day })
+    if schedule.covers(@histories[skip.event].unavailable, day) {
+      schedule.covers((old @histories)[skip.event].unavailable, day)
+        or (skip.span.first <= day <= skip.span.last
+          and every rival in skip.rivals { rival.date != day })
     }
   }
 
-  claim @skips == old @skips + [Skip { event, span, rivals: (old @histories)[event].rivals }]
+  claim @skips == old @skips + [skip]
 
-  skip = Skip { event, span, rivals: @histories[event].rivals }
-  @skips = proof_only(@skips + [skip])
+  @skips.push(skip)
   clashes = skip.clashes()
   @search.add_clashes(clashes)
   prove every dates: List<Day> {
     if skip.rules_out(dates) and @search.is_clear(dates) {
-      skip.shows_unavailable(event, dates[event])
+      skip.shows_unavailable(skip.event, dates[skip.event])
     }
   } by {
     rival_makes_a_clash(skip, clashes, @search, dates)
   }
 
-  edit history = @histories[event]
+  edit history = @histories[skip.event]
   history.unavailable = schedule.merged(history.unavailable + skip.unavailable())
   prove every earlier in @skips {
     every dates: List<Day> {
@@ -770,9 +780,22 @@ fn Planner.rule_out(edit self, event: Size, span: Span) {
       }
     }
   }
+}
 
-  for edit each in @histories { each.lapses = 0 }
-  @replan()
+// A day may have been passed over just because a booking took it. This is left until the plan has
+// to change anyway, so that a cancellation doesn't undo the itinerary that it was made for.
+fn Planner.forget_freed_days(edit self) {
+  if @freed.is_empty() or @halt is not none { return }
+  still_true = skips_without(@skips, @freed)
+  @freed.clear()
+  @skips.clear()
+  @search = Search(@stages.size)
+  for edit history in @histories { history.unavailable.clear() }
+  for skip in still_true { @learn(skip) }
+}
+
+fn skips_without(skips: [Skip], days: [Day]) -> List<Skip> {
+  skips.flat_map(skip => skip.span.without(days).map(span => Skip { ..skip, span }))
 }
 
 fn Skip.clashes(self) -> List<Clash> {
