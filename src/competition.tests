@@ -1,6 +1,7 @@
 // Plays the planner against drawn providers whose events compete for appointments, and compares
 // what it does with a list of every itinerary.
 import random
+import ./budgets { Budget }
 import ./calls { Call, Offer, Reply, Reservation }
 import ./instants { Instant }
 import ./journeys { Address }
@@ -29,6 +30,7 @@ data World {
   gaps: List<Gap>,
   appointments: List<List<Int>>,            // for each room, and each day
   before_refusal: List<Reservation?> = [],  // what had been confirmed when the last was heard of
+  allowance: Int? = none,                   // what's left of it in cents, if the run is a rebooking
 }
 
 fn pick(edit rng: random.Rng, choices: [Int]) -> Int { choices[rng.below(choices.size)] }
@@ -108,15 +110,25 @@ fn World.best_keeping(self, bookings: [Reservation?]) -> List<Day>? {
 
 fn Event.date(self) -> Day? { (@hold else @booking)?.offer.date }
 
+// An event that has a hold beside its booking takes two appointments.
+fn World.takers_of(self, day: Int) -> List<Int> {
+  events_on(day, @events.map(event => event.hold?.offer.date else -1))
+    + events_on(day, @events.map(event => event.booking?.offer.date else -1))
+}
+
+fn World.offer(self, event: Size, date: Day) -> Offer {
+  cancellation_fee = calls.Fee(calls.Money.units(@events[event].fee))
+  Offer { date, is_refundable: @events[event].is_refundable, cancellation_fee }
+}
+
 fn World.answer(edit self, event: Size, call: Call) -> Reply {
   match call {
     :hold(reference, window) => {
-      expect @events[event].date() is none
+      expect @events[event].hold is none
+        and (@events[event].booking is none or @allowance is not none)
       for date in window.first..=window.last {
-        there = events_on(date, @events.map(other => other.date() else -1))
-        if not @has_room(there + [event], date) { continue }
-        cancellation_fee = calls.Fee(calls.Money.units(@events[event].fee))
-        offer = Offer { date, is_refundable: @events[event].is_refundable, cancellation_fee }
+        if not @has_room(@takers_of(date) + [event], date) { continue }
+        offer = @offer(event, date)
         @events[event].hold = Reservation { reference, offer }
         return :held(offer, 10m)
       }
@@ -126,7 +138,7 @@ fn World.answer(edit self, event: Size, call: Call) -> Reply {
     }
     :confirm(hold) => {
       expect @events[event].is_refundable or @events.all(other => other.date() is not none)
-      expect @events[event].hold.take() == hold
+      expect @events[event].hold.take() == hold and @events[event].booking is none
       if replace(edit @events[event].refuses, false) {
         @appointments[@events[event].room][hold.offer.date] -= 1
         return :closed(0)
@@ -140,7 +152,8 @@ fn World.answer(edit self, event: Size, call: Call) -> Reply {
       :closed(0)
     }
     :cancel(booking) => {
-      expect @events[event].booking.take() == booking and booking.offer.is_refundable
+      expect @events[event].booking.take() == booking
+      expect booking.offer.is_refundable or @allowance is not none
       :closed(booking.offer.cancellation_fee)
     }
   }
@@ -159,6 +172,13 @@ fn World.planner(self) -> Planner {
 
   providers = @events.map(event => some(Address("provider {event.room / 2}")))
   var planner = Planner(requirements, providers, "r")
+  if @allowance is some(cents) {
+    names = List.filled_by(@events.size, event => "{9 - event}")
+    bookings = calls.by_event(@events.map(event => event.booking))
+    planner.allow_cancellations(Budget(calls.Money.units(cents), names), bookings)
+    return planner
+  }
+
   for at, event in @events {
     if event.booking is some(booking) { planner.inherit(at, booking) }
   }
@@ -267,5 +287,122 @@ test "after refusals, it books the best itinerary around the bookings that it ke
     }
 
     world.expect_ending(outcome, world.best_keeping(kept))
+  }
+}
+
+// ## Rebooking
+
+// Returns the events whose bookings these dates would cancel, in the order that they have to go.
+fn World.moved_by(self, dates: [Day]) -> List<Int> {
+  List
+    .filled_by(dates.size, event => Int(event))
+    .filter(event => @events[event].booking is some(booking) and booking.offer.date != dates[event])
+    .sorted_by(event => (@events[event].fee, @events[event].booking?.offer.date else 0, -event))
+}
+
+fn World.fees_for(self, dates: [Day]) -> Int { @moved_by(dates).sum(event => @events[event].fee) }
+
+// The least in fees, the fewest bookings and then the best dates, while every booking stands.
+fn World.best_move(self) -> List<Day>? {
+  booked: List<Day> = @events.map(event => event.booking?.offer.date else -1)
+  fitting = @itineraries().filter(dates => dates.all(day => {
+    arriving = events_on(day, dates).filter(event => booked[event] != day)
+    @has_room(events_on(day, booked) + arriving, day)
+  }))
+
+  copy fitting.sorted_by(dates => (@fees_for(dates), @moved_by(dates).size)).first()
+}
+
+fn World.secured_dates(self) -> List<Day> {
+  @events.map(event => event.date() else panic("every event has to be held or booked"))
+}
+
+fn World.play_rebooking(edit self, edit rng: random.Rng) -> Outcome {
+  var planner = @planner(), under_way = List<(Size, Call, Reply?)>(), is_searching = true
+  for _ in 0..10_000 {
+    was_quiet = under_way.is_empty()
+    first = rng.below(@events.size + 1)
+    for turn in 0..=@events.size {
+      at = (first + turn) % (@events.size + 1)
+      if at < @events.size {
+        if planner.next_call(at, start) is some(call) { under_way.push((at, call, none)) }
+      } else if planner.next_cancellation(start) is some(booked) {
+        expect under_way.is_empty() and @moved_by(@secured_dates())[0] == booked.event
+        left = @allowance else panic("it's a rebooking")
+        expect @fees_for(@secured_dates()) <= left
+        @allowance = left - @events[booked.event].fee
+        under_way.push((booked.event, :cancel(booked.reservation), none))
+      }
+    }
+
+    if planner.is_finished() { break }
+    if under_way.is_empty() { continue }  // It may have just stopped, and have holds to release.
+    if under_way[0].1 is :cancel(_) | :confirm(_)
+        and was_quiet
+        and replace(edit is_searching, false) {
+      expect @secured_dates() == @best_move()
+    }
+
+    if under_way.any(sent => sent.1 is :confirm(_)) { is_searching = false }
+    (event, call, answer) = under_way.remove(rng.below(under_way.size))
+    reply = answer else {
+      under_way.push((event, call, @answer(event, call)))
+      continue
+    }
+
+    if call is :cancel(_) {
+      planner.record_cancellation(reply)
+    } else {
+      planner.record(event, reply)
+    }
+
+    if call is :confirm(_) and reply is :closed(_) { is_searching = true }
+  }
+
+  outcome = planner.outcome()
+  expect @events.all(event => event.hold is none)
+  expect outcome.bookings == calls.by_event(@events.map(event => event.booking))
+  outcome
+}
+
+fn draw_booked_world(edit rng: random.Rng) -> World {
+  var world = World { ..draw_world(edit rng), allowance: rng.below(8) }
+  for event in 0..world.events.size {
+    date = Day(rng.below(day_count))
+    if world.has_room(world.takers_of(date) + [event], date) {
+      world.events[event].booking = Reservation {
+        reference: "old-{event}",
+        offer: world.offer(event, date),
+      }
+    }
+  }
+
+  world
+}
+
+// `play_rebooking` checks the order of the cancellations, and that each is for the best itinerary.
+test "a rebooking ends with the best itinerary, its cost or a true conflict" (seed: u64) {
+  var rng = random.new(seed)
+  for _ in 0..10 {
+    var world = draw_booked_world(edit rng)
+    if rng.below(2) == 0 {
+      for edit event in world.events { event.refuses = rng.below(3) == 0 }
+    }
+
+    match world.play_rebooking(edit rng).ending {
+      :confirmed(dates) => expect world.secured_dates() == dates and world.best_move() == dates
+      :halted(:conflict(conflict)) => {
+        expect world.best_move() is none
+        expect not conflict.requirements.any(requirement => requirement is :booked_on(_, _))
+      }
+      :halted(:over_allowance(quote)) => {
+        best = world.best_move() else panic("it has just held one")
+        expect world.allowance is some(left)
+          and world.fees_for(best) > left
+          and (quote.total - quote.allowance).units == world.fees_for(best) - left
+        expect quote.to_book.all(held => best[held.event] == held.reservation.offer.date)
+      }
+      else => panic("nothing else goes wrong")
+    }
   }
 }

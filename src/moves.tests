@@ -267,8 +267,9 @@ test "rebook says what a move would cost and book, and leaves every booking alon
       {all_stand}
       """
 
-    nearly = run_command("rebook move.json --max-fees 679.99")
-    expect nearly.exit_code == 4 and nearly.stdout.contains("and you allowed 679.99 EUR.\n")
+    nearly = start_command("rebook move.json --max-fees 679.99")
+    expect nearly.wait_for_exit(500ms) == 4
+      and nearly.stdout().contains("and you allowed 679.99 EUR.\n")
     expect booked() == first_bookings and Peers.list(:held) == []
   })
 }

@@ -297,6 +297,9 @@ fn work_on_cancellations(recalled: Journey) {
 
       Plan.record_cancellation(reply)
       changed.wake_all()
+    } else if Plan.is_halted() {
+      changed.wake_all()  // It may have just stopped for the allowance, so the holds can go.
+      return
     } else {
       _ = changed.wait(poll_interval)
     }
