@@ -1,10 +1,12 @@
 // These tests run the real main, to move a journey that's booked or to call it off.
 import json
+import sim
+import tasks
 import server/scenarios {
-  Behavior, CommandResult, FakeResponse, Peers, peer_address, run_command, set_disk_fault, set_peer,
-  set_peer_behavior, start_command, wait, write_file,
+  Behavior, CommandResult, FakeResponse, Peers, move_clock, peer_address, run_command,
+  set_disk_fault, set_peer, set_peer_behavior, start_command, wait, write_file,
 }
-import ./fake_providers { Providers, Service }
+import ./fake_providers { Providers, Record, Service }
 import ./main
 
 with scenarios, Peers = usual_providers()
@@ -129,7 +131,7 @@ fn with_booked_journey(scene: fn(Str)) {
 fn prepare(command: Str, file: File, allowance: Int) -> Text {
   file.write()
   Peers.calls.clear()
-  Peers.allowance = allowance
+  Peers.allowance = if command == "book" { none } else { allowance }
   Peers.is_rebooking = command == "rebook"
   if allowance == 0 { "{command} move.json" } else { "{command} move.json --max-fees {allowance}" }
 }
@@ -190,6 +192,58 @@ const fees_of_680 = """
     flight       640.00 EUR  REF
 
   """
+
+// ## The command line
+
+// Both events are the user's own, so no provider is needed.
+fn run_arranged(line: Str, min_days: Int = 21) -> CommandResult {
+  events: List<Text> = [
+    `{"name": "vaccination", "booked_on": "2027-04-06"}`,
+    `{"name": "flight", "booked_on": "2027-05-03"}`,
+  ]
+  write_journey(events, [gap("vaccination", "flight", min_days)])
+  run_command(line)
+}
+
+test "a journey that the user has arranged is confirmed, conflicts or has nothing to cancel" {
+  with_tool(() => {
+    expect run_arranged("rebook move.json --max-fees 680.50") == CommandResult {
+      stdout: """
+        Confirmed itinerary:
+          2027-04-06  vaccination  booked by you
+          2027-05-03  flight       booked by you
+        {no_fees}
+        """,
+    }
+
+    expect run_arranged("rebook move.json --max-fees 1000", 30) == CommandResult {
+      exit_code: 1,
+      stdout: """
+        These requirements can't all be met:
+          vaccination is already booked for 2027-04-06
+          flight is already booked for 2027-05-03
+          flight must be at least 30 days after vaccination
+        {no_fees}
+        """,
+    }
+
+    expect run_arranged("cancel move.json", 30) == CommandResult { stdout: no_fees }
+  })
+}
+
+test "a bad allowance is refused before any call, and book takes none" {
+  with_tool(() => {
+    File {}.write()
+    for command in ["rebook", "cancel", "book"] {
+      for amount in ["1.005", "-5", "lots", if command == "book" { "680" } else { "1.000" }] {
+        result = run_command("{command} move.json --max-fees {amount}")
+        expect result.exit_code == 2 and result.stdout == "" and result.stderr.contains("max-fees")
+      }
+    }
+
+    expect Peers.calls.is_empty()
+  })
+}
 
 // ## Calling a journey off
 
@@ -427,5 +481,323 @@ test "after a refusal, an appointment that a cancellation has freed can be had" 
     change_service("microchip", service => service.refuses = ["2027-04-20"])
     expect run_command("rebook move.json").exit_code == 0
     expect booked() == "microchip 04-13, vaccination 04-27"
+  })
+}
+
+// ## Providers that fail
+
+const only_boarding_canceled = """
+  These bookings were canceled:
+    2027-05-04  boarding  15.00 EUR to cancel  REF
+  Cancellation fees charged: 15.00 EUR
+    boarding  15.00 EUR  REF
+
+  """
+
+fn either_command() -> Str { each("rebook", "cancel") }
+
+// With the vaccination out of the way, both commands cancel the same three bookings.
+const vaccinated = File { ..put_off, vaccinated_on: "04-06" }
+
+test "a cancellation that gets no answer stops the run, and the next one carries on" {
+  with_booked_journey(_ => {
+    command = either_command()
+    answer = each(FakeResponse { delay_ms: 600_000 }, FakeResponse { status: 409 })
+    change_service("certificate", service => service.cancel_answer = answer)
+    result = run(command, vaccinated, 680)
+    (reason, rest) = printed(result).cut('\n')
+    expect result.exit_code == 3 and reason.contains("because of the provider of certificate: ")
+    expect rest == """
+      These bookings still stand:
+        2027-05-03  flight       640.00 EUR, nonrefundable  REF
+        2027-04-06  vaccination  free to cancel             REF
+      These may still be held or booked, or have cost a fee, so ask their providers:
+        certificate  REF
+      {only_boarding_canceled}
+      """
+    expect asked_to("confirm") == [] and booked() == "vaccination 04-06, certificate 04-28, a 05-03"
+
+    change_service("certificate", service => service.cancel_answer = none)
+    next = run(command, vaccinated, 665)
+    expect next.exit_code == 0 and next.stdout.contains("fees charged: 665.00 EUR\n")
+  })
+}
+
+test "a cancellation that's declined stops the run at once, and its booking still stands" {
+  with_booked_journey(_ => {
+    change_service("certificate", service => service.declines_to_cancel = true)
+    process = start_command(prepare(either_command(), vaccinated, 680))
+    expect process.wait_for_exit(1s) == 3 and without_references(process.stdout()) == """
+      Not finished, because of the provider of certificate: it declined to cancel the booking
+      These bookings still stand:
+        2027-04-28  certificate  25.00 EUR to cancel        REF
+        2027-05-03  flight       640.00 EUR, nonrefundable  REF
+        2027-04-06  vaccination  free to cancel             REF
+      {only_boarding_canceled}
+      """
+    expect asked_to("confirm") == [] and Peers.list(:held) == []
+  })
+}
+
+test "a stray booking that may not have gone keeps the run from finishing" {
+  with_booked_journey(_ => {
+    change_service("boarding", service => service.cancel_answer = FakeResponse { status: 500 })
+    result = rebook(15, File { has_boarding: false })
+    expect result.exit_code == 3 and result.stdout.contains("of the old provider of boarding")
+    expect printed(result).contains("ask their providers:\n  boarding  REF  http")
+  })
+}
+
+// Starts a run whose providers each take a second to reply, and returns once this call has come.
+fn start_until(call: Str, command: Str, file: File = put_off) -> scenarios.HostProcess {
+  Peers.reply_delay_ms = 1000
+  process = start_command(prepare(command, file, 680))
+  while not Peers.calls.has(call) {
+    expect process.exit_code() is none
+    wait(100ms)
+  }
+
+  Peers.reply_delay_ms = 0
+  process
+}
+
+// The fake providers check that the whole itinerary is still held when it lands.
+test "the holds outlast a cancellation that lands after the run has given up on it" {
+  with_booked_journey(_ => {
+    process = start_until("ministry cancel", "rebook")
+    change_service("a", service => service.cancel_answer = FakeResponse { delay_ms: 600_000 })
+    wait(15s)  // The third try is the one that lands.
+    change_service("a", service => service.cancel_answer = none)
+    set_peer_behavior("a", Behavior { response: :slow(29s), path: "/reservations/" })
+    wait(40s)
+    expect booked() == "vaccination 04-06" and Peers.list(:held).size == 3
+
+    set_peer("a", :ok)
+    expect process.wait_for_exit(1m) == 3 and Peers.list(:held) == []
+    expect printed(rebook(0)).ends_with("charged: 640.00 EUR\n  flight  640.00 EUR  REF\n")
+  })
+}
+
+test "a release that gets no answer turns a 4 into a 3" {
+  with_booked_journey(_ => {
+    Peers.reply_delay_ms = 1000
+    process = start_command(prepare("rebook", put_off, 0))
+    while asked_to("hold") == [] { wait(100ms) }
+    change_service("a", service => service.release_answer = FakeResponse { status: 500 })
+    expect process.wait_for_exit(2m) == 3 and process.stdout().starts_with(stopped_at_680)
+    expect Peers.list(:held) == ["a 2027-05-17"]
+  })
+}
+
+test "a cancellation that costs more than was quoted leaves less for the others" {
+  with_booked_journey(_ => {
+    change_service("boarding", service => service.surcharge = 1)
+    result = run(either_command(), vaccinated, 680)
+    expect result.exit_code == 4 and result.stdout.contains("would come to 681.00 EUR")
+    expect asked_to("cancel") == ["kennel"] and asked_to("confirm") == []
+  })
+}
+
+test "a hold that runs short between two cancellations is replaced before the second" {
+  with_booked_journey(_ => {
+    change_service("a", service => service.hold_time = 70s)
+    set_peer_behavior("kennel", Behavior { response: :slow(6s), path: "/reservations/" })
+    process = start_command(prepare("rebook", put_off, 680))
+    while asked_to("cancel") == [] { wait(100ms) }
+    change_service("a", service => service.hold_time = 15m)
+    expect process.wait_for_exit(2m) == 0 and booked() == moved_bookings
+    expect Peers.calls.join(", ").contains("kennel cancel, a release, a hold, ministry cancel")
+  })
+}
+
+test "a cancellation isn't sent again if the holds ran out while the machine was asleep" {
+  with_booked_journey(_ => {
+    process = start_until("ministry cancel", "rebook")
+    set_peer("a", :stall)
+    wait(3s)
+    move_clock(20m)
+    set_peer("a", :ok)
+    expect process.wait_for_exit(2m) == 3 and booked() == "vaccination 04-06, a 05-03"
+  })
+}
+
+test "nothing is canceled in another currency, or while a provider can't say what it has" {
+  with_booked_journey(_ => {
+    command = either_command()
+    file = File { ..put_off, has_boarding: false }
+    pounds = run(command, File { ..file, currency: "GBP" }, 680)
+    expect pounds.exit_code == 2
+      and pounds.stdout == run("book", File { ..file, currency: "GBP" }, 0).stdout
+
+    set_peer(each("vet", "kennel"), :down)
+    expect run(command, file, 680).exit_code == 3 and booked() == first_bookings
+  })
+}
+
+test "nothing more is canceled once the memory can't be saved" {
+  with_booked_journey(_ => {
+    process = start_until("kennel cancel", either_command(), vaccinated)
+    set_disk_fault(:full)
+    expect process.wait_for_exit(2s) == 3 and asked_to("cancel") == ["kennel"]
+    expect process.stdout().starts_with("Not finished, because the journey can't be remembered: ")
+    expect not process.stdout().contains("may still be") and Peers.list(:held) == []
+  })
+}
+
+// ## Signals, kills and other runs
+
+test "nothing is canceled after a signal, and running again carries on" {
+  with_booked_journey(_ => {
+    command = either_command()
+    process = start_until(
+      each("a list", "kennel cancel", "ministry cancel", "a cancel"),
+      command,
+      vaccinated,
+    )
+    sent = asked_to("cancel")
+    process.signal(each(:int, :term, :hup))
+    expect process.wait_for_exit(2s) == if command == "cancel" and sent.size == 3 { 0 } else { 3 }
+    expect asked_to("cancel") == sent and asked_to("confirm") == [] and Peers.list(:held) == []
+    expect process.stdout().contains("These bookings were canceled:") == (sent != [])
+
+    next = run(command, vaccinated, 680)
+    expect next.exit_code == 0
+    expect booked() == if command == "cancel" { "vaccination 04-06" } else { moved_bookings }
+    expect_each_fee_once([process.stdout(), next.stdout])
+  })
+}
+
+fn times_told(reference: Str, reports: [Text]) -> Int {
+  reports.count(
+    report => report.cut_text("Cancellation fees charged: ").1?.words().has(reference) == true
+  )
+}
+
+fn expect_each_fee_once(reports: [Text]) {
+  for reference, record in Peers.records {
+    expect times_told(reference, reports) == if record.charged > 0 { 1 } else { 0 }
+  }
+}
+
+test "the fees of a run that's killed as it cancels are told once, and need no allowance" {
+  with_booked_journey(_ => {
+    start_until("a cancel", "rebook").signal(:kill)
+    result = rebook(0)
+    expect result.exit_code == 0 and booked() == moved_bookings
+    expect printed(result).starts_with("{moved_itinerary}Cancellation fees charged: 680.00 EUR\n")
+    expect printed(rebook(0)) == moved_itinerary + no_fees
+  })
+}
+
+test "a booking that's canceled by hand after a run has left it standing shows no fee" {
+  with_booked_journey(_ => {
+    start_until("kennel cancel", "rebook").signal(:kill)
+    for reference, record in copy Peers.records {
+      if record.service == "a" and record.status is :booked {
+        Peers.records[reference] = Record { ..record, status: :closed, charged: 640 }
+      }
+    }
+
+    expect rebook(25).stdout.contains("fees charged: 40.00 EUR\n")
+  })
+}
+
+test "of two runs at once, only one cancels or books anything" {
+  with_booked_journey(_ => {
+    sim.set_max_delay(100ms)
+    Peers.reply_delay_ms = 1000
+    _ = prepare("cancel", put_off, 680)
+    lines: List<Text> = ["rebook move.json --max-fees 680", "cancel move.json --max-fees 680"]
+    results = simulate(only: [], () => tasks.map_index(2, at => run_command(lines[at])))
+    expect results.map(result => result.exit_code).sorted() == [0, 3]
+    expect booked() == if results[0].exit_code == 0 { moved_bookings } else { "" }
+  })
+}
+
+type Command = rebook | cancel | book
+type Edit = unchanged | later | other_airline | no_boarding | vaccinated
+type CallNumber = Int where 1 <= it <= 32
+data Step { command: Command, change: Edit, allowance: u16, killed_at: CallNumber? }
+type Story = List<Step> where it.size <= 3
+
+table file_for(change: Edit) -> File {
+  :unchanged     => File {}
+  :later         => put_off
+  :other_airline => File { airline: "b" }
+  :no_boarding   => File { ..put_off, has_boarding: false }
+  :vaccinated    => vaccinated
+}
+
+// The fake providers check each cancellation against the allowance and the holds, and that no event
+// is booked twice.
+test "however the file is edited and runs are killed, each fee is told once" (
+  story: Story,
+  refuses: Bool,
+) {
+  set_time_limit(120s)
+  with_booked_journey(_ => {
+    if refuses {
+      change_service("a", service => service.refuses = ["2027-05-17"])
+    }
+
+    var reports = List<Text>()
+    for step in story {
+      Peers.reply_delay_ms = 1000
+      allowance = if step.command is :book { 0 } else { Int(step.allowance) * 20 }
+      process = start_command(prepare(step.command.name, file_for(step.change), allowance))
+      while process.exit_code() is none
+          and not (step.killed_at is some(at) and Peers.calls.size >= at) {
+        wait(900ms)
+      }
+
+      if process.exit_code() is none {
+        process.signal(:kill)
+      } else {
+        reports.push(process.stdout())
+      }
+    }
+
+    last = cancel(2000)
+    expect last.exit_code == 0 and booked() == ""
+    expect_each_fee_once(reports + [last.stdout])
+  })
+}
+
+type Percent = Int where 1 <= it <= 80
+
+test "however flaky the providers are, rebook hides nothing, and the next run finishes" (
+  percent: Percent,
+) {
+  set_time_limit(120s)
+  with_booked_journey(_ => {
+    for peer in peers { set_peer(peer, :flaky(percent), optional: true) }
+    line = prepare("rebook", put_off, 680)
+    result = simulate(only: [], () => run_command(line))
+    expect result.exit_code is 0 | 3
+    for reference, record in Peers.records {
+      expect record.status is :closed
+        or result.stdout.contains(reference)
+        or result.stdout.contains("couldn't say")
+    }
+
+    for peer in peers { set_peer(peer, :ok, optional: true) }
+    next = rebook(680)
+    expect next.exit_code == 0 and booked() == moved_bookings
+    expect_each_fee_once([result.stdout, next.stdout])
+  })
+}
+
+test "whatever fails, running again finishes the job, and no fee goes untold" {
+  set_time_limit(120s)
+  with_booked_journey(_ => {
+    command = either_command()
+    line = prepare(command, put_off, 680)
+    reports = [simulate(() => run_command(line)).stdout, run_command(line).stdout]
+    expect booked() == if command == "cancel" { "" } else { moved_bookings }
+    for reference, record in Peers.records {
+      expect record.charged == 0 or times_told(reference, reports) >= 1
+    }
+
+    expect run(command, put_off, 0).stdout.ends_with(no_fees)
   })
 }
