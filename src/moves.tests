@@ -801,3 +801,24 @@ test "whatever fails, running again finishes the job, and no fee goes untold" {
     expect run(command, put_off, 0).stdout.ends_with(no_fees)
   })
 }
+
+// ## Bookings that earlier runs left in a muddle
+
+test "an event that's booked twice stops rebook, and cancel gives up both bookings" {
+  with_booked_journey(_ => {
+    Peers.records["elsewhere"] = Record {
+      service: "certificate",
+      status: :booked,
+      date: "2027-05-12",
+    }
+
+    refused = rebook(1000)
+    expect refused.exit_code == 3 and refused.stdout.contains("more than one booking")
+
+    stopped = cancel(680)
+    expect stopped.exit_code == 4 and stopped.stdout.count("  elsewhere\n") == 2
+    result = cancel(705)
+    expect result.exit_code == 0 and booked() == ""
+    expect_each_fee_once([result.stdout, cancel(0).stdout])
+  })
+}

@@ -27,24 +27,31 @@ fn Listing.leftovers(self) -> [providers.Leftover] {
 // What came of releasing all that was left for one event.
 pub type Settlement {
   pub readonly booking: Reservation? = none,
+  spares: List<Reservation> = [],  // any further bookings, which only `cancel` can deal with
   pub readonly charges: List<Charge> = [],
   unsettled: List<Text> = [],  // references that may still be held or booked
   is_listed: Bool = true,      // if it isn't, the provider may have anything
   problem: Text? = none,       // the first thing that went wrong
 }
   claim (@problem is none) == (@is_listed and @unsettled.is_empty())
+  claim @spares.is_empty() or @booking is not none
+
+pub spec fn Settlement.has_booking(self, booking: Reservation) -> Bool {
+  @booking == booking or @spares.has(booking)
+}
 
 // Whether it takes in this answer to a release: a fee, a booking, or a reference that's unsettled.
 spec fn Settlement.accounts_for(self, event: Size, reference: Text, reply: Reply) -> Bool {
   match reply {
     :closed(fee) => fee == 0 or @charges.has(Charge { event, reference, fee })
-    :booked(offer) => @booking == Reservation { reference, offer } or @unsettled.has(reference)
+    :booked(offer) => @has_booking(Reservation { reference, offer }) or @unsettled.has(reference)
     :held(_, _) | :unavailable | :no_answer(_) => @unsettled.has(reference)
   }
 }
 
 // Releases any holds that were left, and finds each event's booking, if it has one.
 pub fn settle_all(
+  goal: Goal,
   journey: Journey,
   recalled: Journey,
   may_have_earlier_calls: Bool,
@@ -55,8 +62,9 @@ pub fn settle_all(
   claim before Provider.ask(_, call) { call is :release(_) }
 
   // Each event is settled, by the latest list of what its provider has.
-  claim before settle(settled, event, found) {
-    identical(settled, recalled)
+  claim before settle(aim, settled, event, found) {
+    aim == goal
+      and identical(settled, recalled)
       and last add_former_listings returned listed
       and event < listed.size
       and found == listed[event]
@@ -68,7 +76,7 @@ pub fn settle_all(
 
   // No provider's failure keeps another event from being settled.
   claim succeeds and every event in 0..recalled.events.size {
-    any settle(_, settled, _) returned settlement {
+    any settle(_, _, settled, _) returned settlement {
       settled == event and settlement == result[event]
     }
   }
@@ -88,7 +96,7 @@ pub fn settle_all(
   }
 
   all = add_former_listings(recalled, listings)
-  tasks.map_index(recalled.events.size, event => settle(recalled, event, all[event]))
+  tasks.map_index(recalled.events.size, event => settle(goal, recalled, event, all[event]))
 }
 
 // If that run was killed, or gave up on a provider, any of its calls may still be on its way.
@@ -170,9 +178,10 @@ fn is_partly_done(journey: Journey, listings: [Listing]) -> Bool {
 }
 
 // A release that fails doesn't stop the others, so that as few holds as possible are left.
-fn settle(journey: Journey, event: Size, listing: Listing) -> Settlement {
+fn settle(goal: Goal, journey: Journey, event: Size, listing: Listing) -> Settlement {
   require event < journey.events.size
   claim result.is_listed == (listing is :listed(_))
+  claim goal is :cancel(_) or result.spares.is_empty()
   claim before Provider.ask(asked, call) {
     ((any leftover in listing.leftovers() { call == :release(leftover.reference) })
         or (last Memory.references_of(event) returned known
@@ -206,6 +215,12 @@ fn settle(journey: Journey, event: Size, listing: Listing) -> Settlement {
     }
   }
 
+  claim every booking in result.spares {
+    any Provider.ask(_, call) returned reply {
+      call == :release(booking.reference) and reply == :booked(booking.offer)
+    }
+  }
+
   claim every charge in result.charges {
     charge.event == event
       and any Provider.ask(_, call) returned reply {
@@ -227,17 +242,23 @@ fn settle(journey: Journey, event: Size, listing: Listing) -> Settlement {
       }
     }
 
-    settlement.record(event, reference, memory.follow_up(event, provider, :release(reference)))
+    settlement.record(
+      goal,
+      event,
+      reference,
+      memory.follow_up(event, provider, :release(reference)),
+    )
   }
 
   settlement
 }
 
 // A release leaves a booking alone, and answers with its terms.
-fn Settlement.record(edit self, event: Size, reference: Str, reply: Reply) {
+fn Settlement.record(edit self, goal: Goal, event: Size, reference: Str, reply: Reply) {
   match reply {
     :closed(fee) => if fee > 0 { @charges.push(Charge { event, reference, fee }) }
     :booked(offer) if @booking is none => @booking = Reservation { reference, offer }
+    :booked(offer) if goal is :cancel(_) => @spares.push(Reservation { reference, offer })
     :booked(_) => @give_up(reference, "it has more than one booking for this event")
     :no_answer(reason) => @give_up(reference, reason)
     :held(_, _) | :unavailable => @give_up(reference, "it didn't release an old hold")
@@ -371,10 +392,15 @@ pub fn bookings_in(settlements: [Settlement]) -> List<Booked> {
   claim every booked: Booked {
     result.has(booked)
       == (booked.event < settlements.size
-        and settlements[booked.event].booking == booked.reservation)
+        and settlements[booked.event].has_booking(booked.reservation))
   }
 
-  calls.by_event(settlements.map(settlement => settlement.booking))
+  var bookings = calls.by_event(settlements.map(settlement => settlement.booking))
+  for event, settlement in settlements {
+    bookings.append(settlement.spares.map(reservation => Booked { event, reservation }))
+  }
+
+  bookings
 }
 
 pub fn charges_in(settlements: [Settlement]) -> List<Charge> {

@@ -44,8 +44,9 @@ pub fn book(
   claim never uses Provider.cancel_by except [work_on_cancellations]
   claim never uses network except [Provider.ask, Provider.cancel_by, Provider.list]
 
-  claim before recovery.settle_all(current, settled, has_to_wait) {
-    identical(current, journey)
+  claim before recovery.settle_all(aim, current, settled, has_to_wait) {
+    aim == goal
+      and identical(current, journey)
       and identical(settled, recalled)
       and has_to_wait == may_have_earlier_calls
   }
@@ -79,13 +80,13 @@ pub fn book(
   // The result has all that recovery and the planner found, and leaves out no fee.
   claim succeeds
   claim every recovery.early_outcome(_, _, _, _) returned early { early is none or early == result }
-  claim every recovery.settle_all(_, _, _) returned found {
+  claim every recovery.settle_all(_, _, _, _) returned found {
     recovery.charges_in(found).is_prefix_of(result.charges)
   }
 
   claim every carry_out(_, _, _, _, _) returned outcome {
     result.ending == outcome.ending
-      and (every recovery.settle_all(_, _, _) returned found {
+      and (every recovery.settle_all(_, _, _, _) returned found {
         result.bookings == outcome.bookings + arranged_bookings(journey, recalled, found)
       })
       and result.unsettled == outcome.unsettled
@@ -95,7 +96,7 @@ pub fn book(
 
   // A signal doesn't cut recovery short, since that's what releases an earlier run's holds.
   (settlements, is_interrupted) = tasks.race(
-    () => recovery.settle_all(journey, recalled, may_have_earlier_calls),
+    () => recovery.settle_all(goal, journey, recalled, may_have_earlier_calls),
     () => watch(signals, () => {}),
   )
 
