@@ -71,7 +71,7 @@ fn write_journey(events: [Text], gaps: [Text], currency: Str = "EUR") {
 
 fn File.write(self) {
   for name in ["a", "b"] {
-    change_service(name, service => service.is_in_file = name == @airline)
+    change_service(name, service => service.is_in_file = Peers.is_at(name, @airline))
   }
 
   change_service("boarding", service => service.is_in_file = @has_boarding)
@@ -100,7 +100,7 @@ fn File.write(self) {
   write_journey(events, gaps, @currency)
 }
 
-const peers: List<Text> = ["vet", "ministry", "a", "b", "kennel"]
+const peers: List<Text> = ["vet", "ministry", "a", "new_a", "b", "kennel"]
 
 fn with_tool(scene: fn()) {
   for peer in peers { _ = peer_address(peer) }
@@ -820,5 +820,16 @@ test "an event that's booked twice stops rebook, and cancel gives up both bookin
     result = cancel(705)
     expect result.exit_code == 0 and booked() == ""
     expect_each_fee_once([result.stdout, cancel(0).stdout])
+  })
+}
+
+test "a booking that two old URLs both list is canceled and charged once" {
+  with_booked_journey(_ => {
+    Peers.aliases["new_a"] = "a"
+    start_until("a cancel", "cancel").signal(:kill)
+    start_until("new_a confirm", "rebook", File { airline: "new_a" }).signal(:kill)
+    result = cancel(680, File { airline: "b" })
+    expect result.exit_code == 0 and booked() == ""
+    expect result.stdout.contains("fees charged: 1360.00 EUR\n") and cancel(0).stdout == no_fees
   })
 }

@@ -115,9 +115,16 @@ fn add_former_listings(recalled: Journey, current: [Listing]) -> List<Listing> {
   claim result.size == recalled.events.size
   claim every event, listing in result { event >= current.size or listing == current[event] }
 
-  tasks.map_index(recalled.events.size, event => {
+  var listings = tasks.map_index(recalled.events.size, event => {
     if event < current.size { current[event] } else { list_former(recalled, event, current) }
   })
+
+  // If two old URLs listed the same reference, one has taken over all that the other had.
+  for former in current.size..listings.size {
+    if Memory.references_of(former).is_empty() { listings[former] = :listed([]) }
+  }
+
+  listings
 }
 
 // If its provider has only moved, the event that listed the new URL has taken over all that it had.
