@@ -23,11 +23,11 @@ def start(journey, calendars):
     return providers, run_with(providers, journey)
 
 
-def run_with(providers, journey):
+def run_with(providers, journey, command="book", *options):
     text = json.dumps(journey).replace(":8700/", f":{providers.server_port}/")
     pathlib.Path("move.json").write_text(text)
     with open("progress", "w") as progress:
-        return subprocess.Popen([os.environ["PROGRAM"], "book", "move.json"],
+        return subprocess.Popen([os.environ["PROGRAM"], command, "move.json", *options],
                                 stdout=subprocess.PIPE, stderr=progress, text=True)
 
 
@@ -80,12 +80,35 @@ def ctrl_c_releases_a_hold_that_is_on_its_way():
     assert booked == {} and output.startswith("Not finished: interrupted."), output
 
 
-def a_hundred_events_are_booked():
+def a_hundred_events_are_booked_put_off_and_canceled():
     # Each provider opens once a week, on its own day, so each hold unsettles the next.
     calendars = {f"e{i}": {"dates": [day(n) for n in range(3 * i % 7, 1000, 7)], "fee": i,
                            "refundable": i % 10 != 0} for i in range(100)}
-    _, booked = finish(*start(chain(100, 1000, {"min_days": 2, "max_days": 5}), calendars), 0)
+    journey = chain(100, 1000, {"min_days": 2, "max_days": 5})
+    providers, run = start(journey, calendars)
+    _, booked = finish(providers, run, 0)
     assert booked == {f"e{i}": day(3 * i) for i in range(100)}, booked
+
+    journey["events"][-1]["earliest"] = day(3 * 99 + 14)
+    output, standing = finish(providers, run_with(providers, journey, "rebook"), 4)
+    assert standing == booked and "would come to 4950.00 EUR" in output, output
+    _, moved = finish(providers, run_with(providers, journey, "rebook", "--max-fees", "4950"), 0)
+    assert moved == {f"e{i}": day(3 * i + 14) for i in range(100)}, moved
+    output, left = finish(providers, run_with(providers, journey, "cancel", "--max-fees=4950"), 0)
+    assert left == {} and "Cancellation fees charged: 4950.00 EUR" in output, output
+
+
+def ten_choices_of_a_booking_to_move_are_made():
+    # Every other gap grows by a day, and either of its events could move. The first costs less.
+    calendars = {f"e{i}": {"dates": [day(n) for n in range(250)], "fee": 1 + i % 2} for i in range(20)}
+    journey = chain(20, 250, {"min_days": 10})
+    providers, run = start({**journey, "earliest": day(5)}, calendars)
+    finish(providers, run, 0)
+
+    for at, gap in enumerate(journey["gaps"]):
+        gap["min_days"] = 9 if at % 2 else 11
+    _, moved = finish(providers, run_with(providers, journey, "rebook", "--max-fees", "10"), 0)
+    assert moved == {f"e{i}": day(10 * i + 4 + i % 2) if i else day(0) for i in range(20)}, moved
 
 
 def a_hundred_bookings_move_and_then_stray():
@@ -142,7 +165,8 @@ def six_visits_in_five_days_are_a_conflict_before_every_flight():
 
 
 for check in [the_demo_is_booked, ctrl_c_releases_a_hold_that_is_on_its_way,
-              a_hundred_events_are_booked, a_hundred_bookings_move_and_then_stray,
+              a_hundred_events_are_booked_put_off_and_canceled,
+              ten_choices_of_a_booking_to_move_are_made, a_hundred_bookings_move_and_then_stray,
               two_years_of_near_misses_are_a_conflict, six_visits_to_one_vet_are_booked,
               six_visits_in_five_days_are_a_conflict_before_every_flight]:
     began = time.time()
