@@ -280,7 +280,12 @@ pub fn Search.best_keeping(
 
   dates = try @best(requirements)
   if bookings.all(booking => dates[booking.event] == booking.date) { return dates }
-  @cancel_least(requirements, bookings)
+
+  // Every itinerary cancels a booking that's outside its event's window, so it has no say.
+  spans = try schedule.windows(requirements, @event_count)
+  within = bookings.filter(booking => spans[booking.event].has(booking.date))
+  if within.all(booking => dates[booking.event] == booking.date) { return dates }
+  @cancel_least(requirements, within)
 }
 
 fn Search.cancel_least(self, requirements: [Requirement], bookings: [Booking]) -> List<Day>? {
