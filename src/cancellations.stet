@@ -8,16 +8,51 @@ part of planner
 // One that has been begun, and hasn't been answered.
 type Cancellation { booked: Booked, since: MonotonicTime, is_given_up: Bool = false }
 
+// Whether it's one of the bookings that the run may cancel, and isn't known to have gone.
+pub spec fn Planner.may_cancel(self, booked: Booked) -> Bool {
+  @strays.has(booked)
+    or (booked.event < @movable.size and @movable[booked.event] == booked.reservation)
+}
+
+// Whether it's such a booking, and the plan has no place for it.
+spec fn Planner.has_to_cancel(self, booked: Booked) -> Bool {
+  @may_cancel(booked)
+    and not (booked.event < @plan.size and @plan[booked.event] == booked.reservation.offer.date)
+}
+
+// Whether the event is held or booked for this date, and has no call under way.
+spec fn is_ready_for(stage: Stage, movable: Reservation?, date: Day) -> Bool {
+  match stage {
+    :held(hold) => hold.reservation.offer.date == date
+    :open => movable is some(booking) and booking.offer.date == date
+    :already_booked(day) => day == date
+    else => false
+  }
+}
+
+// Whether the event has, and is asking for, nothing that could repeat a booking on this date.
+spec fn may_stand_beside(stage: Stage, date: Day) -> Bool {
+  match stage {
+    :held(hold) => hold.reservation.offer.date != date
+    :calling(:hold(_, window), _) => date < window.first or date > window.last
+    else => stage is not :calling(:confirm(_), _)
+  }
+}
+
 // Takes the place of `inherit`, for a run that may cancel what earlier runs booked.
 pub fn Planner.allow_cancellations(edit self, take budget: Budget, bookings: [Booked]) {
   require @budget is none and every stage in @stages { stage is :open | :already_booked(_) }
+  claim @budget == budget
+  claim every booked: Booked { @may_cancel(booked) == bookings.has(booked) }
 
   @budget = budget
   for booked in bookings {
-    if booked.event < @movable.size {
+    if booked.event >= @movable.size {
+      @strays.push(booked)
+    } else if @movable[booked.event] is none {
       @movable[booked.event] = booked.reservation
     } else {
-      @strays.push(booked)
+      panic("recovery stops a rebooking if an event has two bookings")
     }
   }
 
@@ -28,10 +63,19 @@ pub fn Planner.allow_cancellations(edit self, take budget: Budget, bookings: [Bo
 fn Planner.stays(self, event: Size) -> Bool { @movable[event]?.offer.date == @plan[event] }
 
 fn Planner.bookings_to_go(self) -> List<Booked> {
+  claim every booked: Booked { result.has(booked) == @has_to_cancel(booked) }
+
   calls.by_event(@movable).filter(booked => not @stays(booked.event)) + @strays
 }
 
 fn Planner.has_whole_itinerary(self, now: Instant) -> Bool {
+  claim if result and @halt is none {
+    every event, stage in @stages {
+      is_ready_for(stage, @movable[event], @plan[event])
+        and if stage is :held(hold) { hold.is_fresh(now) }
+    }
+  }
+
   for event, stage in @stages {
     is_secured = match stage {
       :held(hold) => @is_on_plan(event) and hold.is_fresh(now)
@@ -53,6 +97,50 @@ fn Planner.awaits_cancellation(self, now: Instant) -> Bool {
 
 // Returns the booking to cancel now, if there's one. Pass the reply to `record_cancellation`.
 pub fn Planner.next_cancellation(edit self, now: Instant) -> Booked? {
+  // A booking only goes if the plan has no place for it, no other is going, and the run hasn't been
+  // stopped.
+  claim if result is some(booked) {
+    (old self).has_to_cancel(booked) and old @cancellation is none and old @halt is none
+  }
+
+  // Every event then has a date that fits, without that booking, and no hold is within a minute of
+  // running out.
+  claim if result is some(booked) {
+    schedule.are_met(@requirements, @plan) and every event, stage in @stages {
+      is_ready_for(stage, if event == booked.event { none } else { @movable[event] }, @plan[event])
+        and if stage is :held(hold) {
+          now.wall + 60s < hold.expiry.wall and now.monotonic + 60s < hold.expiry.monotonic
+        }
+    }
+  }
+
+  // The allowance covers all that has gone and all that has to, of which this comes first.
+  claim if result is some(booked) {
+    @budget is some(budget)
+      and budget.total_with((old self).bookings_to_go()) <= budget.allowance.units
+      and budget.spent.units + booked.reservation.offer.cancellation_fee.units
+        <= budget.allowance.units
+      and every other: Booked {
+        not (@has_to_cancel(other) and budget.goes_before(other, booked))
+      }
+  }
+
+  // It only stops the run if the allowance doesn't, and then says what would have gone.
+  claim @halt == old @halt
+    or (@halt is some(:over_allowance(quote))
+      and @budget is some(budget)
+      and quote.to_cancel == (old self).bookings_to_go()
+      and quote.total.units == budget.total_with(quote.to_cancel)
+      and quote.allowance == budget.allowance
+      and quote.total > quote.allowance)
+
+  claim @cancellation
+    == if result is some(booked) {
+      some(Cancellation { booked, since: now.monotonic })
+    } else {
+      old @cancellation
+    }
+
   if @halt is not none or @cancellation is not none or not @has_whole_itinerary(now) { return none }
   budget = try @budget
   to_cancel = @bookings_to_go()
@@ -71,8 +159,38 @@ pub fn Planner.next_cancellation(edit self, now: Instant) -> Booked? {
 
 // `reply` is none if the run was stopped before the cancellation could be sent.
 pub fn Planner.record_cancellation(edit self, reply: Reply?) {
-  cancellation = @cancellation.take() else panic("a reply follows a call")
-  booked = cancellation.booked
+  // A booking has only gone if its provider says so. What that cost then counts toward the
+  // allowance, and is recorded once.
+  claim old @cancellation is some(cancellation)
+    and old @budget is some(before)
+    and @budget is some(budget)
+    and budget.allowance == before.allowance
+    and if reply is some(:closed(fee)) {
+      booked = cancellation.booked
+      charge = Charge { event: booked.event, reference: booked.reservation.reference, fee }
+      budget.spent == before.spent + fee
+        and budget.canceled == before.canceled + [booked]
+        and @charges == (if fee > 0 { old @charges + [charge] } else { old @charges })
+        and every other: Booked {
+          @may_cancel(other) == ((old self).may_cancel(other) and other != booked)
+        }
+    } else {
+      budget == before
+        and @charges == old @charges
+        and @movable == old @movable
+        and @strays == old @strays
+    }
+
+  // Any other reply stops the run, and leaves it undecided unless the booking is said to stand.
+  claim if reply is some(answer) and answer is not :closed(_) {
+    @halt is not none
+      and (answer is :booked(_)
+        or (@cancellation is some(still)
+          and old @cancellation == Cancellation { ..still, is_given_up: false }))
+  }
+
+  some(Cancellation { booked, since, is_given_up: false }) =
+    @cancellation.take() else panic("a reply follows a call")
   match reply {
     none => {}
     some(:closed(fee)) => {
@@ -93,7 +211,7 @@ pub fn Planner.record_cancellation(edit self, reply: Reply?) {
     some(:booked(_)) => @stop(:provider_failed(booked.event, "it declined to cancel the booking"))
     some(other) => {
       @stop(:provider_failed(booked.event, reason_in(other)))
-      @cancellation = Cancellation { ..cancellation, is_given_up: true }
+      @cancellation = Cancellation { booked, since, is_given_up: true }
     }
   }
 }
@@ -105,10 +223,22 @@ fn Planner.has_finished_canceling(self) -> Bool {
 
 // Leaves out one whose cancellation got no answer, since it may have gone.
 fn Planner.standing_bookings(self) -> List<Booked> {
+  claim every booked: Booked {
+    result.has(booked) == (@may_cancel(booked) and @cancellation?.booked != booked)
+  }
+
   (calls.by_event(@movable) + @strays).filter(booked => booked != @cancellation?.booked)
 }
 
 fn Planner.unsettled(self) -> List<List<Text>> {
+  claim result.size >= @stages.size and every event, stage in @stages {
+    if stage is :unsettled(reference) { result[event].has(reference) }
+  }
+
+  claim if @cancellation?.booked is some(booked) {
+    booked.event < result.size and result[booked.event].has(booked.reservation.reference)
+  }
+
   var references = @stages.map(stage => stage.unsettled_references())
   if @cancellation?.booked is some(booked) {
     references.grow_to(booked.event + 1, [])

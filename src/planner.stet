@@ -115,13 +115,13 @@ pub type Planner {
   skips: List<Skip> = [],  // all that providers have passed over
 
   // These are only used by a run that may cancel what earlier runs booked.
-  budget: Budget? = none,
+  pub readonly budget: Budget? = none,
   movable: List<Reservation?>,  // for each event, its booking
   strays: List<Booked> = [],    // bookings that have no event in the plan, and so have to go
   cancellation: Cancellation? = none,
   freed: List<Day> = [],  // the dates of the bookings that have gone since the plan was made
 }
-  claim @stages.size == @plan.size == @providers.size == @search.event_count
+  claim @stages.size == @plan.size == @providers.size == @movable.size == @search.event_count
   claim @halt is some(:conflict(_)) or schedule.are_met(@requirements, @plan)
   claim every method { @requirements == old @requirements }
   claim every pub method except [record, record_cancellation] { @charges == old @charges }
@@ -135,7 +135,45 @@ pub type Planner {
     }
   }
   claim if @commitment is some(commitment) {
-    every other, stage in @stages { other == commitment.event or is_held_or_booked(stage) }
+    every other, stage in @stages {
+      other == commitment.event
+        or is_held_or_booked(stage)
+        or (stage is :open and @movable[other] is not none)
+    }
+  }
+
+  // So does every event, on its date in the plan, while a cancellation is under way.
+  claim if @cancellation is some(cancellation) {
+    @has_to_cancel(cancellation.booked)
+      and if cancellation.is_given_up {
+        @halt is not none
+      } else {
+        every event, stage in @stages { is_ready_for(stage, @movable[event], @plan[event]) }
+      }
+  }
+
+  // Without a budget, it can cancel nothing from an earlier run. With one, it has no other way to
+  // cancel.
+  claim if @budget is none {
+    @strays.is_empty() and @freed.is_empty() and every booking in @movable { booking is none }
+  } else {
+    every stage in @stages { stage is not :booked(_) | :calling(:cancel(_), _) }
+  }
+
+  claim every pub method except [allow_cancellations, record_cancellation] {
+    @budget == old @budget and @strays == old @strays
+  }
+  claim every pub method except [allow_cancellations, record_cancellation, record] {
+    @movable == old @movable
+  }
+  claim every pub method except [next_cancellation, record_cancellation] {
+    @cancellation == old @cancellation
+  }
+  claim every stray in @strays { stray.event >= @stages.size }
+
+  // An event isn't confirmed while it has a booking, or asked for that booking's day.
+  claim every event, stage in @stages {
+    if @movable[event] is some(booking) { may_stand_beside(stage, booking.offer.date) }
   }
 
   claim every stage in @stages {
@@ -150,8 +188,8 @@ pub type Planner {
     }
   }
 
-  // An event is never booked again, or canceled, if its booking is nonrefundable or from an earlier
-  // run.
+  // Without a budget, an event is never booked again, or canceled, if its booking is nonrefundable
+  // or from an earlier run.
   claim every pub method {
     every event, stage in old @stages {
       if stage is :kept(_) | :already_booked(_) { @stages[event] == stage }
@@ -200,6 +238,15 @@ pub type Planner {
       and every requirement in conflict.requirements {
         is_true(requirement, @requirements, @stages, @skips)
       }
+  }
+
+  // With a budget, it plans around no booking but the user's own, and so blames no other.
+  claim @budget is none or match @halt {
+    none => every stage in @stages { stage is not :kept(_) }
+    some(:conflict(conflict)) => every requirement in conflict.requirements {
+      requirement is not :booked_on(_, _) or @requirements.has(requirement)
+    }
+    some(_) => true
   }
 
   // The plan is the best from the start, and stays so until the run is halted, which fixes it.
@@ -258,14 +305,23 @@ spec fn is_possible(
 }
 
 // The date of a booking that could be canceled, or of one that's being made.
-spec fn confirmed_date(stage: Stage) -> Day? {
-  if stage is :booked(found) | :calling(:confirm(found), _) { found.offer.date } else { none }
+spec fn confirmed_date(stage: Stage, movable: Reservation?) -> Day? {
+  if stage is :booked(found) | :calling(:confirm(found), _) {
+    found.offer.date
+  } else {
+    movable?.offer.date
+  }
 }
 
 // Whether these dates keep every booking that the others do.
-spec fn keeps_as_much(dates: [Day], others: [Day], stages: [Stage]) -> Bool {
-  dates.size == stages.size == others.size and every event, stage in stages {
-    if confirmed_date(stage) == others[event] { dates[event] == others[event] }
+spec fn keeps_as_much(
+  dates: [Day],
+  others: [Day],
+  stages: [Stage],
+  movable: [Reservation?],
+) -> Bool {
+  dates.size == stages.size == others.size == movable.size and every event, stage in stages {
+    if confirmed_date(stage, movable[event]) == others[event] { dates[event] == others[event] }
   }
 }
 
@@ -273,8 +329,9 @@ spec fn keeps_as_much(dates: [Day], others: [Day], stages: [Stage]) -> Bool {
 // well, and none has better dates.
 spec fn Planner.has_best_plan(self) -> Bool {
   @halt is not none or every dates: List<Day> {
-    if is_possible(dates, @requirements, @stages, @skips) and keeps_as_much(dates, @plan, @stages) {
-      keeps_as_much(@plan, dates, @stages) and not search.beats(dates, @plan)
+    if is_possible(dates, @requirements, @stages, @skips)
+        and keeps_as_much(dates, @plan, @stages, @movable) {
+      keeps_as_much(@plan, dates, @stages, @movable) and not search.beats(dates, @plan)
     }
   }
 }
@@ -346,7 +403,7 @@ pub fn Planner.new(requirements: [Requirement], providers: [Address?], run_id: S
   claim result.requirements == requirements and result.providers == providers
   claim every stage in result.stages { stage is :open | :already_booked(_) }
   claim result.charges.is_empty() and result.skips.is_empty()
-  claim result.has_best_plan()
+  claim result.has_best_plan() and result.budget is none
 
   event_count = providers.size
   var stages = List.filled(event_count, Stage.open)
@@ -379,7 +436,7 @@ pub spec fn Planner.booking_to_keep(self, event: Size) -> Reservation? {
 
 // Plans around a booking that an earlier run made. Call this before any `next_call`.
 pub fn Planner.inherit(edit self, event: Size, take booking: Reservation) {
-  require @stages[event] is :open
+  require @stages[event] is :open and @budget is none
   claim @stages == (old @stages).with_item_at(event, :kept(booking))
 
   @stages[event] = :kept(booking)
@@ -410,11 +467,23 @@ pub fn Planner.next_call(edit self, event: Size, now: Instant) -> Call? {
   // within a minute of running out.
   claim if result is some(:confirm(_)) {
     schedule.are_met(@requirements, @plan) and every other, stage in old @stages {
-      is_secured_for(stage, @plan[other])
+      (is_secured_for(stage, @plan[other])
+          or (stage is :open and @movable[other]?.offer.date == @plan[other]))
         and if stage is :held(hold) {
           now.wall + 60s < hold.expiry.wall and now.monotonic + 60s < hold.expiry.monotonic
         }
     }
+  }
+
+  // Nor until every booking that has to go has gone, so the event has no other.
+  claim if result is some(:confirm(_)) {
+    @movable[event] is none and every booked: Booked { not @has_to_cancel(booked) }
+  }
+
+  // No hold is let go while a cancellation is under way, or within a minute of one that got no
+  // answer.
+  claim if @cancellation is some(cancellation) {
+    result is none or (cancellation.is_given_up and now.monotonic >= cancellation.since + 60s)
   }
 
   claim @stages
@@ -428,7 +497,8 @@ pub fn Planner.next_call(edit self, event: Size, now: Instant) -> Call? {
 
   // A booking is only canceled if it's refundable, and the plan can't keep it or there's no plan.
   claim if result is some(:cancel(booking)) {
-    booking.offer.is_refundable
+    @budget is none
+      and booking.offer.is_refundable
       and (@plan[event] != booking.offer.date or @halt is some(:conflict(_)))
   }
 
@@ -445,6 +515,8 @@ pub fn Planner.next_call(edit self, event: Size, now: Instant) -> Call? {
   claim if (old @stages)[event] is :held(hold) and old @commitment is none {
     if old @halt is not none or hold.reservation.offer.date != @plan[event] {
       result == :release(hold.reservation.reference)
+        or (@cancellation is some(cancellation)
+          and (not cancellation.is_given_up or now.monotonic < cancellation.since + 60s))
     }
   }
 
@@ -483,6 +555,10 @@ pub fn Planner.next_call(edit self, event: Size, now: Instant) -> Call? {
   if @awaits_cancellation(now) { return none }
 
   call = try @choose_call(event, now)
+  prove if call is :confirm(_) and @movable[event] is some(reservation) {
+    @has_to_cancel(Booked { event, reservation })
+  }
+
   if call is :confirm(hold) and not hold.offer.is_refundable {
     @commitment = Commitment { event, since: now.monotonic }
   }
@@ -551,6 +627,12 @@ fn Planner.rivals_with_dates(self, event: Size) -> List<Rival> {
     }
   }
 
+  claim every rival in result {
+    rival.event < @stages.size
+      and @are_rivals(event, rival.event)
+      and is_secured_for(@stages[rival.event], rival.date)
+  }
+
   var rivals = List<Rival>()
   for other, stage in @stages {
     if @are_rivals(event, other) and stage.date() is some(date) {
@@ -570,6 +652,16 @@ fn Planner.is_abandoned(self, event: Size) -> Bool {
 // The holds that are free to cancel then go together, and the rest go one at a time, so that a
 // refusal finds as little at stake as it can.
 fn Planner.may_confirm(self, event: Size, offer: Offer, now: Instant) -> Bool {
+  claim if result {
+    (every booked: Booked { not @has_to_cancel(booked) }) and every other, stage in @stages {
+      other == event
+        or (stage is :open and @stays(other))
+        or (is_secured_for(stage, @plan[other])
+          and (if stage is :held(hold) { hold.is_fresh(now) })
+          and (offer.is_refundable or is_held_or_booked(stage)))
+    }
+  }
+
   for other, stage in @stages {
     if other == event or (stage is :open and @stays(other)) { continue }
     is_ready = match stage {
@@ -598,6 +690,10 @@ fn Planner.next_reference(self, event: Size) -> Text {
 
 // The dates that this event can have without disturbing any other that's held or booked.
 fn Planner.window(self, event: Size) -> Span {
+  claim if @movable[event] is some(own) and own.offer.date != @plan[event] {
+    own.offer.date < result.first or own.offer.date > result.last
+  }
+
   var narrowed = copy @requirements
   for other, day in @plan {
     if @is_on_plan(other) or @stays(other) { narrowed.push(:booked_on(other, day)) }
@@ -634,17 +730,27 @@ pub fn Planner.record(edit self, event: Size, reply: Reply) {
     :calling(_, _) | :already_booked(_) => false
   }
 
+  claim @movable == old @movable
+    or ((old @stages)[event] is :calling(:confirm(hold), _)
+      and reply == :booked(hold.offer)
+      and (old @movable)[event] is none
+      and @movable == (old @movable).with_item_at(event, hold))
+
   // A reference is only forgotten once its provider has closed it, after which no call can use it.
   claim every other, stage in old @stages {
     live_reference(@stages[other]) == live_reference(stage)
-      or (other == event and @stages[event] is :open and reply is :closed(_))
+      or (other == event
+        and @stages[event] is :open
+        and (reply is :closed(_) or @movable[event]?.reference == live_reference(stage)))
   }
 
   // Days only count as passed over if they were asked for, and the reply had a later one or none.
+  // They only stop counting if a cancellation has since freed them.
   claim @skips == old @skips
+    or @skips == (old self).skips_in_force()
     or ((old @stages)[event] is :calling(:hold(_, window), _)
       and @skips.last() is some(skip)
-      and @skips == old @skips + [skip]
+      and @skips == (old self).skips_in_force() + [skip]
       and skip.event == event
       and skip.rivals == (old @histories)[event].rivals
       and window.first <= skip.span.first
@@ -726,10 +832,11 @@ fn Planner.reopen(edit self, event: Size, reference: Str, fee: Fee) {
 fn Planner.give_up(edit self, event: Size, take stage: Stage, reply: Reply) {
   proved require event < @stages.size and @stages[event] is :calling(_, _)
   proved require stage is not :calling(_, _) | :already_booked(_)
-  proved require if stage is :booked(booking) { booking.offer.is_refundable }
+  proved require if stage is :booked(booking) { booking.offer.is_refundable and @budget is none }
+  proved require stage is not :held(_)
 
-  @stages[event] = stage
   @stop(:provider_failed(event, reason_in(reply)))
+  @stages[event] = stage
 }
 
 fn reason_in(reply: Reply) -> Text {
@@ -738,7 +845,9 @@ fn reason_in(reply: Reply) -> Text {
 
 // Learns from the days that the event's provider has passed over.
 fn Planner.rule_out(edit self, event: Size, span: Span) {
-  proved require event < @stages.size
+  proved require event < @stages.size and (@cancellation is none or @halt is not none)
+  claim @skips
+    == (old self).skips_in_force() + [Skip { event, span, rivals: (old @histories)[event].rivals }]
 
   @forget_freed_days()
   @learn(Skip { event, span, rivals: @histories[event].rivals })
@@ -785,8 +894,10 @@ fn Planner.learn(edit self, skip: Skip) {
 // A day may have been passed over just because a booking took it. This is left until the plan has
 // to change anyway, so that a cancellation doesn't undo the itinerary that it was made for.
 fn Planner.forget_freed_days(edit self) {
+  claim @skips == (old self).skips_in_force()
+
   if @freed.is_empty() or @halt is not none { return }
-  still_true = skips_without(@skips, @freed)
+  still_true = @skips_in_force()
   @freed.clear()
   @skips.clear()
   @search = Search(@stages.size)
@@ -794,8 +905,36 @@ fn Planner.forget_freed_days(edit self) {
   for skip in still_true { @learn(skip) }
 }
 
-fn skips_without(skips: [Skip], days: [Day]) -> List<Skip> {
-  skips.flat_map(skip => skip.span.without(days).map(span => Skip { ..skip, span }))
+fn Planner.skips_in_force(self) -> List<Skip> {
+  claim if @freed.is_empty() { result == @skips }
+
+  // Each is part of one that was learned, and has no day that has been freed.
+  claim every piece in result {
+    any skip in @skips {
+      piece.event == skip.event
+        and piece.rivals == skip.rivals
+        and skip.span.first <= piece.span.first
+        and piece.span.last <= skip.span.last
+    }
+  }
+
+  claim @halt is not none or every piece in result {
+    every day in @freed { day < piece.span.first or day > piece.span.last }
+  }
+
+  // No other day is lost.
+  claim every skip in @skips {
+    every day in skip.span.first..=skip.span.last {
+      @freed.has(day) or any piece in result {
+        piece.event == skip.event
+          and piece.rivals == skip.rivals
+          and piece.span.first <= day <= piece.span.last
+      }
+    }
+  }
+
+  if @freed.is_empty() or @halt is not none { return @skips }
+  @skips.flat_map(skip => skip.span.without(@freed).map(span => Skip { ..skip, span }))
 }
 
 fn Skip.clashes(self) -> List<Clash> {
@@ -825,6 +964,7 @@ fn Skip.unavailable(self) -> List<Span> {
 }
 
 fn Planner.replan(edit self) {
+  proved require @cancellation is none or @halt is not none
   claim @has_best_plan()
 
   // No possible itinerary would cancel less in fees, or as little and fewer bookings.
@@ -853,11 +993,11 @@ fn Planner.replan(edit self) {
   prove every dates: List<Day> {
     if halt is none
         and is_possible(dates, @requirements, @stages, @skips)
-        and keeps_as_much(dates, plan, @stages) {
-      keeps_as_much(plan, dates, @stages) and not search.beats(dates, plan)
+        and keeps_as_much(dates, plan, @stages, @movable) {
+      keeps_as_much(plan, dates, @stages, @movable) and not search.beats(dates, plan)
     }
   } by {
-    search.keeping_more_is_preferred(dates, plan, bookings)
+    plan_keeps_the_most(dates, plan, bookings, @stages, @movable)
   }
 
   @plan = plan
@@ -875,11 +1015,18 @@ fn Planner.cancelable_booking(self, event: Size) -> read Reservation? {
 
 fn Planner.bookings_to_keep(self) -> List<Booking> {
   claim every booking in result {
-    booking.event < @stages.size and confirmed_date(@stages[booking.event]) == booking.date
+    booking.event < @stages.size
+      and confirmed_date(@stages[booking.event], @movable[booking.event]) == booking.date
   }
 
   claim every event, stage in @stages {
     if stage is :booked(found) | :calling(:confirm(found), _) {
+      result.has(Booking { event, date: found.offer.date, fee: found.offer.cancellation_fee })
+    }
+  }
+
+  claim every event, movable in @movable {
+    if movable is some(found) {
       result.has(Booking { event, date: found.offer.date, fee: found.offer.cancellation_fee })
     }
   }
@@ -958,18 +1105,40 @@ pub fn Planner.outcome(self) -> Outcome {
     }
   }
 
+  // A run only succeeds once every booking that had to go has gone, which is all of them if it's
+  // called off.
+  claim result.ending is :halted(_) or every booked: Booked { not @has_to_cancel(booked) }
+  claim if result.ending is :called_off { @stages.is_empty() and result.bookings.is_empty() }
+
   // A run that's halted gives its own reason, and a conflict is never hidden.
   claim if result.ending is :halted(halt) { @halt == halt } else { @halt is not some(:conflict(_)) }
 
   // Each booking that it reports is one that a provider made.
   claim every booked in result.bookings {
-    booked.event < @stages.size
-      and @stages[booked.event] is :booked(found) | :kept(found)
-      and found == booked.reservation
+    @may_cancel(booked)
+      or (booked.event < @stages.size
+        and @stages[booked.event] is :booked(found) | :kept(found)
+        and found == booked.reservation)
   }
 
   // Every fee is reported, and so is whatever may still be alive at a provider.
   claim result.charges == @charges
+  claim if @budget is some(budget) {
+    result.canceled == budget.canceled
+  } else {
+    result.canceled.is_empty()
+  }
+
+  claim every booked: Booked {
+    if @may_cancel(booked) {
+      if @cancellation?.booked == booked {
+        result.unsettled[booked.event].has(booked.reservation.reference)
+      } else {
+        result.bookings.has(booked)
+      }
+    }
+  }
+
   claim every event, stage in @stages {
     if live_reference(stage) is some(reference) {
       result.unsettled[event].has(reference) or any booked in result.bookings {
@@ -978,9 +1147,24 @@ pub fn Planner.outcome(self) -> Outcome {
     }
   }
 
+  ending = @ending()
+  bookings = calls.by_event(@stages.map(stage => stage.booking())) + @standing_bookings()
+  prove every event, stage in @stages {
+    if stage is :booked(reservation) | :kept(reservation) {
+      bookings.has(Booked { event, reservation })
+    }
+  }
+
+  prove every event, movable in @movable {
+    if ending is :confirmed(_) and movable is some(reservation) {
+      bookings.has(Booked { event, reservation })
+    }
+  }
+
+  prove if ending is :called_off and bookings.size > 0 { @has_to_cancel(bookings[0]) }
   Outcome {
-    ending: @ending(),
-    bookings: calls.by_event(@stages.map(stage => stage.booking())) + @standing_bookings(),
+    ending,
+    bookings,
     unsettled: @unsettled(),
     canceled: @budget?.canceled else [],
     charges: @charges,
@@ -989,6 +1173,17 @@ pub fn Planner.outcome(self) -> Outcome {
 
 // A run that was stopped too late to make a difference still has its itinerary.
 fn Planner.ending(self) -> Ending {
+  claim match result {
+    :halted(halt) => @halt == halt
+    :called_off => @stages.is_empty()
+    :confirmed(dates) => dates == @plan
+  }
+
+  claim result is :halted(_)
+    or (@halt is not some(:conflict(_))
+      and @is_all_booked()
+      and every booked: Booked { not @has_to_cancel(booked) })
+
   if @halt is not some(:conflict(_)) and @is_all_booked() and @bookings_to_go().is_empty() {
     return if @plan.is_empty() { :called_off } else { :confirmed(@plan) }
   }
@@ -997,6 +1192,16 @@ fn Planner.ending(self) -> Ending {
 }
 
 fn Planner.is_all_booked(self) -> Bool {
+  claim if result {
+    every event, stage in @stages {
+      if stage is :open {
+        @stays(event)
+      } else {
+        stage.is_booked() and is_secured_for(stage, @plan[event])
+      }
+    }
+  }
+
   for event, stage in @stages {
     is_booked = if stage is :open {
       @stays(event)

@@ -305,7 +305,7 @@ fn stray_events(recalled: Journey, settlements: [Settlement]) -> List<Size> {
 }
 
 // Whether the file has this booking, as an event at its provider or as one that's booked that day.
-spec fn is_in_file(recalled: Journey, event: Size, booking: Reservation) -> Bool {
+pub spec fn is_in_file(recalled: Journey, event: Size, booking: Reservation) -> Bool {
   event < recalled.events.size
     and (recalled.events[event].source is not :former(_, _) or any other in recalled.events {
       other.name == recalled.events[event].name

@@ -5,7 +5,7 @@
 part proofs/search
 
 import ./calls { Fee }
-import ./schedule { Day, Requirement }
+import ./schedule { Day, Requirement, Span }
 
 // These events can't all be on this day. They're in the file's order.
 pub data Clash { day: Day, events: List<Size> } where events.size >= 2
@@ -283,9 +283,34 @@ pub fn Search.best_keeping(
 
   // Every itinerary cancels a booking that's outside its event's window, so it has no say.
   spans = try schedule.windows(requirements, @event_count)
-  within = bookings.filter(booking => spans[booking.event].has(booking.date))
-  if within.all(booking => dates[booking.event] == booking.date) { return dates }
+  within = bookings.filter(booking => is_within(booking, spans))
+  prove every others: List<Day> {
+    every best: List<Day> {
+      if @is_clear(others)
+          and @is_clear(best)
+          and schedule.are_met(requirements, others)
+          and schedule.are_met(requirements, best) {
+        is_preferred(others, best, bookings) == is_preferred(others, best, within)
+      }
+    }
+  } by {
+    only_windows_count(others, best, bookings, spans)
+  }
+
+  if within.all(booking => dates[booking.event] == booking.date) {
+    prove fees_lost(dates, within) == 0 and bookings_lost(dates, within) == 0
+    prove every others: List<Day> {
+      if (old self).may_choose(others, requirements) { not is_preferred(others, dates, within) }
+    }
+
+    return dates
+  }
+
   @cancel_least(requirements, within)
+}
+
+fn is_within(booking: Booking, spans: [Span]) -> Bool {
+  spans.get(booking.event) is some(span) and span.has(booking.date)
 }
 
 fn Search.cancel_least(self, requirements: [Requirement], bookings: [Booking]) -> List<Day>? {

@@ -1,5 +1,4 @@
 import random
-import ./schedule { Span }
 
 fn search_with(clashes: [Clash], event_count: Size) -> Search {
   var search = Search(event_count)

@@ -144,6 +144,23 @@ fn plan_around(
     }
   }
 
+  // Only the other commands may cancel those, within their allowance. They may cancel all that
+  // recovery found, except a booking that's no longer the file's to make and that it has on its
+  // date.
+  claim match goal {
+    :book => result.budget is none
+    :rebook(allowance) | :cancel(allowance) => result.budget is some(budget)
+      and budget.allowance == allowance
+      and budget.spent == 0
+      and every booked: Booked {
+        result.may_cancel(booked)
+          == (booked.event < settlements.size
+            and settlements[booked.event].has_booking(booked.reservation)
+            and (booked.event < journey.events.size
+              or not recovery.is_in_file(recalled, booked.event, booked.reservation)))
+      }
+  }
+
   run_id = "{uuid.v4(Random.bytes(16))}"
 
   // To call a journey off is to plan for no events at all, so that every booking has to go.
@@ -155,6 +172,11 @@ fn plan_around(
 
   match goal {
     :book => for event, settlement in settlements[..journey.events.size] {
+      invariant every other in 0..journey.events.size {
+        planner.booking_to_keep(other)
+          == if other < event { settlements[other].booking } else { none }
+      }
+
       if settlement.booking is some(booking) { planner.inherit(event, booking) }
     }
     :rebook(allowance) | :cancel(allowance) => {

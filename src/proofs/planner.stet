@@ -33,3 +33,28 @@ proof fn rival_makes_a_clash(skip: Skip, clashes: [Clash], learned: Search, date
 
   claim skip.shows_unavailable(skip.event, dates[skip.event])
 }
+
+proof fn plan_keeps_the_most(
+  dates: [Day],
+  plan: [Day],
+  bookings: [Booking],
+  stages: [Stage],
+  movable: [Reservation?],
+) {
+  require keeps_as_much(dates, plan, stages, movable),
+    not search.is_preferred(dates, plan, bookings)
+  require every booking in bookings {
+    booking.event < stages.size
+      and confirmed_date(stages[booking.event], movable[booking.event]) == booking.date
+  }
+
+  require every event, stage in stages {
+    if confirmed_date(stage, movable[event]) is some(date) {
+      any booking in bookings { booking.event == event and booking.date == date }
+    }
+  }
+
+  claim keeps_as_much(plan, dates, stages, movable) and not search.beats(dates, plan)
+
+  search.keeping_more_is_preferred(dates, plan, bookings)
+}

@@ -53,6 +53,23 @@ proof fn giving_one_up(dates: [Day], best: [Day], bookings: [Booking], canceled:
     <= bookings_lost(dates, bookings) - bookings_lost(dates, rest)
 }
 
+// Dates that stay inside the windows all cancel the bookings that are outside them.
+proof fn only_windows_count(dates: [Day], best: [Day], bookings: [Booking], spans: [Span]) {
+  require dates.size == spans.size, best.size == spans.size
+  require every event, span in spans {
+    span.first <= dates[event] <= span.last and span.first <= best[event] <= span.last
+  }
+
+  claim is_preferred(dates, best, bookings)
+    == is_preferred(dates, best, bookings.filter(booking => is_within(booking, spans)))
+
+  rest = bookings.filter(booking => is_within(booking, spans))
+  prove fees_lost(best, bookings) - fees_lost(best, rest)
+    == fees_lost(dates, bookings) - fees_lost(dates, rest)
+  prove bookings_lost(best, bookings) - bookings_lost(best, rest)
+    == bookings_lost(dates, bookings) - bookings_lost(dates, rest)
+}
+
 proof fn preference_is_an_order(a: [Day], b: [Day], c: [Day], bookings: [Booking]) {
   about is_preferred(a, b, bookings), is_preferred(b, c, bookings)
 
