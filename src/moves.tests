@@ -667,6 +667,17 @@ test "nothing is canceled after a signal, and running again carries on" {
   })
 }
 
+test "a signal while the memory is being saved for a cancellation keeps it from being sent" {
+  with_booked_journey(_ => {
+    process = start_until("kennel cancel", either_command(), vaccinated)
+    set_disk_fault(:slow(2s))
+    wait(2s)
+    process.signal(:int)
+    expect process.wait_for_exit(1m) == 3 and asked_to("cancel") == ["kennel"]
+    expect not process.stdout().contains("may still be") and Peers.list(:held) == []
+  })
+}
+
 fn times_told(reference: Str, reports: [Text]) -> Int {
   reports.count(
     report => report.cut_text("Cancellation fees charged: ").1?.words().has(reference) == true
