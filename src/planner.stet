@@ -429,6 +429,8 @@ fn next_plan(
   (copy plan, :conflict(search.conflict(requirements)))
 }
 
+pub spec fn Planner.event_count(self) -> Int { @stages.size }
+
 // The event's booking, if it's one that's never to be canceled.
 pub spec fn Planner.booking_to_keep(self, event: Size) -> Reservation? {
   if event < @stages.size and @stages[event] is :kept(booking) { booking } else { none }

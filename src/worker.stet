@@ -136,6 +136,7 @@ fn plan_around(
   is_interrupted: Bool,
 ) -> Planner {
   claim goal is :cancel(_) or result.requirements == journey.requirements
+  claim result.event_count() == if goal is :cancel(_) { 0 } else { journey.events.size }
 
   // An event starts out with a booking if, and only if, recovery found one.
   claim if goal is :book {
