@@ -41,6 +41,7 @@
 - A booking whose event is now `booked_on` its date is still remembered. It's shown as "booked by you" in an itinerary, and otherwise among the bookings that stand, and it keeps the currency from changing.
 - If the memory can't be saved during a run, no more holds are asked for, `rebook` and `cancel` cancel nothing more, and the run stops with exit 3. A failed save at the end gives 3 as well, after the report. A run that can't read or save it at the start doesn't make the next one wait.
 - The allowance counts what this run's cancellations were really charged, even if that's more than was quoted. It doesn't count an earlier run's fees, or one for a release or a refusal.
+- An allowance of `1.000` has three decimal places, and is refused. So is one too large to count in cents, which is over 92 quadrillion.
 - A cancellation is declined if its provider answers that the booking stands, and it's then listed as standing. After any other answer but `closed`, it's listed among those that may still be booked.
 - A cancellation by `rebook` or `cancel` isn't sent again after its 30 seconds, and time asleep counts. Ctrl-C waits for one that has been sent, with its retries. If that was the last thing to do, the exit is 0.
 - The three lists of `rebook` and `cancel` have no URL in a stray booking's row. A successful `rebook` lists what it canceled after the itinerary.

@@ -21,6 +21,7 @@ One more call lets a run pick up from an earlier one. `GET /reservations?journey
 - `unavailable` answers a `PUT` whose window has no free date. Any other call about that reference, such as the release that follows, is answered with `closed`, as is one about a hold that has run out.
 - **A release closes a reference for good, even one that you haven't seen yet.** A `PUT` that was delayed and arrives afterward must hold nothing.
 - Fees are in the request's currency, with at most two decimal places. The fee of something nonrefundable is its whole price.
+- An event may have a hold beside its booking, while it's being moved. The booking is canceled before the hold is confirmed, even if it's nonrefundable.
 - Several events of a journey may have the same URL. Whether some of them fit on one day mustn't depend on the order in which they ask, and a release or a cancellation has to free its appointment before it's answered.
 - A hold should last for ten minutes or more. One with a minute or less left isn't used.
 - Answer within 10 seconds, and don't act on a call more than 30 seconds after it was sent.

@@ -23,10 +23,11 @@ Progress goes to standard error. The result has a provider's reference for each 
 
 | Exit code | Meaning |
 |-|-|
-| 0 | The itinerary is confirmed, or `check` found room for one. |
+| 0 | The itinerary is confirmed, `cancel` has canceled every booking, or `check` found room for one. |
 | 1 | The requirements conflict. |
 | 2 | The command line or the journey file is wrong, the file no longer fits what's booked, or the journey can't be locked or remembered. |
 | 3 | It didn't finish, because of a provider, Ctrl-C, another run or a failed write. Run it again, and it keeps what's booked and carries on. |
+| 4 | `rebook` or `cancel` stopped, because the fees would be over your allowance. |
 
 ## The journey file
 [demo/biscuit.json](demo/biscuit.json) is an example.
@@ -39,18 +40,44 @@ Progress goes to standard error. The result has a provider's reference for each 
 | `events` | Each has a `name`, and either the URL of a `provider` ([PROVIDERS.md](PROVIDERS.md)) or a `booked_on` date if you've arranged it yourself. |
 | `gaps` | The event `to` comes `min_days` to `max_days` after the event `from`, both included. The defaults are 0 and no limit, and a negative number means before. |
 
+## Moving a journey, or calling it off
+
+    tmp/main rebook demo/biscuit.json --max-fees 680    # after you've edited the file
+    tmp/main cancel demo/biscuit.json --max-fees 680
+
+`--max-fees` is your allowance for this run's cancellations, in the file's currency, and is 0 by default. Before each cancellation, what the run has already paid is added to the quoted fees of all that still have to go. If that's too much, it releases its holds and exits with 4, so run it with no allowance to see what a move would cost. If the move is free, it's made.
+
+    Stopped, because the fees would come to 680.00 EUR, and you allowed 0.00 EUR.
+    It would cancel:
+      2027-04-28  certificate  25.00 EUR to cancel        b6a58351-…-2-2
+      2027-05-03  flight       640.00 EUR, nonrefundable  b6a58351-…-3-1
+      2027-05-04  boarding     15.00 EUR to cancel        b6a58351-…-4-1
+    It would book:
+      2027-05-12  certificate  25.00 EUR to cancel
+      2027-05-17  flight       640.00 EUR, nonrefundable
+      2027-05-18  boarding     15.00 EUR to cancel
+
+**`rebook`** books the file as `book` does, but may cancel bookings to make room, even a nonrefundable one, for its whole price. It picks the itinerary that cancels the least in fees, then the fewest bookings, and then has the best dates, so a journey that still fits is left alone. Stray bookings (see below) always go. It holds the whole new itinerary first, then cancels one booking at a time, the lowest fee first and then by date and name, and only then confirms. If no itinerary fits, it cancels nothing more. If a confirmation is refused, it searches again by the same rules, and may cancel what it has just booked.
+
+**`cancel`** cancels every booking of the journey, stray ones too, in the same order, whatever the gaps and dates say.
+
+- **Mark a visit that has already happened as `booked_on` its date,** in place of its `provider`. Neither command then cancels it. Otherwise they can't tell it from one that's still to come.
+- **Your bookings stand while `rebook` searches, so an appointment that one takes is unavailable to other events.** It won't move the microchip into the vaccination's appointment, even if the vaccination is moving too. So it may choose later dates or higher fees, or report a conflict, where canceling first would have left room.
+- If a cancellation is declined or gets no answer, nothing more is canceled or confirmed, and the exit is 3. Nothing is canceled after Ctrl-C. Either way, run it again to carry on.
+- However a run ends, "These bookings were canceled:" lists what it canceled.
+
 ## Changing the file after booking
 `book` remembers a journey between runs, even runs that were killed. It holds, confirms and cancels nothing, and exits with 2, in two cases:
 
-- **A booking is stray:** the file no longer has an event of its name at its provider. Cancel it with its provider, or put the file back. It isn't stray if the event is now `booked_on` that date, or if the event's new URL lists the same reference, so that the provider has only moved.
-- **The currency has changed,** while a booking stands or a fee is still untold. Every amount is then shown in the old currency.
+- **A booking is stray:** the file no longer has an event of its name at its provider. Run `rebook`, cancel it with its provider, or put the file back. It isn't stray if the event is now `booked_on` that date, or if the event's new URL lists the same reference, so that the provider has only moved.
+- **The currency has changed,** while a booking stands or a fee is still untold. Every amount is then shown in the old currency. This stops `rebook` and `cancel` too.
 
 Holds under an old name or at an old provider are released. A fee that a run was charged and never printed is among the fees of the next run that can learn it. It's only repeated if that run dies as it prints, or says that it couldn't print or save.
 
 **The memory goes by the journey's name, for one user of one machine.** So don't rename a journey once something is booked, or it's booked again. From another machine, user or state folder, a run only finds what the file's own providers list. A journey that was booked before petjourney had a memory is remembered from its next run, so run it once before you edit it.
 
 ### Forgetting a provider that's gone for good
-If an old provider may still have something and can't say, `book` exits with 3, and names the event and the URL. Once you're sure that nothing stands there, find the journey's memory:
+If an old provider may still have something and can't say, the run exits with 3, and names the event and the URL. Once you're sure that nothing stands there, find the journey's memory:
 
     grep -lF '"journey": "biscuit-to-lisbon"' "${XDG_STATE_HOME:-$HOME/.local/state}"/petjourney/*.json
 
@@ -66,11 +93,11 @@ Events with the same provider URL may compete for its appointments, so they ask 
 ## What's proved, and what's only tested
 The proofs start from the journey file once it's parsed, and from each reply once it's read. They end at the result, before it's put into words. They don't say that a run ends, or that it doesn't give up on a provider too soon.
 
-Below, an itinerary is *possible* if it meets the file, keeps every booking that can't be canceled, and needs nothing that a provider has passed over in this run. That covers every real itinerary as long as providers follow [PROVIDERS.md](PROVIDERS.md), events with different URLs don't compete, and no day comes free during the run.
+Below, an itinerary is *possible* if it meets the file, keeps every booking that can't be canceled, and needs nothing that a provider has passed over in this run. That covers every real itinerary as long as providers follow [PROVIDERS.md](PROVIDERS.md), events with different URLs don't compete, and no day comes free during the run. For `rebook`, it also leaves out those that need an appointment which another event's booking takes. Once `rebook` has canceled a booking, its day no longer counts as passed over if the plan has to change.
 
 **The itinerary**
 - If a file is accepted, the requirements ask for exactly its dates and gaps.
-- A confirmed itinerary meets every gap and date, and each event is booked for its date in it. `book` only exits with 0 for one.
+- A confirmed itinerary meets every gap and date, and each event is booked for its date in it. `book` only exits with 0 for one, and so does `rebook`.
 - An event only counts as held or booked once its provider has said so, for that date and on those terms, or if the file says that you booked it.
 - Whenever something is confirmed, no possible itinerary that keeps the same bookings has better dates, whichever replies came first.
 - `check` shows each event's earliest and latest date exactly, leaving providers aside.
@@ -81,25 +108,35 @@ Below, an itinerary is *possible* if it meets the file, keeps every booking that
 
 **Holds, bookings and fees**
 - No confirmation is begun until every other event has a date that fits, with over a minute left on each hold. While a nonrefundable confirmation is undecided, the planner lets no other event go.
-- A booking that's nonrefundable, or from an earlier run, is never canceled. Any other is only canceled for a conflict, or if no possible itinerary could keep it along with those that the plan keeps. Each new plan cancels the least in fees, and then the fewest. A run that's stopping goes by its last plan.
-- A hold whose plan was abandoned is released at its next turn, unless a nonrefundable confirmation is undecided. No request, hold or booking is forgotten until its provider has closed it, and the result lists any that's left. An event isn't asked for again until then.
+- `book` never cancels a booking that's nonrefundable, or from an earlier run. It only cancels any other for a conflict, or if no possible itinerary could keep it along with those that the plan keeps. Each new plan cancels the least in fees, and then the fewest. A run that's stopping goes by its last plan.
+- A hold whose plan was abandoned is released at its next turn, unless a nonrefundable confirmation is undecided, or a cancellation by `rebook` may still land. No request, hold or booking is forgotten until its provider has closed it, and the result lists any that's left. An event isn't asked for again until then.
 - A fee that comes with a cancellation, a release or a refused confirmation is in the result. The planner records each once, and no others.
 - Outside recovery, each call is one that the planner chose, and the planner is given its reply.
 
+**`rebook` and `cancel`**
+- They may cancel each booking that recovery found, except one whose event is now `booked_on` its date. They only cancel one that the plan has no place for, one at a time, and begin none once the run is stopping. They only exit with 0 once all such bookings have gone.
+- A cancellation is only begun while every event in the plan is held or booked on a date that fits, without that booking, and with over a minute left on each hold. No hold is let go until it's answered, or for a minute if it isn't.
+- A cancellation is only begun if what this run's cancellations were charged, and the quoted fees of all that have to go, are within the allowance. None of those has a lower fee, or the same fee and an earlier date or name.
+- Each new plan cancels the least in fees, and then the fewest, of the possible itineraries. A conflict blames no booking but a `booked_on` date in the file.
+- Nothing is confirmed until every booking that has to go has gone, or while its own event has a booking.
+- A booking only counts as canceled if its provider says so, and any other answer stops the run. The result has each one as canceled, standing or in doubt.
+- No cancellation is sent until the memory has been told to ask for its fee, and a save has succeeded.
+
 **Running again**
 - Recovery holds, confirms and cancels nothing. It releases all that the providers list or that's remembered, at old providers too, even if one of them fails. If the file's providers show the journey partly done, or the last run is marked as unsettled, it first waits and lists again.
-- Each booking that it finds is kept, so that event isn't booked again. If a list can't be had, a release isn't settled, or an event has two bookings, the run books nothing, and the result says what was found.
-- Nor does it book anything if a booking that it found is stray, or if it found a booking or a fee and the remembered currency isn't the file's. A booking at an old name or provider is called stray unless its event is `booked_on` that date. An old provider is only passed over if nothing is remembered of it, or if it lists a reference that the event's new URL does.
+- `book` keeps each booking that it finds, so that event isn't booked again. If a list can't be had, a release isn't settled, or an event has two bookings and the command isn't `cancel`, the run books and cancels nothing, and the result says what was found.
+- Nor does it go on if it found a booking or a fee and the remembered currency isn't the file's, and nor does `book` if a booking is stray. A booking at an old name or provider is called stray unless its event is `booked_on` that date. An old provider is only passed over if nothing is remembered of it, or if it lists a reference that the event's new URL does. That another old URL may have taken over what was remembered is only tested.
 - No hold is asked for until its reference has been added to the memory and a save has succeeded. An answer only removes a reference if it closed with no fee, and one with a fee is only removed at the end of a run whose report was written.
 
 The rest is only tested:
-- Parsing the file, accepting a good one, telling which URLs are the same, sending each call to the right one over HTTP, reading the clocks and printing the result.
-- That a confirmation isn't sent again after its 30 seconds, even if the machine slept, and that a signal stops the run cleanly.
+- Reading the allowance, parsing the file, accepting a good one, telling which URLs are the same, sending each call to the right one over HTTP, reading the clocks and printing the result.
+- That a confirmation, or a cancellation by `rebook`, isn't sent again after its 30 seconds, even if the machine slept. That a signal stops the run cleanly, and holds back a cancellation that's waiting for its save.
+- That `rebook` and `cancel` do go on to cancel when they may, and the lists that they show of what they would do.
 - That a run ends, and with an itinerary if there is one. That a conflict has no needless line, and the order in which holds are confirmed.
 - The memory itself: that it's saved and read back whole, which events it takes for old ones, that a new URL takes over from an old one, and that a booking is dropped once it's no longer listed. So it's only tested, as a whole, that an edited file books nothing twice, and that each fee is told once and in the right currency.
 - That the lock keeps a second run out, that a killed run stays marked as unsettled, that recovery's wait is 30 seconds, and that providers list what an earlier run left. So it's only tested, as a whole, that running again books nothing twice.
 
-The tests compare the search with one that tries every schedule, and run the whole program against fake providers with late and lost replies, signals, sleep, kills, power cuts and edits between runs.
+The tests compare the search and a whole rebooking with one that tries every schedule, and run the whole program against fake providers with late and lost replies, signals, sleep, kills, power cuts and edits between runs.
 
 ## What's practical
 These times are against local providers. A chain of 100 events books in about 3 seconds. The number of calls can grow with the square of a chain's length, and one of 300 takes minutes. Each request for a hold waits for the memory to be saved, which took a third of a millisecond here, so a disk that's slow to sync adds to these times.
@@ -113,5 +150,7 @@ These times are against local providers. A chain of 100 events books in about 3 
 | 20, in an order that the gaps set | under a second | about 700 |
 
 More than nine that can come in any order isn't practical, and Ctrl-C has to wait while the search is working out its next plan. Gaps that set their order help most. A slow provider adds its delay to each call.
+
+`rebook` puts off a chain of 100 in about 2 seconds, and eight visits to one provider in 5. `cancel` takes under a second for 100. The time at least doubles with each separate choice of which booking to move, as when a gap grows and either end could give way. Ten such choices take under a second, 15 take a few seconds, and 20 take from 10 seconds to minutes. Changing every gap of a chain takes 5 seconds for 60 events, and 13 for 100.
 
 Visits that nearly fit on day after day cost more, since each day has to be tried. The worst case found for six has them all within five days, at a vet with one appointment every day. That conflict takes 3 to 5 seconds and 4,400 calls for a journey of two months, and 20 to 30 seconds for one of a year.
