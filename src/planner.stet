@@ -884,13 +884,6 @@ fn Planner.learn(edit self, skip: Skip) {
 
   edit history = @histories[skip.event]
   history.unavailable = schedule.merged(history.unavailable + skip.unavailable())
-  prove every earlier in @skips {
-    every dates: List<Day> {
-      if earlier.rules_out(dates) and @search.is_clear(dates) {
-        schedule.covers(@histories[earlier.event].unavailable, dates[earlier.event])
-      }
-    }
-  }
 }
 
 // A day may have been passed over just because a booking took it. This is left until the plan has

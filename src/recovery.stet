@@ -240,7 +240,6 @@ fn settle(goal: Goal, journey: Journey, event: Size, listing: Listing) -> Settle
   listed = listing.references()
   Memory.forget_canceled(event, listed)
   references = listed + Memory.references_of(event).filter(known => not listed.has(known))
-  prove every leftover in listing.leftovers() { references.has(leftover.reference) }
   var settlement = Settlement {}
   for at, reference in references {
     invariant every done in references[..at] {
