@@ -1,8 +1,8 @@
 # Notes
 
 ## Open questions about the spec
-- **Should `rebook` and `cancel` go on if an event is found booked twice?** It's taken that `cancel` cancels both, since it cancels every booking, and that `rebook` stops with exit 3, as `book` does.
-- **How soon are the holds released after a cancellation that gets no answer?** Not until a minute after it was begun, since it may still take effect, and rule 8 would then be broken.
+- **With `--csv`, where does a confirmed run tell of what it canceled and was charged?** Standard output may only have the rows, and rule 5 still holds. It's taken that this part of the usual report goes to standard error, if there's anything in it.
+- **Should a control character in a provider's reference be left in its field?** No field is to be altered, but a line break would split its row, against rule 11. It's taken that the field has the reference as the usual itinerary shows it, with U+FFFD for such a character.
 
 ## Rules that must always hold
 1. My confirmed itinerary meets every gap and date that I gave, counted in whole days.
@@ -15,6 +15,8 @@
 8. `rebook` gives up no booking unless I have a whole itinerary held or booked in its place.
 9. Neither `rebook` nor `cancel` sends a cancellation that, as quoted, takes its fees over my allowance.
 10. A booking whose event is now `booked_on` its date is never canceled.
+11. The rows of `--csv` have every event once, with the date and reference that the usual itinerary shows. A run with no confirmed itinerary writes nothing to standard output.
+12. `--csv` makes no difference to what's held, booked or canceled.
 
 ## Other rules
 - Holds that are free to cancel are confirmed together. The others go one at a time, the lowest fee first, and the nonrefundable ones last. A second nonrefundable event can still be refused after the first is booked, and `book` then searches on around the first.
@@ -44,7 +46,11 @@
 - An allowance of `1.000` has three decimal places, and is refused. So is one too large to count in cents, which is over 92 quadrillion.
 - A cancellation is declined if its provider answers that the booking stands, and it's then listed as standing. After any other answer but `closed`, it's listed among those that may still be booked.
 - A cancellation by `rebook` or `cancel` isn't sent again after its 30 seconds, and time asleep counts. Ctrl-C waits for one that has been sent, with its retries. If that was the last thing to do, the exit is 0.
+- After a cancellation that gets no answer, the holds aren't released until a minute after it was begun, since it may still take effect.
+- If an event is found booked twice, `cancel` cancels both, and `rebook` stops with exit 3, as `book` does.
 - The three lists of `rebook` and `cancel` have no URL in a stray booking's row. A successful `rebook` lists what it canceled after the itinerary.
+- With `--csv`, names on one date go in the order of their code points, before any quoting, so `Zoo` comes before `airport`.
+- With `--csv`, a fee counts as told once it's on standard error, even if the rows then can't be written. If the report there can't be written, the exit is 3, and the next run tells its fees. A confirmed itinerary's rows are written all the same, as they are if the last save fails.
 - A conflict exits with 3, and not 1, if a release or a cancellation got no answer.
 - Only one run of a journey goes at a time for each user of a machine. Its lock is an empty file in `$XDG_STATE_HOME/petjourney` or `~/.local/state/petjourney`. Another is kept beside it until the run's calls are settled, so only a run with the same folder can tell that it was killed.
 - Dates have no time zone, and aren't compared with today. It's for providers not to offer the past.
