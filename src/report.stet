@@ -8,7 +8,7 @@ import ./planner { Halt, Outcome, Quote }
 import ./schedule { Day, Requirement, Span }
 import ./search { Clash, Conflict }
 
-fn date_text(day: Day) -> Text { "{time.Date.from_day_number(day)}" }
+pub fn date_text(day: Day) -> Text { "{time.Date.from_day_number(day)}" }
 
 fn span_text(span: Span) -> Text {
   if span.first == span.last { return date_text(span.first) }
@@ -21,6 +21,9 @@ fn section(title: Str, rows: [List<Text>]) -> Text {
   for line in unicode.format_table(rows, []).lines() { text.add("  {line}\n") }
   text
 }
+
+// A provider's text as a section shows it, with no line break or other control character.
+pub fn as_shown(cell: Str) -> Text { unicode.format_table([[cell]], []).trim_suffix("\n") }
 
 pub fn windows(journey: Journey, spans: [Span]) -> Text {
   var rows = List<List<Text>>()

@@ -1,0 +1,57 @@
+// A confirmed itinerary as comma-separated values, with one row for each of the file's events.
+import ./calls { Booked, Reservation }
+import ./journeys { Journey }
+import ./report
+import ./schedule { Day }
+
+const header = "date,event,reference,refundable,cancellation_fee,currency\n"
+
+// It has no booking if the user has arranged the event.
+data Row { date: Day, name: Text, booking: Reservation? }
+
+// `bookings` are those of a confirmed itinerary.
+pub fn text(journey: Journey, bookings: [Booked]) -> Text {
+  var lines = copy header
+  for row in rows(journey, bookings) { lines.add(row.line(journey.currency)) }
+  lines
+}
+
+fn rows(journey: Journey, bookings: [Booked]) -> List<Row> {
+  var found = List<Row>()
+  for at, event in journey.events {
+    match event.source {
+      :provider(_, _) => {
+        booked = bookings.first_where(booked => booked.event == at)
+          else panic("a confirmed itinerary has every event booked")
+        booking = booked.reservation
+        found.push(Row { date: booking.offer.date, name: event.name, booking })
+      }
+      :already_booked(date) => found.push(Row { date, name: event.name, booking: none })
+      :former(_, _) => {}  // If it has a booking, the file now has that as booked by the user.
+    }
+  }
+
+  found.sorted_by(row => (row.date, row.name[..]))
+}
+
+fn Row.line(self, currency: Str) -> Text {
+  terms: List<Text> = if @booking is some(booking) {
+    [
+      report.as_shown(booking.reference),
+      if booking.offer.is_refundable { "yes" } else { "no" },
+      "{booking.offer.cancellation_fee}",
+      currency,
+    ]
+  } else {
+    ["", "", "", ""]
+  }
+
+  fields: List<Text> = [report.date_text(@date), @name]
+  (fields + terms).map(field => quoted_if_needed(field)).join(",") + "\n"
+}
+
+// The csv library would also quote a field that begins with a byte-order mark.
+fn quoted_if_needed(field: Str) -> Text {
+  if not field.has(',') and not field.has('"') { return field }
+  `"` + field.replace(`"`, `""`) + `"`
+}
