@@ -1,5 +1,5 @@
-// petjourney book FILE
-// petjourney rebook FILE [--max-fees AMOUNT]
+// petjourney book FILE [--csv]
+// petjourney rebook FILE [--max-fees AMOUNT] [--csv]
 // petjourney cancel FILE [--max-fees AMOUNT]
 // petjourney check FILE
 import cli
@@ -16,6 +16,7 @@ import ./planner { Outcome }
 import ./report
 import ./schedule
 import ./search { Conflict }
+import ./spreadsheet
 import ./turns { Turn }
 import ./worker
 
@@ -28,9 +29,9 @@ data Options { command: Command }
 
 type Command =
   // hold and confirm every event, or show the requirements that conflict
-  | book(file: cli.File)
+  | book(file: cli.File, Output)
   // book as above, but cancel the bookings that no longer fit
-  | rebook(file: cli.File, Fees)
+  | rebook(file: cli.File, Fees, Output)
   // cancel every booking of the journey
   | cancel(file: cli.File, Fees)
   // show the dates that the requirements allow, without asking any provider
@@ -40,13 +41,22 @@ data Fees {
   max_fees: Allowance = budgets.nothing,  // the most that this run's cancellations may cost
 }
 
+data Output {
+  is_csv: Bool,  // print a confirmed itinerary as CSV, and all else to standard error
+}
+
 Options is cli.Cli { command as "COMMAND" }
 Fees is cli.Cli { max_fees as "--max-fees AMOUNT" }
+Output is cli.Cli { is_csv as "--csv" }
 
 fn Options.file(self) -> Path {
   match @command {
-    :book(file) | :rebook(file, _) | :cancel(file, _) | :check(file) => file.path()
+    :book(file, _) | :rebook(file, _, _) | :cancel(file, _) | :check(file) => file.path()
   }
+}
+
+fn Options.is_csv(self) -> Bool {
+  @command is :book(_, output) | :rebook(_, _, output) and output.is_csv
 }
 
 table Exit       | code: u8 {
@@ -62,7 +72,7 @@ fn load_journey() -> Journey {
   journeys.from_file(file)
 }
 
-fn book(goal: Goal, journey: Journey, signals: SignalQueue) -> Exit {
+fn book(goal: Goal, journey: Journey, is_csv: Bool, signals: SignalQueue) -> Exit {
   claim before worker.book(aim, booked, recalled, may_have_earlier_calls, _) {
     aim == goal
       and identical(booked, journey)
@@ -120,12 +130,12 @@ fn book(goal: Goal, journey: Journey, signals: SignalQueue) -> Exit {
       :halted(_) => :unfinished
     }
 
-    conclude(recalled, outcome, exit)
+    conclude(recalled, outcome, is_csv, exit)
   }
 }
 
 // Tells the user how the run ended, and saves what the next one has to know.
-fn conclude(recalled: Journey, outcome: Outcome, exit: Exit) -> Exit {
+fn conclude(recalled: Journey, outcome: Outcome, is_csv: Bool, exit: Exit) -> Exit {
   claim result == exit or result is :unfinished
 
   // A fee is only forgotten once a report that has it is out.
@@ -140,13 +150,22 @@ fn conclude(recalled: Journey, outcome: Outcome, exit: Exit) -> Exit {
     Memory.mark_as_booked(booked.event, booked.reservation.reference)
   }
 
-  is_told = try_print(report.outcome(Journey { ..recalled, currency: Memory.currency() }, outcome))
+  journey = Journey { ..recalled, currency: Memory.currency() }
+  has_rows = is_csv and outcome.ending is :confirmed(_)
+  are_rows_lost = has_rows and not try_print(spreadsheet.text(journey, outcome.bookings))
+  text = if has_rows {
+    report.besides_itinerary(journey, outcome)
+  } else {
+    report.outcome(journey, outcome)
+  }
+
+  is_told = if is_csv { try_print_error(text) } else { try_print(text) }
   if is_told {
     for charge in outcome.charges { Memory.forget(charge.event, charge.reference) }
   }
 
   memory.save() catch e { return complain_of_memory(e, :unfinished) }
-  if is_told { exit } else { :unfinished }
+  if is_told and not are_rows_lost { exit } else { :unfinished }
 }
 
 fn complain_of_memory(problem: memory.Unusable, exit: Exit) -> Exit {
@@ -182,6 +201,9 @@ fn try_print(text: Str) -> Bool {
   true
 }
 
+// io.print_error wouldn't say whether the text got out, and a fee is forgotten once it has.
+fn try_print_error(text: Str) -> Bool { text.is_empty() or Stderr.write(text) is :done }
+
 fn complain(message: LogLine, exit: Exit) -> Exit {
   _ = io.report(exit.code, "petjourney: {message}")
   exit
@@ -197,13 +219,16 @@ fn run(options: Options) -> Exit {
   }
 
   goal: Goal = match options.command {
-    :book(_) => :book
-    :rebook(_, fees) => :rebook(fees.max_fees.amount)
+    :book(_, _) => :book
+    :rebook(_, fees, _) => :rebook(fees.max_fees.amount)
     :cancel(_, fees) => :cancel(fees.max_fees.amount)
     :check(_) => return check(journey)
   }
 
-  sockets.receive_signals([:int, :term, :hup], signals => book(goal, journey, signals))
+  sockets.receive_signals(
+    [:int, :term, :hup],
+    signals => book(goal, journey, options.is_csv(), signals),
+  )
 }
 
 fn main() -> u8 {

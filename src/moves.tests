@@ -1,4 +1,4 @@
-// These tests run the real main, to move a journey that's booked or to call it off.
+// These tests run the real main, to move a journey that's booked, call it off or print it as CSV.
 import json
 import sim
 import tasks
@@ -842,5 +842,97 @@ test "a booking that two old URLs both list is canceled and charged once" {
     result = cancel(680, File { airline: "b" })
     expect result.exit_code == 0 and booked() == ""
     expect result.stdout.contains("fees charged: 1360.00 EUR\n") and cancel(0).stdout == no_fees
+  })
+}
+
+// ## The itinerary as a spreadsheet
+
+const header = "date,event,reference,refundable,cancellation_fee,currency\n"
+
+test "with --csv, an arranged journey has only dates and names, and a conflict has no rows" {
+  with_tool(() => {
+    expect run_arranged("book move.json --csv")
+      == CommandResult { stdout: header + "2027-04-06,vaccination,,,,\n2027-05-03,flight,,,,\n" }
+
+    usual = run_arranged("book move.json", 30).stdout
+    expect usual.contains("flight must be at least 30 days after vaccination")
+    expect run_arranged("book move.json --csv", 30) == CommandResult { exit_code: 1, stderr: usual }
+  })
+}
+
+test "with --csv, only a name with a comma or a double quote is quoted" {
+  with_tool(() => {
+    events: List<Text> = [
+      `{"name": "vaccination, rabies", "booked_on": "2027-04-06"}`,
+      `{"name": "microchip", "booked_on": "2027-04-06"}`,
+      `{"name": "crate 36\" long", "booked_on": "2027-05-01"}`,
+      `{"name": "Zoë's flight", "booked_on": "2027-05-03"}`,
+    ]
+    write_journey(events, [])
+    expect run_command("rebook move.json --csv --max-fees 10") == CommandResult {
+      stdout: header
+        + "2027-04-06,microchip,,,,\n"
+        + "2027-04-06,\"vaccination, rabies\",,,,\n"
+        + "2027-05-01,\"crate 36\"\" long\",,,,\n"
+        + "2027-05-03,Zoë's flight,,,,\n",
+    }
+  })
+}
+
+test "check and cancel refuse --csv" {
+  with_tool(() => {
+    result = run_arranged("{each("check", "cancel")} move.json --csv")
+    expect result.exit_code == 2 and result.stdout == "" and result.stderr.contains("csv")
+  })
+}
+
+fn run_csv(command: Str, file: File, allowance: Int = 0) -> CommandResult {
+  result = run_command("{prepare(command, file, allowance)} --csv")
+  expect Peers.list(:held) == []
+  result
+}
+
+// The row that this service's booking should have, with the reference that its provider knows.
+fn row_of(service: Str, terms: Str) -> Text {
+  [(reference, date)] = Peers.records.filter_map((known, record) => {
+    if record.service == service and record.status is :booked { (known, record.date) } else { none }
+  }) else panic("it has one booking")
+
+  "{date},{Peers.event_of(service)},{reference},{terms},EUR\n"
+}
+
+fn rows_after_vaccination() -> Text {
+  row_of("certificate", "yes,25.00") + row_of("a", "no,640.00") + row_of("boarding", "yes,15.00")
+}
+
+fn whole_sheet() -> Text {
+  header + row_of("vaccination", "yes,0.00") + rows_after_vaccination()
+}
+
+test "book --csv prints each booking, and so do later runs" {
+  with_tool(() => {
+    first = run_csv("book", File {})
+    expect first.exit_code == 0 and booked() == first_bookings and first.stdout == whole_sheet()
+    for command in ["book", "rebook"] {
+      expect run_csv(command, File {}) == CommandResult { stdout: first.stdout }
+    }
+
+    expect run_csv("book", File { vaccinated_on: "04-06" }) == CommandResult {
+      stdout: header + "2027-04-06,vaccination,,,,\n" + rows_after_vaccination(),
+    }
+  })
+}
+
+test "rebook --csv tells on standard error what it would cancel, or did, and each fee once" {
+  with_booked_journey(_ => {
+    usual = rebook(0).stdout
+    stopped = run_csv("rebook", put_off)
+    expect stopped.exit_code == 4 and stopped.stdout == ""
+    expect usual.starts_with(stopped_at_680) and stopped.stderr.ends_with("\n{usual}")
+
+    moved = run_csv("rebook", put_off, 680)
+    expect moved.exit_code == 0 and booked() == moved_bookings and moved.stdout == whole_sheet()
+    expect without_references(moved.stderr).ends_with("\n{three_canceled}{fees_of_680}")
+    expect printed(rebook(0)) == moved_itinerary + no_fees
   })
 }

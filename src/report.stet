@@ -86,12 +86,18 @@ pub fn outcome(journey: Journey, result: Outcome) -> Text {
     :halted(halt) => halt_text(journey, result, halt) + standing(journey, result)
   }
 
+  summary + after_summary(journey, result)
+}
+
+// What a confirmed run has to tell besides its itinerary, which is often nothing.
+pub fn besides_itinerary(journey: Journey, result: Outcome) -> Text {
+  text = after_summary(journey, result)
+  if text == no_fees { "" } else { text }
+}
+
+fn after_summary(journey: Journey, result: Outcome) -> Text {
   canceled = section("These bookings were canceled:", rows_by_date(journey, result.canceled))
-  summary
-    + unsettled(journey, result)
-    + unlisted(journey, result)
-    + canceled
-    + fees(journey, result)
+  unsettled(journey, result) + unlisted(journey, result) + canceled + fees(journey, result)
 }
 
 fn halt_text(journey: Journey, result: Outcome, halt: Halt) -> Text {
@@ -220,8 +226,10 @@ fn unlisted(journey: Journey, result: Outcome) -> Text {
   )
 }
 
+const no_fees = "Cancellation fees charged: none\n"
+
 fn fees(journey: Journey, result: Outcome) -> Text {
-  if result.charges.is_empty() { return "Cancellation fees charged: none\n" }
+  if result.charges.is_empty() { return no_fees }
 
   var rows = List<List<Text>>()
   for charge in result.charges {

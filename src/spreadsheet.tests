@@ -1,5 +1,4 @@
 import csv
-import settings
 import system
 import ./calls { Fee, Offer }
 import ./journeys { Event, Source }
