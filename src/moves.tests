@@ -936,3 +936,96 @@ test "rebook --csv tells on standard error what it would cancel, or did, and eac
     expect printed(rebook(0)) == moved_itinerary + no_fees
   })
 }
+
+test "if the rows can't be written, the exit is 3, and the fees are still told once" {
+  with_booked_journey(_ => {
+    process = start_command("{prepare("rebook", put_off, 680)} --csv")
+    process.close_output()
+    expect process.wait_for_exit(1m) == 3 and booked() == moved_bookings
+    expect process.stderr().contains("the output is incomplete")
+    expect without_references(process.stderr()).ends_with(three_canceled + fees_of_680)
+    expect run_csv("rebook", put_off) == CommandResult { stdout: whole_sheet() }
+  })
+}
+
+test "with --csv, a killed run's fees are told once, on standard error" {
+  with_booked_journey(_ => {
+    start_until("a cancel", "rebook").signal(:kill)
+    result = run_csv(each("book", "rebook"), put_off)
+    expect result.exit_code == 0 and result.stdout == whole_sheet()
+    expect_each_fee_once([result.stderr, rebook(0).stdout])
+  })
+}
+
+test "with --csv, an interrupted run prints no rows, though it has booked some events" {
+  with_tool(() => {
+    Peers.reply_delay_ms = 1000
+    process = start_command("{prepare("book", File {}, 0)} --csv")
+    while asked_to("confirm") == [] { wait(100ms) }
+    process.signal(:int)
+    expect process.wait_for_exit(1m) == 3 and process.stdout() == ""
+    expect process.stderr().contains("Not finished: interrupted.\nThese bookings still stand:\n")
+  })
+}
+
+type Trouble = nothing | refusal | provider_down | no_flights | other_currency
+
+// What a run printed, and all that the providers saw of it. Only cancellations have a set order.
+data Trial { result: CommandResult, calls: List<Text>, canceled: List<Text>, booked: Text }
+
+fn trial(command: Str, change: Edit, allowance: Int, trouble: Trouble, option: Str) -> Trial {
+  Peers.services = usual_providers().services
+  Peers.records.clear()
+  Peers.allowance = none
+  Peers.is_rebooking = false
+  var trials = List<Trial>()
+  with_booked_journey(_ => {
+    var file = file_for(change)
+    match trouble {
+      :nothing => {}
+      :refusal => change_service("a", service => service.refuses = ["2027-05-17"])
+      :provider_down => set_peer("kennel", :down)
+      :no_flights => file.earliest_flight = "06-05"
+      :other_currency => file.currency = "GBP"
+    }
+
+    result = run_command(prepare(command, file, allowance) + option)
+    trials.push(Trial {
+      result: CommandResult {
+        ..result,
+        stdout: printed(result),
+        stderr: without_references(result.stderr),
+      },
+      calls: Peers.calls.sorted(),
+      canceled: asked_to("cancel"),
+      booked: booked(),
+    })
+  })
+
+  trials[0]
+}
+
+test "--csv changes no call or exit code, and loses nothing from the report" {
+  set_time_limit(120s)
+  (command, allowance) = each(("book", 0), ("rebook", 0), ("rebook", 720))
+  change = each(Edit.all)
+  trouble = each(Trouble.all)
+  usual = trial(command, change, allowance, trouble, "")
+  sheet = trial(command, change, allowance, trouble, " --csv")
+  expect sheet.calls == usual.calls and sheet.canceled == usual.canceled
+  expect sheet.booked == usual.booked and sheet.result.exit_code == usual.result.exit_code
+
+  var rest = usual.result.stdout
+  if rest.strip_prefix("Confirmed itinerary:\n") is some(below) {
+    itinerary = below.lines().first_items(if change is :no_boarding { 3 } else { 4 })
+    expect sheet.result.stdout.lines()[1..].map(row => row.split(',').list()[..2].join(" "))
+      == itinerary.map(row => row.words().list()[..2].join(" ")).sorted()
+    rest = below.trim_prefix(itinerary.join("\n") + "\n")
+    if rest == no_fees { rest = "" }
+  } else {
+    expect sheet.result.stdout == ""
+  }
+
+  expect sheet.result.stderr.strip_suffix(rest) is some(progress)
+    and progress.lines().sorted() == usual.result.stderr.lines().sorted()
+}

@@ -23,10 +23,10 @@ def start(journey, calendars):
     return providers, run_with(providers, journey)
 
 
-def run_with(providers, journey, command="book", *options):
+def run_with(providers, journey, command="book", *options, errors="progress"):
     text = json.dumps(journey).replace(":8700/", f":{providers.server_port}/")
     pathlib.Path("move.json").write_text(text)
-    with open("progress", "w") as progress:
+    with open(errors, "w") as progress:
         return subprocess.Popen([os.environ["PROGRAM"], command, "move.json", *options],
                                 stdout=subprocess.PIPE, stderr=progress, text=True)
 
@@ -98,6 +98,28 @@ def a_hundred_events_are_booked_put_off_and_canceled():
     assert left == {} and "Cancellation fees charged: 4950.00 EUR" in output, output
 
 
+def a_hundred_rows_are_printed_and_no_fee_is_lost_with_standard_error():
+    calendars = {f"e{i}": {"dates": [day(i), day(i + 100)], "fee": 1.5} for i in range(100)}
+    journey = chain(100, 200, {})
+    providers, run = start(journey, calendars)
+    finish(providers, run, 0)
+
+    def run_csv(exit_code, errors, *arguments):
+        run = run_with(providers, journey, *arguments, "--csv", errors=errors)
+        rows = finish(providers, run, exit_code)[0].splitlines()[1:]
+        assert rows == [f"{r['date']},{name},{reference},yes,1.50,EUR" for name in calendars
+                        for reference, r in providers.live(name).items()], rows
+
+    # A failed write only matters if there's something to tell.
+    run_csv(0, "/dev/full", "book")
+    journey["earliest"] = day(100)
+    run_csv(3, "/dev/full", "rebook", "--max-fees", "150")
+    run_csv(0, "progress", "book")
+    assert "Cancellation fees charged: 150.00 EUR" in pathlib.Path("progress").read_text()
+    run_csv(0, "progress", "book")
+    assert pathlib.Path("progress").read_text() == ""
+
+
 def ten_choices_of_a_booking_to_move_are_made():
     # Every other gap grows by a day, and either of its events could move. The first costs less.
     calendars = {f"e{i}": {"dates": [day(n) for n in range(250)], "fee": 1 + i % 2} for i in range(20)}
@@ -166,6 +188,7 @@ def six_visits_in_five_days_are_a_conflict_before_every_flight():
 
 for check in [the_demo_is_booked, ctrl_c_releases_a_hold_that_is_on_its_way,
               a_hundred_events_are_booked_put_off_and_canceled,
+              a_hundred_rows_are_printed_and_no_fee_is_lost_with_standard_error,
               ten_choices_of_a_booking_to_move_are_made, a_hundred_bookings_move_and_then_stray,
               two_years_of_near_misses_are_a_conflict, six_visits_to_one_vet_are_booked,
               six_visits_in_five_days_are_a_conflict_before_every_flight]:
