@@ -99,6 +99,12 @@ fn book(goal: Goal, journey: Journey, is_csv: Bool, signals: SignalQueue) -> Exi
     }
   }
 
+  // With --csv, only a confirmed itinerary goes to standard output.
+  claim never uses Stdout except [conclude]
+  claim before conclude(_, concluded, as_csv, _) {
+    as_csv == is_csv and last worker.book returned outcome and outcome == concluded
+  }
+
   // Two runs at once would release each other's holds.
   turn = turns.begin(journey.name) catch e {
     if e is io.Error(error) and error.reason is :busy {
@@ -141,9 +147,35 @@ fn conclude(recalled: Journey, outcome: Outcome, is_csv: Bool, exit: Exit) -> Ex
   // A fee is only forgotten once a report that has it is out.
   claim before Memory.forget(event, reference) {
     (any charge in outcome.charges { charge.event == event and charge.reference == reference })
-      and any report.outcome(_, reported) returned text {
-        reported == outcome and last try_print(printed) returned true and printed == text
+      and if not is_csv {
+        any report.outcome(_, reported) returned text {
+          reported == outcome and last try_print(printed) returned true and printed == text
+        }
+      } else {
+        last try_print_error(printed) returned true
+          and ((any report.outcome(_, reported) returned text {
+            reported == outcome and printed == text
+          })
+            or any report.besides_itinerary(_, reported) returned text {
+              reported == outcome and printed == text
+            })
       }
+  }
+
+  // With --csv, standard output has a confirmed itinerary's rows once, or else nothing.
+  claim never uses Stdout except [try_print]
+  claim if is_csv {
+    try_print.calls.size == if outcome.ending is :confirmed(_) { 1 } else { 0 }
+  }
+
+  claim before try_print(printed) {
+    not is_csv or any spreadsheet.text(of, bookings) returned text {
+      identical(of.events, recalled.events) and bookings == outcome.bookings and printed == text
+    }
+  }
+
+  claim if is_csv and outcome.ending is :confirmed(_) and result is :done {
+    try_print returned true
   }
 
   for booked in outcome.bookings {
@@ -202,7 +234,11 @@ fn try_print(text: Str) -> Bool {
 }
 
 // io.print_error wouldn't say whether the text got out, and a fee is forgotten once it has.
-fn try_print_error(text: Str) -> Bool { text.is_empty() or Stderr.write(text) is :done }
+fn try_print_error(text: Str) -> Bool {
+  claim if result { text.is_empty() or Stderr.write(text.bytes) returned :done }
+
+  text.is_empty() or Stderr.write(text) is :done
+}
 
 fn complain(message: LogLine, exit: Exit) -> Exit {
   _ = io.report(exit.code, "petjourney: {message}")
@@ -210,6 +246,16 @@ fn complain(message: LogLine, exit: Exit) -> Exit {
 }
 
 fn run(options: Options) -> Exit {
+  // What a run sets out to do depends on the command and its allowance, and not on --csv.
+  claim before book(goal, _, _, _) {
+    match options.command {
+      :book(_, _) => goal == :book
+      :rebook(_, fees, _) => goal == :rebook(fees.max_fees.amount)
+      :cancel(_, fees) => goal == :cancel(fees.max_fees.amount)
+      :check(_) => false
+    }
+  }
+
   journey = load_journey() catch e {
     return match e {
       settings.Invalid(invalid) => complain("{invalid}", :bad_input)

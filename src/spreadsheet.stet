@@ -1,6 +1,6 @@
 // A confirmed itinerary as comma-separated values, with one row for each of the file's events.
 import ./calls { Booked, Reservation }
-import ./journeys { Journey }
+import ./journeys { Event, Journey }
 import ./report
 import ./schedule { Day }
 
@@ -16,7 +16,29 @@ pub fn text(journey: Journey, bookings: [Booked]) -> Text {
   lines
 }
 
+// Whether it has the date that the user gave for this event, or a booking that was made for it.
+spec fn Row.shows(self, at: Size, event: Event, bookings: [Booked]) -> Bool {
+  @name == event.name and match event.source {
+    :provider(_, _) => @booking is some(reservation)
+      and bookings.has(Booked { event: at, reservation })
+      and @date == reservation.offer.date
+    :already_booked(day) => @booking is none and @date == day
+    :former(_, _) => false
+  }
+}
+
 fn rows(journey: Journey, bookings: [Booked]) -> List<Row> {
+  // Each of the file's events has a row, and there are no more rows than that.
+  claim every at, event in journey.events {
+    event.source is :former(_, _) or any row in result { row.shows(at, event, bookings) }
+  }
+
+  claim result.size == journey.events.count(event => event.source is not :former(_, _))
+
+  claim every at in 1..result.size {
+    (result[at - 1].date, result[at - 1].name[..]) <= (result[at].date, result[at].name[..])
+  }
+
   var found = List<Row>()
   for at, event in journey.events {
     match event.source {
