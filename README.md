@@ -40,6 +40,24 @@ Progress goes to standard error. The result has a provider's reference for each 
 | `events` | Each has a `name`, and either the URL of a `provider` ([PROVIDERS.md](PROVIDERS.md)) or a `booked_on` date if you've arranged it yourself. |
 | `gaps` | The event `to` comes `min_days` to `max_days` after the event `from`, both included. The defaults are 0 and no limit, and a negative number means before. |
 
+## The itinerary as a spreadsheet
+
+    tmp/main book demo/biscuit.json --csv > biscuit.csv
+
+With `--csv`, `book` and `rebook` print a confirmed itinerary as one row for each event, by date and then by name:
+
+    date,event,reference,refundable,cancellation_fee,currency
+    2026-11-12,microchip,,,,
+    2027-04-06,vaccination,b6a58351-…-2-1,yes,0.00,EUR
+    2027-05-12,certificate,b6a58351-…-3-3,yes,25.00,EUR
+    2027-05-17,flight,b6a58351-…-4-4,no,640.00,EUR
+    2027-05-18,boarding,b6a58351-…-5-3,yes,15.00,EUR
+
+- `cancellation_fee` is what canceling that booking would cost. The last four fields are empty for an event that's `booked_on` a date.
+- **What the run canceled, and the fees that it was charged, go to standard error.** They're told once, so don't discard it.
+- A run with no confirmed itinerary writes nothing to standard output, and its usual report goes to standard error. Exit codes are the same as without `--csv`.
+- The text is UTF-8. A field with a comma or a double quote is quoted. Names and references are otherwise as the usual itinerary shows them, so a spreadsheet may take one that begins with `=` for a formula. Import those columns as text.
+
 ## Moving a journey, or calling it off
 
     tmp/main rebook demo/biscuit.json --max-fees 680    # after you've edited the file
@@ -122,6 +140,11 @@ Below, an itinerary is *possible* if it meets the file, keeps every booking that
 - A booking only counts as canceled if its provider says so, and any other answer stops the run. The result has each one as canceled, standing or in doubt.
 - No cancellation is sent until the memory has been told to ask for its fee, and a save has succeeded.
 
+**`--csv`**
+- Each of the file's events has one row, and there are no others. It has the event's `booked_on` date, or else the date, reference and terms of a booking that the result has for it. Rows go by date, and then by name.
+- Once the file is read, a run only writes to standard output if its itinerary is confirmed, and then writes the rows once. It only exits with 0 if that write succeeded.
+- The part that calls providers is given the same command and allowance with or without the option, and isn't told of it.
+
 **Running again**
 - Recovery holds, confirms and cancels nothing. It releases all that the providers list or that's remembered, at old providers too, even if one of them fails. If the file's providers show the journey partly done, or the last run is marked as unsettled, it first waits and lists again.
 - `book` keeps each booking that it finds, so that event isn't booked again. If a list can't be had, a release isn't settled, or an event has two bookings and the command isn't `cancel`, the run books and cancels nothing, and the result says what was found.
@@ -130,6 +153,7 @@ Below, an itinerary is *possible* if it meets the file, keeps every booking that
 
 The rest is only tested:
 - Reading the allowance, parsing the file, accepting a good one, telling which URLs are the same, sending each call to the right one over HTTP, reading the clocks and printing the result.
+- Reading `--csv`, turning the rows into text, that they agree with the usual itinerary, and that standard error has the rest of the report.
 - That a confirmation, or a cancellation by `rebook`, isn't sent again after its 30 seconds, even if the machine slept. That a signal stops the run cleanly, and holds back a cancellation that's waiting for its save.
 - That `rebook` and `cancel` do go on to cancel when they may, and the lists that they show of what they would do.
 - That a run ends, and with an itinerary if there is one. That a conflict has no needless line, and the order in which holds are confirmed.
