@@ -121,21 +121,26 @@ Below, an itinerary is *possible* if it meets the file, keeps every booking that
 - `check` shows each event's earliest and latest date exactly, leaving providers aside.
 
 **Conflicts**
-- A conflict is only reported if no itinerary is possible, and no dates would meet even the lines that it shows. So is one from `check`.
-- Each line is from the file, is a booking that can't be canceled, or comes from a provider's reply. A day is only unavailable if it was passed over while no other event had it at that provider. Events only "can't both be on" a day if one was passed over while the others had it.
+- A conflict is only reported if no itinerary is possible, and the lines that it shows can't all be met. That goes for `check` too.
+- Each line is from the file, is a booking that can't be canceled, or comes from a provider's reply.
+- An event only "isn't available" on a day that its provider passed over while no other event had that day there. Two kinds of booking aren't counted, so the day may be taken by one of your own: any booking during `rebook`, and one whose event is now `booked_on` its date.
+- Events only "can't both be on" a day if one was passed over while the others had it.
 
 **Holds, bookings and fees**
-- No confirmation is begun until every other event has a date that fits, with over a minute left on each hold. While a nonrefundable confirmation is undecided, the planner lets no other event go.
-- `book` never cancels a booking that's nonrefundable, or from an earlier run. It only cancels any other for a conflict, or if no possible itinerary could keep it along with those that the plan keeps. Each new plan cancels the least in fees, and then the fewest. A run that's stopping goes by its last plan.
+- No confirmation is begun until every other event has a date that fits, with over a minute left on each hold.
+- While a nonrefundable confirmation is under way, no other event is released or canceled. If it gets no answer, that lasts until its provider says what became of it, or for a minute from when it was sent.
+- `book` never cancels a booking that's nonrefundable, or from an earlier run. It only cancels any other for a conflict, or if no possible itinerary could keep it along with those that the plan keeps. A run that's stopping goes by its last plan.
+- Each new plan of `book` or `rebook` cancels the least in fees, and then the fewest bookings, of the itineraries that are possible at that moment. That needn't be the least for the whole run, since a provider may yet turn the plan down.
 - A hold whose plan was abandoned is released at its next turn, unless a nonrefundable confirmation is undecided, or a cancellation by `rebook` may still land. No request, hold or booking is forgotten until its provider has closed it, and the result lists any that's left. An event isn't asked for again until then.
 - A fee that comes with a cancellation, a release or a refused confirmation is in the result. The planner records each once, and no others.
-- Outside recovery, each call is one that the planner chose, and the planner is given its reply.
+- After recovery (see below), providers only get the calls that these rules cover, and no reply is skipped.
 
 **`rebook` and `cancel`**
 - They may cancel each booking that recovery found, except one whose event is now `booked_on` its date. They only cancel one that the plan has no place for, one at a time, and begin none once the run is stopping. They only exit with 0 once all such bookings have gone.
-- A cancellation is only begun while every event in the plan is held or booked on a date that fits, without that booking, and with over a minute left on each hold. No hold is let go until it's answered, or for a minute if it isn't.
-- A cancellation is only begun if what this run's cancellations were charged, and the quoted fees of all that have to go, are within the allowance. None of those has a lower fee, or the same fee and an earlier date or name.
-- Each new plan cancels the least in fees, and then the fewest, of the possible itineraries. A conflict blames no booking but a `booked_on` date in the file.
+- `rebook` only begins a cancellation while every event is held or booked on a date that fits, without that booking, and with over a minute left on each hold. No hold is let go until it's answered, or for a minute if it isn't.
+- A cancellation is only begun if what this run's cancellations were charged, and the quoted fees of all that have to go, are within the allowance. A provider can still charge more than it quoted.
+- The lowest fee goes first, and then the date and the name decide.
+- A conflict only says that an event "is already booked" for a `booked_on` date in the file.
 - Nothing is confirmed until every booking that has to go has gone, or while its own event has a booking.
 - A booking only counts as canceled if its provider says so, and any other answer stops the run. The result has each one as canceled, standing or in doubt.
 - No cancellation is sent until the memory has been told to ask for its fee, and a save has succeeded.
@@ -146,10 +151,17 @@ Below, an itinerary is *possible* if it meets the file, keeps every booking that
 - The part that calls providers is given the same command and allowance with or without the option, and isn't told of it.
 
 **Running again**
-- Recovery holds, confirms and cancels nothing. It releases all that the providers list or that's remembered, at old providers too, even if one of them fails. If the file's providers show the journey partly done, or the last run is marked as unsettled, it first waits and lists again.
-- `book` keeps each booking that it finds, so that event isn't booked again. If a list can't be had, a release isn't settled, or an event has two bookings and the command isn't `cancel`, the run books and cancels nothing, and the result says what was found.
-- Nor does it go on if it found a booking or a fee and the remembered currency isn't the file's, and nor does `book` if a booking is stray. A booking at an old name or provider is called stray unless its event is `booked_on` that date. An old provider is only passed over if nothing is remembered of it, or if it lists a reference that the event's new URL does. That another old URL may have taken over what was remembered is only tested.
-- No hold is asked for until its reference has been added to the memory and a save has succeeded. An answer only removes a reference if it closed with no fee, and one with a fee is only removed at the end of a run whose report was written.
+
+A run begins with *recovery*, which asks the providers what earlier runs left. If an event has since been renamed, dropped, given another URL or marked `booked_on`, it asks that event's old provider too. **It's only tested that an old provider's answer, or its failure to answer, is taken into account.** So finding a stray booking is only tested, and what's done once it's found is proved.
+
+- Recovery holds, confirms and cancels nothing. At each provider that gives its list, it releases every hold that's listed or remembered, even if another release or provider fails.
+- If the file's providers show the journey partly done, or the last run is marked as unsettled, it first waits and lists again.
+- `book` keeps each booking that it finds, so that event isn't booked again.
+- The run books and cancels nothing if a provider can't give its list, or a release isn't settled. Nor does `book` or `rebook` if an event has two bookings at its provider. The result says what was found.
+- Nor does the run go on if it found a booking or a fee, and the remembered currency isn't the file's.
+- A booking that's found under an old name or at an old provider is stray, unless its event is `booked_on` that date. A stray booking stops `book`.
+- No hold is asked for until its reference has been added to the memory and a save has succeeded.
+- The reply to a confirmation, a release or a cancellation only makes the memory forget a reference if it closed with no fee. One with a fee is only forgotten at the end of a run whose report was written.
 
 The rest is only tested:
 - Reading the allowance, parsing the file, accepting a good one, telling which URLs are the same, sending each call to the right one over HTTP, reading the clocks and printing the result.
@@ -157,7 +169,7 @@ The rest is only tested:
 - That a confirmation, or a cancellation by `rebook`, isn't sent again after its 30 seconds, even if the machine slept. That a signal stops the run cleanly, and holds back a cancellation that's waiting for its save.
 - That `rebook` and `cancel` do go on to cancel when they may, and the lists that they show of what they would do.
 - That a run ends, and with an itinerary if there is one. That a conflict has no needless line, and the order in which holds are confirmed.
-- The memory itself: that it's saved and read back whole, which events it takes for old ones, that a new URL takes over from an old one, and that a booking is dropped once it's no longer listed. So it's only tested, as a whole, that an edited file books nothing twice, and that each fee is told once and in the right currency.
+- The memory itself: that it's saved and read back whole, that it leaves the file's events as they are, which events it takes for old ones, that a new URL takes over from an old one, and that a booking is dropped once it's no longer listed. So it's only tested, as a whole, that an edited file books nothing twice, and that each fee is told once and in the right currency.
 - That the lock keeps a second run out, that a killed run stays marked as unsettled, that recovery's wait is 30 seconds, and that providers list what an earlier run left. So it's only tested, as a whole, that running again books nothing twice.
 
 The tests compare the search and a whole rebooking with one that tries every schedule, and run the whole program against fake providers with late and lost replies, signals, sleep, kills, power cuts and edits between runs.
