@@ -1,8 +1,7 @@
 # Notes
 
 ## Open questions about the spec
-- **With `--csv`, where does a confirmed run tell of what it canceled and was charged?** Standard output may only have the rows, and rule 5 still holds. It's taken that this part of the usual report goes to standard error, if there's anything in it.
-- **Should a control character in a provider's reference be left in its field?** No field is to be altered, but a line break would split its row, against rule 11. It's taken that the field has the reference as the usual itinerary shows it, with U+FFFD for such a character.
+There are none.
 
 ## Rules that must always hold
 1. My confirmed itinerary meets every gap and date that I gave, counted in whole days.
@@ -50,6 +49,7 @@
 - If an event is found booked twice, `cancel` cancels both, and `rebook` stops with exit 3, as `book` does.
 - The three lists of `rebook` and `cancel` have no URL in a stray booking's row. A successful `rebook` lists what it canceled after the itinerary.
 - With `--csv`, names on one date go in the order of their code points, before any quoting, so `Zoo` comes before `airport`.
+- With `--csv`, a reference is as the usual itinerary shows it, with U+FFFD for a control character, since a line break would split its row.
 - With `--csv`, a fee counts as told once it's on standard error, even if the rows then can't be written. If the report there can't be written, the exit is 3, and the next run tells its fees. A confirmed itinerary's rows are written all the same, as they are if the last save fails.
 - A conflict exits with 3, and not 1, if a release or a cancellation got no answer.
 - Only one run of a journey goes at a time for each user of a machine. Its lock is an empty file in `$XDG_STATE_HOME/petjourney` or `~/.local/state/petjourney`. Another is kept beside it until the run's calls are settled, so only a run with the same folder can tell that it was killed.
