@@ -12,6 +12,7 @@ pub data Service {
   fee: Int = 0,
   hold_time: Duration = 15m,
   hold_delay_ms: Int = 0,
+  breaks_off_holds: Bool = false,
   refuses: List<Text> = [],              // dates that it holds, and then sells to someone else
   release_fee: Int = 0,                  // which PROVIDERS.md doesn't allow
   release_answer: FakeResponse? = none,  // if it has one, a release gets that and has no effect
@@ -44,6 +45,7 @@ pub shared type Providers {
   pub calls: List<Text> = [],            // such as "vet list", "vet hold" and "vet cancel"
   pub allowance: Int? = none,            // what's left of the run's, if it has one
   pub is_rebooking: Bool = false,
+  pub broken_call: Size? = none,  // the position in `calls` of one whose reply breaks off
 }
 
 // Returns "service date" for each reservation with this status, in order.
@@ -84,7 +86,16 @@ pub Providers is Peers {
       else => FakeResponse { status: 404 }
     }
 
+    if @broken_call == @calls.size - 1 { return broken_off(response) }
     FakeResponse { ..response, delay_ms: response.delay_ms + @reply_delay_ms }
+  }
+}
+
+// Sends status 200, the whole reply's length and the start of its body, and drops the connection.
+fn broken_off(response: FakeResponse) -> FakeResponse {
+  FakeResponse {
+    headers: [("content-length", "{response.body.size}"), ("connection", "close")],
+    body: response.body.first_bytes(min(5, response.body.size - 1)),
   }
 }
 
@@ -131,7 +142,8 @@ fn Providers.hold(edit self, reference: Str, request: PeerRequest) -> FakeRespon
     }
   }
 
-  FakeResponse { body: @state(reference, request.at), delay_ms: service.hold_delay_ms }
+  response = FakeResponse { body: @state(reference, request.at), delay_ms: service.hold_delay_ms }
+  if service.breaks_off_holds { broken_off(response) } else { response }
 }
 
 fn Providers.count_taken(self, peer: Str, date: Str) -> Int {

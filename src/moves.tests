@@ -644,6 +644,26 @@ test "nothing more is canceled once the memory can't be saved" {
   })
 }
 
+// ## Replies that break off
+
+test "a move goes on if the reply to the kennel's confirmation breaks off" {
+  with_booked_journey(_ => {
+    Peers.broken_call = 14
+    result = rebook(680)
+    expect Peers.calls[14] == "kennel confirm"
+    expect result.exit_code == 0 and booked() == moved_bookings
+  })
+}
+
+test "a hold whose every reply breaks off is asked for four times, and is then released" {
+  with_tool(() => {
+    change_service("a", service => service.breaks_off_holds = true)
+    result = run("book", File {}, 0)
+    expect result.exit_code == 3 and result.stdout.contains("because of the provider of flight: ")
+    expect Peers.calls.count(call => call == "a hold") == 4 and booked() == ""
+  })
+}
+
 // ## Signals, kills and other runs
 
 test "nothing is canceled after a signal, and running again carries on" {
