@@ -16,6 +16,7 @@ There are none.
 10. A booking whose event is now `booked_on` its date is never canceled.
 11. The rows of `--csv` have every event once, with the date and reference that the usual itinerary shows. A run with no confirmed itinerary writes nothing to standard output.
 12. `--csv` makes no difference to what's held, booked or canceled.
+13. One lost or broken reply never stops a run.
 
 ## Other rules
 - Holds that are free to cancel are confirmed together. The others go one at a time, the lowest fee first, and the nonrefundable ones last. A second nonrefundable event can still be refused after the first is booked, and `book` then searches on around the first.
@@ -28,6 +29,7 @@ There are none.
 - A request that's answered `unavailable` is released too, in case a delayed copy of it finds a day that has come free.
 - A hold with a minute or less left is released and asked for again.
 - A run gives up on a provider that refuses three confirmations, whose holds run short three times with no progress, or that gives no usable answer in four tries or 30 seconds.
+- A reply that breaks off counts as one that never came, whatever its status. So does a successful one that gives no length and isn't whole JSON. A whole reply that makes no sense isn't asked for again.
 - Time asleep counts toward a confirmation's 30 seconds, so one isn't sent again after the other holds may have run out. The run then stops, with exit 3. A sleep that begins while a try is still connecting isn't noticed.
 - If a nonrefundable confirmation gets no answer, and nor does its release, the other holds are kept until a minute after it was sent.
 - Ctrl-C, SIGTERM and SIGHUP wait for the calls under way, including an earlier run's, and then release the holds. If the last confirmation was already under way, the itinerary is still confirmed.

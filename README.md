@@ -166,13 +166,14 @@ A run begins with *recovery*, which asks the providers what earlier runs left. I
 The rest is only tested:
 - Reading the allowance, parsing the file, accepting a good one, telling which URLs are the same, sending each call to the right one over HTTP, reading the clocks and printing the result.
 - Reading `--csv`, turning the rows into text, that they agree with the usual itinerary, and that standard error has the rest of the report.
+- That any call is sent again if its reply is lost or breaks off, within four tries and 30 seconds.
 - That a confirmation, or a cancellation by `rebook`, isn't sent again after its 30 seconds, even if the machine slept. That a signal stops the run cleanly, and holds back a cancellation that's waiting for its save.
 - That `rebook` and `cancel` do go on to cancel when they may, and the lists that they show of what they would do.
 - That a run ends, and with an itinerary if there is one. That a conflict has no needless line, and the order in which holds are confirmed.
 - The memory itself: that it's saved and read back whole, that it leaves the file's events as they are, which events it takes for old ones, that a new URL takes over from an old one, and that a booking is dropped once it's no longer listed. So it's only tested, as a whole, that an edited file books nothing twice, and that each fee is told once and in the right currency.
 - That the lock keeps a second run out, that a killed run stays marked as unsettled, that recovery's wait is 30 seconds, and that providers list what an earlier run left. So it's only tested, as a whole, that running again books nothing twice.
 
-The tests compare the search and a whole rebooking with one that tries every schedule, and run the whole program against fake providers with late and lost replies, signals, sleep, kills, power cuts and edits between runs.
+The tests compare the search and a whole rebooking with one that tries every schedule, and run the whole program against fake providers with late, lost and broken replies, signals, sleep, kills, power cuts and edits between runs.
 
 ## What's practical
 These times are against local providers. A chain of 100 events books in about 3 seconds. The number of calls can grow with the square of a chain's length, and one of 300 takes minutes. Each request for a hold waits for the memory to be saved, which took a third of a millisecond here, so a disk that's slow to sync adds to these times.

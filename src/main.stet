@@ -13,6 +13,7 @@ import ./budgets { Allowance, Goal }
 import ./journeys { Journey }
 import ./memory { Memory, Saves }
 import ./planner { Outcome }
+import ./providers
 import ./report
 import ./schedule
 import ./search { Conflict }
@@ -21,6 +22,7 @@ import ./turns { Turn }
 import ./worker
 
 claim never uses network except [worker.book]
+claim never uses network except [providers.Provider.send]  // so every call gets its retries
 claim never uses worker.book except [book]
 claim never uses Memory.forget except [memory.follow_up, memory.cancel, conclude]
 

@@ -28,7 +28,7 @@ pub fn of_event(journey: Journey, event: Size) -> Provider? {
 
 fn Provider.new(site: web.Site, journey: Journey, event: Size) -> Provider {
   Provider {
-    api: web.Client { site, timeout: 10s, retry },
+    api: web.Client { site, timeout: 10s },
     journey: journey.name,
     event: journey.events[event].name,
     currency: journey.currency,
@@ -54,7 +54,7 @@ data Closed { fee_charged: Fee }
 pub fn Provider.ask(self, call: Call) -> Reply {
   state = match call {
     :hold(reference, window) => @put_hold(reference, window)
-    :confirm(hold) => @post_by(instants.now().plus(call_time_limit), hold.reference, "confirm")
+    :confirm(hold) => @post(hold.reference, "confirm", instants.now().plus(call_time_limit))
     :release(reference) => @post(reference, "release")
     :cancel(booking) => @post(booking.reference, "cancel")
   } catch e {
@@ -67,9 +67,7 @@ pub fn Provider.ask(self, call: Call) -> Reply {
 // Cancels a booking that may only go while other events are held, so no try is sent after
 // `deadline`.
 pub fn Provider.cancel_by(self, deadline: Instant, reference: Str) -> Reply {
-  state = @post_by(deadline, reference, "cancel") catch e {
-    return :no_answer(e.operator_message())
-  }
+  state = @post(reference, "cancel", deadline) catch e { return :no_answer(e.operator_message()) }
 
   reply_from(state)
 }
@@ -100,25 +98,12 @@ fn Provider.put_hold(self, reference: Str, window: Span) -> State {
   })
 
   request = web.Request { method: "PUT", body: :json(body), effect: :repeatable }
-  @api.request("/reservations/{reference}", request).parse_json<State>()
+  @send("/reservations/{reference}", request).parse_json<State>()
 }
 
-// The client's time limit stops while the machine is asleep, but the other events' holds go on
-// running out. So each try looks at the wall clock too.
-fn Provider.post_by(self, deadline: Instant, reference: Str, action: Str) -> State {
+fn Provider.post(self, reference: Str, action: Str, deadline: Instant? = none) -> State {
   request = web.Request { method: "POST", effect: :repeatable }
-  single_tries = web.Client { ..@api, retry: none }
-  sent = web.with_retries(request, retry, () => {
-    if not instants.now().is_before(deadline) { return :invalid("it's too late to {action}") }
-    single_tries.send("/reservations/{reference}/{action}", request)
-  })
-
-  sent.require_success(request).parse_json<State>()
-}
-
-fn Provider.post(self, reference: Str, action: Str) -> State {
-  request = web.Request { method: "POST", effect: :repeatable }
-  @api.request("/reservations/{reference}/{action}", request).parse_json<State>()
+  @send("/reservations/{reference}/{action}", request, deadline).parse_json<State>()
 }
 
 pub data Leftover is Json { reference: Text, status: LeftoverStatus }
@@ -126,5 +111,34 @@ pub type LeftoverStatus = held | booked
 
 // Returns this event's holds and bookings, whichever run made them.
 pub fn Provider.list(self) -> List<Leftover> {
-  @api.get_json<List<Leftover>>("/reservations?journey={@journey}&event={@event}")
+  request = web.Request { headers: [("accept", "application/json")], decompress: true }
+  @send("/reservations?journey={@journey}&event={@event}", request).parse_json<List<Leftover>>()
+}
+
+// Makes any call, with its retries. None of them is sent after `deadline`.
+fn Provider.send(self, path: Url, request: web.Request, deadline: Instant? = none) -> web.Response {
+  sent = web.with_retries(request, retry, () => {
+    // The retries' time limit stops while the machine is asleep, but the other events' holds go on
+    // running out. So this looks at the wall clock too.
+    if deadline is some(limit) and not instants.now().is_before(limit) {
+      return :invalid("it's too late to send it")
+    }
+
+    // The library doesn't repeat a write whose status has come, but our answer is in the body.
+    result = @api.send(path, request)
+    if broke_off(result) { :lost(:unusable_body) } else { result }
+  })
+
+  sent.require_success(request)
+}
+
+fn broke_off(result: web.SendResult) -> Bool {
+  :response(response) = result else return result is :truncated(_, _)
+
+  // If a body has no length, only its JSON can show that the connection closed too soon.
+  if response.ok() and response.maybe_truncated {
+    _ = response.json() catch _ { return true }
+  }
+
+  response.truncated
 }

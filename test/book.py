@@ -13,7 +13,7 @@ import time
 DEMO = pathlib.Path(__file__).resolve().parent.parent / "demo"
 sys.dont_write_bytecode = True
 sys.path.insert(0, str(DEMO))
-from providers import Providers
+from providers import Handler, Providers
 
 
 def start(journey, calendars):
@@ -78,6 +78,37 @@ def ctrl_c_releases_a_hold_that_is_on_its_way():
     run.send_signal(signal.SIGINT)
     output, booked = finish(providers, run, 3)
     assert booked == {} and output.startswith("Not finished: interrupted."), output
+
+
+class BreaksEachFirstReply(Handler):
+    """Acts on the first try of each call, and drops the connection partway through the body."""
+
+    def end_headers(self):
+        super().end_headers()
+        call = (self.command, self.path)
+        if call not in self.server.tried:
+            self.server.tried.add(call)
+            write = self.wfile.write
+            self.wfile.write = lambda body: write(body[:min(5, len(body) - 1)])
+
+
+class BreaksRepliesWithNoLength(BreaksEachFirstReply):
+    def send_header(self, name, value):
+        if name != "content-length":
+            super().send_header(name, value)
+
+
+def replies_that_break_off_are_asked_for_again():
+    for handler in [BreaksEachFirstReply, BreaksRepliesWithNoLength]:
+        journey, calendars = demo()
+        os.environ["XDG_STATE_HOME"] = tempfile.mkdtemp(dir=os.getcwd())
+        providers = Providers(calendars, 0)
+        providers.RequestHandlerClass, providers.tried = handler, set()
+        assert len(finish(providers, run_with(providers, journey), 0)[1]) == 4
+
+        providers.tried.clear()
+        output, left = finish(providers, run_with(providers, journey, "cancel", "--max-fees=680"), 0)
+        assert left == {} and "Cancellation fees charged: 680.00 EUR" in output, output
 
 
 def a_hundred_events_are_booked_put_off_and_canceled():
@@ -187,6 +218,7 @@ def six_visits_in_five_days_are_a_conflict_before_every_flight():
 
 
 for check in [the_demo_is_booked, ctrl_c_releases_a_hold_that_is_on_its_way,
+              replies_that_break_off_are_asked_for_again,
               a_hundred_events_are_booked_put_off_and_canceled,
               a_hundred_rows_are_printed_and_no_fee_is_lost_with_standard_error,
               ten_choices_of_a_booking_to_move_are_made, a_hundred_bookings_move_and_then_stray,
