@@ -718,6 +718,41 @@ test "a signal while the memory is being saved for a cancellation keeps it from 
   })
 }
 
+const finishing = "finishing, since the old bookings have been given up\n"
+
+test "a signal once the last cancellation has been sent doesn't stop a move" {
+  with_booked_journey(_ => {
+    process = start_until(each("a cancel", "kennel confirm"), "rebook")
+    process.signal(each(:int, :term, :hup))
+    expect process.wait_for_exit(2s) == 0 and booked() == moved_bookings
+    expect without_references(process.stdout()) == moved_itinerary + three_canceled + fees_of_680
+    expect process.stderr().contains(finishing) and not process.stderr().contains("stopping")
+  })
+}
+
+test "a signal before the last cancellation leaves the old flight" {
+  with_booked_journey(_ => {
+    process = start_until("ministry cancel", "rebook")
+    process.signal(:int)
+    expect process.wait_for_exit(2s) == 3 and process.stdout().contains("charged: 40.00 EUR\n")
+    expect booked() == "vaccination 04-06, a 05-03" and Peers.list(:held) == []
+    expect process.stderr().contains("stopping") and not process.stderr().contains(finishing)
+  })
+}
+
+test "if a plan falls through after a signal, no other is looked for" {
+  with_booked_journey(_ => {
+    change_service("a", service => service.refuses = ["2027-05-17"])
+    process = start_until("a cancel", "rebook")
+    process.signal(:int)
+    expect process.wait_for_exit(2s) == 3
+    expect process.stdout().starts_with("Not finished: interrupted.\n")
+    expect without_references(process.stdout()).ends_with(three_canceled + fees_of_680)
+    expect booked() == "vaccination 04-06, certificate 05-12, boarding 05-18"
+    expect asked_to("hold").size == 3 and Peers.list(:held) == []
+  })
+}
+
 fn times_told(reference: Str, reports: [Text]) -> Int {
   reports.count(
     report => report.cut_text("Cancellation fees charged: ").1?.words().has(reference) == true
