@@ -26,6 +26,15 @@ fn usual_providers() -> Providers {
   }
 }
 
+// For a test that plays more than one scene.
+fn reset_providers() {
+  Peers.services = usual_providers().services
+  Peers.records.clear()
+  Peers.allowance = none
+  Peers.is_rebooking = false
+  Peers.reply_delay_ms = 0
+}
+
 fn change_service(name: Str, change: fn(edit Service)) {
   var service = Peers.services.get(name) else panic("no such service")
   change(edit service)
@@ -814,6 +823,50 @@ table file_for(change: Edit) -> File {
   :vaccinated    => vaccinated
 }
 
+// How a move ended, and how many cancellations it had sent by its signal, if it had one.
+data Move { exit_code: Int?, report: Text, booked: Text, calls: List<Text>, sent_first: Int }
+
+fn move_with_signal(change: Edit, hold_time: Duration, signal_at: Int?) -> Move {
+  reset_providers()
+  var moves = List<Move>()
+  with_booked_journey(_ => {
+    change_service("a", service => service.hold_time = hold_time)
+    Peers.reply_delay_ms = 1000
+    process = start_command(prepare("rebook", file_for(change), 680))
+    while Peers.calls.size <= (signal_at else 0) { wait(100ms) }
+    sent_first = asked_to("cancel").size
+    if signal_at is not none { process.signal(:int) }
+
+    exit_code = process.wait_for_exit(1m)
+    report = without_references(process.stdout())
+    expect Peers.list(:held) == []
+    moves.push(Move { exit_code, report, booked: booked(), calls: Peers.calls, sent_first })
+  })
+
+  moves[0]
+}
+
+// The shorter hold runs short during the last of three cancellations, and has to be replaced.
+test "whenever a signal comes, a move either cancels no more and stops, or ends as it would have" {
+  set_time_limit(120s)
+  change = each(Edit.later, :other_airline, :no_boarding, :vaccinated)
+  hold_time = each(15m, 64s)
+  usual = move_with_signal(change, hold_time, none)
+  needed = usual.calls.count(call => call.ends_with(" cancel"))
+  expect usual.exit_code == 0 and needed > 0
+
+  for at in 0..usual.calls.size {
+    move = move_with_signal(change, hold_time, at)
+    if move.sent_first == needed {
+      expect move.exit_code == 0 and move.report == usual.report and move.booked == usual.booked
+    } else {
+      expect move.exit_code == 3 and move.booked.contains("a 05-03")
+      expect move.calls.count(call => call.ends_with(" cancel")) == move.sent_first
+      expect not move.calls.any(call => call.ends_with(" confirm"))
+    }
+  }
+}
+
 // The fake providers check each cancellation against the allowance and the holds, and that no event
 // is booked twice.
 test "however the file is edited and runs are killed, each fee is told once" (
@@ -1049,10 +1102,7 @@ type Trouble = nothing | refusal | provider_down | no_flights | other_currency
 data Trial { result: CommandResult, calls: List<Text>, canceled: List<Text>, booked: Text }
 
 fn trial(command: Str, change: Edit, allowance: Int, trouble: Trouble, option: Str) -> Trial {
-  Peers.services = usual_providers().services
-  Peers.records.clear()
-  Peers.allowance = none
-  Peers.is_rebooking = false
+  reset_providers()
   var trials = List<Trial>()
   with_booked_journey(_ => {
     var file = file_for(change)
