@@ -1,7 +1,7 @@
 # Notes
 
 ## Open questions about the spec
-There are none.
+- **After a refusal, when is it too late for a signal to stop a new plan that needs no further cancellation?** It's taken to be once the first of its confirmations is begun. Until then `rebook` is still searching, and a signal stops it.
 
 ## Rules that must always hold
 1. My confirmed itinerary meets every gap and date that I gave, counted in whole days.
@@ -17,6 +17,7 @@ There are none.
 11. The rows of `--csv` have every event once, with the date and reference that the usual itinerary shows. A run with no confirmed itinerary writes nothing to standard output.
 12. `--csv` makes no difference to what's held, booked or canceled.
 13. One lost or broken reply never stops a run.
+14. A signal never makes `rebook` drop a plan once it has sent that plan's last cancellation.
 
 ## Other rules
 - Holds that are free to cancel are confirmed together. The others go one at a time, the lowest fee first, and the nonrefundable ones last. A second nonrefundable event can still be refused after the first is booked, and `book` then searches on around the first.
@@ -32,7 +33,8 @@ There are none.
 - A reply that breaks off counts as one that never came, whatever its status. So does a successful one that gives no length and isn't whole JSON. A whole reply that makes no sense isn't asked for again.
 - Time asleep counts toward a confirmation's 30 seconds, so one isn't sent again after the other holds may have run out. The run then stops, with exit 3. A sleep that begins while a try is still connecting isn't noticed.
 - If a nonrefundable confirmation gets no answer, and nor does its release, the other holds are kept until a minute after it was sent.
-- Ctrl-C, SIGTERM and SIGHUP wait for the calls under way, including an earlier run's, and then release the holds. If the last confirmation was already under way, the itinerary is still confirmed.
+- Ctrl-C, SIGTERM and SIGHUP wait for the calls under way, including an earlier run's, and then release the holds, except as rule 14 says. If the last confirmation was already under way, the itinerary is still confirmed.
+- After a signal that comes too late to stop `rebook`, a hold that runs short is still asked for again, by rule 14. The plan falls through if that gives another day or none, or if a confirmation is refused.
 - `book` never cancels a booking from an earlier run. If it no longer fits, it's named in the conflict, for the user to cancel.
 - A run waits 30 seconds for an earlier run's calls to land, if that run was killed or left a call unsettled, or if the file's providers show the journey partly done. It then releases that run's holds.
 - If one of those can't be released, a provider can't list what it has, or an event is found booked twice, the run releases the rest, reports all that it found or couldn't find out, and books nothing.

@@ -81,7 +81,8 @@ With `--csv`, `book` and `rebook` print a confirmed itinerary as one row for eac
 
 - **Mark a visit that has already happened as `booked_on` its date,** in place of its `provider`. Neither command then cancels it. Otherwise they can't tell it from one that's still to come.
 - **Your bookings stand while `rebook` searches, so an appointment that one takes is unavailable to other events.** It won't move the microchip into the vaccination's appointment, even if the vaccination is moving too. So it may choose later dates or higher fees, or report a conflict, where canceling first would have left room.
-- If a cancellation is declined or gets no answer, nothing more is canceled or confirmed, and the exit is 3. Nothing is canceled after Ctrl-C. Either way, run it again to carry on.
+- If a cancellation is declined or gets no answer, nothing more is canceled or confirmed, and the exit is 3. Run it again to carry on.
+- Nothing is canceled after Ctrl-C, SIGTERM or SIGHUP, which stop the run with exit 3. **But once `rebook` has sent the last cancellation that its plan needs, it says that it's finishing, and confirms that plan.** If the plan then falls through, it looks for no other, releases its holds and exits with 3.
 - However a run ends, "These bookings were canceled:" lists what it canceled.
 
 ## Changing the file after booking

@@ -8,6 +8,13 @@ part of planner
 // One that has been begun, and hasn't been answered.
 type Cancellation { booked: Booked, since: MonotonicTime, is_given_up: Bool = false }
 
+// What a signal does to the plan. Once the user has paid for a plan, stopping would only leave them
+// with neither the old bookings nor the new ones.
+type Course =
+  | free       // a signal abandons it
+  | bound      // every cancellation that it needs has been sent, so a signal doesn't
+  | finishing  // a signal has come since then, so the run stops if the plan falls through
+
 // Whether it's one of the bookings that the run may cancel, and isn't known to have gone.
 pub spec fn Planner.may_cancel(self, booked: Booked) -> Bool {
   @strays.has(booked)
@@ -155,6 +162,18 @@ pub fn Planner.next_cancellation(edit self, now: Instant) -> Booked? {
       none
     }
   }
+}
+
+// Call this just before the chosen cancellation is sent, and only send it if this returns true.
+pub fn Planner.send_cancellation(edit self) -> Bool {
+  if @halt is not none { return false }
+  is_last = @bookings_to_go().all(booked => booked == @cancellation?.booked)
+  if is_last and not @plan.is_empty() { @bind() }
+  true
+}
+
+fn Planner.bind(edit self) {
+  if @course is :free { @course = :bound }
 }
 
 // `reply` is none if the run was stopped before the cancellation could be sent.

@@ -221,12 +221,12 @@ pub fn follow_up(event: Size, provider: Provider, call: Call) -> Reply {
 }
 
 // Cancels a booking that an earlier run may have ended with. If it fails, nothing was sent. Nor is
-// anything if the run is stopped during the save, and it then returns none.
+// anything if `may_send` says no after the save, and it then returns none.
 pub fn cancel(
   booked: Booked,
   provider: Provider,
   deadline: Instant,
-  is_stopped: fn() -> Bool,
+  may_send: fn() -> Bool,
 ) -> Reply? fails Unusable {
   // Whenever the run dies, the next one asks for the fee, and doesn't take it for the user's doing.
   claim before Provider.cancel_by(asked, by, reference) {
@@ -252,7 +252,7 @@ pub fn cancel(
   reference = booked.reservation.reference
   Memory.mark_as_in_doubt(booked.event, reference)
   save()
-  if is_stopped() { return none }
+  if not may_send() { return none }
 
   reply = provider.cancel_by(deadline, reference)
   if reply == :closed(0) { Memory.forget(booked.event, reference) }

@@ -705,8 +705,11 @@ test "nothing is canceled after a signal, and running again carries on" {
     )
     sent = asked_to("cancel")
     process.signal(each(:int, :term, :hup))
-    expect process.wait_for_exit(2s) == if command == "cancel" and sent.size == 3 { 0 } else { 3 }
-    expect asked_to("cancel") == sent and asked_to("confirm") == [] and Peers.list(:held) == []
+    is_finishing = command == "rebook" and sent.size == 3
+    expect process.wait_for_exit(2s) == if sent.size == 3 { 0 } else { 3 }
+    expect asked_to("cancel") == sent and Peers.list(:held) == []
+    expect asked_to("confirm").size == if is_finishing { 3 } else { 0 }
+    expect process.stderr().contains(finishing) == is_finishing
     expect process.stdout().contains("These bookings were canceled:") == (sent != [])
 
     next = run(command, vaccinated, 680)
@@ -718,11 +721,12 @@ test "nothing is canceled after a signal, and running again carries on" {
 
 test "a signal while the memory is being saved for a cancellation keeps it from being sent" {
   with_booked_journey(_ => {
-    process = start_until("kennel cancel", either_command(), vaccinated)
+    process = start_until(each("kennel cancel", "ministry cancel"), either_command(), vaccinated)
+    sent = asked_to("cancel")
     set_disk_fault(:slow(2s))
     wait(2s)
     process.signal(:int)
-    expect process.wait_for_exit(1m) == 3 and asked_to("cancel") == ["kennel"]
+    expect process.wait_for_exit(1m) == 3 and asked_to("cancel") == sent
     expect not process.stdout().contains("may still be") and Peers.list(:held) == []
   })
 }
@@ -759,6 +763,54 @@ test "if a plan falls through after a signal, no other is looked for" {
     expect without_references(process.stdout()).ends_with(three_canceled + fees_of_680)
     expect booked() == "vaccination 04-06, certificate 05-12, boarding 05-18"
     expect asked_to("hold").size == 3 and Peers.list(:held) == []
+  })
+}
+
+test "after a signal, a hold that runs short is only replaced by one for the same day" {
+  with_booked_journey(_ => {
+    change_service("a", service => service.hold_time = 64s)
+    process = start_until("a cancel", "rebook")
+    process.signal(:int)
+    is_still_free = each(true, false)
+    if not is_still_free {
+      change_service("a", service => service.dates = in_2027("05-18 05-31"))
+    }
+
+    expect process.wait_for_exit(2s) == if is_still_free { 0 } else { 3 }
+    expect booked() == if is_still_free { moved_bookings } else { "vaccination 04-06" }
+    expect asked_to("hold")[3..] == ["a"] and Peers.list(:held) == []
+  })
+}
+
+test "after a refusal, a signal stops the search, but not a new plan that's been paid for" {
+  with_booked_journey(_ => {
+    needs_more = each(false, true)
+    change_service("a", service => {
+      service.refuses = ["2027-05-17"]
+      if not needs_more { service.dates = in_2027("05-03 05-17 05-18") }
+    })
+
+    Peers.reply_delay_ms = 1000
+    process = start_command(prepare("rebook", put_off, 720))
+    (action, count, exit_code) = if needs_more {
+      each(("hold", 4, 3), ("cancel", 4, 3), ("cancel", 5, 0))
+    } else {
+      each(("hold", 4, 3), ("confirm", 4, 0))
+    }
+
+    while asked_to(action).size < count { wait(100ms) }
+    process.signal(:int)
+    expect process.wait_for_exit(1m) == exit_code and Peers.list(:held) == []
+    expect process.stderr().contains(finishing) == (exit_code == 0)
+  })
+}
+
+test "a signal stops a rebooking that cancels nothing" {
+  with_tool(() => {
+    process = start_until("kennel confirm", "rebook")
+    process.signal(:int)
+    expect process.wait_for_exit(2s) == 3 and not process.stderr().contains(finishing)
+    expect booked() == "vaccination 04-06, boarding 05-18" and Peers.list(:held) == []
   })
 }
 

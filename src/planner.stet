@@ -119,6 +119,7 @@ pub type Planner {
   movable: List<Reservation?>,  // for each event, its booking
   strays: List<Booked> = [],    // bookings that have no event in the plan, and so have to go
   cancellation: Cancellation? = none,
+  course: Course = :free,
   freed: List<Day> = [],  // the dates of the bookings that have gone since the plan was made
 }
   claim @stages.size == @plan.size == @providers.size == @movable.size == @search.event_count
@@ -445,10 +446,13 @@ pub fn Planner.inherit(edit self, event: Size, take booking: Reservation) {
   @replan()
 }
 
-// Abandons the plan. Calls that are under way still finish, and all holds are then released.
-pub fn Planner.interrupt(edit self) { @stop(:interrupted) }
+// Abandons the plan, unless its last cancellation has been sent. Calls that are under way still
+// finish, and all holds are then released.
+pub fn Planner.interrupt(edit self) {
+  if @course is :free { @stop(:interrupted) } else { @course = :finishing }
+}
 
-// Abandons the plan in the same way, because a later run couldn't be told what this one does.
+// Abandons any plan, because a later run couldn't be told what this one does.
 pub fn Planner.stop_for_failed_save(edit self, take reason: Text) { @stop(:save_failed(reason)) }
 
 pub fn Planner.is_halted(self) -> Bool { @halt is not none }
@@ -564,6 +568,9 @@ pub fn Planner.next_call(edit self, event: Size, now: Instant) -> Call? {
   if call is :confirm(hold) and not hold.offer.is_refundable {
     @commitment = Commitment { event, since: now.monotonic }
   }
+
+  // A plan that follows a refusal may need no more than what was canceled for an earlier one.
+  if call is :confirm(_) and @budget is some(budget) and not budget.canceled.is_empty() { @bind() }
 
   if call is :hold(_, _) {
     @histories[event].holds_asked += 1
@@ -969,7 +976,11 @@ fn Planner.replan(edit self) {
     }
   }
 
+  // The plan has fallen through, so a signal that was put off for it now takes effect.
+  if @course is :finishing { @stop(:interrupted) }
+  @course = :free
   if @halt is not none { return }
+
   known = @known_requirements()
   prove every dates: List<Day> {
     if is_possible(dates, @requirements, @stages, @skips) { @search.may_choose(dates, known) }

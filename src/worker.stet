@@ -18,6 +18,7 @@ shared port Plan = Planner {
   next_call,
   record,
   next_cancellation,
+  send_cancellation,
   record_cancellation,
   interrupt,
   stop_for_failed_save,
@@ -97,7 +98,7 @@ pub fn book(
   // A signal doesn't cut recovery short, since that's what releases an earlier run's holds.
   (settlements, is_interrupted) = tasks.race(
     () => recovery.settle_all(goal, journey, recalled, may_have_earlier_calls),
-    () => watch(signals, () => {}),
+    () => watch(signals, () => io.print_error(stopping)),
   )
 
   if recovery.early_outcome(goal, journey, recalled, settlements) is some(outcome) {
@@ -221,7 +222,6 @@ fn carry_out(
 fn watch(signals: SignalQueue, on_signal: fn()) -> Bool {
   var was_signaled = false
   while signals.next() is not none {
-    io.print_error("stopping, once the calls under way have ended and the holds are released")
     was_signaled = true
     on_signal()
   }
@@ -229,8 +229,12 @@ fn watch(signals: SignalQueue, on_signal: fn()) -> Bool {
   was_signaled
 }
 
+const stopping = "stopping, once the calls under way have ended and the holds are released"
+const finishing = "finishing, since the old bookings have been given up"
+
 fn interrupt() {
   Plan.interrupt()
+  io.print_error(if Plan.is_halted() { stopping } else { finishing })
   changed.wake_all()
 }
 
@@ -309,7 +313,7 @@ fn work_on_cancellations(recalled: Journey) {
     if Plan.next_cancellation(now) is some(booked) {
       provider = providers.of_event(recalled, booked.event) else panic("a booking has a provider")
       deadline = now.plus(providers.call_time_limit)
-      reply = memory.cancel(booked, provider, deadline, () => Plan.is_halted()) catch e {
+      reply = memory.cancel(booked, provider, deadline, () => Plan.send_cancellation()) catch e {
         Plan.stop_for_failed_save(e.reason)
         none
       }
