@@ -28,6 +28,7 @@ pub data Record {
   status: Status,
   date: Text = "",
   expiry: Moment = Moment.epoch(),
+  owner: Text = "biscuit",  // the name of the journey that asked for it
   currency: Text = "EUR",
   charged: Int = 0,
   journey: List<Text> = [],  // the services that were in the file when it was asked for
@@ -37,7 +38,8 @@ pub data Record {
 pub shared type Providers {
   pub services: Map<Text, Service>,
   pub records: Map<Text, Record> = Map(),
-  pub currency: Text = "EUR",  // the journey file's
+  pub name: Text = "biscuit",  // the journey file's
+  pub currency: Text = "EUR",  // likewise
   pub is_busy: Bool = false,   // the first try of each call is told to come back in two seconds
   pub tried: Set<List<Text>> = Set(),
   pub aliases: Map<Text, Text> = Map(),  // more names that peers answer to
@@ -103,11 +105,10 @@ fn Providers.leftovers(edit self, request: PeerRequest) -> FakeResponse {
   @calls.push("{request.peer} list")
   name = @service_for(request.peer, request.query.get("event") else "")
     else return FakeResponse { body: "[]" }
-  if request.query.get("journey") != "biscuit" { return FakeResponse { body: "[]" } }
 
   var items = List<Text>()
   for reference, record in @records {
-    if is_live(record, name) {
+    if is_live(record, name) and request.query.get("journey") == record.owner {
       items.push(
         json.object().put("reference", reference).put("status", record.status.name).finish()
       )
@@ -122,7 +123,7 @@ fn Providers.hold(edit self, reference: Str, request: PeerRequest) -> FakeRespon
   name = @service_for(request.peer, request.text_at("event")) else panic("the wrong peer was asked")
 
   // Under any other name, a later run wouldn't find this reservation, and would book it again.
-  expect request.text_at("journey") == "biscuit" and request.text_at("currency") == @currency
+  expect request.text_at("journey") == @name and request.text_at("currency") == @currency
   service = @services.get(name) else panic("it was just found")
   if not @records.has(reference) {
     date = service.dates.first_where(date => {
@@ -137,6 +138,7 @@ fn Providers.hold(edit self, reference: Str, request: PeerRequest) -> FakeRespon
       status: :held,
       date,
       expiry,
+      owner: @name,
       currency: @currency,
       journey,
     }
@@ -171,7 +173,7 @@ fn Providers.act(edit self, reference: Str, action: Str, request: PeerRequest) -
       record.status = :closed
     }
     ("confirm", :held) => {
-      @check_confirmation(name, record.journey)
+      @check_confirmation(record)
       record.status = :booked
     }
     ("release", :held) => record = Record {
@@ -202,15 +204,17 @@ fn Providers.first_service(self, peer: Str) -> Text {
   @services.keys().first_where(name => @is_at(name, peer)) else panic("no such peer")
 }
 
-fn Providers.check_confirmation(self, name: Str, journey: [Text]) {
+fn Providers.check_confirmation(self, hold: Record) {
+  owned = @records.values().filter(record => record.owner == hold.owner)
+
   // No event is booked twice, at any provider.
-  expect not @records.any(
-    (_, record) => @event_of(record.service) == @event_of(name) and record.status is :booked
+  expect not owned.any(
+    record => @event_of(record.service) == @event_of(hold.service) and record.status is :booked
   )
 
   // Nothing nonrefundable is confirmed until every other event is held or booked.
-  if @services.get(name)?.is_refundable == false {
-    for other in journey { expect @records.any((_, record) => is_live(record, other)) }
+  if @services.get(hold.service)?.is_refundable == false {
+    for other in hold.journey { expect owned.any(record => is_live(record, other)) }
   }
 }
 

@@ -3,7 +3,7 @@ import json
 import sim
 import tasks
 import server/scenarios {
-  Behavior, CommandResult, FakeResponse, Peers, move_clock, peer_address, run_command,
+  Behavior, CommandResult, FakeResponse, Peers, move_clock, peer_address, read_file, run_command,
   set_disk_fault, set_peer, set_peer_behavior, start_command, wait, write_file,
 }
 import ./fake_providers { Providers, Record, Service }
@@ -214,16 +214,17 @@ fn run_arranged(line: Str, min_days: Int = 21) -> CommandResult {
   run_command(line)
 }
 
+const arranged_itinerary = """
+  Confirmed itinerary:
+    2027-04-06  vaccination  booked by you
+    2027-05-03  flight       booked by you
+  {no_fees}
+  """
+
 test "a journey that the user has arranged is confirmed, conflicts or has nothing to cancel" {
   with_tool(() => {
-    expect run_arranged("rebook move.json --max-fees 680.50") == CommandResult {
-      stdout: """
-        Confirmed itinerary:
-          2027-04-06  vaccination  booked by you
-          2027-05-03  flight       booked by you
-        {no_fees}
-        """,
-    }
+    expect run_arranged("rebook move.json --max-fees 680.50")
+      == CommandResult { stdout: arranged_itinerary }
 
     expect run_arranged("rebook move.json --max-fees 1000", 30) == CommandResult {
       exit_code: 1,
@@ -1022,6 +1023,86 @@ test "a booking that two old URLs both list is canceled and charged once" {
     result = cancel(680, File { airline: "b" })
     expect result.exit_code == 0 and booked() == ""
     expect result.stdout.contains("fees charged: 1360.00 EUR\n") and cancel(0).stdout == no_fees
+  })
+}
+
+// ## Renaming a journey
+
+// Saves the usual journey under this name, and tells the providers to expect that.
+fn save_as(path: Str, name: Str) {
+  File {}.write()
+  text = read_file("move.json") else panic("it was just written")
+  write_file(path, text.replace(`"biscuit"`, "\"{name}\""))
+  Peers.name = name
+  Peers.calls.clear()
+}
+
+// Passes on what `book rex.json` printed.
+fn with_rex(scene: fn(Str)) {
+  with_tool(() => {
+    save_as("rex.json", "rex")
+    first = run_command("book rex.json")
+    expect first.exit_code == 0 and booked() == first_bookings
+    Peers.allowance = 680
+    scene(first.stdout)
+  })
+}
+
+fn last_run_as(name: Str) -> Text {
+  "Nothing was booked or canceled, because this file was last run as the journey {name}.\n"
+    + "Put that name back, or save a new journey in a file of its own.\n"
+}
+
+test "a journey that's renamed in its file calls no provider until its name is put back" {
+  with_rex(first => {
+    save_as("rex.json", "Rex")
+    for line in ["book rex.json", "rebook ./rex.json", "cancel rex.json --max-fees 680"] {
+      expect run_command(line) == CommandResult { exit_code: 2, stdout: last_run_as("rex") }
+    }
+
+    for line in ["book rex.json --csv", "rebook rex.json --csv"] {
+      expect run_command(line) == CommandResult { exit_code: 2, stderr: last_run_as("rex") }
+    }
+
+    expect run_command("check rex.json").exit_code == 0 and Peers.calls.is_empty()
+
+    save_as("rex.json", "rex")
+    expect run_command("book rex.json") == CommandResult { stdout: first }
+    expect asked_to("hold") == []
+  })
+}
+
+test "a copy with a name of its own is another journey" {
+  with_rex(_ => {
+    save_as("fido.json", "fido")
+    expect run_command("book fido.json").exit_code == 0
+    expect booked()
+      == "vaccination 04-06, vaccination 04-13, certificate 04-28, a 05-03,"
+        + " boarding 05-04, certificate 05-12, a 05-17, boarding 05-18"
+  })
+}
+
+test "a file may have any name once its journey has been canceled" {
+  with_rex(_ => {
+    expect run_command("cancel rex.json --max-fees 680").exit_code == 0
+    save_as("rex.json", "Rex")
+    result = run_command("book rex.json")
+    expect result.exit_code == 0 and booked() == first_bookings
+  })
+}
+
+test "a journey that the user has arranged may be renamed, and cancel says that it found nothing" {
+  with_tool(() => {
+    text = `{"journey": "rex-by-hand", "currency": "EUR", "earliest": "2027-04-01",`
+      + ` "latest": "2027-06-30", "events": [{"name": "vaccination", "booked_on": "2027-04-06"},`
+      + ` {"name": "flight", "booked_on": "2027-05-03"}],`
+      + ` "gaps": [{"from": "vaccination", "to": "flight", "min_days": 21}]}`
+    write_file("rex.json", text)
+    expect run_command("book rex.json") == CommandResult { stdout: arranged_itinerary }
+
+    write_file("rex.json", text.replace("rex", "Rex"))
+    expect run_command("cancel rex.json")
+      == CommandResult { stdout: no_fees, stderr: "no bookings of Rex-by-hand were found\n" }
   })
 }
 
