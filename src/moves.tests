@@ -920,6 +920,20 @@ test "whenever a signal comes, a move either cancels no more and stops, or ends 
   }
 }
 
+// Kills the run once it has made this many calls, or else waits for its end and returns false.
+fn kill_at(process: scenarios.HostProcess, call_count: CallNumber?) -> Bool {
+  while process.exit_code() is none {
+    if call_count is some(count) and Peers.calls.size >= count {
+      process.signal(:kill)
+      return true
+    }
+
+    wait(900ms)
+  }
+
+  false
+}
+
 // The fake providers check each cancellation against the allowance and the holds, and that no event
 // is booked twice.
 test "however the file is edited and runs are killed, each fee is told once" (
@@ -937,16 +951,7 @@ test "however the file is edited and runs are killed, each fee is told once" (
       Peers.reply_delay_ms = 1000
       allowance = if step.command is :book { 0 } else { Int(step.allowance) * 20 }
       process = start_command(prepare(step.command.name, file_for(step.change), allowance))
-      while process.exit_code() is none
-          and not (step.killed_at is some(at) and Peers.calls.size >= at) {
-        wait(900ms)
-      }
-
-      if process.exit_code() is none {
-        process.signal(:kill)
-      } else {
-        reports.push(process.stdout())
-      }
+      if not kill_at(process, step.killed_at) { reports.push(process.stdout()) }
     }
 
     last = cancel(2000)
@@ -1103,6 +1108,59 @@ test "a journey that the user has arranged may be renamed, and cancel says that 
     write_file("rex.json", text.replace("rex", "Rex"))
     expect run_command("cancel rex.json")
       == CommandResult { stdout: no_fees, stderr: "no bookings of Rex-by-hand were found\n" }
+  })
+}
+
+type JourneyName = rex | king | prince
+data Renaming { name: JourneyName, command: Command, is_path_dotted: Bool, killed_at: CallNumber? }
+type Renamings = List<Renaming> where it.size <= 4
+
+// The names under which anything is held or booked.
+fn owners() -> List<Text> {
+  live = Peers.records.values().filter(record => record.status is not :closed)
+  Set.of(live.map(record => record.owner)).keys()
+}
+
+test "however a file is renamed and its runs are killed, it never has two journeys at once" (
+  story: Renamings,
+) {
+  set_time_limit(120s)
+  with_rex(_ => {
+    var was_killed = false
+    for step in story {
+      other = copy owners().first_where(owner => owner != step.name.name)
+      save_as("rex.json", step.name.name)
+      Peers.reply_delay_ms = 1000
+      Peers.allowance = 680
+      path = if step.is_path_dotted { "./rex.json" } else { "rex.json" }
+      option = if step.command is :book { "" } else { " --max-fees 680" }
+      process = start_command("{step.command.name} {path}{option}")
+      is_killed = kill_at(process, step.killed_at)
+      expect owners().size <= 1
+
+      if other is some(name) {
+        expect process.exit_code() == 2 and process.stdout() == last_run_as(name)
+        expect Peers.calls.is_empty()
+      } else if not was_killed {
+        expect process.exit_code() != 2
+      }
+
+      was_killed = was_killed or is_killed
+    }
+  })
+}
+
+test "a journey that's renamed while it's being run isn't booked twice" {
+  with_tool(() => {
+    save_as("rex.json", "rex")
+    Peers.reply_delay_ms = 1000
+    process = start_command("book rex.json")
+    has_asked_for_holds = each(false, true)
+    wait(if has_asked_for_holds { 1500ms } else { 500ms })
+
+    write_file("rex.json", (read_file("rex.json") else "").replace("rex", "Rex"))
+    expect run_command("book rex.json").exit_code == if has_asked_for_holds { 2 } else { 3 }
+    expect process.wait_for_exit(1m) == 0 and booked() == first_bookings
   })
 }
 
