@@ -18,6 +18,7 @@
 12. `--csv` makes no difference to what's held, booked or canceled.
 13. One lost or broken reply never stops a run.
 14. A signal never makes `rebook` drop a plan once it has sent that plan's last cancellation.
+15. Renaming a journey in its file books nothing twice.
 
 ## Other rules
 - Holds that are free to cancel are confirmed together. The others go one at a time, the lowest fee first, and the nonrefundable ones last. A second nonrefundable event can still be refused after the first is booked, and `book` then searches on around the first.
@@ -57,4 +58,8 @@
 - With `--csv`, a fee counts as told once it's on standard error, even if the rows then can't be written. If the report there can't be written, the exit is 3, and the next run tells its fees. A confirmed itinerary's rows are written all the same, as they are if the last save fails.
 - A conflict exits with 3, and not 1, if a release or a cancellation got no answer.
 - Only one run of a journey goes at a time for each user of a machine. Its lock is an empty file in `$XDG_STATE_HOME/petjourney` or `~/.local/state/petjourney`. Another is kept beside it until the run's calls are settled, so only a run with the same folder can tell that it was killed.
+- Only one run goes from a file at a time, whatever journey it names. A second exits with 3, unless it's refused for its new name.
+- A reference whose fee is still untold counts as one that may be booked, so it keeps its file from being renamed. If the old journey's memory is damaged, a run of that file under a new name exits with 2 as well.
+- A piped run leaves its journey tied to the file that it was last run from. Standard input that's redirected from a file counts as that file.
+- `cancel` doesn't say that it found no bookings if it found one whose event is now `booked_on` its date.
 - Dates have no time zone, and aren't compared with today. It's for providers not to offer the past.

@@ -25,7 +25,7 @@ Progress goes to standard error. The result has a provider's reference for each 
 |-|-|
 | 0 | The itinerary is confirmed, `cancel` has canceled every booking, or `check` found room for one. |
 | 1 | The requirements conflict. |
-| 2 | The command line or the journey file is wrong, the file no longer fits what's booked, or the journey can't be locked or remembered. |
+| 2 | The command line or the journey file is wrong, the file no longer fits what's booked or has a new name, or the journey can't be locked or remembered. |
 | 3 | It didn't finish, because of a provider, Ctrl-C, another run or a failed write. Run it again, and it keeps what's booked and carries on. |
 | 4 | `rebook` or `cancel` stopped, because the fees would be over your allowance. |
 
@@ -77,7 +77,7 @@ With `--csv`, `book` and `rebook` print a confirmed itinerary as one row for eac
 
 **`rebook`** books the file as `book` does, but may cancel bookings to make room, even a nonrefundable one, for its whole price. It picks the itinerary that cancels the least in fees, then the fewest bookings, and then has the best dates, so a journey that still fits is left alone. Stray bookings (see below) always go. It holds the whole new itinerary first, then cancels one booking at a time, the lowest fee first and then by date and name, and only then confirms. If no itinerary fits, it cancels nothing more. If a confirmation is refused, it searches again by the same rules, and may cancel what it has just booked.
 
-**`cancel`** cancels every booking of the journey, stray ones too, in the same order, whatever the gaps and dates say.
+**`cancel`** cancels every booking of the journey, stray ones too, in the same order, whatever the gaps and dates say. If it finds none, it says so on standard error, and exits with 0.
 
 - **Mark a visit that has already happened as `booked_on` its date,** in place of its `provider`. Neither command then cancels it. Otherwise they can't tell it from one that's still to come.
 - **Your bookings stand while `rebook` searches, so an appointment that one takes is unavailable to other events.** It won't move the microchip into the vaccination's appointment, even if the vaccination is moving too. So it may choose later dates or higher fees, or report a conflict, where canceling first would have left room.
@@ -93,7 +93,19 @@ With `--csv`, `book` and `rebook` print a confirmed itinerary as one row for eac
 
 Holds under an old name or at an old provider are released. A fee that a run was charged and never printed is among the fees of the next run that can learn it. It's only repeated if that run dies as it prints, or says that it couldn't print or save.
 
-**The memory goes by the journey's name, for one user of one machine.** So don't rename a journey once something is booked, or it's booked again. From another machine, user or state folder, a run only finds what the file's own providers list. A journey that was booked before petjourney had a memory is remembered from its next run, so run it once before you edit it.
+**The memory goes by the journey's name, for one user of one machine.** From another machine, user or state folder, a run only finds what the file's own providers list. A journey that was booked before petjourney had a memory is remembered from its next run, so run it once before you edit it.
+
+### Renaming a journey
+A new name is a new journey, so petjourney remembers the file that each was last run from, by its full path with any links followed. If that file now has another name in it, while the old journey is remembered to have anything that may be held or booked, `book`, `rebook` and `cancel` call no provider, and exit with 2:
+
+    Nothing was booked or canceled, because this file was last run as the journey rex.
+    Put that name back, or save a new journey in a file of its own.
+
+Once `cancel` has canceled the old journey, the file may have any name, unless a booking still stands whose event is now `booked_on` its date. If you canceled by hand, run `cancel` under the old name, so that this is known. **A new name still books everything again, with no warning, if:**
+- the file has been moved, renamed or copied, and hasn't been run from there under the old name
+- the old journey was last run from another file
+- the file is piped, since that isn't remembered
+- the journey hasn't been run since petjourney began to remember files, or its memory has been deleted or is in another state folder.
 
 ### Forgetting a provider that's gone for good
 If an old provider may still have something and can't say, the run exits with 3, and names the event and the URL. Once you're sure that nothing stands there, find the journey's memory:
@@ -172,9 +184,10 @@ The rest is only tested:
 - That `rebook` and `cancel` do go on to cancel when they may, and the lists that they show of what they would do.
 - That a run ends, and with an itinerary if there is one. That a conflict has no needless line, and the order in which holds are confirmed.
 - The memory itself: that it's saved and read back whole, that it leaves the file's events as they are, which events it takes for old ones, that a new URL takes over from an old one, and that a booking is dropped once it's no longer listed. So it's only tested, as a whole, that an edited file books nothing twice, and that each fee is told once and in the right currency.
+- That a renamed journey is refused, and that `cancel` says when it found nothing.
 - That the lock keeps a second run out, that a killed run stays marked as unsettled, that recovery's wait is 30 seconds, and that providers list what an earlier run left. So it's only tested, as a whole, that running again books nothing twice.
 
-The tests compare the search and a whole rebooking with one that tries every schedule, and run the whole program against fake providers with late, lost and broken replies, signals, sleep, kills, power cuts and edits between runs.
+The tests compare the search and a whole rebooking with one that tries every schedule, and run the whole program against fake providers with late, lost and broken replies, signals, sleep, kills, power cuts, and edits and new names between runs.
 
 ## What's practical
 These times are against local providers. A chain of 100 events books in about 3 seconds. The number of calls can grow with the square of a chain's length, and one of 300 takes minutes. Each request for a hold waits for the memory to be saved, which took a third of a millisecond here, so a disk that's slow to sync adds to these times.

@@ -165,6 +165,16 @@ test "a journey that was booked with no memory carries on, and is remembered fro
   })
 }
 
+test "a memory that doesn't say which file it was run from still opens" {
+  with_booked_journey(first => {
+    before = remembered()
+    without = before.lines().filter(line => not line.contains("last_run_from")).join("\n")
+    write_file(memory_path(), without)
+    expect book(File { airline: :b }).exit_code == 2
+    expect book() == CommandResult { stdout: first } and remembered() == before
+  })
+}
+
 test "a memory that can't be read stops the run, is left alone, and makes no later run wait" {
   with_booked_journey(first => {
     good = remembered()

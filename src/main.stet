@@ -14,6 +14,7 @@ import ./journeys { Journey }
 import ./memory { Memory, Saves }
 import ./planner { Outcome }
 import ./providers
+import ./renames
 import ./report
 import ./schedule
 import ./search { Conflict }
@@ -74,11 +75,11 @@ fn load_journey() -> Journey {
   journeys.from_file(file)
 }
 
-fn book(goal: Goal, journey: Journey, is_csv: Bool, signals: SignalQueue) -> Exit {
+fn book(goal: Goal, file: Path, journey: Journey, is_csv: Bool, signals: SignalQueue) -> Exit {
   claim before worker.book(aim, booked, recalled, may_have_earlier_calls, _) {
     aim == goal
       and identical(booked, journey)
-      and (any memory.recall(_, of) returned ledger {
+      and (any memory.recall(_, of, _) returned ledger {
         identical(of, journey) and identical(ledger.journey, recalled)
       })
       and any turns.begin(name) returned turn {
@@ -102,7 +103,8 @@ fn book(goal: Goal, journey: Journey, is_csv: Bool, signals: SignalQueue) -> Exi
   }
 
   // With --csv, only a confirmed itinerary goes to standard output.
-  claim never uses Stdout except [conclude]
+  claim never uses Stdout except [conclude, refuse_new_name]
+  claim before refuse_new_name(_, as_csv) { as_csv == is_csv }
   claim before conclude(_, concluded, as_csv, _) {
     as_csv == is_csv and last worker.book returned outcome and outcome == concluded
   }
@@ -116,7 +118,16 @@ fn book(goal: Goal, journey: Journey, is_csv: Bool, signals: SignalQueue) -> Exi
     return complain("can't lock the journey: {e}", :bad_input)
   }
 
-  ledger = memory.recall(turn.memory_file, journey) catch e {
+  taken = renames.take_file(turn, file, journey.name) catch e {
+    turn.give_back()
+    return match e {
+      renames.Refusal(:renamed(old_name)) => refuse_new_name(old_name, is_csv)
+      renames.Refusal(:busy) => complain("another run is using this file", :unfinished)
+      memory.Unusable(problem) => complain_of_memory(problem, :bad_input)
+    }
+  }
+
+  ledger = memory.recall(turn.memory_file(journey.name), journey, taken?.full_path) catch e {
     turn.give_back()
     return complain_of_memory(e, :bad_input)
   }
@@ -129,6 +140,12 @@ fn book(goal: Goal, journey: Journey, is_csv: Bool, signals: SignalQueue) -> Exi
 
     is_settled = outcome.unsettled.all(left => left.is_empty())
     if is_settled { turn.mark_as_settled() }
+
+    if outcome.ending is :called_off
+        and outcome.canceled.is_empty()
+        and outcome.bookings.is_empty() {
+      io.print_error("no bookings of {journey.name} were found")
+    }
 
     exit: Exit = match outcome.ending {
       :confirmed(_) | :called_off => :done
@@ -202,6 +219,16 @@ fn conclude(recalled: Journey, outcome: Outcome, is_csv: Bool, exit: Exit) -> Ex
   if is_told and not are_rows_lost { exit } else { :unfinished }
 }
 
+fn refuse_new_name(old_name: Str, is_csv: Bool) -> Exit {
+  claim result is :bad_input | :unfinished
+  claim never uses Stdout except [try_print]
+  claim if is_csv { try_print never called }
+
+  text = report.renamed(old_name)
+  is_told = if is_csv { try_print_error(text) } else { try_print(text) }
+  if is_told { :bad_input } else { :unfinished }
+}
+
 fn complain_of_memory(problem: memory.Unusable, exit: Exit) -> Exit {
   complain("can't remember the journey: {system.unquoted_line(problem.reason)}", exit)
 }
@@ -249,7 +276,7 @@ fn complain(message: LogLine, exit: Exit) -> Exit {
 
 fn run(options: Options) -> Exit {
   // What a run sets out to do depends on the command and its allowance, and not on --csv.
-  claim before book(goal, _, _, _) {
+  claim before book(goal, _, _, _, _) {
     match options.command {
       :book(_, _) => goal == :book
       :rebook(_, fees, _) => goal == :rebook(fees.max_fees.amount)
@@ -275,7 +302,7 @@ fn run(options: Options) -> Exit {
 
   sockets.receive_signals(
     [:int, :term, :hup],
-    signals => book(goal, journey, options.is_csv(), signals),
+    signals => book(goal, options.file(), journey, options.is_csv(), signals),
   )
 }
 

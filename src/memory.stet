@@ -12,7 +12,13 @@ import ./journeys { Event, Journey, Name }
 import ./providers { Provider }
 
 // A user may edit this file, to forget a provider that's gone for good.
-data MemoryFile { journey: Text, currency: Name, providers: List<Entry> }
+data MemoryFile {
+  journey: Text,
+  last_run_from: Text? = none,  // the journey file's full path
+  currency: Name,
+  providers: List<Entry>,
+}
+
 MemoryFile is Json { is_saved = true }
 
 data Entry { event: Name, url: Text, references: Map<Text, Standing> }
@@ -24,6 +30,7 @@ type Standing =
 
 pub type Ledger {
   file: Path,
+  last_run_from: Text?,
   // The file's events and then the former ones, in the currency that the references were quoted in.
   pub readonly journey: Journey,
   references: List<Map<Text, Standing>>,  // for each event
@@ -50,10 +57,18 @@ pub shared port Saves = Semaphore
 
 pub data Unusable { reason: Text }
 
-// Reads what earlier runs saved, and saves it again, to be sure that this run can.
-pub fn recall(file: Path, journey: Journey) -> Ledger fails Unusable {
-  var ledger = Ledger { file, journey, references: List.filled(journey.events.size, Map()) }
+// Reads what earlier runs saved, and saves it again, to be sure that this run can. `run_from` is
+// none if the journey was piped.
+pub fn recall(file: Path, journey: Journey, run_from: Text?) -> Ledger fails Unusable {
+  var ledger = Ledger {
+    file,
+    last_run_from: run_from,
+    journey,
+    references: List.filled(journey.events.size, Map()),
+  }
+
   if read(file) is some(saved) {
+    ledger.last_run_from = run_from else saved.last_run_from
     for entry in saved.providers {
       if entry.references.is_empty() { continue }
       ledger.take_in(entry)
@@ -63,6 +78,13 @@ pub fn recall(file: Path, journey: Journey) -> Ledger fails Unusable {
 
   write(ledger.snapshot())
   ledger
+}
+
+// Whether the journey was last run from this file, and has anything that may be held or booked.
+pub fn is_tied_to(file: Path, journey_file: Str) -> Bool fails Unusable {
+  saved = read(file) else return false
+  saved.last_run_from == journey_file
+    and saved.providers.any(entry => not entry.references.is_empty())
 }
 
 fn read(file: Path) -> MemoryFile? fails Unusable {
@@ -151,7 +173,13 @@ fn Ledger.snapshot(self) -> Snapshot {
     }
   }
 
-  contents = MemoryFile { journey: @journey.name, currency: @journey.currency, providers: entries }
+  contents = MemoryFile {
+    journey: @journey.name,
+    last_run_from: @last_run_from,
+    currency: @journey.currency,
+    providers: entries,
+  }
+
   Snapshot { file: @file, contents, version: @version }
 }
 

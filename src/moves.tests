@@ -1,10 +1,13 @@
 // These tests run the real main, to move a journey that's booked, call it off or print it as CSV.
+import codec
+import file_details
 import json
+import sha256
 import sim
 import tasks
 import server/scenarios {
-  Behavior, CommandResult, FakeResponse, Peers, move_clock, peer_address, read_file, run_command,
-  set_disk_fault, set_peer, set_peer_behavior, start_command, wait, write_file,
+  Behavior, CommandResult, FakeResponse, Peers, main_host, move_clock, peer_address, read_file,
+  run_command, set_disk_fault, set_peer, set_peer_behavior, start_command, wait, write_file,
 }
 import ./fake_providers { Providers, Record, Service }
 import ./main
@@ -173,6 +176,11 @@ fn printed(result: CommandResult) -> Text { without_references(result.stdout) }
 
 const no_fees = "Cancellation fees charged: none\n"
 
+const nothing_to_cancel = CommandResult {
+  stdout: no_fees,
+  stderr: "no bookings of biscuit were found\n",
+}
+
 const first_rows = """
     2027-04-06  vaccination  free to cancel             REF
     2027-04-28  certificate  25.00 EUR to cancel        REF
@@ -237,7 +245,7 @@ test "a journey that the user has arranged is confirmed, conflicts or has nothin
         """,
     }
 
-    expect run_arranged("cancel move.json", 30) == CommandResult { stdout: no_fees }
+    expect run_arranged("cancel move.json", 30) == nothing_to_cancel
   })
 }
 
@@ -272,7 +280,7 @@ test "cancel gives up every booking, the cheapest first, and book then starts af
     expect printed(result) == "These bookings were canceled:\n{first_rows}{fees_of_680}"
     expect asked_to("cancel") == ["vet", "kennel", "ministry", "a"] and asked_to("hold") == []
 
-    expect cancel(0) == CommandResult { stdout: no_fees }
+    expect cancel(0) == nothing_to_cancel
     expect run("book", File {}, 0).exit_code == 0 and booked() == first_bookings
   })
 }
@@ -284,6 +292,8 @@ test "cancel leaves a booking whose event is now booked on its date" {
     expect printed(result)
       == "These bookings still stand:\n"
         + "  2027-04-06  vaccination  free to cancel  REF\n{three_canceled}{fees_of_680}"
+    expect not result.stderr.contains("no bookings")
+    expect cancel(0, File { vaccinated_on: "04-06" }).stderr == ""
   })
 }
 
@@ -1108,6 +1118,32 @@ test "a journey that the user has arranged may be renamed, and cancel says that 
     write_file("rex.json", text.replace("rex", "Rex"))
     expect run_command("cancel rex.json")
       == CommandResult { stdout: no_fees, stderr: "no bookings of Rex-by-hand were found\n" }
+  })
+}
+
+test "a journey is only tied to the file that it was last run from, which a link also names" {
+  with_rex(_ => {
+    save_as("moved.json", "rex")
+    expect run_command("book moved.json").exit_code == 0
+    save_as("moved.json", "Rex")
+    main_host().run_function(() => file_details.make_symlink("moved.json", "link.json"))
+    expect run_command("book link.json").stdout == last_run_as("rex")
+
+    save_as("rex.json", "fido")
+    expect run_command("book rex.json").exit_code == 0
+  })
+}
+
+test "a damaged memory stops a run of its own file under any name, and of no other file" {
+  with_rex(_ => {
+    write_file("/home/ann/.local/state/petjourney/{codec.hex(sha256.sha256("rex"))}.json", "")
+    save_as("rex.json", "Rex")
+    result = run_command("book rex.json")
+    expect result.exit_code == 2 and result.stderr.contains("can't remember the journey")
+    expect Peers.calls.is_empty()
+
+    save_as("fido.json", "fido")
+    expect run_command("book fido.json").exit_code == 0
   })
 }
 

@@ -65,6 +65,11 @@ fn requirement_text(requirement: Requirement, names: [Text]) -> Text {
 
 fn days_text(days: Int) -> Text { days.with_noun("day", "days") }
 
+pub fn renamed(old_name: Str) -> Text {
+  "Nothing was booked or canceled, because this file was last run as the journey {old_name}.\n"
+    + "Put that name back, or save a new journey in a file of its own.\n"
+}
+
 pub fn progress(call: Call, reply: Reply) -> Text {
   match (call, reply) {
     (_, :no_answer(reason)) => "no usable answer: {reason}"

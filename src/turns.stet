@@ -7,7 +7,7 @@ import sha256
 pub type Turn {
   lock: io.Lock,
   mark: Path,  // a file that's there from the start of a run until all its calls are settled
-  pub readonly memory_file: Path,
+  folder: Path,
   pub readonly may_have_earlier_calls: Bool,
 }
 
@@ -17,14 +17,22 @@ pub fn begin(journey: Str) -> Turn {
     else settings.path("HOME/.local/state/petjourney")
     else fail settings.invalid("HOME", "it isn't set")
   io.make_private_folders(folder)
-  key = codec.hex(sha256.sha256(journey))
-  lock = io.lock("{folder}/{key}.lock", wait: 0s)
+  lock = io.lock(file_in(folder, journey, "lock"), wait: 0s)
 
-  mark: Path = "{folder}/{key}.unsettled"
+  mark = file_in(folder, journey, "unsettled")
   may_have_earlier_calls = io.exists(mark)
   io.save(mark, "")
-  Turn { lock, mark, memory_file: "{folder}/{key}.json", may_have_earlier_calls }
+  Turn { lock, mark, folder, may_have_earlier_calls }
 }
+
+fn file_in(folder: Path, key: Str, extension: Str) -> Path {
+  "{folder}/{codec.hex(sha256.sha256(key))}.{extension}"
+}
+
+// A file that's kept between runs. The key can be any text.
+pub fn Turn.state_file(self, key: Str, extension: Str) -> Path { file_in(@folder, key, extension) }
+
+pub fn Turn.memory_file(self, journey: Str) -> Path { @state_file(journey, "json") }
 
 // Tells the next run that no call is on its way. If that fails, it only waits needlessly.
 pub fn Turn.mark_as_settled(self) {

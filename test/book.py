@@ -183,6 +183,23 @@ def a_hundred_bookings_move_and_then_stray():
     assert strays == [f"http://127.0.0.1:{moved.server_port}/e{i}" for i in range(1, 100)], output
 
 
+def a_new_name_is_refused_unless_the_file_is_piped():
+    journey, calendars = demo()
+    providers, run = start(journey, calendars)
+    first, _ = finish(providers, run, 0)
+
+    def run_piped(command, text):
+        return subprocess.run([os.environ["PROGRAM"], command, "/dev/stdin"], input=text,
+                              capture_output=True, text=True, timeout=60)
+
+    # A piped run leaves the journey tied to its file, and isn't tied to anything itself.
+    text = pathlib.Path("move.json").read_text()
+    assert run_piped("book", text).stdout == first
+    assert run_piped("cancel", text.replace(journey["journey"], "fido")).returncode == 0
+    output, _ = finish(providers, run_with(providers, {**journey, "journey": "fido"}), 2)
+    assert f"last run as the journey {journey['journey']}." in output, output
+
+
 def two_years_of_near_misses_are_a_conflict():
     calendars = {f"e{i}": {"dates": [day(n) for n in range(i, 730, 2)]} for i in range(2)}
     output, booked = finish(*start(chain(2, 730, {"max_days": 0}), calendars), 1)
@@ -222,6 +239,7 @@ for check in [the_demo_is_booked, ctrl_c_releases_a_hold_that_is_on_its_way,
               a_hundred_events_are_booked_put_off_and_canceled,
               a_hundred_rows_are_printed_and_no_fee_is_lost_with_standard_error,
               ten_choices_of_a_booking_to_move_are_made, a_hundred_bookings_move_and_then_stray,
+              a_new_name_is_refused_unless_the_file_is_piped,
               two_years_of_near_misses_are_a_conflict, six_visits_to_one_vet_are_booked,
               six_visits_in_five_days_are_a_conflict_before_every_flight]:
     began = time.time()
