@@ -847,15 +847,22 @@ test "the fees of a run that's killed as it cancels are told once, and need no a
   })
 }
 
+// Closes the service's booking behind the program's back, and returns its reference.
+fn close_booking(service: Str, charged: Int) -> Text {
+  for reference, record in copy Peers.records {
+    if record.service == service and record.status is :booked {
+      Peers.records[reference] = Record { ..record, status: :closed, charged }
+      return reference
+    }
+  }
+
+  panic("it has a booking")
+}
+
 test "a booking that's canceled by hand after a run has left it standing shows no fee" {
   with_booked_journey(_ => {
     start_until("kennel cancel", "rebook").signal(:kill)
-    for reference, record in copy Peers.records {
-      if record.service == "a" and record.status is :booked {
-        Peers.records[reference] = Record { ..record, status: :closed, charged: 640 }
-      }
-    }
-
+    _ = close_booking("a", 640)
     expect rebook(25).stdout.contains("fees charged: 40.00 EUR\n")
   })
 }
@@ -1038,6 +1045,45 @@ test "a booking that two old URLs both list is canceled and charged once" {
     result = cancel(680, File { airline: "b" })
     expect result.exit_code == 0 and booked() == ""
     expect result.stdout.contains("fees charged: 1360.00 EUR\n") and cancel(0).stdout == no_fees
+  })
+}
+
+// ## Bookings that have gone
+
+const partly_booked =
+  "this journey is partly booked, so waiting 30s in case a call is still on its way\n"
+
+test "a flight that the airline has canceled is only replaced after saying so" {
+  with_booked_journey(_ => {
+    reference = close_booking("a", 0)
+    process = start_command("{prepare("book", File {}, 0)} --csv")
+    wait(29s)
+    expect process.stderr()
+      == "flight: booking {reference} is no longer at its provider\n{partly_booked}"
+    expect asked_to("hold") == []
+
+    expect process.wait_for_exit(2s) == 0 and booked() == first_bookings
+    expect process.stderr().count("no longer") == 1 and process.stdout() == whole_sheet()
+    expect run_csv("book", File {}) == CommandResult { stdout: whole_sheet() }
+  })
+}
+
+test "no booking is said to have gone if a run canceled it" {
+  with_booked_journey(_ => {
+    if each(false, true) {
+      expect cancel(680).exit_code == 0
+    } else {
+      start_until("a cancel", "cancel").signal(:kill)
+    }
+
+    result = run("book", File {}, 0)
+    expect result.exit_code == 0 and not result.stderr.contains("no longer")
+  })
+}
+
+test "a new provider isn't taken for an earlier run that didn't finish" {
+  with_booked_journey(_ => {
+    expect run("book", File { airline: "b" }, 0).stderr == partly_booked
   })
 }
 
