@@ -720,6 +720,13 @@ fn bookings() -> Map<Text, Record> {
 
 // Returns the result of the step's run, unless it was killed.
 fn Step.play(self) -> CommandResult? {
+  (process, was_killed) = @run()
+  if was_killed { return none }
+  CommandResult { exit_code: try process.exit_code(), stdout: process.stdout() }
+}
+
+// Returns the step's run once it's over, and whether it was killed.
+fn Step.run(self) -> (scenarios.HostProcess, Bool) {
   if @trouble is some(:down(peer)) { set_peer(peer.name, :down, optional: true) }
   @file.write()
   Peers.calls.clear()
@@ -728,14 +735,14 @@ fn Step.play(self) -> CommandResult? {
   while process.exit_code() is none {
     if @trouble is some(:killed(at_call)) and Peers.calls.size >= at_call {
       process.signal(:kill)
-      return none
+      return (process, true)
     }
 
     wait(900ms)
   }
 
   if @trouble is some(:down(peer)) { set_peer(peer.name, :ok) }
-  CommandResult { exit_code: try process.exit_code(), stdout: process.stdout() }
+  (process, false)
 }
 
 // The provider of every booking has to be named, unless the booking itself is.
@@ -793,6 +800,50 @@ test "however the file is edited and runs end, nothing is booked twice and no bo
       if step.trouble is not some(:down(_)) {
         expect ended.exit_code == if is_blocked or has_old_fee { 2 } else { 0 }
         expect Peers.list(:held) == []
+      }
+    }
+  })
+}
+
+// Returns the references that a run has said are gone.
+fn said_to_be_gone(progress: Str) -> List<Text> {
+  progress.lines().filter_map(line => {
+    (_, reference) = (try line.strip_suffix(" is no longer at its provider")).cut_text(": booking ")
+    "{try reference}"
+  })
+}
+
+fn was_canceled_by_hand(reference: Str) -> Bool {
+  Peers.records.get(reference)?.was_canceled_by_hand == true
+}
+
+test "whatever happens between runs, each says what has gone before it books, and nothing false" (
+  story: Story,
+) {
+  set_time_limit(120s)
+  with_booked_journey(_ => {
+    var shown = Set.of(bookings().keys()), said = Set<Text>(), said_at_an_end = Set<Text>()
+    var was_killed = false
+    for step in story {
+      if step.canceled_by_hand is some(service) { cancel_by_hand(service.name) }
+      (process, is_killed) = step.run()
+
+      gone = said_to_be_gone(process.stderr())
+      expect gone.all(
+        reference => was_canceled_by_hand(reference) and not said_at_an_end.has(reference)
+      )
+      said.extend(gone)
+      if has_changed_anything() or (not is_killed and step.trouble is not some(:down(_))) {
+        expect shown.all(reference => said.has(reference) or not was_canceled_by_hand(reference))
+      }
+
+      blames_a_run = process.stderr().contains("an earlier run didn't finish")
+      expect if is_killed { was_killed or not blames_a_run } else { blames_a_run == was_killed }
+
+      was_killed = is_killed
+      if not is_killed {
+        said_at_an_end.extend(gone)
+        shown.extend(bookings().keys().filter(reference => process.stdout().contains(reference)))
       }
     }
   })
