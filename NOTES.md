@@ -37,10 +37,12 @@
 - Ctrl-C, SIGTERM and SIGHUP wait for the calls under way, including an earlier run's, and then release the holds, except as rule 14 says. If the last confirmation was already under way, the itinerary is still confirmed.
 - After a signal that comes too late to stop `rebook`, a hold that runs short is still asked for again, by rule 14. The plan falls through if that gives another day or none, or if a confirmation is refused.
 - `book` never cancels a booking from an earlier run. If it no longer fits, it's named in the conflict, for the user to cancel.
-- A run waits 30 seconds for an earlier run's calls to land, if that run was killed or left a call unsettled, or if the file's providers show the journey partly done. It then releases that run's holds.
+- A run waits 30 seconds for an earlier run's calls to land, if that run was killed or left a call unsettled, or if the file's providers show the journey partly done. It then releases that run's holds. Only in the first two cases does it say that an earlier run didn't finish, so after a clean stop for Ctrl-C it says that the journey is partly booked.
 - If one of those can't be released, a provider can't list what it has, or an event is found booked twice, the run releases the rest, reports all that it found or couldn't find out, and books nothing.
 - The fees that are printed are those of this run's calls, including any for releasing an earlier run's hold, and those that earlier runs never printed. Such a fee is learned by releasing its reference again, and if that gets no answer, the run books nothing.
 - The fee for a booking that the user cancels by hand is only shown if no run had ended with that booking, as after a kill. It then counts as untold, so it stops one run in another currency.
+- A booking is only said to have gone if a run had ended with it, and none has since begun to cancel it. Otherwise it can't be told from a hold that ran out, or a run's own cancellation.
+- That's said once, by any of the three commands, and before the wait. If the event's URL has changed, it's said after the wait, and only once both URLs have answered.
 - If the currency has changed and a booking is stray too, the line about the currency comes first, and then the stray bookings.
 - If a provider also can't answer, a changed currency still gives exit 2, and so does a stray booking in `book`, since running again wouldn't help. The report names that provider too. So `book` takes a provider that has moved for a stray's while its old URL answers and its new one doesn't. `rebook` and `cancel` then cancel nothing, and exit with 3.
 - The old provider of an event that's now `booked_on` still has to answer. If it's down, the run exits with 3 until it's back or forgotten.

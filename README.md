@@ -93,6 +93,8 @@ With `--csv`, `book` and `rebook` print a confirmed itinerary as one row for eac
 
 Holds under an old name or at an old provider are released. A fee that a run was charged and never printed is among the fees of the next run that can learn it. It's only repeated if that run dies as it prints, or says that it couldn't print or save.
 
+**If a booking has gone, and no run canceled it, it's booked again,** even by a `book --csv` that you only run for the rows. The run first says so on standard error, as in `flight: booking REF is no longer at its provider`. A provider that has only moved doesn't count.
+
 **The memory goes by the journey's name, for one user of one machine.** From another machine, user or state folder, a run only finds what the file's own providers list. A journey that was booked before petjourney had a memory is remembered from its next run, so run it once before you edit it.
 
 ### Renaming a journey
@@ -183,7 +185,7 @@ The rest is only tested:
 - That a confirmation, or a cancellation by `rebook`, isn't sent again after its 30 seconds, even if the machine slept. That a signal stops the run cleanly, and holds back a cancellation that's waiting for its save.
 - That `rebook` and `cancel` do go on to cancel when they may, and the lists that they show of what they would do.
 - That a run ends, and with an itinerary if there is one. That a conflict has no needless line, and the order in which holds are confirmed.
-- The memory itself: that it's saved and read back whole, that it leaves the file's events as they are, which events it takes for old ones, that a new URL takes over from an old one, and that a booking is dropped once it's no longer listed. So it's only tested, as a whole, that an edited file books nothing twice, and that each fee is told once and in the right currency.
+- The memory itself: that it's saved and read back whole, that it leaves the file's events as they are, which events it takes for old ones, that a new URL takes over from an old one, and that a booking is named and dropped once it's no longer listed. So it's only tested, as a whole, that an edited file books nothing twice, and that each fee is told once and in the right currency.
 - That a renamed journey is refused, and that `cancel` says when it found nothing.
 - That the lock keeps a second run out, that a killed run stays marked as unsettled, that recovery's wait is 30 seconds, and that providers list what an earlier run left. So it's only tested, as a whole, that running again books nothing twice.
 

@@ -451,6 +451,23 @@ test "a booking is stray while the new URL can't list it" {
   })
 }
 
+test "a booking hasn't gone if only its old URL doesn't list it, even while the new one is down" {
+  with_booked_journey(first => {
+    set_peer_behavior("a", Behavior { response: :status(200), body: "[]" })
+    set_peer("new_a", :down)
+    unsure = book(File { airline: :new_a })
+    expect unsure.exit_code == 3 and said_to_be_gone(unsure.stderr) == []
+
+    set_peer("new_a", :ok)
+    if each(false, true) {
+      expect book(File { airline: :new_a }) == CommandResult { stdout: first }
+    } else {
+      cancel_by_hand("a")
+      expect said_to_be_gone(book(File { airline: :new_a }).stderr).size == 1
+    }
+  })
+}
+
 test "another spelling of a URL is the same provider" {
   with_booked_journey(_ => {
     write_file(memory_path(), remembered().replace(peer_address("a"), peer_address("a") + "/"))

@@ -25,7 +25,7 @@ data Entry { event: Name, url: Text, references: Map<Text, Standing> }
 
 type Standing =
   | in_doubt  // it may be anything, and if it has closed, that may have cost a run a fee
-  // a run ended with it booked, and none has begun to cancel it, so only the user can have
+  // a run ended with it booked, and none has begun to cancel it, so no run can have
   | booked
 
 pub type Ledger {
@@ -42,6 +42,8 @@ pub shared port Memory = Ledger {
   currency,
   set_currency,
   references_of,
+  bookings_of,
+  doubts_of,
   add,
   add_listed,
   forget,
@@ -118,6 +120,14 @@ fn Ledger.set_currency(edit self, currency: Str) { @journey.currency = currency 
 
 fn Ledger.references_of(self, event: Size) -> List<Text> { @references[event].keys() }
 
+fn Ledger.bookings_of(self, event: Size) -> List<Text> { @references_that_are(:booked, event) }
+
+fn Ledger.doubts_of(self, event: Size) -> List<Text> { @references_that_are(:in_doubt, event) }
+
+fn Ledger.references_that_are(self, standing: Standing, event: Size) -> List<Text> {
+  @references_of(event).filter(reference => @references[event].get(reference) == standing)
+}
+
 fn Ledger.add(edit self, event: Size, reference: Str) {
   if not @references[event].has(reference) { @set(event, reference, :in_doubt) }
 }
@@ -155,7 +165,7 @@ fn Ledger.forget(edit self, event: Size, reference: Str) {
   @version += 1
 }
 
-// Forgets the bookings that the provider no longer lists. Their fees are the user's own doing.
+// Forgets the bookings that the provider no longer lists. No run is to blame for their fees.
 fn Ledger.forget_canceled(edit self, event: Size, listed: [Text]) {
   @references[event].retain((known, standing) => standing is :in_doubt or listed.has(known))
   @version += 1

@@ -571,7 +571,7 @@ test "a stray booking that may not have gone keeps the run from finishing" {
 // Starts a run whose providers each take a second to reply, and returns once this call has come.
 fn start_until(call: Str, command: Str, file: File = put_off) -> scenarios.HostProcess {
   Peers.reply_delay_ms = 1000
-  process = start_command(prepare(command, file, 680))
+  process = start_command(prepare(command, file, if command == "book" { 0 } else { 680 }))
   while not Peers.calls.has(call) {
     expect process.exit_code() is none
     wait(100ms)
@@ -1065,6 +1065,16 @@ test "a flight that the airline has canceled is only replaced after saying so" {
     expect process.wait_for_exit(2s) == 0 and booked() == first_bookings
     expect process.stderr().count("no longer") == 1 and process.stdout() == whole_sheet()
     expect run_csv("book", File {}) == CommandResult { stdout: whole_sheet() }
+  })
+}
+
+test "a booking that goes just after it's listed is named too" {
+  with_booked_journey(_ => {
+    process = start_until("a list", each("book", "rebook", "cancel"), File {})
+    reference = close_booking("a", 0)
+    expect process.wait_for_exit(1m) == 0
+    expect process.stderr()
+      .starts_with("flight: booking {reference} is no longer at its provider\n")
   })
 }
 

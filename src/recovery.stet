@@ -3,6 +3,7 @@
 // `journey` is as the file has it, and `recalled` is the same with its former events at the end,
 // and in the currency of the earlier runs.
 import io
+import printf
 import tasks
 import ./budgets { Goal }
 import ./calls { Booked, Reply, Reservation }
@@ -90,21 +91,58 @@ pub fn settle_all(
   }
 
   var listings = list_leftovers(journey)
+  tell_what_has_gone(recalled, listings)  // before any wait, so that the user has time to stop it
   if may_have_earlier_calls or is_partly_done(journey, listings) {
-    wait_for_earlier_calls()
+    wait_for_earlier_calls(may_have_earlier_calls)
     listings = list_leftovers(journey)
   }
 
   all = add_former_listings(recalled, listings)
+  tell_what_has_gone(recalled, all)
   tasks.map_index(recalled.events.size, event => settle(goal, recalled, event, all[event]))
 }
 
 // If that run was killed, or gave up on a provider, any of its calls may still be on its way.
-fn wait_for_earlier_calls() {
-  io.print_error(
-    "an earlier run didn't finish, so waiting {providers.max_call_delay} for its calls"
-  )
-  _ = tasks.sleep(providers.max_call_delay)
+fn wait_for_earlier_calls(was_unfinished: Bool) {
+  delay = providers.max_call_delay
+  if was_unfinished {
+    io.print_error("an earlier run didn't finish, so waiting {delay} for its calls")
+  } else {
+    io.print_error(
+      "this journey is partly booked, so waiting {delay} in case a call is still on its way"
+    )
+  }
+
+  _ = tasks.sleep(delay)
+}
+
+// Names each remembered booking that its provider no longer lists, and then forgets it.
+fn tell_what_has_gone(recalled: Journey, listings: [Listing]) {
+  for event, listing in listings {
+    name = recalled.events[event].name
+    if not is_listed_everywhere(name, recalled, listings) { continue }
+
+    listed = listing.references()
+    for reference in Memory.bookings_of(event) {
+      if not listed.has(reference) { tell_of_gone_booking(name, reference) }
+    }
+
+    Memory.forget_canceled(event, listed)
+  }
+}
+
+// Until each of an event's URLs has answered, a provider may only have moved from one to another.
+fn is_listed_everywhere(name: Str, recalled: Journey, listings: [Listing]) -> Bool {
+  for at, event in recalled.events {
+    if event.name == name and listings.get(at) is not some(:listed(_)) { return false }
+  }
+
+  true
+}
+
+fn tell_of_gone_booking(name: Str, reference: Str) {
+  shown = printf.replace_control_chars(reference)
+  io.print_error("{name}: booking {shown} is no longer at its provider")
 }
 
 fn list_leftovers(journey: Journey) -> List<Listing> {
@@ -191,7 +229,7 @@ fn settle(goal: Goal, journey: Journey, event: Size, listing: Listing) -> Settle
   claim goal is :cancel(_) or result.spares.is_empty()
   claim before Provider.ask(asked, call) {
     ((any leftover in listing.leftovers() { call == :release(leftover.reference) })
-        or (last Memory.references_of(event) returned known
+        or (last Memory.doubts_of(event) returned known
           and any reference in known { call == :release(reference) }))
       and providers.of_event(journey, event) is some(its_own)
       and identical(its_own, asked)
@@ -206,10 +244,10 @@ fn settle(goal: Goal, journey: Journey, event: Size, listing: Listing) -> Settle
       }
     }
 
-  // So is all that's remembered, since that's how the fee for one that has closed is learned.
+  // So is all that's in doubt, since that's how the fee for one that has closed is learned.
   claim journey.events[event].source is :already_booked(_)
     or listing is :failed(_)
-    or (last Memory.references_of(event) returned known and every reference in known {
+    or (last Memory.doubts_of(event) returned known and every reference in known {
       any Provider.ask(_, call) returned reply {
         call == :release(reference) and result.accounts_for(event, reference, reply)
       }
@@ -238,8 +276,8 @@ fn settle(goal: Goal, journey: Journey, event: Size, listing: Listing) -> Settle
   if listing is :failed(reason) { return Settlement { is_listed: false, problem: reason } }
   provider = providers.of_event(journey, event) else return Settlement {}
   listed = listing.references()
-  Memory.forget_canceled(event, listed)
-  references = listed + Memory.references_of(event).filter(known => not listed.has(known))
+  bookings = Memory.bookings_of(event)
+  references = listed + Memory.doubts_of(event).filter(known => not listed.has(known))
   var settlement = Settlement {}
   for at, reference in references {
     invariant every done in references[..at] {
@@ -248,12 +286,13 @@ fn settle(goal: Goal, journey: Journey, event: Size, listing: Listing) -> Settle
       }
     }
 
-    settlement.record(
-      goal,
-      event,
-      reference,
-      memory.follow_up(event, provider, :release(reference)),
-    )
+    reply = memory.follow_up(event, provider, :release(reference))
+    settlement.record(goal, event, reference, reply)
+
+    // A booking can also go just after it's listed.
+    if reply is :closed(_) and bookings.has(reference) {
+      tell_of_gone_booking(journey.events[event].name, reference)
+    }
   }
 
   settlement
