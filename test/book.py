@@ -31,10 +31,10 @@ def run_with(providers, journey, command="book", *options, errors="progress"):
                                 stdout=subprocess.PIPE, stderr=progress, text=True)
 
 
-def finish(providers, run, exit_code):
+def finish(providers, run, exit_code, seconds=120):
     """Returns what the run printed, and each event's booked date. No hold may be left."""
     try:
-        output, _ = run.communicate(timeout=120)
+        output, _ = run.communicate(timeout=seconds)
     finally:
         run.kill()
     assert run.returncode == exit_code, (run.returncode, output)
@@ -164,6 +164,31 @@ def ten_choices_of_a_booking_to_move_are_made():
     assert moved == {f"e{i}": day(10 * i + 4 + i % 2) if i else day(0) for i in range(20)}, moved
 
 
+def quote_for_new_gaps(size, old_gap, new_gaps):
+    """Books a chain from 2027-04-06, changes these gaps, and returns the lines of rebook's quote."""
+    calendars = {f"e{i}": {"dates": [day(n) for n in range(95, 590)], "fee": 10} for i in range(size)}
+    journey = {**chain(size, 589, old_gap), "earliest": "2027-04-01"}
+    providers, run = start(journey, calendars)
+    finish(providers, run, 0)
+
+    for at, gap in new_gaps.items():
+        journey["gaps"][at].update(gap)
+    output, _ = finish(providers, run_with(providers, journey, "rebook"), 4, seconds=10)
+    moves = output.split("It would book:\n")[1].split("These bookings")[0]
+    return output.splitlines()[0], [line.split()[:2] for line in moves.splitlines()]
+
+
+def a_chain_is_quoted_in_seconds_when_its_gaps_change():
+    reason, moves = quote_for_new_gaps(28, {"min_days": 7}, {13: {"min_days": 8}})
+    assert "would come to 140.00 EUR" in reason and moves[0] == ["2027-07-14", "e14"], (reason, moves)
+    assert moves == [[day(95 + 7 * i + 1), f"e{i}"] for i in range(14, 28)], moves
+
+    shorter = {at: {"min_days": 6, "max_days": 6} for at in range(23)}
+    reason, moves = quote_for_new_gaps(24, {"min_days": 7, "max_days": 7}, shorter)
+    assert "would come to 230.00 EUR" in reason and moves[0] == ["2027-04-12", "e1"], (reason, moves)
+    assert moves == [[day(95 + 6 * i), f"e{i}"] for i in range(1, 24)], moves
+
+
 def a_hundred_bookings_move_and_then_stray():
     calendars = {f"e{i}": {"dates": [day(i)]} for i in range(100)}
     journey = chain(100, 100, {})
@@ -239,6 +264,7 @@ for check in [the_demo_is_booked, ctrl_c_releases_a_hold_that_is_on_its_way,
               a_hundred_events_are_booked_put_off_and_canceled,
               a_hundred_rows_are_printed_and_no_fee_is_lost_with_standard_error,
               ten_choices_of_a_booking_to_move_are_made, a_hundred_bookings_move_and_then_stray,
+              a_chain_is_quoted_in_seconds_when_its_gaps_change,
               a_new_name_is_refused_unless_the_file_is_piped,
               two_years_of_near_misses_are_a_conflict, six_visits_to_one_vet_are_booked,
               six_visits_in_five_days_are_a_conflict_before_every_flight]:
