@@ -150,3 +150,76 @@ test "a conflict can't be met, and needs every one of its parts" (seed: u64) {
     expect best_of(needed, blamed[..at] + blamed[at + 1..], 4) is not none
   }
 }
+
+// ## Long chains, against a model that only works for a chain
+
+// An event's booking, and the gap from the event before it.
+data Link { booking: Booking, min_days: schedule.Days, max_days: schedule.Days }
+
+type GapChange = one_grows | one_shrinks | all_are_fixed
+
+// The bookings met every gap until the change. The events are in any order in the file.
+fn draw_chain(edit rng: random.Rng, size: Size, change: GapChange) -> List<Link> {
+  var events = List.filled_by(size, event => Size(event)), date = 0
+  if rng.below(2) == 0 { rng.shuffle(edit events) }
+  most_slack = rng.below(3)
+  most_fee = 1 + rng.below(2) * 50
+  var links = List<Link>()
+  for event in events {
+    date += 40
+    booking = Booking { event, date, fee: Fee(calls.Money.units(1 + rng.below(most_fee))) }
+    links.push(Link {
+      booking,
+      min_days: 40 - rng.below(most_slack + 1),
+      max_days: 40 + rng.below(most_slack + 1),
+    })
+  }
+
+  at = size / 4 + rng.below(size / 2)
+  days = 1 + rng.below(30)
+  match change {
+    :one_grows => links[at] = Link { ..links[at], min_days: 40 + days, max_days: 99 }
+    :one_shrinks => links[at] = Link { ..links[at], min_days: 0, max_days: 40 - days }
+    :all_are_fixed => for edit link in links { link = Link { ..link, min_days: 39, max_days: 39 } }
+  }
+
+  links
+}
+
+// In a chain, bookings can all be kept if each is a fitting distance from the last that's kept.
+fn most_fees_kept(links: [Link]) -> Int {
+  var ending_at = List<Int>()
+  for last, link in links {
+    var before = 0
+    for previous in 0..last {
+      between = links[previous + 1..=last]
+      days = link.booking.date - links[previous].booking.date
+      if between.sum(gap => gap.min_days) <= days <= between.sum(gap => gap.max_days) {
+        before = max(before, ending_at[previous])
+      }
+    }
+
+    ending_at.push(before + link.booking.fee.units)
+  }
+
+  ending_at.max() else 0
+}
+
+// A search whose work doubles with each event would never get through this.
+test "whichever gap of a long chain changes, the least in fees is found in time" (
+  seed: u64,
+  change: GapChange,
+) {
+  var rng = random.new(seed), search = Search(40), requirements = List<Requirement>()
+  links = draw_chain(edit rng, 40, change)
+  for at in 1..links.size {
+    (from, to) = (links[at - 1].booking.event, links[at].booking.event)
+    requirements.push(:min_gap(from, to, links[at].min_days))
+    requirements.push(:max_gap(from, to, links[at].max_days))
+  }
+
+  bookings = links.map(link => link.booking).sorted_by(booking => booking.event)
+  dates = search.best_keeping(requirements, bookings) else panic("a chain always has room")
+  kept = bookings.filter(booking => dates[booking.event] == booking.date)
+  expect kept.sum(booking => booking.fee.units) == most_fees_kept(links)
+}
