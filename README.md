@@ -189,21 +189,30 @@ The rest is only tested:
 - That a renamed journey is refused, and that `cancel` says when it found nothing.
 - That the lock keeps a second run out, that a killed run stays marked as unsettled, that recovery's wait is 30 seconds, and that providers list what an earlier run left. So it's only tested, as a whole, that running again books nothing twice.
 
-The tests compare the search and a whole rebooking with one that tries every schedule, and run the whole program against fake providers with late, lost and broken replies, signals, sleep, kills, power cuts, and edits and new names between runs.
+The tests compare the search and a whole rebooking with one that tries every schedule, and the least fees for a long chain with a model. They run the whole program against fake providers with late, lost and broken replies, signals, sleep, kills, power cuts, and edits and new names between runs.
 
 ## What's practical
 These times are against local providers. A chain of 100 events books in about 3 seconds. The number of calls can grow with the square of a chain's length, and one of 300 takes minutes. Each request for a hold waits for the memory to be saved, which took a third of a millisecond here, so a disk that's slow to sync adds to these times.
 
 | Visits to one provider | Time | Calls to it |
 |-|-|-|
-| 6, in any order | under a second | up to about 500 |
+| 6, in any order | under a second | up to about 700 |
 | 8, in any order | 1 to 3 seconds | up to about 1,500 |
-| 9, in any order | 10 to 20 seconds | about 1,500 |
-| 10, in any order | a minute | about 2,000 |
-| 20, in an order that the gaps set | under a second | about 700 |
+| 9, in any order | 10 to 20 seconds | up to about 2,300 |
+| 10, in any order | 1 to 2 minutes | up to about 3,000 |
+| 20, in an order that the gaps set | under a second | up to about 700 |
 
-More than nine that can come in any order isn't practical, and Ctrl-C has to wait while the search is working out its next plan. Gaps that set their order help most. A slow provider adds its delay to each call.
+More than nine visits that can come in any order isn't practical, and **that limit counts across providers.** Six at each of two vets take about 6 seconds, and seven at each didn't finish in two minutes. Ctrl-C has to wait while the search is working out its next plan. Gaps that set their order help most. A slow provider adds its delay to each call.
 
-`rebook` puts off a chain of 100 in about 2 seconds, and eight visits to one provider in 5. `cancel` takes under a second for 100. The time at least doubles with each separate choice of which booking to move, as when a gap grows and either end could give way. Ten such choices take under a second, 15 take a few seconds, and 20 take from 10 seconds to minutes. Changing every gap of a chain takes 5 seconds for 60 events, and 13 for 100.
+`rebook` puts off a chain of 100 in about 2 seconds, and eight visits to one provider in 3. `cancel` takes under a second for 100. When gaps change, `rebook` has to choose which bookings move, and it chooses again whenever a provider turns a day down:
 
-Visits that nearly fit on day after day cost more, since each day has to be tried. The worst case found for six has them all within five days, at a vet with one appointment every day. That conflict takes 3 to 5 seconds and 4,400 calls for a journey of two months, and 20 to 30 seconds for one of a year.
+| Change to a chain | Providers open | 28 events | 60 events | 100 events |
+|-|-|-|-|-|
+| One gap, or every gap alike | daily | under a second | under a second | under a second |
+| Each gap by its own amount | daily | under a second | under a second | can be over 30 seconds |
+| One gap, or every minimum alike | weekly | under a second | up to 4 seconds | up to 30 seconds |
+| Every gap, so that nothing fits | weekly | a few seconds | a minute | not practical |
+
+The time doubles with each separate choice, as when the gaps of unrelated pairs grow and either event of each could give way. Fifteen such choices take under a second, and 20 take about 20 seconds.
+
+Visits that nearly fit on day after day cost more, since each day has to be tried. The worst case found for six has them all within five days, at a vet with one appointment every day. That conflict takes about 6 seconds and 4,400 calls for a journey of two months, and over a minute for one of a year.

@@ -323,39 +323,52 @@ fn Search.cancel_least(self, requirements: [Requirement], bookings: [Booking]) -
 
   if @best_with(requirements, bookings) is some(dates) { return dates }
 
-  // At least one of these has to go.
+  // It either stays or goes, so no choice of bookings is tried twice. Once it stays, all those that
+  // it leaves no room for are outside their windows, and go without being tried.
+  disputed = try @disputed_booking(requirements, bookings)
+  rest = bookings.filter(other => other != disputed)
+  var trial = copy self
+
+  // allow(deep-input): it goes one level deeper for each of the journey's bookings, at most.
+  if_kept = trial.best_keeping(requirements + [disputed.requirement()], rest)
+  if_canceled = @cancel_least(requirements, rest)
+
+  prove every others: List<Day> {
+    if @may_choose(others, requirements) and keeps(others, disputed) {
+      if_kept is some(best) and not is_preferred(others, best, bookings)
+    }
+  } by {
+    if if_kept is some(best) { keeping_one(others, best, bookings, disputed) }
+  }
+
+  prove every others: List<Day> {
+    if @may_choose(others, requirements) and not keeps(others, disputed) {
+      if_canceled is some(best) and not is_preferred(others, best, bookings)
+    }
+  } by {
+    if if_canceled is some(best) { giving_one_up(others, best, bookings, disputed) }
+  }
+
+  kept = if_kept else return if_canceled
+  if if_canceled is some(dates) and cancels_less(dates, kept, bookings) { dates } else { kept }
+}
+
+fn Booking.requirement(self) -> Requirement { :booked_on(@event, @date) }
+
+// Given bookings that can't all be kept, picks the one to decide on first. Any would give the same
+// dates, but the search is quickest with one that's at odds with many others. So this keeps one
+// booking of a conflict, and picks the one that's then furthest outside its window.
+fn Search.disputed_booking(self, requirements: [Requirement], bookings: [Booking]) -> Booking? {
+  claim if result is none { bookings.is_empty() }
+
   at_odds = schedule.needed_among(bookings, kept => @best_with(requirements, kept) is none)
-  prove every dates: List<Day> {
-    if @may_choose(dates, requirements) {
-      any booking in at_odds { not keeps(dates, booking) }
-    }
-  }
-
-  var least: List<Day>? = none
-  for at, canceled in at_odds {
-    invariant if least is some(dates) { @is_clear(dates) and schedule.are_met(requirements, dates) }
-    invariant every others: List<Day> {
-      if @may_choose(others, requirements)
-          and any booking in at_odds[..at] { not keeps(others, booking) } {
-        least is some(best) and not is_preferred(others, best, bookings)
-      }
-    }
-
-    // allow(deep-input): it goes one level deeper for each of the journey's bookings, at most.
-    dates = @cancel_least(requirements, bookings.filter(other => other != canceled)) else continue
-    prove every others: List<Day> {
-      if @may_choose(others, requirements) and not keeps(others, canceled) {
-        not is_preferred(others, dates, bookings)
-      }
-    } by {
-      giving_one_up(others, dates, bookings, canceled)
-    }
-
-    if least is some(others) and not cancels_less(dates, others, bookings) { continue }
-    least = dates
-  }
-
-  least
+  first = at_odds.first() else try bookings.first()
+  spans = schedule.windows(requirements + [first.requirement()], @event_count) else return first
+  pushed_out = bookings.filter(booking => not is_within(booking, spans))
+  pushed_out.max_by(booking => {
+    span = spans[booking.event]
+    max(span.first - booking.date, booking.date - span.last)
+  }) else first
 }
 
 fn Search.best_with(self, requirements: [Requirement], kept: [Booking]) -> List<Day>? {
@@ -372,7 +385,7 @@ fn Search.best_with(self, requirements: [Requirement], kept: [Booking]) -> List<
   }
 
   var trial = copy self
-  trial.best(requirements + kept.map(booking => Requirement.booked_on(booking.event, booking.date)))
+  trial.best(requirements + kept.map(booking => booking.requirement()))
 }
 
 fn cancels_less(dates: [Day], others: [Day], bookings: [Booking]) -> Bool {

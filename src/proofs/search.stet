@@ -53,6 +53,19 @@ proof fn giving_one_up(dates: [Day], best: [Day], bookings: [Booking], canceled:
     <= bookings_lost(dates, bookings) - bookings_lost(dates, rest)
 }
 
+// Nor does a booking make any difference between dates that both keep it.
+proof fn keeping_one(dates: [Day], best: [Day], bookings: [Booking], kept: Booking) {
+  require keeps(dates, kept), keeps(best, kept)
+  require not is_preferred(dates, best, bookings.filter(other => other != kept))
+  claim not is_preferred(dates, best, bookings)
+
+  rest = bookings.filter(other => other != kept)
+  prove fees_lost(best, bookings) == fees_lost(best, rest)
+  prove fees_lost(dates, bookings) == fees_lost(dates, rest)
+  prove bookings_lost(best, bookings) == bookings_lost(best, rest)
+  prove bookings_lost(dates, bookings) == bookings_lost(dates, rest)
+}
+
 // Dates that stay inside the windows all cancel the bookings that are outside them.
 proof fn only_windows_count(dates: [Day], best: [Day], bookings: [Booking], spans: [Span]) {
   require dates.size == spans.size, best.size == spans.size
