@@ -159,6 +159,7 @@ Below, an itinerary is *possible* if it meets the file, keeps every booking that
 - Nothing is confirmed until every booking that has to go has gone, or while its own event has a booking.
 - A booking only counts as canceled if its provider says so, and any other answer stops the run. The result has each one as canceled, standing or in doubt.
 - No cancellation is sent until the memory has been told to ask for its fee, and a save has succeeded.
+- Once `rebook` has sent the last cancellation that its plan needs, a signal only stops it if a confirmation is refused, or a hold can't be had again for its day. After such a signal it makes no other plan, and if that one falls through, it asks for no more holds. Any other signal stops the run, unless it has canceled something and begun to confirm its plan.
 
 **`--csv`**
 - Each of the file's events has one row, and there are no others. It has the event's `booked_on` date, or else the date, reference and terms of a booking that the result has for it. Rows go by date, and then by name.
@@ -169,6 +170,7 @@ Below, an itinerary is *possible* if it meets the file, keeps every booking that
 
 A run begins with *recovery*, which asks the providers what earlier runs left. If an event has since been renamed, dropped, given another URL or marked `booked_on`, it asks that event's old provider too. **It's only tested that an old provider's answer, or its failure to answer, is taken into account.** So finding a stray booking is only tested, and what's done once it's found is proved.
 
+- No provider is called until the file has passed the check for a new name. What that check refuses is only tested.
 - Recovery holds, confirms and cancels nothing. At each provider that gives its list, it releases every hold that's listed or remembered, even if another release or provider fails.
 - If the file's providers show the journey partly done, or the last run is marked as unsettled, it first waits and lists again.
 - `book` keeps each booking that it finds, so that event isn't booked again.
@@ -182,7 +184,7 @@ The rest is only tested:
 - Reading the allowance, parsing the file, accepting a good one, telling which URLs are the same, sending each call to the right one over HTTP, reading the clocks and printing the result.
 - Reading `--csv`, turning the rows into text, that they agree with the usual itinerary, and that standard error has the rest of the report.
 - That any call is sent again if its reply is lost or breaks off, within four tries and 30 seconds.
-- That a confirmation, or a cancellation by `rebook`, isn't sent again after its 30 seconds, even if the machine slept. That a signal stops the run cleanly, and holds back a cancellation that's waiting for its save.
+- That a confirmation, or a cancellation by `rebook`, isn't sent again after its 30 seconds, even if the machine slept. That a signal reaches the planner, stops the run cleanly, and holds back a cancellation that's waiting for its save. That a `rebook` which says it's finishing cancels nothing more, and does go on to confirm.
 - That `rebook` and `cancel` do go on to cancel when they may, and the lists that they show of what they would do.
 - That a run ends, and with an itinerary if there is one. That a conflict has no needless line, and the order in which holds are confirmed.
 - The memory itself: that it's saved and read back whole, that it leaves the file's events as they are, which events it takes for old ones, that a new URL takes over from an old one, and that a booking is named and dropped once it's no longer listed. So it's only tested, as a whole, that an edited file books nothing twice, and that each fee is told once and in the right currency.

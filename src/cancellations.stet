@@ -27,6 +27,13 @@ spec fn Planner.has_to_cancel(self, booked: Booked) -> Bool {
     and not (booked.event < @plan.size and @plan[booked.event] == booked.reservation.offer.date)
 }
 
+// Whether nothing has to go, besides any booking whose cancellation is under way.
+spec fn Planner.has_no_other_to_cancel(self) -> Bool {
+  every booked: Booked {
+    not @has_to_cancel(booked) or booked == @cancellation?.booked
+  }
+}
+
 // Whether the event is held or booked for this date, and has no call under way.
 spec fn is_ready_for(stage: Stage, movable: Reservation?, date: Day) -> Bool {
   match stage {
@@ -166,6 +173,15 @@ pub fn Planner.next_cancellation(edit self, now: Instant) -> Booked? {
 
 // Call this just before the chosen cancellation is sent, and only send it if this returns true.
 pub fn Planner.send_cancellation(edit self) -> Bool {
+  claim result == (old @halt is none) and @halt == old @halt
+
+  // A signal stops counting as the last one is sent, and no sooner, unless nothing is to be booked.
+  claim if old @course is :free {
+    (@course is not :free) == (result and @event_count() > 0 and @has_no_other_to_cancel())
+  } else {
+    @course == old @course
+  }
+
   if @halt is not none { return false }
   is_last = @bookings_to_go().all(booked => booked == @cancellation?.booked)
   if is_last and not @plan.is_empty() { @bind() }

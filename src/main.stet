@@ -14,6 +14,7 @@ import ./journeys { Journey }
 import ./memory { Memory, Saves }
 import ./planner { Outcome }
 import ./providers
+import ./recovery
 import ./renames
 import ./report
 import ./schedule
@@ -26,6 +27,7 @@ claim never uses network except [worker.book]
 claim never uses network except [providers.Provider.send]  // so every call gets its retries
 claim never uses worker.book except [book]
 claim never uses Memory.forget except [memory.follow_up, memory.cancel, conclude]
+claim never uses Memory.forget_canceled except [recovery.tell_what_has_gone]
 
 // Books the appointments, papers and flights for a pet's move.
 data Options { command: Command }
@@ -85,6 +87,14 @@ fn book(goal: Goal, file: Path, journey: Journey, is_csv: Bool, signals: SignalQ
       and any turns.begin(name) returned turn {
         name == journey.name and turn.may_have_earlier_calls == may_have_earlier_calls
       }
+  }
+
+  // No provider is called until this file has been checked for a new name, and it's then
+  // remembered.
+  claim before memory.recall(_, _, run_from) {
+    any renames.take_file(_, checked, name) returned taken {
+      checked.bytes == file.bytes and name == journey.name and taken?.full_path == run_from
+    }
   }
 
   claim before Turn.mark_as_settled(_) {

@@ -172,6 +172,27 @@ pub type Planner {
   }
   claim every stray in @strays { stray.event >= @stages.size }
 
+  // Once a plan is paid for, no signal stops the run unless a reply undoes that plan. If one has
+  // come, no other plan is ever made.
+  claim every pub method except [
+    interrupt,
+    send_cancellation,
+    next_call,
+    record,
+    inherit,
+    allow_cancellations,
+  ] { @course == old @course }
+  claim every pub method {
+    if old @course is :finishing {
+      @plan == old @plan and (@course is :finishing or @halt is not none)
+    }
+  }
+  claim every pub method except [record, inherit, allow_cancellations] {
+    if old @course is not :free {
+      @course is not :free and (@halt == old @halt or @halt is not some(:interrupted))
+    }
+  }
+
   // An event isn't confirmed while it has a booking, or asked for that booking's day.
   claim every event, stage in @stages {
     if @movable[event] is some(booking) { may_stand_beside(stage, booking.offer.date) }
@@ -366,6 +387,15 @@ spec fn may_follow(call: Call, stage: Stage) -> Bool {
   }
 }
 
+// Whether it's a refusal, or says that the planned day, which was asked for first, can't be had.
+spec fn undoes_plan(call: Call, reply: Reply) -> Bool {
+  match (call, reply) {
+    (:confirm(_), :closed(_)) | (:hold(_, _), :unavailable) => true
+    (:hold(_, window), :held(offer, _)) => offer.date != window.first
+    else => false
+  }
+}
+
 spec fn is_committing(stage: Stage) -> Bool {
   stage is :calling(:confirm(hold), _) and not hold.offer.is_refundable
 }
@@ -449,6 +479,12 @@ pub fn Planner.inherit(edit self, event: Size, take booking: Reservation) {
 // Abandons the plan, unless its last cancellation has been sent. Calls that are under way still
 // finish, and all holds are then released.
 pub fn Planner.interrupt(edit self) {
+  claim if old @course is :free {
+    @halt is not none
+  } else {
+    @course is :finishing and @halt == old @halt
+  }
+
   if @course is :free { @stop(:interrupted) } else { @course = :finishing }
 }
 
@@ -500,6 +536,13 @@ pub fn Planner.next_call(edit self, event: Size, now: Instant) -> Call? {
     }
 
   claim if result is some(:hold(_, _) | :confirm(_)) { old @halt is none }
+
+  // A signal stops counting once a run that has canceled something begins to confirm.
+  claim (@course is :free)
+    == (old @course is :free
+      and not (result is some(:confirm(_))
+        and @budget is some(budget)
+        and not budget.canceled.is_empty()))
 
   // A booking is only canceled if it's refundable, and the plan can't keep it or there's no plan.
   claim if result is some(:cancel(booking)) {
@@ -767,6 +810,14 @@ pub fn Planner.record(edit self, event: Size, reply: Reply) {
       and (reply is :unavailable or (reply is :held(offer, _) and skip.span.last < offer.date)))
 
   claim if reply is :no_answer(_) { @commitment == old @commitment }
+
+  // A signal that was put off stops the run if this reply undoes the plan, and only then.
+  claim (old @stages)[event] is :calling(call, _)
+    and if undoes_plan(call, reply) {
+      old @course is not :finishing or @halt is not none
+    } else {
+      @course == old @course and (@halt == old @halt or @halt is not some(:interrupted))
+    }
 
   // Whenever a reservation ends with a fee, that fee is recorded once, and no other is added or
   // lost. A request for a hold that's answered with a fee has yet to end, since it's then released.

@@ -118,6 +118,12 @@ fn wait_for_earlier_calls(was_unfinished: Bool) {
 
 // Names each remembered booking that its provider no longer lists, and then forgets it.
 fn tell_what_has_gone(recalled: Journey, listings: [Listing]) {
+  claim before Memory.forget_canceled(event, listed) {
+    last Memory.bookings_of(event) returned known and every reference in known {
+      listed.has(reference) or tell_of_gone_booking(_, reference) called
+    }
+  }
+
   for event, listing in listings {
     name = recalled.events[event].name
     if not is_listed_everywhere(name, recalled, listings) { continue }

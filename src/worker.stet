@@ -294,6 +294,12 @@ fn work_on_cancellations(recalled: Journey) {
       and identical(its_own, asked)
   }
 
+  // The planner has the last word, and so knows whether a signal came before it was sent.
+  claim before Provider.cancel_by(_, _, _) {
+    last Plan.send_cancellation returned true
+      and after Plan.next_cancellation returned _ { Plan.send_cancellation called }
+  }
+
   // It's made once, and its own reply is recorded before the next is chosen.
   claim before Plan.record_cancellation(reply) {
     Plan.record_cancellation.calls.size + 1 == memory.cancel.calls.size
