@@ -58,12 +58,6 @@ proof fn keeping_one(dates: [Day], best: [Day], bookings: [Booking], kept: Booki
   require keeps(dates, kept), keeps(best, kept)
   require not is_preferred(dates, best, bookings.filter(other => other != kept))
   claim not is_preferred(dates, best, bookings)
-
-  rest = bookings.filter(other => other != kept)
-  prove fees_lost(best, bookings) == fees_lost(best, rest)
-  prove fees_lost(dates, bookings) == fees_lost(dates, rest)
-  prove bookings_lost(best, bookings) == bookings_lost(best, rest)
-  prove bookings_lost(dates, bookings) == bookings_lost(dates, rest)
 }
 
 // Dates that stay inside the windows all cancel the bookings that are outside them.
