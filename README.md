@@ -86,7 +86,7 @@ With `--csv`, `book` and `rebook` print a confirmed itinerary as one row for eac
 - However a run ends, "These bookings were canceled:" lists what it canceled.
 
 ## Changing the file after booking
-`book` remembers a journey between runs, even runs that were killed. It holds, confirms and cancels nothing, and exits with 2, in two cases:
+`book` remembers a journey between runs, even runs that were killed. It holds, confirms and cancels nothing, and exits with 2, if the journey has been renamed (see below), and in two other cases:
 
 - **A booking is stray:** the file no longer has an event of its name at its provider. Run `rebook`, cancel it with its provider, or put the file back. It isn't stray if the event is now `booked_on` that date, or if the event's new URL lists the same reference, so that the provider has only moved.
 - **The currency has changed,** while a booking stands or a fee is still untold. Every amount is then shown in the old currency. This stops `rebook` and `cancel` too.

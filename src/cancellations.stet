@@ -175,7 +175,7 @@ pub fn Planner.next_cancellation(edit self, now: Instant) -> Booked? {
 pub fn Planner.send_cancellation(edit self) -> Bool {
   claim result == (old @halt is none) and @halt == old @halt
 
-  // A signal stops counting as the last one is sent, and no sooner, unless nothing is to be booked.
+  // A plan that has events is bound as its last cancellation is sent, and no sooner.
   claim if old @course is :free {
     (@course is not :free) == (result and @event_count() > 0 and @has_no_other_to_cancel())
   } else {

@@ -537,7 +537,7 @@ pub fn Planner.next_call(edit self, event: Size, now: Instant) -> Call? {
 
   claim if result is some(:hold(_, _) | :confirm(_)) { old @halt is none }
 
-  // A signal stops counting once a run that has canceled something begins to confirm.
+  // A plan is also bound once a run that has canceled something begins to confirm it.
   claim (@course is :free)
     == (old @course is :free
       and not (result is some(:confirm(_))
