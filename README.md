@@ -21,6 +21,8 @@ Progress goes to standard error. The result has a provider's reference for each 
       2027-05-18  boarding     15.00 EUR to cancel        b6a58351-…-5-3
     Cancellation fees charged: none
 
+**`book` can pay fees, and has no allowance.** If a provider refuses to confirm a hold, `book` searches again, and may cancel a refundable booking that this run made. If nothing fits any more, it cancels all of those. It never cancels a booking that's nonrefundable or from an earlier run, but names it in the conflict if it's in the way. So with two nonrefundable events, you can pay for the first and then be refused the second.
+
 | Exit code | Meaning |
 |-|-|
 | 0 | The itinerary is confirmed, `cancel` has canceled every booking, or `check` found room for one. |

@@ -251,7 +251,7 @@ spec fn bookings_lost(dates: [Day], bookings: [Booking]) -> Int {
   bookings.sum(booking => if keeps(dates, booking) { 0 } else { 1 })
 }
 
-// The order that NOTES.md promises: the least in fees, the fewest canceled, and then the dates.
+// The order that README.md promises: the least in fees, the fewest canceled, and then the dates.
 pub spec fn is_preferred(dates: [Day], others: [Day], bookings: [Booking]) -> Bool {
   extra_fees = fees_lost(dates, bookings) - fees_lost(others, bookings)
   extra_lost = bookings_lost(dates, bookings) - bookings_lost(others, bookings)
