@@ -1,13 +1,14 @@
 // These tests run the real main several times, and edit the journey file between the runs.
-import codec
 import json
-import sha256
 import server/scenarios {
   Behavior, CommandResult, Peers, set_peer_behavior, main_host, peer_address, read_file,
   remove_file, set_disk_fault, run_command, set_peer, start_command, wait, write_file,
 }
 import ./fake_providers { Providers, Record, Service }
-import ./main
+import ./scenes {
+  cancel_by_hand, change_service, memory_path, no_fees, printed, run_or_kill, start_slowly,
+  start_until, times_told, with_tool,
+}
 
 with scenarios, Peers = vet_and_two_airlines()
 
@@ -66,17 +67,6 @@ fn File.write(self) {
   )
 }
 
-fn change_service(name: Str, change: fn(edit Service)) {
-  var service = Peers.services.get(name) else panic("no such service")
-  change(edit service)
-  Peers.services[name] = service
-}
-
-fn with_tool(scene: fn()) {
-  for peer in PeerName.all { _ = peer_address(peer.name) }
-  scenarios.run(main.main, autostart: false, settings: ["HOME=/home/ann"], scene)
-}
-
 fn book(file: File = File {}) -> CommandResult {
   file.write()
   run_command("book move.json")
@@ -94,64 +84,25 @@ fn with_booked_journey(scene: fn(Str)) {
   })
 }
 
-// Returns what a run printed, with REF for each reference, and a peer's name for its URL.
-fn printed(result: CommandResult) -> Text {
-  var text = result.stdout
-  for reference in Peers.records.keys() { text = text.replace(reference, "REF") }
-  for peer in PeerName.all {
-    text = text.replace(peer_address(peer.name), "<{peer.name}>")
-  }
-
-  text
-}
-
-fn cancel_by_hand(name: Str) {
-  fee = Peers.services.get(name)?.fee else panic("no such service")
-  for reference, record in copy Peers.records {
-    if record.service == name and record.status is :booked {
-      Peers.records[reference] = Record {
-        ..record,
-        status: :closed,
-        charged: fee,
-        was_canceled_by_hand: true,
-      }
-    }
-  }
-}
-
 // Whether anything has been held, confirmed or canceled since the calls were last cleared.
 fn has_changed_anything() -> Bool {
   Peers.calls.any(call => not call.ends_with(" list") and not call.ends_with(" release"))
 }
 
-// Kills a run once the providers have done the work of a call, and before it hears of that.
-fn kill_run(file: File, is_time: fn() -> Bool) {
+fn kill_run(file: File, call: Str) {
   file.write()
-  Peers.calls.clear()
-  Peers.reply_delay_ms = 1000
-  process = start_command("book move.json")
-  while not is_time() {
-    expect process.exit_code() is none
-    wait(500ms)
-  }
-
-  process.signal(:kill)
-  Peers.reply_delay_ms = 0
+  start_until(call, "book move.json").signal(:kill)
   Peers.calls.clear()
 }
 
 // ## The memory
-
-fn memory_path() -> Text {
-  "/home/ann/.local/state/petjourney/{codec.hex(sha256.sha256("biscuit"))}.json"
-}
 
 fn remembered() -> Text { read_file(memory_path()) else panic("nothing is remembered") }
 
 test "each reference is remembered by the time that its provider has it" {
   with_tool(() => {
     call = each("vet hold", "a hold", "a confirm")
-    kill_run(File {}, () => Peers.calls.has(call))
+    kill_run(File {}, call)
     for reference in Peers.records.keys() { expect remembered().contains(reference) }
   })
 }
@@ -192,7 +143,7 @@ test "a memory that can't be read stops the run, is left alone, and makes no lat
 
 test "a run that stops for its memory doesn't hide that the one before was killed" {
   with_tool(() => {
-    kill_run(File {}, () => Peers.calls.has("a list"))
+    kill_run(File {}, "a list")
     good = remembered()
     write_file(memory_path(), "")
     expect book().exit_code == 2
@@ -270,7 +221,7 @@ test "a flight isn't booked with another airline until the first is canceled" {
     expect result.exit_code == 2 and printed(result) == stray_flight
     expect not has_changed_anything()
 
-    cancel_by_hand("a")
+    _ = cancel_by_hand("a")
     after = book(File { airline: :b })
     expect after.exit_code == 0 and after.stdout.ends_with("fees charged: none\n")
     expect Peers.list(:booked) == ["b 2027-05-04", "vaccination 2027-04-06"]
@@ -289,7 +240,7 @@ test "a booking that's renamed, dropped or given another date stops the run unti
 
 test "a confirmation that a killed run never heard of is stray too" {
   with_tool(() => {
-    kill_run(File {}, () => Peers.calls.has("a confirm"))
+    kill_run(File {}, "a confirm")
     result = book(File { airline: :b })
     expect result.exit_code == 2 and printed(result) == stray_flight
     expect not has_changed_anything()
@@ -331,7 +282,7 @@ test "a booking that the file now has as booked on its date isn't stray, and is 
 
 test "a hold that was left under an old name or at an old provider is released" {
   with_tool(() => {
-    kill_run(File {}, () => Peers.calls.has("a hold"))
+    kill_run(File {}, "a hold")
     expect Peers.list(:held) == first_bookings
     expect book(File { visit: :rabies, airline: :b }).exit_code == 0
     expect Peers.list(:booked) == ["b 2027-05-04", "rabies 2027-04-06"] and Peers.list(:held) == []
@@ -356,7 +307,7 @@ test "nothing is booked while an old provider can't say what it has, until it's 
     expect book(File { airline: :b }).exit_code == 3 and not has_changed_anything()
 
     // These are the two ways that README.md gives.
-    cancel_by_hand("a")
+    _ = cancel_by_hand("a")
     if each(false, true) {
       remove_file(memory_path())
     } else {
@@ -382,7 +333,7 @@ test "an old provider that was full, never answered or was found empty isn't ask
       }
       else => {
         expect book().exit_code == 0
-        cancel_by_hand("a")
+        _ = cancel_by_hand("a")
         expect book(File { visit: :dropped, airline: :b }).exit_code == 2
       }
     }
@@ -396,7 +347,7 @@ test "an old provider that was full, never answered or was found empty isn't ask
 test "a booking that a killed run only listed is remembered" {
   with_booked_journey(_ => {
     remove_file(memory_path())
-    cancel_by_hand("vaccination")
+    _ = cancel_by_hand("vaccination")
     File {}.write()
     process = start_command("book move.json")
     wait(10s)
@@ -424,7 +375,7 @@ test "a provider that has moved is known by its references, and its old URL isn'
 test "a provider that moves after a run was killed is known by its hold or its booking" {
   with_tool(() => {
     call = each("a hold", "a confirm")
-    kill_run(File {}, () => Peers.calls.has(call))
+    kill_run(File {}, call)
     set_peer("a", :down, optional: true)
     expect book(File { airline: :new_a }).exit_code == 0
     expect Peers.list(:booked) == first_bookings and Peers.list(:held) == []
@@ -433,7 +384,7 @@ test "a provider that moves after a run was killed is known by its hold or its b
 
 test "a booking that both URLs list isn't stray, even if it was made from another machine" {
   with_booked_journey(_ => {
-    cancel_by_hand("a")
+    _ = cancel_by_hand("a")
     Peers.records["elsewhere"] = Record { service: "a", status: :booked, date: "2027-05-03" }
     expect book(File { airline: :new_a }).exit_code == 0 and not has_changed_anything()
   })
@@ -462,7 +413,7 @@ test "a booking hasn't gone if only its old URL doesn't list it, even while the 
     if each(false, true) {
       expect book(File { airline: :new_a }) == CommandResult { stdout: first }
     } else {
-      cancel_by_hand("a")
+      _ = cancel_by_hand("a")
       expect said_to_be_gone(book(File { airline: :new_a }).stderr).size == 1
     }
   })
@@ -471,7 +422,7 @@ test "a booking hasn't gone if only its old URL doesn't list it, even while the 
 test "another spelling of a URL is the same provider" {
   with_booked_journey(_ => {
     write_file(memory_path(), remembered().replace(peer_address("a"), peer_address("a") + "/"))
-    cancel_by_hand("a")
+    _ = cancel_by_hand("a")
     expect book().exit_code == 0 and Peers.calls.count(call => call == "a list") == 2
   })
 }
@@ -494,7 +445,7 @@ test "a journey isn't shown or booked in another currency until its bookings are
 
     expect not has_changed_anything()
 
-    for name in ["vaccination", "a"] { cancel_by_hand(name) }
+    for name in ["vaccination", "a"] { _ = cancel_by_hand(name) }
     afresh = book(File { is_in_pounds: true })
     expect afresh.exit_code == 0 and afresh.stdout.contains("640.00 GBP, nonrefundable")
     expect book().stdout
@@ -511,7 +462,7 @@ test "the currency comes first, and then any stray booking" {
 
 test "holds in the old currency are released, and only a fee for that stops the run, once" {
   with_tool(() => {
-    kill_run(File {}, () => Peers.calls.has("a hold"))
+    kill_run(File {}, "a hold")
     if each(false, true) {
       change_service("a", service => service.release_fee = 5)
       result = book(File { is_in_pounds: true })
@@ -531,7 +482,7 @@ test "holds in the old currency are released, and only a fee for that stops the 
 
 test "the old currency is kept while a provider can't say what it has" {
   with_booked_journey(_ => {
-    cancel_by_hand("vaccination")
+    _ = cancel_by_hand("vaccination")
     set_peer("a", :down)
     expect book(File { is_in_pounds: true }).exit_code == 3
 
@@ -544,7 +495,6 @@ test "the old currency is kept while a provider can't say what it has" {
 // ## Fees that weren't told
 
 const vaccination_fee = "Cancellation fees charged: 25.00 EUR\n  vaccination  25.00 EUR  REF\n"
-const no_fees = "Cancellation fees charged: none\n"
 
 // Airline A refuses to confirm its only flight, so a run cancels the vaccination.
 fn with_refusal(scene: fn()) {
@@ -556,7 +506,7 @@ fn with_refusal(scene: fn()) {
 
 test "a fee that a killed run was charged is told by the next, and by no other" {
   with_refusal(() => {
-    kill_run(File {}, () => Peers.calls.has("vet cancel"))
+    kill_run(File {}, "vet cancel")
     for fees in [vaccination_fee, no_fees] {
       result = book()
       expect result.exit_code == 1 and printed(result).ends_with(fees)
@@ -567,10 +517,7 @@ test "a fee that a killed run was charged is told by the next, and by no other" 
 test "a fee whose cancellation got no answer is told by the first run that can learn it" {
   with_refusal(() => {
     File {}.write()
-    Peers.reply_delay_ms = 1000
-    process = start_command("book move.json")
-    while not Peers.calls.has("a confirm") { wait(500ms) }
-    Peers.reply_delay_ms = 0
+    process = start_until("a confirm", "book move.json")
     set_peer_behavior("vet", Behavior { response: :late(1s), path: "/reservations/" })
     expect process.wait_for_exit(2m) == 3 and process.stdout().ends_with(no_fees)
     wait(2s)
@@ -595,7 +542,7 @@ test "a fee that couldn't be printed is told by the next run" {
 
 test "an untold fee is told in its own currency, even if its event has left the file" {
   with_refusal(() => {
-    kill_run(File {}, () => Peers.calls.has("vet cancel"))
+    kill_run(File {}, "vet cancel")
     file = File { visit: :dropped, airline: :b, is_in_pounds: true }
     result = book(file)
     expect result.exit_code == 2 and not has_changed_anything()
@@ -610,8 +557,8 @@ test "an untold fee is told in its own currency, even if its event has left the 
 test "a fee counts once if its provider answers at both its old URL and its new one" {
   with_tool(() => {
     change_service("a", service => service.release_fee = 5)
-    kill_run(File {}, () => Peers.calls.has("a hold"))
-    kill_run(File { airline: :new_a }, () => Peers.calls.has("new_a release"))
+    kill_run(File {}, "a hold")
+    kill_run(File { airline: :new_a }, "new_a release")
     expect printed(book(File { airline: :new_a }))
       .ends_with("charged: 5.00 EUR\n  flight  5.00 EUR  REF\n")
   })
@@ -619,12 +566,12 @@ test "a fee counts once if its provider answers at both its old URL and its new 
 
 test "a booking is still known as one after a killed run has listed it at another URL" {
   with_booked_journey(_ => {
-    cancel_by_hand("vaccination")
+    _ = cancel_by_hand("vaccination")
     File { airline: :new_a }.write()
     process = start_command("book move.json")
     wait(10s)
     process.signal(:kill)
-    cancel_by_hand("a")
+    _ = cancel_by_hand("a")
     expect book(File { airline: :new_a, is_in_pounds: true }).exit_code == 0
   })
 }
@@ -632,9 +579,7 @@ test "a booking is still known as one after a killed run has listed it at anothe
 test "a cancellation that lands after the kill, while the next run waits, is told too" {
   with_refusal(() => {
     File {}.write()
-    Peers.reply_delay_ms = 1000
-    process = start_command("book move.json")
-    while not Peers.calls.has("a confirm") { wait(500ms) }
+    process = start_slowly("book move.json", () => Peers.calls.has("a confirm"))
     set_peer_behavior("vet", Behavior { response: :slow(25s), path: "/reservations/" })
     wait(5s)
     process.signal(:kill)
@@ -643,13 +588,6 @@ test "a cancellation that lands after the kill, while the next run waits, is tol
     set_peer("vet", :ok)
     expect printed(book()).ends_with(vaccination_fee)
   })
-}
-
-// Returns how many of these reports have a fee for this reference.
-fn times_told(reference: Str, reports: [Text]) -> Int {
-  reports.count(
-    report => report.cut_text("Cancellation fees charged: ").1?.words().has(reference) == true
-  )
 }
 
 fn fees_that_runs_cost() -> List<Text> {
@@ -746,20 +684,10 @@ fn Step.play(self) -> CommandResult? {
 fn Step.run(self) -> (scenarios.HostProcess, Bool) {
   if @trouble is some(:down(peer)) { set_peer(peer.name, :down, optional: true) }
   @file.write()
-  Peers.calls.clear()
-  Peers.reply_delay_ms = 1000
-  process = start_command("book move.json")
-  while process.exit_code() is none {
-    if @trouble is some(:killed(at_call)) and Peers.calls.size >= at_call {
-      process.signal(:kill)
-      return (process, true)
-    }
-
-    wait(900ms)
-  }
-
+  call_count: Int? = if @trouble is some(:killed(at_call)) { at_call } else { none }
+  ran = run_or_kill("book move.json", call_count)
   if @trouble is some(:down(peer)) { set_peer(peer.name, :ok) }
-  (process, false)
+  ran
 }
 
 // The provider of every booking has to be named, unless the booking itself is.
@@ -795,7 +723,7 @@ test "however the file is edited and runs end, nothing is booked twice and no bo
   with_tool(() => {
     var shown = Set<Text>()  // the bookings that a run has ended with
     for step in story + [Step { file: last_file }] {
-      if step.canceled_by_hand is some(service) { cancel_by_hand(service.name) }
+      if step.canceled_by_hand is some(service) { _ = cancel_by_hand(service.name) }
       is_blocked = bookings().any((_, booking) => not step.file.accounts_for(booking))
       result = step.play()
 
@@ -842,7 +770,7 @@ test "whatever happens between runs, each says what has gone before it books, an
     var shown = Set.of(bookings().keys()), said = Set<Text>(), said_at_an_end = Set<Text>()
     var was_killed = false
     for step in story {
-      if step.canceled_by_hand is some(service) { cancel_by_hand(service.name) }
+      if step.canceled_by_hand is some(service) { _ = cancel_by_hand(service.name) }
       (process, is_killed) = step.run()
 
       gone = said_to_be_gone(process.stderr())

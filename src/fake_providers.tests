@@ -28,19 +28,19 @@ pub data Record {
   status: Status,
   date: Text = "",
   expiry: Moment = Moment.epoch(),
-  owner: Text = "biscuit",  // the name of the journey that asked for it
+  journey: Text = "biscuit",  // the one that asked for it
   currency: Text = "EUR",
   charged: Int = 0,
-  journey: List<Text> = [],  // the services that were in the file when it was asked for
+  services_in_file: List<Text> = [],  // when it was asked for
   was_canceled_by_hand: Bool = false,
 }
 
 pub shared type Providers {
   pub services: Map<Text, Service>,
   pub records: Map<Text, Record> = Map(),
-  pub name: Text = "biscuit",  // the journey file's
-  pub currency: Text = "EUR",  // likewise
-  pub is_busy: Bool = false,   // the first try of each call is told to come back in two seconds
+  pub journey: Text = "biscuit",  // the journey file's
+  pub currency: Text = "EUR",     // likewise
+  pub is_busy: Bool = false,      // the first try of each call is told to come back in two seconds
   pub tried: Set<List<Text>> = Set(),
   pub aliases: Map<Text, Text> = Map(),  // more names that peers answer to
   pub reply_delay_ms: Int = 0,           // between doing the work of any call and answering it
@@ -59,6 +59,10 @@ pub fn Providers.list(self, status: Status) -> List<Text> {
 }
 
 pub fn Providers.peer_of(self, name: Str) -> Text { @services.get(name)?.peer else name }
+
+pub fn Providers.peer_names(self) -> List<Text> {
+  Set.of(@services.keys().map(name => @peer_of(name)) + @aliases.keys()).keys()
+}
 
 pub fn Providers.event_of(self, name: Str) -> Text { @services.get(name)?.event else name }
 
@@ -108,7 +112,7 @@ fn Providers.leftovers(edit self, request: PeerRequest) -> FakeResponse {
 
   var items = List<Text>()
   for reference, record in @records {
-    if is_live(record, name) and request.query.get("journey") == record.owner {
+    if is_live(record, name) and request.query.get("journey") == record.journey {
       items.push(
         json.object().put("reference", reference).put("status", record.status.name).finish()
       )
@@ -123,7 +127,7 @@ fn Providers.hold(edit self, reference: Str, request: PeerRequest) -> FakeRespon
   name = @service_for(request.peer, request.text_at("event")) else panic("the wrong peer was asked")
 
   // Under any other name, a later run wouldn't find this reservation, and would book it again.
-  expect request.text_at("journey") == @name and request.text_at("currency") == @currency
+  expect request.text_at("journey") == @journey and request.text_at("currency") == @currency
   service = @services.get(name) else panic("it was just found")
   if not @records.has(reference) {
     date = service.dates.first_where(date => {
@@ -132,15 +136,15 @@ fn Providers.hold(edit self, reference: Str, request: PeerRequest) -> FakeRespon
     }) else return FakeResponse { body: `{"status": "unavailable"}` }
 
     expiry = request.at + service.hold_time
-    journey = @services.keys().filter(other => @services.get(other)?.is_in_file == true)
+    services_in_file = @services.keys().filter(other => @services.get(other)?.is_in_file == true)
     @records[reference] = Record {
       service: name,
       status: :held,
       date,
       expiry,
-      owner: @name,
+      journey: @journey,
       currency: @currency,
-      journey,
+      services_in_file,
     }
   }
 
@@ -205,7 +209,7 @@ fn Providers.first_service(self, peer: Str) -> Text {
 }
 
 fn Providers.check_confirmation(self, hold: Record) {
-  owned = @records.values().filter(record => record.owner == hold.owner)
+  owned = @records.values().filter(record => record.journey == hold.journey)
 
   // No event is booked twice, at any provider.
   expect not owned.any(
@@ -214,7 +218,7 @@ fn Providers.check_confirmation(self, hold: Record) {
 
   // Nothing nonrefundable is confirmed until every other event is held or booked.
   if @services.get(hold.service)?.is_refundable == false {
-    for other in hold.journey { expect owned.any(record => is_live(record, other)) }
+    for other in hold.services_in_file { expect owned.any(record => is_live(record, other)) }
   }
 }
 

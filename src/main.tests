@@ -7,6 +7,7 @@ import server/scenarios {
   run_command, set_peer, set_peer_behavior, start_command, wait, write_file,
 }
 import ./fake_providers { Providers, Record, Service, Status }
+import ./scenes { Percent, change_service, in_2027, printed, with_tool }
 
 with scenarios, Peers = usual_providers()
 
@@ -27,10 +28,6 @@ fn write_journey(events: Str, gaps: Str) {
 fn check_file(events: Str, gaps: Str = "") -> CommandResult {
   write_journey(events, gaps)
   run_command("check move.json")
-}
-
-fn with_tool(scene: fn()) {
-  scenarios.run(main, autostart: false, settings: ["HOME=/home/ann"], scene)
 }
 
 const jab = `{"name": "jab", "provider": "https://vet.example"}`
@@ -165,19 +162,6 @@ fn with_journey(scene: fn()) {
   })
 }
 
-fn change_service(name: Str, change: fn(edit Service)) {
-  var service = Peers.services.get(name) else panic("no such service")
-  change(edit service)
-  Peers.services[name] = service
-}
-
-// Returns what a run printed, with each random reference replaced by REF.
-fn printed(result: CommandResult) -> Text {
-  var text = result.stdout
-  for reference in Peers.records.keys() { text = text.replace(reference, "REF") }
-  text
-}
-
 test "book confirms an itinerary, and releases the holds that it backed away from" {
   with_journey(() => {
     result = run_command("book move.json")
@@ -227,8 +211,6 @@ test "a conflict comes with the fees for the bookings that were canceled" {
 }
 
 // ## Visits that share a provider
-
-fn in_2027(days: Str) -> List<Text> { days.words().map(day => "2027-{day}") }
 
 fn at_vet(days: Str) -> Service { Service { dates: in_2027(days), peer: "vet" } }
 
@@ -559,8 +541,6 @@ test "however flaky a shared provider is, nothing is hidden, and no conflict is 
     expect_nothing_hidden(result)
   })
 }
-
-type Percent = Int where 1 <= it <= 80
 
 // ## Running again
 

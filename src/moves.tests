@@ -1,8 +1,6 @@
 // These tests run the real main, to move a journey that's booked, call it off or print it as CSV.
-import codec
 import file_details
 import json
-import sha256
 import sim
 import tasks
 import server/scenarios {
@@ -10,11 +8,12 @@ import server/scenarios {
   run_command, set_disk_fault, set_peer, set_peer_behavior, start_command, wait, write_file,
 }
 import ./fake_providers { Providers, Record, Service }
-import ./main
+import ./scenes {
+  Percent, cancel_by_hand, change_service, in_2027, masked, memory_path, no_fees, printed,
+  run_or_kill, start_slowly, start_until, times_told, with_tool,
+}
 
 with scenarios, Peers = usual_providers()
-
-fn in_2027(days: Str) -> List<Text> { days.words().map(day => "2027-{day}") }
 
 fn usual_providers() -> Providers {
   flight = Service { dates: [], event: "flight", is_refundable: false }
@@ -26,6 +25,7 @@ fn usual_providers() -> Providers {
       ("b", Service { ..flight, dates: in_2027("05-04"), fee: 700 }),
       ("boarding", Service { dates: in_2027("05-04 05-18 06-01"), peer: "kennel", fee: 15 }),
     ]),
+    aliases: Map.of_pairs([("new_a", "a")]),
   }
 }
 
@@ -36,12 +36,6 @@ fn reset_providers() {
   Peers.allowance = none
   Peers.is_rebooking = false
   Peers.reply_delay_ms = 0
-}
-
-fn change_service(name: Str, change: fn(edit Service)) {
-  var service = Peers.services.get(name) else panic("no such service")
-  change(edit service)
-  Peers.services[name] = service
 }
 
 data File {
@@ -112,13 +106,6 @@ fn File.write(self) {
   write_journey(events, gaps, @currency)
 }
 
-const peers: List<Text> = ["vet", "ministry", "a", "new_a", "b", "kennel"]
-
-fn with_tool(scene: fn()) {
-  for peer in peers { _ = peer_address(peer) }
-  scenarios.run(main.main, autostart: false, settings: ["HOME=/home/ann"], scene)
-}
-
 // Returns each booking as "service 04-06", by date.
 fn booked() -> Text {
   Peers.list(:booked)
@@ -140,12 +127,13 @@ fn with_booked_journey(scene: fn(Str)) {
 }
 
 // Writes the file, tells the providers what they have to check, and returns the command line.
-fn prepare(command: Str, file: File, allowance: Int) -> Text {
+fn prepare(command: Str, file: File = put_off, allowance: Int = 680) -> Text {
   file.write()
   Peers.calls.clear()
   Peers.allowance = if command == "book" { none } else { allowance }
   Peers.is_rebooking = command == "rebook"
-  if allowance == 0 { "{command} move.json" } else { "{command} move.json --max-fees {allowance}" }
+  if command == "book" or allowance == 0 { return "{command} move.json" }
+  "{command} move.json --max-fees {allowance}"
 }
 
 fn run(command: Str, file: File, allowance: Int) -> CommandResult {
@@ -162,19 +150,6 @@ fn cancel(allowance: Int, file: File = File {}) -> CommandResult { run("cancel",
 fn asked_to(action: Str) -> List<Text> {
   Peers.calls.filter_map(call => call.strip_suffix(" {action}").map(peer => "{peer}"))
 }
-
-fn without_references(output: Str) -> Text {
-  var text = copy output
-  for reference in Peers.records.keys().sorted_by(known => -known.size) {
-    text = text.replace(reference, "REF")
-  }
-
-  text
-}
-
-fn printed(result: CommandResult) -> Text { without_references(result.stdout) }
-
-const no_fees = "Cancellation fees charged: none\n"
 
 const nothing_to_cancel = CommandResult {
   stdout: no_fees,
@@ -547,7 +522,7 @@ test "a cancellation that's declined stops the run at once, and its booking stil
   with_booked_journey(_ => {
     change_service("certificate", service => service.declines_to_cancel = true)
     process = start_command(prepare(either_command(), vaccinated, 680))
-    expect process.wait_for_exit(1s) == 3 and without_references(process.stdout()) == """
+    expect process.wait_for_exit(1s) == 3 and masked(process.stdout()) == """
       Not finished, because of the provider of certificate: it declined to cancel the booking
       These bookings still stand:
         2027-04-28  certificate  25.00 EUR to cancel        REF
@@ -564,27 +539,14 @@ test "a stray booking that may not have gone keeps the run from finishing" {
     change_service("boarding", service => service.cancel_answer = FakeResponse { status: 500 })
     result = rebook(15, File { has_boarding: false })
     expect result.exit_code == 3 and result.stdout.contains("of the old provider of boarding")
-    expect printed(result).contains("ask their providers:\n  boarding  REF  http")
+    expect printed(result).contains("ask their providers:\n  boarding  REF  <kennel>\n")
   })
-}
-
-// Starts a run whose providers each take a second to reply, and returns once this call has come.
-fn start_until(call: Str, command: Str, file: File = put_off) -> scenarios.HostProcess {
-  Peers.reply_delay_ms = 1000
-  process = start_command(prepare(command, file, if command == "book" { 0 } else { 680 }))
-  while not Peers.calls.has(call) {
-    expect process.exit_code() is none
-    wait(100ms)
-  }
-
-  Peers.reply_delay_ms = 0
-  process
 }
 
 // The fake providers check that the whole itinerary is still held when it lands.
 test "the holds outlast a cancellation that lands after the run has given up on it" {
   with_booked_journey(_ => {
-    process = start_until("ministry cancel", "rebook")
+    process = start_until("ministry cancel", prepare("rebook"))
     change_service("a", service => service.cancel_answer = FakeResponse { delay_ms: 600_000 })
     wait(15s)  // The third try is the one that lands.
     change_service("a", service => service.cancel_answer = none)
@@ -600,9 +562,7 @@ test "the holds outlast a cancellation that lands after the run has given up on 
 
 test "a release that gets no answer turns a 4 into a 3" {
   with_booked_journey(_ => {
-    Peers.reply_delay_ms = 1000
-    process = start_command(prepare("rebook", put_off, 0))
-    while asked_to("hold") == [] { wait(100ms) }
+    process = start_slowly(prepare("rebook", put_off, 0), () => asked_to("hold") != [])
     change_service("a", service => service.release_answer = FakeResponse { status: 500 })
     expect process.wait_for_exit(2m) == 3 and process.stdout().starts_with(stopped_at_680)
     expect Peers.list(:held) == ["a 2027-05-17"]
@@ -632,7 +592,7 @@ test "a hold that runs short between two cancellations is replaced before the se
 
 test "a cancellation isn't sent again if the holds ran out while the machine was asleep" {
   with_booked_journey(_ => {
-    process = start_until("ministry cancel", "rebook")
+    process = start_until("ministry cancel", prepare("rebook"))
     set_peer("a", :stall)
     wait(3s)
     move_clock(20m)
@@ -656,7 +616,7 @@ test "nothing is canceled in another currency, or while a provider can't say wha
 
 test "nothing more is canceled once the memory can't be saved" {
   with_booked_journey(_ => {
-    process = start_until("kennel cancel", either_command(), vaccinated)
+    process = start_until("kennel cancel", prepare(either_command(), vaccinated))
     set_disk_fault(:full)
     expect process.wait_for_exit(2s) == 3 and asked_to("cancel") == ["kennel"]
     expect process.stdout().starts_with("Not finished, because the journey can't be remembered: ")
@@ -711,8 +671,7 @@ test "nothing is canceled after a signal, and running again carries on" {
     command = either_command()
     process = start_until(
       each("a list", "kennel cancel", "ministry cancel", "a cancel"),
-      command,
-      vaccinated,
+      prepare(command, vaccinated),
     )
     sent = asked_to("cancel")
     process.signal(each(:int, :term, :hup))
@@ -732,7 +691,8 @@ test "nothing is canceled after a signal, and running again carries on" {
 
 test "a signal while the memory is being saved for a cancellation keeps it from being sent" {
   with_booked_journey(_ => {
-    process = start_until(each("kennel cancel", "ministry cancel"), either_command(), vaccinated)
+    process =
+      start_until(each("kennel cancel", "ministry cancel"), prepare(either_command(), vaccinated))
     sent = asked_to("cancel")
     set_disk_fault(:slow(2s))
     wait(2s)
@@ -746,17 +706,17 @@ const finishing = "finishing, since the old bookings have been given up\n"
 
 test "a signal once the last cancellation has been sent doesn't stop a move" {
   with_booked_journey(_ => {
-    process = start_until(each("a cancel", "kennel confirm"), "rebook")
+    process = start_until(each("a cancel", "kennel confirm"), prepare("rebook"))
     process.signal(each(:int, :term, :hup))
     expect process.wait_for_exit(2s) == 0 and booked() == moved_bookings
-    expect without_references(process.stdout()) == moved_itinerary + three_canceled + fees_of_680
+    expect masked(process.stdout()) == moved_itinerary + three_canceled + fees_of_680
     expect process.stderr().contains(finishing) and not process.stderr().contains("stopping")
   })
 }
 
 test "a signal before the last cancellation leaves the old flight" {
   with_booked_journey(_ => {
-    process = start_until("ministry cancel", "rebook")
+    process = start_until("ministry cancel", prepare("rebook"))
     process.signal(:int)
     expect process.wait_for_exit(2s) == 3 and process.stdout().contains("charged: 40.00 EUR\n")
     expect booked() == "vaccination 04-06, a 05-03" and Peers.list(:held) == []
@@ -767,11 +727,11 @@ test "a signal before the last cancellation leaves the old flight" {
 test "if a plan falls through after a signal, no other is looked for" {
   with_booked_journey(_ => {
     change_service("a", service => service.refuses = ["2027-05-17"])
-    process = start_until("a cancel", "rebook")
+    process = start_until("a cancel", prepare("rebook"))
     process.signal(:int)
     expect process.wait_for_exit(2s) == 3
     expect process.stdout().starts_with("Not finished: interrupted.\n")
-    expect without_references(process.stdout()).ends_with(three_canceled + fees_of_680)
+    expect masked(process.stdout()).ends_with(three_canceled + fees_of_680)
     expect booked() == "vaccination 04-06, certificate 05-12, boarding 05-18"
     expect asked_to("hold").size == 3 and Peers.list(:held) == []
   })
@@ -780,7 +740,7 @@ test "if a plan falls through after a signal, no other is looked for" {
 test "after a signal, a hold that runs short is only replaced by one for the same day" {
   with_booked_journey(_ => {
     change_service("a", service => service.hold_time = 64s)
-    process = start_until("a cancel", "rebook")
+    process = start_until("a cancel", prepare("rebook"))
     process.signal(:int)
     is_still_free = each(true, false)
     if not is_still_free {
@@ -801,15 +761,14 @@ test "after a refusal, a signal stops the search, but not a new plan that's been
       if not needs_more { service.dates = in_2027("05-03 05-17 05-18") }
     })
 
-    Peers.reply_delay_ms = 1000
-    process = start_command(prepare("rebook", put_off, 720))
     (action, count, exit_code) = if needs_more {
       each(("hold", 4, 3), ("cancel", 4, 3), ("cancel", 5, 0))
     } else {
       each(("hold", 4, 3), ("confirm", 4, 0))
     }
 
-    while asked_to(action).size < count { wait(100ms) }
+    process = start_slowly(prepare("rebook", put_off, 720), () => asked_to(action).size >= count)
+    expect process.exit_code() is none
     process.signal(:int)
     expect process.wait_for_exit(1m) == exit_code and Peers.list(:held) == []
     expect process.stderr().contains(finishing) == (exit_code == 0)
@@ -818,17 +777,11 @@ test "after a refusal, a signal stops the search, but not a new plan that's been
 
 test "a signal stops a rebooking that cancels nothing" {
   with_tool(() => {
-    process = start_until("kennel confirm", "rebook")
+    process = start_until("kennel confirm", prepare("rebook"))
     process.signal(:int)
     expect process.wait_for_exit(2s) == 3 and not process.stderr().contains(finishing)
     expect booked() == "vaccination 04-06, boarding 05-18" and Peers.list(:held) == []
   })
-}
-
-fn times_told(reference: Str, reports: [Text]) -> Int {
-  reports.count(
-    report => report.cut_text("Cancellation fees charged: ").1?.words().has(reference) == true
-  )
 }
 
 fn expect_each_fee_once(reports: [Text]) {
@@ -839,7 +792,7 @@ fn expect_each_fee_once(reports: [Text]) {
 
 test "the fees of a run that's killed as it cancels are told once, and need no allowance" {
   with_booked_journey(_ => {
-    start_until("a cancel", "rebook").signal(:kill)
+    start_until("a cancel", prepare("rebook")).signal(:kill)
     result = rebook(0)
     expect result.exit_code == 0 and booked() == moved_bookings
     expect printed(result).starts_with("{moved_itinerary}Cancellation fees charged: 680.00 EUR\n")
@@ -847,22 +800,10 @@ test "the fees of a run that's killed as it cancels are told once, and need no a
   })
 }
 
-// Closes the service's booking behind the program's back, and returns its reference.
-fn close_booking(service: Str, charged: Int) -> Text {
-  for reference, record in copy Peers.records {
-    if record.service == service and record.status is :booked {
-      Peers.records[reference] = Record { ..record, status: :closed, charged }
-      return reference
-    }
-  }
-
-  panic("it has a booking")
-}
-
 test "a booking that's canceled by hand after a run has left it standing shows no fee" {
   with_booked_journey(_ => {
-    start_until("kennel cancel", "rebook").signal(:kill)
-    _ = close_booking("a", 640)
+    start_until("kennel cancel", prepare("rebook")).signal(:kill)
+    expect cancel_by_hand("a").size == 1
     expect rebook(25).stdout.contains("fees charged: 40.00 EUR\n")
   })
 }
@@ -901,14 +842,14 @@ fn move_with_signal(change: Edit, hold_time: Duration, signal_at: Int?) -> Move 
   var moves = List<Move>()
   with_booked_journey(_ => {
     change_service("a", service => service.hold_time = hold_time)
-    Peers.reply_delay_ms = 1000
-    process = start_command(prepare("rebook", file_for(change), 680))
-    while Peers.calls.size <= (signal_at else 0) { wait(100ms) }
+    line = prepare("rebook", file_for(change), 680)
+    process = start_slowly(line, () => Peers.calls.size > (signal_at else 0))
+    expect process.exit_code() is none
     sent_first = asked_to("cancel").size
     if signal_at is not none { process.signal(:int) }
 
     exit_code = process.wait_for_exit(1m)
-    report = without_references(process.stdout())
+    report = masked(process.stdout())
     expect Peers.list(:held) == []
     moves.push(Move { exit_code, report, booked: booked(), calls: Peers.calls, sent_first })
   })
@@ -937,20 +878,6 @@ test "whenever a signal comes, a move either cancels no more and stops, or ends 
   }
 }
 
-// Kills the run once it has made this many calls, or else waits for its end and returns false.
-fn kill_at(process: scenarios.HostProcess, call_count: CallNumber?) -> Bool {
-  while process.exit_code() is none {
-    if call_count is some(count) and Peers.calls.size >= count {
-      process.signal(:kill)
-      return true
-    }
-
-    wait(900ms)
-  }
-
-  false
-}
-
 // The fake providers check each cancellation against the allowance and the holds, and that no event
 // is booked twice.
 test "however the file is edited and runs are killed, each fee is told once" (
@@ -965,10 +892,9 @@ test "however the file is edited and runs are killed, each fee is told once" (
 
     var reports = List<Text>()
     for step in story {
-      Peers.reply_delay_ms = 1000
-      allowance = if step.command is :book { 0 } else { Int(step.allowance) * 20 }
-      process = start_command(prepare(step.command.name, file_for(step.change), allowance))
-      if not kill_at(process, step.killed_at) { reports.push(process.stdout()) }
+      line = prepare(step.command.name, file_for(step.change), Int(step.allowance) * 20)
+      (process, is_killed) = run_or_kill(line, step.killed_at)
+      if not is_killed { reports.push(process.stdout()) }
     }
 
     last = cancel(2000)
@@ -977,14 +903,12 @@ test "however the file is edited and runs are killed, each fee is told once" (
   })
 }
 
-type Percent = Int where 1 <= it <= 80
-
 test "however flaky the providers are, rebook hides nothing, and the next run finishes" (
   percent: Percent,
 ) {
   set_time_limit(120s)
   with_booked_journey(_ => {
-    for peer in peers { set_peer(peer, :flaky(percent), optional: true) }
+    for peer in Peers.peer_names() { set_peer(peer, :flaky(percent), optional: true) }
     line = prepare("rebook", put_off, 680)
     result = simulate(only: [], () => run_command(line))
     expect result.exit_code is 0 | 3
@@ -994,7 +918,7 @@ test "however flaky the providers are, rebook hides nothing, and the next run fi
         or result.stdout.contains("couldn't say")
     }
 
-    for peer in peers { set_peer(peer, :ok, optional: true) }
+    for peer in Peers.peer_names() { set_peer(peer, :ok, optional: true) }
     next = rebook(680)
     expect next.exit_code == 0 and booked() == moved_bookings
     expect_each_fee_once([result.stdout, next.stdout])
@@ -1039,9 +963,8 @@ test "an event that's booked twice stops rebook, and cancel gives up both bookin
 
 test "a booking that two old URLs both list is canceled and charged once" {
   with_booked_journey(_ => {
-    Peers.aliases["new_a"] = "a"
-    start_until("a cancel", "cancel").signal(:kill)
-    start_until("new_a confirm", "rebook", File { airline: "new_a" }).signal(:kill)
+    start_until("a cancel", prepare("cancel")).signal(:kill)
+    start_until("new_a confirm", prepare("rebook", File { airline: "new_a" })).signal(:kill)
     result = cancel(680, File { airline: "b" })
     expect result.exit_code == 0 and booked() == ""
     expect result.stdout.contains("fees charged: 1360.00 EUR\n") and cancel(0).stdout == no_fees
@@ -1055,7 +978,7 @@ const partly_booked =
 
 test "a flight that the airline has canceled is only replaced after saying so" {
   with_booked_journey(_ => {
-    reference = close_booking("a", 0)
+    reference = cancel_by_hand("a", fee: 0)[0]
     process = start_command("{prepare("book", File {}, 0)} --csv")
     wait(29s)
     expect process.stderr()
@@ -1070,8 +993,8 @@ test "a flight that the airline has canceled is only replaced after saying so" {
 
 test "a booking that goes just after it's listed is named too" {
   with_booked_journey(_ => {
-    process = start_until("a list", each("book", "rebook", "cancel"), File {})
-    reference = close_booking("a", 0)
+    process = start_until("a list", prepare(each("book", "rebook", "cancel"), File {}))
+    reference = cancel_by_hand("a", fee: 0)[0]
     expect process.wait_for_exit(1m) == 0
     expect process.stderr()
       .starts_with("flight: booking {reference} is no longer at its provider\n")
@@ -1083,7 +1006,7 @@ test "no booking is said to have gone if a run canceled it" {
     if each(false, true) {
       expect cancel(680).exit_code == 0
     } else {
-      start_until("a cancel", "cancel").signal(:kill)
+      start_until("a cancel", prepare("cancel")).signal(:kill)
     }
 
     result = run("book", File {}, 0)
@@ -1104,7 +1027,7 @@ fn save_as(path: Str, name: Str) {
   File {}.write()
   text = read_file("move.json") else panic("it was just written")
   write_file(path, text.replace(`"biscuit"`, "\"{name}\""))
-  Peers.name = name
+  Peers.journey = name
   Peers.calls.clear()
 }
 
@@ -1192,7 +1115,7 @@ test "a journey is only tied to the file that it was last run from, which a link
 
 test "a damaged memory stops a run of its own file under any name, and of no other file" {
   with_rex(_ => {
-    write_file("/home/ann/.local/state/petjourney/{codec.hex(sha256.sha256("rex"))}.json", "")
+    write_file(memory_path("rex"), "")
     save_as("rex.json", "Rex")
     result = run_command("book rex.json")
     expect result.exit_code == 2 and result.stderr.contains("can't remember the journey")
@@ -1208,9 +1131,9 @@ data Renaming { name: JourneyName, command: Command, is_path_dotted: Bool, kille
 type Renamings = List<Renaming> where it.size <= 4
 
 // The names under which anything is held or booked.
-fn owners() -> List<Text> {
+fn live_journeys() -> List<Text> {
   live = Peers.records.values().filter(record => record.status is not :closed)
-  Set.of(live.map(record => record.owner)).keys()
+  Set.of(live.map(record => record.journey)).keys()
 }
 
 test "however a file is renamed and its runs are killed, it never has two journeys at once" (
@@ -1220,15 +1143,13 @@ test "however a file is renamed and its runs are killed, it never has two journe
   with_rex(_ => {
     var was_killed = false
     for step in story {
-      other = copy owners().first_where(owner => owner != step.name.name)
+      other = copy live_journeys().first_where(name => name != step.name.name)
       save_as("rex.json", step.name.name)
-      Peers.reply_delay_ms = 1000
       Peers.allowance = 680
       path = if step.is_path_dotted { "./rex.json" } else { "rex.json" }
       option = if step.command is :book { "" } else { " --max-fees 680" }
-      process = start_command("{step.command.name} {path}{option}")
-      is_killed = kill_at(process, step.killed_at)
-      expect owners().size <= 1
+      (process, is_killed) = run_or_kill("{step.command.name} {path}{option}", step.killed_at)
+      expect live_journeys().size <= 1
 
       if other is some(name) {
         expect process.exit_code() == 2 and process.stdout() == last_run_as(name)
@@ -1343,7 +1264,7 @@ test "rebook --csv tells on standard error what it would cancel, or did, and eac
 
     moved = run_csv("rebook", put_off, 680)
     expect moved.exit_code == 0 and booked() == moved_bookings and moved.stdout == whole_sheet()
-    expect without_references(moved.stderr).ends_with("\n{three_canceled}{fees_of_680}")
+    expect masked(moved.stderr).ends_with("\n{three_canceled}{fees_of_680}")
     expect printed(rebook(0)) == moved_itinerary + no_fees
   })
 }
@@ -1354,14 +1275,14 @@ test "if the rows can't be written, the exit is 3, and the fees are still told o
     process.close_output()
     expect process.wait_for_exit(1m) == 3 and booked() == moved_bookings
     expect process.stderr().contains("the output is incomplete")
-    expect without_references(process.stderr()).ends_with(three_canceled + fees_of_680)
+    expect masked(process.stderr()).ends_with(three_canceled + fees_of_680)
     expect run_csv("rebook", put_off) == CommandResult { stdout: whole_sheet() }
   })
 }
 
 test "with --csv, a killed run's fees are told once, on standard error" {
   with_booked_journey(_ => {
-    start_until("a cancel", "rebook").signal(:kill)
+    start_until("a cancel", prepare("rebook")).signal(:kill)
     result = run_csv(each("book", "rebook"), put_off)
     expect result.exit_code == 0 and result.stdout == whole_sheet()
     expect_each_fee_once([result.stderr, rebook(0).stdout])
@@ -1370,9 +1291,7 @@ test "with --csv, a killed run's fees are told once, on standard error" {
 
 test "with --csv, an interrupted run prints no rows, though it has booked some events" {
   with_tool(() => {
-    Peers.reply_delay_ms = 1000
-    process = start_command("{prepare("book", File {}, 0)} --csv")
-    while asked_to("confirm") == [] { wait(100ms) }
+    process = start_slowly("{prepare("book", File {})} --csv", () => asked_to("confirm") != [])
     process.signal(:int)
     expect process.wait_for_exit(1m) == 3 and process.stdout() == ""
     expect process.stderr().contains("Not finished: interrupted.\nThese bookings still stand:\n")
@@ -1399,11 +1318,7 @@ fn trial(command: Str, change: Edit, allowance: Int, trouble: Trouble, option: S
 
     result = run_command(prepare(command, file, allowance) + option)
     trials.push(Trial {
-      result: CommandResult {
-        ..result,
-        stdout: printed(result),
-        stderr: without_references(result.stderr),
-      },
+      result: CommandResult { ..result, stdout: printed(result), stderr: masked(result.stderr) },
       calls: Peers.calls.sorted(),
       canceled: asked_to("cancel"),
       booked: booked(),
