@@ -9,7 +9,7 @@ import server/scenarios {
 import ./fake_providers { Providers, Record, Service, Status }
 import ./scenes { Percent, change_service, in_2027, printed, with_tool }
 
-with scenarios, Peers = usual_providers()
+with scenarios, Peers = three_providers()
 
 // ## Checking a journey
 
@@ -134,7 +134,7 @@ test "a mistake in the file is refused" {
 // ## Booking a journey
 
 // The certificate's first date is too early for either flight, so the search has to back up.
-fn usual_providers() -> Providers {
+fn three_providers() -> Providers {
   Providers {
     services: Map.of_pairs([
       ("jab", Service { dates: ["2027-04-02", "2027-04-20"] }),
