@@ -13,15 +13,12 @@ with scenarios, Peers = three_providers()
 
 // ## Checking a journey
 
-fn write_journey(events: Str, gaps: Str) {
+fn write_journey(events: Str, gaps: Str, earliest: Str = "2027-04-01", latest: Str = "2027-05-31") {
   write_file(
     "move.json",
-    `{"journey": "biscuit", "currency": "EUR", "earliest": "2027-04-01", "latest": "2027-05-31",`
-      + `"events": [`
-      + events
-      + `], "gaps": [`
-      + gaps
-      + `]}`,
+    `{"journey": "biscuit", "currency": "EUR",`
+      + " \"earliest\": \"{earliest}\", \"latest\": \"{latest}\","
+      + " \"events\": [{events}], \"gaps\": [{gaps}]}",
   )
 }
 
@@ -107,6 +104,60 @@ test "a gap counts a leap day" {
   })
 }
 
+test "a window can end before the event that it's measured from" {
+  with_tool(() => {
+    events = `{"name": "flight", "provider": "https://air.example"},`
+      + ` {"name": "crate", "provider": "https://crates.example"}`
+    gap = `{"from": "flight", "to": "crate", "min_days": -10, "max_days": -3}`
+    expect check_file(events, gap) == CommandResult {
+      stdout: """
+        The requirements allow these dates:
+          flight  2027-04-04 to 2027-05-31
+          crate   2027-04-01 to 2027-05-28
+
+        """,
+    }
+  })
+}
+
+test "windows count a leap day, and can reach outside the journey's dates" {
+  with_tool(() => {
+    events = `{"name": "titer", "provider": "https://vet.example", "earliest": "2028-01-15"},`
+      + ` {"name": "flight", "provider": "https://air.example", "latest": "2028-04-15"}`
+    gap = `{"from": "titer", "to": "flight", "min_days": 60}`
+    write_journey(events, gap, "2028-02-01", "2028-03-31")
+    expect run_command("check move.json") == CommandResult {
+      stdout: """
+        The requirements allow these dates:
+          titer   2028-01-15 to 2028-02-15
+          flight  2028-03-15 to 2028-04-15
+
+        """,
+    }
+  })
+}
+
+test "gaps can conflict with each other, whatever the dates" {
+  with_tool(() => {
+    events = `{"name": "vaccination", "provider": "https://vet.example"},`
+      + ` {"name": "certificate", "provider": "https://ministry.example"},`
+      + ` {"name": "flight", "provider": "https://air.example"}`
+    gaps = `{"from": "vaccination", "to": "certificate", "min_days": 21},`
+      + ` {"from": "certificate", "to": "flight", "min_days": 1},`
+      + ` {"from": "vaccination", "to": "flight", "max_days": 21}`
+    expect check_file(events, gaps) == CommandResult {
+      exit_code: 1,
+      stdout: """
+        These requirements can't all be met:
+          certificate must be at least 21 days after vaccination
+          flight must be at least 1 day after certificate
+          flight must be at most 21 days after vaccination
+
+        """,
+    }
+  })
+}
+
 fn is_refused(result: CommandResult, reason: Str) -> Bool {
   result.exit_code == 2 and result.stdout == "" and result.stderr.contains(reason)
 }
@@ -128,6 +179,58 @@ test "a mistake in the file is refused" {
       gap = `{"from": "jab", "to": "flight", ` + days + `}`
       expect is_refused(check_file("{jab}, {flight}", gap), "max_day")
     }
+  })
+}
+
+// ## Events that the user has booked
+
+const booked_flight = `{"name": "flight", "booked_on": "2027-05-03"}`
+
+test "the user's own bookings on one day are shown in the file's order" {
+  with_tool(() => {
+    visits = `{"name": "vaccination", "booked_on": "2026-11-12"},`
+      + ` {"name": "microchip", "booked_on": "2026-11-12"}`
+    write_journey("{booked_flight}, {visits}", `{"from": "microchip", "to": "vaccination"}`)
+    expect run_command("book move.json") == CommandResult {
+      stdout: """
+        Confirmed itinerary:
+          2026-11-12  vaccination  booked by you
+          2026-11-12  microchip    booked by you
+          2027-05-03  flight       booked by you
+        Cancellation fees charged: none
+
+        """,
+    }
+  })
+}
+
+test "book reports a conflict with the user's own booking" {
+  with_tool(() => {
+    too_old = `{"name": "vaccination", "booked_on": "2026-02-28", "earliest": "2026-03-01"}`
+    write_journey("{too_old}, {booked_flight}", "")
+    expect run_command("book move.json") == CommandResult {
+      exit_code: 1,
+      stdout: """
+        These requirements can't all be met:
+          vaccination is already booked for 2026-02-28
+          vaccination must be on or after 2026-03-01
+        Cancellation fees charged: none
+
+        """,
+    }
+  })
+}
+
+test "a mistake is refused even if there's nothing to book or cancel" {
+  with_tool(() => {
+    write_journey(
+      `{"name": "vaccination", "booked_on": "2027-04-06"}, ` + booked_flight,
+      `{"from": "vaccination", "to": "fligth", "min_days": 21}`,
+    )
+    expect is_refused(run_command("rebook move.json"), "a gap names fligth, which isn't an event")
+
+    write_journey(booked_flight, "")
+    expect is_refused(run_command("cancel move.json --max-fees 1.000"), "max-fees")
   })
 }
 

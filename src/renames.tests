@@ -64,6 +64,19 @@ test "a copy with a name of its own is another journey" {
   })
 }
 
+test "a file that's given another journey's name cancels nothing of either" {
+  with_rex(_ => {
+    save_as("fido.json", "fido")
+    expect run_command("book fido.json").exit_code == 0
+    both = booked()
+
+    save_as("rex.json", "fido")
+    expect run_command("cancel rex.json --max-fees 680")
+      == CommandResult { exit_code: 2, stdout: last_run_as("rex") }
+    expect Peers.calls.is_empty() and booked() == both
+  })
+}
+
 test "a file may have any name once its journey has been canceled" {
   with_rex(_ => {
     expect run_command("cancel rex.json --max-fees 680").exit_code == 0
