@@ -5,7 +5,8 @@ import ./budgets { Budget }
 import ./calls { Call, Offer, Reply, Reservation }
 import ./instants { Instant }
 import ./journeys { Address }
-import ./planner { Outcome, Planner }
+import ./outcomes { Outcome }
+import ./planner { Planner }
 import ./schedule { Day, Requirement }
 
 const day_count = 7

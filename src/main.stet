@@ -12,7 +12,7 @@ import system
 import ./budgets { Allowance, Goal }
 import ./journeys { Journey }
 import ./memory { Memory, Saves }
-import ./planner { Outcome }
+import ./outcomes { Outcome }
 import ./providers
 import ./recovery
 import ./renames

@@ -10,12 +10,13 @@
 //
 // An event has at most one reservation at a time, and at most one call under way. In a run that may
 // cancel earlier bookings, it can also have a booking beside that (cancellations.stet).
-part cancellations, proofs/planner
+part cancellations, endings, proofs/planner
 
 import ./budgets { Budget }
-import ./calls { Booked, Call, Fee, Money, Offer, Reply, Reservation }
+import ./calls { Booked, Call, Fee, Offer, Reply, Reservation }
 import ./instants { Instant }
 import ./journeys { Address }
+import ./outcomes { Charge, Ending, Halt, Outcome, Quote }
 import ./schedule { Day, Requirement, Span }
 import ./search { Booking, Clash, Conflict, Search }
 
@@ -69,19 +70,6 @@ fn Stage.booked_as(take reservation: Reservation) -> Stage {
   if reservation.offer.is_refundable { :booked(reservation) } else { :kept(reservation) }
 }
 
-// Why the plan was abandoned.
-pub type Halt =
-  | conflict(Conflict)
-  | interrupted
-  | provider_failed(event: Size, reason: Text)
-  | save_failed(reason: Text)
-  | over_allowance(Quote)
-  // The file no longer fits what earlier runs did.
-  | file_changed(strays: List<Size>, has_other_currency: Bool)
-
-// What a run would have gone on to do, and what all its cancellations would then have cost.
-pub data Quote { total: Money, allowance: Money, to_cancel: List<Booked>, to_book: List<Booked> }
-
 data Rival { event: Size, date: Day }
 
 // Days that a provider passed over, when asked for this event while these rivals had their dates.
@@ -95,8 +83,6 @@ type History {
   refusals: Int = 0,
   lapses: Int = 0,  // holds that ran short since the plan last moved
 }
-
-pub data Charge { event: Size, reference: Text, fee: Fee }
 
 // A nonrefundable confirmation that has been sent, and whose result isn't known yet.
 type Commitment { event: Size, since: MonotonicTime }
@@ -1116,158 +1102,4 @@ fn Planner.known_requirements(self) -> List<Requirement> {
   }
 
   @requirements + learned
-}
-
-// ## The end of a run
-
-pub type Ending =
-  | confirmed(dates: List<Day>)
-  | called_off  // the plan had no events, and every booking has gone
-  | halted(Halt)
-
-pub data Outcome {
-  ending: Ending,
-  bookings: List<Booked>,       // those that stand at their providers
-  unsettled: List<List<Text>>,  // for each event, the references that may still be held or booked
-  unlisted: List<Size> = [],    // events whose provider couldn't say what earlier runs had left
-  canceled: List<Booked> = [],  // by a run that has a budget
-  charges: List<Charge>,
-}
-
-// Returns true once there are no more calls to make or to wait for.
-pub fn Planner.is_finished(self) -> Bool {
-  for event, stage in @stages {
-    is_at_rest = match stage {
-      :calling(_, _) | :held(_) | :in_doubt(_) => false
-      :open => @halt is not none or @stays(event)
-      :booked(_) => not @is_abandoned(event)
-      :kept(_) | :already_booked(_) | :unsettled(_) => true
-    }
-
-    if not is_at_rest { return false }
-  }
-
-  @has_finished_canceling()
-}
-
-pub fn Planner.outcome(self) -> Outcome {
-  require @is_finished()
-
-  // A confirmed itinerary meets every requirement, and each event is booked for its date in it.
-  claim if result.ending is :confirmed(dates) {
-    schedule.are_met(@requirements, dates) and every event, date in dates {
-      @stages[event] == :already_booked(date) or any booked in result.bookings {
-        booked.event == event and booked.reservation.offer.date == date
-      }
-    }
-  }
-
-  // A run only succeeds once every booking that had to go has gone, which is all of them if it's
-  // called off.
-  claim result.ending is :halted(_) or every booked: Booked { not @has_to_cancel(booked) }
-  claim if result.ending is :called_off { @stages.is_empty() and result.bookings.is_empty() }
-
-  // A run that's halted gives its own reason, and a conflict is never hidden.
-  claim if result.ending is :halted(halt) { @halt == halt } else { @halt is not some(:conflict(_)) }
-
-  // Each booking that it reports is one that a provider made.
-  claim every booked in result.bookings {
-    @may_cancel(booked)
-      or (booked.event < @stages.size
-        and @stages[booked.event] is :booked(found) | :kept(found)
-        and found == booked.reservation)
-  }
-
-  // Every fee is reported, and so is whatever may still be alive at a provider.
-  claim result.charges == @charges
-  claim if @budget is some(budget) {
-    result.canceled == budget.canceled
-  } else {
-    result.canceled.is_empty()
-  }
-
-  claim every booked: Booked {
-    if @may_cancel(booked) {
-      if @cancellation?.booked == booked {
-        result.unsettled[booked.event].has(booked.reservation.reference)
-      } else {
-        result.bookings.has(booked)
-      }
-    }
-  }
-
-  claim every event, stage in @stages {
-    if live_reference(stage) is some(reference) {
-      result.unsettled[event].has(reference) or any booked in result.bookings {
-        booked.event == event and booked.reservation.reference == reference
-      }
-    }
-  }
-
-  ending = @ending()
-  bookings = calls.by_event(@stages.map(stage => stage.booking())) + @standing_bookings()
-  prove every event, stage in @stages {
-    if stage is :booked(reservation) | :kept(reservation) {
-      bookings.has(Booked { event, reservation })
-    }
-  }
-
-  prove every event, movable in @movable {
-    if ending is :confirmed(_) and movable is some(reservation) {
-      bookings.has(Booked { event, reservation })
-    }
-  }
-
-  prove if ending is :called_off and bookings.size > 0 { @has_to_cancel(bookings[0]) }
-  Outcome {
-    ending,
-    bookings,
-    unsettled: @unsettled(),
-    canceled: @budget?.canceled else [],
-    charges: @charges,
-  }
-}
-
-// A run that was stopped too late to make a difference still has its itinerary.
-fn Planner.ending(self) -> Ending {
-  claim match result {
-    :halted(halt) => @halt == halt
-    :called_off => @stages.is_empty()
-    :confirmed(dates) => dates == @plan
-  }
-
-  claim result is :halted(_)
-    or (@halt is not some(:conflict(_))
-      and @is_all_booked()
-      and every booked: Booked { not @has_to_cancel(booked) })
-
-  if @halt is not some(:conflict(_)) and @is_all_booked() and @bookings_to_go().is_empty() {
-    return if @plan.is_empty() { :called_off } else { :confirmed(@plan) }
-  }
-
-  :halted(@halt else panic("only a halt leaves an event unbooked"))
-}
-
-fn Planner.is_all_booked(self) -> Bool {
-  claim if result {
-    every event, stage in @stages {
-      if stage is :open {
-        @stays(event)
-      } else {
-        stage.is_booked() and is_secured_for(stage, @plan[event])
-      }
-    }
-  }
-
-  for event, stage in @stages {
-    is_booked = if stage is :open {
-      @stays(event)
-    } else {
-      stage.is_booked() and @is_on_plan(event)
-    }
-
-    if not is_booked { return false }
-  }
-
-  true
 }

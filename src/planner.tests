@@ -58,8 +58,8 @@ fn Planner.book(edit self, event: Size) {
   @record(event, :booked(offer))
 }
 
-fn Outcome.booking_of(self, event: Size) -> Reservation? {
-  @bookings.first_where(booked => booked.event == event)?.reservation
+fn booking_of(outcome: Outcome, event: Size) -> Reservation? {
+  outcome.bookings.first_where(booked => booked.event == event)?.reservation
 }
 
 fn holding(first: Offer, second: Offer) -> Planner {
@@ -283,7 +283,7 @@ test "a nonrefundable booking stays, and is named in the conflict" {
   outcome = planner.outcome()
   expect outcome.ending is :halted(:conflict(conflict))
     and conflict.requirements.has(:booked_on(certificate, 5))
-  expect outcome.booking_of(certificate)?.reference == "r-1-1"
+  expect booking_of(outcome, certificate)?.reference == "r-1-1"
 }
 
 test "a confirmation whose reply was lost still counts" {
@@ -306,7 +306,7 @@ test "a booking for another date than was held isn't an itinerary" {
   _ = planner.next_call(flight, start)
   planner.record(flight, :booked(nonrefundable(30, 600)))
   expect planner.outcome().ending is :halted(:provider_failed(1, _))
-  expect planner.outcome().booking_of(flight)?.offer.date == 30
+  expect booking_of(planner.outcome(), flight)?.offer.date == 30
 }
 
 test "a provider that always refuses is given up on" {

@@ -9,7 +9,7 @@ import ./budgets { Goal }
 import ./calls { Booked, Reply, Reservation }
 import ./journeys { Journey }
 import ./memory { Memory }
-import ./planner { Charge, Halt, Outcome }
+import ./outcomes { Charge, Halt, Outcome }
 import ./providers { Provider }
 
 // What an event's provider says that it has, or why it couldn't say.

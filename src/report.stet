@@ -4,7 +4,7 @@ import time
 import unicode
 import ./calls { Booked, Call, Offer, Reply }
 import ./journeys { Event, Journey }
-import ./planner { Halt, Outcome, Quote }
+import ./outcomes { Halt, Outcome, Quote }
 import ./schedule { Day, Requirement, Span }
 import ./search { Clash, Conflict }
 

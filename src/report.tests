@@ -1,5 +1,5 @@
 import ./calls { Reservation }
-import ./planner { Charge }
+import ./outcomes { Charge }
 
 const april_2: Day = 20_910
 
@@ -30,7 +30,7 @@ test "however a run ends, it shows every booking, unsettled reference and fee" {
   journey = Journey { name: "biscuit", currency: "EUR", events, requirements: [] }
   offer = Offer { date: april_2, is_refundable: false, cancellation_fee: 640 }
   halt = each(
-    planner.Halt.interrupted,
+    Halt.interrupted,
     :provider_failed(0, "it's down"),
     :conflict(Conflict { requirements: [:not_before(0, april_2)] }),
   )

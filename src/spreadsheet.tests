@@ -2,7 +2,7 @@ import csv
 import system
 import ./calls { Fee, Offer }
 import ./journeys { Event, Source }
-import ./planner { Outcome }
+import ./outcomes { Outcome }
 
 const april_2: Day = 20_910
 

@@ -9,7 +9,8 @@ import ./calls { Booked }
 import ./instants
 import ./journeys { Journey }
 import ./memory { Memory }
-import ./planner { Outcome, Planner }
+import ./outcomes { Outcome }
+import ./planner { Planner }
 import ./providers { Provider }
 import ./recovery
 import ./report
