@@ -18,7 +18,7 @@ import ./instants { Instant }
 import ./journeys { Address }
 import ./outcomes { Charge, Ending, Halt, Outcome, Quote }
 import ./schedule { Day, Requirement, Span }
-import ./search { Booking, Clash, Conflict, Search }
+import ./search { Cancelable, Clash, Conflict, Search }
 
 // How often a provider may go back on a hold before the run gives up.
 const max_lost_holds = 3
@@ -439,7 +439,7 @@ pub fn Planner.new(requirements: [Requirement], providers: [Address?], run_id: S
 fn next_plan(
   edit search: Search,
   requirements: [Requirement],
-  bookings: [Booking],
+  bookings: [Cancelable],
   plan: [Day],
 ) -> (List<Day>, Halt?) {
   if search.best_keeping(requirements, bookings) is some(dates) { return (dates, none) }
@@ -1056,7 +1056,7 @@ fn Planner.cancelable_booking(self, event: Size) -> read Reservation? {
   }
 }
 
-fn Planner.bookings_to_keep(self) -> List<Booking> {
+fn Planner.bookings_to_keep(self) -> List<Cancelable> {
   claim every booking in result {
     booking.event < @stages.size
       and confirmed_date(@stages[booking.event], @movable[booking.event]) == booking.date
@@ -1064,20 +1064,20 @@ fn Planner.bookings_to_keep(self) -> List<Booking> {
 
   claim every event, stage in @stages {
     if stage is :booked(found) | :calling(:confirm(found), _) {
-      result.has(Booking { event, date: found.offer.date, fee: found.offer.cancellation_fee })
+      result.has(Cancelable { event, date: found.offer.date, fee: found.offer.cancellation_fee })
     }
   }
 
   claim every event, movable in @movable {
     if movable is some(found) {
-      result.has(Booking { event, date: found.offer.date, fee: found.offer.cancellation_fee })
+      result.has(Cancelable { event, date: found.offer.date, fee: found.offer.cancellation_fee })
     }
   }
 
-  var bookings = List<Booking>()
+  var bookings = List<Cancelable>()
   for event in 0..@stages.size {
     if @cancelable_booking(event) is some(found) {
-      bookings.push(Booking { event, date: found.offer.date, fee: found.offer.cancellation_fee })
+      bookings.push(Cancelable { event, date: found.offer.date, fee: found.offer.cancellation_fee })
     }
   }
 

@@ -44,12 +44,12 @@ data HoldRequest is Json {
 }
 
 // Every call about a reservation is answered with its state.
-type State = held(Held) | booked(Booked) | unavailable | closed(Closed)
+type State = held(HeldState) | booked(BookedState) | unavailable | closed(ClosedState)
 State is Json { tag = :member("status") }
 
-data Held { date: time.Date, refundable: Bool, cancellation_fee: Fee, seconds_left: u32 }
-data Booked { date: time.Date, refundable: Bool, cancellation_fee: Fee }
-data Closed { fee_charged: Fee }
+data HeldState { date: time.Date, refundable: Bool, cancellation_fee: Fee, seconds_left: u32 }
+data BookedState { date: time.Date, refundable: Bool, cancellation_fee: Fee }
+data ClosedState { fee_charged: Fee }
 
 pub fn Provider.ask(self, call: Call) -> Reply {
   state = match call {

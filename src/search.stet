@@ -236,23 +236,23 @@ fn Search.first_clash(self, dates: [Day]) -> read Clash? {
 
 // ## Keeping bookings
 
-// A booking that can be canceled, for its fee.
-pub data Booking { event: Size, date: Day, fee: Fee }
+// All that the search needs to know of a booking that can be canceled, for its fee.
+pub data Cancelable { event: Size, date: Day, fee: Fee }
 
-pub spec fn keeps(dates: [Day], booking: Booking) -> Bool {
+pub spec fn keeps(dates: [Day], booking: Cancelable) -> Bool {
   booking.event < dates.size and dates[booking.event] == booking.date
 }
 
-spec fn fees_lost(dates: [Day], bookings: [Booking]) -> Int {
+spec fn fees_lost(dates: [Day], bookings: [Cancelable]) -> Int {
   bookings.sum(booking => if keeps(dates, booking) { 0 } else { booking.fee.units })
 }
 
-spec fn bookings_lost(dates: [Day], bookings: [Booking]) -> Int {
+spec fn bookings_lost(dates: [Day], bookings: [Cancelable]) -> Int {
   bookings.sum(booking => if keeps(dates, booking) { 0 } else { 1 })
 }
 
 // The order that README.md promises: the least in fees, the fewest canceled, and then the dates.
-pub spec fn is_preferred(dates: [Day], others: [Day], bookings: [Booking]) -> Bool {
+pub spec fn is_preferred(dates: [Day], others: [Day], bookings: [Cancelable]) -> Bool {
   extra_fees = fees_lost(dates, bookings) - fees_lost(others, bookings)
   extra_lost = bookings_lost(dates, bookings) - bookings_lost(others, bookings)
   if extra_fees != 0 {
@@ -268,7 +268,7 @@ pub spec fn is_preferred(dates: [Day], others: [Day], bookings: [Booking]) -> Bo
 pub fn Search.best_keeping(
   edit self,
   requirements: [Requirement],
-  bookings: [Booking],
+  bookings: [Cancelable],
 ) -> List<Day>? {
   claim if result is some(dates) { @is_clear(dates) and schedule.are_met(requirements, dates) }
   claim identical(@clashes, old @clashes)
@@ -309,11 +309,11 @@ pub fn Search.best_keeping(
   @cancel_least(requirements, within)
 }
 
-fn is_within(booking: Booking, spans: [Span]) -> Bool {
+fn is_within(booking: Cancelable, spans: [Span]) -> Bool {
   spans.get(booking.event) is some(span) and span.has(booking.date)
 }
 
-fn Search.cancel_least(self, requirements: [Requirement], bookings: [Booking]) -> List<Day>? {
+fn Search.cancel_least(self, requirements: [Requirement], bookings: [Cancelable]) -> List<Day>? {
   claim if result is some(dates) { @is_clear(dates) and schedule.are_met(requirements, dates) }
   claim every dates: List<Day> {
     if @may_choose(dates, requirements) {
@@ -353,12 +353,16 @@ fn Search.cancel_least(self, requirements: [Requirement], bookings: [Booking]) -
   if if_canceled is some(dates) and cancels_less(dates, kept, bookings) { dates } else { kept }
 }
 
-fn Booking.requirement(self) -> Requirement { :booked_on(@event, @date) }
+fn Cancelable.requirement(self) -> Requirement { :booked_on(@event, @date) }
 
 // Given bookings that can't all be kept, picks the one to decide on first. Any would give the same
 // dates, but the search is quickest with one that's at odds with many others. So this keeps one
 // booking of a conflict, and picks the one that's then furthest outside its window.
-fn Search.disputed_booking(self, requirements: [Requirement], bookings: [Booking]) -> Booking? {
+fn Search.disputed_booking(
+  self,
+  requirements: [Requirement],
+  bookings: [Cancelable],
+) -> Cancelable? {
   claim if result is none { bookings.is_empty() }
 
   at_odds = schedule.needed_among(bookings, kept => @best_with(requirements, kept) is none)
@@ -371,7 +375,7 @@ fn Search.disputed_booking(self, requirements: [Requirement], bookings: [Booking
   }) else first
 }
 
-fn Search.best_with(self, requirements: [Requirement], kept: [Booking]) -> List<Day>? {
+fn Search.best_with(self, requirements: [Requirement], kept: [Cancelable]) -> List<Day>? {
   claim if result is some(dates) {
     @is_clear(dates)
       and schedule.are_met(requirements, dates)
@@ -388,7 +392,7 @@ fn Search.best_with(self, requirements: [Requirement], kept: [Booking]) -> List<
   trial.best(requirements + kept.map(booking => booking.requirement()))
 }
 
-fn cancels_less(dates: [Day], others: [Day], bookings: [Booking]) -> Bool {
+fn cancels_less(dates: [Day], others: [Day], bookings: [Cancelable]) -> Bool {
   claim if dates.size == others.size { result == is_preferred(dates, others, bookings) }
 
   loss = loss_from(dates, bookings)
@@ -397,7 +401,7 @@ fn cancels_less(dates: [Day], others: [Day], bookings: [Booking]) -> Bool {
 }
 
 // Returns the fees and the number of the bookings that these dates would cancel.
-fn loss_from(dates: [Day], bookings: [Booking]) -> (calls.Money, Int) {
+fn loss_from(dates: [Day], bookings: [Cancelable]) -> (calls.Money, Int) {
   claim result.0.units == fees_lost(dates, bookings) and result.1 == bookings_lost(dates, bookings)
 
   canceled = bookings.filter(booking => dates[booking.event] != booking.date)

@@ -104,7 +104,7 @@ test "it cancels the least that it can, and then takes the best schedule" (seed:
   var requirements = in_four_days(), schedules = every_schedule()
   fees = List.filled_by(4, _ => rng.below(3))
   bookings = List.filled_by(1 + rng.below(4), event => {
-    Booking { event, date: rng.below(4), fee: Fee(calls.Money.units(fees[event])) }
+    Cancelable { event, date: rng.below(4), fee: Fee(calls.Money.units(fees[event])) }
   })
 
   while not schedules.is_empty() {
@@ -154,7 +154,7 @@ test "a conflict can't be met, and needs every one of its parts" (seed: u64) {
 // ## Long chains, against a model that only works for a chain
 
 // An event's booking, and the gap from the event before it.
-data Link { booking: Booking, min_days: schedule.Days, max_days: schedule.Days }
+data Link { booking: Cancelable, min_days: schedule.Days, max_days: schedule.Days }
 
 type GapChange = one_grows | one_shrinks | all_are_fixed
 
@@ -167,7 +167,7 @@ fn draw_chain(edit rng: random.Rng, size: Size, change: GapChange) -> List<Link>
   var links = List<Link>()
   for event in events {
     date += 40
-    booking = Booking { event, date, fee: Fee(calls.Money.units(1 + rng.below(most_fee))) }
+    booking = Cancelable { event, date, fee: Fee(calls.Money.units(1 + rng.below(most_fee))) }
     links.push(Link {
       booking,
       min_days: 40 - rng.below(most_slack + 1),

@@ -37,7 +37,7 @@ proof fn rival_makes_a_clash(skip: Skip, clashes: [Clash], learned: Search, date
 proof fn plan_keeps_the_most(
   dates: [Day],
   plan: [Day],
-  bookings: [Booking],
+  bookings: [Cancelable],
   stages: [Stage],
   movable: [Reservation?],
 ) {

@@ -41,7 +41,7 @@ proof fn postponing_never_helps(best: [Day], start: [Day], dates: [Day]) {
 }
 
 // Dates that cancel this booking gain nothing when it's counted again.
-proof fn giving_one_up(dates: [Day], best: [Day], bookings: [Booking], canceled: Booking) {
+proof fn giving_one_up(dates: [Day], best: [Day], bookings: [Cancelable], canceled: Cancelable) {
   require not keeps(dates, canceled)
   require not is_preferred(dates, best, bookings.filter(other => other != canceled))
   claim not is_preferred(dates, best, bookings)
@@ -54,14 +54,14 @@ proof fn giving_one_up(dates: [Day], best: [Day], bookings: [Booking], canceled:
 }
 
 // Nor does a booking make any difference between dates that both keep it.
-proof fn keeping_one(dates: [Day], best: [Day], bookings: [Booking], kept: Booking) {
+proof fn keeping_one(dates: [Day], best: [Day], bookings: [Cancelable], kept: Cancelable) {
   require keeps(dates, kept), keeps(best, kept)
   require not is_preferred(dates, best, bookings.filter(other => other != kept))
   claim not is_preferred(dates, best, bookings)
 }
 
 // Dates that stay inside the windows all cancel the bookings that are outside them.
-proof fn only_windows_count(dates: [Day], best: [Day], bookings: [Booking], spans: [Span]) {
+proof fn only_windows_count(dates: [Day], best: [Day], bookings: [Cancelable], spans: [Span]) {
   require dates.size == spans.size, best.size == spans.size
   require every event, span in spans {
     span.first <= dates[event] <= span.last and span.first <= best[event] <= span.last
@@ -77,7 +77,7 @@ proof fn only_windows_count(dates: [Day], best: [Day], bookings: [Booking], span
     == bookings_lost(dates, bookings) - bookings_lost(dates, rest)
 }
 
-proof fn preference_is_an_order(a: [Day], b: [Day], c: [Day], bookings: [Booking]) {
+proof fn preference_is_an_order(a: [Day], b: [Day], c: [Day], bookings: [Cancelable]) {
   about is_preferred(a, b, bookings), is_preferred(b, c, bookings)
 
   require a.size == b.size, b.size == c.size
@@ -93,7 +93,7 @@ proof fn preference_is_an_order(a: [Day], b: [Day], c: [Day], bookings: [Booking
   beats_is_an_order(a, b, c)
 }
 
-pub proof fn keeping_more_is_preferred(dates: [Day], best: [Day], bookings: [Booking]) {
+pub proof fn keeping_more_is_preferred(dates: [Day], best: [Day], bookings: [Cancelable]) {
   require every booking in bookings {
     if keeps(best, booking) { keeps(dates, booking) }
   }
