@@ -231,7 +231,7 @@ pub fn Planner.record_cancellation(edit self, reply: Reply?) {
     some(:closed(fee)) => {
       edit budget = @budget else panic("nothing is canceled without a budget")
       budget.record(booked, fee)
-      @freed.push(booked.reservation.offer.date)
+      @knowledge.note_freed_day(booked.reservation.offer.date)
       if booked.event < @movable.size {
         @movable[booked.event] = none
       } else {

@@ -5,9 +5,6 @@
 // planner backs up: it releases the hold and asks again. Only what's true is ever learned, so a
 // plan that's fully held is the best there is, whichever replies came first.
 //
-// Events with the same provider are *rivals*. A day that a rival had may only have been taken by
-// that rival, so a reply that skips it shows just that they can't share the day.
-//
 // An event has at most one reservation at a time, and at most one call under way. In a run that may
 // cancel earlier bookings, it can also have a booking beside that (cancellations.stet).
 part cancellations, endings, proofs/planner
@@ -16,9 +13,10 @@ import ./budgets { Budget }
 import ./calls { Booked, Call, Fee, Offer, Reply, Reservation }
 import ./instants { Instant }
 import ./journeys { Address }
+import ./learning { History, Knowledge, Rival, Skip }
 import ./outcomes { Charge, Ending, Halt, Outcome, Quote }
 import ./schedule { Day, Requirement, Span }
-import ./search { Cancelable, Clash, Conflict, Search }
+import ./search { Cancelable }
 
 // How often a provider may go back on a hold before the run gives up.
 const max_lost_holds = 3
@@ -70,20 +68,6 @@ fn Stage.booked_as(take reservation: Reservation) -> Stage {
   if reservation.offer.is_refundable { :booked(reservation) } else { :kept(reservation) }
 }
 
-data Rival { event: Size, date: Day }
-
-// Days that a provider passed over, when asked for this event while these rivals had their dates.
-data Skip { event: Size, span: Span, rivals: List<Rival> }
-
-// What has been learned of one event's provider.
-type History {
-  unavailable: List<Span> = [],
-  rivals: List<Rival> = [],  // those that had a date when the latest hold was asked for
-  holds_asked: Int = 0,
-  refusals: Int = 0,
-  lapses: Int = 0,  // holds that ran short since the plan last moved
-}
-
 // A nonrefundable confirmation that has been sent, and whose result isn't known yet.
 type Commitment { event: Size, since: MonotonicTime }
 
@@ -93,12 +77,11 @@ pub type Planner {
   providers: List<Address?>,
   stages: List<Stage>,
   histories: List<History>,
-  search: Search,
+  knowledge: Knowledge,
   plan: List<Day>,
   halt: Halt? = none,
   commitment: Commitment? = none,
   charges: List<Charge> = [],
-  skips: List<Skip> = [],  // all that providers have passed over
 
   // These are only used by a run that may cancel what earlier runs booked.
   pub readonly budget: Budget? = none,
@@ -106,13 +89,16 @@ pub type Planner {
   strays: List<Booked> = [],    // bookings that have no event in the plan, and so have to go
   cancellation: Cancellation? = none,
   course: Course = :free,
-  freed: List<Day> = [],  // the dates of the bookings that have gone since the plan was made
 }
-  claim @stages.size == @plan.size == @providers.size == @movable.size == @search.event_count
+  claim @stages.size
+    == @plan.size
+    == @providers.size
+    == @movable.size
+    == @knowledge.search.event_count
   claim @halt is some(:conflict(_)) or schedule.are_met(@requirements, @plan)
   claim every method { @requirements == old @requirements }
   claim every pub method except [record, record_cancellation] { @charges == old @charges }
-  claim every pub method except [record] { @skips == old @skips }
+  claim every pub method except [record] { @knowledge.skips == old @knowledge.skips }
 
   // From when something nonrefundable is confirmed until its result is known, every other event
   // stays held or booked.
@@ -142,7 +128,9 @@ pub type Planner {
   // Without a budget, it can cancel nothing from an earlier run. With one, it has no other way to
   // cancel.
   claim if @budget is none {
-    @strays.is_empty() and @freed.is_empty() and every booking in @movable { booking is none }
+    @strays.is_empty()
+      and @knowledge.freed.is_empty()
+      and every booking in @movable { booking is none }
   } else {
     every stage in @stages { stage is not :booked(_) | :calling(:cancel(_), _) }
   }
@@ -208,33 +196,10 @@ pub type Planner {
     if stage is :already_booked(day) { @requirements.has(:booked_on(event, day)) }
   }
 
-  // All that it has learned comes from days that providers passed over.
-  claim every clash: Clash {
-    if @search.has_clash(clash) {
-      any skip in @skips { skip.shows_clash(clash) }
-    }
-  }
-  claim every event, history in @histories {
-    every day: Day {
-      if schedule.covers(history.unavailable, day) {
-        any skip in @skips { skip.shows_unavailable(event, day) }
-      }
-    }
-  }
-
-  // It forgets nothing that a provider has turned down.
-  claim every skip in @skips {
-    skip.event < @histories.size and every dates: List<Day> {
-      if skip.rules_out(dates) and @search.is_clear(dates) {
-        schedule.covers(@histories[skip.event].unavailable, dates[skip.event])
-      }
-    }
-  }
-
   // A conflict is real: no itinerary is possible, and none would meet even the parts that it names.
   claim every dates: List<Day> {
-    if is_possible(dates, @requirements, @stages, @skips) {
-      @search.can_reach(dates) and @halt is not some(:conflict(_))
+    if is_possible(dates, @requirements, @stages, @knowledge.skips) {
+      @knowledge.search.can_reach(dates) and @halt is not some(:conflict(_))
     }
   }
 
@@ -242,9 +207,9 @@ pub type Planner {
 
   // What a conflict says is true.
   claim if @halt is some(:conflict(conflict)) {
-    (every clash in conflict.clashes { @search.has_clash(clash) })
+    (every clash in conflict.clashes { @knowledge.search.has_clash(clash) })
       and every requirement in conflict.requirements {
-        is_true(requirement, @requirements, @stages, @skips)
+        is_true(requirement, @requirements, @stages, @knowledge.skips)
       }
   }
 
@@ -273,28 +238,6 @@ pub type Planner {
         or ((old @stages)[event] is :open and @stages[event] is :calling(:hold(_, _), _))
     }
   }
-
-// Whether one of the clash's events was passed over on its day, while just the others had that day.
-spec fn Skip.shows_clash(self, clash: Clash) -> Bool {
-  @span.first <= clash.day <= @span.last and every event: Size {
-    clash.events.has(event) == (event == @event or @rivals.has(Rival { event, date: clash.day }))
-  }
-}
-
-// Whether the event was passed over on this day, while no rival had it.
-spec fn Skip.shows_unavailable(self, event: Size, day: Day) -> Bool {
-  @event == event
-    and @span.first <= day <= @span.last
-    and every rival in @rivals { rival.date != day }
-}
-
-// Whether the provider has already turned this down: the event on one of these days, along with
-// every rival that then had that day.
-spec fn Skip.rules_out(self, dates: [Day]) -> Bool {
-  @event < dates.size and @span.first <= dates[@event] <= @span.last and every rival in @rivals {
-    rival.date != dates[@event] or (rival.event < dates.size and dates[rival.event] == rival.date)
-  }
-}
 
 // Whether these dates meet the user's requirements, keep every booking that can't be canceled, and
 // need nothing that a provider has turned down.
@@ -337,7 +280,7 @@ spec fn keeps_as_much(
 // well, and none has better dates.
 spec fn Planner.has_best_plan(self) -> Bool {
   @halt is not none or every dates: List<Day> {
-    if is_possible(dates, @requirements, @stages, @skips)
+    if is_possible(dates, @requirements, @stages, @knowledge.skips)
         and keeps_as_much(dates, @plan, @stages, @movable) {
       keeps_as_much(@plan, dates, @stages, @movable) and not search.beats(dates, @plan)
     }
@@ -419,7 +362,7 @@ spec fn live_reference(stage: Stage) -> Text? {
 pub fn Planner.new(requirements: [Requirement], providers: [Address?], run_id: Str) -> Planner {
   claim result.requirements == requirements and result.providers == providers
   claim every stage in result.stages { stage is :open | :already_booked(_) }
-  claim result.charges.is_empty() and result.skips.is_empty()
+  claim result.charges.is_empty() and result.knowledge.skips.is_empty()
   claim result.has_best_plan() and result.budget is none
 
   event_count = providers.size
@@ -428,22 +371,11 @@ pub fn Planner.new(requirements: [Requirement], providers: [Address?], run_id: S
     if requirement is :booked_on(event, day) { stages[event] = :already_booked(day) }
   }
 
-  var search = Search(event_count)
-  (plan, halt) = next_plan(edit search, requirements, [], schedule.start_of_calendar(event_count))
+  var knowledge = Knowledge(event_count)
+  (plan, halt) = knowledge.next_plan(requirements, [], schedule.start_of_calendar(event_count))
   histories = List.filled(event_count, History {})
   movable: List<Reservation?> = List.filled(event_count, none)
-  Planner { run_id, requirements, providers, stages, histories, search, plan, halt, movable }
-}
-
-// If the requirements conflict, this leaves the plan as it was.
-fn next_plan(
-  edit search: Search,
-  requirements: [Requirement],
-  bookings: [Cancelable],
-  plan: [Day],
-) -> (List<Day>, Halt?) {
-  if search.best_keeping(requirements, bookings) is some(dates) { return (dates, none) }
-  (copy plan, :conflict(search.conflict(requirements)))
+  Planner { run_id, requirements, providers, stages, histories, knowledge, plan, halt, movable }
 }
 
 pub spec fn Planner.event_count(self) -> Int { @stages.size }
@@ -784,11 +716,11 @@ pub fn Planner.record(edit self, event: Size, reply: Reply) {
 
   // Days only count as passed over if they were asked for, and the reply had a later one or none.
   // They only stop counting if a cancellation has since freed them.
-  claim @skips == old @skips
-    or @skips == (old self).skips_in_force()
+  claim @knowledge.skips == old @knowledge.skips
+    or @knowledge.skips == (old self).skips_in_force()
     or ((old @stages)[event] is :calling(:hold(_, window), _)
-      and @skips.last() is some(skip)
-      and @skips == (old self).skips_in_force() + [skip]
+      and @knowledge.skips.last() is some(skip)
+      and @knowledge.skips == (old self).skips_in_force() + [skip]
       and skip.event == event
       and skip.rivals == (old @histories)[event].rivals
       and window.first <= skip.span.first
@@ -892,114 +824,25 @@ fn reason_in(reply: Reply) -> Text {
 // Learns from the days that the event's provider has passed over.
 fn Planner.rule_out(edit self, event: Size, span: Span) {
   proved require event < @stages.size and (@cancellation is none or @halt is not none)
-  claim @skips
+  claim @knowledge.skips
     == (old self).skips_in_force() + [Skip { event, span, rivals: (old @histories)[event].rivals }]
 
   @forget_freed_days()
-  @learn(Skip { event, span, rivals: @histories[event].rivals })
+  @knowledge.learn(Skip { event, span, rivals: @histories[event].rivals })
   for edit each in @histories { each.lapses = 0 }
   @replan()
-}
-
-fn Planner.learn(edit self, skip: Skip) {
-  proved require skip.event < @stages.size
-
-  // A day only becomes unavailable if it was passed over, and no rival had it.
-  claim every day: Day {
-    if schedule.covers(@histories[skip.event].unavailable, day) {
-      schedule.covers((old @histories)[skip.event].unavailable, day)
-        or (skip.span.first <= day <= skip.span.last
-          and every rival in skip.rivals { rival.date != day })
-    }
-  }
-
-  claim @skips == old @skips + [skip]
-
-  @skips.push(skip)
-  clashes = skip.clashes()
-  @search.add_clashes(clashes)
-  prove every dates: List<Day> {
-    if skip.rules_out(dates) and @search.is_clear(dates) {
-      skip.shows_unavailable(skip.event, dates[skip.event])
-    }
-  } by {
-    rival_makes_a_clash(skip, clashes, @search, dates)
-  }
-
-  edit history = @histories[skip.event]
-  history.unavailable = schedule.merged(history.unavailable + skip.unavailable())
 }
 
 // A day may have been passed over just because a booking took it. This is left until the plan has
 // to change anyway, so that a cancellation doesn't undo the itinerary that it was made for.
 fn Planner.forget_freed_days(edit self) {
-  claim @skips == (old self).skips_in_force()
+  claim @knowledge.skips == (old self).skips_in_force()
 
-  if @freed.is_empty() or @halt is not none { return }
-  still_true = @skips_in_force()
-  @freed.clear()
-  @skips.clear()
-  @search = Search(@stages.size)
-  for edit history in @histories { history.unavailable.clear() }
-  for skip in still_true { @learn(skip) }
+  if @halt is none { @knowledge.forget_freed_days() }
 }
 
-fn Planner.skips_in_force(self) -> List<Skip> {
-  claim if @freed.is_empty() { result == @skips }
-
-  // Each is part of one that was learned, and has no day that has been freed.
-  claim every piece in result {
-    any skip in @skips {
-      piece.event == skip.event
-        and piece.rivals == skip.rivals
-        and skip.span.first <= piece.span.first
-        and piece.span.last <= skip.span.last
-    }
-  }
-
-  claim @halt is not none or every piece in result {
-    every day in @freed { day < piece.span.first or day > piece.span.last }
-  }
-
-  // No other day is lost.
-  claim every skip in @skips {
-    every day in skip.span.first..=skip.span.last {
-      @freed.has(day) or any piece in result {
-        piece.event == skip.event
-          and piece.rivals == skip.rivals
-          and piece.span.first <= day <= piece.span.last
-      }
-    }
-  }
-
-  if @freed.is_empty() or @halt is not none { return @skips }
-  @skips.flat_map(skip => skip.span.without(@freed).map(span => Skip { ..skip, span }))
-}
-
-fn Skip.clashes(self) -> List<Clash> {
-  claim every clash in result { @shows_clash(clash) }
-  claim every rival in @rivals {
-    if @span.first <= rival.date <= @span.last {
-      any clash in result { clash.day == rival.date }
-    }
-  }
-
-  @rivals.filter(rival => @span.has(rival.date)).map(rival => @clash_on(rival.date))
-}
-
-fn Skip.clash_on(self, day: Day) -> Clash {
-  claim result.day == day and if @span.has(day) { @shows_clash(result) }
-
-  others = @rivals.filter(rival => rival.date == day).map(rival => rival.event)
-  Clash { day, events: (others + [@event]).sorted() }
-}
-
-fn Skip.unavailable(self) -> List<Span> {
-  claim every day: Day {
-    schedule.covers(result, day) == @shows_unavailable(@event, day)
-  }
-
-  @span.without(@rivals.map(rival => rival.date))
+spec fn Planner.skips_in_force(self) -> List<Skip> {
+  if @halt is none { @knowledge.skips_without_freed_days() } else { @knowledge.skips }
 }
 
 fn Planner.replan(edit self) {
@@ -1008,7 +851,7 @@ fn Planner.replan(edit self) {
 
   // No possible itinerary would cancel less in fees, or as little and fewer bookings.
   claim every dates: List<Day> {
-    if @halt is none and is_possible(dates, @requirements, @stages, @skips) {
+    if @halt is none and is_possible(dates, @requirements, @stages, @knowledge.skips) {
       not search.is_preferred(dates, @plan, (old self).bookings_to_keep())
     }
   }
@@ -1020,22 +863,24 @@ fn Planner.replan(edit self) {
 
   known = @known_requirements()
   prove every dates: List<Day> {
-    if is_possible(dates, @requirements, @stages, @skips) { @search.may_choose(dates, known) }
+    if is_possible(dates, @requirements, @stages, @knowledge.skips) {
+      @knowledge.search.may_choose(dates, known)
+    }
   } by {
     possible_dates_remain(self, known, dates)
   }
 
   prove every dates: List<Day> {
-    if @search.is_clear(dates) and schedule.are_met(known, dates) {
-      is_possible(dates, @requirements, @stages, @skips)
+    if @knowledge.search.is_clear(dates) and schedule.are_met(known, dates) {
+      is_possible(dates, @requirements, @stages, @knowledge.skips)
     }
   }
 
   bookings = @bookings_to_keep()
-  (plan, halt) = next_plan(edit @search, known, bookings, @plan)
+  (plan, halt) = @knowledge.next_plan(known, bookings, @plan)
   prove every dates: List<Day> {
     if halt is none
-        and is_possible(dates, @requirements, @stages, @skips)
+        and is_possible(dates, @requirements, @stages, @knowledge.skips)
         and keeps_as_much(dates, plan, @stages, @movable) {
       keeps_as_much(plan, dates, @stages, @movable) and not search.beats(dates, plan)
     }
@@ -1086,19 +931,22 @@ fn Planner.bookings_to_keep(self) -> List<Cancelable> {
 
 fn Planner.known_requirements(self) -> List<Requirement> {
   claim every requirement in @requirements { result.has(requirement) }
-  claim every requirement in result { is_true(requirement, @requirements, @stages, @skips) }
+  claim every requirement in result {
+    is_true(requirement, @requirements, @stages, @knowledge.skips)
+  }
+
   claim every event, stage in @stages {
     if stage is :kept(booking) { result.has(:booked_on(event, booking.offer.date)) }
   }
 
-  claim every event, history in @histories {
-    history.unavailable.is_empty() or result.has(:unavailable(event, history.unavailable))
+  claim every event, spans in @knowledge.unavailable {
+    spans.is_empty() or result.has(:unavailable(event, spans))
   }
 
   var learned = List<Requirement>()
-  for event, history in @histories {
+  for event, spans in @knowledge.unavailable {
     if @stages[event] is :kept(booking) { learned.push(:booked_on(event, booking.offer.date)) }
-    if not history.unavailable.is_empty() { learned.push(:unavailable(event, history.unavailable)) }
+    if not spans.is_empty() { learned.push(:unavailable(event, spans)) }
   }
 
   @requirements + learned

@@ -156,7 +156,7 @@ test "a day that a rival had is asked for again, once the rival has let it go" {
   var planner = two_visits()
   planner.hold(1, free(5))
   planner.hold(0, free(9))
-  expect planner.histories[0].unavailable
+  expect planner.knowledge.unavailable[0]
     == [Span { first: 0, last: 4 }, Span { first: 6, last: 8 }]
 
   expect planner.next_call(0, start) is some(:release(_))

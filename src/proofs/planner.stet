@@ -1,15 +1,17 @@
 // Why nothing that the planner learns rules out an itinerary that's still possible.
 part of planner
 
+import ../search { Clash }
+
 proof fn possible_dates_remain(planner: Planner, known: [Requirement], dates: [Day]) {
-  require is_possible(dates, planner.requirements, planner.stages, planner.skips)
+  require is_possible(dates, planner.requirements, planner.stages, planner.knowledge.skips)
   require every requirement in known {
-    is_true(requirement, planner.requirements, planner.stages, planner.skips)
+    is_true(requirement, planner.requirements, planner.stages, planner.knowledge.skips)
   }
 
-  claim planner.search.may_choose(dates, known)
+  claim planner.knowledge.search.may_choose(dates, known)
 
-  prove every skip in planner.skips {
+  prove every skip in planner.knowledge.skips {
     every clash: Clash {
       if skip.shows_clash(clash) { not search.runs_into(dates, clash) }
     }
@@ -20,18 +22,6 @@ proof fn possible_dates_remain(planner: Planner, known: [Requirement], dates: [D
 
 proof fn clash_was_turned_down(skip: Skip, clash: Clash, dates: [Day]) {
   claim if skip.shows_clash(clash) and search.runs_into(dates, clash) { skip.rules_out(dates) }
-}
-
-proof fn rival_makes_a_clash(skip: Skip, clashes: [Clash], learned: Search, dates: [Day]) {
-  require skip.rules_out(dates), learned.is_clear(dates)
-  require every clash in clashes { skip.shows_clash(clash) and learned.has_clash(clash) }
-  require every rival in skip.rivals {
-    if skip.span.first <= rival.date <= skip.span.last {
-      any clash in clashes { clash.day == rival.date }
-    }
-  }
-
-  claim skip.shows_unavailable(skip.event, dates[skip.event])
 }
 
 proof fn plan_keeps_the_most(
