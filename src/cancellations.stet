@@ -1,8 +1,5 @@
 // Giving up bookings within the user's allowance. They go one at a time, and apart from each
 // event's own calls, since a stray booking has no event in the plan.
-//
-// A run with a budget keeps each booking beside its event's stage, so that the event can hold
-// another date while the booking stands. The stage of an event that keeps its booking is `open`.
 part of planner
 
 // One that has been begun, and hasn't been answered.
@@ -18,7 +15,9 @@ type Course =
 // Whether it's one of the bookings that the run may cancel, and isn't known to have gone.
 pub spec fn Planner.may_cancel(self, booked: Booked) -> Bool {
   @strays.has(booked)
-    or (booked.event < @movable.size and @movable[booked.event] == booked.reservation)
+    or (booked.event < @states.size
+      and @states[booked.event].booking is :movable(reservation) | :twice(reservation, _)
+      and reservation == booked.reservation)
 }
 
 // Whether it's such a booking, and the plan has no place for it.
@@ -34,37 +33,18 @@ spec fn Planner.has_no_other_to_cancel(self) -> Bool {
   }
 }
 
-// Whether the event is held or booked for this date, and has no call under way.
-spec fn is_ready_for(stage: Stage, movable: Reservation?, date: Day) -> Bool {
-  match stage {
-    :held(hold) => hold.reservation.offer.date == date
-    :open => movable is some(booking) and booking.offer.date == date
-    :already_booked(day) => day == date
-    else => false
-  }
-}
-
-// Whether the event has, and is asking for, nothing that could repeat a booking on this date.
-spec fn may_stand_beside(stage: Stage, date: Day) -> Bool {
-  match stage {
-    :held(hold) => hold.reservation.offer.date != date
-    :calling(:hold(_, window), _) => date < window.first or date > window.last
-    else => stage is not :calling(:confirm(_), _)
-  }
-}
-
 // Takes the place of `inherit`, for a run that may cancel what earlier runs booked.
 pub fn Planner.allow_cancellations(edit self, take budget: Budget, bookings: [Booked]) {
-  require @budget is none and every stage in @stages { stage is :open | :already_booked(_) }
+  require @budget is none and every state in @states { state.is_as_in_file() }
   claim @budget == budget
   claim every booked: Booked { @may_cancel(booked) == bookings.has(booked) }
 
   @budget = budget
   for booked in bookings {
-    if booked.event >= @movable.size {
+    if booked.event >= @states.size {
       @strays.push(booked)
-    } else if @movable[booked.event] is none {
-      @movable[booked.event] = booked.reservation
+    } else if @states[booked.event].booking is :unbooked {
+      @states[booked.event].booking = :movable(booked.reservation)
     } else {
       panic("recovery stops a rebooking if an event has two bookings")
     }
@@ -73,34 +53,28 @@ pub fn Planner.allow_cancellations(edit self, take budget: Budget, bookings: [Bo
   @replan()
 }
 
-// Whether the event has a movable booking, and the plan leaves it where it is.
-fn Planner.stays(self, event: Size) -> Bool { @movable[event]?.offer.date == @plan[event] }
-
 fn Planner.bookings_to_go(self) -> List<Booked> {
   claim every booked: Booked { result.has(booked) == @has_to_cancel(booked) }
 
-  calls.by_event(@movable).filter(booked => not @stays(booked.event)) + @strays
+  var to_go = List<Booked>()
+  for event, state in @states {
+    if state.booking.movable_booking() is some(reservation)
+        and reservation.offer.date != @plan[event] {
+      to_go.push(Booked { event, reservation })
+    }
+  }
+
+  to_go + @strays
 }
 
 fn Planner.has_whole_itinerary(self, now: Instant) -> Bool {
-  claim if result and @halt is none {
-    every event, stage in @stages {
-      is_ready_for(stage, @movable[event], @plan[event])
-        and if stage is :held(hold) { hold.is_fresh(now) }
+  claim if result and @halt is none and @budget is not none {
+    every event, state in @states {
+      state.is_ready_for(@plan[event]) and if state.stage is :held(hold) { hold.is_fresh(now) }
     }
   }
 
-  for event, stage in @stages {
-    is_secured = match stage {
-      :held(hold) => @is_on_plan(event) and hold.is_fresh(now)
-      :open => @stays(event)
-      else => stage is :already_booked(_)
-    }
-
-    if not is_secured { return false }
-  }
-
-  true
+  every event in 0..@states.size { @is_booked(event) or @is_held(event, now) }
 }
 
 // If its provider has gone silent, it may still act on the cancellation for a while.
@@ -120,9 +94,10 @@ pub fn Planner.next_cancellation(edit self, now: Instant) -> Booked? {
   // Every event then has a date that fits, without that booking, and no hold is within a minute of
   // running out.
   claim if result is some(booked) {
-    schedule.are_met(@requirements, @plan) and every event, stage in @stages {
-      is_ready_for(stage, if event == booked.event { none } else { @movable[event] }, @plan[event])
-        and if stage is :held(hold) {
+    schedule.are_met(@requirements, @plan) and every event, state in @states {
+      state.is_ready_for(@plan[event])
+        and (event != booked.event or state.stage is :held(_))
+        and if state.stage is :held(hold) {
           now.wall + 60s < hold.expiry.wall and now.monotonic + 60s < hold.expiry.monotonic
         }
     }
@@ -164,7 +139,7 @@ pub fn Planner.next_cancellation(edit self, now: Instant) -> Booked? {
       booked
     }
     :stop(total) => {
-      to_book = calls.by_event(@stages.map(stage => stage.hold()))
+      to_book = calls.by_event(@states.map(state => state.stage.hold()))
       @stop(:over_allowance(Quote { total, allowance: budget.allowance, to_cancel, to_book }))
       none
     }
@@ -212,7 +187,7 @@ pub fn Planner.record_cancellation(edit self, reply: Reply?) {
     } else {
       budget == before
         and @charges == old @charges
-        and @movable == old @movable
+        and @states == old @states
         and @strays == old @strays
     }
 
@@ -232,8 +207,8 @@ pub fn Planner.record_cancellation(edit self, reply: Reply?) {
       edit budget = @budget else panic("nothing is canceled without a budget")
       budget.record(booked, fee)
       @knowledge.note_freed_day(booked.reservation.offer.date)
-      if booked.event < @movable.size {
-        @movable[booked.event] = none
+      if booked.event < @states.size {
+        @states[booked.event].booking = :unbooked
       } else {
         @strays.retain(stray => stray != booked)
       }
@@ -254,31 +229,4 @@ pub fn Planner.record_cancellation(edit self, reply: Reply?) {
 fn Planner.has_finished_canceling(self) -> Bool {
   if @cancellation is some(cancellation) { return cancellation.is_given_up }
   @halt is not none or @bookings_to_go().is_empty()
-}
-
-// Leaves out one whose cancellation got no answer, since it may have gone.
-fn Planner.standing_bookings(self) -> List<Booked> {
-  claim every booked: Booked {
-    result.has(booked) == (@may_cancel(booked) and @cancellation?.booked != booked)
-  }
-
-  (calls.by_event(@movable) + @strays).filter(booked => booked != @cancellation?.booked)
-}
-
-fn Planner.unsettled(self) -> List<List<Text>> {
-  claim result.size >= @stages.size and every event, stage in @stages {
-    if stage is :unsettled(reference) { result[event].has(reference) }
-  }
-
-  claim if @cancellation?.booked is some(booked) {
-    booked.event < result.size and result[booked.event].has(booked.reservation.reference)
-  }
-
-  var references = @stages.map(stage => stage.unsettled_references())
-  if @cancellation?.booked is some(booked) {
-    references.grow_to(booked.event + 1, [])
-    references[booked.event].push(booked.reservation.reference)
-  }
-
-  references
 }

@@ -135,8 +135,8 @@ pub fn Knowledge.learn(edit self, skip: Skip) {
     rival_makes_a_clash(skip, clashes, @search, dates)
   }
 
-  spans = @unavailable[skip.event] + skip.unavailable()
-  @unavailable[skip.event] = schedule.merged(spans)
+  edit spans = @unavailable[skip.event]
+  spans = schedule.merged(spans + skip.unavailable())
 }
 
 // Returns the best dates that avoid every clash. If there are none, it returns `plan` as it was,

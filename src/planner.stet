@@ -5,12 +5,12 @@
 // planner backs up: it releases the hold and asks again. Only what's true is ever learned, so a
 // plan that's fully held is the best there is, whichever replies came first.
 //
-// An event has at most one reservation at a time, and at most one call under way. In a run that may
-// cancel earlier bookings, it can also have a booking beside that (cancellations.stet).
+// event_states.stet says whether an event is booked, and who may cancel its booking.
 part cancellations, endings, proofs/planner
 
 import ./budgets { Budget }
 import ./calls { Booked, Call, Fee, Offer, Reply, Reservation }
+import ./event_states { EventState, Hold, Stage, safety_margin }
 import ./instants { Instant }
 import ./journeys { Address }
 import ./learning { History, Knowledge, Rival, Skip }
@@ -21,53 +21,6 @@ import ./search { Cancelable }
 // How often a provider may go back on a hold before the run gives up.
 const max_lost_holds = 3
 
-// A hold with less time left than this is replaced. It could otherwise run out while another
-// event's confirmation is on its way.
-const safety_margin = 60s
-
-type Hold { reservation: Reservation, expiry: Instant }
-
-fn Hold.is_fresh(self, now: Instant) -> Bool { now.plus(safety_margin).is_before(@expiry) }
-
-type Stage =
-  | open
-  | calling(Call, since: Instant)
-  | held(Hold)
-  | booked(Reservation)
-  | kept(Reservation)           // booked, and never to be canceled
-  | already_booked(Day)         // by the user
-  | in_doubt(reference: Text)   // a call may yet take effect, and a release will settle it
-  | unsettled(reference: Text)  // the release failed too
-
-// The date that the provider is keeping for us.
-fn Stage.date(self) -> Day? {
-  match self {
-    :held(hold) => hold.reservation.offer.date
-    :calling(:confirm(hold), _) => hold.offer.date
-    :booked(booking) | :kept(booking) => booking.offer.date
-    :already_booked(day) => day
-    :open | :calling(_, _) | :in_doubt(_) | :unsettled(_) => none
-  }
-}
-
-fn Stage.is_booked(self) -> Bool { self is :booked(_) | :kept(_) | :already_booked(_) }
-
-fn Stage.hold(self) -> Reservation? {
-  if self is :held(hold) { hold.reservation } else { none }
-}
-
-fn Stage.booking(self) -> Reservation? {
-  if self is :booked(found) | :kept(found) { found } else { none }
-}
-
-fn Stage.unsettled_references(self) -> List<Text> {
-  if self is :unsettled(reference) { [reference] } else { [] }
-}
-
-fn Stage.booked_as(take reservation: Reservation) -> Stage {
-  if reservation.offer.is_refundable { :booked(reservation) } else { :kept(reservation) }
-}
-
 // A nonrefundable confirmation that has been sent, and whose result isn't known yet.
 type Commitment { event: Size, since: MonotonicTime }
 
@@ -75,7 +28,7 @@ pub type Planner {
   run_id: Text,
   pub readonly requirements: List<Requirement>,  // the user's own
   providers: List<Address?>,
-  stages: List<Stage>,
+  states: List<EventState>,
   histories: List<History>,
   knowledge: Knowledge,
   plan: List<Day>,
@@ -85,16 +38,11 @@ pub type Planner {
 
   // These are only used by a run that may cancel what earlier runs booked.
   pub readonly budget: Budget? = none,
-  movable: List<Reservation?>,  // for each event, its booking
-  strays: List<Booked> = [],    // bookings that have no event in the plan, and so have to go
+  strays: List<Booked> = [],  // bookings that have no event in the plan, and so have to go
   cancellation: Cancellation? = none,
   course: Course = :free,
 }
-  claim @stages.size
-    == @plan.size
-    == @providers.size
-    == @movable.size
-    == @knowledge.search.event_count
+  claim @states.size == @plan.size == @providers.size == @knowledge.search.event_count
   claim @halt is some(:conflict(_)) or schedule.are_met(@requirements, @plan)
   claim every method { @requirements == old @requirements }
   claim every pub method except [record, record_cancellation] { @charges == old @charges }
@@ -102,17 +50,13 @@ pub type Planner {
 
   // From when something nonrefundable is confirmed until its result is known, every other event
   // stays held or booked.
-  claim every event, stage in @stages {
-    if is_committing(stage) {
+  claim every event, state in @states {
+    if state.stage.is_committing() {
       @commitment is some(commitment) and commitment.event == event
     }
   }
   claim if @commitment is some(commitment) {
-    every other, stage in @stages {
-      other == commitment.event
-        or is_held_or_booked(stage)
-        or (stage is :open and @movable[other] is not none)
-    }
+    every other, state in @states { other == commitment.event or state.is_held_or_booked() }
   }
 
   // So does every event, on its date in the plan, while a cancellation is under way.
@@ -121,7 +65,7 @@ pub type Planner {
       and if cancellation.is_given_up {
         @halt is not none
       } else {
-        every event, stage in @stages { is_ready_for(stage, @movable[event], @plan[event]) }
+        every event, state in @states { state.is_ready_for(@plan[event]) }
       }
   }
 
@@ -130,21 +74,25 @@ pub type Planner {
   claim if @budget is none {
     @strays.is_empty()
       and @knowledge.freed.is_empty()
-      and every booking in @movable { booking is none }
+      and every state in @states { state.booking is not :movable(_) | :twice(_, _) }
   } else {
-    every stage in @stages { stage is not :booked(_) | :calling(:cancel(_), _) }
+    every state in @states {
+      state.booking is not :kept(_) | :refundable(_) and state.stage is not :calling(:cancel(_), _)
+    }
   }
 
   claim every pub method except [allow_cancellations, record_cancellation] {
     @budget == old @budget and @strays == old @strays
   }
   claim every pub method except [allow_cancellations, record_cancellation, record] {
-    @movable == old @movable
+    every event, state in @states {
+      state.booking.movable_booking() == (old @states)[event].booking.movable_booking()
+    }
   }
   claim every pub method except [next_cancellation, record_cancellation] {
     @cancellation == old @cancellation
   }
-  claim every stray in @strays { stray.event >= @stages.size }
+  claim every stray in @strays { stray.event >= @states.size }
 
   // Once a plan is paid for, no signal stops the run unless a reply undoes that plan. If one has
   // come, no other plan is ever made.
@@ -167,59 +115,47 @@ pub type Planner {
     }
   }
 
-  // An event isn't confirmed while it has a booking, or asked for that booking's day.
-  claim every event, stage in @stages {
-    if @movable[event] is some(booking) { may_stand_beside(stage, booking.offer.date) }
-  }
-
-  claim every stage in @stages {
-    if stage is :booked(booking) { booking.offer.is_refundable }
-  }
+  claim every state in @states { state.is_sound() }
+  claim @halt is not none or every state in @states { state.booking is not :twice(_, _) }
 
   // Only a provider's reply, to this run or to its recovery, makes an event held or booked.
   claim every pub method except [record, inherit] {
-    every event, stage in @stages {
-      stage == (old @stages)[event]
-        or (stage is :calling(call, _) and may_follow(call, (old @stages)[event]))
-    }
+    every event, state in @states { state.may_follow((old @states)[event]) }
   }
 
-  // Without a budget, an event is never booked again, or canceled, if its booking is nonrefundable
-  // or from an earlier run.
+  // An event is never booked again, or canceled, if its booking is one that nobody may cancel.
   claim every pub method {
-    every event, stage in old @stages {
-      if stage is :kept(_) | :already_booked(_) { @stages[event] == stage }
+    every event, state in old @states {
+      if state.booking is :kept(_) | :by_user(_) | :twice(_, _) { @states[event] == state }
     }
   }
 
-  claim every event, stage in @stages {
-    if stage is :already_booked(day) { @requirements.has(:booked_on(event, day)) }
+  claim every event, state in @states {
+    if state.booking is :by_user(day) { @requirements.has(:booked_on(event, day)) }
   }
 
   // A conflict is real: no itinerary is possible, and none would meet even the parts that it names.
   claim every dates: List<Day> {
-    if is_possible(dates, @requirements, @stages, @knowledge.skips) {
+    if is_possible(dates, @requirements, @states, @knowledge.skips) {
       @knowledge.search.can_reach(dates) and @halt is not some(:conflict(_))
     }
   }
 
-  claim if @halt is some(:conflict(conflict)) { conflict.leaves_no_dates(@stages.size) }
+  claim if @halt is some(:conflict(conflict)) { conflict.leaves_no_dates(@states.size) }
 
   // What a conflict says is true.
   claim if @halt is some(:conflict(conflict)) {
     (every clash in conflict.clashes { @knowledge.search.has_clash(clash) })
       and every requirement in conflict.requirements {
-        is_true(requirement, @requirements, @stages, @knowledge.skips)
+        is_true(requirement, @requirements, @states, @knowledge.skips)
       }
   }
 
   // With a budget, it plans around no booking but the user's own, and so blames no other.
-  claim @budget is none or match @halt {
-    none => every stage in @stages { stage is not :kept(_) }
-    some(:conflict(conflict)) => every requirement in conflict.requirements {
+  claim if @budget is not none and @halt is some(:conflict(conflict)) {
+    every requirement in conflict.requirements {
       requirement is not :booked_on(_, _) or @requirements.has(requirement)
     }
-    some(_) => true
   }
 
   // The plan is the best from the start, and stays so until the run is halted, which fixes it.
@@ -231,11 +167,12 @@ pub type Planner {
   }
 
   // The rivals that were noted for a request stay as they are until its reply is recorded.
-  claim @histories.size == @stages.size
+  claim @histories.size == @states.size
   claim every pub method {
     every event, history in @histories {
       history.rivals == (old @histories)[event].rivals
-        or ((old @stages)[event] is :open and @stages[event] is :calling(:hold(_, _), _))
+        or ((old @states)[event].stage is :idle
+          and @states[event].stage is :calling(:hold(_, _), _))
     }
   }
 
@@ -244,35 +181,21 @@ pub type Planner {
 spec fn is_possible(
   dates: [Day],
   requirements: [Requirement],
-  stages: [Stage],
+  states: [EventState],
   skips: [Skip],
 ) -> Bool {
-  dates.size == stages.size
+  dates.size == states.size
     and schedule.are_met(requirements, dates)
-    and (every event, stage in stages {
-      if stage is :kept(booking) { dates[event] == booking.offer.date }
+    and (every event, state in states {
+      if state.booking is :kept(booking) { dates[event] == booking.offer.date }
     })
     and every skip in skips { not skip.rules_out(dates) }
 }
 
-// The date of a booking that could be canceled, or of one that's being made.
-spec fn confirmed_date(stage: Stage, movable: Reservation?) -> Day? {
-  if stage is :booked(found) | :calling(:confirm(found), _) {
-    found.offer.date
-  } else {
-    movable?.offer.date
-  }
-}
-
 // Whether these dates keep every booking that the others do.
-spec fn keeps_as_much(
-  dates: [Day],
-  others: [Day],
-  stages: [Stage],
-  movable: [Reservation?],
-) -> Bool {
-  dates.size == stages.size == others.size == movable.size and every event, stage in stages {
-    if confirmed_date(stage, movable[event]) == others[event] { dates[event] == others[event] }
+spec fn keeps_as_much(dates: [Day], others: [Day], states: [EventState]) -> Bool {
+  dates.size == states.size == others.size and every event, state in states {
+    if state.confirmed_date() == others[event] { dates[event] == others[event] }
   }
 }
 
@@ -280,9 +203,9 @@ spec fn keeps_as_much(
 // well, and none has better dates.
 spec fn Planner.has_best_plan(self) -> Bool {
   @halt is not none or every dates: List<Day> {
-    if is_possible(dates, @requirements, @stages, @knowledge.skips)
-        and keeps_as_much(dates, @plan, @stages, @movable) {
-      keeps_as_much(@plan, dates, @stages, @movable) and not search.beats(dates, @plan)
+    if is_possible(dates, @requirements, @states, @knowledge.skips)
+        and keeps_as_much(dates, @plan, @states) {
+      keeps_as_much(@plan, dates, @states) and not search.beats(dates, @plan)
     }
   }
 }
@@ -291,28 +214,18 @@ spec fn Planner.has_best_plan(self) -> Bool {
 spec fn is_true(
   requirement: Requirement,
   given: [Requirement],
-  stages: [Stage],
+  states: [EventState],
   skips: [Skip],
 ) -> Bool {
   given.has(requirement) or match requirement {
     :booked_on(event, day) =>
-      event < stages.size and stages[event] is :kept(booking) and booking.offer.date == day
-    :unavailable(event, spans) => event < stages.size and every day: Day {
+      event < states.size and states[event].booking is :kept(booking) and booking.offer.date == day
+    :unavailable(event, spans) => event < states.size and every day: Day {
       if schedule.covers(spans, day) {
         any skip in skips { skip.shows_unavailable(event, day) }
       }
     }
     else => false
-  }
-}
-
-// Each call is about the reservation that the event has, on the terms that its provider gave.
-spec fn may_follow(call: Call, stage: Stage) -> Bool {
-  match call {
-    :hold(_, _) => stage is :open
-    :confirm(reservation) => stage is :held(hold) and hold.reservation == reservation
-    :release(reference) => stage is :held(_) | :in_doubt(_) and live_reference(stage) == reference
-    :cancel(booking) => stage == :booked(booking)
   }
 }
 
@@ -325,72 +238,38 @@ spec fn undoes_plan(call: Call, reply: Reply) -> Bool {
   }
 }
 
-spec fn is_committing(stage: Stage) -> Bool {
-  stage is :calling(:confirm(hold), _) and not hold.offer.is_refundable
-}
-
-spec fn is_held_or_booked(stage: Stage) -> Bool {
-  stage is :held(_) | :booked(_) | :kept(_) | :already_booked(_)
-}
-
-// Whether the event is held or booked for this date.
-spec fn is_secured_for(stage: Stage, date: Day) -> Bool {
-  match stage {
-    :held(hold) => hold.reservation.offer.date == date
-    :calling(call, _) => call is :confirm(hold) and hold.offer.date == date
-    :booked(booking) | :kept(booking) => booking.offer.date == date
-    :already_booked(day) => day == date
-    :open | :in_doubt(_) | :unsettled(_) => false
-  }
-}
-
-// The reservation that may be alive at the event's provider.
-spec fn live_reference(stage: Stage) -> Text? {
-  match stage {
-    :open | :already_booked(_) => none
-    :held(hold) => hold.reservation.reference
-    :booked(reservation) | :kept(reservation) => reservation.reference
-    :in_doubt(reference) | :unsettled(reference) => reference
-    :calling(call, _) => match call {
-      :hold(reference, _) | :release(reference) => reference
-      :confirm(reservation) | :cancel(reservation) => reservation.reference
-    }
-  }
-}
-
 // `run_id` begins each reference, so no other run may have the same one.
 pub fn Planner.new(requirements: [Requirement], providers: [Address?], run_id: Str) -> Planner {
   claim result.requirements == requirements and result.providers == providers
-  claim every stage in result.stages { stage is :open | :already_booked(_) }
+  claim every state in result.states { state.is_as_in_file() }
   claim result.charges.is_empty() and result.knowledge.skips.is_empty()
   claim result.has_best_plan() and result.budget is none
 
   event_count = providers.size
-  var stages = List.filled(event_count, Stage.open)
+  var states = List.filled(event_count, EventState {})
   for requirement in requirements {
-    if requirement is :booked_on(event, day) { stages[event] = :already_booked(day) }
+    if requirement is :booked_on(event, day) { states[event].booking = :by_user(day) }
   }
 
   var knowledge = Knowledge(event_count)
   (plan, halt) = knowledge.next_plan(requirements, [], schedule.start_of_calendar(event_count))
   histories = List.filled(event_count, History {})
-  movable: List<Reservation?> = List.filled(event_count, none)
-  Planner { run_id, requirements, providers, stages, histories, knowledge, plan, halt, movable }
+  Planner { run_id, requirements, providers, states, histories, knowledge, plan, halt }
 }
 
-pub spec fn Planner.event_count(self) -> Int { @stages.size }
+pub spec fn Planner.event_count(self) -> Int { @states.size }
 
 // The event's booking, if it's one that's never to be canceled.
 pub spec fn Planner.booking_to_keep(self, event: Size) -> Reservation? {
-  if event < @stages.size and @stages[event] is :kept(booking) { booking } else { none }
+  if event < @states.size and @states[event].booking is :kept(booking) { booking } else { none }
 }
 
 // Plans around a booking that an earlier run made. Call this before any `next_call`.
 pub fn Planner.inherit(edit self, event: Size, take booking: Reservation) {
-  require @stages[event] is :open and @budget is none
-  claim @stages == (old @stages).with_item_at(event, :kept(booking))
+  require @states[event] == EventState {} and @budget is none
+  claim @states == (old @states).with_item_at(event, EventState { booking: :kept(booking) })
 
-  @stages[event] = :kept(booking)
+  @states[event].booking = :kept(booking)
   @replan()
 }
 
@@ -421,15 +300,14 @@ fn Planner.stop(edit self, take reason: Halt) {
 
 // Returns the call to make now for this event, if there's one. Pass its reply to `record`.
 pub fn Planner.next_call(edit self, event: Size, now: Instant) -> Call? {
-  require event < @stages.size
+  require event < @states.size
 
   // Nothing at all is confirmed until every other event has a date that fits, and no hold is
   // within a minute of running out.
   claim if result is some(:confirm(_)) {
-    schedule.are_met(@requirements, @plan) and every other, stage in old @stages {
-      (is_secured_for(stage, @plan[other])
-          or (stage is :open and @movable[other]?.offer.date == @plan[other]))
-        and if stage is :held(hold) {
+    schedule.are_met(@requirements, @plan) and every other, state in old @states {
+      state.is_secured_for(@plan[other])
+        and if state.stage is :held(hold) {
           now.wall + 60s < hold.expiry.wall and now.monotonic + 60s < hold.expiry.monotonic
         }
     }
@@ -437,7 +315,7 @@ pub fn Planner.next_call(edit self, event: Size, now: Instant) -> Call? {
 
   // Nor until every booking that has to go has gone, so the event has no other.
   claim if result is some(:confirm(_)) {
-    @movable[event] is none and every booked: Booked { not @has_to_cancel(booked) }
+    @states[event].booking is :unbooked and every booked: Booked { not @has_to_cancel(booked) }
   }
 
   // No hold is let go while a cancellation is under way, or within a minute of one that got no
@@ -446,11 +324,14 @@ pub fn Planner.next_call(edit self, event: Size, now: Instant) -> Call? {
     result is none or (cancellation.is_given_up and now.monotonic >= cancellation.since + 60s)
   }
 
-  claim @stages
+  claim @states
     == if result is some(call) {
-      (old @stages).with_item_at(event, :calling(call, now))
+      (old @states).with_item_at(event, EventState {
+        stage: :calling(call, now),
+        booking: if call is :cancel(_) { :unbooked } else { (old @states)[event].booking },
+      })
     } else {
-      old @stages
+      old @states
     }
 
   claim if result is some(:hold(_, _) | :confirm(_)) { old @halt is none }
@@ -479,7 +360,7 @@ pub fn Planner.next_call(edit self, event: Size, now: Instant) -> Call? {
   }
 
   // A hold that the plan has abandoned is released.
-  claim if (old @stages)[event] is :held(hold) and old @commitment is none {
+  claim if (old @states)[event].stage is :held(hold) and old @commitment is none {
     if old @halt is not none or hold.reservation.offer.date != @plan[event] {
       result == :release(hold.reservation.reference)
         or (@cancellation is some(cancellation)
@@ -490,9 +371,9 @@ pub fn Planner.next_call(edit self, event: Size, now: Instant) -> Call? {
   // When a hold is asked for, each rival either has nothing at the provider, or has a date that's
   // noted. So no rival's own request is under way, and its day can't be mistaken for a stranger's.
   claim if result is some(:hold(_, _)) {
-    every other, stage in old @stages {
-      if other != event and @providers[other] == @providers[event] and stage is not :open {
-        is_secured_for(stage, @plan[other])
+    every other, state in old @states {
+      if other != event and @providers[other] == @providers[event] and state.competes() {
+        state.is_rival_for(@plan[other])
           and @histories[event].rivals.has(Rival { event: other, date: @plan[other] })
       }
     }
@@ -502,18 +383,20 @@ pub fn Planner.next_call(edit self, event: Size, now: Instant) -> Call? {
   claim if result is some(:hold(_, _)) {
     every rival in @histories[event].rivals {
       rival.event != event
-        and rival.event < @stages.size
+        and rival.event < @states.size
         and @providers[rival.event] == @providers[event]
-        and is_secured_for(@stages[rival.event], rival.date)
+        and @states[rival.event].is_rival_for(rival.date)
     }
   }
 
   // No reservation is forgotten.
-  claim every other, stage in old @stages {
-    live_reference(stage) is none or live_reference(@stages[other]) == live_reference(stage)
+  claim every other, state in old @states {
+    every reference: Text {
+      if state.has_reference(reference) { @states[other].has_reference(reference) }
+    }
   }
 
-  claim if result is some(:hold(reference, _)) { live_reference(@stages[event]) == reference }
+  claim if result is some(:hold(reference, _)) { @states[event].has_reference(reference) }
 
   if @has_stale_commitment(now) { @commitment = none }
 
@@ -522,7 +405,7 @@ pub fn Planner.next_call(edit self, event: Size, now: Instant) -> Call? {
   if @awaits_cancellation(now) { return none }
 
   call = try @choose_call(event, now)
-  prove if call is :confirm(_) and @movable[event] is some(reservation) {
+  prove if call is :confirm(_) and @states[event].booking is :movable(reservation) {
     @has_to_cancel(Booked { event, reservation })
   }
 
@@ -538,15 +421,16 @@ pub fn Planner.next_call(edit self, event: Size, now: Instant) -> Call? {
     @histories[event].rivals = @rivals_with_dates(event)
   }
 
-  if @stages[event] is :held(hold) and not hold.is_fresh(now) { @count_lapse(event) }
-  @stages[event] = :calling(call, now)
+  if @states[event].stage is :held(hold) and not hold.is_fresh(now) { @count_lapse(event) }
+  @states[event].begin(call, now)
   call
 }
 
 // If the provider has gone silent, all we can do is wait until it may no longer act on the call.
 fn Planner.has_stale_commitment(self, now: Instant) -> Bool {
   commitment = @commitment else return false
-  @stages[commitment.event] is :unsettled(_) and now.monotonic >= commitment.since + safety_margin
+  @states[commitment.event].stage is :unsettled(_)
+    and now.monotonic >= commitment.since + safety_margin
 }
 
 fn Planner.count_lapse(edit self, event: Size) {
@@ -557,17 +441,35 @@ fn Planner.count_lapse(edit self, event: Size) {
 }
 
 fn Planner.choose_call(self, event: Size, now: Instant) -> Call? {
-  match @stages[event] {
-    :open if @halt is none and not @stays(event) and @may_ask(event) =>
-      :hold(@next_reference(event), @window(event))
-    :held(hold) if @halt is not none or not @is_on_plan(event) or not hold.is_fresh(now) =>
+  match @states[event].stage {
+    :idle if @needs_hold(event) and @may_ask(event) => :hold(@next_reference(event), @window(event))
+    :idle => :cancel(try @abandoned_booking(event))
+    :held(hold) if @halt is not none or not @is_held(event, now) =>
       :release(hold.reservation.reference)
     :held(hold) if @may_confirm(event, hold.reservation.offer, now) => :confirm(hold.reservation)
-    :booked(booking) if @is_abandoned(event) => :cancel(booking)
     :in_doubt(reference) => :release(reference)
-    :open | :calling(_, _) | :held(_) | :booked(_) | :kept(_) => none
-    :already_booked(_) | :unsettled(_) => none
+    :calling(_, _) | :held(_) | :unsettled(_) => none
   }
+}
+
+// Whether the event is booked for its date in the plan, and has nothing else at its provider.
+fn Planner.is_booked(self, event: Size) -> Bool { @states[event].is_booked_for(@plan[event]) }
+
+// Whether the event is held for its date in the plan, with time to spare.
+fn Planner.is_held(self, event: Size, now: Instant) -> Bool {
+  @states[event].stage is :held(hold)
+    and hold.reservation.offer.date == @plan[event]
+    and hold.is_fresh(now)
+}
+
+fn Planner.needs_hold(self, event: Size) -> Bool {
+  @halt is none and @states[event].can_take_hold() and not @is_booked(event)
+}
+
+// A booking outlives a run that's only stopped, since the journey can still be finished.
+fn Planner.abandoned_booking(self, event: Size) -> read Reservation? {
+  :refundable(booking) = @states[event].booking else return none
+  if @halt is some(:conflict(_)) or not @is_booked(event) { booking } else { none }
 }
 
 fn Planner.are_rivals(self, event: Size, other: Size) -> Bool {
@@ -578,34 +480,35 @@ fn Planner.are_rivals(self, event: Size, other: Size) -> Bool {
 // at a time. It only tests the plan if those that are off the plan have let go first.
 fn Planner.may_ask(self, event: Size) -> Bool {
   claim if result {
-    every other, stage in @stages {
-      if @are_rivals(event, other) and stage is not :open { is_secured_for(stage, @plan[other]) }
+    every other, state in @states {
+      if @are_rivals(event, other) and state.competes() { state.is_rival_for(@plan[other]) }
     }
   }
 
-  for other, stage in @stages {
-    if @are_rivals(event, other) and stage is not :open and not @is_on_plan(other) { return false }
+  for other, state in @states {
+    if not @are_rivals(event, other) or state.can_take_hold() { continue }
+    if state.contested_date() != @plan[other] { return false }
   }
 
   true
 }
 
 fn Planner.rivals_with_dates(self, event: Size) -> List<Rival> {
-  claim every other, stage in @stages {
-    if @are_rivals(event, other) and stage.date() is some(date) {
+  claim every other, state in @states {
+    if @are_rivals(event, other) and state.contested_date() is some(date) {
       result.has(Rival { event: other, date })
     }
   }
 
   claim every rival in result {
-    rival.event < @stages.size
+    rival.event < @states.size
       and @are_rivals(event, rival.event)
-      and is_secured_for(@stages[rival.event], rival.date)
+      and @states[rival.event].is_rival_for(rival.date)
   }
 
   var rivals = List<Rival>()
-  for other, stage in @stages {
-    if @are_rivals(event, other) and stage.date() is some(date) {
+  for other, state in @states {
+    if @are_rivals(event, other) and state.contested_date() is some(date) {
       rivals.push(Rival { event: other, date })
     }
   }
@@ -613,35 +516,30 @@ fn Planner.rivals_with_dates(self, event: Size) -> List<Rival> {
   rivals
 }
 
-// A booking outlives a run that's only stopped, since the journey can still be finished.
-fn Planner.is_abandoned(self, event: Size) -> Bool {
-  @halt is some(:conflict(_)) or not @is_on_plan(event)
-}
-
 // Nothing is confirmed until every event has its date, and every booking that has to go has gone.
 // The holds that are free to cancel then go together, and the rest go one at a time, so that a
 // refusal finds as little at stake as it can.
 fn Planner.may_confirm(self, event: Size, offer: Offer, now: Instant) -> Bool {
   claim if result {
-    (every booked: Booked { not @has_to_cancel(booked) }) and every other, stage in @stages {
+    (every booked: Booked { not @has_to_cancel(booked) }) and every other, state in @states {
       other == event
-        or (stage is :open and @stays(other))
-        or (is_secured_for(stage, @plan[other])
-          and (if stage is :held(hold) { hold.is_fresh(now) })
-          and (offer.is_refundable or is_held_or_booked(stage)))
+        or (state.is_secured_for(@plan[other])
+          and (if state.stage is :held(hold) { hold.is_fresh(now) })
+          and (offer.is_refundable or state.is_held_or_booked()))
     }
   }
 
-  for other, stage in @stages {
-    if other == event or (stage is :open and @stays(other)) { continue }
-    is_ready = match stage {
-      :held(hold) => hold.is_fresh(now)
+  for other, state in @states {
+    is_ready = match state.stage {
+      :held(hold) => @is_held(other, now)
         and (offer.is_free_to_cancel() or goes_before(offer, event, hold.reservation.offer, other))
-      :calling(:confirm(hold), _) => offer.is_free_to_cancel() and hold.offer.is_free_to_cancel()
-      else => stage.is_booked()
+      :calling(:confirm(hold), _) => hold.offer.date == @plan[other]
+        and offer.is_free_to_cancel()
+        and hold.offer.is_free_to_cancel()
+      else => @is_booked(other)
     }
 
-    if not is_ready or not @is_on_plan(other) { return false }
+    if other != event and not is_ready { return false }
   }
 
   @bookings_to_go().is_empty()
@@ -652,21 +550,19 @@ fn goes_before(offer: Offer, event: Size, other_offer: Offer, other: Size) -> Bo
     < (not other_offer.is_refundable, other_offer.cancellation_fee, other)
 }
 
-fn Planner.is_on_plan(self, event: Size) -> Bool { @stages[event].date() == @plan[event] }
-
 fn Planner.next_reference(self, event: Size) -> Text {
   "{@run_id}-{event + 1}-{@histories[event].holds_asked + 1}"
 }
 
 // The dates that this event can have without disturbing any other that's held or booked.
 fn Planner.window(self, event: Size) -> Span {
-  claim if @movable[event] is some(own) and own.offer.date != @plan[event] {
+  claim if @states[event].booking is :movable(own) and own.offer.date != @plan[event] {
     own.offer.date < result.first or own.offer.date > result.last
   }
 
   var narrowed = copy @requirements
   for other, day in @plan {
-    if @is_on_plan(other) or @stays(other) { narrowed.push(:booked_on(other, day)) }
+    if @states[other].has_date(day) { narrowed.push(:booked_on(other, day)) }
   }
 
   latest = schedule.latest_dates(narrowed, @plan.size) else panic("the plan meets all of these")
@@ -674,7 +570,7 @@ fn Planner.window(self, event: Size) -> Span {
 
   // The provider would pass over the day that the event's own booking takes, though it can have
   // that.
-  if @movable[event]?.offer.date is some(own) and window.first < own <= window.last {
+  if @states[event].booking.date() is some(own) and window.first < own <= window.last {
     return Span { ..window, last: own - 1 }
   }
 
@@ -684,41 +580,45 @@ fn Planner.window(self, event: Size) -> Span {
 // ## Learning from replies
 
 pub fn Planner.record(edit self, event: Size, reply: Reply) {
-  claim every other, stage in old @stages { other == event or @stages[other] == stage }
+  claim every other, state in old @states { other == event or @states[other] == state }
 
-  // The event is only held or booked if this reply says so, for that date and on those terms. A
-  // hold is taken to last no longer than the reply says, counted from when it was asked for.
-  claim match @stages[event] {
-    :held(hold) => (old @stages)[event] is :calling(:hold(reference, _), since)
+  // The event is only held if this reply says so, for that date and on those terms. A hold is taken
+  // to last no longer than the reply says, counted from when it was asked for.
+  claim match @states[event].stage {
+    :held(hold) => (old @states)[event].stage is :calling(:hold(reference, _), since)
       and reply is :held(offer, lasts)
       and hold.reservation == Reservation { reference, offer }
       and hold.expiry.wall == since.wall + lasts
       and hold.expiry.monotonic == since.monotonic + lasts
-    :booked(booking) | :kept(booking) =>
-      reply == :booked(booking.offer) and live_reference((old @stages)[event]) == booking.reference
-    :open | :in_doubt(_) | :unsettled(_) => true
-    :calling(_, _) | :already_booked(_) => false
+    :idle | :in_doubt(_) | :unsettled(_) => true
+    :calling(_, _) => false
   }
 
-  claim @movable == old @movable
-    or ((old @stages)[event] is :calling(:confirm(hold), _)
-      and reply == :booked(hold.offer)
-      and (old @movable)[event] is none
-      and @movable == (old @movable).with_item_at(event, hold))
+  // It's only booked in the same way, and it keeps any booking that it had. Only the confirmation
+  // of an event with no booking lets the run go on.
+  claim @states[event].booking == (old @states)[event].booking
+    or ((old @states)[event].stage is :calling(call, _)
+      and reply is :booked(offer)
+      and @states[event].booking.adds(
+        Reservation { reference: call.reference(), offer },
+        (old @states)[event].booking,
+      )
+      and if call is :confirm(hold) {
+        hold.offer == offer and (old @states)[event].booking is :unbooked
+      } else {
+        @halt is not none
+      })
 
   // A reference is only forgotten once its provider has closed it, after which no call can use it.
-  claim every other, stage in old @stages {
-    live_reference(@stages[other]) == live_reference(stage)
-      or (other == event
-        and @stages[event] is :open
-        and (reply is :closed(_) or @movable[event]?.reference == live_reference(stage)))
-  }
+  claim @states[event].stage.live_reference() == (old @states)[event].stage.live_reference()
+    or (@states[event].stage is :idle
+      and (reply is :closed(_) or @states[event].booking != (old @states)[event].booking))
 
   // Days only count as passed over if they were asked for, and the reply had a later one or none.
   // They only stop counting if a cancellation has since freed them.
   claim @knowledge.skips == old @knowledge.skips
     or @knowledge.skips == (old self).skips_in_force()
-    or ((old @stages)[event] is :calling(:hold(_, window), _)
+    or ((old @states)[event].stage is :calling(:hold(_, window), _)
       and @knowledge.skips.last() is some(skip)
       and @knowledge.skips == (old self).skips_in_force() + [skip]
       and skip.event == event
@@ -730,7 +630,7 @@ pub fn Planner.record(edit self, event: Size, reply: Reply) {
   claim if reply is :no_answer(_) { @commitment == old @commitment }
 
   // A signal that was put off stops the run if this reply undoes the plan, and only then.
-  claim (old @stages)[event] is :calling(call, _)
+  claim (old @states)[event].stage is :calling(call, _)
     and if undoes_plan(call, reply) {
       old @course is not :finishing or @halt is not none
     } else {
@@ -739,36 +639,33 @@ pub fn Planner.record(edit self, event: Size, reply: Reply) {
 
   // Whenever a reservation ends with a fee, that fee is recorded once, and no other is added or
   // lost. A request for a hold that's answered with a fee has yet to end, since it's then released.
-  claim if reply is :closed(fee) and fee > 0 and @stages[event] is :open {
-    live_reference((old @stages)[event]) is some(reference)
+  claim if reply is :closed(fee) and fee > 0 and @states[event].stage is :idle {
+    (old @states)[event].stage.live_reference() is some(reference)
       and @charges == old @charges + [Charge { event, reference, fee }]
   } else {
     @charges == old @charges
   }
 
-  claim if reply is :closed(_) and (old @stages)[event] is :calling(call, _) {
-    @stages[event] == if call is :hold(reference, _) { :in_doubt(reference) } else { :open }
+  claim if reply is :closed(_) and (old @states)[event].stage is :calling(call, _) {
+    @states[event].stage == if call is :hold(reference, _) { :in_doubt(reference) } else { :idle }
   }
 
-  :calling(call, since) = @stages[event] else panic("a reply follows a call")
+  :calling(call, since) = @states[event].stage else panic("a reply follows a call")
+  has_allowance = @budget is not none
   match (call, reply) {
     (:hold(reference, window), :held(offer, lasts)) if window.has(offer.date) => {
       // The provider started counting at some time after we began the call.
       expiry = since.plus(lasts)
-      @stages[event] = :held(Hold { reservation: Reservation { reference, offer }, expiry })
+      @states[event].stage = :held(Hold { reservation: Reservation { reference, offer }, expiry })
       if offer.date > window.first { @rule_out(event, Span { ..window, last: offer.date - 1 }) }
     }
     (:hold(reference, window), :unavailable) => {
       // A delayed copy of the request could take a day that comes free, unless it's released.
-      @stages[event] = :in_doubt(reference)
+      @states[event].stage = :in_doubt(reference)
       @rule_out(event, window)
     }
-    (:confirm(hold), :booked(offer)) if offer == hold.offer => if @budget is none {
-      @stages[event] = Stage.booked_as(hold)
-    } else {
-      @stages[event] = :open
-      @movable[event] = hold
-    }
+    (:confirm(hold), :booked(offer)) if offer == hold.offer =>
+      @states[event].record_booking(hold, has_allowance)
     (:confirm(hold), :closed(fee)) => {
       @reopen(event, hold.reference, fee)
       @forget_freed_days()
@@ -781,15 +678,10 @@ pub fn Planner.record(edit self, event: Size, reply: Reply) {
     (:release(reference), :closed(fee)) => @reopen(event, reference, fee)
     (:cancel(booking), :closed(fee)) => @reopen(event, booking.reference, fee)
 
-    // This is how we learn that a confirmation went through although its reply was lost. A run
-    // with a budget cancels nothing once it has given up.
+    // This is how we learn that a confirmation went through although its reply was lost.
     (:release(reference), :booked(offer)) => {
-      booking = Reservation { reference, offer }
-      @give_up(
-        event,
-        if @budget is none { Stage.booked_as(booking) } else { :kept(booking) },
-        reply,
-      )
+      @stop(:provider_failed(event, reason_in(reply)))
+      @states[event].record_booking(Reservation { reference, offer }, has_allowance)
     }
     (:hold(reference, _), _) => @give_up(event, :in_doubt(reference), reply)
     (:confirm(hold), _) => @give_up(event, :in_doubt(hold.reference), reply)
@@ -797,24 +689,22 @@ pub fn Planner.record(edit self, event: Size, reply: Reply) {
     (:cancel(booking), _) => @give_up(event, :unsettled(booking.reference), reply)
   }
 
-  if @stages[event] is not :in_doubt(_) | :unsettled(_) { @commitment = none }
+  if @states[event].stage is not :in_doubt(_) | :unsettled(_) { @commitment = none }
 }
 
 fn Planner.reopen(edit self, event: Size, reference: Str, fee: Fee) {
-  proved require event < @stages.size and @stages[event] is :calling(_, _)
+  proved require event < @states.size and @states[event].stage is :calling(_, _)
 
-  @stages[event] = :open
+  @states[event].stage = :idle
   if fee > 0 { @charges.push(Charge { event, reference, fee }) }
 }
 
 fn Planner.give_up(edit self, event: Size, take stage: Stage, reply: Reply) {
-  proved require event < @stages.size and @stages[event] is :calling(_, _)
-  proved require stage is not :calling(_, _) | :already_booked(_)
-  proved require if stage is :booked(booking) { booking.offer.is_refundable and @budget is none }
-  proved require stage is not :held(_)
+  proved require event < @states.size and @states[event].stage is :calling(_, _)
+  proved require stage is :in_doubt(_) | :unsettled(_)
 
   @stop(:provider_failed(event, reason_in(reply)))
-  @stages[event] = stage
+  @states[event].stage = stage
 }
 
 fn reason_in(reply: Reply) -> Text {
@@ -823,7 +713,7 @@ fn reason_in(reply: Reply) -> Text {
 
 // Learns from the days that the event's provider has passed over.
 fn Planner.rule_out(edit self, event: Size, span: Span) {
-  proved require event < @stages.size and (@cancellation is none or @halt is not none)
+  proved require event < @states.size and (@cancellation is none or @halt is not none)
   claim @knowledge.skips
     == (old self).skips_in_force() + [Skip { event, span, rivals: (old @histories)[event].rivals }]
 
@@ -851,7 +741,7 @@ fn Planner.replan(edit self) {
 
   // No possible itinerary would cancel less in fees, or as little and fewer bookings.
   claim every dates: List<Day> {
-    if @halt is none and is_possible(dates, @requirements, @stages, @knowledge.skips) {
+    if @halt is none and is_possible(dates, @requirements, @states, @knowledge.skips) {
       not search.is_preferred(dates, @plan, (old self).bookings_to_keep())
     }
   }
@@ -863,7 +753,7 @@ fn Planner.replan(edit self) {
 
   known = @known_requirements()
   prove every dates: List<Day> {
-    if is_possible(dates, @requirements, @stages, @knowledge.skips) {
+    if is_possible(dates, @requirements, @states, @knowledge.skips) {
       @knowledge.search.may_choose(dates, known)
     }
   } by {
@@ -872,7 +762,7 @@ fn Planner.replan(edit self) {
 
   prove every dates: List<Day> {
     if @knowledge.search.is_clear(dates) and schedule.are_met(known, dates) {
-      is_possible(dates, @requirements, @stages, @knowledge.skips)
+      is_possible(dates, @requirements, @states, @knowledge.skips)
     }
   }
 
@@ -880,48 +770,38 @@ fn Planner.replan(edit self) {
   (plan, halt) = @knowledge.next_plan(known, bookings, @plan)
   prove every dates: List<Day> {
     if halt is none
-        and is_possible(dates, @requirements, @stages, @knowledge.skips)
-        and keeps_as_much(dates, plan, @stages, @movable) {
-      keeps_as_much(plan, dates, @stages, @movable) and not search.beats(dates, plan)
+        and is_possible(dates, @requirements, @states, @knowledge.skips)
+        and keeps_as_much(dates, plan, @states) {
+      keeps_as_much(plan, dates, @states) and not search.beats(dates, plan)
     }
   } by {
-    plan_keeps_the_most(dates, plan, bookings, @stages, @movable)
+    plan_keeps_the_most(dates, plan, bookings, @states)
   }
 
   @plan = plan
   @halt = halt
 }
 
-// A confirmation that's under way can't be called back, so it counts as a booking.
-fn Planner.cancelable_booking(self, event: Size) -> read Reservation? {
-  if @stages[event] is :booked(found) | :calling(:confirm(found), _) {
-    found
-  } else {
-    @movable[event]
-  }
-}
-
 fn Planner.bookings_to_keep(self) -> List<Cancelable> {
   claim every booking in result {
-    booking.event < @stages.size
-      and confirmed_date(@stages[booking.event], @movable[booking.event]) == booking.date
+    booking.event < @states.size and @states[booking.event].confirmed_date() == booking.date
   }
 
-  claim every event, stage in @stages {
-    if stage is :booked(found) | :calling(:confirm(found), _) {
+  claim every event, state in @states {
+    if state.stage is :calling(:confirm(found), _) {
       result.has(Cancelable { event, date: found.offer.date, fee: found.offer.cancellation_fee })
     }
   }
 
-  claim every event, movable in @movable {
-    if movable is some(found) {
+  claim every event, state in @states {
+    if state.booking is :refundable(found) | :movable(found) {
       result.has(Cancelable { event, date: found.offer.date, fee: found.offer.cancellation_fee })
     }
   }
 
   var bookings = List<Cancelable>()
-  for event in 0..@stages.size {
-    if @cancelable_booking(event) is some(found) {
+  for event, state in @states {
+    if state.cancelable_booking() is some(found) {
       bookings.push(Cancelable { event, date: found.offer.date, fee: found.offer.cancellation_fee })
     }
   }
@@ -932,11 +812,11 @@ fn Planner.bookings_to_keep(self) -> List<Cancelable> {
 fn Planner.known_requirements(self) -> List<Requirement> {
   claim every requirement in @requirements { result.has(requirement) }
   claim every requirement in result {
-    is_true(requirement, @requirements, @stages, @knowledge.skips)
+    is_true(requirement, @requirements, @states, @knowledge.skips)
   }
 
-  claim every event, stage in @stages {
-    if stage is :kept(booking) { result.has(:booked_on(event, booking.offer.date)) }
+  claim every event, state in @states {
+    if state.booking is :kept(booking) { result.has(:booked_on(event, booking.offer.date)) }
   }
 
   claim every event, spans in @knowledge.unavailable {
@@ -945,7 +825,10 @@ fn Planner.known_requirements(self) -> List<Requirement> {
 
   var learned = List<Requirement>()
   for event, spans in @knowledge.unavailable {
-    if @stages[event] is :kept(booking) { learned.push(:booked_on(event, booking.offer.date)) }
+    if @states[event].booking is :kept(booking) {
+      learned.push(:booked_on(event, booking.offer.date))
+    }
+
     if not spans.is_empty() { learned.push(:unavailable(event, spans)) }
   }
 

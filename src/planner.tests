@@ -309,6 +309,22 @@ test "a booking for another date than was held isn't an itinerary" {
   expect booking_of(planner.outcome(), flight)?.offer.date == 30
 }
 
+test "a hold that turns out to be booked beside a movable booking stops the run, which shows both" {
+  var planner = two_events()
+  earlier = Reservation { reference: "earlier", offer: free(70) }
+  budget = Budget(0, ["certificate", "flight"])
+  planner.allow_cancellations(budget, [Booked { event: flight, reservation: earlier }])
+  _ = planner.ask(flight)
+  planner.record(flight, :no_answer("timed out"))
+  expect planner.next_call(flight, start) == :release("r-2-1")
+
+  planner.record(flight, :booked(free(8)))
+  expect planner.next_call(flight, start) is none and planner.next_cancellation(start) is none
+  outcome = planner.outcome()
+  expect outcome.ending is :halted(:provider_failed(1, _))
+  expect outcome.bookings.map(booked => booked.reservation.reference) == ["r-2-1", "earlier"]
+}
+
 test "a provider that always refuses is given up on" {
   var planner = two_events()
   planner.hold(certificate, nonrefundable(5, 90))

@@ -4,9 +4,9 @@ part of planner
 import ../search { Clash }
 
 proof fn possible_dates_remain(planner: Planner, known: [Requirement], dates: [Day]) {
-  require is_possible(dates, planner.requirements, planner.stages, planner.knowledge.skips)
+  require is_possible(dates, planner.requirements, planner.states, planner.knowledge.skips)
   require every requirement in known {
-    is_true(requirement, planner.requirements, planner.stages, planner.knowledge.skips)
+    is_true(requirement, planner.requirements, planner.states, planner.knowledge.skips)
   }
 
   claim planner.knowledge.search.may_choose(dates, known)
@@ -28,23 +28,20 @@ proof fn plan_keeps_the_most(
   dates: [Day],
   plan: [Day],
   bookings: [Cancelable],
-  stages: [Stage],
-  movable: [Reservation?],
+  states: [EventState],
 ) {
-  require keeps_as_much(dates, plan, stages, movable),
-    not search.is_preferred(dates, plan, bookings)
+  require keeps_as_much(dates, plan, states), not search.is_preferred(dates, plan, bookings)
   require every booking in bookings {
-    booking.event < stages.size
-      and confirmed_date(stages[booking.event], movable[booking.event]) == booking.date
+    booking.event < states.size and states[booking.event].confirmed_date() == booking.date
   }
 
-  require every event, stage in stages {
-    if confirmed_date(stage, movable[event]) is some(date) {
+  require every event, state in states {
+    if state.confirmed_date() is some(date) {
       any booking in bookings { booking.event == event and booking.date == date }
     }
   }
 
-  claim keeps_as_much(plan, dates, stages, movable) and not search.beats(dates, plan)
+  claim keeps_as_much(plan, dates, states) and not search.beats(dates, plan)
 
   search.keeping_more_is_preferred(dates, plan, bookings)
 }
