@@ -125,6 +125,11 @@ fn Planner.standing_bookings(self) -> List<Booked> {
 
   var bookings = List<Booked>()
   for event, state in @states {
+    invariant every booked: Booked {
+      bookings.has(booked)
+        == (booked.event < event and @states[booked.event].booking.has(booked.reservation))
+    }
+
     bookings.append(state.booking.reservations().map(reservation => Booked { event, reservation }))
   }
 

@@ -55,6 +55,8 @@ pub fn BookingStatus.movable_booking(self) -> read Reservation? {
 
 // Those that stand at its provider.
 pub fn BookingStatus.reservations(self) -> List<Reservation> {
+  claim every reservation: Reservation { result.has(reservation) == @has(reservation) }
+
   match self {
     :unbooked | :by_user(_) => []
     :kept(found) | :refundable(found) | :movable(found) => [found]
