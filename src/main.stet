@@ -10,6 +10,7 @@ import settings
 import sockets { SignalQueue }
 import system
 import ./budgets { Allowance, Goal }
+import ./dispatch
 import ./journeys { Journey }
 import ./memory { Memory, Saves }
 import ./outcomes { Outcome }
@@ -25,8 +26,9 @@ import ./worker
 
 claim never uses network except [worker.book]
 claim never uses network except [providers.Provider.send]  // so every call gets its retries
+claim never uses providers.Provider.ask except [dispatch.send]
 claim never uses worker.book except [book]
-claim never uses Memory.forget except [memory.follow_up, memory.cancel, conclude]
+claim never uses Memory.forget except [dispatch.send, conclude]
 claim never uses Memory.forget_canceled except [recovery.tell_what_has_gone]
 
 // Books the appointments, papers and flights for a pet's move.

@@ -1,15 +1,12 @@
 // What's remembered of a journey between runs: each reference that may be held or booked, or have
 // a fee that the user hasn't been told of, with the event and the URL that it was asked under. The
-// providers say what has become of it.
+// providers say what has become of it, and dispatch.stet keeps it in step with each call.
 import io
 import json { Json }
 import semaphore { Semaphore }
 import system
 import tasks
-import ./calls { Booked, Call, Reply }
-import ./instants { Instant }
 import ./journeys { Event, Journey, Name }
-import ./providers { Provider }
 
 // A user may edit this file, to forget a provider that's gone for good.
 data MemoryFile {
@@ -216,83 +213,4 @@ pub fn save() fails Unusable {
   }) catch tasks.CancelReason(_) {
     fail Unusable { reason: "the save was canceled" }
   }
-}
-
-// Makes any call, and keeps the memory in step with it. If it fails, nothing was sent.
-pub fn ask(event: Size, provider: Provider, call: Call) -> Reply fails Unusable {
-  // Whenever the run dies, the next one knows where each of its holds may be.
-  claim before Provider.ask(asked, sent) {
-    identical(asked, provider)
-      and sent == call
-      and if call is :hold(reference, _) {
-        Memory.add(event, reference) called and after Memory.add returned _ { save returned _ }
-      }
-  }
-
-  claim Provider.ask.calls.size == if succeeds { 1 } else { 0 }
-  claim if succeeds { last Provider.ask returned reply and reply == result }
-
-  if call is :hold(reference, _) {
-    Memory.add(event, reference)
-    save()
-    return provider.ask(call)
-  }
-
-  follow_up(event, provider, call)
-}
-
-// Makes a call about a reference that's already remembered.
-pub fn follow_up(event: Size, provider: Provider, call: Call) -> Reply {
-  proved require call is not :hold(_, _)
-
-  // One that cost a fee is kept until the user has been told.
-  claim before Memory.forget(at, forgotten) {
-    at == event
-      and forgotten == call.reference()
-      and last Provider.ask returned :closed(fee)
-      and fee == 0
-  }
-
-  reply = provider.ask(call)
-  if reply == :closed(0) { Memory.forget(event, call.reference()) }
-  reply
-}
-
-// Cancels a booking that an earlier run may have ended with. If it fails, nothing was sent. Nor is
-// anything if `may_send` says no after the save, and it then returns none.
-pub fn cancel(
-  booked: Booked,
-  provider: Provider,
-  deadline: Instant,
-  may_send: fn() -> Bool,
-) -> Reply? fails Unusable {
-  // Whenever the run dies, the next one asks for the fee, and doesn't take it for the user's doing.
-  claim before Provider.cancel_by(asked, by, reference) {
-    identical(asked, provider)
-      and by == deadline
-      and reference == booked.reservation.reference
-      and Memory.mark_as_in_doubt(booked.event, reference) called
-      and after Memory.mark_as_in_doubt returned _ { save returned _ }
-  }
-
-  claim Provider.cancel_by.calls.size == if succeeds and result is not none { 1 } else { 0 }
-  claim if succeeds and result is some(answer) {
-    last Provider.cancel_by returned reply and reply == answer
-  }
-
-  claim before Memory.forget(at, forgotten) {
-    at == booked.event
-      and forgotten == booked.reservation.reference
-      and last Provider.cancel_by returned :closed(fee)
-      and fee == 0
-  }
-
-  reference = booked.reservation.reference
-  Memory.mark_as_in_doubt(booked.event, reference)
-  save()
-  if not may_send() { return none }
-
-  reply = provider.cancel_by(deadline, reference)
-  if reply == :closed(0) { Memory.forget(booked.event, reference) }
-  reply
 }

@@ -51,23 +51,18 @@ data HeldState { date: time.Date, refundable: Bool, cancellation_fee: Fee, secon
 data BookedState { date: time.Date, refundable: Bool, cancellation_fee: Fee }
 data ClosedState { fee_charged: Fee }
 
-pub fn Provider.ask(self, call: Call) -> Reply {
+// No try is sent after `deadline`, which is for a call that's only safe while other events are
+// held. A confirmation always has one.
+pub fn Provider.ask(self, call: Call, deadline: Instant? = none) -> Reply {
   state = match call {
-    :hold(reference, window) => @put_hold(reference, window)
-    :confirm(hold) => @post(hold.reference, "confirm", instants.now().plus(call_time_limit))
-    :release(reference) => @post(reference, "release")
-    :cancel(booking) => @post(booking.reference, "cancel")
+    :hold(reference, window) => @put_hold(reference, window, deadline)
+    :confirm(hold) =>
+      @post(hold.reference, "confirm", deadline else instants.now().plus(call_time_limit))
+    :release(reference) => @post(reference, "release", deadline)
+    :cancel(booking) => @post(booking.reference, "cancel", deadline)
   } catch e {
     return :no_answer(e.operator_message())
   }
-
-  reply_from(state)
-}
-
-// Cancels a booking that may only go while other events are held, so no try is sent after
-// `deadline`.
-pub fn Provider.cancel_by(self, deadline: Instant, reference: Str) -> Reply {
-  state = @post(reference, "cancel", deadline) catch e { return :no_answer(e.operator_message()) }
 
   reply_from(state)
 }
@@ -88,7 +83,7 @@ fn offer(date: time.Date, is_refundable: Bool, cancellation_fee: Fee) -> Offer {
   Offer { date: date.day_number(), is_refundable, cancellation_fee }
 }
 
-fn Provider.put_hold(self, reference: Str, window: Span) -> State {
+fn Provider.put_hold(self, reference: Str, window: Span, deadline: Instant?) -> State {
   body = json.encode(HoldRequest {
     journey: @journey,
     event: @event,
@@ -98,10 +93,10 @@ fn Provider.put_hold(self, reference: Str, window: Span) -> State {
   })
 
   request = web.Request { method: "PUT", body: :json(body), effect: :repeatable }
-  @send("/reservations/{reference}", request).parse_json<State>()
+  @send("/reservations/{reference}", request, deadline).parse_json<State>()
 }
 
-fn Provider.post(self, reference: Str, action: Str, deadline: Instant? = none) -> State {
+fn Provider.post(self, reference: Str, action: Str, deadline: Instant?) -> State {
   request = web.Request { method: "POST", effect: :repeatable }
   @send("/reservations/{reference}/{action}", request, deadline).parse_json<State>()
 }

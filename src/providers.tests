@@ -46,7 +46,7 @@ test "a confirmation is sent again after an error" {
 
 // ## Replies that are lost or break off
 
-type Kind = hold | confirm | release | cancel | cancel_by | list
+type Kind = hold | confirm | release | cancel | cancel_by_deadline | list
 
 // Makes one call against these replies, and returns whether it had its answer, and its tries.
 fn try_with(kind: Kind, failures: [web.SendResult]) -> (Bool, Int) {
@@ -60,7 +60,8 @@ fn try_with(kind: Kind, failures: [web.SendResult]) -> (Bool, Int) {
       :confirm => airline().ask(:confirm(booking)) == :closed(25)
       :release => airline().ask(:release("r")) == :closed(25)
       :cancel => airline().ask(:cancel(booking)) == :closed(25)
-      :cancel_by => airline().cancel_by(instants.now().plus(30s), "r") == :closed(25)
+      :cancel_by_deadline =>
+        airline().ask(:cancel(booking), instants.now().plus(30s)) == :closed(25)
       :list => airline().list().is_empty() catch _ { false }
     }
   }

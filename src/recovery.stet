@@ -7,6 +7,7 @@ import printf
 import tasks
 import ./budgets { Goal }
 import ./calls { Booked, Reply, Reservation }
+import ./dispatch
 import ./journeys { Journey }
 import ./memory { Memory }
 import ./outcomes { Charge, Halt, Outcome }
@@ -60,7 +61,7 @@ pub fn settle_all(
   claim succeeds and result.size == recalled.events.size
 
   // It holds, confirms and cancels nothing.
-  claim before Provider.ask(_, call) { call is :release(_) }
+  claim before Provider.ask(_, call, _) { call is :release(_) }
 
   // Each event is settled, by the latest list of what its provider has.
   claim before settle(aim, settled, event, found) {
@@ -233,7 +234,7 @@ fn settle(goal: Goal, journey: Journey, event: Size, listing: Listing) -> Settle
   require event < journey.events.size
   claim result.is_listed == (listing is :listed(_))
   claim goal is :cancel(_) or result.spares.is_empty()
-  claim before Provider.ask(asked, call) {
+  claim before Provider.ask(asked, call, _) {
     ((any leftover in listing.leftovers() { call == :release(leftover.reference) })
         or (last Memory.doubts_of(event) returned known
           and any reference in known { call == :release(reference) }))
@@ -244,7 +245,7 @@ fn settle(goal: Goal, journey: Journey, event: Size, listing: Listing) -> Settle
   // Every leftover is released, and nothing in the answer is lost.
   claim journey.events[event].source is :already_booked(_)
     or every leftover in listing.leftovers() {
-      any Provider.ask(_, call) returned reply {
+      any Provider.ask(_, call, _) returned reply {
         call == :release(leftover.reference)
           and result.accounts_for(event, leftover.reference, reply)
       }
@@ -254,27 +255,27 @@ fn settle(goal: Goal, journey: Journey, event: Size, listing: Listing) -> Settle
   claim journey.events[event].source is :already_booked(_)
     or listing is :failed(_)
     or (last Memory.doubts_of(event) returned known and every reference in known {
-      any Provider.ask(_, call) returned reply {
+      any Provider.ask(_, call, _) returned reply {
         call == :release(reference) and result.accounts_for(event, reference, reply)
       }
     })
 
   // A booking or a fee only counts if the provider said so.
   claim if result.booking is some(booking) {
-    any Provider.ask(_, call) returned reply {
+    any Provider.ask(_, call, _) returned reply {
       call == :release(booking.reference) and reply == :booked(booking.offer)
     }
   }
 
   claim every booking in result.spares {
-    any Provider.ask(_, call) returned reply {
+    any Provider.ask(_, call, _) returned reply {
       call == :release(booking.reference) and reply == :booked(booking.offer)
     }
   }
 
   claim every charge in result.charges {
     charge.event == event
-      and any Provider.ask(_, call) returned reply {
+      and any Provider.ask(_, call, _) returned reply {
         call == :release(charge.reference) and reply == :closed(charge.fee)
       }
   }
@@ -287,12 +288,12 @@ fn settle(goal: Goal, journey: Journey, event: Size, listing: Listing) -> Settle
   var settlement = Settlement {}
   for at, reference in references {
     invariant every done in references[..at] {
-      any Provider.ask(_, call) returned reply {
+      any Provider.ask(_, call, _) returned reply {
         call == :release(done) and settlement.accounts_for(event, done, reply)
       }
     }
 
-    reply = memory.follow_up(event, provider, :release(reference))
+    reply = dispatch.release(event, provider, reference)
     settlement.record(goal, event, reference, reply)
 
     // A booking can also go just after it's listed.

@@ -5,7 +5,8 @@ import sockets { SignalQueue }
 import tasks
 import uuid
 import ./budgets { Budget, Goal }
-import ./calls { Booked }
+import ./calls { Booked, Call, Reply }
+import ./dispatch
 import ./instants
 import ./journeys { Journey }
 import ./memory { Memory }
@@ -42,9 +43,8 @@ pub fn book(
   signals: SignalQueue,
 ) -> Outcome {
   // Providers are only called in recovery, and where the planner has chosen the call.
-  claim never uses Provider.ask except [recovery.settle_all, work_on]
-  claim never uses Provider.cancel_by except [work_on_cancellations]
-  claim never uses network except [Provider.ask, Provider.cancel_by, Provider.list]
+  claim never uses Provider.ask except [recovery.settle_all, work_on, work_on_cancellations]
+  claim never uses network except [Provider.ask, Provider.list]
 
   claim before recovery.settle_all(aim, current, settled, has_to_wait) {
     aim == goal
@@ -204,7 +204,7 @@ fn carry_out(
   signals: SignalQueue,
 ) -> Outcome {
   claim last Planner.outcome returned outcome and outcome == result
-  claim if goal is :book { Provider.cancel_by never called }
+  claim if goal is :book { work_on_cancellations never called }
 
   with Plan = take planner {
     _ = tasks.race(
@@ -250,8 +250,8 @@ fn work_on_every_event(journey: Journey) {
 // A call is never canceled, even after the plan is abandoned, since its reply may bring a hold that
 // has to be released.
 fn work_on(event: Size, name: Str, provider: Provider) {
-  claim never uses Provider.ask except [memory.ask]
-  claim before memory.ask(asked, _, call) {
+  claim never uses Provider.ask except [dispatch.ask]
+  claim before dispatch.ask(asked, _, call) {
     asked == event and last Plan.next_call(event, _) returned some(chosen) and chosen == call
   }
 
@@ -259,21 +259,21 @@ fn work_on(event: Size, name: Str, provider: Provider) {
   // couldn't be sent has no answer.
   claim before Plan.record(recorded, reply) {
     recorded == event
-      and Plan.record.calls.size + 1 == memory.ask.calls.size
-      and if last memory.ask returned answer { answer == reply } else { reply is :no_answer(_) }
+      and Plan.record.calls.size + 1 == dispatch.ask.calls.size
+      and if last dispatch.ask returned answer { answer == reply } else { reply is :no_answer(_) }
   }
 
-  claim before Plan.next_call(_, _) { Plan.record.calls.size == memory.ask.calls.size }
-  claim if succeeds { Plan.record.calls.size == memory.ask.calls.size }
+  claim before Plan.next_call(_, _) { Plan.record.calls.size == dispatch.ask.calls.size }
+  claim if succeeds { Plan.record.calls.size == dispatch.ask.calls.size }
 
   while not Plan.is_finished() {
     if Plan.next_call(event, instants.now()) is some(call) {
-      reply = memory.ask(event, provider, call) catch e {
+      reply = dispatch.ask(event, provider, call) catch e {
         Plan.stop_for_failed_save(e.reason)
         :no_answer("it wasn't sent")
       }
 
-      io.print_error("{name}: {report.progress(call, reply)}")
+      tell_progress(name, call, reply)
       Plan.record(event, reply)
       changed.wake_all()
     } else {
@@ -285,8 +285,8 @@ fn work_on(event: Size, name: Str, provider: Provider) {
 fn work_on_cancellations(recalled: Journey) {
   // Each cancellation is the one that the planner chose, goes to the booking's own provider, and is
   // only sent for 30 seconds from when it was chosen.
-  claim never uses Provider.cancel_by except [memory.cancel]
-  claim before memory.cancel(booked, asked, deadline, _) {
+  claim never uses Provider.ask except [dispatch.cancel]
+  claim before dispatch.cancel(booked, asked, deadline, _) {
     last Plan.next_cancellation(now) returned some(chosen)
       and chosen == booked
       and deadline.wall == now.wall + 30s
@@ -296,23 +296,23 @@ fn work_on_cancellations(recalled: Journey) {
   }
 
   // The planner has the last word, and so knows whether a signal came before it was sent.
-  claim before Provider.cancel_by(_, _, _) {
+  claim before Provider.ask(_, _, _) {
     last Plan.send_cancellation returned true
       and after Plan.next_cancellation returned _ { Plan.send_cancellation called }
   }
 
   // It's made once, and its own reply is recorded before the next is chosen.
   claim before Plan.record_cancellation(reply) {
-    Plan.record_cancellation.calls.size + 1 == memory.cancel.calls.size
-      and if last memory.cancel returned answer { answer == reply } else { reply is none }
+    Plan.record_cancellation.calls.size + 1 == dispatch.cancel.calls.size
+      and if last dispatch.cancel returned answer { answer == reply } else { reply is none }
   }
 
   claim before Plan.next_cancellation(_) {
-    Plan.record_cancellation.calls.size == memory.cancel.calls.size
+    Plan.record_cancellation.calls.size == dispatch.cancel.calls.size
   }
 
   claim if succeeds {
-    Plan.record_cancellation.calls.size == memory.cancel.calls.size
+    Plan.record_cancellation.calls.size == dispatch.cancel.calls.size
   }
 
   while not Plan.is_finished() {
@@ -320,14 +320,13 @@ fn work_on_cancellations(recalled: Journey) {
     if Plan.next_cancellation(now) is some(booked) {
       provider = providers.of_event(recalled, booked.event) else panic("a booking has a provider")
       deadline = now.plus(providers.call_time_limit)
-      reply = memory.cancel(booked, provider, deadline, () => Plan.send_cancellation()) catch e {
+      reply = dispatch.cancel(booked, provider, deadline, () => Plan.send_cancellation()) catch e {
         Plan.stop_for_failed_save(e.reason)
         none
       }
 
       if reply is some(answer) {
-        name = recalled.events[booked.event].name
-        io.print_error("{name}: {report.progress(:cancel(booked.reservation), answer)}")
+        tell_progress(recalled.events[booked.event].name, :cancel(booked.reservation), answer)
       }
 
       Plan.record_cancellation(reply)
@@ -339,4 +338,8 @@ fn work_on_cancellations(recalled: Journey) {
       _ = changed.wait(poll_interval)
     }
   }
+}
+
+fn tell_progress(name: Str, call: Call, reply: Reply) {
+  io.print_error("{name}: {report.progress(call, reply)}")
 }
