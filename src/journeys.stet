@@ -73,14 +73,10 @@ pub data Journey {
 
 pub data Event { name: Text, source: Source }
 
-pub type Source =
-  | provider(web.Site, url: Text)
-  | already_booked(Day)
-  // An earlier run had an event of this name at this provider, and the file no longer does.
-  | former(web.Site, url: Text)
+pub type Source = provider(web.Site, url: Text) | already_booked(Day)
 
 pub fn Source.url(self) -> Str? {
-  if self is :provider(_, text) | :former(_, text) { text } else { none }
+  if self is :provider(_, text) { text } else { none }
 }
 
 pub fn Event.is_at(self, name: Str, provider_url: Str) -> Bool {
@@ -191,7 +187,6 @@ spec fn is_source_of(source: Source, entry: EventEntry) -> Bool {
   match source {
     :provider(_, _) => entry.provider is not none and entry.booked_on is none
     :already_booked(day) => entry.booked_on is some(date) and date.day_number() == day
-    :former(_, _) => false
   }
 }
 

@@ -11,6 +11,7 @@ import sockets { SignalQueue }
 import system
 import ./budgets { Allowance, Goal }
 import ./dispatch
+import ./former_events { Recalled }
 import ./journeys { Journey }
 import ./memory { Memory, Saves }
 import ./outcomes { Outcome }
@@ -80,11 +81,11 @@ fn load_journey() -> Journey {
 }
 
 fn book(goal: Goal, file: Path, journey: Journey, is_csv: Bool, signals: SignalQueue) -> Exit {
-  claim before worker.book(aim, booked, recalled, may_have_earlier_calls, _) {
+  claim before worker.book(aim, recalled, may_have_earlier_calls, _) {
     aim == goal
-      and identical(booked, journey)
+      and identical(recalled.journey, journey)
       and (any memory.recall(_, of, _) returned ledger {
-        identical(of, journey) and identical(ledger.journey, recalled)
+        identical(of, journey) and identical(ledger.recalled, recalled)
       })
       and any turns.begin(name) returned turn {
         name == journey.name and turn.may_have_earlier_calls == may_have_earlier_calls
@@ -144,10 +145,10 @@ fn book(goal: Goal, file: Path, journey: Journey, is_csv: Bool, signals: SignalQ
     return complain_of_memory(e, :bad_input)
   }
 
-  recalled = ledger.journey
+  recalled = ledger.recalled
   with Memory = take ledger, Saves = Semaphore.new(1) {
     outcome = with Http = client.new_pool(quiet: true) {
-      worker.book(goal, journey, recalled, turn.may_have_earlier_calls, signals)
+      worker.book(goal, recalled, turn.may_have_earlier_calls, signals)
     }
 
     is_settled = outcome.unsettled.all(left => left.is_empty())
@@ -172,7 +173,7 @@ fn book(goal: Goal, file: Path, journey: Journey, is_csv: Bool, signals: SignalQ
 }
 
 // Tells the user how the run ended, and saves what the next one has to know.
-fn conclude(recalled: Journey, outcome: Outcome, is_csv: Bool, exit: Exit) -> Exit {
+fn conclude(recalled: Recalled, outcome: Outcome, is_csv: Bool, exit: Exit) -> Exit {
   claim result == exit or result is :unfinished
 
   // A fee is only forgotten once a report that has it is out.
@@ -201,7 +202,7 @@ fn conclude(recalled: Journey, outcome: Outcome, is_csv: Bool, exit: Exit) -> Ex
 
   claim before try_print(printed) {
     not is_csv or any spreadsheet.text(of, bookings) returned text {
-      identical(of.events, recalled.events) and bookings == outcome.bookings and printed == text
+      identical(of, recalled.journey) and bookings == outcome.bookings and printed == text
     }
   }
 
@@ -213,13 +214,13 @@ fn conclude(recalled: Journey, outcome: Outcome, is_csv: Bool, exit: Exit) -> Ex
     Memory.mark_as_booked(booked.event, booked.reservation.reference)
   }
 
-  journey = Journey { ..recalled, currency: Memory.currency() }
+  current = Recalled { ..recalled, currency: Memory.currency() }
   has_rows = is_csv and outcome.ending is :confirmed(_)
-  are_rows_lost = has_rows and not try_print(spreadsheet.text(journey, outcome.bookings))
+  are_rows_lost = has_rows and not try_print(spreadsheet.text(recalled.journey, outcome.bookings))
   text = if has_rows {
-    report.besides_itinerary(journey, outcome)
+    report.besides_itinerary(current, outcome)
   } else {
-    report.outcome(journey, outcome)
+    report.outcome(current, outcome)
   }
 
   is_told = if is_csv { try_print_error(text) } else { try_print(text) }

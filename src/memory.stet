@@ -6,6 +6,7 @@ import json { Json }
 import semaphore { Semaphore }
 import system
 import tasks
+import ./former_events { Recalled }
 import ./journeys { Event, Journey, Name }
 
 // A user may edit this file, to forget a provider that's gone for good.
@@ -28,8 +29,7 @@ type Standing =
 pub type Ledger {
   file: Path,
   last_run_from: Text?,
-  // The file's events and then the former ones, in the currency that the references were quoted in.
-  pub readonly journey: Journey,
+  pub readonly recalled: Recalled,
   references: List<Map<Text, Standing>>,  // for each event
   version: Int = 0,                       // goes up with each change
   saved_version: Int = 0,
@@ -59,10 +59,12 @@ pub data Unusable { reason: Text }
 // Reads what earlier runs saved, and saves it again, to be sure that this run can. `run_from` is
 // none if the journey was piped.
 pub fn recall(file: Path, journey: Journey, run_from: Text?) -> Ledger fails Unusable {
+  claim if succeeds { identical(result.recalled.journey, journey) }
+
   var ledger = Ledger {
     file,
     last_run_from: run_from,
-    journey,
+    recalled: Recalled { journey, currency: journey.currency },
     references: List.filled(journey.events.size, Map()),
   }
 
@@ -97,13 +99,13 @@ fn read(file: Path) -> MemoryFile? fails Unusable {
 
 // An entry that the journey file has no event for becomes a former event.
 fn Ledger.take_in(edit self, entry: Entry) {
-  event = @journey.events.find_where(event => event.is_at(entry.event, entry.url)) else {
+  event = @recalled.find(entry.event, entry.url) else {
     // The URL was in a journey file when a run saved it.
     site = journeys.site_at(system.any_setting(entry.url)) else fail Unusable {
       reason: "{@file}: the provider of {entry.event} isn't an http or https URL",
     }
 
-    @journey.events.push(Event { name: entry.event, source: :former(site, entry.url) })
+    @recalled.former.push(Event { name: entry.event, source: :provider(site, entry.url) })
     @references.push(Map())
     @references.size - 1
   }
@@ -111,9 +113,9 @@ fn Ledger.take_in(edit self, entry: Entry) {
   @take_over(event, entry.references)
 }
 
-fn Ledger.currency(self) -> Text { @journey.currency }
+fn Ledger.currency(self) -> Text { @recalled.currency }
 
-fn Ledger.set_currency(edit self, currency: Str) { @journey.currency = currency }
+fn Ledger.set_currency(edit self, currency: Str) { @recalled.currency = currency }
 
 fn Ledger.references_of(self, event: Size) -> List<Text> { @references[event].keys() }
 
@@ -133,7 +135,7 @@ fn Ledger.add(edit self, event: Size, reference: Str) {
 // other had. Otherwise both would be asked, and a fee would count twice.
 fn Ledger.add_listed(edit self, event: Size, listed: [Text]) {
   for other in 0..@references.size {
-    is_namesake = other != event and @journey.events[other].name == @journey.events[event].name
+    is_namesake = other != event and @recalled.name_of(other) == @recalled.name_of(event)
     if is_namesake and listed.any(reference => @references[other].has(reference)) {
       @take_over(event, replace(edit @references[other], Map()))
     }
@@ -174,16 +176,17 @@ data Snapshot { file: Path, contents: MemoryFile, version: Int }
 
 fn Ledger.snapshot(self) -> Snapshot {
   var entries = List<Entry>()
-  for at, event in @journey.events {
-    if event.source.url() is some(url) and not @references[at].is_empty() {
-      entries.push(Entry { event: event.name, url, references: @references[at] })
+  for at, references in @references {
+    event = @recalled.event(at)
+    if event.source.url() is some(url) and not references.is_empty() {
+      entries.push(Entry { event: event.name, url, references })
     }
   }
 
   contents = MemoryFile {
-    journey: @journey.name,
+    journey: @recalled.journey.name,
     last_run_from: @last_run_from,
-    currency: @journey.currency,
+    currency: @recalled.currency,
     providers: entries,
   }
 

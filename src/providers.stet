@@ -3,6 +3,7 @@ import json { Json }
 import time
 import web
 import ./calls { Call, Fee, Offer, Reply }
+import ./former_events { Recalled }
 import ./instants { Instant }
 import ./journeys { Journey }
 import ./schedule { Span }
@@ -21,16 +22,16 @@ const retry = web.Retry {
 pub type Provider { api: web.Client, journey: Text, event: Text, currency: Text }
 
 // Returns none for an event that the user has booked.
-pub fn of_event(journey: Journey, event: Size) -> Provider? {
-  :provider(site, _) | :former(site, _) = journey.events[event].source else return none
-  Provider(site, journey, event)
+pub fn of_event(recalled: Recalled, event: Size) -> Provider? {
+  :provider(site, _) = recalled.event(event).source else return none
+  Provider(site, recalled.journey, recalled.name_of(event))
 }
 
-fn Provider.new(site: web.Site, journey: Journey, event: Size) -> Provider {
+fn Provider.new(site: web.Site, journey: Journey, event: Str) -> Provider {
   Provider {
     api: web.Client { site, timeout: 10s },
     journey: journey.name,
-    event: journey.events[event].name,
+    event,
     currency: journey.currency,
   }
 }

@@ -3,9 +3,8 @@ import ./calls { Reservation }
 const window = Span { first: 20_909, last: 20_919 }  // 2027-04-01 to 2027-04-11
 
 fn airline() -> Provider {
-  events: List<journeys.Event> = [journeys.Event { name: "flight", source: :already_booked(0) }]
-  journey = Journey { name: "biscuit", currency: "EUR", events, requirements: [] }
-  Provider(web.site("https://air.example/pets"), journey, 0)
+  journey = Journey { name: "biscuit", currency: "EUR", events: [], requirements: [] }
+  Provider(web.site("https://air.example/pets"), journey, "flight")
 }
 
 fn reply_to(call: Call, body: Str) -> Reply {

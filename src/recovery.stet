@@ -1,14 +1,11 @@
 // Finds what earlier runs of a journey left at its providers, so that nothing is booked twice.
-//
-// `journey` is as the file has it, and `recalled` is the same with its former events at the end,
-// and in the currency of the earlier runs.
 import io
 import printf
 import tasks
 import ./budgets { Goal }
 import ./calls { Booked, Reply, Reservation }
 import ./dispatch
-import ./journeys { Journey }
+import ./former_events { Recalled }
 import ./memory { Memory }
 import ./outcomes { Charge, Halt, Outcome }
 import ./providers { Provider }
@@ -54,11 +51,10 @@ spec fn Settlement.accounts_for(self, event: Size, reference: Text, reply: Reply
 // Releases any holds that were left, and finds each event's booking, if it has one.
 pub fn settle_all(
   goal: Goal,
-  journey: Journey,
-  recalled: Journey,
+  recalled: Recalled,
   may_have_earlier_calls: Bool,
 ) -> List<Settlement> {
-  claim succeeds and result.size == recalled.events.size
+  claim succeeds and result.size == recalled.event_count()
 
   // It holds, confirms and cancels nothing.
   claim before Provider.ask(_, call, _) { call is :release(_) }
@@ -77,7 +73,7 @@ pub fn settle_all(
   }
 
   // No provider's failure keeps another event from being settled.
-  claim succeeds and every event in 0..recalled.events.size {
+  claim succeeds and every event in 0..recalled.event_count() {
     any settle(_, _, settled, _) returned settlement {
       settled == event and settlement == result[event]
     }
@@ -91,16 +87,16 @@ pub fn settle_all(
         and after wait_for_earlier_calls returned _ { list_leftovers returned _ })
   }
 
-  var listings = list_leftovers(journey)
+  var listings = list_leftovers(recalled)
   tell_what_has_gone(recalled, listings)  // before any wait, so that the user has time to stop it
-  if may_have_earlier_calls or is_partly_done(journey, listings) {
+  if may_have_earlier_calls or is_partly_done(recalled, listings) {
     wait_for_earlier_calls(may_have_earlier_calls)
-    listings = list_leftovers(journey)
+    listings = list_leftovers(recalled)
   }
 
   all = add_former_listings(recalled, listings)
   tell_what_has_gone(recalled, all)
-  tasks.map_index(recalled.events.size, event => settle(goal, recalled, event, all[event]))
+  tasks.map_index(recalled.event_count(), event => settle(goal, recalled, event, all[event]))
 }
 
 // If that run was killed, or gave up on a provider, any of its calls may still be on its way.
@@ -118,7 +114,7 @@ fn wait_for_earlier_calls(was_unfinished: Bool) {
 }
 
 // Names each remembered booking that its provider no longer lists, and then forgets it.
-fn tell_what_has_gone(recalled: Journey, listings: [Listing]) {
+fn tell_what_has_gone(recalled: Recalled, listings: [Listing]) {
   claim before Memory.forget_canceled(event, listed) {
     last Memory.bookings_of(event) returned known and every reference in known {
       listed.has(reference) or tell_of_gone_booking(_, reference) called
@@ -126,7 +122,7 @@ fn tell_what_has_gone(recalled: Journey, listings: [Listing]) {
   }
 
   for event, listing in listings {
-    name = recalled.events[event].name
+    name = recalled.name_of(event)
     if not is_listed_everywhere(name, recalled, listings) { continue }
 
     listed = listing.references()
@@ -139,9 +135,11 @@ fn tell_what_has_gone(recalled: Journey, listings: [Listing]) {
 }
 
 // Until each of an event's URLs has answered, a provider may only have moved from one to another.
-fn is_listed_everywhere(name: Str, recalled: Journey, listings: [Listing]) -> Bool {
-  for at, event in recalled.events {
-    if event.name == name and listings.get(at) is not some(:listed(_)) { return false }
+fn is_listed_everywhere(name: Str, recalled: Recalled, listings: [Listing]) -> Bool {
+  for event in 0..recalled.event_count() {
+    if recalled.name_of(event) == name and listings.get(event) is not some(:listed(_)) {
+      return false
+    }
   }
 
   true
@@ -152,34 +150,37 @@ fn tell_of_gone_booking(name: Str, reference: Str) {
   io.print_error("{name}: booking {shown} is no longer at its provider")
 }
 
-fn list_leftovers(journey: Journey) -> List<Listing> {
-  tasks.map_index(journey.events.size, event => list_event(journey, event))
+fn list_leftovers(recalled: Recalled) -> List<Listing> {
+  tasks.map_index(recalled.journey.events.size, event => list_event(recalled, event))
 }
 
-fn add_former_listings(recalled: Journey, current: [Listing]) -> List<Listing> {
-  claim result.size == recalled.events.size
+fn add_former_listings(recalled: Recalled, current: [Listing]) -> List<Listing> {
+  proved require current.size == recalled.journey.events.size
+  claim result.size == recalled.event_count()
   claim every event, listing in result { event >= current.size or listing == current[event] }
 
-  var listings = tasks.map_index(recalled.events.size, event => {
-    if event < current.size { current[event] } else { list_former(recalled, event, current) }
+  var listings = tasks.map_index(recalled.event_count(), event => {
+    if recalled.is_former(event) { list_former(recalled, event, current) } else { current[event] }
   })
 
   // If two old URLs listed the same reference, one has taken over all that the other had.
-  for former in current.size..listings.size {
-    if Memory.references_of(former).is_empty() { listings[former] = :listed([]) }
+  for event in 0..listings.size {
+    if recalled.is_former(event) and Memory.references_of(event).is_empty() {
+      listings[event] = :listed([])
+    }
   }
 
   listings
 }
 
 // If its provider has only moved, the event that listed the new URL has taken over all that it had.
-fn list_former(recalled: Journey, former: Size, current: [Listing]) -> Listing {
+fn list_former(recalled: Recalled, former: Size, current: [Listing]) -> Listing {
   // It's only passed over if nothing is left of it, or for a URL that lists the same reference.
   claim (last Memory.references_of(former) returned left and left.is_empty())
     or any list_event(_, listed) returned listing {
       listed == former
         and (listing == result or any event, new in current {
-          recalled.events[event].name == recalled.events[former].name and listing.overlaps(new)
+          recalled.name_of(event) == recalled.name_of(former) and listing.overlaps(new)
         })
     }
 
@@ -187,21 +188,20 @@ fn list_former(recalled: Journey, former: Size, current: [Listing]) -> Listing {
   listing = list_event(recalled, former)
 
   // Both URLs may list a reference that wasn't remembered.
-  name = recalled.events[former].name
-  event =
-    recalled.events[..current.size].find_where(event => event.name == name) else return listing
+  name = recalled.name_of(former)
+  event = recalled.journey.events.find_where(event => event.name == name) else return listing
   if not listing.overlaps(current[event]) { return listing }
   Memory.add_listed(event, current[event].references())
   :listed([])
 }
 
-fn list_event(journey: Journey, event: Size) -> Listing {
+fn list_event(recalled: Recalled, event: Size) -> Listing {
   // A failure is never taken for an empty list.
-  claim if result is :listed(found) and journey.events[event].source is not :already_booked(_) {
+  claim if result is :listed(found) and recalled.event(event).source is not :already_booked(_) {
     last Provider.list returned answer and answer == found
   }
 
-  provider = providers.of_event(journey, event) else return :listed([])
+  provider = providers.of_event(recalled, event) else return :listed([])
   leftovers = provider.list() catch e { return :failed(e.operator_message()) }
 
   // A run with no memory may have made these. If this save fails, the run's next one says so.
@@ -210,11 +210,11 @@ fn list_event(journey: Journey, event: Size) -> Listing {
   :listed(leftovers)
 }
 
-fn is_partly_done(journey: Journey, listings: [Listing]) -> Bool {
+fn is_partly_done(recalled: Recalled, listings: [Listing]) -> Bool {
   claim if not result {
     (every listing in listings { listing.leftovers().is_empty() })
       or every event, listing in listings {
-        journey.events[event].source is :already_booked(_)
+        recalled.event(event).source is :already_booked(_)
           or (listing is :listed(found) and found.size == 1 and found[0].status is :booked)
       }
   }
@@ -223,27 +223,27 @@ fn is_partly_done(journey: Journey, listings: [Listing]) -> Bool {
   for event, listing in listings {
     found = listing.leftovers()
     is_done = found.size == 1 and found[0].status is :booked
-    if journey.events[event].source is not :already_booked(_) and not is_done { return true }
+    if recalled.event(event).source is not :already_booked(_) and not is_done { return true }
   }
 
   false
 }
 
 // A release that fails doesn't stop the others, so that as few holds as possible are left.
-fn settle(goal: Goal, journey: Journey, event: Size, listing: Listing) -> Settlement {
-  require event < journey.events.size
+fn settle(goal: Goal, recalled: Recalled, event: Size, listing: Listing) -> Settlement {
+  require event < recalled.event_count()
   claim result.is_listed == (listing is :listed(_))
   claim goal is :cancel(_) or result.spares.is_empty()
   claim before Provider.ask(asked, call, _) {
     ((any leftover in listing.leftovers() { call == :release(leftover.reference) })
         or (last Memory.doubts_of(event) returned known
           and any reference in known { call == :release(reference) }))
-      and providers.of_event(journey, event) is some(its_own)
+      and providers.of_event(recalled, event) is some(its_own)
       and identical(its_own, asked)
   }
 
   // Every leftover is released, and nothing in the answer is lost.
-  claim journey.events[event].source is :already_booked(_)
+  claim recalled.event(event).source is :already_booked(_)
     or every leftover in listing.leftovers() {
       any Provider.ask(_, call, _) returned reply {
         call == :release(leftover.reference)
@@ -252,7 +252,7 @@ fn settle(goal: Goal, journey: Journey, event: Size, listing: Listing) -> Settle
     }
 
   // So is all that's in doubt, since that's how the fee for one that has closed is learned.
-  claim journey.events[event].source is :already_booked(_)
+  claim recalled.event(event).source is :already_booked(_)
     or listing is :failed(_)
     or (last Memory.doubts_of(event) returned known and every reference in known {
       any Provider.ask(_, call, _) returned reply {
@@ -281,7 +281,7 @@ fn settle(goal: Goal, journey: Journey, event: Size, listing: Listing) -> Settle
   }
 
   if listing is :failed(reason) { return Settlement { is_listed: false, problem: reason } }
-  provider = providers.of_event(journey, event) else return Settlement {}
+  provider = providers.of_event(recalled, event) else return Settlement {}
   listed = listing.references()
   bookings = Memory.bookings_of(event)
   references = listed + Memory.doubts_of(event).filter(known => not listed.has(known))
@@ -298,7 +298,7 @@ fn settle(goal: Goal, journey: Journey, event: Size, listing: Listing) -> Settle
 
     // A booking can also go just after it's listed.
     if reply is :closed(_) and bookings.has(reference) {
-      tell_of_gone_booking(journey.events[event].name, reference)
+      tell_of_gone_booking(recalled.name_of(event), reference)
     }
   }
 
@@ -322,26 +322,17 @@ fn Settlement.give_up(edit self, reference: Str, reason: Str) {
   if @problem is none { @problem = reason }
 }
 
-// Whether the file has lost sight of this event's booking, so that the user would have two.
-pub fn is_stray(recalled: Journey, event: Size, booking: Reservation) -> Bool {
-  recalled.events[event].source is :former(_, _) and not recalled.events.any(other => {
-    other.name == recalled.events[event].name
-      and other.source is :already_booked(day)
-      and day == booking.offer.date
-  })
-}
-
-fn stray_events(recalled: Journey, settlements: [Settlement]) -> List<Size> {
+fn stray_events(recalled: Recalled, settlements: [Settlement]) -> List<Size> {
   claim every event: Size {
     result.has(event)
       == (event < settlements.size
         and settlements[event].booking is some(booking)
-        and not is_in_file(recalled, event, booking))
+        and not recalled.is_in_file(event, booking))
   }
 
   var events = List<Size>()
   for event, settlement in settlements {
-    if settlement.booking is some(booking) and is_stray(recalled, event, booking) {
+    if settlement.booking is some(booking) and recalled.is_stray(event, booking) {
       events.push(event)
     }
   }
@@ -349,32 +340,17 @@ fn stray_events(recalled: Journey, settlements: [Settlement]) -> List<Size> {
   events
 }
 
-// Whether the file has this booking, as an event at its provider or as one that's booked that day.
-pub spec fn is_in_file(recalled: Journey, event: Size, booking: Reservation) -> Bool {
-  event < recalled.events.size
-    and (recalled.events[event].source is not :former(_, _) or any other in recalled.events {
-      other.name == recalled.events[event].name
-        and other.source is :already_booked(day)
-        and day == booking.offer.date
-    })
-}
-
 // Returns how the run ends, if what was found makes it unsafe to book or cancel anything.
-pub fn early_outcome(
-  goal: Goal,
-  journey: Journey,
-  recalled: Journey,
-  settlements: [Settlement],
-) -> Outcome? {
+pub fn early_outcome(goal: Goal, recalled: Recalled, settlements: [Settlement]) -> Outcome? {
   // The run only goes on if nothing is unknown, no amount is in another currency and, for `book`,
   // the file has every booking. Otherwise all that was found is reported.
   claim (result is none) == every event, settlement in settlements {
     settlement.is_listed
       and settlement.unsettled.is_empty()
       and (if goal is :book and settlement.booking is some(booking) {
-        is_in_file(recalled, event, booking)
+        recalled.is_in_file(event, booking)
       })
-      and if journey.currency != recalled.currency {
+      and if recalled.journey.currency != recalled.currency {
         settlement.booking is none and settlement.charges.is_empty()
       }
   }
@@ -395,12 +371,12 @@ pub fn early_outcome(
       and (goal is :book or outcome.ending is :halted(:file_changed(_, _))) {
     every event, settlement in settlements {
       (outcome.ending is :halted(:file_changed(strays, _)) and strays.has(event))
-        == (settlement.booking is some(booking) and not is_in_file(recalled, event, booking))
+        == (settlement.booking is some(booking) and not recalled.is_in_file(event, booking))
     }
   }
 
   Outcome {
-    ending: :halted(try reason_to_halt(goal, journey, recalled, settlements)),
+    ending: :halted(try reason_to_halt(goal, recalled, settlements)),
     bookings: bookings_in(settlements),
     unsettled: settlements.map(each => each.unsettled),
     unlisted: unlisted_events(settlements),
@@ -409,14 +385,9 @@ pub fn early_outcome(
 }
 
 // What the user has to put right comes before what running again might.
-fn reason_to_halt(
-  goal: Goal,
-  journey: Journey,
-  recalled: Journey,
-  settlements: [Settlement],
-) -> Halt? {
+fn reason_to_halt(goal: Goal, recalled: Recalled, settlements: [Settlement]) -> Halt? {
   strays = stray_events(recalled, settlements)
-  has_other_currency = journey.currency != recalled.currency
+  has_other_currency = recalled.journey.currency != recalled.currency
     and settlements.any(
       settlement => settlement.booking is not none or not settlement.charges.is_empty()
     )

@@ -3,7 +3,8 @@ import printf
 import time
 import unicode
 import ./calls { Booked, Call, Offer, Reply }
-import ./journeys { Event, Journey }
+import ./former_events { Recalled }
+import ./journeys { Journey }
 import ./outcomes { Halt, Outcome, Quote }
 import ./schedule { Day, Requirement, Span }
 import ./search { Clash, Conflict }
@@ -84,105 +85,107 @@ pub fn progress(call: Call, reply: Reply) -> Text {
   }
 }
 
-pub fn outcome(journey: Journey, result: Outcome) -> Text {
+pub fn outcome(recalled: Recalled, result: Outcome) -> Text {
   summary = match result.ending {
-    :confirmed(_) => section("Confirmed itinerary:", itinerary_rows(journey, result))
-    :called_off => standing(journey, result)
-    :halted(halt) => halt_text(journey, result, halt) + standing(journey, result)
+    :confirmed(_) => section("Confirmed itinerary:", itinerary_rows(recalled, result))
+    :called_off => standing(recalled, result)
+    :halted(halt) => halt_text(recalled, result, halt) + standing(recalled, result)
   }
 
-  summary + after_summary(journey, result)
+  summary + after_summary(recalled, result)
 }
 
 // What a confirmed run has to tell besides its itinerary, which is often nothing.
-pub fn besides_itinerary(journey: Journey, result: Outcome) -> Text {
-  text = after_summary(journey, result)
+pub fn besides_itinerary(recalled: Recalled, result: Outcome) -> Text {
+  text = after_summary(recalled, result)
   if text == no_fees { "" } else { text }
 }
 
-fn after_summary(journey: Journey, result: Outcome) -> Text {
-  canceled = section("These bookings were canceled:", rows_by_date(journey, result.canceled))
-  unsettled(journey, result) + unlisted(journey, result) + canceled + fees(journey, result)
+fn after_summary(recalled: Recalled, result: Outcome) -> Text {
+  canceled = section("These bookings were canceled:", rows_by_date(recalled, result.canceled))
+  unsettled(recalled, result) + unlisted(recalled, result) + canceled + fees(recalled, result)
 }
 
-fn halt_text(journey: Journey, result: Outcome, halt: Halt) -> Text {
+fn halt_text(recalled: Recalled, result: Outcome, halt: Halt) -> Text {
   match halt {
-    :conflict(found) => conflict(journey, found)
+    :conflict(found) => conflict(recalled.journey, found)
     :interrupted => "Not finished: interrupted.\n"
-    :provider_failed(event, reason) => provider_failure(journey.events[event], reason)
+    :provider_failed(event, reason) => provider_failure(recalled, event, reason)
     :save_failed(reason) => "Not finished, because the journey can't be remembered: {printf.replace_control_chars(reason)}\n"
-    :over_allowance(quote) => quote_text(journey, quote)
+    :over_allowance(quote) => quote_text(recalled, quote)
     :file_changed(strays, has_other_currency) => {
-      currency = "Nothing was booked, because this journey was booked in {journey.currency}.\n"
+      currency = "Nothing was booked, because this journey was booked in {recalled.currency}.\n"
       title = "Nothing was booked, because the file no longer has these bookings:"
       (if has_other_currency { currency } else { "" })
-        + section(title, stray_rows(journey, result, strays))
+        + section(title, stray_rows(recalled, result, strays))
     }
   }
 }
 
-fn quote_text(journey: Journey, quote: Quote) -> Text {
-  "Stopped, because the fees would come to {quote.total} {journey.currency},"
-    + " and you allowed {quote.allowance} {journey.currency}.\n"
-    + section("It would cancel:", rows_by_date(journey, quote.to_cancel))
-    + section("It would book:", rows_by_date(journey, quote.to_book).map(without_reference))
+fn quote_text(recalled: Recalled, quote: Quote) -> Text {
+  "Stopped, because the fees would come to {quote.total} {recalled.currency},"
+    + " and you allowed {quote.allowance} {recalled.currency}.\n"
+    + section("It would cancel:", rows_by_date(recalled, quote.to_cancel))
+    + section("It would book:", rows_by_date(recalled, quote.to_book).map(without_reference))
 }
 
 fn without_reference(row: [Text]) -> List<Text> { row[..row.size - 1] }
 
-fn provider_failure(event: Event, reason: Str) -> Text {
-  provider = if former_url(event) is some(url) {
-    "the old provider of {event.name}, {url}"
+fn provider_failure(recalled: Recalled, event: Size, reason: Str) -> Text {
+  name = recalled.name_of(event)
+  provider = if former_url(recalled, event) is some(url) {
+    "the old provider of {name}, {url}"
   } else {
-    "the provider of {event.name}"
+    "the provider of {name}"
   }
 
   "Not finished, because of {provider}: {printf.replace_control_chars(reason)}\n"
 }
 
-fn former_url(event: Event) -> Text? {
-  if event.source is :former(_, url) { printf.replace_control_chars(url) } else { none }
+fn former_url(recalled: Recalled, event: Size) -> Text? {
+  if not recalled.is_former(event) { return none }
+  printf.replace_control_chars(try recalled.event(event).source.url())
 }
 
 // The file no longer says who a former event's provider is, so its row ends with that.
-fn with_former_url(take row: List<Text>, event: Event) -> List<Text> {
-  if former_url(event) is some(url) { row.push(url) }
+fn with_former_url(take row: List<Text>, recalled: Recalled, event: Size) -> List<Text> {
+  if former_url(recalled, event) is some(url) { row.push(url) }
   row
 }
 
 // Dates come from the bookings themselves, and sort as text. A former event's booking is one that
 // the file now has as booked by the user.
-fn itinerary_rows(journey: Journey, result: Outcome) -> List<List<Text>> {
+fn itinerary_rows(recalled: Recalled, result: Outcome) -> List<List<Text>> {
   var rows = List<List<Text>>()
-  for event in journey.events {
+  for event in recalled.journey.events {
     if event.source is :already_booked(day) {
       rows.push([date_text(day), event.name, "booked by you"])
     }
   }
 
-  booked = booking_rows(journey, result, event => journey.events[event].source is not :former(_, _))
+  booked = booking_rows(recalled, result, event => not recalled.is_former(event))
   (rows + booked).sorted_by(row => row[0])
 }
 
-fn stray_rows(journey: Journey, result: Outcome, strays: [Size]) -> List<List<Text>> {
+fn stray_rows(recalled: Recalled, result: Outcome, strays: [Size]) -> List<List<Text>> {
   rows = result.bookings
     .filter(booked => strays.has(booked.event))
-    .map(booked => with_former_url(booking_row(journey, booked), journey.events[booked.event]))
+    .map(booked => with_former_url(booking_row(recalled, booked), recalled, booked.event))
 
   by_date_and_name(rows)
 }
 
-fn rows_by_date(journey: Journey, bookings: [Booked]) -> List<List<Text>> {
-  by_date_and_name(bookings.map(booked => booking_row(journey, booked)))
+fn rows_by_date(recalled: Recalled, bookings: [Booked]) -> List<List<Text>> {
+  by_date_and_name(bookings.map(booked => booking_row(recalled, booked)))
 }
 
 fn by_date_and_name(rows: [List<Text>]) -> List<List<Text>> {
   rows.sorted_by(row => (row[0][..], row[1][..]))
 }
 
-fn standing(journey: Journey, result: Outcome) -> Text {
+fn standing(recalled: Recalled, result: Outcome) -> Text {
   rows = booking_rows(
-    journey,
+    recalled,
     result,
     event => not (result.ending is :halted(:file_changed(strays, _)) and strays.has(event)),
   )
@@ -190,20 +193,20 @@ fn standing(journey: Journey, result: Outcome) -> Text {
 }
 
 fn booking_rows(
-  journey: Journey,
+  recalled: Recalled,
   result: Outcome,
   is_wanted: fn(Size) -> Bool,
 ) -> List<List<Text>> {
   result.bookings
     .filter(booked => is_wanted(booked.event))
     .sorted_by(booked => booked.event)
-    .map(booked => booking_row(journey, booked))
+    .map(booked => booking_row(recalled, booked))
 }
 
-fn booking_row(journey: Journey, booked: Booked) -> List<Text> {
+fn booking_row(recalled: Recalled, booked: Booked) -> List<Text> {
   booking = booked.reservation
-  terms = terms_text(booking.offer, journey.currency)
-  [date_text(booking.offer.date), journey.events[booked.event].name, terms, booking.reference]
+  terms = terms_text(booking.offer, recalled.currency)
+  [date_text(booking.offer.date), recalled.name_of(booked.event), terms, booking.reference]
 }
 
 fn terms_text(offer: Offer, currency: Str) -> Text {
@@ -212,36 +215,35 @@ fn terms_text(offer: Offer, currency: Str) -> Text {
   if offer.is_refundable { "{fee} to cancel" } else { "{fee}, nonrefundable" }
 }
 
-fn unsettled(journey: Journey, result: Outcome) -> Text {
+fn unsettled(recalled: Recalled, result: Outcome) -> Text {
   var rows = List<List<Text>>()
-  for at, references in result.unsettled {
-    event = journey.events[at]
-    for reference in references { rows.push(with_former_url([event.name, reference], event)) }
+  for event, references in result.unsettled {
+    for reference in references {
+      rows.push(with_former_url([recalled.name_of(event), reference], recalled, event))
+    }
   }
 
   section("These may still be held or booked, or have cost a fee, so ask their providers:", rows)
 }
 
-fn unlisted(journey: Journey, result: Outcome) -> Text {
+fn unlisted(recalled: Recalled, result: Outcome) -> Text {
   section(
     "The providers of these couldn't say whether an earlier run left a hold or a booking:",
-    result.unlisted.map(
-      event => with_former_url([journey.events[event].name], journey.events[event])
-    ),
+    result.unlisted.map(event => with_former_url([recalled.name_of(event)], recalled, event)),
   )
 }
 
 const no_fees = "Cancellation fees charged: none\n"
 
-fn fees(journey: Journey, result: Outcome) -> Text {
+fn fees(recalled: Recalled, result: Outcome) -> Text {
   if result.charges.is_empty() { return no_fees }
 
   var rows = List<List<Text>>()
   for charge in result.charges {
-    name = journey.events[charge.event].name
-    rows.push([name, "{charge.fee} {journey.currency}", charge.reference])
+    name = recalled.name_of(charge.event)
+    rows.push([name, "{charge.fee} {recalled.currency}", charge.reference])
   }
 
   total = result.charges.sum(charge => charge.fee)
-  section("Cancellation fees charged: {total} {journey.currency}", rows)
+  section("Cancellation fees charged: {total} {recalled.currency}", rows)
 }

@@ -45,14 +45,16 @@ test "however a run ends, it shows every booking, unsettled reference and fee" {
     ],
   }
 
-  expect outcome(journey, result).cut_text("These bookings still stand:\n").1 == """
-      2027-04-02  flight  640.00 EUR, nonrefundable  r-1
-    These may still be held or booked, or have cost a fee, so ask their providers:
-      jab  r-2
-      jab  r-3
-    Cancellation fees charged: 25.50 EUR
-      jab     25.00 EUR  r-4
-      flight  0.50 EUR   r-5
+  expect outcome(Recalled { journey, currency: "EUR" }, result)
+      .cut_text("These bookings still stand:\n").1
+    == """
+        2027-04-02  flight  640.00 EUR, nonrefundable  r-1
+      These may still be held or booked, or have cost a fee, so ask their providers:
+        jab  r-2
+        jab  r-3
+      Cancellation fees charged: 25.50 EUR
+        jab     25.00 EUR  r-4
+        flight  0.50 EUR   r-5
 
-    """
+      """
 }

@@ -9,7 +9,8 @@ const header = "date,event,reference,refundable,cancellation_fee,currency\n"
 // It has no booking if the user has arranged the event.
 data Row { date: Day, name: Text, booking: Reservation? }
 
-// `bookings` are those of a confirmed itinerary.
+// `bookings` are those of a confirmed itinerary. A former event's has no row of its own, since the
+// file now has it as booked by the user.
 pub fn text(journey: Journey, bookings: [Booked]) -> Text {
   var lines = copy header
   for row in rows(journey, bookings) { lines.add(row.line(journey.currency)) }
@@ -23,17 +24,16 @@ spec fn Row.shows(self, at: Size, event: Event, bookings: [Booked]) -> Bool {
       and bookings.has(Booked { event: at, reservation })
       and @date == reservation.offer.date
     :already_booked(day) => @booking is none and @date == day
-    :former(_, _) => false
   }
 }
 
 fn rows(journey: Journey, bookings: [Booked]) -> List<Row> {
   // Each of the file's events has a row, and there are no more rows than that.
   claim every at, event in journey.events {
-    event.source is :former(_, _) or any row in result { row.shows(at, event, bookings) }
+    any row in result { row.shows(at, event, bookings) }
   }
 
-  claim result.size == journey.events.count(event => event.source is not :former(_, _))
+  claim result.size == journey.events.size
 
   claim every at in 1..result.size {
     (result[at - 1].date, result[at - 1].name[..]) <= (result[at].date, result[at].name[..])
@@ -49,7 +49,6 @@ fn rows(journey: Journey, bookings: [Booked]) -> List<Row> {
         found.push(Row { date: booking.offer.date, name: event.name, booking })
       }
       :already_booked(date) => found.push(Row { date, name: event.name, booking: none })
-      :former(_, _) => {}  // If it has a booking, the file now has that as booked by the user.
     }
   }
 

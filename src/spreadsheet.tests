@@ -1,15 +1,16 @@
 import csv
 import system
 import ./calls { Fee, Offer }
+import ./former_events { Recalled }
 import ./journeys { Event, Source }
 import ./outcomes { Outcome }
 
 const april_2: Day = 20_910
 
-fn source_at(is_former: Bool) -> Source {
+fn at_vet() -> Source {
   url = "https://vet.example"
   site = journeys.site_at(system.any_setting(url)) else panic("it's an https URL")
-  if is_former { :former(site, url) } else { :provider(site, url) }
+  :provider(site, url)
 }
 
 fn journey_of(events: [Event], currency: Str = "EUR") -> Journey {
@@ -34,9 +35,9 @@ test quoted_if_needed {
 test "rows go by date and then by name, whoever booked them and however they're quoted" {
   events = [
     Event { name: "c, d", source: :already_booked(april_2) },
-    Event { name: "b", source: source_at(false) },
-    Event { name: "a", source: source_at(false) },
-    Event { name: "Z", source: source_at(false) },
+    Event { name: "b", source: at_vet() },
+    Event { name: "a", source: at_vet() },
+    Event { name: "Z", source: at_vet() },
   ]
 
   bookings = [
@@ -56,7 +57,7 @@ test "rows go by date and then by name, whoever booked them and however they're 
 }
 
 test "a reference and a currency are quoted too, and a reference can't split its row" {
-  journey = journey_of([Event { name: "jab", source: source_at(false) }], "euro, cash")
+  journey = journey_of([Event { name: "jab", source: at_vet() }], "euro, cash")
   expect text(journey, [booking_of(0, "r\"1\r\n2", april_2)])
     == header + "2027-04-02,jab,\"r\"\"1\u{fffd}\u{fffd}2\",yes,0.00,\"euro, cash\"\n"
 }
@@ -71,18 +72,19 @@ test "read back, the rows have each event once, as the usual itinerary shows it"
   for at, visit in visits {
     name = "{report.as_shown(visit.name)}<{at}>"
     date = april_2 + Int(visit.delay % 3)
-    source = if visit.maker is :provider { source_at(false) } else { :already_booked(date) }
+    source = if visit.maker is :provider { at_vet() } else { :already_booked(date) }
     events.push(Event { name, source })
     if visit.maker is :provider { bookings.push(booking_of(at, visit.reference, date)) }
     if visit.maker is :provider_then_user {
       bookings.push(booking_of(visits.size + formers.size, visit.reference, date))
-      formers.push(Event { name, source: source_at(true) })
+      formers.push(Event { name, source: at_vet() })
     }
   }
 
-  journey = journey_of(events + formers)
+  journey = journey_of(events)
+  recalled = Recalled { journey, former: formers, currency: journey.currency }
   outcome = Outcome { ending: :confirmed([]), bookings, unsettled: [], charges: [] }
-  usual = report.outcome(journey, outcome).lines()
+  usual = report.outcome(recalled, outcome).lines()
   sheet = text(journey, bookings)
   read_back = csv.rows(sheet, ',')[1..]
   expect sheet.count("\n") == visits.size + 1

@@ -7,8 +7,8 @@ import uuid
 import ./budgets { Budget, Goal }
 import ./calls { Booked, Call, Reply }
 import ./dispatch
+import ./former_events { Recalled }
 import ./instants
-import ./journeys { Journey }
 import ./memory { Memory }
 import ./outcomes { Outcome }
 import ./planner { Planner }
@@ -34,11 +34,10 @@ const changed = tasks.Notify.new()
 // Time can also make a call due, as when a hold runs short.
 const poll_interval = 1s
 
-// `recalled` is the journey with its former events at the end, and the result covers those too.
+// The result covers the former events too.
 pub fn book(
   goal: Goal,
-  journey: Journey,
-  recalled: Journey,
+  recalled: Recalled,
   may_have_earlier_calls: Bool,
   signals: SignalQueue,
 ) -> Outcome {
@@ -46,27 +45,22 @@ pub fn book(
   claim never uses Provider.ask except [recovery.settle_all, work_on, work_on_cancellations]
   claim never uses network except [Provider.ask, Provider.list]
 
-  claim before recovery.settle_all(aim, current, settled, has_to_wait) {
-    aim == goal
-      and identical(current, journey)
-      and identical(settled, recalled)
-      and has_to_wait == may_have_earlier_calls
+  claim before recovery.settle_all(aim, settled, has_to_wait) {
+    aim == goal and identical(settled, recalled) and has_to_wait == may_have_earlier_calls
   }
 
   // The planner only runs once, after all that earlier runs left has been settled.
   claim carry_out.calls.size <= 1
-  claim before plan_around(aim, planned, known, settlements, _) {
+  claim before plan_around(aim, known, settlements, _) {
     aim == goal
-      and identical(planned, journey)
       and identical(known, recalled)
       and last recovery.settle_all returned found
       and found == settlements
-      and recovery.early_outcome(goal, journey, recalled, settlements) is none
+      and recovery.early_outcome(goal, recalled, settlements) is none
   }
 
-  claim before carry_out(aim, current, known, planner, _) {
+  claim before carry_out(aim, known, planner, _) {
     aim == goal
-      and identical(current, journey)
       and identical(known, recalled)
       and last plan_around returned planned
       and identical(planned, planner)
@@ -74,22 +68,22 @@ pub fn book(
 
   // The currency is only changed once nothing is left in the old one, and before any hold.
   claim before Memory.set_currency(currency) {
-    currency == journey.currency and last recovery.early_outcome returned none
+    currency == recalled.journey.currency and last recovery.early_outcome returned none
   }
 
-  claim before carry_out(_, _, _, _, _) { Memory.set_currency called }
+  claim before carry_out(_, _, _, _) { Memory.set_currency called }
 
   // The result has all that recovery and the planner found, and leaves out no fee.
   claim succeeds
-  claim every recovery.early_outcome(_, _, _, _) returned early { early is none or early == result }
-  claim every recovery.settle_all(_, _, _, _) returned found {
+  claim every recovery.early_outcome(_, _, _) returned early { early is none or early == result }
+  claim every recovery.settle_all(_, _, _) returned found {
     recovery.charges_in(found).is_prefix_of(result.charges)
   }
 
-  claim every carry_out(_, _, _, _, _) returned outcome {
+  claim every carry_out(_, _, _, _) returned outcome {
     result.ending == outcome.ending
-      and (every recovery.settle_all(_, _, _, _) returned found {
-        result.bookings == outcome.bookings + arranged_bookings(journey, recalled, found)
+      and (every recovery.settle_all(_, _, _) returned found {
+        result.bookings == outcome.bookings + arranged_bookings(recalled, found)
       })
       and result.unsettled == outcome.unsettled
       and result.canceled == outcome.canceled
@@ -98,51 +92,40 @@ pub fn book(
 
   // A signal doesn't cut recovery short, since that's what releases an earlier run's holds.
   (settlements, is_interrupted) = tasks.race(
-    () => recovery.settle_all(goal, journey, recalled, may_have_earlier_calls),
+    () => recovery.settle_all(goal, recalled, may_have_earlier_calls),
     () => watch(signals, () => io.print_error(stopping)),
   )
 
-  if recovery.early_outcome(goal, journey, recalled, settlements) is some(outcome) {
-    return outcome
-  }
+  if recovery.early_outcome(goal, recalled, settlements) is some(outcome) { return outcome }
 
-  Memory.set_currency(journey.currency)
-  planner = plan_around(goal, journey, recalled, settlements, is_interrupted)
-  outcome = carry_out(goal, journey, recalled, planner, signals)
+  Memory.set_currency(recalled.journey.currency)
+  planner = plan_around(goal, recalled, settlements, is_interrupted)
+  outcome = carry_out(goal, recalled, planner, signals)
   Outcome {
     ..outcome,
-    bookings: outcome.bookings + arranged_bookings(journey, recalled, settlements),
+    bookings: outcome.bookings + arranged_bookings(recalled, settlements),
     charges: recovery.charges_in(settlements) + outcome.charges,
   }
 }
 
-// Whether its event is now `booked_on` its date. The planner is never told of such a booking.
-fn is_arranged(journey: Journey, recalled: Journey, booked: Booked) -> Bool {
-  booked.event >= journey.events.size
-    and not recovery.is_stray(recalled, booked.event, booked.reservation)
-}
-
-fn arranged_bookings(
-  journey: Journey,
-  recalled: Journey,
-  settlements: [recovery.Settlement],
-) -> List<Booked> {
-  recovery.bookings_in(settlements).filter(booked => is_arranged(journey, recalled, booked))
+// The planner is never told of these.
+fn arranged_bookings(recalled: Recalled, settlements: [recovery.Settlement]) -> List<Booked> {
+  recovery.bookings_in(settlements)
+    .filter(booked => recalled.is_arranged(booked.event, booked.reservation))
 }
 
 fn plan_around(
   goal: Goal,
-  journey: Journey,
-  recalled: Journey,
+  recalled: Recalled,
   settlements: [recovery.Settlement],
   is_interrupted: Bool,
 ) -> Planner {
-  claim goal is :cancel(_) or result.requirements == journey.requirements
-  claim result.event_count() == if goal is :cancel(_) { 0 } else { journey.events.size }
+  claim goal is :cancel(_) or result.requirements == recalled.journey.requirements
+  claim result.event_count() == if goal is :cancel(_) { 0 } else { recalled.journey.events.size }
 
   // An event starts out with a booking if, and only if, recovery found one.
   claim if goal is :book {
-    every event, settlement in settlements[..journey.events.size] {
+    every event, settlement in settlements[..recalled.journey.events.size] {
       result.booking_to_keep(event) == settlement.booking
     }
   }
@@ -159,8 +142,8 @@ fn plan_around(
         result.may_cancel(booked)
           == (booked.event < settlements.size
             and settlements[booked.event].has_booking(booked.reservation)
-            and (booked.event < journey.events.size
-              or not recovery.is_in_file(recalled, booked.event, booked.reservation)))
+            and (booked.event < recalled.journey.events.size
+              or not recalled.is_in_file(booked.event, booked.reservation)))
       }
   }
 
@@ -170,12 +153,12 @@ fn plan_around(
   var planner = if goal is :cancel(_) {
     Planner([], [], run_id)
   } else {
-    Planner(journey.requirements, journey.addresses(), run_id)
+    Planner(recalled.journey.requirements, recalled.journey.addresses(), run_id)
   }
 
   match goal {
-    :book => for event, settlement in settlements[..journey.events.size] {
-      invariant every other in 0..journey.events.size {
+    :book => for event, settlement in settlements[..recalled.journey.events.size] {
+      invariant every other in 0..recalled.journey.events.size {
         planner.booking_to_keep(other)
           == if other < event { settlements[other].booking } else { none }
       }
@@ -184,11 +167,8 @@ fn plan_around(
     }
     :rebook(allowance) | :cancel(allowance) => {
       found = recovery.bookings_in(settlements)
-        .filter(booked => not is_arranged(journey, recalled, booked))
-      planner.allow_cancellations(
-        Budget(allowance, recalled.events.map(event => event.name)),
-        found,
-      )
+        .filter(booked => not recalled.is_arranged(booked.event, booked.reservation))
+      planner.allow_cancellations(Budget(allowance, recalled.names()), found)
     }
   }
 
@@ -198,8 +178,7 @@ fn plan_around(
 
 fn carry_out(
   goal: Goal,
-  journey: Journey,
-  recalled: Journey,
+  recalled: Recalled,
   take planner: Planner,
   signals: SignalQueue,
 ) -> Outcome {
@@ -209,7 +188,7 @@ fn carry_out(
   with Plan = take planner {
     _ = tasks.race(
       () => tasks.all(
-        () => if goal is not :cancel(_) { work_on_every_event(journey) },
+        () => if goal is not :cancel(_) { work_on_every_event(recalled) },
         () => if goal is not :book { work_on_cancellations(recalled) },
       ),
       () => watch(signals, interrupt),
@@ -239,10 +218,10 @@ fn interrupt() {
   changed.wake_all()
 }
 
-fn work_on_every_event(journey: Journey) {
-  tasks.each_index(journey.events.size, event => {
-    if providers.of_event(journey, event) is some(provider) {
-      work_on(event, journey.events[event].name, provider)
+fn work_on_every_event(recalled: Recalled) {
+  tasks.each_index(recalled.journey.events.size, event => {
+    if providers.of_event(recalled, event) is some(provider) {
+      work_on(event, recalled.name_of(event), provider)
     }
   })
 }
@@ -282,7 +261,7 @@ fn work_on(event: Size, name: Str, provider: Provider) {
   }
 }
 
-fn work_on_cancellations(recalled: Journey) {
+fn work_on_cancellations(recalled: Recalled) {
   // Each cancellation is the one that the planner chose, goes to the booking's own provider, and is
   // only sent for 30 seconds from when it was chosen.
   claim never uses Provider.ask except [dispatch.cancel]
@@ -326,7 +305,7 @@ fn work_on_cancellations(recalled: Journey) {
       }
 
       if reply is some(answer) {
-        tell_progress(recalled.events[booked.event].name, :cancel(booked.reservation), answer)
+        tell_progress(recalled.name_of(booked.event), :cancel(booked.reservation), answer)
       }
 
       Plan.record_cancellation(reply)
