@@ -12,11 +12,11 @@ import system
 import ./budgets { Allowance, Goal }
 import ./dispatch
 import ./former_events { Recalled }
+import ./gone_bookings
 import ./journeys { Journey }
 import ./memory { Memory, Saves }
 import ./outcomes { Outcome }
 import ./providers
-import ./recovery
 import ./renames
 import ./report
 import ./schedule
@@ -30,7 +30,7 @@ claim never uses network except [providers.Provider.send]  // so every call gets
 claim never uses providers.Provider.ask except [dispatch.send]
 claim never uses worker.book except [book]
 claim never uses Memory.forget except [dispatch.send, conclude]
-claim never uses Memory.forget_canceled except [recovery.tell_what_has_gone]
+claim never uses Memory.forget_unlisted_bookings except [gone_bookings.look_for]
 
 // Books the appointments, papers and flights for a pet's move.
 data Options { command: Command }

@@ -44,7 +44,7 @@ pub shared port Memory = Ledger {
   add,
   add_listed,
   forget,
-  forget_canceled,
+  forget_unlisted_bookings,
   mark_as_booked,
   mark_as_in_doubt,
   versions,
@@ -165,7 +165,7 @@ fn Ledger.forget(edit self, event: Size, reference: Str) {
 }
 
 // Forgets the bookings that the provider no longer lists. No run is to blame for their fees.
-fn Ledger.forget_canceled(edit self, event: Size, listed: [Text]) {
+fn Ledger.forget_unlisted_bookings(edit self, event: Size, listed: [Text]) {
   @references[event].retain((known, standing) => standing is :in_doubt or listed.has(known))
   @version += 1
 }

@@ -1,27 +1,16 @@
-// Finds what earlier runs of a journey left at its providers, so that nothing is booked twice.
-import io
-import printf
+// Settles what earlier runs of a journey left at its providers, so that nothing is booked twice.
+//
+// It lists what each provider has (listings.stet), and releases all of it. That ends a hold, and
+// shows a booking's terms or an untold fee. It then decides whether the run can go on.
 import tasks
 import ./budgets { Goal }
 import ./calls { Booked, Reply, Reservation }
-import ./dispatch
 import ./former_events { Recalled }
+import ./gone_bookings
+import ./listings { Listing }
 import ./memory { Memory }
 import ./outcomes { Charge, Halt, Outcome }
 import ./providers { Provider }
-
-// What an event's provider says that it has, or why it couldn't say.
-type Listing = listed(List<providers.Leftover>) | failed(reason: Text)
-
-fn Listing.references(self) -> List<Text> { @leftovers().map(leftover => leftover.reference) }
-
-fn Listing.overlaps(self, other: Listing) -> Bool {
-  @references().any(reference => other.references().has(reference))
-}
-
-fn Listing.leftovers(self) -> [providers.Leftover] {
-  if self is :listed(leftovers) { leftovers } else { [] }
-}
 
 // What came of releasing all that was left for one event.
 pub type Settlement {
@@ -63,13 +52,13 @@ pub fn settle_all(
   claim before settle(aim, settled, event, found) {
     aim == goal
       and identical(settled, recalled)
-      and last add_former_listings returned listed
+      and last listings.list_all returned listed
       and event < listed.size
       and found == listed[event]
   }
 
-  claim before add_former_listings(of, current) {
-    identical(of, recalled) and last list_leftovers returned listed and current == listed
+  claim before listings.list_all(of, has_to_wait) {
+    identical(of, recalled) and has_to_wait == may_have_earlier_calls
   }
 
   // No provider's failure keeps another event from being settled.
@@ -79,154 +68,8 @@ pub fn settle_all(
     }
   }
 
-  // An earlier run that didn't finish is given time for its calls to land, and is then listed
-  // again.
-  claim before add_former_listings(_, _) {
-    (not may_have_earlier_calls and is_partly_done returned false)
-      or (wait_for_earlier_calls returned _
-        and after wait_for_earlier_calls returned _ { list_leftovers returned _ })
-  }
-
-  var listings = list_leftovers(recalled)
-  tell_what_has_gone(recalled, listings)  // before any wait, so that the user has time to stop it
-  if may_have_earlier_calls or is_partly_done(recalled, listings) {
-    wait_for_earlier_calls(may_have_earlier_calls)
-    listings = list_leftovers(recalled)
-  }
-
-  all = add_former_listings(recalled, listings)
-  tell_what_has_gone(recalled, all)
+  all = listings.list_all(recalled, may_have_earlier_calls)
   tasks.map_index(recalled.event_count(), event => settle(goal, recalled, event, all[event]))
-}
-
-// If that run was killed, or gave up on a provider, any of its calls may still be on its way.
-fn wait_for_earlier_calls(was_unfinished: Bool) {
-  delay = providers.max_call_delay
-  if was_unfinished {
-    io.print_error("an earlier run didn't finish, so waiting {delay} for its calls")
-  } else {
-    io.print_error(
-      "this journey is partly booked, so waiting {delay} in case a call is still on its way"
-    )
-  }
-
-  _ = tasks.sleep(delay)
-}
-
-// Names each remembered booking that its provider no longer lists, and then forgets it.
-fn tell_what_has_gone(recalled: Recalled, listings: [Listing]) {
-  claim before Memory.forget_canceled(event, listed) {
-    last Memory.bookings_of(event) returned known and every reference in known {
-      listed.has(reference) or tell_of_gone_booking(_, reference) called
-    }
-  }
-
-  for event, listing in listings {
-    name = recalled.name_of(event)
-    if not is_listed_everywhere(name, recalled, listings) { continue }
-
-    listed = listing.references()
-    for reference in Memory.bookings_of(event) {
-      if not listed.has(reference) { tell_of_gone_booking(name, reference) }
-    }
-
-    Memory.forget_canceled(event, listed)
-  }
-}
-
-// Until each of an event's URLs has answered, a provider may only have moved from one to another.
-fn is_listed_everywhere(name: Str, recalled: Recalled, listings: [Listing]) -> Bool {
-  for event in 0..recalled.event_count() {
-    if recalled.name_of(event) == name and listings.get(event) is not some(:listed(_)) {
-      return false
-    }
-  }
-
-  true
-}
-
-fn tell_of_gone_booking(name: Str, reference: Str) {
-  shown = printf.replace_control_chars(reference)
-  io.print_error("{name}: booking {shown} is no longer at its provider")
-}
-
-fn list_leftovers(recalled: Recalled) -> List<Listing> {
-  tasks.map_index(recalled.journey.events.size, event => list_event(recalled, event))
-}
-
-fn add_former_listings(recalled: Recalled, current: [Listing]) -> List<Listing> {
-  proved require current.size == recalled.journey.events.size
-  claim result.size == recalled.event_count()
-  claim every event, listing in result { event >= current.size or listing == current[event] }
-
-  var listings = tasks.map_index(recalled.event_count(), event => {
-    if recalled.is_former(event) { list_former(recalled, event, current) } else { current[event] }
-  })
-
-  // If two old URLs listed the same reference, one has taken over all that the other had.
-  for event in 0..listings.size {
-    if recalled.is_former(event) and Memory.references_of(event).is_empty() {
-      listings[event] = :listed([])
-    }
-  }
-
-  listings
-}
-
-// If its provider has only moved, the event that listed the new URL has taken over all that it had.
-fn list_former(recalled: Recalled, former: Size, current: [Listing]) -> Listing {
-  // It's only passed over if nothing is left of it, or for a URL that lists the same reference.
-  claim (last Memory.references_of(former) returned left and left.is_empty())
-    or any list_event(_, listed) returned listing {
-      listed == former
-        and (listing == result or any event, new in current {
-          recalled.name_of(event) == recalled.name_of(former) and listing.overlaps(new)
-        })
-    }
-
-  if Memory.references_of(former).is_empty() { return :listed([]) }
-  listing = list_event(recalled, former)
-
-  // Both URLs may list a reference that wasn't remembered.
-  name = recalled.name_of(former)
-  event = recalled.journey.events.find_where(event => event.name == name) else return listing
-  if not listing.overlaps(current[event]) { return listing }
-  Memory.add_listed(event, current[event].references())
-  :listed([])
-}
-
-fn list_event(recalled: Recalled, event: Size) -> Listing {
-  // A failure is never taken for an empty list.
-  claim if result is :listed(found) and recalled.event(event).source is not :already_booked(_) {
-    last Provider.list returned answer and answer == found
-  }
-
-  provider = providers.of_event(recalled, event) else return :listed([])
-  leftovers = provider.list() catch e { return :failed(e.operator_message()) }
-
-  // A run with no memory may have made these. If this save fails, the run's next one says so.
-  Memory.add_listed(event, leftovers.map(leftover => leftover.reference))
-  memory.save() catch _ {}
-  :listed(leftovers)
-}
-
-fn is_partly_done(recalled: Recalled, listings: [Listing]) -> Bool {
-  claim if not result {
-    (every listing in listings { listing.leftovers().is_empty() })
-      or every event, listing in listings {
-        recalled.event(event).source is :already_booked(_)
-          or (listing is :listed(found) and found.size == 1 and found[0].status is :booked)
-      }
-  }
-
-  if listings.all(listing => listing.leftovers().is_empty()) { return false }
-  for event, listing in listings {
-    found = listing.leftovers()
-    is_done = found.size == 1 and found[0].status is :booked
-    if recalled.event(event).source is not :already_booked(_) and not is_done { return true }
-  }
-
-  false
 }
 
 // A release that fails doesn't stop the others, so that as few holds as possible are left.
@@ -283,7 +126,6 @@ fn settle(goal: Goal, recalled: Recalled, event: Size, listing: Listing) -> Sett
   if listing is :failed(reason) { return Settlement { is_listed: false, problem: reason } }
   provider = providers.of_event(recalled, event) else return Settlement {}
   listed = listing.references()
-  bookings = Memory.bookings_of(event)
   references = listed + Memory.doubts_of(event).filter(known => not listed.has(known))
   var settlement = Settlement {}
   for at, reference in references {
@@ -293,13 +135,8 @@ fn settle(goal: Goal, recalled: Recalled, event: Size, listing: Listing) -> Sett
       }
     }
 
-    reply = dispatch.release(event, provider, reference)
+    reply = gone_bookings.release(recalled, event, provider, reference)
     settlement.record(goal, event, reference, reply)
-
-    // A booking can also go just after it's listed.
-    if reply is :closed(_) and bookings.has(reference) {
-      tell_of_gone_booking(recalled.name_of(event), reference)
-    }
   }
 
   settlement
