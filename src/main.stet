@@ -17,18 +17,18 @@ import ./journeys { Journey }
 import ./memory { Memory, Saves }
 import ./outcomes { Outcome }
 import ./providers
-import ./renames
 import ./report
 import ./schedule
 import ./search { Conflict }
+import ./sessions { Refusal }
 import ./spreadsheet
 import ./turns { Turn }
 import ./worker
 
-claim never uses network except [worker.book]
+claim never uses network except [worker.run]
 claim never uses network except [providers.Provider.send]  // so every call gets its retries
 claim never uses providers.Provider.ask except [dispatch.send]
-claim never uses worker.book except [book]
+claim never uses worker.run except [run_journey]
 claim never uses Memory.forget except [dispatch.send, conclude]
 claim never uses Memory.forget_unlisted_bookings except [gone_bookings.look_for]
 
@@ -80,34 +80,34 @@ fn load_journey() -> Journey {
   journeys.from_file(file)
 }
 
-fn book(goal: Goal, file: Path, journey: Journey, is_csv: Bool, signals: SignalQueue) -> Exit {
-  claim before worker.book(aim, recalled, may_have_earlier_calls, _) {
+// Runs any of the commands that call providers.
+fn run_journey(
+  goal: Goal,
+  file: Path,
+  journey: Journey,
+  is_csv: Bool,
+  signals: SignalQueue,
+) -> Exit {
+  // No provider is called until this file and this journey have a session.
+  claim before worker.run(aim, recalled, may_have_earlier_calls, _) {
     aim == goal
       and identical(recalled.journey, journey)
-      and (any memory.recall(_, of, _) returned ledger {
-        identical(of, journey) and identical(ledger.recalled, recalled)
-      })
-      and any turns.begin(name) returned turn {
-        name == journey.name and turn.may_have_earlier_calls == may_have_earlier_calls
+      and any sessions.begin(path, of) returned session {
+        path.bytes == file.bytes
+          and identical(of, journey)
+          and identical(session.ledger.recalled, recalled)
+          and session.turn.may_have_earlier_calls == may_have_earlier_calls
       }
   }
 
-  // No provider is called until this file has been checked for a new name, and it's then
-  // remembered.
-  claim before memory.recall(_, _, run_from) {
-    any renames.take_file(_, checked, name) returned taken {
-      checked.bytes == file.bytes and name == journey.name and taken?.full_path == run_from
-    }
-  }
-
   claim before Turn.mark_as_settled(_) {
-    last worker.book returned outcome and every left in outcome.unsettled { left.is_empty() }
+    last worker.run returned outcome and every left in outcome.unsettled { left.is_empty() }
   }
 
   // It only exits with 0 for a confirmed itinerary or a journey that's called off. It only exits
   // with 1 for a conflict, and 4 for fees over the allowance, and only if nothing is unsettled.
   claim if result is :done | :conflict | :over_allowance {
-    last worker.book returned outcome and match outcome.ending {
+    last worker.run returned outcome and match outcome.ending {
       :confirmed(_) | :called_off => result is :done
       :halted(halt) => (result, halt) is (:conflict, :conflict(_))
           | (:over_allowance, :over_allowance(_))
@@ -116,65 +116,55 @@ fn book(goal: Goal, file: Path, journey: Journey, is_csv: Bool, signals: SignalQ
   }
 
   // With --csv, only a confirmed itinerary goes to standard output.
-  claim never uses Stdout except [conclude, refuse_new_name]
-  claim before refuse_new_name(_, as_csv) { as_csv == is_csv }
-  claim before conclude(_, concluded, as_csv, _) {
-    as_csv == is_csv and last worker.book returned outcome and outcome == concluded
+  claim never uses Stdout except [conclude, refuse]
+  claim before refuse(_, as_csv) { as_csv == is_csv }
+  claim before conclude(_, concluded, as_csv) {
+    as_csv == is_csv and last worker.run returned outcome and outcome == concluded
   }
 
-  // Two runs at once would release each other's holds.
-  turn = turns.begin(journey.name) catch e {
-    if e is io.Error(error) and error.reason is :busy {
-      return complain("another run is booking this journey", :unfinished)
-    }
-
-    return complain("can't lock the journey: {e}", :bad_input)
-  }
-
-  taken = renames.take_file(turn, file, journey.name) catch e {
-    turn.give_back()
-    return match e {
-      renames.Refusal(:renamed(old_name)) => refuse_new_name(old_name, is_csv)
-      renames.Refusal(:busy) => complain("another run is using this file", :unfinished)
-      memory.Unusable(problem) => complain_of_memory(problem, :bad_input)
-    }
-  }
-
-  ledger = memory.recall(turn.memory_file(journey.name), journey, taken?.full_path) catch e {
-    turn.give_back()
-    return complain_of_memory(e, :bad_input)
-  }
-
-  recalled = ledger.recalled
-  with Memory = take ledger, Saves = Semaphore.new(1) {
+  session = sessions.begin(file, journey) catch refusal { return refuse(refusal, is_csv) }
+  recalled = session.ledger.recalled
+  with Memory = take session.ledger, Saves = Semaphore.new(1) {
     outcome = with Http = client.new_pool(quiet: true) {
-      worker.book(goal, recalled, turn.may_have_earlier_calls, signals)
+      worker.run(goal, recalled, session.turn.may_have_earlier_calls, signals)
     }
 
-    is_settled = outcome.unsettled.all(left => left.is_empty())
-    if is_settled { turn.mark_as_settled() }
+    if outcome.is_settled() { session.turn.mark_as_settled() }
+    conclude(recalled, outcome, is_csv)
+  }
+}
 
-    if outcome.ending is :called_off
-        and outcome.canceled.is_empty()
-        and outcome.bookings.is_empty() {
-      io.print_error("no bookings of {journey.name} were found")
+fn refuse(refusal: Refusal, is_csv: Bool) -> Exit {
+  claim result is :bad_input | :unfinished
+  claim never uses Stdout except [try_print]
+  claim if is_csv { try_print never called }
+
+  match refusal {
+    :journey_in_use => complain("another run is booking this journey", :unfinished)
+    :file_in_use => complain("another run is using this file", :unfinished)
+    :renamed(old_name) => if try_report(report.renamed(old_name), is_csv) {
+      :bad_input
+    } else {
+      :unfinished
     }
+    :cannot_lock(reason) => complain("can't lock the journey: {reason}", :bad_input)
+    :cannot_remember(problem) => complain_of_memory(problem, :bad_input)
+  }
+}
 
-    exit: Exit = match outcome.ending {
-      :confirmed(_) | :called_off => :done
-      :halted(:conflict(_)) if is_settled => :conflict
-      :halted(:over_allowance(_)) if is_settled => :over_allowance
-      :halted(:file_changed(_, _)) => :bad_input
-      :halted(_) => :unfinished
-    }
-
-    conclude(recalled, outcome, is_csv, exit)
+fn exit_for(outcome: Outcome) -> Exit {
+  match outcome.ending {
+    :confirmed(_) | :called_off => :done
+    :halted(:conflict(_)) if outcome.is_settled() => :conflict
+    :halted(:over_allowance(_)) if outcome.is_settled() => :over_allowance
+    :halted(:file_changed(_, _)) => :bad_input
+    :halted(_) => :unfinished
   }
 }
 
 // Tells the user how the run ended, and saves what the next one has to know.
-fn conclude(recalled: Recalled, outcome: Outcome, is_csv: Bool, exit: Exit) -> Exit {
-  claim result == exit or result is :unfinished
+fn conclude(recalled: Recalled, outcome: Outcome, is_csv: Bool) -> Exit {
+  claim result == exit_for(outcome) or result is :unfinished
 
   // A fee is only forgotten once a report that has it is out.
   claim before Memory.forget(event, reference) {
@@ -210,6 +200,7 @@ fn conclude(recalled: Recalled, outcome: Outcome, is_csv: Bool, exit: Exit) -> E
     try_print returned true
   }
 
+  if report.nothing_found(recalled.journey, outcome) is some(remark) { io.print_error(remark) }
   for booked in outcome.bookings {
     Memory.mark_as_booked(booked.event, booked.reservation.reference)
   }
@@ -223,23 +214,13 @@ fn conclude(recalled: Recalled, outcome: Outcome, is_csv: Bool, exit: Exit) -> E
     report.outcome(current, outcome)
   }
 
-  is_told = if is_csv { try_print_error(text) } else { try_print(text) }
+  is_told = try_report(text, is_csv)
   if is_told {
     for charge in outcome.charges { Memory.forget(charge.event, charge.reference) }
   }
 
   memory.save() catch e { return complain_of_memory(e, :unfinished) }
-  if is_told and not are_rows_lost { exit } else { :unfinished }
-}
-
-fn refuse_new_name(old_name: Str, is_csv: Bool) -> Exit {
-  claim result is :bad_input | :unfinished
-  claim never uses Stdout except [try_print]
-  claim if is_csv { try_print never called }
-
-  text = report.renamed(old_name)
-  is_told = if is_csv { try_print_error(text) } else { try_print(text) }
-  if is_told { :bad_input } else { :unfinished }
+  if is_told and not are_rows_lost { exit_for(outcome) } else { :unfinished }
 }
 
 fn complain_of_memory(problem: memory.Unusable, exit: Exit) -> Exit {
@@ -262,6 +243,11 @@ fn check(journey: Journey) -> Exit {
 
 fn print(text: Str, exit: Exit) -> Exit {
   if try_print(text) { exit } else { :unfinished }
+}
+
+// With --csv, standard output is only for the rows.
+fn try_report(text: Str, is_csv: Bool) -> Bool {
+  if is_csv { try_print_error(text) } else { try_print(text) }
 }
 
 fn try_print(text: Str) -> Bool {
@@ -289,7 +275,7 @@ fn complain(message: LogLine, exit: Exit) -> Exit {
 
 fn run(options: Options) -> Exit {
   // What a run sets out to do depends on the command and its allowance, and not on --csv.
-  claim before book(goal, _, _, _, _) {
+  claim before run_journey(goal, _, _, _, _) {
     match options.command {
       :book(_, _) => goal == :book
       :rebook(_, fees, _) => goal == :rebook(fees.max_fees.amount)
@@ -315,7 +301,7 @@ fn run(options: Options) -> Exit {
 
   sockets.receive_signals(
     [:int, :term, :hup],
-    signals => book(goal, options.file(), journey, options.is_csv(), signals),
+    signals => run_journey(goal, options.file(), journey, options.is_csv(), signals),
   )
 }
 

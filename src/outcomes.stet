@@ -12,6 +12,9 @@ pub data Outcome {
   charges: List<Charge>,
 }
 
+// Whether every call is known to have ended.
+pub fn Outcome.is_settled(self) -> Bool { @unsettled.all(left => left.is_empty()) }
+
 pub type Ending =
   | confirmed(dates: List<Day>)
   | called_off  // the plan had no events, and every booking has gone

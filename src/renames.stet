@@ -4,7 +4,7 @@
 // changed, each file has a note of the journey that it was last run as.
 import io
 import ./memory { Unusable }
-import ./turns { Turn }
+import ./state_folder { StateFolder }
 
 // While this is kept, no other run can use the file under any name.
 pub type TakenFile { pub readonly full_path: Text, lock: io.Lock }
@@ -12,19 +12,20 @@ pub type TakenFile { pub readonly full_path: Text, lock: io.Lock }
 pub type Refusal = renamed(old_name: Text) | busy
 
 // Notes that this file is being run as this journey. Returns none if it's piped.
-pub fn take_file(turn: Turn, file: Path, journey: Str) -> TakenFile? fails Refusal | Unusable {
+pub fn take_file(folder: StateFolder, file: Path, journey: Str) -> TakenFile?
+    fails Refusal | Unusable {
   {
     full_path = try full_path_of(file)
 
     // A run that's going under the old name may have yet to ask for anything.
-    lock_file = turn.state_file(full_path, "file-lock")
+    lock_file = folder.file_lock(full_path)
     lock = io.lock(lock_file, wait: 0s) catch io.Error { reason: :busy, .. } {
-      refuse_if_renamed(turn, full_path, journey)
+      refuse_if_renamed(folder, full_path, journey)
       fail Refusal.busy
     }
 
-    refuse_if_renamed(turn, full_path, journey)
-    io.save_private(name_note(turn, full_path), journey)
+    refuse_if_renamed(folder, full_path, journey)
+    io.save_private(folder.name_note(full_path), journey)
     TakenFile { full_path, lock }
   } catch io.Error(error) {
     fail Unusable { reason: "{error}" }
@@ -38,14 +39,12 @@ fn full_path_of(file: Path) -> Text? {
   io.real_path(file) catch io.Error { reason: :missing, .. } { none }
 }
 
-fn name_note(turn: Turn, full_path: Str) -> Path { turn.state_file(full_path, "name") }
-
-fn refuse_if_renamed(turn: Turn, full_path: Str, journey: Str) {
-  old_name = io.read_text(name_note(turn, full_path)) catch io.Error { reason: :missing, .. } {
+fn refuse_if_renamed(folder: StateFolder, full_path: Str, journey: Str) {
+  old_name = io.read_text(folder.name_note(full_path)) catch io.Error { reason: :missing, .. } {
     return
   }
 
-  if old_name != journey and memory.is_tied_to(turn.memory_file(old_name), full_path) {
+  if old_name != journey and memory.is_tied_to(folder.memory_file(old_name), full_path) {
     fail Refusal.renamed(old_name)
   }
 }

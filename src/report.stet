@@ -85,6 +85,15 @@ pub fn progress(call: Call, reply: Reply) -> Text {
   }
 }
 
+// For a `cancel` that would otherwise seem to have worked, as under a misspelled name.
+pub fn nothing_found(journey: Journey, result: Outcome) -> Text? {
+  if result.ending is :called_off and result.canceled.is_empty() and result.bookings.is_empty() {
+    "no bookings of {journey.name} were found"
+  } else {
+    none
+  }
+}
+
 pub fn outcome(recalled: Recalled, result: Outcome) -> Text {
   summary = match result.ending {
     :confirmed(_) => section("Confirmed itinerary:", itinerary_rows(recalled, result))

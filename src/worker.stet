@@ -34,8 +34,8 @@ const changed = tasks.Notify.new()
 // Time can also make a call due, as when a hold runs short.
 const poll_interval = 1s
 
-// The result covers the former events too.
-pub fn book(
+// Does the work of `book`, `rebook` or `cancel`. The result covers the former events too.
+pub fn run(
   goal: Goal,
   recalled: Recalled,
   may_have_earlier_calls: Bool,
