@@ -23,8 +23,13 @@ fn section(title: Str, rows: [List<Text>]) -> Text {
   text
 }
 
-// A provider's text as a section shows it, with no line break or other control character.
-pub fn as_shown(cell: Str) -> Text { unicode.format_table([[cell]], []).trim_suffix("\n") }
+// A provider's text as a section shows it. A section and `replace_control_chars` both put U+FFFD
+// for a control character, but a section leaves out the invisible marks of a text's direction.
+pub fn as_shown(cell: Str) -> Text {
+  var text = copy cell
+  for mark in ["\u{200e}", "\u{200f}", "\u{61c}"] { text = text.replace(mark, "") }
+  printf.replace_control_chars(text)
+}
 
 pub fn windows(journey: Journey, spans: [Span]) -> Text {
   var rows = List<List<Text>>()
@@ -106,8 +111,11 @@ pub fn outcome(recalled: Recalled, result: Outcome) -> Text {
 
 // What a confirmed run has to tell besides its itinerary, which is often nothing.
 pub fn besides_itinerary(recalled: Recalled, result: Outcome) -> Text {
-  text = after_summary(recalled, result)
-  if text == no_fees { "" } else { text }
+  is_uneventful = result.is_settled()
+    and result.unlisted.is_empty()
+    and result.canceled.is_empty()
+    and result.charges.is_empty()
+  if is_uneventful { "" } else { after_summary(recalled, result) }
 }
 
 fn after_summary(recalled: Recalled, result: Outcome) -> Text {
@@ -132,13 +140,12 @@ fn halt_text(recalled: Recalled, result: Outcome, halt: Halt) -> Text {
 }
 
 fn quote_text(recalled: Recalled, quote: Quote) -> Text {
+  to_book = by_date_and_name(recalled, quote.to_book).map(held => offer_row(recalled, held))
   "Stopped, because the fees would come to {quote.total} {recalled.currency},"
     + " and you allowed {quote.allowance} {recalled.currency}.\n"
     + section("It would cancel:", rows_by_date(recalled, quote.to_cancel))
-    + section("It would book:", rows_by_date(recalled, quote.to_book).map(without_reference))
+    + section("It would book:", to_book)
 }
-
-fn without_reference(row: [Text]) -> List<Text> { row[..row.size - 1] }
 
 fn provider_failure(recalled: Recalled, event: Size, reason: Str) -> Text {
   name = recalled.name_of(event)
@@ -162,60 +169,58 @@ fn with_former_url(take row: List<Text>, recalled: Recalled, event: Size) -> Lis
   row
 }
 
-// Dates come from the bookings themselves, and sort as text. A former event's booking is one that
-// the file now has as booked by the user.
+// Dates come from the bookings themselves. On one date the user's own events come first, and then
+// the file's order decides. A former event's booking is one that the file has as the user's own.
 fn itinerary_rows(recalled: Recalled, result: Outcome) -> List<List<Text>> {
-  var rows = List<List<Text>>()
+  var rows = List<(Day, List<Text>)>()
   for event in recalled.journey.events {
     if event.source is :already_booked(day) {
-      rows.push([date_text(day), event.name, "booked by you"])
+      rows.push((day, [date_text(day), event.name, "booked by you"]))
     }
   }
 
-  booked = booking_rows(recalled, result, event => not recalled.is_former(event))
-  (rows + booked).sorted_by(row => row[0])
+  for booked in in_file_order(result.bookings) {
+    if not recalled.is_former(booked.event) {
+      rows.push((booked.reservation.offer.date, booking_row(recalled, booked)))
+    }
+  }
+
+  rows.sorted_by(((day, _)) => day).map(((_, row)) => row)
 }
 
 fn stray_rows(recalled: Recalled, result: Outcome, strays: [Size]) -> List<List<Text>> {
-  rows = result.bookings
-    .filter(booked => strays.has(booked.event))
+  by_date_and_name(recalled, result.bookings.filter(booked => strays.has(booked.event)))
     .map(booked => with_former_url(booking_row(recalled, booked), recalled, booked.event))
-
-  by_date_and_name(rows)
 }
 
 fn rows_by_date(recalled: Recalled, bookings: [Booked]) -> List<List<Text>> {
-  by_date_and_name(bookings.map(booked => booking_row(recalled, booked)))
+  by_date_and_name(recalled, bookings).map(booked => booking_row(recalled, booked))
 }
 
-fn by_date_and_name(rows: [List<Text>]) -> List<List<Text>> {
-  rows.sorted_by(row => (row[0][..], row[1][..]))
+fn by_date_and_name(recalled: Recalled, bookings: [Booked]) -> List<Booked> {
+  bookings.sorted_by(booked => (booked.reservation.offer.date, recalled.name_of(booked.event)))
 }
 
+fn in_file_order(bookings: [Booked]) -> List<Booked> { bookings.sorted_by(booked => booked.event) }
+
+// Leaves out any that have been shown as stray.
 fn standing(recalled: Recalled, result: Outcome) -> Text {
-  rows = booking_rows(
-    recalled,
-    result,
-    event => not (result.ending is :halted(:file_changed(strays, _)) and strays.has(event)),
-  )
+  rows = in_file_order(result.bookings)
+    .filter(
+      booked => not (result.ending is :halted(:file_changed(strays, _))
+        and strays.has(booked.event))
+    )
+    .map(booked => booking_row(recalled, booked))
   section("These bookings still stand:", rows)
 }
 
-fn booking_rows(
-  recalled: Recalled,
-  result: Outcome,
-  is_wanted: fn(Size) -> Bool,
-) -> List<List<Text>> {
-  result.bookings
-    .filter(booked => is_wanted(booked.event))
-    .sorted_by(booked => booked.event)
-    .map(booked => booking_row(recalled, booked))
+fn booking_row(recalled: Recalled, booked: Booked) -> List<Text> {
+  offer_row(recalled, booked) + [booked.reservation.reference]
 }
 
-fn booking_row(recalled: Recalled, booked: Booked) -> List<Text> {
-  booking = booked.reservation
-  terms = terms_text(booking.offer, recalled.currency)
-  [date_text(booking.offer.date), recalled.name_of(booked.event), terms, booking.reference]
+fn offer_row(recalled: Recalled, booked: Booked) -> List<Text> {
+  offer = booked.reservation.offer
+  [date_text(offer.date), recalled.name_of(booked.event), terms_text(offer, recalled.currency)]
 }
 
 fn terms_text(offer: Offer, currency: Str) -> Text {
@@ -242,10 +247,8 @@ fn unlisted(recalled: Recalled, result: Outcome) -> Text {
   )
 }
 
-const no_fees = "Cancellation fees charged: none\n"
-
 fn fees(recalled: Recalled, result: Outcome) -> Text {
-  if result.charges.is_empty() { return no_fees }
+  if result.charges.is_empty() { return "Cancellation fees charged: none\n" }
 
   var rows = List<List<Text>>()
   for charge in result.charges {

@@ -25,6 +25,17 @@ test "every run of unavailable days is shown" {
     == "flight isn't available: 2027-04-02 to 2027-04-04, 2027-04-06, 2027-04-08 to 2027-04-09"
 }
 
+test "as_shown does to every character what a section does" {
+  for plane in 0..=16 {
+    var cell = ""
+    for code in plane * 0x10000..(plane + 1) * 0x10000 {
+      if Char.of(u32(code)) is some(char) { cell.push_char(char) }
+    }
+
+    expect section("Title", [[cell]]) == "Title\n  {as_shown(cell)}\n"
+  }
+}
+
 test "however a run ends, it shows every booking, unsettled reference and fee" {
   events = ["jab", "flight"].map(name => journeys.Event { name, source: :already_booked(0) })
   journey = Journey { name: "biscuit", currency: "EUR", events, requirements: [] }
