@@ -31,7 +31,7 @@ These are the ones that neither SPEC.md nor README.md gives.
 **Confirming and canceling**
 - Holds that are free to cancel are confirmed together. The others go one at a time, the lowest fee first, and the nonrefundable ones last.
 - After a refused confirmation, `book` only cancels a booking if no itinerary can keep it along with the others. It chooses among bookings as `rebook` does. Both go by what providers have said so far, since a booking's appointment can't be tried for another event until it's canceled.
-- A run of `book` that's only interrupted, or whose provider is down, keeps its bookings for the next run.
+- While a nonrefundable confirmation is undecided, no other event is released or canceled.
 - The allowance counts what this run's cancellations were really charged. It doesn't count an earlier run's fees, or one for a release or a refusal.
 - An allowance with over two decimal places, such as `1.000`, is refused. So is one too large to count in cents, which is over 92 quadrillion.
 - A cancellation is declined if its provider answers that the booking stands, and it's then listed as standing. After any other answer but `closed`, it's listed among those that may still be booked.
@@ -64,5 +64,5 @@ These are the ones that neither SPEC.md nor README.md gives.
 
 **Output**
 - The lists of what would be canceled, what would be booked and what was canceled have no URL in a stray booking's row. A successful `rebook` lists what it canceled after the itinerary.
-- With `--csv`, names on one date go in the order of their code points, before any quoting, so `Zoo` comes before `airport`. A reference has U+FFFD for a control character, since a line break would split its row.
+- With `--csv`, the last four fields are empty for an event that's `booked_on` a date. Names on one date go in the order of their code points, before any quoting, so `Zoo` comes before `airport`. A reference has U+FFFD for a control character, since a line break would split its row.
 - With `--csv`, a fee counts as told once it's on standard error, even if the rows can't be written. If the report there can't be written, the exit is 3, and the next run tells its fees. A confirmed itinerary's rows are written all the same, as they are if the last save fails.
